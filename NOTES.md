@@ -1,0 +1,20 @@
+# Notes
+
+## Open questions about the spec
+- **Does a recommendation have to help by itself?** Here each one is measured on top of those that
+  are listed before it, so the benefits and the costs add up, and a user can stop after any of them.
+  One that's applied out of order may help more, less or not at all.
+- **Do reads change a line's ownership?** The spec speaks of writes, and of accesses. Here a read
+  counts if it takes a line that another thread has written, since that stalls a processor too.
+- **Is reused memory "the same bytes"?** Here it is: bytes are the heap's, so a thread that gets a
+  block which another thread wrote and freed is never blamed on placement for those bytes.
+- **Which allocator is meant?** The spec names none, and gives no trace format. README.md has the
+  ones that were chosen.
+
+## Rules that must always hold
+1. A conflict over the same bytes is counted separately, and is never blamed on placement.
+2. Every recommendation lowers the ownership changes in a full replay.
+3. The recommended set never costs more extra bytes than my budget, including alignment.
+4. The benefit and the cost that I'm shown are the ones that a replay and a layout measure.
+5. No two live blocks overlap in the heap, and each is aligned as it asked to be.
+6. A trace with a mistake in it is refused, with the line's number, and gets no advice.
