@@ -1,0 +1,78 @@
+// The rule for who owns a piece of memory. Any number of threads can hold a copy to read, but a
+// writer has to be the only holder. The rule is the same for a cache line and for a single byte.
+//
+// A replay applies it to every access, so both the state and the access are packed into a u32, as
+// a thread's code above a bit that means "write".
+
+// The threads are numbered from 0. Two codes are kept for nobody and for several readers.
+pub type ThreadId = u32 where it < (1 << 31) - 2
+
+// A thread's read or write.
+pub type Action { bits: u32 } where 2 <= bits < several_readers
+
+// Who holds a piece of memory: nobody, one reader, one writer or several readers.
+pub type Holder { bits: u32 } where bits != 1 and bits <= several_readers
+
+// This looks like a read by a thread that doesn't exist, and so is every real thread's rival.
+const several_readers: u32 = 0xffff_fffe
+
+pub inline fn Action.new(thread: ThreadId, is_write: Bool) -> Action {
+  claim result.thread() == thread and result.is_write() == is_write
+
+  Action { bits: (thread + 1) * 2 + if is_write { 1 } else { 0 } }
+}
+
+pub inline fn Action.thread(self) -> ThreadId { @bits / 2 - 1 }
+pub inline fn Action.is_write(self) -> Bool { @bits % 2 == 1 }
+
+pub inline fn Holder.nobody() -> Holder {
+  claim result.meaning() is :nobody
+
+  Holder { bits: 0 }
+}
+
+// Applies a read or a write, and returns true if the ownership changed: a writer took the memory
+// from another thread, or a reader took it from another thread that had written it.
+pub inline fn Holder.apply(edit self, action: Action) -> Bool {
+  claim result == is_change((old self).meaning(), action.thread(), action.is_write())
+  claim @meaning() == next_meaning((old self).meaning(), action.thread(), action.is_write())
+
+  // The first thread to touch the memory takes it from nobody, and a thread never fights itself.
+  claim if (old self).meaning() is :nobody { not result }
+  claim if (old self).meaning() is :writer(thread) and thread == action.thread() { not result }
+
+  has_rival = (@bits != 0) & (@bits / 2 != action.bits / 2)
+  combined = @bits | action.bits
+  prove (combined % 2 == 1) == (@bits % 2 == 1 or action.bits % 2 == 1) by bits
+  prove if not has_rival { combined == max(@bits, action.bits) } by bits
+  taken = if action.is_write() { action.bits } else { several_readers }
+  @bits = if has_rival { taken } else { combined }
+  has_rival & (combined % 2 == 1)
+}
+
+// The same rule without the packing, which the claims above compare it with.
+pub spec type Meaning = nobody | reader(Int) | writer(Int) | readers
+
+pub spec fn Holder.meaning(self) -> Meaning {
+  if @bits == 0 { return :nobody }
+  if @bits == several_readers { return :readers }
+  if @bits % 2 == 1 { :writer(@bits / 2 - 1) } else { :reader(@bits / 2 - 1) }
+}
+
+pub spec fn is_change(held: Meaning, thread: Int, is_write: Bool) -> Bool {
+  match held {
+    :nobody => false
+    :reader(other) => is_write and other != thread
+    :writer(other) => other != thread
+    :readers => is_write
+  }
+}
+
+pub spec fn next_meaning(held: Meaning, thread: Int, is_write: Bool) -> Meaning {
+  if is_write { return :writer(thread) }
+  match held {
+    :nobody => :reader(thread)
+    :reader(other) | :writer(other) => if other == thread { held } else { :readers }
+    :readers => :readers
+  }
+}
