@@ -1,0 +1,157 @@
+// Reads a trace, checks it, and stores it in a form that's quick to replay: every name becomes an
+// index. Nothing here has an address, since that depends on the layout.
+import ./ownership { Action, ThreadId }
+
+const default_alignment = 16  // What malloc gives on 64-bit systems.
+
+// A layout adds at most a few lines to each block, so under this limit no address can overflow.
+const max_total_bytes = 1 << 62
+
+// Indexes into a Trace's lists.
+pub type LabelId = u32
+pub type RequestId = u32
+pub type BlockId = u32
+
+pub type Alignment = Int where it.is_power_of_two()
+
+// What the allocator is asked for. Most programs make the same few requests many times.
+pub data Request { label: LabelId, thread: ThreadId, size: Int, alignment: Alignment }
+
+// One allocation. Its name can be used again once it's freed, so the line tells them apart.
+pub data Block { name: Text, line_number: Int, request: RequestId }
+
+pub type HeapEvent = allocate(BlockId) | free(BlockId)
+
+// A read or a write of at least one byte, all inside a live block.
+pub data Access { block: BlockId, action: Action, offset: Int, size: Int }
+
+// Addresses don't depend on accesses, so the two kinds of event are kept in separate lists.
+pub type Trace {
+  pub readonly labels: List<Text> = [],
+  pub readonly threads: List<Text> = [],
+  pub readonly requests: List<Request> = [],
+  pub readonly blocks: List<Block> = [],
+  pub readonly heap_events: List<HeapEvent> = [],
+  pub readonly accesses: List<Access> = [],
+}
+
+pub fn Trace.label_of(self, block: BlockId) -> LabelId { @requests[@blocks[block].request].label }
+
+pub table Problem | message: Str {
+  unknown_event   | "expected alloc, read, write or free"
+  bad_alloc       | "expected alloc THREAD BLOCK LABEL SIZE [ALIGNMENT]"
+  bad_access      | "expected read or write, and then THREAD BLOCK OFFSET SIZE"
+  bad_free        | "expected free BLOCK"
+  bad_number      | "expected a decimal number from 0 to 2^63 - 1"
+  bad_alignment   | "the alignment isn't a power of two"
+  not_utf8        | "a name isn't UTF-8"
+  already_live    | "a live block already has this name"
+  not_live        | "no live block has this name"
+  outside_block   | "the access goes past the end of its block"
+  heap_too_large  | "the blocks' sizes and alignments add up to more than 2^62 bytes"
+}
+
+pub data BadLine { line_number: Int, problem: Problem }
+
+type LiveBlock { id: BlockId, size: Int }
+
+// Builds a Trace from its lines.
+pub type Reader {
+  trace: Trace = Trace {},
+  line_number: Int = 0,
+  total_bytes: Int = 0,
+  label_ids: Map<List<u8>, LabelId> = Map(),
+  thread_ids: Map<List<u8>, ThreadId> = Map(),
+  request_ids: Map<Request, RequestId> = Map(),
+  live: Map<List<u8>, LiveBlock> = Map(),
+}
+
+pub fn Reader.new() -> Reader { Reader {} }
+
+pub fn Reader.finish(take self) -> Trace { take @trace }
+
+pub fn Reader.add_line(edit self, line: [u8]) {
+  @line_number += 1
+
+  // The longest event has six words, so a seventh is enough to show that there are too many.
+  var words = [line[..0]; 7], count = 0
+  for word in line.words() {
+    if count == words.size { break }
+    words[count] = word
+    count += 1
+  }
+
+  if count == 0 or words[0].starts_with("#") { return }
+  @add_event(words[0], words[1..count]) catch problem {
+    fail BadLine { line_number: @line_number, problem }
+  }
+}
+
+fn Reader.add_event(edit self, kind: [u8], fields: [[u8]]) {
+  if kind == "write" or kind == "read" {
+    [thread, block, offset, size] = fields else fail Problem.bad_access
+    action = Action.new(@thread_id(thread), kind == "write")
+    @access(action, block, number(offset), number(size))
+  } else if kind == "alloc" {
+    if not 4 <= fields.size <= 5 { fail Problem.bad_alloc }
+    alignment = if fields.size == 5 { number(fields[4]) } else { default_alignment }
+    request = Request {
+      thread: @thread_id(fields[0]),
+      label: @label_id(fields[2]),
+      size: number(fields[3]),
+      alignment: Alignment.of(alignment) else fail Problem.bad_alignment,
+    }
+
+    @allocate(fields[1], request)
+  } else if kind == "free" {
+    [name] = fields else fail Problem.bad_free
+    block = @live.swap_remove(name) else fail Problem.not_live
+    @trace.heap_events.push(:free(block.id))
+  } else {
+    fail Problem.unknown_event
+  }
+}
+
+fn Reader.access(edit self, action: Action, name: [u8], offset: Int, size: Int) {
+  block = @live.get(name) else fail Problem.not_live
+  if offset > block.size - size { fail Problem.outside_block }
+  if size > 0 {
+    @trace.accesses.push(Access { block: block.id, action, offset, size })
+  }
+}
+
+fn Reader.allocate(edit self, name: [u8], request: Request) {
+  if @live.has(name) { fail Problem.already_live }
+  if request.size > max_total_bytes - @total_bytes - request.alignment {
+    fail Problem.heap_too_large
+  }
+
+  @total_bytes += request.size + request.alignment
+  request_id = copy @request_ids.get_or_insert(request, u32(@trace.requests.size))
+  if request_id == @trace.requests.size { @trace.requests.push(request) }
+
+  id = u32(@trace.blocks.size)
+  @trace.blocks.push(Block { name: text_of(name), line_number: @line_number, request: request_id })
+  @trace.heap_events.push(:allocate(id))
+  @live.put(copy name, LiveBlock { id, size: request.size })
+}
+
+fn Reader.thread_id(edit self, name: [u8]) -> ThreadId {
+  if @thread_ids.get(name) is some(known) { return known }
+  id = ThreadId(@trace.threads.size)
+  @trace.threads.push(text_of(name))
+  @thread_ids.put(copy name, id)
+  id
+}
+
+fn Reader.label_id(edit self, name: [u8]) -> LabelId {
+  if @label_ids.get(name) is some(known) { return known }
+  id = u32(@trace.labels.size)
+  @trace.labels.push(text_of(name))
+  @label_ids.put(copy name, id)
+  id
+}
+
+fn number(word: [u8]) -> Int { word.parse_digits(10) else fail Problem.bad_number }
+
+fn text_of(word: [u8]) -> Text { word.utf8() else fail Problem.not_utf8 }

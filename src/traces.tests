@@ -1,0 +1,78 @@
+import ./samples { parse }
+
+test "names become indexes, and a freed block's name can be used again" {
+  trace = parse("""
+    # A comment, which may have any number of words in it.
+    alloc main a counter 8 4
+
+      write t1 a 4 4
+    free a
+    alloc main a buffer#2 100
+    alloc main b counter 8 4
+    read\tmain  a 0 100
+    """)
+  expect trace.labels == ["counter", "buffer#2"] and trace.threads == ["main", "t1"]
+  expect trace.requests == [
+    Request { label: 0, thread: 0, size: 8, alignment: 4 },
+    Request { label: 1, thread: 0, size: 100, alignment: 16 },
+  ]
+  expect trace.blocks == [
+    Block { name: "a", line_number: 2, request: 0 },
+    Block { name: "a", line_number: 6, request: 1 },
+    Block { name: "b", line_number: 7, request: 0 },
+  ]
+  expect trace.heap_events == [:allocate(0), :free(0), :allocate(1), :allocate(2)]
+  expect trace.accesses == [
+    Access { block: 0, action: Action.new(1, true), offset: 4, size: 4 },
+    Access { block: 1, action: Action.new(0, false), offset: 0, size: 100 },
+  ]
+}
+
+test "an empty block and an empty access are allowed, and touch nothing" {
+  trace = parse("alloc t a x 0\nwrite t a 0 0")
+  expect trace.blocks.size == 1 and trace.accesses.is_empty()
+}
+
+// Reads the line after two that leave `a` live with 8 bytes.
+fn problem_in(line: [u8]) -> Problem? {
+  _ = parse(concat(["# first\nalloc t a x 8\n", line])) catch bad {
+    if bad.line_number != 3 { panic("the wrong line is named") }
+    return bad.problem
+  }
+
+  none
+}
+
+test problem_in {
+  "write t a 0 8"                   => none
+  "store t a 0 8"                   => :unknown_event
+  "alloc t b x"                     => :bad_alloc
+  "alloc t b x 8 8 8"               => :bad_alloc
+  "alloc t b x 8 8 8 8 8"           => :bad_alloc
+  "read t a 0"                      => :bad_access
+  "write t a 0 1 1"                 => :bad_access
+  "free"                            => :bad_free
+  "free t a"                        => :bad_free
+  "read t a -1 1"                   => :bad_number
+  "alloc t b x 9223372036854775808" => :bad_number
+  "alloc t b x 8 0"                 => :bad_alignment
+  "alloc t b x 8 24"                => :bad_alignment
+  "alloc t a x 8"                   => :already_live
+  "read t b 0 1"                    => :not_live
+  "free b"                          => :not_live
+  "write t a 1 8"                   => :outside_block
+  "write t a 9 0"                   => :outside_block
+  "write t a 9223372036854775807 9223372036854775807" => :outside_block
+  "alloc t b x 4611686018427387864" => none
+  "alloc t b x 4611686018427387865" => :heap_too_large
+  "alloc t b x 9223372036854775807 4611686018427387904" => :heap_too_large
+}
+
+expect problem_in(concat(["alloc t b ", [u8(0xff)], " 8"])) == :not_utf8
+
+test "a freed block can't be used or freed again" {
+  expect parse("alloc t a x 8\nfree a\n{each("read t a 0 1", "free a")}") fails BadLine {
+    line_number: 3,
+    problem: :not_live,
+  }
+}
