@@ -1,0 +1,58 @@
+// A slow and obvious version of the rules in README.md. It works on a Sample's own events, and
+// calls none of the program's code.
+import ./heap { Fix, Remedy }
+import ./samples { Sample }
+import ./traces { Trace }
+
+// Turns the fixes' ids back into the sample's own labels.
+pub fn remedies_of(trace: Trace, fixes: [Fix]) -> Map<Int, Remedy> {
+  Map.of(fixes, fix => (trace.labels[fix.label].to_int() else panic("a number"), fix.remedy))
+}
+
+type Slot { pool: Text, offset: Int, size: Int, alignment: Int }
+
+pub data Heap { addresses: List<Int>, size: Int }
+
+fn next_multiple(from: Int, step: Int) -> Int { (from + step - 1) / step * step }
+
+pub fn lay_out(sample: Sample, remedies: Map<Int, Remedy>) -> Heap {
+  line = sample.line_size
+  var slots = List<Slot>(), freed = List<Slot>(), pool_sizes = Map<Text, Int>()
+  pool_sizes["shared"] = 0
+  for event in sample.events {
+    if event is :free(block) { freed.push(slots[block]) }
+    :alloc(thread, label, size, alignment) = event else continue
+    var slot = Slot { pool: "shared", offset: 0, size: max(size, 1), alignment }
+    match remedies.get(label) {
+      none => {}
+      some(:pad) => {
+        slot.size = next_multiple(slot.size, line)
+        slot.alignment = max(alignment, line)
+      }
+      some(:pool) => slot.pool = "{label}"
+      some(:thread_pools) => slot.pool = "{label} {thread}"
+    }
+
+    if freed.find_last_where(other => Slot { ..other, offset: 0 } == slot) is some(at) {
+      slot = freed.remove(at)
+    } else {
+      slot.offset = next_multiple(pool_sizes.get(slot.pool) else 0, slot.alignment)
+      pool_sizes[slot.pool] = slot.offset + slot.size
+    }
+
+    slots.push(slot)
+  }
+
+  var heap = Heap { addresses: List.filled(slots.size, 0), size: 0 }
+  for pool, size in pool_sizes {
+    var start = next_multiple(heap.size, line)
+    while slots.any(slot => slot.pool == pool and start % slot.alignment != 0) { start += line }
+    for block, slot in slots {
+      if slot.pool == pool { heap.addresses[block] = start + slot.offset }
+    }
+
+    heap.size = if pool == "shared" { size } else { start + next_multiple(size, line) }
+  }
+
+  heap
+}
