@@ -56,3 +56,49 @@ pub fn lay_out(sample: Sample, remedies: Map<Int, Remedy>) -> Heap {
 
   heap
 }
+
+// What one access did to one line. Its bytes are the addresses `start..end`.
+pub data Touch { line: Int, thread: Int, block: Int, is_write: Bool, start: Int, end: Int }
+
+pub fn touches(sample: Sample, heap: Heap) -> List<Touch> {
+  var all = List<Touch>()
+  for event in sample.events {
+    :access(thread, block, offset, size, is_write) = event else continue
+    first = heap.addresses[block] + offset
+    for address in first..first + size {
+      if address == first or address % sample.line_size == 0 {
+        line = address / sample.line_size
+        all.push(Touch { line, thread, block, is_write, start: address, end: address })
+      }
+
+      all[all.size - 1].end += 1
+    }
+  }
+
+  all
+}
+
+// Returns the earlier touch that this one takes the memory from, if any, given that memory's whole
+// history. Only the last write and the reads after it still hold a copy.
+pub fn rival(history: [Touch], touch: Touch) -> Touch? {
+  last_write = history.find_last_where(earlier => earlier.is_write)
+  holders = history[last_write else 0..]
+  if touch.is_write {
+    return holders.last_where(earlier => earlier.thread != touch.thread)
+  }
+
+  writer = history[try last_write]
+  is_still_exclusive = holders.all(earlier => earlier.thread == writer.thread)
+  if is_still_exclusive and writer.thread != touch.thread { writer } else { none }
+}
+
+pub fn count_changes(sample: Sample, remedies: Map<Int, Remedy>) -> Int {
+  var histories = Map<Int, List<Touch>>(), changes = 0
+  for touch in touches(sample, lay_out(sample, remedies)) {
+    edit history = histories.get_or_insert(touch.line, [])
+    if rival(history, touch) is not none { changes += 1 }
+    history.push(touch)
+  }
+
+  changes
+}

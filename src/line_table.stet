@@ -1,0 +1,21 @@
+// A value for each line of a heap.
+//
+// An ordinary heap fits in a list. A heap of huge blocks that are barely touched doesn't, so the
+// list is kept in proportion to the trace, and lines past its end go in a Map once they're used.
+import ./heap { Layout }
+import ./traces { Trace }
+
+const min_listed_lines = 1 << 16
+const listed_lines_per_access = 4
+
+pub type LineTable<T> { listed: List<T>, others: Map<Int, T>, initial: T }
+
+pub fn for_replay<T: Plain>(trace: Trace, layout: Layout, initial: T) -> LineTable<T> {
+  limit = min_listed_lines + listed_lines_per_access * trace.accesses.size
+  lines = layout.heap_size.ceil_div(layout.line_size)
+  LineTable { listed: List.filled(min(lines, limit), initial), others: Map(), initial }
+}
+
+pub inline fn LineTable.at<T: Plain>(edit self, line: Int) -> edit T {
+  if line < @listed.size { @listed[line] } else { @others.get_or_insert(line, @initial) }
+}

@@ -1,0 +1,24 @@
+// Replays a trace's accesses over a layout. The search runs this hundreds of times, so it only
+// finds where the ownership changes, and leaves the reasons to the diagnosis.
+import ./heap { Layout }
+import ./line_table
+import ./ownership { Holder }
+import ./traces { Trace }
+
+pub fn count_changes(trace: Trace, layout: Layout) -> Int {
+  var changes = 0
+  each_touch(trace, layout, (_, is_change) => { changes += Int(is_change) })
+  changes
+}
+
+// Calls `visit` with each line that each access touches, and whether its ownership changed.
+pub inline fn each_touch(trace: Trace, layout: Layout, visit: fn(Int, Bool)) {
+  shift = layout.line_size.trailing_zeros()
+  var holders = line_table.for_replay(trace, layout, Holder.nobody())
+  for access in trace.accesses {
+    start = layout.addresses[access.block] + access.offset
+    for line in (start >> shift)..=((start + access.size - 1) >> shift) {
+      visit(line, holders.at(line).apply(access.action))
+    }
+  }
+}
