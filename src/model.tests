@@ -102,3 +102,46 @@ pub fn count_changes(sample: Sample, remedies: Map<Int, Remedy>) -> Int {
 
   changes
 }
+
+// The changes of each cause, and the placement changes between each pair of blocks.
+pub data Causes {
+  placement: Int = 0,
+  same_block: Int = 0,
+  same_bytes: Int = 0,
+  pairs: Map<(Int, Int), Int> = Map(),
+}
+
+pub fn causes(sample: Sample, remedies: Map<Int, Remedy>) -> Causes {
+  heap = lay_out(sample, remedies)
+  var found = Causes {}
+  for _, line in touches(sample, heap).group_by(touch => touch.line) {
+    for at, touch in line {
+      loser = rival(line[..at], touch) else continue
+      var end = at + 1
+      while end < line.size and rival(line[..end], line[end]) is none { end += 1 }
+
+      var in_bytes = false, in_block = false
+      for step in at..end {
+        (history, later) = (line[..step], line[step])
+        slot = heap.addresses[later.block]
+        in_slot = history.filter(earlier => heap.addresses[earlier.block] == slot)
+        if rival(in_slot, later) is not none { in_block = true }
+        for byte in later.start..later.end {
+          at_byte = history.filter(earlier => earlier.start <= byte < earlier.end)
+          if rival(at_byte, later) is not none { in_bytes = true }
+        }
+      }
+
+      if in_bytes {
+        found.same_bytes += 1
+      } else if in_block {
+        found.same_block += 1
+      } else {
+        found.placement += 1
+        found.pairs.increment((min(loser.block, touch.block), max(loser.block, touch.block)))
+      }
+    }
+  }
+
+  found
+}

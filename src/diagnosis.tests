@@ -1,0 +1,91 @@
+import ./heap { Fix, lay_out }
+import ./model
+import ./samples { Sample, generate, parse, random_fixes }
+
+// The blocks a, b and c share a line, and the events are separated by semicolons.
+fn neighbors(events: Str) -> Trace {
+  parse("alloc t a x 16\nalloc t b y 16\nalloc t c y 16\n{events.replace("; ", "\n")}")
+}
+
+// Returns the changes from placement, from the same block and from the same bytes.
+fn causes(events: Str) -> [Int; 3] {
+  trace = neighbors(events)
+  diagnose(trace, lay_out(trace, 64, [])).changes
+}
+
+test "each change has one cause" {
+  expect causes("write 1 a 0 8; write 2 b 0 8; write 1 a 0 8") == [2, 0, 0]
+  expect causes("write 1 a 0 8; write 2 a 8 8; write 1 a 0 8") == [0, 2, 0]
+  expect causes("write 1 a 0 8; write 2 a 7 8; write 1 a 0 8") == [0, 0, 2]
+  expect causes("write 1 a 0 8; read 2 b 0 8; write 1 a 0 8; read 2 a 0 1") == [2, 0, 1]
+}
+
+test "a private block isn't blamed for being written just before a shared one" {
+  expect causes("write 1 b 0 8; write 1 a 0 8; write 2 c 0 8; write 2 a 0 8") == [0, 0, 1]
+}
+
+test "bytes that are only read aren't a conflict, so a writer beside them is blamed" {
+  expect causes("read 1 a 0 8; read 2 a 0 8; write 1 b 0 8; read 2 a 0 8") == [2, 0, 0]
+}
+
+test "memory that's reused by another thread counts as the same bytes" {
+  expect causes("write 1 a 0 8; free a; alloc 2 d y 16; write 2 d 0 8") == [0, 0, 1]
+}
+
+test "a fight names both blocks, and a label is blamed once for each of its changes" {
+  trace = neighbors("read 1 a 0 8; read 2 c 0 8; write 2 b 0 8; write 3 c 0 8")
+  diagnosis = diagnose(trace, lay_out(trace, 64, []))
+  expect diagnosis.fights.values()[0] == Fight {
+    first: Party { block: 0, thread: 1 },
+    second: Party { block: 1, thread: 2 },
+    line_address: 0,
+    changes: 1,
+  }
+
+  expect diagnosis.count(:same_bytes) == 1 and diagnosis.blame(trace) == [(0, 1), (1, 1)]
+
+  rivals = neighbors("write 1 a 0 8; write 2 b 0 8; write 3 c 0 8; write 2 b 0 8")
+  expect diagnose(rivals, lay_out(rivals, 64, [])).blame(rivals) == [(1, 3), (0, 1)]
+}
+
+test "the causes and the fights are the model's" (seed: u64) {
+  sample = generate(seed)
+  trace = sample.trace()
+  fixes = random_fixes(trace, seed)
+  layout = lay_out(trace, sample.line_size, fixes)
+  diagnosis = diagnose(trace, layout)
+  expected = model.causes(sample, model.remedies_of(trace, fixes))
+  expect diagnosis.changes == [expected.placement, expected.same_block, expected.same_bytes]
+  expect Map.of(diagnosis.fights.values(), fight => {
+    ((Int(fight.first.block), Int(fight.second.block)), fight.changes)
+  }) == expected.pairs
+
+  expect diagnosis.total() == replay.count_changes(trace, layout)
+}
+
+test "a fight is between two threads and two places, and never involves a padded block" (
+  seed: u64,
+) {
+  sample = generate(seed)
+  trace = sample.trace()
+  fixes = random_fixes(trace, seed)
+  layout = lay_out(trace, sample.line_size, fixes)
+  diagnosis = diagnose(trace, layout)
+  for _, fight in diagnosis.fights {
+    expect fight.first.thread != fight.second.thread
+    expect layout.addresses[fight.first.block] != layout.addresses[fight.second.block]
+  }
+
+  expect diagnosis.blame(trace).all(((label, _)) => not fixes.has(Fix { label, remedy: :pad }))
+}
+
+// Each thread writes some blocks of its own in its turn, and a lock that they all share.
+test "placement is never blamed if every turn writes the same bytes" (turns: List<(u8, Bool)>) {
+  events = turns.map(((number, is_lock_first)) => {
+    (own, lock) = ("write {number % 2} {["b", "c"][number % 2]} 0 8", "write {number % 2} a 0 4")
+    if is_lock_first { "{lock}; {own}" } else { "{own}; {lock}" }
+  })
+
+  found = causes(events.join("; "))
+  expect found[Int(Cause.placement)] == 0 and found[Int(Cause.same_block)] == 0
+}
