@@ -1,18 +1,21 @@
-// falseshare [TRACE]
+// falseshare [--line-size BYTES] [TRACE]
 //
 // Reads a trace of allocations and accesses, and reports on its false sharing.
 import cli
 import io
 import system
+import ./diagnosis { diagnose }
+import ./heap { LineSize, lay_out }
 import ./report
 import ./traces { BadLine, Trace }
 
 // Finds allocations whose threads fight over a cache line, and recommends which to separate.
 data Options {
-  file: cli.FileOrDash?,  // the trace, which is standard input if it's left out
+  file: cli.FileOrDash?,     // the trace, which is standard input if it's left out
+  line_size: LineSize = 64,  // the size of a cache line
 }
 
-Options is cli.Cli { file as "TRACE" }
+Options is cli.Cli { file as "TRACE", line_size as "--line-size BYTES" }
 
 fn read_trace(file: cli.FileOrDash?) -> Trace {
   var reader = traces.Reader.new()
@@ -33,7 +36,9 @@ fn main() -> u8 {
     }
   }
 
-  io.with_stdout(print => print(report.summary(trace))) catch e {
+  layout = lay_out(trace, options.line_size, [])
+  text = report.findings(trace, layout, diagnose(trace, layout))
+  io.with_stdout(print => print(text)) catch e {
     return report_error(3, "the report is incomplete: {e}")
   }
 

@@ -1,7 +1,21 @@
-// Words the results for a person to read.
+// Words the results for a person to read. Names from the trace are only printed in tables, which
+// replace any control characters.
+import unicode { Align }
+import ./diagnosis { Cause, Diagnosis, Party }
+import ./heap { Layout }
 import ./traces { Trace }
 
-pub fn summary(trace: Trace) -> Text {
+const max_rows = 10
+
+// Describes the trace as it's laid out with no fixes.
+pub fn findings(trace: Trace, layout: Layout, diagnosis: Diagnosis) -> Text {
+  summary(trace, layout)
+    + causes("Ownership changes", diagnosis)
+    + worst_labels(trace, diagnosis)
+    + worst_fights(trace, diagnosis)
+}
+
+fn summary(trace: Trace, layout: Layout) -> Text {
   counts = [
     trace.accesses.size.with_noun("access", "accesses"),
     trace.blocks.size.with_noun("block"),
@@ -10,4 +24,63 @@ pub fn summary(trace: Trace) -> Text {
   ]
 
   "Trace: {counts.join(", ")}\n"
+    + "Heap: {layout.heap_size.with_noun("byte")}, in {layout.line_size}-byte lines\n"
+}
+
+table describe_cause(cause: Cause) -> Str {
+  :placement  => "placement: separate blocks on one line"
+  :same_block => "different bytes of one block"
+  :same_bytes => "the same bytes"
+}
+
+fn causes(title: Str, diagnosis: Diagnosis) -> Text {
+  var rows = List<List<Text>>()
+  for cause in Cause.all {
+    rows.push([diagnosis.count(cause).with_commas(), describe_cause(cause)])
+  }
+
+  rows.push([diagnosis.total().with_commas(), "in all"])
+  section(title, rows, [:right])
+}
+
+fn worst_labels(trace: Trace, diagnosis: Diagnosis) -> Text {
+  blame = diagnosis.blame(trace)
+  if blame.is_empty() { return "" }
+
+  var rows: List<List<Text>> = [["changes", "label"]]
+  for (label, changes) in blame.first_items(max_rows) {
+    rows.push([changes.with_commas(), trace.labels[label]])
+  }
+
+  section(list_title("Labels blamed for placement", blame.size), rows, [:right])
+}
+
+fn worst_fights(trace: Trace, diagnosis: Diagnosis) -> Text {
+  var fights = diagnosis.fights.values()
+  if fights.is_empty() { return "" }
+  fights.sort_by(fight => (-fight.changes, fight.first.block, fight.second.block))
+
+  var rows: List<List<Text>> = [["changes", "line", "block", "thread", "block", "thread"]]
+  for fight in fights.first_items(max_rows) {
+    row: List<Text> = [fight.changes.with_commas(), "0x{fight.line_address.hex(1)}"]
+    rows.push(row + party_cells(trace, fight.first) + party_cells(trace, fight.second))
+  }
+
+  section(list_title("Blocks that fight over a line", fights.size), rows, [:right])
+}
+
+fn party_cells(trace: Trace, party: Party) -> List<Text> {
+  block = trace.blocks[party.block]
+  label = trace.labels[trace.label_of(party.block)]
+  ["{block.name}@{block.line_number} ({label})", trace.threads[party.thread]]
+}
+
+fn list_title(title: Str, count: Int) -> Text {
+  if count > max_rows { "{title} (the worst {max_rows} of {count.with_commas()})" } else { title }
+}
+
+fn section(title: Str, rows: [List<Text>], alignments: [Align]) -> Text {
+  var text = "\n{title}\n"
+  for line in unicode.format_table(rows, alignments).lines() { text.add("  {line}\n") }
+  text
 }
