@@ -1,0 +1,40 @@
+import ./model
+import ./samples { generate, parse, random_fixes }
+
+// Labels 0 to 3 share a line. Thread 1 writes the first and third, and thread 2 the others.
+fn interleaved() -> Trace {
+  allocations = "alloc m a a 8\nalloc m b b 8\nalloc m c c 8\nalloc m d d 8\n"
+  parse(allocations + "write 1 a 0 8\nwrite 1 c 0 8\nwrite 2 b 0 8\nwrite 2 d 0 8\n".repeat(5))
+}
+
+fn pads(labels: [u32]) -> List<Fix> { labels.map(label => Fix { label, remedy: :pad }) }
+
+test "fixes that only help together are one recommendation, and a useless last one is dropped" {
+  expect recommend(interleaved(), 64, 1000, pads([1, 2, 0]))
+    == [Recommendation { start: 0, end: 2, changes_saved: 9, cost: 144 }]
+}
+
+test "the budget can be spent to its last byte, and no further" {
+  expect recommend(interleaved(), 64, 144, pads([1, 2])).size == 1
+  expect recommend(interleaved(), 64, 143, pads([1, 2])).is_empty()
+}
+
+test "nothing is recommended that doesn't help" {
+  expect recommend(interleaved(), 64, 1000, pads([0])).is_empty()
+  expect recommend(interleaved(), 64, 1000, []).is_empty()
+}
+
+test "whatever is proposed, the model agrees with each recommendation" (seed: u64, budget: u8) {
+  sample = generate(seed)
+  trace = sample.trace()
+  proposed = random_fixes(trace, seed)
+  var changes = model.count_changes(sample, Map()), spent = 0
+  for step in recommend(trace, sample.line_size, budget, proposed) {
+    remedies = model.remedies_of(trace, proposed[..step.end])
+    changes -= step.changes_saved
+    spent += step.cost
+    expect step.changes_saved > 0 and changes == model.count_changes(sample, remedies)
+    expect spent <= budget
+      and spent == model.lay_out(sample, remedies).size - model.lay_out(sample, Map()).size
+  }
+}
