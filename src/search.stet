@@ -1,0 +1,136 @@
+// Looks for the fixes that remove the most ownership changes within the budget.
+//
+// Moving one label shifts the others, which can end some fights and start new ones. So nothing is
+// estimated: each plan is laid out and replayed. There are too many plans to try them all, so the
+// search improves its best plan a step at a time, until no step helps.
+import parallel
+import ./advice { Budget, Outcome }
+import ./diagnosis { Diagnosis, diagnose }
+import ./heap { Fix, LineSize, Remedy, lay_out }
+import ./replay
+import ./traces { LabelId, Trace }
+
+pub type LabelLimit = Int where it >= 1, "must be at least 1"
+
+// The fixes are in the order that they were chosen.
+pub data Proposal { fixes: List<Fix>, tried: List<LabelId> }
+
+// Fixes that fit in the budget, and what they were measured to do.
+type Plan { fixes: List<Fix>, outcome: Outcome }
+
+// Lower is better. Each step lowers this, so the search ends.
+fn Plan.rank(self) -> (Int, Int, Int) { (@outcome.changes, @fixes.size, @outcome.heap_size) }
+
+// Taking the largest saving can spend it all on one label when several cheap ones would save more.
+// Taking the best saving per byte can leave too little for a large one. So both are tried.
+type Strategy = largest_saving | saving_per_byte
+
+type Search {
+  trace: read Trace,
+  line_size: LineSize,
+  budget: Budget,
+  baseline_size: Int,
+  tried: List<LabelId> = [],
+
+  // The key is sorted by label, and the value is none if those fixes don't fit.
+  measured: Map<List<Fix>, Outcome?> = Map(),
+}
+
+// `baseline` is the diagnosis with no fixes. Only labels that are blamed for placement are tried,
+// the worst first, and no more than `label_limit` of them.
+pub fn propose(
+  trace: Trace,
+  line_size: LineSize,
+  budget: Budget,
+  label_limit: LabelLimit,
+  baseline: Diagnosis,
+) -> Proposal {
+  baseline_size = lay_out(trace, line_size, []).heap_size
+  var search = Search { trace, line_size, budget, baseline_size }
+  var best = Plan {
+    fixes: [],
+    outcome: Outcome { changes: baseline.total(), heap_size: baseline_size },
+  }
+
+  var blame = baseline.blame(trace)
+  loop {
+    for (label, _) in blame {
+      if search.tried.size < label_limit { search.tried.push_unique(label) }
+    }
+
+    best = search.improve(best) else return Proposal { fixes: best.fixes, tried: search.tried }
+    blame = diagnose(trace, lay_out(trace, line_size, best.fixes)).blame(trace)
+  }
+}
+
+// Returns a better plan, if it can find one.
+fn Search.improve(edit self, plan: Plan) -> Plan? {
+  var found = List<Plan>()
+  for strategy in Strategy.all { found.push(@climb(plan, strategy)) }
+  found.filter(other => other.rank() < plan.rank()).min_by(other => other.rank())
+}
+
+// Changes one label at a time, for as long as that helps.
+fn Search.climb(edit self, start: Plan, strategy: Strategy) -> Plan {
+  var plan = copy start
+  loop {
+    options = @better_plans(plan, single_changes(plan.fixes, @tried))
+    next = match strategy {
+      :largest_saving => options.find_min_by(option => option.rank())
+      :saving_per_byte => options.find_min_by(option => (price(plan, option), option.rank()))
+    }
+
+    plan = options[next else return plan]
+  }
+}
+
+// Returns the bytes that a step spends for each change that it saves, or 0 if it spends none.
+fn price(from: Plan, to: Plan) -> F64 {
+  cost = to.outcome.heap_size - from.outcome.heap_size
+  if cost <= 0 { 0.0 } else { F64(cost) / F64(from.outcome.changes - to.outcome.changes) }
+}
+
+// Lists each way to add, replace or drop one label's fix.
+fn single_changes(fixes: [Fix], labels: [LabelId]) -> List<List<Fix>> {
+  var choices = List<List<Fix>>()
+  for label in labels {
+    for remedy in Remedy.all { choices.push(with_fix(fixes, Fix { label, remedy })) }
+  }
+
+  for dropped in fixes { choices.push(fixes.filter(fix => fix != dropped)) }
+
+  choices
+}
+
+fn with_fix(fixes: [Fix], added: Fix) -> List<Fix> {
+  var changed = copy fixes
+  match fixes.find_where(fix => fix.label == added.label) {
+    some(at) => changed[at] = added
+    none => changed.push(added)
+  }
+
+  changed
+}
+
+// Returns the choices that fit in the budget and beat the plan. New ones are replayed on all cores.
+fn Search.better_plans(edit self, plan: Plan, choices: [List<Fix>]) -> List<Plan> {
+  keys = choices.map(fixes => fixes.sorted_by(fix => fix.label))
+  unmeasured = Set.of(keys.filter(key => not @measured.has(key))).keys()
+  outcomes = parallel.map(unmeasured, fixes => @measure_if_affordable(fixes))
+  for at, key in unmeasured { @measured[key] = outcomes[at] }
+
+  var better = List<Plan>()
+  for at, fixes in choices {
+    outcome = @measured[keys[at]] else continue
+    option = Plan { fixes, outcome }
+    if option.rank() < plan.rank() { better.push(option) }
+  }
+
+  better
+}
+
+fn Search.measure_if_affordable(self, fixes: [Fix]) -> Outcome? {
+  layout = lay_out(@trace, @line_size, fixes)
+  if layout.heap_size - @baseline_size > @budget { return none }
+  Outcome { changes: replay.count_changes(@trace, layout), heap_size: layout.heap_size }
+}

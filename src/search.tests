@@ -1,0 +1,91 @@
+import ./model
+import ./samples { generate, parse }
+
+fn proposal_for(trace: Trace, line_size: LineSize, budget: Budget, limit: LabelLimit) -> Proposal {
+  propose(trace, line_size, budget, limit, diagnose(trace, lay_out(trace, line_size, [])))
+}
+
+// Returns the fixes as "pad x, pool y".
+fn proposed(text: Str, budget: Budget, limit: LabelLimit = 8) -> Text {
+  trace = parse(text)
+  fixes = proposal_for(trace, 64, budget, limit).fixes
+  fixes.map(fix => "{fix.remedy.name} {trace.labels[fix.label]}").join(", ")
+}
+
+// Starts a new line with `blocks` blocks of 16 bytes, which are allocated by one thread and then
+// written by two in turn, `rounds` times. Padding them costs 48 bytes for each.
+fn fight(label: Str, blocks: Int, rounds: Int) -> Text {
+  var text = ""
+  for block in 0..blocks { text.add("alloc m {label}{block} {label} 16\n") }
+  text + "write 1 {label}0 0 8\nwrite 2 {label}1 0 8\n".repeat(rounds)
+}
+
+test "blocks of one label that one thread allocates need padding" {
+  expect proposed(fight("x", 4, 5), 192) == "pad x"
+  expect proposed(fight("x", 4, 5), 191) == ""
+}
+
+test "a pool is chosen when it helps as much as padding, for less" {
+  var text = ""
+  for at in 0..8 { text.add("alloc m a{at} x 16\nalloc m b{at} y 16\n") }
+  expect proposed(text + "write 1 a0 0 8\nwrite 2 b0 0 8\n", 10_000) == "pool x"
+}
+
+test "threads that allocate their own blocks get a pool each" {
+  var text = ""
+  for at in 0..16 { text.add("alloc {at % 2} a{at} x 16\n") }
+  expect proposed(text + "write 0 a0 0 8\nwrite 1 a1 0 8\n", 10_000) == "thread_pools x"
+}
+
+test "two cheap fixes are preferred to a costly one that saves less than both" {
+  text = fight("big", 8, 10) + fight("x", 4, 7) + fight("y", 4, 6)
+  expect proposed(text, 384) == "pad x, pad y"
+}
+
+test "a cheap fix doesn't crowd out a costly one that saves more" {
+  expect proposed(fight("big", 8, 10) + fight("x", 4, 7), 384) == "pad big"
+}
+
+test "only the worst labels are tried" {
+  text = fight("x", 4, 2) + fight("y", 4, 9) + fight("z", 4, 5)
+  expect proposed(text, 10_000, 2) == "pad y, pad z"
+  expect proposed(text, 10_000, 3) == "pad y, pad z, pad x"
+}
+
+test "a fight that a fix starts is ended too" {
+  // Padding x moves y from the end of the first line to the line that z is on.
+  blocks = fight("x", 3, 9) + "alloc m c y 16\nalloc m d z 16\n"
+  text = blocks + "write 2 c 0 8\nwrite 4 d 0 8\n".repeat(3)
+  expect proposed(text, 1000) == "pad x, pad y"
+}
+
+test "conflicts over the same bytes get no fix, even if moving the block would save some" {
+  // The block lies across two lines, and padding would put it in one.
+  text = "alloc m gap x 56\nalloc m a y 16 8\n" + "write 1 a 0 16\nwrite 2 a 0 16\n".repeat(5)
+  expect proposed(text, 10_000) == ""
+}
+
+test "by the model, the plan fits and no one change to it does better" (seed: u64, budget: u8) {
+  sample = generate(seed)
+  trace = sample.trace()
+  proposal = proposal_for(trace, sample.line_size, budget, 8)
+  max_size = model.lay_out(sample, Map()).size + budget
+  remedies = model.remedies_of(trace, proposal.fixes)
+  changes = model.count_changes(sample, remedies)
+  expect model.lay_out(sample, remedies).size <= max_size
+
+  for label in proposal.tried {
+    others = proposal.fixes.filter(fix => fix.label != label)
+    without = model.remedies_of(trace, others)
+    if without != remedies and model.lay_out(sample, without).size <= max_size {
+      expect model.count_changes(sample, without) > changes
+    }
+
+    for remedy in Remedy.all {
+      changed = model.remedies_of(trace, others + [Fix { label, remedy }])
+      if model.lay_out(sample, changed).size <= max_size {
+        expect model.count_changes(sample, changed) >= changes
+      }
+    }
+  }
+}
