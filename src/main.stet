@@ -1,26 +1,45 @@
-// falseshare [--line-size BYTES] [TRACE]
+// falseshare [--budget BYTES] [--line-size BYTES] [--labels N] [TRACE]
 //
 // Reads a trace of allocations and accesses, and reports on its false sharing.
 import cli
 import io
 import system
+import ./advice { Budget }
 import ./diagnosis { diagnose }
 import ./heap { LineSize, lay_out }
 import ./report
+import ./search { LabelLimit }
 import ./traces { BadLine, Trace }
 
 // Finds allocations whose threads fight over a cache line, and recommends which to separate.
 data Options {
   file: cli.FileOrDash?,     // the trace, which is standard input if it's left out
+  budget: Budget = 4096,     // how much the recommendations may add to the heap
   line_size: LineSize = 64,  // the size of a cache line
+  labels: LabelLimit = 8,    // how many of the worst labels to try
 }
 
-Options is cli.Cli { file as "TRACE", line_size as "--line-size BYTES" }
+Options is cli.Cli {
+  file as "TRACE",
+  budget as "--budget BYTES",
+  line_size as "--line-size BYTES",
+  labels as "--labels N"
+}
 
 fn read_trace(file: cli.FileOrDash?) -> Trace {
   var reader = traces.Reader.new()
   io.reader_or_stdin(file?.path()).each_line(line => reader.add_line(line))
   reader.finish()
+}
+
+fn analyze(trace: Trace, line_size: LineSize, budget: Budget, label_limit: LabelLimit) -> Text {
+  layout = lay_out(trace, line_size, [])
+  before = diagnose(trace, layout)
+  proposal = search.propose(trace, line_size, budget, label_limit, before)
+  steps = advice.recommend(trace, line_size, budget, proposal.fixes)
+  after = diagnose(trace, lay_out(trace, line_size, proposal.fixes[..advice.fix_count(steps)]))
+  report.findings(trace, layout, before)
+    + report.recommendations(trace, budget, proposal, steps, after)
 }
 
 fn report_error(exit_code: u8, message: Str) -> u8 {
@@ -36,8 +55,7 @@ fn main() -> u8 {
     }
   }
 
-  layout = lay_out(trace, options.line_size, [])
-  text = report.findings(trace, layout, diagnose(trace, layout))
+  text = analyze(trace, options.line_size, options.budget, options.labels)
   io.with_stdout(print => print(text)) catch e {
     return report_error(3, "the report is incomplete: {e}")
   }

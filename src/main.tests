@@ -28,6 +28,17 @@ const two_counters_report = """
     changes  line  block          thread  block          thread
           2  0x0   a@1 (counter)  t1      b@2 (counter)  t2
 
+  Recommendations, in order, within 4,096 extra bytes
+        changes saved  extra bytes  label    remedy
+    1.              2          104  counter  pad to whole lines
+                    2          104  in all
+
+  Ownership changes that remain
+    0  placement: separate blocks on one line
+    0  different bytes of one block
+    0  the same bytes
+    0  in all
+
   """
 
 fn with_tool(scene: fn()) {
@@ -50,6 +61,40 @@ test "the line size decides which blocks are neighbors" with scenarios {
 
     refused = run_command("counters --line-size {each(0, 48, 8192)}")
     expect refused.exit_code == 2 and refused.stderr.contains("a power of two from 1 to 4096")
+  })
+}
+
+test "a fix that's one byte over the budget isn't recommended" with scenarios {
+  with_tool(() => {
+    expect run_command("counters --budget {each(104, Int.max_value())}").stdout
+      .contains("104  counter")
+    expect run_command("counters --budget 103").stdout
+      .ends_with("\nNo recommendations: nothing that was tried helps within 103 extra bytes.\n")
+  })
+}
+
+test "true sharing and an empty trace get no recommendations" with scenarios {
+  with_tool(() => {
+    result = run_command("", input: each("", two_counters.replace("t2 b", "t2 a")))
+    expect result.exit_code == 0
+    expect result.stdout.ends_with(" in all\n\nNo recommendations: placement causes no changes.\n")
+  })
+}
+
+test "the report says when blamed labels weren't tried" with scenarios {
+  with_tool(() => {
+    input =
+      two_counters + "alloc main c flag 8 64\nalloc main d flag 8\nwrite t1 c 0 1\nread t2 d 0 1"
+    expect run_command("--labels 1", input: input).stdout
+      .ends_with("\nNot tried: 1 other blamed label. Raise --labels to try more.\n")
+    expect not run_command("--labels 2", input: input).stdout.contains("Not tried")
+  })
+}
+
+test "a negative budget and a limit of no labels are refused" with scenarios {
+  with_tool(() => {
+    result = run_command("counters {each("--budget=-1", "--labels 0")}")
+    expect result.exit_code == 2 and result.stdout == ""
   })
 }
 

@@ -1,8 +1,10 @@
 // Words the results for a person to read. Names from the trace are only printed in tables, which
 // replace any control characters.
 import unicode { Align }
+import ./advice { Budget, Recommendation }
 import ./diagnosis { Cause, Diagnosis, Party }
-import ./heap { Layout }
+import ./heap { Fix, Layout, Remedy }
+import ./search { Proposal }
 import ./traces { Trace }
 
 const max_rows = 10
@@ -73,6 +75,57 @@ fn party_cells(trace: Trace, party: Party) -> List<Text> {
   block = trace.blocks[party.block]
   label = trace.labels[trace.label_of(party.block)]
   ["{block.name}@{block.line_number} ({label})", trace.threads[party.thread]]
+}
+
+table describe_remedy(remedy: Remedy) -> Str {
+  :pad          => "pad to whole lines"
+  :pool         => "its own pool"
+  :thread_pools => "a pool per thread"
+}
+
+// `after` is the diagnosis with all of the recommendations applied.
+pub fn recommendations(
+  trace: Trace,
+  budget: Budget,
+  proposal: Proposal,
+  steps: [Recommendation],
+  after: Diagnosis,
+) -> Text {
+  if proposal.tried.is_empty() {
+    return "\nNo recommendations: placement causes no changes.\n"
+  }
+
+  untried = after.blame(trace).count(((label, _)) => not proposal.tried.has(label))
+  reminder = if untried == 0 {
+    ""
+  } else {
+    "\nNot tried: {untried.with_noun("other blamed label")}. Raise --labels to try more.\n"
+  }
+
+  limit = budget.with_noun("extra byte")
+  if steps.is_empty() {
+    return "\nNo recommendations: nothing that was tried helps within {limit}.\n{reminder}"
+  }
+
+  var rows: List<List<Text>> = [["", "changes saved", "extra bytes", "label", "remedy"]]
+  for at, step in steps {
+    numbers: List<Text> = ["{at + 1}.", step.changes_saved.with_commas(), step.cost.with_commas()]
+    rows.push(numbers + fix_cells(trace, proposal.fixes[step.start]))
+    for fix in proposal.fixes[step.start + 1..step.end] {
+      blanks: List<Text> = ["", "", "with"]
+      rows.push(blanks + fix_cells(trace, fix))
+    }
+  }
+
+  saved = steps.sum(step => step.changes_saved)
+  rows.push(["", saved.with_commas(), steps.sum(step => step.cost).with_commas(), "in all"])
+  section("Recommendations, in order, within {limit}", rows, [:right, :right, :right])
+    + causes("Ownership changes that remain", after)
+    + reminder
+}
+
+fn fix_cells(trace: Trace, fix: Fix) -> List<Text> {
+  [trace.labels[fix.label], describe_remedy(fix.remedy)]
 }
 
 fn list_title(title: Str, count: Int) -> Text {
