@@ -81,6 +81,18 @@ test "true sharing and an empty trace get no recommendations" with scenarios {
   })
 }
 
+test "fixes that only help together are shown as one recommendation" with scenarios {
+  with_tool(() => {
+    blocks = "alloc m a a 8\nalloc m b b 8\nalloc m c c 8\nalloc m d d 8\n"
+    writes = "write 1 a 0 8\nwrite 1 c 0 8\nwrite 2 b 0 8\nwrite 2 d 0 8\n"
+    expect run_command("", input: blocks + writes.repeat(5)).stdout.contains("""
+      1.              9          144  b       pad to whole lines
+                                  with  c       pad to whole lines
+                        9          144  in all
+      """)
+  })
+}
+
 test "the report says when blamed labels weren't tried" with scenarios {
   with_tool(() => {
     input =

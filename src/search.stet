@@ -58,16 +58,23 @@ pub fn propose(
       if search.tried.size < label_limit { search.tried.push_unique(label) }
     }
 
-    best = search.improve(best) else return Proposal { fixes: best.fixes, tried: search.tried }
+    best = search.improve(best, blame)
+      else return Proposal { fixes: best.fixes, tried: search.tried }
     blame = diagnose(trace, lay_out(trace, line_size, best.fixes)).blame(trace)
   }
 }
 
 // Returns a better plan, if it can find one.
-fn Search.improve(edit self, plan: Plan) -> Plan? {
+fn Search.improve(edit self, plan: Plan, blame: [(LabelId, Int)]) -> Plan? {
   var found = List<Plan>()
   for strategy in Strategy.all { found.push(@climb(plan, strategy)) }
-  found.filter(other => other.rank() < plan.rank()).min_by(other => other.rank())
+  found.retain(other => other.rank() < plan.rank())
+  if found.is_empty() {
+    worst = blame.map(((label, _)) => label).filter(label => @tried.has(label))
+    found = @better_plans(plan, group_changes(plan.fixes, worst))
+  }
+
+  found.min_by(other => other.rank())
 }
 
 // Changes one label at a time, for as long as that helps.
@@ -98,6 +105,23 @@ fn single_changes(fixes: [Fix], labels: [LabelId]) -> List<List<Fix>> {
   }
 
   for dropped in fixes { choices.push(fixes.filter(fix => fix != dropped)) }
+
+  choices
+}
+
+// Lists the larger steps that are tried when no single change helps. If each thread writes two
+// blocks of a line, moving one block saves nothing, so the worst two, three or more labels are
+// moved together. Dropping the last few fixes is tried too, so that none of a plan's fixes is
+// wasted.
+fn group_changes(fixes: [Fix], worst: [LabelId]) -> List<List<Fix>> {
+  var choices = List.filled_by(fixes.size, count => copy fixes[..count])
+  for remedy in Remedy.all {
+    var group = copy fixes
+    for label in worst {
+      group = with_fix(group, Fix { label, remedy })
+      choices.push(group)
+    }
+  }
 
   choices
 }

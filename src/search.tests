@@ -59,6 +59,12 @@ test "a fight that a fix starts is ended too" {
   expect proposed(text, 1000) == "pad x, pad y"
 }
 
+test "labels are moved together when moving any one saves nothing" {
+  blocks = "alloc m a a 8\nalloc m b b 8\nalloc m c c 8\nalloc m d d 8\n"
+  text = blocks + "write 1 a 0 8\nwrite 1 c 0 8\nwrite 2 b 0 8\nwrite 2 d 0 8\n".repeat(5)
+  expect proposed(text, 1000) == "pad b, pad c"
+}
+
 test "conflicts over the same bytes get no fix, even if moving the block would save some" {
   // The block lies across two lines, and padding would put it in one.
   text = "alloc m gap x 56\nalloc m a y 16 8\n" + "write 1 a 0 16\nwrite 2 a 0 16\n".repeat(5)
@@ -88,4 +94,39 @@ test "by the model, the plan fits and no one change to it does better" (seed: u6
       }
     }
   }
+}
+
+test "all of a plan is recommended" (seed: u64, budget: u8) {
+  sample = generate(seed)
+  trace = sample.trace()
+  fixes = proposal_for(trace, sample.line_size, budget, 8).fixes
+  expect advice.fix_count(advice.recommend(trace, sample.line_size, budget, fixes)) == fixes.size
+}
+
+// Returns the fewest changes that any fixes for these labels can reach within the budget.
+fn fewest_changes(trace: Trace, line_size: LineSize, budget: Budget, labels: [LabelId]) -> Int {
+  var plans: List<List<Fix>> = [[]]
+  for label in labels {
+    plans += plans.flat_map(plan => Remedy.all.map(remedy => plan + [Fix { label, remedy }]))
+  }
+
+  outcomes = plans.map(plan => advice.measure(trace, line_size, plan))
+  affordable = outcomes.filter(outcome => outcome.heap_size - outcomes[0].heap_size <= budget)
+  affordable.map(outcome => outcome.changes).min() else panic("the empty plan always fits")
+}
+
+test "on 100 small traces, it saves at least 95% of what trying every plan does" {
+  set_time_limit(120s)
+  var saved = 0, possible = 0
+  for seed in 0..100 {
+    sample = generate(u64(seed))
+    (trace, line_size) = (sample.trace(), sample.line_size)
+    budget = line_size * (1 + seed % 6)
+    proposal = proposal_for(trace, line_size, budget, 8)
+    before = advice.measure(trace, line_size, []).changes
+    saved += before - advice.measure(trace, line_size, proposal.fixes).changes
+    possible += before - fewest_changes(trace, line_size, budget, proposal.tried)
+  }
+
+  expect possible > 0 and saved * 100 >= possible * 95
 }
