@@ -1,5 +1,6 @@
 // Decides what's recommended. A search may propose any fixes, and this measures them again, so the
 // promises about benefit and cost don't depend on how they were found.
+import parallel
 import ./heap { Fix, LineSize, lay_out }
 import ./replay
 import ./traces { Trace }
@@ -63,11 +64,13 @@ pub fn recommend(
         >= measure(trace, line_size, proposed[..fix_count(result)]).changes
   }
 
-  baseline = measure(trace, line_size, proposed[..0])
+  outcomes =
+    parallel.filled_by(proposed.size + 1, end => measure(trace, line_size, proposed[..end]))
+  baseline = outcomes[0]
   var steps = List<Recommendation>(), start = 0, before = baseline
   for last in 0..proposed.size {
     end = last + 1
-    after = measure(trace, line_size, proposed[..end])
+    after = outcomes[end]
     if after.changes >= before.changes or after.heap_size - baseline.heap_size > budget { continue }
 
     changes_saved = before.changes - after.changes

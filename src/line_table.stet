@@ -10,10 +10,17 @@ const listed_lines_per_access = 4
 
 pub type LineTable<T> { listed: List<T>, others: Map<Int, T>, initial: T }
 
+pub fn max_listed_lines(trace: Trace) -> Int {
+  min_listed_lines + listed_lines_per_access * trace.accesses.size
+}
+
 pub fn for_replay<T: Plain>(trace: Trace, layout: Layout, initial: T) -> LineTable<T> {
-  limit = min_listed_lines + listed_lines_per_access * trace.accesses.size
   lines = layout.heap_size.ceil_div(layout.line_size)
-  LineTable { listed: List.filled(min(lines, limit), initial), others: Map(), initial }
+  LineTable {
+    listed: List.filled(min(lines, max_listed_lines(trace)), initial),
+    others: Map(),
+    initial,
+  }
 }
 
 pub inline fn LineTable.at<T: Plain>(edit self, line: Int) -> edit T {

@@ -11,7 +11,7 @@ pub type ThreadId = u32 where it < (1 << 31) - 2
 pub type Action { bits: u32 } where 2 <= bits < several_readers
 
 // Who holds a piece of memory: nobody, one reader, one writer or several readers.
-pub type Holder { bits: u32 } where bits != 1 and bits <= several_readers
+pub type Holder = distinct u32
 
 // This looks like a read by a thread that doesn't exist, and so is every real thread's rival.
 const several_readers: u32 = 0xffff_fffe
@@ -28,7 +28,7 @@ pub inline fn Action.is_write(self) -> Bool { @bits % 2 == 1 }
 pub inline fn Holder.nobody() -> Holder {
   claim result.meaning() is :nobody
 
-  Holder { bits: 0 }
+  Holder(0)
 }
 
 // Applies a read or a write, and returns true if the ownership changed: a writer took the memory
@@ -41,12 +41,13 @@ pub inline fn Holder.apply(edit self, action: Action) -> Bool {
   claim if (old self).meaning() is :nobody { not result }
   claim if (old self).meaning() is :writer(thread) and thread == action.thread() { not result }
 
-  has_rival = (@bits != 0) & (@bits / 2 != action.bits / 2)
-  combined = @bits | action.bits
-  prove (combined % 2 == 1) == (@bits % 2 == 1 or action.bits % 2 == 1) by bits
-  prove if not has_rival { combined == max(@bits, action.bits) } by bits
+  held = u32(self)
+  has_rival = (held != 0) & (held / 2 != action.bits / 2)
+  combined = held | action.bits
+  prove (combined % 2 == 1) == (held % 2 == 1 or action.bits % 2 == 1) by bits
+  prove if not has_rival { combined == max(held, action.bits) } by bits
   taken = if action.is_write() { action.bits } else { several_readers }
-  @bits = if has_rival { taken } else { combined }
+  self = Holder(if has_rival { taken } else { combined })
   has_rival & (combined % 2 == 1)
 }
 
@@ -54,9 +55,10 @@ pub inline fn Holder.apply(edit self, action: Action) -> Bool {
 pub spec type Meaning = nobody | reader(Int) | writer(Int) | readers
 
 pub spec fn Holder.meaning(self) -> Meaning {
-  if @bits == 0 { return :nobody }
-  if @bits == several_readers { return :readers }
-  if @bits % 2 == 1 { :writer(@bits / 2 - 1) } else { :reader(@bits / 2 - 1) }
+  bits = u32(self)
+  if bits == 0 { return :nobody }
+  if bits == several_readers { return :readers }
+  if bits % 2 == 1 { :writer(bits / 2 - 1) } else { :reader(bits / 2 - 1) }
 }
 
 pub spec fn is_change(held: Meaning, thread: Int, is_write: Bool) -> Bool {

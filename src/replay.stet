@@ -5,6 +5,8 @@ import ./line_table
 import ./ownership { Holder }
 import ./traces { Trace }
 
+const prefetch_distance = 128
+
 pub fn count_changes(trace: Trace, layout: Layout) -> Int {
   var changes = 0
   each_touch(trace, layout, (_, is_change) => { changes += Int(is_change) })
@@ -15,7 +17,8 @@ pub fn count_changes(trace: Trace, layout: Layout) -> Int {
 pub inline fn each_touch(trace: Trace, layout: Layout, visit: fn(Int, Bool)) {
   shift = layout.line_size.trailing_zeros()
   var holders = line_table.for_replay(trace, layout, Holder.nobody())
-  for access in trace.accesses {
+  for at, access in trace.accesses {
+    trace.accesses.prefetch(at + prefetch_distance)
     start = layout.addresses[access.block] + access.offset
     for line in (start >> shift)..=((start + access.size - 1) >> shift) {
       visit(line, holders.at(line).apply(access.action))

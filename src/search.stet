@@ -5,9 +5,9 @@
 // search improves its best plan a step at a time, until no step helps.
 import parallel
 import ./advice { Budget, Outcome }
+import ./batch { Batch }
 import ./diagnosis { Diagnosis, diagnose }
 import ./heap { Fix, LineSize, Remedy, lay_out }
-import ./replay
 import ./traces { LabelId, Trace }
 
 pub type LabelLimit = Int where it >= 1, "must be at least 1"
@@ -140,7 +140,8 @@ fn with_fix(fixes: [Fix], added: Fix) -> List<Fix> {
 fn Search.better_plans(edit self, plan: Plan, choices: [List<Fix>]) -> List<Plan> {
   keys = choices.map(fixes => fixes.sorted_by(fix => fix.label))
   unmeasured = Set.of(keys.filter(key => not @measured.has(key))).keys()
-  outcomes = parallel.map(unmeasured, fixes => @measure_if_affordable(fixes))
+  batches = unmeasured.chunks(batch.lanes).list()
+  outcomes = parallel.map(batches, plans => @measure_batch(plans)).flat_map(part => copy part)
   for at, key in unmeasured { @measured[key] = outcomes[at] }
 
   var better = List<Plan>()
@@ -153,8 +154,21 @@ fn Search.better_plans(edit self, plan: Plan, choices: [List<Fix>]) -> List<Plan
   better
 }
 
-fn Search.measure_if_affordable(self, fixes: [Fix]) -> Outcome? {
-  layout = lay_out(@trace, @line_size, fixes)
-  if layout.heap_size - @baseline_size > @budget { return none }
-  Outcome { changes: replay.count_changes(@trace, layout), heap_size: layout.heap_size }
+// Returns each plan's outcome, or none for one that doesn't fit, which isn't replayed.
+fn Search.measure_batch(self, plans: [List<Fix>]) -> List<Outcome?> {
+  var replays = Batch.new(@trace, @line_size), affordable = List<(Int, Int)>()
+  for at, fixes in plans {
+    layout = lay_out(@trace, @line_size, fixes)
+    if layout.heap_size - @baseline_size > @budget { continue }
+    replays.add(layout)
+    affordable.push((at, layout.heap_size))
+  }
+
+  var outcomes = List<Outcome?>.filled(plans.size, none)
+  for lane, changes in replays.count_changes() {
+    (at, heap_size) = affordable[lane]
+    outcomes[at] = Outcome { changes, heap_size }
+  }
+
+  outcomes
 }
