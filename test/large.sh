@@ -1,0 +1,36 @@
+#!/bin/sh
+# Runs the built program on large traces whose answers can be worked out by hand.
+set -eu
+
+expect_line() {
+  grep -qE -- "^ *$1\$" out || { echo "expected the line '$1' in: $(cat out)"; exit 1; }
+}
+
+# Ten million accesses. In each round, eight threads each write their own counter, which all share
+# a line. They also write one lock and a buffer of their own, and read one table.
+awk 'BEGIN {
+  for (t = 0; t < 8; t++) print "alloc main counter" t, "counter 8 8"
+  print "alloc main lock lock 64 64"
+  print "alloc main table table 4096 64"
+  for (t = 0; t < 8; t++) print "alloc", t, "buffer" t, "buffer 4096 64"
+  for (round = 0; round < 312500; round++) for (t = 0; t < 8; t++) {
+    print "write", t, "counter" t, "0 8"
+    print "write", t, "lock 0 4"
+    print "write", t, "buffer" t, round % 4000, 96
+    print "read", t, "table", round % 4000, 8
+  }
+}' | "$PROGRAM" --budget 448 > out
+expect_line 'Trace: 10,000,000 accesses, 18 blocks, 4 labels, 9 threads'
+expect_line '2,499,999  placement: separate blocks on one line'
+expect_line '2,499,999  the same bytes'
+expect_line '1\. +2,499,999 +448  counter  pad to whole lines'
+expect_line '2,499,999  in all'
+
+# A million live blocks, which two threads take turns to allocate and write. There are four to a
+# line, so each line changes its owner three times, and a pool for each thread costs nothing.
+awk 'BEGIN {
+  for (b = 0; b < 1000000; b++) { print "alloc", b % 2, b, "node 16"; print "write", b % 2, b, "0 16" }
+  for (b = 0; b < 1000000; b++) print "free", b
+}' | "$PROGRAM" --budget 0 > out
+expect_line 'Blocks that fight over a line \(the worst 10 of 750,000\)'
+expect_line '1\. +750,000 +0  node +a pool per thread'
