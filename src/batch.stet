@@ -1,7 +1,6 @@
 // Replays a trace over several layouts at once, with one in each lane of a vector. A single replay
 // spends most of its time waiting for the accesses to arrive from memory, and here the layouts
 // share that wait. The counts are the same as those of the plain replay.
-import hint
 import ./heap { Layout, LineSize }
 import ./line_table
 import ./ownership { Holder }
@@ -93,7 +92,6 @@ simd fn replay_chunk(
 
     // Few accesses run on into a second line.
     if differences != 0 {
-      hint.cold_path()
       for k in 0..lanes {
         for line in first[k] + 1..=last[k] {
           totals[k] += Int(holders[line][k].apply(access.action))
