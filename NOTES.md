@@ -18,3 +18,17 @@
 4. The benefit and the cost that I'm shown are the ones that a replay and a layout measure.
 5. No two live blocks overlap in the heap, and each is aligned as it asked to be.
 6. A trace with a mistake in it is refused, with the line's number, and gets no advice.
+
+## Other rules
+- A block of no bytes still takes one. An access of no bytes is checked, and then isn't counted.
+- An access that spans several lines can change the owner of each.
+- Freeing a block doesn't release its lines, and a block in a reused slot counts as the same block
+  when a cause is judged.
+- A label is only tried if it's blamed for placement, with no fixes or after some. Its benefit is the
+  fall in all ownership changes, whatever their causes.
+- Between plans that leave the same changes, the one with fewer fixes wins, and then the smaller.
+- A cost can be negative, if moving blocks closes gaps or lets slots be reused.
+- The report lists the ten worst labels and fights. Ties go to what came first in the trace. A
+  fight's threads are those of its first change.
+- Names have to be UTF-8, and control characters in them are printed as U+FFFD.
+- A trace is refused if its blocks' sizes and alignments add up to more than 2^62 bytes.

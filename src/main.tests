@@ -1,5 +1,5 @@
 // These tests run the real main on a simulated machine.
-import server/scenarios { CommandResult, run_command, start_command }
+import server/scenarios { CommandResult, run_command, start_command, write_file }
 
 const two_counters = """
   alloc main a counter 8
@@ -51,6 +51,30 @@ test "the trace can be a file or standard input" with scenarios {
     expect run_command("counters") == expected
     expect run_command("", input: two_counters) == expected
     expect run_command("-", input: two_counters.replace("\n", "\r\n")) == expected
+  })
+}
+
+const workers_trace: [u8] = embed "../examples/workers.trace"
+const readme: [u8] = embed "../README.md"
+
+test "the README shows what its example prints" with scenarios {
+  with_tool(() => {
+    write_file("workers.trace", workers_trace)
+    result = run_command("--budget 256 workers.trace")
+    expect result.exit_code == 0 and readme.contains("```text\n{result.stdout}```")
+  })
+}
+
+test "each kind of pool is named" with scenarios {
+  with_tool(() => {
+    (second_label, remedy) = each(("y", "its own pool"), ("x", "a pool per thread"))
+    var input = ""
+    for at in 0..8 {
+      input.add("alloc 1 a{at} x 16\nalloc 2 b{at} {second_label} 16\n")
+    }
+
+    result = run_command("", input: input + "write 1 a0 0 8\nwrite 2 b0 0 8\n")
+    expect result.stdout.contains("  1.              1            0  x       {remedy}\n")
   })
 }
 

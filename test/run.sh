@@ -26,6 +26,9 @@ printf 'alloc main a counter 8\nwrite t1 a 1 8\n' > bad
 expect_exit 1 "$PROGRAM" bad
 expect_text err 'line 2: the access goes past the end of its block'
 
+expect_exit 3 sh -c '"$PROGRAM" good > /dev/full'
+expect_text err 'the report is incomplete'
+
 expect_exit 2 "$PROGRAM" missing
 expect_text err 'no such file or folder'
 
