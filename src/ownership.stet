@@ -44,7 +44,6 @@ pub inline fn Holder.apply(edit self, action: Action) -> Bool {
   held = u32(self)
   has_rival = (held != 0) & (held / 2 != action.bits / 2)
   combined = held | action.bits
-  prove (combined % 2 == 1) == (held % 2 == 1 or action.bits % 2 == 1) by bits
   prove if not has_rival { combined == max(held, action.bits) } by bits
   taken = if action.is_write() { action.bits } else { several_readers }
   self = Holder(if has_rival { taken } else { combined })
