@@ -1,19 +1,9 @@
 // Decides what's recommended. A search may propose any fixes, and this measures them again, so the
 // promises about benefit and cost don't depend on how they were found.
-import parallel
-import ./heap { Fix, LineSize, lay_out }
-import ./replay
-import ./traces { Trace }
+import ./heap { Fix }
+import ./measuring { Meter, Outcome, measure }
 
 pub type Budget = Int where it >= 0, "can't be negative"
-
-pub data Outcome { changes: Int, heap_size: Int }
-
-// Lays the trace out with the fixes, and replays all of it.
-pub fn measure(trace: Trace, line_size: LineSize, fixes: [Fix]) -> Outcome {
-  layout = lay_out(trace, line_size, fixes)
-  Outcome { changes: replay.count_changes(trace, layout), heap_size: layout.heap_size }
-}
 
 // The proposed fixes `start..end`, applied on top of all those before them. There's more than one
 // only if the first ones don't help, or don't fit, without the last. `cost` is in bytes, and can be
@@ -21,25 +11,64 @@ pub fn measure(trace: Trace, line_size: LineSize, fixes: [Fix]) -> Outcome {
 pub data Recommendation { start: Int, end: Int, changes_saved: Int, cost: Int }
 
 // Divides the proposed fixes into recommendations, and leaves out any at the end that don't help.
-pub fn recommend(
-  trace: Trace,
-  line_size: LineSize,
-  budget: Budget,
-  proposed: [Fix],
-) -> List<Recommendation> {
+pub fn recommend(edit meter: Meter, budget: Budget, proposed: [Fix]) -> List<Recommendation> {
   // The recommendations cover the first fixes, with none left out or repeated.
-  claim every i, step in result {
+  tested claim every i, step in result {
     step.start == fix_count(result[..i]) and 0 <= step.start < step.end <= proposed.size
   }
 
   // Each one's benefit and cost are what a full replay and a layout measure.
-  claim every step in result {
+  tested claim every step in result {
     step.changes_saved
-        == measure(trace, line_size, proposed[..step.start]).changes
-          - measure(trace, line_size, proposed[..step.end]).changes
+        == measure(meter.trace, meter.line_size, proposed[..step.start]).changes
+          - measure(meter.trace, meter.line_size, proposed[..step.end]).changes
       and step.cost
-        == measure(trace, line_size, proposed[..step.end]).heap_size
-          - measure(trace, line_size, proposed[..step.start]).heap_size
+        == measure(meter.trace, meter.line_size, proposed[..step.end]).heap_size
+          - measure(meter.trace, meter.line_size, proposed[..step.start]).heap_size
+  }
+
+  // Each one lowers the ownership changes.
+  tested claim every step in result { step.changes_saved > 0 }
+
+  // Whoever stops after any of them has fewer changes than with none, and is within the budget.
+  tested claim every step in result {
+    measure(meter.trace, meter.line_size, proposed[..step.end]).changes
+        < measure(meter.trace, meter.line_size, proposed[..0]).changes
+      and measure(meter.trace, meter.line_size, proposed[..step.end]).heap_size
+        <= measure(meter.trace, meter.line_size, proposed[..0]).heap_size + budget
+  }
+
+  // The costs that are shown add up to no more than the budget.
+  tested claim result.sum(step => step.cost) <= budget
+
+  // It doesn't stop short: no other stopping point in the proposal fits and does better.
+  tested claim every end in 0..=proposed.size {
+    measure(meter.trace, meter.line_size, proposed[..end]).heap_size
+        > measure(meter.trace, meter.line_size, proposed[..0]).heap_size + budget
+      or measure(meter.trace, meter.line_size, proposed[..end]).changes
+        >= measure(meter.trace, meter.line_size, proposed[..fix_count(result)]).changes
+  }
+
+  if proposed.is_empty() { return [] }
+
+  plans = List.filled_by(proposed.size + 1, end => copy proposed[..end])
+  outcomes = meter.measure(plans, Int.max_value())
+  decide(outcomes.map(outcome => outcome else panic("no heap is too large")), budget)
+}
+
+// `outcomes[n]` is the outcome of the first n fixes.
+fn decide(outcomes: [Outcome], budget: Budget) -> List<Recommendation> {
+  require outcomes.size > 0
+
+  // The recommendations cover the first fixes, with none left out or repeated.
+  claim every i, step in result {
+    step.start == fix_count(result[..i]) and 0 <= step.start < step.end < outcomes.size
+  }
+
+  // Each one's benefit and cost are the differences between the outcomes.
+  claim every step in result {
+    step.changes_saved == outcomes[step.start].changes - outcomes[step.end].changes
+      and step.cost == outcomes[step.end].heap_size - outcomes[step.start].heap_size
   }
 
   // Each one lowers the ownership changes.
@@ -47,28 +76,22 @@ pub fn recommend(
 
   // Whoever stops after any of them has fewer changes than with none, and is within the budget.
   claim every step in result {
-    measure(trace, line_size, proposed[..step.end]).changes
-        < measure(trace, line_size, proposed[..0]).changes
-      and measure(trace, line_size, proposed[..step.end]).heap_size
-        <= measure(trace, line_size, proposed[..0]).heap_size + budget
+    outcomes[step.end].changes < outcomes[0].changes
+      and outcomes[step.end].heap_size <= outcomes[0].heap_size + budget
   }
 
   // The costs that are shown add up to no more than the budget.
   claim result.sum(step => step.cost) <= budget
 
   // It doesn't stop short: no other stopping point in the proposal fits and does better.
-  claim every end in 0..=proposed.size {
-    measure(trace, line_size, proposed[..end]).heap_size
-        > measure(trace, line_size, proposed[..0]).heap_size + budget
-      or measure(trace, line_size, proposed[..end]).changes
-        >= measure(trace, line_size, proposed[..fix_count(result)]).changes
+  claim every end in 0..outcomes.size {
+    outcomes[end].heap_size > outcomes[0].heap_size + budget
+      or outcomes[end].changes >= outcomes[fix_count(result)].changes
   }
 
-  outcomes =
-    parallel.filled_by(proposed.size + 1, end => measure(trace, line_size, proposed[..end]))
   baseline = outcomes[0]
   var steps = List<Recommendation>(), start = 0, before = baseline
-  for last in 0..proposed.size {
+  for last in 0..outcomes.size - 1 {
     end = last + 1
     after = outcomes[end]
     if after.changes >= before.changes or after.heap_size - baseline.heap_size > budget { continue }

@@ -1,5 +1,17 @@
+import ./heap { LineSize }
 import ./model
 import ./samples { generate, parse, random_fixes }
+import ./traces { Trace }
+
+fn recommend_for(
+  trace: Trace,
+  line_size: LineSize,
+  budget: Budget,
+  proposed: [Fix],
+) -> List<Recommendation> {
+  var meter = Meter.new(trace, line_size)
+  recommend(edit meter, budget, proposed)
+}
 
 // Labels 0 to 3 share a line. Thread 1 writes the first and third, and thread 2 the others.
 fn interleaved() -> Trace {
@@ -10,18 +22,18 @@ fn interleaved() -> Trace {
 fn pads(labels: [u32]) -> List<Fix> { labels.map(label => Fix { label, remedy: :pad }) }
 
 test "fixes that only help together are one recommendation, and a useless last one is dropped" {
-  expect recommend(interleaved(), 64, 1000, pads([1, 2, 0]))
+  expect recommend_for(interleaved(), 64, 1000, pads([1, 2, 0]))
     == [Recommendation { start: 0, end: 2, changes_saved: 9, cost: 144 }]
 }
 
 test "the budget can be spent to its last byte, and no further" {
-  expect recommend(interleaved(), 64, 144, pads([1, 2])).size == 1
-  expect recommend(interleaved(), 64, 143, pads([1, 2])).is_empty()
+  expect recommend_for(interleaved(), 64, 144, pads([1, 2])).size == 1
+  expect recommend_for(interleaved(), 64, 143, pads([1, 2])).is_empty()
 }
 
 test "nothing is recommended that doesn't help" {
-  expect recommend(interleaved(), 64, 1000, pads([0])).is_empty()
-  expect recommend(interleaved(), 64, 1000, []).is_empty()
+  expect recommend_for(interleaved(), 64, 1000, pads([0])).is_empty()
+  expect recommend_for(interleaved(), 64, 1000, []).is_empty()
 }
 
 test "whatever is proposed, the model agrees with each recommendation" (seed: u64, budget: u8) {
@@ -29,7 +41,7 @@ test "whatever is proposed, the model agrees with each recommendation" (seed: u6
   trace = sample.trace()
   proposed = random_fixes(trace, seed)
   var changes = model.count_changes(sample, Map()), spent = 0
-  for step in recommend(trace, sample.line_size, budget, proposed) {
+  for step in recommend_for(trace, sample.line_size, budget, proposed) {
     remedies = model.remedies_of(trace, proposed[..step.end])
     changes -= step.changes_saved
     spent += step.cost

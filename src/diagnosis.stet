@@ -108,7 +108,7 @@ fn find_contested(
   edit lines: List<ContestedLine>,
 ) -> LineTable<u32?> {
   var positions = line_table.for_replay<u32?>(trace, layout, none)
-  replay.each_touch(trace, layout, (number, is_change) => {
+  replay.each_touch(trace, layout, (_, number, is_change) => {
     if is_change and positions.at(number) is none {
       positions.at(number) = u32(lines.size)
       lines.push(ContestedLine {

@@ -29,10 +29,22 @@ type Pool { size: Int = 0, alignment: Alignment = 1 }
 
 const shared_pool = 0
 
+// A pool that a fix adds, as whole lines. The heap has them in the order of their first requests.
+pub data SeparatePool { fix: Fix, first_request: Int, size: Int, alignment: Alignment }
+
 // A label may be in at most one of the fixes, and their order makes no difference.
 pub fn lay_out(trace: Trace, line_size: LineSize, fixes: [Fix]) -> Layout {
-  (classes, class_of_request, pool_count) = classify(trace, line_size, fixes)
-  var pools = List.filled(pool_count, Pool {})
+  (layout, _) = lay_out_with_pools(trace, line_size, fixes)
+  layout
+}
+
+pub fn lay_out_with_pools(
+  trace: Trace,
+  line_size: LineSize,
+  fixes: [Fix],
+) -> (Layout, List<SeparatePool>) {
+  (classes, class_of_request, first_requests) = classify(trace, line_size, fixes)
+  var pools = List.filled(first_requests.size, Pool {})
   var freed = List.filled(classes.size, List<Int>())
 
   // These start as offsets in a pool, since its start depends on the sizes of those before it.
@@ -49,16 +61,21 @@ pub fn lay_out(trace: Trace, line_size: LineSize, fixes: [Fix]) -> Layout {
   }
 
   // A separate pool takes whole lines, so that it shares none with another pool.
-  var heap = copy pools[shared_pool], starts: List<Int> = [0]
-  for pool in pools[shared_pool + 1..] {
-    starts.push(heap.grow(pool.size.round_up(line_size), max(pool.alignment, line_size)))
+  var heap = copy pools[shared_pool], starts: List<Int> = [0], separate = List<SeparatePool>()
+  for at in shared_pool + 1..pools.size {
+    (size, alignment) = (pools[at].size.round_up(line_size), max(pools[at].alignment, line_size))
+    first_request = first_requests[at]
+    fix = fixes.first_where(fix => fix.label == trace.requests[first_request].label)
+      else panic("a separate pool comes from a fix")
+    starts.push(heap.grow(size, alignment))
+    separate.push(SeparatePool { fix, first_request, size, alignment })
   }
 
   for id, block in trace.blocks {
     addresses[id] += starts[classes[class_of_request[block.request]].pool]
   }
 
-  Layout { line_size, addresses, heap_size: heap.size }
+  (Layout { line_size, addresses, heap_size: heap.size }, separate)
 }
 
 // Adds a slot at the end, and returns its offset.
@@ -72,17 +89,24 @@ fn Pool.grow(edit self, size: Int, alignment: Alignment) -> Int {
   offset
 }
 
-// Returns the slot classes, the index of each request's class, and the number of pools. Doing this
-// for each request keeps hashing out of the loop over the blocks.
-fn classify(trace: Trace, line_size: LineSize, fixes: [Fix]) -> (List<SlotClass>, List<Int>, Int) {
+// Returns the slot classes, the index of each request's class, and each pool's first request.
+// Doing this for each request keeps hashing out of the loop over the blocks.
+fn classify(
+  trace: Trace,
+  line_size: LineSize,
+  fixes: [Fix],
+) -> (List<SlotClass>, List<Int>, List<Int>) {
   remedies = Map.of(fixes, fix => (fix.label, fix.remedy))
   if remedies.size != fixes.size { panic("a label has two fixes") }
 
   var pool_ids = Map.of_pairs([(PoolOwner.everyone, shared_pool)])
-  var class_ids = Map<SlotClass, Int>(), class_of_request = List<Int>()
-  for request in trace.requests {
+  var class_ids = Map<SlotClass, Int>()
+  var class_of_request = List<Int>()
+  var first_requests: List<Int> = [0]
+  for id, request in trace.requests {
     remedy = remedies.get(request.label)
     pool = copy pool_ids.get_or_insert(pool_owner(request, remedy), pool_ids.size)
+    if pool == first_requests.size { first_requests.push(id) }
 
     // An empty block still gets an address of its own, as it does from malloc.
     unit = if remedy == :pad { line_size } else { 1 }
@@ -95,7 +119,7 @@ fn classify(trace: Trace, line_size: LineSize, fixes: [Fix]) -> (List<SlotClass>
     class_of_request.push(class_ids.get_or_insert(class, class_ids.size))
   }
 
-  (class_ids.keys(), class_of_request, pool_ids.size)
+  (class_ids.keys(), class_of_request, first_requests)
 }
 
 fn pool_owner(request: Request, remedy: Remedy?) -> PoolOwner {

@@ -7,6 +7,7 @@ import system
 import ./advice { Budget }
 import ./diagnosis { diagnose }
 import ./heap { LineSize, lay_out }
+import ./measuring { Meter }
 import ./report
 import ./search { LabelLimit }
 import ./traces { BadLine, Trace }
@@ -35,8 +36,9 @@ fn read_trace(file: cli.FileOrDash?) -> Trace {
 fn analyze(trace: Trace, line_size: LineSize, budget: Budget, label_limit: LabelLimit) -> Text {
   layout = lay_out(trace, line_size, [])
   before = diagnose(trace, layout)
-  proposal = search.propose(trace, line_size, budget, label_limit, before)
-  steps = advice.recommend(trace, line_size, budget, proposal.fixes)
+  var meter = Meter.new(trace, line_size)
+  proposal = search.propose(edit meter, budget, label_limit, before, layout.heap_size)
+  steps = advice.recommend(edit meter, budget, proposal.fixes)
   after = diagnose(trace, lay_out(trace, line_size, proposal.fixes[..advice.fix_count(steps)]))
   report.findings(trace, layout, before)
     + report.recommendations(trace, budget, proposal, steps, after)

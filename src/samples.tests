@@ -43,6 +43,43 @@ pub fn generate(seed: u64) -> Sample {
   Sample { events, line_size: [1, 8, 16, 16, 32, 32, 64][rng.below(7)] }
 }
 
+// Makes a trace that begins by allocating runs of blocks that are never freed, and goes on like
+// those above. Some blocks and accesses span many lines, and some blocks are private or read-only.
+pub fn generate_server(seed: u64) -> Sample {
+  var rng = random.new(seed), events = List<Event>(), blocks = List<(Int, Int)>(), label = 0
+  var live = List<Int>()
+  settled = rng.between(1, 30)
+  threads = [2, 3, 3, 20, 200][rng.below(5)]
+  for _ in 0..settled + rng.between(1, 250) {
+    choice = rng.below(20)
+    if blocks.size < settled or choice < 2 {
+      if rng.chance(0.4) { label = rng.below(7) }
+      (thread, size) =
+        (rng.below(threads), [0, 1, 4, 8, 8, 8, 24, 24, 40, 64, 88, 400][rng.below(12)])
+      events.push(:alloc(thread, label, size, [1, 4, 8, 8, 16, 16, 16, 64, 256][rng.below(9)]))
+      live.push(blocks.size)
+      blocks.push((thread, size))
+    } else if choice < 4 {
+      if live.size > settled {
+        events.push(:free(live.remove(rng.between(settled, live.size - 1))))
+      }
+    } else {
+      block = live[rng.below(live.size)]
+      (owner, size) = blocks[block]
+      thread = if block % 3 == 0 or rng.chance(0.6) { owner } else { rng.below(threads) }
+      offset = if rng.chance(0.2) { 0 } else { rng.below(max(size, 1)) }
+      length = min(size - offset, [1, 8, 8, rng.between(1, 200), size][rng.below(5)])
+      events.push(:access(thread, block, offset, length, block % 5 != 1 and rng.chance(0.5)))
+    }
+  }
+
+  Sample { events, line_size: [1, 8, 16, 32, 64, 64, 64, 128, 4096][rng.below(9)] }
+}
+
+pub fn generate_either(seed: u64) -> Sample {
+  if seed % 2 == 0 { generate(seed) } else { generate_server(seed) }
+}
+
 pub fn Sample.trace(self) -> Trace {
   var text = "", blocks = 0
   for event in @events {

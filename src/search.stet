@@ -3,12 +3,11 @@
 // Moving one label shifts the others, which can end some fights and start new ones. So nothing is
 // estimated: each plan is laid out and replayed. There are too many plans to try them all, so the
 // search improves its best plan a step at a time, until no step helps.
-import parallel
-import ./advice { Budget, Outcome }
-import ./batch { Batch }
+import ./advice { Budget }
 import ./diagnosis { Diagnosis, diagnose }
-import ./heap { Fix, LineSize, Remedy, lay_out }
-import ./traces { LabelId, Trace }
+import ./heap { Fix, Remedy, lay_out }
+import ./measuring { Meter, Outcome }
+import ./traces { LabelId }
 
 pub type LabelLimit = Int where it >= 1, "must be at least 1"
 
@@ -25,28 +24,19 @@ fn Plan.rank(self) -> (Int, Int, Int) { (@outcome.changes, @fixes.size, @outcome
 // Taking the best saving per byte can leave too little for a large one. So both are tried.
 type Strategy = largest_saving | saving_per_byte
 
-type Search {
-  trace: read Trace,
-  line_size: LineSize,
-  budget: Budget,
-  baseline_size: Int,
-  tried: List<LabelId> = [],
+type Search { max_size: Int, tried: List<LabelId> = [] }
 
-  // The key is sorted by label, and the value is none if those fixes don't fit.
-  measured: Map<List<Fix>, Outcome?> = Map(),
-}
-
-// `baseline` is the diagnosis with no fixes. Only labels that are blamed for placement are tried,
-// the worst first, and no more than `label_limit` of them.
+// `baseline` is the diagnosis with no fixes, and `baseline_size` is that heap's size. Only labels
+// that are blamed for placement are tried, the worst first, and no more than `label_limit` of them.
 pub fn propose(
-  trace: Trace,
-  line_size: LineSize,
+  edit meter: Meter,
   budget: Budget,
   label_limit: LabelLimit,
   baseline: Diagnosis,
+  baseline_size: Int,
 ) -> Proposal {
-  baseline_size = lay_out(trace, line_size, []).heap_size
-  var search = Search { trace, line_size, budget, baseline_size }
+  trace = meter.trace
+  var search = Search { max_size: baseline_size.checked_add(budget) else Int.max_value() }
   var best = Plan {
     fixes: [],
     outcome: Outcome { changes: baseline.total(), heap_size: baseline_size },
@@ -58,36 +48,50 @@ pub fn propose(
       if search.tried.size < label_limit { search.tried.push_unique(label) }
     }
 
-    best = search.improve(best, blame)
+    if search.tried.is_empty() { return Proposal { fixes: [], tried: [] } }
+    best = search.improve(edit meter, best, blame)
       else return Proposal { fixes: best.fixes, tried: search.tried }
-    blame = diagnose(trace, lay_out(trace, line_size, best.fixes)).blame(trace)
+    blame = diagnose(trace, lay_out(trace, meter.line_size, best.fixes)).blame(trace)
   }
 }
 
 // Returns a better plan, if it can find one.
-fn Search.improve(edit self, plan: Plan, blame: [(LabelId, Int)]) -> Plan? {
-  var found = List<Plan>()
-  for strategy in Strategy.all { found.push(@climb(plan, strategy)) }
+fn Search.improve(self, edit meter: Meter, plan: Plan, blame: [(LabelId, Int)]) -> Plan? {
+  var found = @climb(edit meter, plan)
   found.retain(other => other.rank() < plan.rank())
   if found.is_empty() {
     worst = blame.map(((label, _)) => label).filter(label => @tried.has(label))
-    found = @better_plans(plan, group_changes(plan.fixes, worst))
+    choices = group_changes(plan.fixes, worst)
+    found = better_plans(plan, choices, meter.measure(choices, @max_size))
   }
 
   found.min_by(other => other.rank())
 }
 
-// Changes one label at a time, for as long as that helps.
-fn Search.climb(edit self, start: Plan, strategy: Strategy) -> Plan {
-  var plan = copy start
-  loop {
-    options = @better_plans(plan, single_changes(plan.fixes, @tried))
-    next = match strategy {
-      :largest_saving => options.find_min_by(option => option.rank())
-      :saving_per_byte => options.find_min_by(option => (price(plan, option), option.rank()))
+// Changes one label at a time, for as long as that helps, and returns where each strategy ends.
+// They take their steps together, which gives the cores more to share.
+fn Search.climb(self, edit meter: Meter, start: Plan) -> List<Plan> {
+  var plans = List.filled(Strategy.all.size, start), climbing = Strategy.all.list()
+  while not climbing.is_empty() {
+    choices = climbing.map(strategy => single_changes(plans[Int(strategy)].fixes, @tried))
+    var outcomes = meter.measure(choices.flatten(), @max_size)
+    for at in reverse 0..climbing.size {
+      edit plan = plans[Int(climbing[at])]
+      own_outcomes = outcomes.split_off(outcomes.size - choices[at].size)
+      match climbing[at].next_step(plan, better_plans(plan, choices[at], own_outcomes)) {
+        some(next) => plan = next
+        none => climbing.remove(at)
+      }
     }
+  }
 
-    plan = options[next else return plan]
+  plans
+}
+
+fn Strategy.next_step(self, from: Plan, options: [Plan]) -> Plan? {
+  match self {
+    :largest_saving => options.min_by(option => option.rank())
+    :saving_per_byte => options.min_by(option => (price(from, option), option.rank()))
   }
 }
 
@@ -136,39 +140,13 @@ fn with_fix(fixes: [Fix], added: Fix) -> List<Fix> {
   changed
 }
 
-// Returns the choices that fit in the budget and beat the plan. New ones are replayed on all cores.
-fn Search.better_plans(edit self, plan: Plan, choices: [List<Fix>]) -> List<Plan> {
-  keys = choices.map(fixes => fixes.sorted_by(fix => fix.label))
-  unmeasured = Set.of(keys.filter(key => not @measured.has(key))).keys()
-  batches = unmeasured.chunks(batch.lanes).list()
-  outcomes = parallel.map(batches, plans => @measure_batch(plans)).flat_map(part => copy part)
-  for at, key in unmeasured { @measured[key] = outcomes[at] }
-
+// Returns the choices that beat the plan. One that doesn't fit in the budget has no outcome.
+fn better_plans(plan: Plan, choices: [List<Fix>], outcomes: [Outcome?]) -> List<Plan> {
   var better = List<Plan>()
   for at, fixes in choices {
-    outcome = @measured[keys[at]] else continue
-    option = Plan { fixes, outcome }
+    option = Plan { fixes, outcome: outcomes[at] else continue }
     if option.rank() < plan.rank() { better.push(option) }
   }
 
   better
-}
-
-// Returns each plan's outcome, or none for one that doesn't fit, which isn't replayed.
-fn Search.measure_batch(self, plans: [List<Fix>]) -> List<Outcome?> {
-  var replays = Batch.new(@trace, @line_size), affordable = List<(Int, Int)>()
-  for at, fixes in plans {
-    layout = lay_out(@trace, @line_size, fixes)
-    if layout.heap_size - @baseline_size > @budget { continue }
-    replays.add(layout)
-    affordable.push((at, layout.heap_size))
-  }
-
-  var outcomes = List<Outcome?>.filled(plans.size, none)
-  for lane, changes in replays.count_changes() {
-    (at, heap_size) = affordable[lane]
-    outcomes[at] = Outcome { changes, heap_size }
-  }
-
-  outcomes
 }

@@ -1,8 +1,13 @@
+import ./heap { LineSize }
+import ./measuring { measure }
 import ./model
 import ./samples { generate, parse }
+import ./traces { Trace }
 
 fn proposal_for(trace: Trace, line_size: LineSize, budget: Budget, limit: LabelLimit) -> Proposal {
-  propose(trace, line_size, budget, limit, diagnose(trace, lay_out(trace, line_size, [])))
+  layout = lay_out(trace, line_size, [])
+  var meter = Meter.new(trace, line_size)
+  propose(edit meter, budget, limit, diagnose(trace, layout), layout.heap_size)
 }
 
 // Returns the fixes as "pad x, pool y".
@@ -100,7 +105,8 @@ test "all of a plan is recommended" (seed: u64, budget: u8) {
   sample = generate(seed)
   trace = sample.trace()
   fixes = proposal_for(trace, sample.line_size, budget, 8).fixes
-  expect advice.fix_count(advice.recommend(trace, sample.line_size, budget, fixes)) == fixes.size
+  var meter = Meter.new(trace, sample.line_size)
+  expect advice.fix_count(advice.recommend(edit meter, budget, fixes)) == fixes.size
 }
 
 // Returns the fewest changes that any fixes for these labels can reach within the budget.
@@ -110,7 +116,7 @@ fn fewest_changes(trace: Trace, line_size: LineSize, budget: Budget, labels: [La
     plans += plans.flat_map(plan => Remedy.all.map(remedy => plan + [Fix { label, remedy }]))
   }
 
-  outcomes = plans.map(plan => advice.measure(trace, line_size, plan))
+  outcomes = plans.map(plan => measure(trace, line_size, plan))
   affordable = outcomes.filter(outcome => outcome.heap_size - outcomes[0].heap_size <= budget)
   affordable.map(outcome => outcome.changes).min() else panic("the empty plan always fits")
 }
@@ -123,8 +129,8 @@ test "on 100 small traces, it saves at least 95% of what trying every plan does"
     (trace, line_size) = (sample.trace(), sample.line_size)
     budget = line_size * (1 + seed % 6)
     proposal = proposal_for(trace, line_size, budget, 8)
-    before = advice.measure(trace, line_size, []).changes
-    saved += before - advice.measure(trace, line_size, proposal.fixes).changes
+    before = measure(trace, line_size, []).changes
+    saved += before - measure(trace, line_size, proposal.fixes).changes
     possible += before - fewest_changes(trace, line_size, budget, proposal.tried)
   }
 

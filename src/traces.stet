@@ -35,7 +35,21 @@ pub type Trace {
   pub readonly accesses: List<Access> = [],
 }
 
-pub fn Trace.label_of(self, block: BlockId) -> LabelId { @requests[@blocks[block].request].label }
+pub fn Trace.request_of(self, block: BlockId) -> Request { @requests[@blocks[block].request] }
+
+pub fn Trace.label_of(self, block: BlockId) -> LabelId { @request_of(block).label }
+
+// Returns how many of the first blocks are settled. Those are all allocated before anything is
+// freed, and stay live until the last allocation, so no layout gives one's slot to another block.
+pub fn Trace.settled_blocks(self) -> Int {
+  last_allocation = @heap_events.find_last_where(event => event is :allocate(_)) else 0
+  var settled = @blocks.size
+  for event in @heap_events[..last_allocation] {
+    if event is :free(block) { settled = min(settled, block) }
+  }
+
+  settled
+}
 
 pub table Problem | message: Str {
   unknown_event   | "expected alloc, read, write or free"

@@ -1,0 +1,75 @@
+import ./samples { generate_either, generate_server, parse, random_fixes }
+
+fn expect_same_as_plain(edit meter: Meter, plans: [List<Fix>], max_size: Int) {
+  expected = plans.map(fixes => {
+    outcome = measure(meter.trace, meter.line_size, fixes)
+    if outcome.heap_size <= max_size { outcome } else { none }
+  })
+
+  expect meter.measure(plans, max_size) == expected
+}
+
+fn each_single_fix(trace: Trace) -> List<List<Fix>> {
+  var plans: List<List<Fix>> = [[]]
+  for label in 0..trace.labels.size {
+    for remedy in Remedy.all { plans.push([Fix { label: u32(label), remedy }]) }
+  }
+
+  plans
+}
+
+// The later rounds reuse what the earlier ones measured, or refused to, and may move more labels.
+test "each outcome is that of a plain layout and a full replay" (seed: u64, budget: u8) {
+  sample = generate_either(seed)
+  trace = sample.trace()
+  var meter = Meter.new(trace, sample.line_size)
+  max_size = measure(trace, sample.line_size, []).heap_size + budget
+  for labels in [2, 4, 4, 7] {
+    plans = List.filled_by(6, at => {
+      random_fixes(trace, seed +% u64(labels + at)).filter(fix => fix.label < labels)
+    })
+
+    expect_same_as_plain(edit meter, plans, max_size)
+    expect_same_as_plain(edit meter, plans.first_items(3), Int.max_value())
+  }
+}
+
+test "the generated traces have many zones" {
+  counts = List.filled_by(20, seed => {
+    sample = generate_server(u64(seed))
+    trace = sample.trace()
+    var meter = Meter.new(trace, sample.line_size)
+    expect_same_as_plain(edit meter, each_single_fix(trace), Int.max_value())
+    meter.zones.size
+  })
+
+  expect counts.count(count => count >= 4) >= 5
+}
+
+test "a trace that's too large for probes, in any way, is measured plainly" {
+  blocks = "alloc t a x 8\nalloc t b y 8\n"
+  writes = "write 1 a 0 8\nwrite 2 b 0 8\n".repeat(3)
+  many_threads = List.filled_by(3500, thread => "read {thread} a 0 8\n").join("")
+  trace = parse(
+    each(
+      "alloc t arena z {1 << 40}\n{blocks}{writes}",
+      "alloc t arena z {1 << 29}\n{blocks}{writes}",
+      "{blocks}alloc t far z 8 {1 << 40}\n{writes}",
+      "{blocks}alloc t big z 4000000\n{writes}" + "write 1 big 0 4000000\n".repeat(4),
+      "{blocks}{many_threads}{writes}",
+    )
+  )
+
+  var meter = Meter.new(trace, 64)
+  plans: List<List<Fix>> = [[], [Fix { label: 0, remedy: :pool }, Fix { label: 1, remedy: :pad }]]
+  expect_same_as_plain(edit meter, plans, Int.max_value())
+  expect_same_as_plain(edit meter, plans, measure(trace, 64, []).heap_size)
+}
+
+test "owners carry over from one part of a long trace to the next" {
+  trace = parse("alloc t a x 8\nalloc t b y 8\n" + "write 1 a 0 8\nread 2 b 0 8\n".repeat(33_000))
+  var meter = Meter.new(trace, 64)
+  expect meter.measure([[], [Fix { label: 0, remedy: :pad }]], 1000)
+      .map(outcome => outcome?.changes)
+    == [65_999, 0]
+}
