@@ -5,6 +5,7 @@
 // If one of them changes its owner at any time in the turn, then the line would have had to move
 // wherever the other blocks were. Judging only the turn's first access would blame a private block
 // that's written just before a shared one.
+import ./accesses { each_access }
 import ./heap { Layout }
 import ./line_table { LineTable }
 import ./ownership { Action, Holder, ThreadId }
@@ -80,7 +81,7 @@ pub fn diagnose(trace: Trace, layout: Layout) -> Diagnosis {
   var diagnosis = Diagnosis {}, lines = List<ContestedLine>()
   var positions = find_contested(trace, layout, edit lines)
   shift = layout.line_size.trailing_zeros()
-  for access in trace.accesses {
+  each_access(trace.chunks, access => {
     block_start = layout.addresses[access.block]
     start = block_start + access.offset
     end = start + access.size
@@ -94,7 +95,7 @@ pub fn diagnose(trace: Trace, layout: Layout) -> Diagnosis {
 
       line.touch(access.block, access.action, block_start, start, end)
     }
-  }
+  })
 
   for line in lines { diagnosis.end_turn(line) }
 

@@ -11,7 +11,7 @@ const listed_lines_per_access = 4
 pub type LineTable<T> { listed: List<T>, others: Map<Int, T>, initial: T }
 
 pub fn max_listed_lines(trace: Trace) -> Int {
-  min_listed_lines + listed_lines_per_access * trace.accesses.size
+  min_listed_lines + listed_lines_per_access * trace.access_count
 }
 
 pub fn for_replay<T: Plain>(trace: Trace, layout: Layout, initial: T) -> LineTable<T> {

@@ -8,7 +8,7 @@
 pub type ThreadId = u32 where it < (1 << 31) - 2
 
 // A thread's read or write.
-pub type Action { bits: u32 } where 2 <= bits < several_readers
+pub type Action { pub readonly bits: u32 } where 2 <= bits < several_readers
 
 // Who holds a piece of memory: nobody, one reader, one writer or several readers.
 pub type Holder = distinct u32
@@ -20,6 +20,12 @@ pub inline fn Action.new(thread: ThreadId, is_write: Bool) -> Action {
   claim result.thread() == thread and result.is_write() == is_write
 
   Action { bits: (thread + 1) * 2 + if is_write { 1 } else { 0 } }
+}
+
+pub inline fn Action.from_bits(bits: u32) -> Action {
+  require 2 <= bits < several_readers
+
+  Action { bits }
 }
 
 pub inline fn Action.thread(self) -> ThreadId { @bits / 2 - 1 }

@@ -19,7 +19,7 @@ pub fn findings(trace: Trace, layout: Layout, diagnosis: Diagnosis) -> Text {
 
 fn summary(trace: Trace, layout: Layout) -> Text {
   counts = [
-    trace.accesses.size.with_noun("access", "accesses"),
+    trace.access_count.with_noun("access", "accesses"),
     trace.blocks.size.with_noun("block"),
     trace.labels.size.with_noun("label"),
     trace.threads.size.with_noun("thread"),
@@ -74,7 +74,7 @@ fn worst_fights(trace: Trace, diagnosis: Diagnosis) -> Text {
 fn party_cells(trace: Trace, party: Party) -> List<Text> {
   block = trace.blocks[party.block]
   label = trace.labels[trace.label_of(party.block)]
-  ["{block.name}@{block.line_number} ({label})", trace.threads[party.thread]]
+  ["{trace.name_of(party.block)}@{block.line_number} ({label})", trace.threads[party.thread]]
 }
 
 table describe_remedy(remedy: Remedy) -> Str {

@@ -1,5 +1,6 @@
 // Traces for the tests of every module.
 import random
+import ./accesses { Access, each_access }
 import ./heap { Fix, LineSize, Remedy }
 import ./traces { Reader, Trace }
 
@@ -7,6 +8,12 @@ pub fn parse(text: [u8]) -> Trace {
   var reader = Reader.new()
   for line in text.split('\n') { reader.add_line(line) }
   reader.finish()
+}
+
+pub fn all_accesses(trace: Trace) -> List<Access> {
+  var all = List<Access>()
+  each_access(trace.chunks, access => all.push(access))
+  all
 }
 
 // An event of a generated trace. Its blocks are numbered from 0, in the order of their allocation.

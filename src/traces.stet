@@ -1,7 +1,10 @@
 // Reads a trace, checks it, and stores it in a form that's quick to replay: every name becomes an
 // index. Nothing here has an address, since that depends on the layout.
+import ./accesses { Access, Chunk }
+import ./names { Names }
 import ./ownership { Action, ThreadId }
 
+const chunk_size = 1 << 13
 const default_alignment = 16  // What malloc gives on 64-bit systems.
 
 // A layout adds at most a few lines to each block, so under this limit no address can overflow.
@@ -11,6 +14,7 @@ const max_total_bytes = 1 << 62
 pub type LabelId = u32
 pub type RequestId = u32
 pub type BlockId = u32
+pub type NameId = u32
 
 pub type Alignment = Int where it.is_power_of_two()
 
@@ -18,12 +22,9 @@ pub type Alignment = Int where it.is_power_of_two()
 pub data Request { label: LabelId, thread: ThreadId, size: Int, alignment: Alignment }
 
 // One allocation. Its name can be used again once it's freed, so the line tells them apart.
-pub data Block { name: Text, line_number: Int, request: RequestId }
+pub data Block { name: NameId, request: RequestId, line_number: Int }
 
 pub type HeapEvent = allocate(BlockId) | free(BlockId)
-
-// A read or a write of at least one byte, all inside a live block.
-pub data Access { block: BlockId, action: Action, offset: Int, size: Int }
 
 // Addresses don't depend on accesses, so the two kinds of event are kept in separate lists.
 pub type Trace {
@@ -32,7 +33,13 @@ pub type Trace {
   pub readonly requests: List<Request> = [],
   pub readonly blocks: List<Block> = [],
   pub readonly heap_events: List<HeapEvent> = [],
-  pub readonly accesses: List<Access> = [],
+  pub readonly chunks: List<Chunk> = [],
+  pub readonly access_count: Int = 0,
+  block_names: Names = Names.new(),
+}
+
+pub fn Trace.name_of(self, block: BlockId) -> Text {
+  @block_names.name(@blocks[block].name).into_text() else panic("names are checked as they're read")
 }
 
 pub fn Trace.request_of(self, block: BlockId) -> Request { @requests[@blocks[block].request] }
@@ -67,17 +74,20 @@ pub table Problem | message: Str {
 
 pub data BadLine { line_number: Int, problem: Problem }
 
+// What a name stands for now.
 type LiveBlock { id: BlockId, size: Int }
+
+const not_live = LiveBlock { id: 0, size: -1 }
 
 // Builds a Trace from its lines.
 pub type Reader {
   trace: Trace = Trace {},
   line_number: Int = 0,
   total_bytes: Int = 0,
-  label_ids: Map<List<u8>, LabelId> = Map(),
-  thread_ids: Map<List<u8>, ThreadId> = Map(),
+  label_names: Names = Names.new(),
+  thread_names: Names = Names.new(),
   request_ids: Map<Request, RequestId> = Map(),
-  live: Map<List<u8>, LiveBlock> = Map(),
+  live: List<LiveBlock> = [],  // by name
 }
 
 pub fn Reader.new() -> Reader { Reader {} }
@@ -85,6 +95,19 @@ pub fn Reader.new() -> Reader { Reader {} }
 pub fn Reader.finish(take self) -> Trace { take @trace }
 
 pub fn Reader.add_line(edit self, line: [u8]) {
+  access = @read_line(line) else return
+  if (@trace.chunks.last()?.packed.size else chunk_size) == chunk_size {
+    @trace.chunks.push(Chunk {})
+  }
+
+  edit chunk = @trace.chunks[@trace.chunks.size - 1]
+  packed = chunk.pack(access)
+  chunk.packed.push(packed)
+  @trace.access_count += 1
+}
+
+// Checks a line and applies it, except that an access is returned for the caller to store.
+fn Reader.read_line(edit self, line: [u8]) -> Access? {
   @line_number += 1
 
   // The longest event has six words, so a seventh is enough to show that there are too many.
@@ -95,17 +118,17 @@ pub fn Reader.add_line(edit self, line: [u8]) {
     count += 1
   }
 
-  if count == 0 or words[0].starts_with("#") { return }
+  if count == 0 or words[0].starts_with("#") { return none }
   @add_event(words[0], words[1..count]) catch problem {
     fail BadLine { line_number: @line_number, problem }
   }
 }
 
-fn Reader.add_event(edit self, kind: [u8], fields: [[u8]]) {
+fn Reader.add_event(edit self, kind: [u8], fields: [[u8]]) -> Access? {
   if kind == "write" or kind == "read" {
     [thread, block, offset, size] = fields else fail Problem.bad_access
     action = Action.new(@thread_id(thread), kind == "write")
-    @access(action, block, number(offset), number(size))
+    return @access(action, block, number(offset), number(size))
   } else if kind == "alloc" {
     if not 4 <= fields.size <= 5 { fail Problem.bad_alloc }
     alignment = if fields.size == 5 { number(fields[4]) } else { default_alignment }
@@ -119,25 +142,32 @@ fn Reader.add_event(edit self, kind: [u8], fields: [[u8]]) {
     @allocate(fields[1], request)
   } else if kind == "free" {
     [name] = fields else fail Problem.bad_free
-    block = @live.swap_remove(name) else fail Problem.not_live
-    @trace.heap_events.push(:free(block.id))
+    @free(@trace.block_names.find(name) else fail Problem.not_live)
   } else {
     fail Problem.unknown_event
   }
+
+  none
 }
 
-fn Reader.access(edit self, action: Action, name: [u8], offset: Int, size: Int) {
-  block = @live.get(name) else fail Problem.not_live
+fn Reader.access(self, action: Action, name: [u8], offset: Int, size: Int) -> Access? {
+  block = @live[@trace.block_names.find(name) else fail Problem.not_live]
+  if block == not_live { fail Problem.not_live }
   if offset > block.size - size { fail Problem.outside_block }
-  if size > 0 {
-    @trace.accesses.push(Access { block: block.id, action, offset, size })
-  }
+  if size > 0 { Access { block: block.id, action, offset, size } } else { none }
 }
 
-fn Reader.allocate(edit self, name: [u8], request: Request) {
-  if @live.has(name) { fail Problem.already_live }
+fn Reader.allocate(edit self, word: [u8], request: Request) {
+  known = @trace.block_names.find(word)
+  if known is some(name) and @live[name] != not_live { fail Problem.already_live }
   if request.size > max_total_bytes - @total_bytes - request.alignment {
     fail Problem.heap_too_large
+  }
+
+  name = known else {
+    if word.utf8() is none { fail Problem.not_utf8 }
+    @live.push(not_live)
+    @trace.block_names.add(word)
   }
 
   @total_bytes += request.size + request.alignment
@@ -145,25 +175,27 @@ fn Reader.allocate(edit self, name: [u8], request: Request) {
   if request_id == @trace.requests.size { @trace.requests.push(request) }
 
   id = u32(@trace.blocks.size)
-  @trace.blocks.push(Block { name: text_of(name), line_number: @line_number, request: request_id })
+  @trace.blocks.push(Block { name, request: request_id, line_number: @line_number })
   @trace.heap_events.push(:allocate(id))
-  @live.put(copy name, LiveBlock { id, size: request.size })
+  @live[name] = LiveBlock { id, size: request.size }
+}
+
+fn Reader.free(edit self, name: NameId) {
+  if @live[name] == not_live { fail Problem.not_live }
+  @trace.heap_events.push(:free(@live[name].id))
+  @live[name] = not_live
 }
 
 fn Reader.thread_id(edit self, name: [u8]) -> ThreadId {
-  if @thread_ids.get(name) is some(known) { return known }
-  id = ThreadId(@trace.threads.size)
+  if @thread_names.find(name) is some(known) { return known }
   @trace.threads.push(text_of(name))
-  @thread_ids.put(copy name, id)
-  id
+  @thread_names.add(name)
 }
 
 fn Reader.label_id(edit self, name: [u8]) -> LabelId {
-  if @label_ids.get(name) is some(known) { return known }
-  id = u32(@trace.labels.size)
+  if @label_names.find(name) is some(known) { return known }
   @trace.labels.push(text_of(name))
-  @label_ids.put(copy name, id)
-  id
+  @label_names.add(name)
 }
 
 fn number(word: [u8]) -> Int { word.parse_digits(10) else fail Problem.bad_number }

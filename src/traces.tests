@@ -1,4 +1,4 @@
-import ./samples { parse }
+import ./samples { all_accesses, parse }
 
 test "names become indexes, and a freed block's name can be used again" {
   trace = parse("""
@@ -17,12 +17,13 @@ test "names become indexes, and a freed block's name can be used again" {
     Request { label: 1, thread: 0, size: 100, alignment: 16 },
   ]
   expect trace.blocks == [
-    Block { name: "a", line_number: 2, request: 0 },
-    Block { name: "a", line_number: 6, request: 1 },
-    Block { name: "b", line_number: 7, request: 0 },
+    Block { name: 0, line_number: 2, request: 0 },
+    Block { name: 0, line_number: 6, request: 1 },
+    Block { name: 1, line_number: 7, request: 0 },
   ]
+  expect trace.name_of(1) == "a" and trace.name_of(2) == "b"
   expect trace.heap_events == [:allocate(0), :free(0), :allocate(1), :allocate(2)]
-  expect trace.accesses == [
+  expect all_accesses(trace) == [
     Access { block: 0, action: Action.new(1, true), offset: 4, size: 4 },
     Access { block: 1, action: Action.new(0, false), offset: 0, size: 100 },
   ]
@@ -30,7 +31,7 @@ test "names become indexes, and a freed block's name can be used again" {
 
 test "an empty block and an empty access are allowed, and touch nothing" {
   trace = parse("alloc t a x 0\nwrite t a 0 0")
-  expect trace.blocks.size == 1 and trace.accesses.is_empty()
+  expect trace.blocks.size == 1 and all_accesses(trace).is_empty() and trace.access_count == 0
 }
 
 // Reads the line after two that leave `a` live with 8 bytes.

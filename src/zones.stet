@@ -5,11 +5,12 @@
 // is where they ended, and which of their blocks are on that last line, which is called the seam.
 // The changes on a seam are counted by the zone that comes after it.
 import parallel
+import ./accesses { Chunk, each_access }
 import ./heap { LineSize }
 import ./probes { Probe, Probes }
-import ./traces { Access, Alignment, BlockId, LabelId, Trace }
+import ./traces { Alignment, BlockId, LabelId, Trace }
 
-const accesses_per_part = 1 << 16
+const chunks_per_part = 8
 
 // With more probes than this for each access, the plain replay is as fast and takes less memory.
 const max_probes_per_access = 3
@@ -57,8 +58,8 @@ pub fn divide(trace: Trace, line_size: LineSize, movable: [LabelId]) -> List<Zon
   zones.parallel_each((_, edit zone) => zone.add_events(trace, line_size, positions))
 
   routes = route_blocks(trace, line_size, zones)
-  parts = parallel.map(trace.accesses.chunks(accesses_per_part).list(), accesses => {
-    make_probes(trace, accesses, line_size, zones, routes)
+  parts = parallel.map(trace.chunks.chunks(chunks_per_part).list(), chunks => {
+    make_probes(trace, chunks, line_size, zones, routes)
   })
 
   for part in take parts {
@@ -80,8 +81,11 @@ fn choose_zones(trace: Trace, line_size: LineSize, positions: [Int?]) -> List<Zo
 
   cuts = (spans.values().flat_map(span => [span.0, span.1]) + [settled]).sorted()
   var traffic = List.filled(settled + 1, 0)
-  for at in 0..trace.accesses.size by (trace.accesses.size / sample_size) | 1 {
-    traffic[min(trace.accesses[at].block, settled)] += 1
+  step = (trace.access_count / sample_size) | 1
+  for chunk in trace.chunks {
+    for at in 0..chunk.packed.size by step {
+      traffic[min(chunk.unpack(chunk.packed[at]).block, settled)] += 1
+    }
   }
 
   min_traffic = traffic.sum() / min_zone_share + 1
@@ -202,16 +206,16 @@ fn route_blocks(trace: Trace, line_size: LineSize, zones: [Zone]) -> List<Route>
 // Returns the probes for each zone, or none if there would be too many.
 fn make_probes(
   trace: Trace,
-  accesses: [Access],
+  chunks: [Chunk],
   line_size: LineSize,
   zones: [Zone],
   routes: [Route],
 ) -> List<Probes>? {
   var made = List.filled(zones.size, List<Probe>())
-  var allowance = max_probes_per_access * accesses_per_part
-  for access in accesses {
+  var allowance = max_probes_per_access * max(chunks.sum(chunk => chunk.packed.size), 1 << 16)
+  each_access(chunks, access => {
     allowance -= 1 + access.size / line_size
-    if allowance < 0 { return none }
+    if allowance < 0 { return }
 
     (route, action) = (routes[access.block], access.action)
     zone = zones[route.zone]
@@ -226,7 +230,8 @@ fn make_probes(
         }
       }
     })
-  }
+  })
 
+  if allowance < 0 { return none }
   made.map(part => Probes.of(part))
 }
