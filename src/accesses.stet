@@ -10,6 +10,8 @@ pub data Access { block: BlockId, action: Action, offset: Int, size: Int }
 // fit has a size of 0, and its position in a separate list in place of the offset and the block.
 pub type Packed = distinct u64
 
+const prefetch_distance = 256
+
 const action_bits = 10
 const size_bits = 9
 const offset_bits = 21
@@ -35,6 +37,23 @@ pub inline fn Packed.new(block: u32, action: u32, offset: Int, size: Int) -> Pac
   )
 }
 
+// Returns the bits of an access by no thaction to block 0, or 0 if it isn't valid or doesn't fit.
+pub inline fn partly_packed(is_valid: Bool, is_write: Bool, offset: u64, size: u64) -> u64 {
+  bits = (offset <<% offset_shift) | (size <<% action_bits) | if is_write { 1 } else { 0 }
+  if is_valid & (offset < 1 << offset_bits) & (size != 0) & (size < 1 << size_bits) {
+    bits
+  } else {
+    0
+  }
+}
+
+// Adds the thaction and the block to those bits. Returns 0 if they don't fit.
+pub inline fn complete(bits: u64, thaction: u32, block: u32) -> Packed {
+  action = (u64(thaction) + 1) * 2
+  if action >= 1 << action_bits or block >= 1 << block_bits { return Packed(0) }
+  Packed(bits | action | (u64(block) << block_shift))
+}
+
 pub inline fn Packed.block(self) -> BlockId { u32(u64(self) >> block_shift) }
 pub inline fn Packed.action_bits(self) -> u32 { u32(u64(self) & ((1 << action_bits) - 1)) }
 pub inline fn Packed.size(self) -> Int { Int((u64(self) >> action_bits) & ((1 << size_bits) - 1)) }
@@ -51,22 +70,38 @@ pub fn Chunk.pack(edit self, access: Access) -> Packed {
     return Packed.new(access.block, access.action.bits, access.offset, access.size)
   }
 
-  @large.push(access)
-  Packed(u64(@large.size - 1) << offset_shift)
+  add_large(edit @large, access)
+}
+
+// Returns the access with another block. `large` is that list of the chunk that will hold it.
+pub inline fn Packed.with_block(self, block: BlockId, edit large: List<Access>) -> Packed {
+  if block >= 1 << block_bits { return add_large(edit large, Access { ..@unpack(), block }) }
+  Packed((u64(self) & ((1 << block_shift) - 1)) | (u64(block) << block_shift))
+}
+
+fn add_large(edit large: List<Access>, access: Access) -> Packed {
+  large.push(access)
+  Packed(u64(large.size - 1) << offset_shift)
+}
+
+inline fn Packed.unpack(self) -> Access {
+  Access {
+    block: @block(),
+    action: Action.from_bits(@action_bits()),
+    offset: @offset(),
+    size: @size(),
+  }
 }
 
 pub inline fn Chunk.unpack(self, packed: Packed) -> Access {
-  if packed.size() == 0 { return @large[Int(u64(packed) >> offset_shift)] }
-  Access {
-    block: packed.block(),
-    action: Action.from_bits(packed.action_bits()),
-    offset: packed.offset(),
-    size: packed.size(),
-  }
+  if packed.size() == 0 { @large[Int(u64(packed) >> offset_shift)] } else { packed.unpack() }
 }
 
 pub inline fn each_access(chunks: [Chunk], visit: fn(Access)) {
   for chunk in chunks {
-    for packed in chunk.packed { visit(chunk.unpack(packed)) }
+    for at, packed in chunk.packed {
+      chunk.packed.prefetch(at + prefetch_distance)
+      visit(chunk.unpack(packed))
+    }
   }
 }

@@ -7,6 +7,7 @@ import system
 import ./advice { Budget }
 import ./diagnosis { diagnose }
 import ./heap { LineSize, lay_out }
+import ./loading
 import ./measuring { Meter }
 import ./report
 import ./search { LabelLimit }
@@ -27,12 +28,6 @@ Options is cli.Cli {
   labels as "--labels N"
 }
 
-fn read_trace(file: cli.FileOrDash?) -> Trace {
-  var reader = traces.Reader.new()
-  io.reader_or_stdin(file?.path()).each_line(line => reader.add_line(line))
-  reader.finish()
-}
-
 fn analyze(trace: Trace, line_size: LineSize, budget: Budget, label_limit: LabelLimit) -> Text {
   layout = lay_out(trace, line_size, [])
   before = diagnose(trace, layout)
@@ -50,7 +45,7 @@ fn report_error(exit_code: u8, message: Str) -> u8 {
 
 fn main() -> u8 {
   options = cli.read<Options>("falseshare") catch e { return cli.report(e) }
-  trace = read_trace(options.file) catch e {
+  trace = loading.load(options.file?.path()) catch e {
     return match e {
       BadLine(bad) => report_error(1, "line {bad.line_number}: {bad.problem.message}")
       io.Error(reason) => report_error(2, "{reason}")

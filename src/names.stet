@@ -1,49 +1,45 @@
 // Numbers names in the order that they're added. The usual short name is looked up as three words,
 // with no loop over its bytes.
 
-pub const max_key_size = 24
+// A name of less than `key_size` bytes, then a space, and then zeros. No name has a space in it.
+pub data Key { first: u64, second: u64, third: u64 }
 
-// A name of up to `max_key_size` bytes, none of which is 0, padded with zeros.
-pub type Key { first: u64, second: u64, third: u64 }
+const key_size = 24
 
-const key_masks: List<Key> = List.filled_by(max_key_size + 1, size => Key {
-  first: low_bytes(size),
-  second: low_bytes(size - 8),
-  third: low_bytes(size - 16),
-})
-
-fn low_bytes(count: Int) -> u64 {
-  if count >= 8 { u64.max_value() } else { (u64(1) << (8 * max(count, 0))) - 1 }
+// Takes the words at a name of `size` bytes that's followed by a space. If the name is too long,
+// the key has no space, and so it matches nothing.
+pub inline fn Key.of_words(first: u64, second: u64, third: u64, size: u64) -> Key {
+  Key {
+    first: through_byte(first, size, 0),
+    second: through_byte(second, size, 8),
+    third: through_byte(third, size, 16),
+  }
 }
 
-// Returns the key of the name that's the first `size` bytes of the text, none of which may be 0.
-pub inline fn Key.at_start(text: [u8], size: Int) -> Key {
-  require text.size >= max_key_size, 0 <= size <= max_key_size
-
-  mask = key_masks[size]
-  Key {
-    first: text.load_le64(0) & mask.first,
-    second: text.load_le64(8) & mask.second,
-    third: text.load_le64(16) & mask.third,
-  }
+// Clears the bytes after the one at `last`, in a word whose first byte is at `start`.
+inline fn through_byte(word: u64, last: u64, start: u64) -> u64 {
+  kept = word & (u64.max_value() >> ((56 -% 8 *% (min(last, start +% 7) -% start)) & 63))
+  if last >= start { kept } else { 0 }
 }
 
 fn Key.of(name: [u8]) -> Key? {
-  if name.size > max_key_size or name.has(0) { return none }
-  Key {
-    first: name.load_le64_padded(),
-    second: name[min(8, name.size)..].load_le64_padded(),
-    third: name[min(16, name.size)..].load_le64_padded(),
-  }
+  if name.size >= key_size { return none }
+  Key { first: key_word(name, 0), second: key_word(name, 8), third: key_word(name, 16) }
+}
+
+inline fn key_word(name: [u8], start: Size) -> u64 {
+  if name.size >= start + 8 { return name.load_le64(start) }
+  if name.size < start { return 0 }
+  name[start..].load_le64_padded() | (u64(' ') << (8 * (name.size - start)))
 }
 
 inline fn Key.hash(self) -> u64 {
-  mixed = (@first *% 0x9e37_79b9_7f4a_7c15) ^ @second ^ (@third *% 0xc2b2_ae3d_27d4_eb4f)
-  (mixed ^ (mixed >> 29)) *% 0xbf58_476d_1ce4_e5b9
+  mixed = ((@first +% @third.rotate_left(27)) *% 0x9e37_79b9_7f4a_7c15) ^ @second
+  (mixed ^ (mixed >> 32)) *% 0xbf58_476d_1ce4_e5b9
 }
 
-// No name has this key, since it has a 0 before another byte.
-const no_key = Key { first: 0, second: 0, third: 1 }
+// No name has this key, since it has no space.
+const no_key = Key { first: 0, second: 0, third: 0 }
 
 const min_slots = 256
 const slots_per_name = 3
@@ -61,8 +57,15 @@ pub fn Names.new() -> Names { Names {} }
 
 pub fn Names.size(self) -> Int { @keys.size }
 
-pub inline fn Names.find_key(self, key: Key) -> u32? {
-  var slot = Int(key.hash() >> @shift)
+// Returns where the search for a key begins.
+pub inline fn Names.first_slot(self, key: Key) -> u64 { key.hash() >> @shift }
+
+pub inline fn Names.prefetch_slot(self, slot: u64) { @slots.prefetch(Int.wrap(slot)) }
+
+pub inline fn Names.prefetch_key(self, slot: u64) { @keys.prefetch(Int(@slots[slot]) - 1) }
+
+pub inline fn Names.find_from(self, first_slot: u64, key: Key) -> u32? {
+  var slot = first_slot
   loop {
     entry = @slots[slot]
     if entry == 0 { return none }
@@ -71,12 +74,12 @@ pub inline fn Names.find_key(self, key: Key) -> u32? {
       return entry - 1
     }
 
-    slot = (slot + 1) & (@slots.size - 1)
+    slot = (slot + 1) & u64(@slots.size - 1)
   }
 }
 
 pub fn Names.find(self, name: [u8]) -> u32? {
-  if Key.of(name) is some(key) { @find_key(key) } else { @others.get(name) }
+  if Key.of(name) is some(key) { @find_from(@first_slot(key), key) } else { @others.get(name) }
 }
 
 // Adds a name that isn't there, and returns its id.
@@ -107,7 +110,7 @@ fn Names.push(edit self, key: Key) {
 
 fn Names.index(edit self, id: Int) {
   if @keys[id] == no_key { return }
-  var slot = Int(@keys[id].hash() >> @shift)
+  var slot = Int(@first_slot(@keys[id]))
   while @slots[slot] != 0 { slot = (slot + 1) & (@slots.size - 1) }
   @slots[slot] = u32(id + 1)
 }
@@ -117,7 +120,7 @@ pub fn Names.name(self, id: u32) -> List<u8> {
   key = @keys[id]
   if key != no_key {
     bytes = concat([key.first.le_bytes(), key.second.le_bytes(), key.third.le_bytes()])
-    return bytes[..bytes.find_or_end(0)]
+    return bytes[..bytes.find_or_end(' ')]
   }
 
   for name, other in @others {

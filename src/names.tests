@@ -17,10 +17,13 @@ test "names get ids in order, as they would from a Map" (shapes: List<(u8, Lette
 
 test "the table grows, and a key from a longer text finds the same name" {
   var names = Names.new()
-  texts = List.filled_by(1000, at => "{"x".repeat(at % 22)}{at}")
+  texts = List.filled_by(1000, at => "{"x".repeat(at % 21)}{at}")
   for text in texts { _ = names.add(text) }
   for at, text in texts {
-    expect names.find_key(Key.at_start(text + " y".repeat(12), text.size)) == u32(at)
+    line = text + " y".repeat(12)
+    words = [0, 8, 16].map(start => line.bytes.load_le64(start))
+    key = Key.of_words(words[0], words[1], words[2], u64(text.size))
+    expect names.find_from(names.first_slot(key), key) == u32(at)
   }
 
   expect names.size() == 1000 and names.find("y") is none

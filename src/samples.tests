@@ -2,11 +2,12 @@
 import random
 import ./accesses { Access, each_access }
 import ./heap { Fix, LineSize, Remedy }
+import ./scanning { KnownNames }
 import ./traces { Reader, Trace }
 
 pub fn parse(text: [u8]) -> Trace {
   var reader = Reader.new()
-  for line in text.split('\n') { reader.add_line(line) }
+  reader.add_piece(scanning.scan(text, KnownNames {}))
   reader.finish()
 }
 

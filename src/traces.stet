@@ -1,14 +1,16 @@
 // Reads a trace, checks it, and stores it in a form that's quick to replay: every name becomes an
 // index. Nothing here has an address, since that depends on the layout.
-import ./accesses { Access, Chunk }
+import ./accesses { Access, Chunk, Packed }
 import ./names { Names }
 import ./ownership { Action, ThreadId }
+import ./scanning { KnownNames, OtherLine, Piece }
 
-const chunk_size = 1 << 13
-const default_alignment = 16  // What malloc gives on 64-bit systems.
+pub const default_alignment = 16  // What malloc gives on 64-bit systems.
 
 // A layout adds at most a few lines to each block, so under this limit no address can overflow.
 const max_total_bytes = 1 << 62
+
+const prefetch_distance = 24
 
 // Indexes into a Trace's lists.
 pub type LabelId = u32
@@ -82,7 +84,7 @@ const not_live = LiveBlock { id: 0, size: -1 }
 // Builds a Trace from its lines.
 pub type Reader {
   trace: Trace = Trace {},
-  line_number: Int = 0,
+  pub readonly line_number: Int = 0,
   total_bytes: Int = 0,
   label_names: Names = Names.new(),
   thread_names: Names = Names.new(),
@@ -94,23 +96,82 @@ pub fn Reader.new() -> Reader { Reader {} }
 
 pub fn Reader.finish(take self) -> Trace { take @trace }
 
-pub fn Reader.add_line(edit self, line: [u8]) {
-  access = @read_line(line) else return
-  if (@trace.chunks.last()?.packed.size else chunk_size) == chunk_size {
-    @trace.chunks.push(Chunk {})
+// Brings a copy of the names up to date, and returns how many were new to it.
+pub fn Reader.share_names(self, edit known: KnownNames) -> Int {
+  before = known.blocks.size() + known.labels.size() + known.threads.size()
+  known.blocks.catch_up(@trace.block_names)
+  known.labels.catch_up(@label_names)
+  known.threads.catch_up(@thread_names)
+  known.blocks.size() + known.labels.size() + known.threads.size() - before
+}
+
+// Checks and applies the next lines. Their list becomes a chunk of the trace, with the accesses
+// moved up and given their blocks.
+pub fn Reader.add_piece(edit self, take piece: Piece) {
+  var chunk = Chunk { packed: take piece.lines }, at = 0, kept = 0
+  first_line = @line_number + 1
+  for other in piece.others {
+    (at, kept) = resolve_names(edit chunk, at, kept, @live, first_line)
+    @line_number = first_line + at
+    at += 1
+    access = @add_other(other, piece.text) catch problem {
+      fail BadLine { line_number: @line_number, problem }
+    }
+
+    packed = chunk.pack(access else continue)
+    chunk.packed[kept] = packed
+    kept += 1
   }
 
-  edit chunk = @trace.chunks[@trace.chunks.size - 1]
-  packed = chunk.pack(access)
-  chunk.packed.push(packed)
-  @trace.access_count += 1
+  (at, kept) = resolve_names(edit chunk, at, kept, @live, first_line)
+  @line_number = first_line + at - 1
+  chunk.packed.truncate(kept)
+  @trace.access_count += kept
+  @trace.chunks.push(chunk)
+}
+
+// Moves accesses from `from` to `to` until a line isn't one, and returns where both have got to.
+inline fn resolve_names(
+  edit chunk: Chunk,
+  from: Int,
+  to: Int,
+  live: [LiveBlock],
+  first_line: Int,
+) -> (Int, Int) {
+  edit lines = chunk.packed
+  var at = from, kept = to
+  while at < lines.size and lines[at].size() != 0 {
+    if lines.get(at + prefetch_distance) is some(soon) { live.prefetch(soon.block()) }
+    line = lines[at]
+    block = live[line.block()]
+    if line.offset() + line.size() > block.size {
+      problem: Problem = if block == not_live { :not_live } else { :outside_block }
+      fail BadLine { line_number: first_line + at, problem }
+    }
+
+    lines[kept] = line.with_block(block.id, edit chunk.large)
+    (at, kept) = (at + 1, kept + 1)
+  }
+
+  (at, kept)
 }
 
 // Checks a line and applies it, except that an access is returned for the caller to store.
-fn Reader.read_line(edit self, line: [u8]) -> Access? {
-  @line_number += 1
+fn Reader.add_other(edit self, line: OtherLine, text: [u8]) -> Access? {
+  match line {
+    :skipped => {}
+    :access(access) => return @access(access.action, access.block, access.offset, access.size)
+    :allocate(name, request) => @allocate(name, request)
+    :allocate_new(name, request) => @allocate_named(text[name.start..name.end], request)
+    :free(name) => @free(name)
+    :unscanned(span) => return @add_words(text[span.start..span.end])
+  }
 
-  // The longest event has six words, so a seventh is enough to show that there are too many.
+  none
+}
+
+// The longest event has six words, so a seventh is enough to show that there are too many.
+pub inline fn first_words(line: [u8]) -> ([[u8]; 7], Int) {
   var words = [line[..0]; 7], count = 0
   for word in line.words() {
     if count == words.size { break }
@@ -118,17 +179,21 @@ fn Reader.read_line(edit self, line: [u8]) -> Access? {
     count += 1
   }
 
+  (words, count)
+}
+
+fn Reader.add_words(edit self, line: [u8]) -> Access? {
+  (words, count) = first_words(line)
   if count == 0 or words[0].starts_with("#") { return none }
-  @add_event(words[0], words[1..count]) catch problem {
-    fail BadLine { line_number: @line_number, problem }
-  }
+  @add_event(words[0], words[1..count])
 }
 
 fn Reader.add_event(edit self, kind: [u8], fields: [[u8]]) -> Access? {
   if kind == "write" or kind == "read" {
     [thread, block, offset, size] = fields else fail Problem.bad_access
     action = Action.new(@thread_id(thread), kind == "write")
-    return @access(action, block, number(offset), number(size))
+    (start, length) = (number(offset), number(size))
+    return @access(action, @name_id(block), start, length)
   } else if kind == "alloc" {
     if not 4 <= fields.size <= 5 { fail Problem.bad_alloc }
     alignment = if fields.size == 5 { number(fields[4]) } else { default_alignment }
@@ -139,10 +204,10 @@ fn Reader.add_event(edit self, kind: [u8], fields: [[u8]]) -> Access? {
       alignment: Alignment.of(alignment) else fail Problem.bad_alignment,
     }
 
-    @allocate(fields[1], request)
+    @allocate_named(fields[1], request)
   } else if kind == "free" {
     [name] = fields else fail Problem.bad_free
-    @free(@trace.block_names.find(name) else fail Problem.not_live)
+    @free(@name_id(name))
   } else {
     fail Problem.unknown_event
   }
@@ -150,24 +215,25 @@ fn Reader.add_event(edit self, kind: [u8], fields: [[u8]]) -> Access? {
   none
 }
 
-fn Reader.access(self, action: Action, name: [u8], offset: Int, size: Int) -> Access? {
-  block = @live[@trace.block_names.find(name) else fail Problem.not_live]
+fn Reader.access(self, action: Action, name: NameId, offset: Int, size: Int) -> Access? {
+  block = @live[name]
   if block == not_live { fail Problem.not_live }
   if offset > block.size - size { fail Problem.outside_block }
   if size > 0 { Access { block: block.id, action, offset, size } } else { none }
 }
 
-fn Reader.allocate(edit self, word: [u8], request: Request) {
-  known = @trace.block_names.find(word)
-  if known is some(name) and @live[name] != not_live { fail Problem.already_live }
+fn Reader.allocate_named(edit self, word: [u8], request: Request) {
+  if @trace.block_names.find(word) is some(name) { return @allocate(name, request) }
+
+  @live.push(not_live)
+  @allocate(@trace.block_names.add(word), request)
+  if word.utf8() is none { fail Problem.not_utf8 }
+}
+
+fn Reader.allocate(edit self, name: NameId, request: Request) {
+  if @live[name] != not_live { fail Problem.already_live }
   if request.size > max_total_bytes - @total_bytes - request.alignment {
     fail Problem.heap_too_large
-  }
-
-  name = known else {
-    if word.utf8() is none { fail Problem.not_utf8 }
-    @live.push(not_live)
-    @trace.block_names.add(word)
   }
 
   @total_bytes += request.size + request.alignment
@@ -184,6 +250,10 @@ fn Reader.free(edit self, name: NameId) {
   if @live[name] == not_live { fail Problem.not_live }
   @trace.heap_events.push(:free(@live[name].id))
   @live[name] = not_live
+}
+
+fn Reader.name_id(self, name: [u8]) -> NameId {
+  @trace.block_names.find(name) else fail Problem.not_live
 }
 
 fn Reader.thread_id(edit self, name: [u8]) -> ThreadId {

@@ -1,0 +1,135 @@
+import io
+import random
+import system { FakeDisk, FakeStdin }
+import ./accesses { Access }
+import ./samples { all_accesses, parse }
+import ./traces { BadLine, Block, HeapEvent, Request }
+
+with Fs, Disk, FileInfo, FileControl = FakeDisk.new(), Stdin = FakeStdin.new("")
+
+// All that a trace holds, apart from how it's divided into chunks.
+data Contents {
+  labels: List<Text>,
+  threads: List<Text>,
+  requests: List<Request>,
+  blocks: List<(Block, Text)>,
+  heap_events: List<HeapEvent>,
+  accesses: List<Access>,
+  access_count: Int,
+}
+
+type Loaded = trace(Contents) | refused(BadLine)
+
+fn contents(trace: Trace) -> Loaded {
+  :trace(Contents {
+    labels: trace.labels,
+    threads: trace.threads,
+    requests: trace.requests,
+    blocks: List.filled_by(trace.blocks.size, id => (trace.blocks[id], trace.name_of(u32(id)))),
+    heap_events: trace.heap_events,
+    accesses: all_accesses(trace),
+    access_count: trace.access_count,
+  })
+}
+
+// `parse` knows no names in advance, so the Reader reads every line itself, word by word.
+fn expect_same_as_plain(text: [u8], piece_size: Size) {
+  expected = contents(parse(text.strip_prefix("\u{feff}") else text)) catch bad { :refused(bad) }
+  io.save("trace", text)
+  from_file = contents(load("trace", piece_size)) catch BadLine(bad) { :refused(bad) }
+  from_stream = contents(load_stream(io.reader("trace"), piece_size)) catch BadLine(bad) {
+    :refused(bad)
+  }
+
+  expect from_file == expected and from_stream == expected
+}
+
+// Makes names and numbers of every length around the quick scan's limits.
+fn valid_trace(edit rng: random.Rng, lines: Int) -> List<u8> {
+  threads =
+    List.filled_by(3, at => "{at}".pad_start([1, 5, 7, 8, 14, 15, 16, 30][rng.below(8)], 't'))
+  names =
+    List.filled_by(5, at => "{at}".pad_start([1, 7, 8, 14, 16, 23, 24, 70][rng.below(8)], 'b'))
+  var text = ["", "\u{feff}"][rng.below(2)] + "", sizes = List<Int?>.filled(names.size, none)
+  ending = ["\n", "\n", "\r\n", " \n"][rng.below(4)]
+  for _ in 0..lines {
+    (thread, block) = (threads[rng.below(3)], rng.below(names.size))
+    match sizes[block] {
+      none => {
+        size = [0, 8, 600, 3_000_000, 1 << 40][rng.below(5)]
+        text.add("alloc {thread} {names[block]} l{rng.below(3)} {size}{["", " 8"][rng.below(2)]}")
+        sizes[block] = size
+      }
+      some(size) => if rng.chance(0.1) {
+        text.add("free {names[block]}")
+        sizes[block] = none
+      } else if rng.chance(0.05) {
+        text.add(["", "# read 1 a 0 8", "  "][rng.below(3)])
+      } else {
+        offset = rng.between(0, min(size, 10.pow(rng.below(10))))
+        length = rng.between(0, min(size - offset, 10.pow(rng.below(4))))
+        kind = ["read ", "write ", "read ", "write ", "read\t", " write "][rng.below(6)]
+        text.add("{kind}{thread} {names[block]} {offset} {length.zero_pad(rng.below(10))}")
+      }
+    }
+
+    text.add(ending)
+  }
+
+  if rng.chance(0.5) { _ = text.pop() }
+  text.into_bytes()
+}
+
+test "a trace is read in pieces as it would be line by line" (seed: u64) {
+  var rng = random.new(seed)
+  lines = rng.below(300)
+  expect_same_as_plain(valid_trace(edit rng, lines), [7, 100, 700, 1500][rng.below(4)])
+}
+
+test "so is a trace with a damaged byte, or else the same line is refused" (seed: u64) {
+  var rng = random.new(seed)
+  var text = valid_trace(edit rng, 120)
+  bytes = concat([" \t\r\n09:/#b", [u8(0), 11, 0xb0, 0xff]])
+  (at, byte) = (rng.below(text.size), bytes[rng.below(bytes.size)])
+  match rng.below(3) {
+    0 => text[at] = byte
+    1 => text.insert(at, byte)
+    else => text.remove(at)
+  }
+
+  expect_same_as_plain(text, 600)
+}
+
+test "the quick scan takes no line that the Reader would refuse, or read in another way" {
+  line = each(
+    "write 1 a 1 8",
+    "write 1 a 9 0",
+    "write 1 b 0 8",
+    "write 1 a 0 8 8",
+    "write 1 a 0 8\r\r",
+    "write 1 a 0 \r",
+    "write 1 a 0",
+    "write 1 a  8",
+    "write 1 a\u{0} 0 8",
+    "write 1\u{0} a 0 8",
+    "write 1 a\t0 0 8",
+    "write 1 a 0 :",
+    "write 1 a / 1",
+    "write 1 a +0 8",
+    "write 1 a 000000001 1",
+    "write 1 a 0 000000008",
+    "writes 1 a 0 8",
+    "write\n1 a 0 8",
+    "write 1 a 0\n 8",
+    "write 1 a\n 0 8",
+  )
+
+  filler = "read 1 a 0 8\n".repeat(20)
+  expect_same_as_plain("alloc 1 a x 8\nalloc 1 b x 8\nfree b\n{filler}{line}\n{filler}", 250)
+}
+
+test "lines may be very short or very long, and there may be more threads than pack" {
+  threads = List.filled_by(520, thread => "write {thread} a 0 8\n").join("")
+  body = each("\n".repeat(3000), "#{"x".repeat(3000)}\n", threads.repeat(3))
+  expect_same_as_plain("alloc 1 a x 8\n{body}read 1 a 0 8", 500)
+}
