@@ -1,6 +1,8 @@
 import ./heap { Fix, lay_out }
 import ./model
-import ./samples { Sample, generate, parse, random_fixes }
+import ./plain_diagnosis
+import ./samples { Sample, generate, generate_either, parse, random_fixes }
+import ./replay
 
 // The blocks a, b and c share a line, and the events are separated by semicolons.
 fn neighbors(events: Str) -> Trace {
@@ -35,17 +37,17 @@ test "memory that's reused by another thread counts as the same bytes" {
 test "a fight names both blocks, and a label is blamed once for each of its changes" {
   trace = neighbors("read 1 a 0 8; read 2 c 0 8; write 2 b 0 8; write 3 c 0 8")
   diagnosis = diagnose(trace, lay_out(trace, 64, []))
-  expect diagnosis.fights.values()[0] == Fight {
+  expect diagnosis.fights[0] == Fight {
     first: Party { block: 0, thread: 1 },
     second: Party { block: 1, thread: 2 },
-    line_address: 0,
     changes: 1,
   }
 
-  expect diagnosis.count(:same_bytes) == 1 and diagnosis.blame(trace) == [(0, 1), (1, 1)]
+  expect diagnosis.fights[0].line_address(lay_out(trace, 64, [])) == 0
+  expect diagnosis.count(:same_bytes) == 1 and diagnosis.blame == [(0, 1), (1, 1)]
 
   rivals = neighbors("write 1 a 0 8; write 2 b 0 8; write 3 c 0 8; write 2 b 0 8")
-  expect diagnose(rivals, lay_out(rivals, 64, [])).blame(rivals) == [(1, 3), (0, 1)]
+  expect diagnose(rivals, lay_out(rivals, 64, [])).blame == [(1, 3), (0, 1)]
 }
 
 test "the causes and the fights are the model's" (seed: u64) {
@@ -56,11 +58,62 @@ test "the causes and the fights are the model's" (seed: u64) {
   diagnosis = diagnose(trace, layout)
   expected = model.causes(sample, model.remedies_of(trace, fixes))
   expect diagnosis.changes == [expected.placement, expected.same_block, expected.same_bytes]
-  expect Map.of(diagnosis.fights.values(), fight => {
+  expect Map.of(diagnosis.fights, fight => {
     ((Int(fight.first.block), Int(fight.second.block)), fight.changes)
   }) == expected.pairs
 
   expect diagnosis.total() == replay.count_changes(trace, layout)
+}
+
+fn expect_same_as_plain(trace: Trace, layout: Layout, cores: Int) {
+  (diagnosis, expected) = (diagnose(trace, layout, cores), plain_diagnosis.diagnose(trace, layout))
+  expect diagnosis.changes == expected.changes and diagnosis.fights.size == expected.fights.size
+  var blamed = Map<LabelId, Int>()
+  for fight in diagnosis.fights {
+    Fight { first, second, changes } = fight
+    line_address = fight.line_address(layout)
+    expect expected.fights.get((first.block, second.block))
+      == plain_diagnosis.Fight { first, second, line_address, changes }
+    for label in Set.of([trace.label_of(first.block), trace.label_of(second.block)]) {
+      blamed.get_or_insert(label, 0) += changes
+    }
+  }
+
+  expect Map.of_pairs(diagnosis.blame) == blamed
+}
+
+test "any number of cores give the plain diagnosis" (seed: u64, cores: u8) {
+  sample = generate_either(seed)
+  trace = sample.trace()
+  layout = lay_out(trace, sample.line_size, random_fixes(trace, seed))
+  expect_same_as_plain(trace, layout, 1 + cores % 5)
+}
+
+// The extra block's label is fixed at random too, so it can be anywhere in the heap.
+test "so does a huge heap, and a trace with many threads" (
+  seed: u64,
+  is_huge: Bool,
+  is_busy: Bool,
+) {
+  var sample = generate_either(seed)
+  block = sample.events.count(event => event is :alloc(..))
+  sample.events.push(:alloc(0, 9, if is_huge { 1 << 50 } else { 8 }, 8))
+  for thread in 0..if is_busy { 520 } else { 3 } {
+    sample.events.push(:access(thread, block, if is_huge { (1 << 50) - 8 } else { 0 }, 8, true))
+  }
+
+  trace = sample.trace()
+  layout = lay_out(trace, sample.line_size, random_fixes(trace, seed))
+  expect_same_as_plain(trace, layout, 1 + Int(seed % 2))
+}
+
+test "the last thread that fits in a byte is told from the others, and so is the next" {
+  threads = each(126, 127)
+  var text = "alloc 0 a x 8\nalloc 0 b y 8\n"
+  for thread in 0..threads { text.add("read {thread} a 0 8\n") }
+  text.add("write {threads - 1} a 0 4\nwrite 0 b 0 8\nread {threads - 1} a 4 4\nread 0 a 0 1\n")
+  trace = parse(text)
+  expect_same_as_plain(trace, lay_out(trace, 64, []), 1)
 }
 
 test "a fight is between two threads and two places, and never involves a padded block" (
@@ -71,12 +124,12 @@ test "a fight is between two threads and two places, and never involves a padded
   fixes = random_fixes(trace, seed)
   layout = lay_out(trace, sample.line_size, fixes)
   diagnosis = diagnose(trace, layout)
-  for _, fight in diagnosis.fights {
+  for fight in diagnosis.fights {
     expect fight.first.thread != fight.second.thread
     expect layout.addresses[fight.first.block] != layout.addresses[fight.second.block]
   }
 
-  expect diagnosis.blame(trace).all(((label, _)) => not fixes.has(Fix { label, remedy: :pad }))
+  expect diagnosis.blame.all(((label, _)) => not fixes.has(Fix { label, remedy: :pad }))
 }
 
 // Each thread writes some blocks of its own in its turn, and a lock that they all share.

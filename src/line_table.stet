@@ -16,11 +16,11 @@ pub fn max_listed_lines(trace: Trace) -> Int {
 
 pub fn for_replay<T: Plain>(trace: Trace, layout: Layout, initial: T) -> LineTable<T> {
   lines = layout.heap_size.ceil_div(layout.line_size)
-  LineTable {
-    listed: List.filled(min(lines, max_listed_lines(trace)), initial),
-    others: Map(),
-    initial,
-  }
+  new(min(lines, max_listed_lines(trace)), initial)
+}
+
+pub fn new<T: Plain>(listed_lines: Int, initial: T) -> LineTable<T> {
+  LineTable { listed: List.filled(listed_lines, initial), others: Map(), initial }
 }
 
 pub inline fn LineTable.at<T: Plain>(edit self, line: Int) -> edit T {

@@ -2,6 +2,7 @@
 //
 // Reads a trace of allocations and accesses, and reports on its false sharing.
 import cli
+import cores
 import io
 import system
 import ./advice { Budget }
@@ -28,15 +29,23 @@ Options is cli.Cli {
   labels as "--labels N"
 }
 
-fn analyze(trace: Trace, line_size: LineSize, budget: Budget, label_limit: LabelLimit) -> Text {
+fn analyze(trace: Trace, options: Options, core_count: Int) -> Text {
+  (line_size, budget) = (options.line_size, options.budget)
   layout = lay_out(trace, line_size, [])
-  before = diagnose(trace, layout)
+  before = diagnose(trace, layout, core_count)
+  (findings, heap_size) = (report.findings(trace, layout, before), layout.heap_size)
+
   var meter = Meter.new(trace, line_size)
-  proposal = search.propose(edit meter, budget, label_limit, before, layout.heap_size)
+  proposal = search.propose(edit meter, budget, options.labels, before, heap_size, core_count)
   steps = advice.recommend(edit meter, budget, proposal.fixes)
-  after = diagnose(trace, lay_out(trace, line_size, proposal.fixes[..advice.fix_count(steps)]))
-  report.findings(trace, layout, before)
-    + report.recommendations(trace, budget, proposal, steps, after)
+  recommended = proposal.fixes[..advice.fix_count(steps)]
+  after = if recommended.size == proposal.fixes.size {
+    copy proposal.diagnosis
+  } else {
+    diagnose(trace, lay_out(trace, line_size, recommended), core_count)
+  }
+
+  findings + report.recommendations(trace, budget, proposal, steps, after)
 }
 
 fn report_error(exit_code: u8, message: Str) -> u8 {
@@ -52,7 +61,7 @@ fn main() -> u8 {
     }
   }
 
-  text = analyze(trace, options.line_size, options.budget, options.labels)
+  text = analyze(trace, options, cores.count())
   io.with_stdout(print => print(text)) catch e {
     return report_error(3, "the report is incomplete: {e}")
   }

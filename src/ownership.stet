@@ -56,6 +56,25 @@ pub inline fn Holder.apply(edit self, action: Action) -> Bool {
   has_rival & (combined % 2 == 1)
 }
 
+// A Holder in one byte, for traces with few threads, so that a vector has room for many.
+pub type SmallHolder = distinct u8
+
+pub const max_small_threads = 126
+const several_small_readers: u8 = 0xfe
+
+pub inline fn SmallHolder.nobody() -> SmallHolder { SmallHolder(0) }
+
+// Applies an action's bits if `mask` is 0xff, and does nothing if it's 0. Returns an odd number if
+// the ownership changed.
+pub inline fn SmallHolder.apply_masked(edit self, action: u8, mask: u8) -> u8 {
+  held = u8(self)
+  rival: u8 = if (held != 0) & ((held ^ action) & 0xfe != 0) { mask } else { 0 }
+  combined = held | (action & mask)
+  taken = if action & 1 == 1 { action } else { several_small_readers }
+  self = SmallHolder((taken & rival) | (combined & ~rival))
+  combined & rival
+}
+
 // The same rule without the packing, which the claims above compare it with.
 pub spec type Meaning = nobody | reader(Int) | writer(Int) | readers
 

@@ -2,10 +2,11 @@
 // replace any control characters.
 import unicode { Align }
 import ./advice { Budget, Recommendation }
-import ./diagnosis { Cause, Diagnosis, Party }
+import ./diagnosis { Diagnosis, Fight, Party }
 import ./heap { Fix, Layout, Remedy }
 import ./search { Proposal }
 import ./traces { Trace }
+import ./turns { Cause }
 
 const max_rows = 10
 
@@ -14,7 +15,7 @@ pub fn findings(trace: Trace, layout: Layout, diagnosis: Diagnosis) -> Text {
   summary(trace, layout)
     + causes("Ownership changes", diagnosis)
     + worst_labels(trace, diagnosis)
-    + worst_fights(trace, diagnosis)
+    + worst_fights(trace, layout, diagnosis.fights)
 }
 
 fn summary(trace: Trace, layout: Layout) -> Text {
@@ -46,7 +47,7 @@ fn causes(title: Str, diagnosis: Diagnosis) -> Text {
 }
 
 fn worst_labels(trace: Trace, diagnosis: Diagnosis) -> Text {
-  blame = diagnosis.blame(trace)
+  blame = diagnosis.blame
   if blame.is_empty() { return "" }
 
   var rows: List<List<Text>> = [["changes", "label"]]
@@ -57,14 +58,23 @@ fn worst_labels(trace: Trace, diagnosis: Diagnosis) -> Text {
   section(list_title("Labels blamed for placement", blame.size), rows, [:right])
 }
 
-fn worst_fights(trace: Trace, diagnosis: Diagnosis) -> Text {
-  var fights = diagnosis.fights.values()
+fn fight_order(fight: Fight) -> (Int, u32, u32) {
+  (-fight.changes, fight.first.block, fight.second.block)
+}
+
+fn worst_fights(trace: Trace, layout: Layout, fights: [Fight]) -> Text {
   if fights.is_empty() { return "" }
-  fights.sort_by(fight => (-fight.changes, fight.first.block, fight.second.block))
+
+  var worst = List<Fight>()
+  for fight in fights {
+    if worst.size == max_rows and fight_order(fight) > fight_order(worst[max_rows - 1]) { continue }
+    worst.insert(worst.partition_point(other => fight_order(other) < fight_order(fight)), fight)
+    worst.truncate(max_rows)
+  }
 
   var rows: List<List<Text>> = [["changes", "line", "block", "thread", "block", "thread"]]
-  for fight in fights.first_items(max_rows) {
-    row: List<Text> = [fight.changes.with_commas(), "0x{fight.line_address.hex(1)}"]
+  for fight in worst {
+    row: List<Text> = [fight.changes.with_commas(), "0x{fight.line_address(layout).hex(1)}"]
     rows.push(row + party_cells(trace, fight.first) + party_cells(trace, fight.second))
   }
 
@@ -95,7 +105,7 @@ pub fn recommendations(
     return "\nNo recommendations: placement causes no changes.\n"
   }
 
-  untried = after.blame(trace).count(((label, _)) => not proposal.tried.has(label))
+  untried = after.blame.count(((label, _)) => not proposal.tried.has(label))
   reminder = if untried == 0 {
     ""
   } else {

@@ -11,8 +11,8 @@ import ./traces { LabelId }
 
 pub type LabelLimit = Int where it >= 1, "must be at least 1"
 
-// The fixes are in the order that they were chosen.
-pub data Proposal { fixes: List<Fix>, tried: List<LabelId> }
+// The fixes are in the order that they were chosen, and the diagnosis is with all of them.
+pub data Proposal { fixes: List<Fix>, tried: List<LabelId>, diagnosis: Diagnosis }
 
 // Fixes that fit in the budget, and what they were measured to do.
 type Plan { fixes: List<Fix>, outcome: Outcome }
@@ -32,8 +32,9 @@ pub fn propose(
   edit meter: Meter,
   budget: Budget,
   label_limit: LabelLimit,
-  baseline: Diagnosis,
+  take baseline: Diagnosis,
   baseline_size: Int,
+  cores: Int,
 ) -> Proposal {
   trace = meter.trace
   var search = Search { max_size: baseline_size.checked_add(budget) else Int.max_value() }
@@ -42,17 +43,18 @@ pub fn propose(
     outcome: Outcome { changes: baseline.total(), heap_size: baseline_size },
   }
 
-  var blame = baseline.blame(trace)
+  var diagnosis = take baseline
   loop {
-    for (label, _) in blame {
+    for (label, _) in diagnosis.blame {
       if search.tried.size < label_limit { search.tried.push_unique(label) }
     }
 
-    if search.tried.is_empty() { return Proposal { fixes: [], tried: [] } }
-    best = search.improve(edit meter, best, blame)
-      else return Proposal { fixes: best.fixes, tried: search.tried }
-    blame = diagnose(trace, lay_out(trace, meter.line_size, best.fixes)).blame(trace)
+    if search.tried.is_empty() { break }
+    best = search.improve(edit meter, best, diagnosis.blame) else break
+    diagnosis = diagnose(trace, lay_out(trace, meter.line_size, best.fixes), cores)
   }
+
+  Proposal { fixes: best.fixes, tried: search.tried, diagnosis }
 }
 
 // Returns a better plan, if it can find one.

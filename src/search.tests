@@ -7,7 +7,7 @@ import ./traces { Trace }
 fn proposal_for(trace: Trace, line_size: LineSize, budget: Budget, limit: LabelLimit) -> Proposal {
   layout = lay_out(trace, line_size, [])
   var meter = Meter.new(trace, line_size)
-  propose(edit meter, budget, limit, diagnose(trace, layout), layout.heap_size)
+  propose(edit meter, budget, limit, diagnose(trace, layout), layout.heap_size, 2)
 }
 
 // Returns the fixes as "pad x, pool y".

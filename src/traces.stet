@@ -48,6 +48,22 @@ pub fn Trace.request_of(self, block: BlockId) -> Request { @requests[@blocks[blo
 
 pub fn Trace.label_of(self, block: BlockId) -> LabelId { @request_of(block).label }
 
+// Returns about `count` accesses, from all through the trace.
+pub fn Trace.sample_accesses(self, count: Int) -> List<Access> {
+  step = (@access_count / count) | 1
+  var sample = List<Access>(), at = 0
+  for chunk in @chunks {
+    while at < chunk.packed.size {
+      sample.push(chunk.unpack(chunk.packed[at]))
+      at += step
+    }
+
+    at -= chunk.packed.size
+  }
+
+  sample
+}
+
 // Returns how many of the first blocks are settled. Those are all allocated before anything is
 // freed, and stay live until the last allocation, so no layout gives one's slot to another block.
 pub fn Trace.settled_blocks(self) -> Int {

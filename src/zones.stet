@@ -16,7 +16,7 @@ const chunks_per_part = 8
 const max_probes_per_access = 3
 
 // Traffic is estimated from about this many accesses.
-const sample_size = 1 << 15
+const sample_size = 1 << 13
 
 // A zone is only split off if it has this share of the traffic.
 const min_zone_share = 64
@@ -81,12 +81,7 @@ fn choose_zones(trace: Trace, line_size: LineSize, positions: [Int?]) -> List<Zo
 
   cuts = (spans.values().flat_map(span => [span.0, span.1]) + [settled]).sorted()
   var traffic = List.filled(settled + 1, 0)
-  step = (trace.access_count / sample_size) | 1
-  for chunk in trace.chunks {
-    for at in 0..chunk.packed.size by step {
-      traffic[min(chunk.unpack(chunk.packed[at]).block, settled)] += 1
-    }
-  }
+  for access in trace.sample_accesses(sample_size) { traffic[min(access.block, settled)] += 1 }
 
   min_traffic = traffic.sum() / min_zone_share + 1
   var zones = List<Zone>(), first = 0, guests = List<BlockId>()
