@@ -54,13 +54,14 @@ fn report_error(exit_code: u8, message: Str) -> u8 {
 
 fn main() -> u8 {
   options = cli.read<Options>("falseshare") catch e { return cli.report(e) }
-  trace = loading.load(options.file?.path()) catch e {
+  var trace = loading.load(options.file?.path()) catch e {
     return match e {
       BadLine(bad) => report_error(1, "line {bad.line_number}: {bad.problem.message}")
       io.Error(reason) => report_error(2, "{reason}")
     }
   }
 
+  trace.drop_quiet_accesses(options.line_size)
   text = analyze(trace, options, cores.count())
   io.with_stdout(print => print(text)) catch e {
     return report_error(3, "the report is incomplete: {e}")

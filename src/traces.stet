@@ -1,8 +1,10 @@
 // Reads a trace, checks it, and stores it in a form that's quick to replay: every name becomes an
 // index. Nothing here has an address, since that depends on the layout.
 import ./accesses { Access, Chunk, Packed }
+import ./heap { LineSize }
 import ./names { Names }
 import ./ownership { Action, ThreadId }
+import ./quiet
 import ./scanning { KnownNames, OtherLine, Piece }
 
 pub const default_alignment = 16  // What malloc gives on 64-bit systems.
@@ -48,9 +50,15 @@ pub fn Trace.request_of(self, block: BlockId) -> Request { @requests[@blocks[blo
 
 pub fn Trace.label_of(self, block: BlockId) -> LabelId { @request_of(block).label }
 
+// After this, the trace only suits lines of this size. Its `access_count` is unchanged.
+pub fn Trace.drop_quiet_accesses(edit self, line_size: LineSize) {
+  bytes = quiet.find(self, line_size) else return
+  @chunks.parallel_each((_, edit chunk) => bytes.remove_from(edit chunk))
+}
+
 // Returns about `count` accesses, from all through the trace.
 pub fn Trace.sample_accesses(self, count: Int) -> List<Access> {
-  step = (@access_count / count) | 1
+  step = (@chunks.sum(chunk => chunk.packed.size) / count) | 1
   var sample = List<Access>(), at = 0
   for chunk in @chunks {
     while at < chunk.packed.size {

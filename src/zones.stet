@@ -18,8 +18,8 @@ const max_probes_per_access = 3
 // Traffic is estimated from about this many accesses.
 const sample_size = 1 << 13
 
-// A zone is only split off if it has this share of the traffic.
-const min_zone_share = 64
+// Each zone costs a little for every plan, so past this many, only busy ones are split off.
+const max_idle_zones = 48
 
 pub data SlotClass { size: Int, alignment: Alignment }
 
@@ -69,40 +69,60 @@ pub fn divide(trace: Trace, line_size: LineSize, movable: [LabelId]) -> List<Zon
   zones
 }
 
-// Cuts where the blocks of a movable label begin or end, so that few of those labels share a zone.
 // Any cuts among the settled blocks would give the same answers.
 fn choose_zones(trace: Trace, line_size: LineSize, positions: [Int?]) -> List<Zone> {
   settled = trace.settled_blocks()
-  var spans = Map<LabelId, (Int, Int)>()
-  for block in 0..settled {
-    label = trace.label_of(u32(block))
-    if positions[label] is not none { spans.get_or_insert(label, (block, block)).1 = block + 1 }
+
+  // The traffic to each block, and to its last line, which is all that it brings as a guest.
+  var traffic = List.filled(settled + 1, u32(0)), end_traffic = copy traffic
+  sample = trace.sample_accesses(sample_size)
+  for access in sample {
+    traffic[min(access.block, settled)] += 1
+    is_at_end = access.offset + access.size + line_size > trace.request_of(access.block).size
+    end_traffic[min(access.block, settled)] += u32(is_at_end)
   }
 
-  cuts = (spans.values().flat_map(span => [span.0, span.1]) + [settled]).sorted()
-  var traffic = List.filled(settled + 1, 0)
-  for access in trace.sample_accesses(sample_size) { traffic[min(access.block, settled)] += 1 }
-
-  min_traffic = traffic.sum() / min_zone_share + 1
   var zones = List<Zone>(), first = 0, guests = List<BlockId>()
-  for cut in cuts {
+  for cut in possible_cuts(trace, line_size, positions, settled) {
     if cut == first or cut == trace.blocks.size { continue }
-    held = traffic[first..cut].sum() + guests.sum(guest => traffic[guest])
-    if held < min_traffic { continue }
+    held = traffic[first..cut].sum() + guests.sum(guest => end_traffic[guest])
+    if zones.size >= max_idle_zones and held * max_idle_zones <= sample.size { continue }
 
-    // A busy guest is replayed in two zones. A large one only brings its last line.
+    // A guest is replayed in two zones, which has to be cheap, or else worth it.
     next_guests = possible_guests(trace, line_size, positions, cut)
-    repeated = next_guests.sum(guest => {
-      traffic[guest] * line_size / max(trace.request_of(guest).size, line_size)
-    })
+    repeated = next_guests.sum(guest => end_traffic[guest])
+    if repeated * max_idle_zones > sample.size and 2 * held < 3 * repeated { continue }
 
-    if held - repeated < max(min_traffic, repeated / 2) { continue }
     zones.push(Zone { guests, first, end: cut, is_last: false, period: line_size })
     (first, guests) = (cut, next_guests)
   }
 
   zones.push(Zone { guests, first, end: trace.blocks.size, is_last: true, period: line_size })
   zones
+}
+
+// Few movable labels should share a zone, or be its guests. So the cuts are where such a label's
+// blocks begin, and a line after they end.
+fn possible_cuts(trace: Trace, line_size: LineSize, positions: [Int?], settled: Int) -> List<Int> {
+  var spans = Map<LabelId, (Int, Int)>()
+  for block in 0..settled {
+    label = trace.label_of(u32(block))
+    if positions[label] is not none { spans.get_or_insert(label, (block, block)).1 = block + 1 }
+  }
+
+  var cuts: List<Int> = [settled]
+  for _, (start, end) in spans {
+    var cut = end, unmoved_bytes = 0
+    while cut < settled and unmoved_bytes < line_size {
+      request = trace.request_of(u32(cut))
+      if positions[request.label] is not none { break }
+      (cut, unmoved_bytes) = (cut + 1, unmoved_bytes + request.size)
+    }
+
+    cuts.extend([start, cut])
+  }
+
+  cuts.sorted()
 }
 
 // Returns the blocks that could be on the last line before `cut`. A block can't if a line's worth

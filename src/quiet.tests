@@ -1,0 +1,27 @@
+import ./heap { lay_out }
+import ./plain_diagnosis { diagnose }
+import ./samples { all_accesses, generate_server, parse, random_fixes }
+
+// Returns the offsets of the accesses that are kept, in a block of 256 bytes.
+fn kept(events: Str) -> List<Int> {
+  var trace = parse("alloc 1 a x 256\n{events.replace("; ", "\n")}")
+  trace.drop_quiet_accesses(64)
+  all_accesses(trace).map(access => access.offset)
+}
+
+test "only the middle of a private or read-only block that's settled is quiet" {
+  expect kept("write 1 a 62 1; write 1 a 63 130; write 1 a 192 2") == [62, 192]
+  expect kept("read 1 a 0 8; read 2 a 64 8; read 3 a 128 8") == [0]
+  expect kept("write 1 a 0 8; read 2 a 64 8") == [0, 64]
+  expect kept("write 1 a 64 8; free a; alloc 2 b x 256; write 2 b 64 8") == [64, 64]
+}
+
+test "the diagnosis is the same without the quiet accesses" (seed: u64) {
+  sample = generate_server(seed)
+  trace = sample.trace()
+  var shorter = copy trace
+  shorter.drop_quiet_accesses(sample.line_size)
+  layout = lay_out(trace, sample.line_size, random_fixes(trace, seed))
+  expect diagnose(shorter, layout) == diagnose(trace, layout)
+  expect shorter.access_count == trace.access_count
+}
