@@ -16,7 +16,6 @@ const action_bits = 10
 const size_bits = 9
 const offset_bits = 21
 const block_bits = 24
-const size_mask: u64 = ((1 << size_bits) - 1) << action_bits
 const offset_shift = action_bits + size_bits
 const block_shift = offset_shift + offset_bits
 
@@ -63,10 +62,9 @@ pub inline fn Packed.offset(self) -> Int {
   Int((u64(self) >> offset_shift) & ((1 << offset_bits) - 1))
 }
 
-// Returns false only if the access isn't to one of the blocks `first..=last`.
-pub inline fn Packed.may_be_in(self, first: BlockId, last: BlockId) -> Bool {
-  block = u64(self) >> block_shift
-  ((block >= u64(first)) & (block <= u64(last))) | (u64(self) & size_mask == 0)
+// Returns whether an access that fits is to one of the blocks `first..=last`.
+pub inline fn Packed.is_to(self, first: BlockId, last: BlockId) -> Bool {
+  (u64(self) >> block_shift) -% u64(first) <= u64(last -% first)
 }
 
 // Some consecutive accesses.

@@ -77,9 +77,8 @@ fn diagnose_region(trace: Trace, layout: Layout, region: Region, cores: Int) -> 
   }
 
   var turns = Turns.new(shape, contested?.count else lines), fights = Map<u64, Fight>()
-  region.each_batch(trace, layout, (edit touches) => {
-    kept = if edit contested is some(found) { found.keep(edit touches) } else { touches.size }
-    turns.add(touches[..kept])
+  region.each_batch(trace, layout, touches => {
+    if edit contested is some(found) { turns.add(found.keep(touches)) } else { turns.add(touches) }
     add_fights(edit fights, turns.placements())
   })
 
@@ -127,12 +126,14 @@ fn find_contested(trace: Trace, layout: Layout, region: Region, cores: Int) -> C
   }
 
   shift = layout.line_size.trailing_zeros()
-  region.each_batch(trace, layout, (edit touches) => {
+  region.each_batch(trace, layout, touches => {
     for touch in touches {
-      edit line = contested.lines.at(touch.start >> shift)
-      if line.holder.apply(touch.action) & (line.number == 0) {
-        contested.count += 1
-        line.number = u32(contested.count)
+      for number in (touch.start >> shift)..=((touch.end - 1) >> shift) {
+        edit line = contested.lines.at(number)
+        if line.holder.apply(touch.action) & (line.number == 0) {
+          contested.count += 1
+          line.number = u32(contested.count)
+        }
       }
     }
   })
@@ -140,23 +141,23 @@ fn find_contested(trace: Trace, layout: Layout, region: Region, cores: Int) -> C
   contested
 }
 
-// Moves the touches of contested lines to the front, and returns how many there are. They're given
-// the addresses that they would have if those were the only lines.
-fn Contested.keep(edit self, edit touches: [Touch]) -> Int {
+// Returns the parts of the touches that are on contested lines, with the addresses that they would
+// have if those were the only lines.
+fn Contested.keep(edit self, touches: [Touch]) -> List<Touch> {
   shift = @line_size.trailing_zeros()
-  var kept = 0
-  for at in 0..touches.size {
-    touch = touches[at]
-    line = touch.start >> shift
-    number = Int(@lines.at(line).number)
-    moved = (number - 1 - line) * @line_size
-    touches[kept] = Touch {
-      ..touch,
-      start: touch.start + moved,
-      block_start: touch.block_start + moved,
+  var kept = List<Touch>()
+  for touch in touches {
+    for line in (touch.start >> shift)..=((touch.end - 1) >> shift) {
+      number = Int(@lines.at(line).number)
+      if number == 0 { continue }
+      (from, to) = (line * @line_size, (number - 1) * @line_size)
+      kept.push(Touch {
+        ..touch,
+        start: to + max(touch.start - from, 0),
+        end: to + min(touch.end - from, @line_size),
+        block_start: to + max(touch.block_start - from, 0),
+      })
     }
-
-    kept += Int(number != 0)
   }
 
   kept

@@ -64,13 +64,37 @@ const several_small_readers: u8 = 0xfe
 
 pub inline fn SmallHolder.nobody() -> SmallHolder { SmallHolder(0) }
 
-// Applies an action's bits if `mask` is 0xff, and does nothing if it's 0. Returns an odd number if
-// the ownership changed.
-pub inline fn SmallHolder.apply_masked(edit self, action: u8, mask: u8) -> u8 {
+// What one action does, worked out in advance. `outcomes` has an item for each holder, which is the
+// next holder, plus 256 if the ownership changes. The other two repeat a byte across a vector.
+pub data SmallRule { outcomes: [u16; 256], action: [u8; 16], taken: [u8; 16] }
+
+// By the action's bits. The first two stand for no action, and aren't used.
+pub const small_rules: List<SmallRule> = List.filled_by(several_small_readers, bits => {
+  action = u8(bits)
+  taken = if action % 2 == 1 { action } else { several_small_readers }
+  var outcomes = [u16(0); 256]
+  for held in 0..256 {
+    var holder = SmallHolder(u8(held))
+    is_change = holder.apply_masked(action, taken, 0xff) % 2 == 1
+    outcomes[held] = u16(u8(holder)) + 256 * u16(is_change)
+  }
+
+  SmallRule { outcomes, action: [action; 16], taken: [taken; 16] }
+})
+
+// Like `Holder.apply`, for a holder that only SmallRules are applied to.
+pub inline fn SmallRule.apply(self, edit holder: Holder) -> Bool {
+  outcome = @outcomes[u8.wrap(u32(holder))]
+  holder = Holder(outcome & 0xff)
+  outcome >> 8 != 0
+}
+
+// Applies a SmallRule's action if `mask` is 0xff, and does nothing if it's 0. Returns an odd number
+// if the ownership changed.
+pub inline fn SmallHolder.apply_masked(edit self, action: u8, taken: u8, mask: u8) -> u8 {
   held = u8(self)
-  rival: u8 = if (held != 0) & ((held ^ action) & 0xfe != 0) { mask } else { 0 }
+  rival: u8 = if (held == 0) | ((held ^ action) & 0xfe == 0) { 0 } else { mask }
   combined = held | (action & mask)
-  taken = if action & 1 == 1 { action } else { several_small_readers }
   self = SmallHolder((taken & rival) | (combined & ~rival))
   combined & rival
 }

@@ -1,7 +1,7 @@
 // Divides a heap into ranges of lines, and finds the accesses to each. What happens on one line
 // doesn't depend on any other, so each core can take a region.
 import masks
-import ./accesses { Chunk }
+import ./accesses { Chunk, Packed }
 import ./heap { Layout }
 import ./ownership { Action }
 import ./traces { BlockId, Trace }
@@ -10,15 +10,15 @@ import ./traces { BlockId, Trace }
 // has a byte there.
 pub data Region { start: Int, end: Int, first_block: BlockId, last_block: BlockId }
 
-// The part of an access that's on one line. `block_start` is where its block's part of that line
-// begins, and both addresses are from the start of the region.
-pub data Touch { start: Int, block_start: Int, block: BlockId, action: Action, size: u32 }
+// The part of an access that's in a region, as addresses from the region's start. `block_start` is
+// negative if the block begins before it.
+pub data Touch { start: Int, end: Int, block_start: Int, block: BlockId, action: Action }
 
-const no_touch = Touch { start: 0, block_start: 0, block: 0, action: Action.new(0, false), size: 0 }
+const no_touch = Touch { start: 0, end: 0, block_start: 0, block: 0, action: Action.new(0, false) }
 
 const sample_size = 1 << 12
 const group_size = 64
-const batch_size = 256
+const batch_size = 512
 const prefetch_distance = 512
 
 // Returns at most `count` ranges that cover the heap, and have about the same traffic.
@@ -52,46 +52,73 @@ pub fn Region.new(trace: Trace, layout: Layout, start: Int, end: Int) -> Region 
 }
 
 // Passes the region's touches to `visit` in order, a batch at a time.
-pub inline fn Region.each_batch(self, trace: Trace, layout: Layout, visit: fn(edit [Touch])) {
-  var touches = [no_touch; batch_size], count = 0
-  line_mask = layout.line_size - 1
+pub fn Region.each_batch(self, trace: Trace, layout: Layout, visit: fn([Touch])) {
+  var touches = List.filled(batch_size, no_touch), picked = [Packed(0); batch_size]
   for chunk in trace.chunks {
-    for first in 0..chunk.packed.size by group_size {
-      var candidates = @candidates(chunk, first)
-      while candidates != 0 {
-        access = chunk.unpack(chunk.packed[first + masks.first_set_bit(candidates)])
-        candidates = masks.clear_first_set_bit(candidates)
-        block_start = layout.addresses[access.block] - @start
-        var start = max(block_start + access.offset, 0)
-        end = min(block_start + access.offset + access.size, @end - @start)
-        while start < end {
-          next = min((start | line_mask) + 1, end)
-          touches[count] = Touch {
-            start,
-            block_start: max(block_start, start & ~line_mask),
-            block: access.block,
-            action: access.action,
-            size: u32(next - start),
-          }
-
-          (start, count) = (next, count + 1)
-          if count == batch_size {
-            visit(edit touches)
-            count = 0
-          }
-        }
-      }
+    var at = 0
+    while at < chunk.packed.size {
+      (count, next) = @pick(chunk, at, layout.addresses, edit picked)
+      kept = @locate(chunk, picked[..count], layout.addresses, edit touches)
+      visit(touches[..kept])
+      at = next
     }
   }
-
-  visit(edit touches[..count])
 }
 
-// Returns a bit for each access of a group that may be in the region.
-inline fn Region.candidates(self, chunk: Chunk, first: Int) -> u64 {
-  if chunk.packed.size - first < group_size { return (u64(1) << (chunk.packed.size - first)) - 1 }
+// Copies the accesses that may be in the region, starting at `from`. Returns how many, and where it
+// stopped.
+simd fn Region.pick(
+  self,
+  chunk: Chunk,
+  from: Size,
+  addresses: [Int],
+  edit picked: [Packed; batch_size],
+) -> (Int, Int) {
+  all = chunk.packed[..]
+  if not chunk.large.is_empty() or all.size - from < group_size {
+    count = min(all.size - from, batch_size)
+    picked[..count].copy_from(all[from..][..count])
+    return (count, from + count)
+  }
 
-  for ahead in 0..group_size by 8 { chunk.packed.prefetch(first + prefetch_distance + ahead) }
-  group = chunk.packed[first..][..group_size]
-  masks.bitmask_x64(k => group[k].may_be_in(@first_block, @last_block))
+  var count: Size = 0, at = from
+  while at + group_size <= all.size and count + group_size <= batch_size {
+    for ahead in 0..group_size by 8 { all.prefetch(at + prefetch_distance + ahead) }
+    group = all[at..at + group_size]
+    var matches = masks.bitmask_x64(k => group[k].is_to(@first_block, @last_block))
+    while matches != 0 {
+      packed = group[masks.first_set_bit(matches)]
+      addresses.prefetch(packed.block())
+      picked[count] = packed
+      (count, matches) = (count + 1, masks.clear_first_set_bit(matches))
+    }
+
+    at += group_size
+  }
+
+  (count, at)
+}
+
+// Makes a touch of each access that's really in the region, and returns how many there are.
+simd fn Region.locate(
+  self,
+  chunk: Chunk,
+  picked: [Packed],
+  addresses: [Int],
+  edit touches: [Touch],
+) -> Int {
+  require picked.size <= touches.size
+
+  (origin, size) = (@start, @end - @start)
+  var count = 0
+  for packed in picked {
+    access = chunk.unpack(packed)
+    block_start = addresses[access.block] - origin
+    first = block_start + access.offset
+    (start, end) = (max(first, 0), min(first + access.size, size))
+    touches[count] = Touch { start, end, block_start, block: access.block, action: access.action }
+    count += Int(start < end)
+  }
+
+  count
 }

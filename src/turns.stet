@@ -7,7 +7,7 @@
 // that's written just before a shared one.
 import masks
 import ./heap { LineSize }
-import ./ownership { Action, Holder, SmallHolder, ThreadId }
+import ./ownership { Action, Holder, SmallHolder, SmallRule, ThreadId }
 import ./regions { Touch }
 import ./traces { Alignment, BlockId }
 
@@ -17,7 +17,7 @@ pub type Cause =
   | same_bytes
 
 // What the accesses of a turn have shown so far, as a union of these bits.
-type Evidence = u8 where it < 8
+type Evidence = u32 where it < 8
 
 const has_begun: Evidence = 1
 const block_conflict: Evidence = 2
@@ -44,6 +44,7 @@ pub type Use = distinct u64
 
 inline fn Use.of(touch: Touch) -> Use { Use((u64(touch.block) << 32) | touch.action.bits) }
 inline fn Use.has_thread_of(self, other: Use) -> Bool { u32.wrap(u64(self) ^ u64(other)) < 2 }
+inline fn Use.is_write(self) -> Bool { u64(self) & 1 == 1 }
 pub inline fn Use.block(self) -> BlockId { u32(u64(self) >> 32) }
 pub fn Use.thread(self) -> ThreadId { Action.from_bits(u32.wrap(u64(self))).thread() }
 
@@ -59,24 +60,19 @@ type Line {
   last_write: Use = Use(0),
 }
 
-// The turns that have ended. The first `blamed` of `placements` are those of the latest batch that
-// were caused by placement.
-type Tally { by_evidence: [Int; 8] = [0; 8], placements: List<Handover> = [], blamed: Size = 0 }
+// The turns that have ended, and the latest of them that placement caused.
+type Tally { by_evidence: [Int; 8] = [0; 8], placements: List<Handover> = [] }
 
-// If `is_over`, counts the line's turn. This has no branch, since changes can't be predicted.
-inline fn Tally.end_turn(edit self, line: Line, is_over: Bool) {
-  require @blamed < @placements.size
-
+inline fn Tally.end_turn(edit self, line: Line) {
   // A turn with a conflict over the same bytes is counted as that, and no block is blamed for it.
-  claim if is_over and line.evidence & has_begun != 0 and line.evidence & byte_conflict != 0 {
+  claim if line.evidence & has_begun != 0 and line.evidence & byte_conflict != 0 {
     cause_of(line.evidence) == :same_bytes
       and @by_evidence[line.evidence] == old @by_evidence[line.evidence] + 1
-      and @blamed == old @blamed
+      and @placements == old @placements
   }
 
-  @by_evidence[line.evidence] += Int(is_over)
-  @placements[@blamed] = line.turn
-  @blamed += Int(is_over & (line.evidence == has_begun))
+  @by_evidence[line.evidence] += 1
+  if line.evidence == has_begun { @placements.push(line.turn) }
 }
 
 // The bytes' holders are updated this many at a time.
@@ -94,7 +90,6 @@ pub type Turns {
   parts: List<Holder>,
   part_shift: Shift,
   bytes: ByteHolders,
-  evidence: List<Evidence> = [],  // for each touch of the latest batch
   tally: Tally = Tally {},
 }
 
@@ -126,21 +121,31 @@ pub fn Turns.new(shape: Shape, line_count: Int) -> Turns {
 }
 
 pub fn Turns.add(edit self, touches: [Touch]) {
-  @evidence.grow_to(touches.size, 0)
-  @tally.placements.grow_to(touches.size, Handover {})
-  @tally.blamed = 0
-  edit evidence = @evidence[..touches.size]
+  @tally.placements.clear()
   match edit @bytes {
-    :small(rows) => touch_rows(edit rows, touches, edit evidence, @lines, @line_shift)
-    :large(bytes) => touch_bytes(edit bytes, touches, edit evidence)
+    :small(rows) => follow_few_threads(
+      edit @lines,
+      @line_shift,
+      edit @parts,
+      @part_shift,
+      edit rows,
+      touches,
+      edit @tally,
+    )
+    :large(bytes) => follow_many_threads(
+      edit @lines,
+      @line_shift,
+      edit @parts,
+      @part_shift,
+      edit bytes,
+      touches,
+      edit @tally,
+    )
   }
-
-  touch_parts(edit @parts, @part_shift, touches, edit evidence)
-  touch_lines(edit @lines, @line_shift, touches, evidence, edit @tally)
 }
 
 // Returns the changes that the latest touches have shown to be caused by placement.
-pub fn Turns.placements(self) -> [Handover] { @tally.placements[..@tally.blamed] }
+pub fn Turns.placements(self) -> [Handover] { @tally.placements }
 
 // `row_masks[n]` has 0xff in each of its first n bytes.
 const row_masks: List<[u8; row_size]> = List.filled_by(row_size + 1, count => {
@@ -149,108 +154,121 @@ const row_masks: List<[u8; row_size]> = List.filled_by(row_size + 1, count => {
   mask
 })
 
-const prefetch_distance = 16
+const prefetch_distance = 12
 
-simd fn touch_rows(
+simd fn follow_few_threads(
+  edit lines: [Line],
+  line_shift: Shift,
+  edit parts: [Holder],
+  part_shift: Shift,
   edit rows: [[SmallHolder; row_size]],
   touches: [Touch],
-  edit evidence: [Evidence],
-  lines: [Line],
-  line_shift: Shift,
+  edit tally: Tally,
 ) {
-  require evidence.size == touches.size
-
+  line_mask = (1 << line_shift) - 1
   for at, touch in touches {
-    if touches.get(at + prefetch_distance) is some(soon) { rows.prefetch(soon.start >> 4) }
-    lines.prefetch(touch.start >> line_shift)
-
-    action = u8(touch.action.bits)
-    var position = touch.start >> 4, skipped = row_masks[touch.start & 15]
-    var left = (touch.start & 15) + touch.size, conflicts = [u8(0); row_size]
-    loop {
-      reached = row_masks[min(left, row_size)]
-      edit row = rows[position]
-      var holders = row
-      for k in 0..row_size {
-        conflicts[k] |= holders[k].apply_masked(action, reached[k] & ~skipped[k])
-      }
-
-      row = holders
-      if left <= row_size { break }
-      (position, left, skipped) = (position + 1, left - row_size, [0; row_size])
+    if touches.get(at + prefetch_distance) is some(soon) {
+      rows.prefetch(soon.start >> 4)
+      lines.prefetch(soon.start >> line_shift)
+      parts.prefetch(soon.start >> part_shift)
     }
 
-    has_conflict = masks.bitmask_x16(k => conflicts[k] & 1 != 0) != 0
-    evidence[at] = if has_conflict { byte_conflict } else { 0 }
+    rule = ownership.small_rules[touch.action.bits]
+    var start = touch.start
+    loop {
+      end = min(start | line_mask, touch.end - 1)
+      edit line = lines[start >> line_shift]
+      line.add(Use.of(touch), rule.apply(edit line.holder), edit tally)
+      part = max(touch.block_start, start & ~line_mask) >> part_shift
+      line.evidence |= block_conflict * u32(rule.apply(edit parts[part]))
+      line.evidence |= byte_conflict * u32(touch_rows(edit rows, start, end, rule))
+      if end == touch.end - 1 { break }
+      start = end + 1
+    }
   }
 }
 
-simd fn touch_bytes(edit bytes: [Holder], touches: [Touch], edit evidence: [Evidence]) {
-  for at, touch in touches {
-    var has_conflict = false
-    for edit byte in bytes[touch.start..][..touch.size] { has_conflict |= byte.apply(touch.action) }
-    evidence[at] = if has_conflict { byte_conflict } else { 0 }
+// Applies an action to the bytes `first..=last`, and returns whether any changed its owner.
+inline fn touch_rows(
+  edit rows: [[SmallHolder; row_size]],
+  first: Int,
+  last: Int,
+  rule: SmallRule,
+) -> Bool {
+  var position = first >> 4, skipped = row_masks[first & 15], conflicts = [u8(0); row_size]
+  while position != last >> 4 {
+    touch_row(edit rows[position], rule, skipped, [0xff; row_size], edit conflicts)
+    (position, skipped) = (position + 1, [0; row_size])
   }
+
+  touch_row(edit rows[position], rule, skipped, row_masks[(last & 15) + 1], edit conflicts)
+  masks.bitmask_x16(k => conflicts[k] & 1 != 0) != 0
 }
 
-simd fn touch_parts(
-  edit parts: [Holder],
-  shift: Shift,
-  touches: [Touch],
-  edit evidence: [Evidence],
+inline fn touch_row(
+  edit row: [SmallHolder; row_size],
+  rule: SmallRule,
+  skipped: [u8; row_size],
+  reached: [u8; row_size],
+  edit conflicts: [u8; row_size],
 ) {
-  require evidence.size == touches.size
+  var holders = row
+  for k in 0..row_size {
+    conflicts[k] |= holders[k].apply_masked(rule.action[k], rule.taken[k], reached[k] & ~skipped[k])
+  }
 
-  for at, touch in touches {
-    evidence[at] |= block_conflict * u8(parts[touch.block_start >> shift].apply(touch.action))
+  row = holders
+}
+
+simd fn follow_many_threads(
+  edit lines: [Line],
+  line_shift: Shift,
+  edit parts: [Holder],
+  part_shift: Shift,
+  edit bytes: [Holder],
+  touches: [Touch],
+  edit tally: Tally,
+) {
+  for touch in touches {
+    for number in (touch.start >> line_shift)..=((touch.end - 1) >> line_shift) {
+      (line_start, line_end) = (number << line_shift, (number + 1) << line_shift)
+      edit line = lines[number]
+      line.add(Use.of(touch), line.holder.apply(touch.action), edit tally)
+      edit part = parts[max(touch.block_start, line_start) >> part_shift]
+      if part.apply(touch.action) { line.evidence |= block_conflict }
+
+      var has_conflict = false
+      for edit byte in bytes[max(touch.start, line_start)..min(touch.end, line_end)] {
+        has_conflict |= byte.apply(touch.action)
+      }
+
+      if has_conflict { line.evidence |= byte_conflict }
+    }
   }
 }
 
 // A reader takes the line from its writer. A writer takes it from the last other thread to use it.
-simd fn touch_lines(
-  edit lines: [Line],
-  shift: Shift,
-  touches: [Touch],
-  evidence: [Evidence],
-  edit tally: Tally,
-) {
-  require evidence.size == touches.size
-
-  for at, touch in touches {
-    edit line = lines[touch.start >> shift]
-    (taker, is_write) = (Use.of(touch), touch.action.is_write())
-    is_change = line.holder.apply(touch.action)
-    tally.end_turn(line, is_change)
-
-    other =
-      choose(line.last_access.has_thread_of(taker), line.last_by_other_thread, line.last_access)
-    loser = choose(is_write, other, line.last_write)
-    line.turn.taker = choose(is_change, taker, line.turn.taker)
-    line.turn.loser = choose(is_change, loser, line.turn.loser)
-    line.evidence = choose(is_change, has_begun, line.evidence) | evidence[at]
-    line.last_write = choose(is_write, taker, line.last_write)
-    (line.last_access, line.last_by_other_thread) = (taker, other)
+inline fn Line.add(edit self, use: Use, is_change: Bool, edit tally: Tally) {
+  (last, before_last, last_write) = (@last_access, @last_by_other_thread, @last_write)
+  other = if last.has_thread_of(use) { before_last } else { last }
+  (@last_access, @last_by_other_thread) = (use, other)
+  @last_write = if use.is_write() { use } else { last_write }
+  if is_change {
+    tally.end_turn(self)
+    @turn = Handover { taker: use, loser: if use.is_write() { other } else { last_write } }
+    @evidence = has_begun
   }
-}
-
-// Both values are loaded first, so this needs no branch.
-inline fn choose<T: Plain>(is_first: Bool, first: T, second: T) -> T {
-  if is_first { first } else { second }
 }
 
 // Ends each line's last turn. Returns the changes by Cause, and the rest of those that placement
 // caused.
 pub fn Turns.finish(take self) -> ([Int; 3], List<Handover>) {
   var tally = Tally { by_evidence: @tally.by_evidence }, changes = [0; 3]
-  for line in @lines {
-    tally.placements.grow_to(tally.blamed + 1, Handover {})
-    tally.end_turn(line, true)
-  }
+  for line in @lines { tally.end_turn(line) }
 
   for evidence, count in tally.by_evidence {
     if cause_of(u8(evidence)) is some(cause) { changes[Int(cause)] += count }
   }
 
-  tally.placements.truncate(tally.blamed)
   (changes, take tally.placements)
 }
