@@ -30,7 +30,7 @@ type Pool { size: Int = 0, alignment: Alignment = 1 }
 const shared_pool = 0
 
 // A pool that a fix adds, as whole lines. The heap has them in the order of their first requests.
-pub data SeparatePool { fix: Fix, first_request: Int, size: Int, alignment: Alignment }
+pub data SeparatePool { fix: Fix, first_request: Int, start: Int, size: Int, alignment: Alignment }
 
 // A label may be in at most one of the fixes, and their order makes no difference.
 pub fn lay_out(trace: Trace, line_size: LineSize, fixes: [Fix]) -> Layout {
@@ -68,7 +68,7 @@ pub fn lay_out_with_pools(
     fix = fixes.first_where(fix => fix.label == trace.requests[first_request].label)
       else panic("a separate pool comes from a fix")
     starts.push(heap.grow(size, alignment))
-    separate.push(SeparatePool { fix, first_request, size, alignment })
+    separate.push(SeparatePool { fix, first_request, start: starts[at], size, alignment })
   }
 
   for id, block in trace.blocks {

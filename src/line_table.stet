@@ -26,3 +26,9 @@ pub fn new<T: Plain>(listed_lines: Int, initial: T) -> LineTable<T> {
 pub inline fn LineTable.at<T: Plain>(edit self, line: Int) -> edit T {
   if line < @listed.size { @listed[line] } else { @others.get_or_insert(line, @initial) }
 }
+
+// Visits every line that may have been used, in no particular order.
+pub fn LineTable.each_line<T: Plain>(self, visit: fn(Int, T)) {
+  for line, value in @listed { visit(line, value) }
+  for line, value in @others { visit(line, value) }
+}

@@ -3,8 +3,9 @@
 // No line is in two pools, or is counted by two zones, so a plan's changes are the sum of theirs.
 // A plan differs from the last in a fix or two, and most of its parts have been measured before.
 import parallel
-import ./heap { Fix, LineSize, Remedy, SeparatePool }
+import ./heap { Fix, LineSize }
 import ./line_table
+import ./pools { Pools }
 import ./replay
 import ./traces { LabelId, Trace }
 import ./zone_layout { Extent, Setting }
@@ -18,15 +19,12 @@ pub fn measure(trace: Trace, line_size: LineSize, fixes: [Fix]) -> Outcome {
   Outcome { changes: replay.count_changes(trace, layout), heap_size: layout.heap_size }
 }
 
-// A label's own pools are the same whatever is done to the other labels.
-type Pools { in_order: List<SeparatePool> = [], changes: Map<Fix, Int> = Map() }
-
 pub type Meter {
   pub readonly trace: read Trace,
   pub readonly line_size: LineSize,
   movable: List<LabelId> = [],  // the labels that the zones and the pools were made for
   zones: List<Zone> = [],       // empty if the trace can't be divided
-  pools: Pools = Pools {},
+  pools: Pools = Pools.new(),
   extents: Map<Setting, Extent?> = Map(),  // none for a zone that's too large to replay
   changes: Map<Setting, Int> = Map(),      // by `replay_setting`
   whole_plans: Map<List<Fix>, Outcome> = Map(),
@@ -46,27 +44,10 @@ fn Meter.prepare(edit self, plans: [List<Fix>]) {
   (@zones, @extents, @changes) = ([], Map(), Map())
   (divided, pools) = parallel.both_complete(
     () => zones.divide(trace, line_size, movable),
-    () => measure_pools(trace, line_size, movable),
+    () => Pools.measure(trace, line_size, movable),
   )
 
   (@movable, @zones, @pools) = (movable, divided else [], pools)
-}
-
-fn measure_pools(trace: Trace, line_size: LineSize, movable: [LabelId]) -> Pools {
-  measured = parallel.map([Remedy.pool, Remedy.thread_pools], remedy => {
-    fixes = movable.map(label => Fix { label, remedy })
-    (layout, separate) = heap.lay_out_with_pools(trace, line_size, fixes)
-    var by_block = List.filled(trace.blocks.size, 0), by_label = List.filled(trace.labels.size, 0)
-    replay.each_touch(trace, layout, (block, _, is_change) => { by_block[block] += Int(is_change) })
-    for block, changes in by_block { by_label[trace.label_of(u32(block))] += changes }
-
-    (separate, fixes.map(fix => (fix, by_label[fix.label])))
-  })
-
-  Pools {
-    in_order: measured.flat_map(part => copy part.0).sorted_by(pool => pool.first_request),
-    changes: Map.of_pairs(measured.flat_map(part => copy part.1)),
-  }
 }
 
 // A plan that's been laid out up to some zone.
@@ -92,7 +73,7 @@ pub fn Meter.measure(edit self, plans: [List<Fix>], max_size: Int) -> List<Outco
       continue
     }
 
-    plan.size = @heap_size(plan.fixes, plan.size)
+    plan.size = @pools.heap_size(plan.fixes, plan.size)
     if plan.size <= max_size {
       unknown.extend(plan.settings.filter(key => not @changes.has(key)))
     }
@@ -118,8 +99,10 @@ fn Meter.outcome(self, plan: Progress, max_size: Int) -> Outcome? {
   }
 
   if plan.size > max_size { return none }
-  in_pools = plan.fixes.sum(fix => if fix.remedy is :pad { 0 } else { @pools.changes[fix] })
-  Outcome { changes: in_pools + plan.settings.sum(key => @changes[key]), heap_size: plan.size }
+  Outcome {
+    changes: @pools.changes(plan.fixes) + plan.settings.sum(key => @changes[key]),
+    heap_size: plan.size,
+  }
 }
 
 // Extends each plan by one zone. The last zone's layout is costly, and shows whether the plan can
@@ -138,7 +121,7 @@ fn Meter.add_zone(edit self, position: Int, edit progress: [Progress], max_size:
   for at, plan in progress {
     if plan.is_too_large or @extents.has(settings[at]) { continue }
     edit room = unknown.get_or_insert(settings[at], -1)
-    room = max(room, max_size - @heap_size(plan.fixes, plan.size))
+    room = max(room, max_size - @pools.heap_size(plan.fixes, plan.size))
   }
 
   jobs = unknown.entry_list()
@@ -183,14 +166,4 @@ fn Meter.replay_zone(self, setting: Setting) -> Int {
   layout = zone_layout.lay_out(zone, @line_size, setting, u32.max_value())
     else panic("a zone that starts earlier doesn't end later")
   layout.count_changes(zone, @line_size)
-}
-
-// Returns the size of the heap, given that of its shared pool.
-fn Meter.heap_size(self, fixes: [Fix], shared_size: Int) -> Int {
-  var size = shared_size
-  for pool in @pools.in_order {
-    if fixes.has(pool.fix) { size = size.round_up(pool.alignment) + pool.size }
-  }
-
-  size
 }

@@ -1,3 +1,4 @@
+import ./heap { Remedy }
 import ./samples { generate_either, generate_server, parse, random_fixes }
 
 fn expect_same_as_plain(edit meter: Meter, plans: [List<Fix>], max_size: Int) {
@@ -72,4 +73,15 @@ test "owners carry over from one part of a long trace to the next" {
   expect meter.measure([[], [Fix { label: 0, remedy: :pad }]], 1000)
       .map(outcome => outcome?.changes)
     == [65_999, 0]
+}
+
+test "a probe's block and offset may not fit in one word" {
+  blocks = List.filled_by(600, at => "alloc t b{at} x 8\n").join("")
+  size = 5_000_000
+  writes =
+    "write 1 big {size - 8} 8\nwrite 2 b0 0 8\nwrite 3 b1 0 8\nwrite 2 b599 0 8\n".repeat(300)
+  trace = parse("alloc t gone x 1\nfree gone\nalloc t big y {size}\n{blocks}{writes}")
+  var meter = Meter.new(trace, 4096)
+  expect_same_as_plain(edit meter, each_single_fix(trace), Int.max_value())
+  expect meter.zones.size == 1 and meter.whole_plans.is_empty()
 }

@@ -21,22 +21,52 @@ const thread_codes: List<u16> = List
 
 pub const max_threads = thread_codes.size
 
+// By the action's bits. The first two stand for no action.
+const action_codes: List<u16> = [0, 0] + thread_codes.flat_map(code => [code, code | written])
+
 const batch_size = 512
 
-// The probes are in the order of the trace, and the three lists have an item for each.
-pub type Probes { blocks: List<u32> = [], offsets: List<u32> = [], codes: List<u16> = [] }
-  where offsets.size == blocks.size, codes.size == blocks.size
+const prefetch_distance = 2 * batch_size
 
-pub data Probe { block: u32, offset: u32, action: Action }
+// Collects probes, in the order of the trace. A place has a block above a 32-bit offset.
+pub type Builder { places: List<u64> = [], actions: List<u16> = [] }
 
-pub fn Probes.of(probes: [Probe]) -> Probes {
-  Probes {
-    blocks: probes.map(probe => probe.block),
-    offsets: probes.map(probe => probe.offset),
-    codes: probes.map(probe => {
-      thread_codes[probe.action.thread()] | if probe.action.is_write() { written } else { 0 }
-    }),
+pub fn Builder.new() -> Builder { Builder {} }
+
+pub inline fn Builder.add(edit self, block: u32, offset: u32, action: Action) {
+  @places.push((u64(block) << 32) | offset)
+  @actions.push(u16(action.bits))
+}
+
+// A place has a block above an offset of `offset_bits`. If those wouldn't fit in it, then it only
+// has the block, and the offsets are in their own list, which is otherwise empty.
+pub type Probes {
+  places: List<u32>,
+  offset_bits: Int where 0 <= it < 32,
+  offsets: List<u32>,
+  codes: List<u16>,
+} where codes.size == places.size
+
+// Returns the probes that have been added, and starts again.
+pub simd fn Builder.finish(edit self) -> Probes {
+  var union: u64 = 0
+  for place in @places { union |= place }
+
+  is_split = (union >> 32).bit_width() + (union & 0xffff_ffff).bit_width() >= 32
+  offset_bits = if is_split { 0 } else { (union & 0xffff_ffff).bit_width() }
+  offset_mask = if is_split { 0 } else { u32.max_value() }
+  probes = Probes {
+    places: @places.map(
+      place => (u32(place >> 32) <<% offset_bits) | (u32.wrap(place) & offset_mask)
+    ),
+    offset_bits,
+    offsets: if is_split { @places.map(place => u32.wrap(place)) } else { [] },
+    codes: @actions.map(bits => action_codes[bits]),
   }
+
+  @places.clear()
+  @actions.clear()
+  probes
 }
 
 // Calls `visit` with the offset of each probe for the bytes `first..=last` of a block. Bytes whose
@@ -74,16 +104,35 @@ simd fn replay(probes: Probes, addresses: [u32], shift: Int, edit states: [u16])
   require 0 <= shift < 32
 
   var changes = 0, kept = [u16(0); batch_size], found = [u16(0); batch_size]
-  for start in 0..probes.blocks.size by batch_size {
-    size = min(batch_size, probes.blocks.size - start)
-    blocks = probes.blocks[start..][..size]
-    offsets = probes.offsets[start..][..size]
+  var blocks = [u32(0); batch_size], offsets = [u32(0); batch_size]
+  for start in 0..probes.places.size by batch_size {
+    size = min(batch_size, probes.places.size - start)
+    places = probes.places[start..][..size]
     codes = probes.codes[start..][..size]
+    for at in 0..size {
+      blocks[at] = places[at] >> probes.offset_bits
+      offsets[at] = places[at] & ((1 << probes.offset_bits) - 1)
+    }
+
     for at in 0..size {
       kept[at] = if codes[at] & written != 0 { ignored } else { 0xffff }
     }
 
-    for at in 0..size {
+    if not probes.offsets.is_empty() { offsets[..size].copy_from(probes.offsets[start..][..size]) }
+
+    whole = size & ~15
+    for group in 0..whole by 16 {
+      probes.places.prefetch(start + group + prefetch_distance)
+      probes.codes.prefetch(start + group + prefetch_distance)
+      for k in 0..16 {
+        at = group + k
+        edit state = states[(Int(addresses[blocks[at]]) + offsets[at]) >> shift]
+        found[at] = state
+        state = (state & kept[at]) | codes[at]
+      }
+    }
+
+    for at in whole..size {
       edit state = states[(Int(addresses[blocks[at]]) + offsets[at]) >> shift]
       found[at] = state
       state = (state & kept[at]) | codes[at]

@@ -22,6 +22,7 @@ pub data Extent { size: Int, seam: List<SeamBlock> }
 pub data ZoneLayout { addresses: List<u32>, origin: Int, end: Int, extent: Extent }
 
 const removed_address: u32 = 1
+const batch_size = 512
 const no_slot: u32 = 0
 
 pub fn treatments(zone: Zone, fixes: [Fix]) -> List<Treatment> {
@@ -40,12 +41,6 @@ pub fn lay_out(zone: Zone, line_size: LineSize, setting: Setting, max_address: u
   start = origin + setting.start
   if start > max_address { return none }
 
-  var addresses = List.filled(zone.guests.size + zone.end - zone.first, removed_address)
-  for placed in setting.seam {
-    guest = zone.guests.find(placed.block) else panic("a block on a seam is a possible guest")
-    addresses[guest] = u32(start.round_down(line_size) + placed.offset)
-  }
-
   // Removed blocks are in a class after the others, so that they need no branch.
   classes = zone.kinds.map(kind => match kind.label.map(at => setting.treatments[at]) else :kept {
     :kept => u32(kind.class)
@@ -53,7 +48,14 @@ pub fn lay_out(zone: Zone, line_size: LineSize, setting: Setting, max_address: u
     :removed => u32(zone.classes.size)
   })
 
+  var addresses = List<u32>()
   end = try place_blocks(zone, classes, start, max_address, edit addresses)
+  addresses[..zone.guests.size].fill(removed_address)
+  for placed in setting.seam {
+    guest = zone.guests.find(placed.block) else panic("a block on a seam is a possible guest")
+    addresses[guest] = u32(start.round_down(line_size) + placed.offset)
+  }
+
   last_line = end.round_down(line_size)
   var seam = List<SeamBlock>()
   if not zone.is_last and end > last_line {
@@ -69,52 +71,80 @@ pub fn lay_out(zone: Zone, line_size: LineSize, setting: Setting, max_address: u
   }
 }
 
-// Returns the address where the zone ends. `classes` has each kind's class.
-fn place_blocks(
+// Fills `cells` with the blocks' addresses, and returns where the zone ends. `classes` has each
+// kind's class.
+//
+// While it works, each class has more cells after those, one for each of its slots. With n blocks
+// live, the cells from the nth on have the free slots, the latest first, and then `no_slot`. So an
+// event just copies one cell to another, and which ones they are depends only on the counts.
+simd fn place_blocks(
   zone: Zone,
   classes: [u32],
   start: Int,
   max_address: u32,
-  edit addresses: [u32],
+  edit cells: List<u32>,
 ) -> Int? {
-  // Each class has a stack of the addresses of its free slots, above a `no_slot`. It has room for
-  // one more, since an allocation writes to the stack too.
-  var tops = List<u32>(), stack_size = 0
-  for max_slots in zone.max_free_slots + [zone.max_free_slots.sum()] {
-    tops.push(u32(stack_size + 1))
-    stack_size += max_slots + 2
+  block_count = zone.guests.size + zone.end - zone.first
+  var next_free = List<u32>(), cell_count = block_count
+  for max_slots in zone.max_slots + [min(zone.max_slots.sum(), block_count)] {
+    next_free.push(u32(cell_count))
+    cell_count += max_slots
   }
 
-  var stacks = List.filled(stack_size, no_slot), end = start
-  for event in zone.events {
-    class = classes[event.kind]
-    edit top = tops[class]
-    edit address = addresses[event.block]
-    var at = top - u32(not event.is_free)
-    (reused, freed) = (stacks[at], address)
-    var slot = if event.is_free { freed } else { reused }
-    if slot == no_slot {
-      (at, slot) = (top, removed_address)
-      if zone.classes.get(class) is some(shape) {
-        aligned = (end + shape.alignment - 1) & -shape.alignment
-        end = aligned + shape.size
-        if end > max_address { return none }
-        slot = u32(aligned)
-      }
+  cells = List.filled(cell_count, no_slot)
+  var end = start, changes = [u32(0); batch_size]
+  var sources = [u32(0); batch_size], targets = [u32(0); batch_size]
+  for first in 0..zone.events.steps.size by batch_size {
+    size = min(batch_size, zone.events.steps.size - first)
+    (steps, blocks) = (zone.events.steps[first..][..size], zone.events.blocks[first..][..size])
+    for ahead in 0..batch_size by 16 {
+      zone.events.steps.prefetch(first + batch_size + ahead)
+      zone.events.blocks.prefetch(first + batch_size + ahead)
     }
 
-    (address, stacks[at], top) = (slot, slot, at + u32(event.is_free))
+    for at in 0..size {
+      (targets[at], changes[at]) =
+        (steps[at] >> 1, if steps[at] & 1 == 1 { u32.max_value() } else { 1 })
+    }
+
+    for at in 0..size {
+      edit next = next_free[classes[targets[at]]]
+      sources[at] = next
+      next +%= changes[at]
+    }
+
+    for at in 0..size {
+      (is_free, cell, block) = (steps[at] & 1 == 1, sources[at], blocks[at])
+      sources[at] = if is_free { block } else { cell }
+      targets[at] = if is_free { cell -% 1 } else { block }
+    }
+
+    for at in 0..size {
+      var slot = cells[sources[at]]
+      if slot == no_slot {
+        slot = removed_address
+        if zone.classes.get(classes[steps[at] >> 1]) is some(shape) {
+          aligned = (end + shape.alignment - 1) & -shape.alignment
+          end = aligned + shape.size
+          if end > max_address { return none }
+          slot = u32(aligned)
+        }
+      }
+
+      cells[targets[at]] = slot
+    }
   }
 
+  cells.truncate(block_count)
   end
 }
 
 // Returns the blocks that reach past `line`, in a zone that only has settled ones.
 fn own_blocks_after(zone: Zone, classes: [u32], addresses: [u32], line: Int) -> List<SeamBlock> {
   var found = List<SeamBlock>()
-  for at, event in reverse zone.events {
-    shape = zone.classes.get(classes[event.kind]) else continue
-    address = Int(addresses[event.block])
+  for at, step in reverse zone.events.steps {
+    shape = zone.classes.get(classes[step >> 1]) else continue
+    address = Int(addresses[zone.guests.size + at])
     if address + shape.size <= line { break }
     found.push(SeamBlock { block: u32(zone.first + at), offset: address - line })
   }

@@ -7,13 +7,13 @@
 import parallel
 import ./accesses { Chunk, each_access }
 import ./heap { LineSize }
-import ./probes { Probe, Probes }
+import ./probes { Probes }
 import ./traces { Alignment, BlockId, LabelId, Trace }
 
-const chunks_per_part = 8
+const chunks_per_part = 16
 
-// With more probes than this for each access, the plain replay is as fast and takes less memory.
-const max_probes_per_access = 3
+// If accesses span more lines than this on average, the plain replay takes far less memory.
+const max_extra_probes = 3
 
 // Traffic is estimated from about this many accesses.
 const sample_size = 1 << 13
@@ -27,7 +27,8 @@ pub data SlotClass { size: Int, alignment: Alignment }
 // plan moves them. The classes are positions in its `classes`.
 pub data Kind { label: Int?, class: Int, padded_class: Int }
 
-pub data Event { block: u32, kind: u32, is_free: Bool }
+// The allocations and frees, in order. A step is its block's kind, above a bit that means "free".
+pub data Events { blocks: List<u32> = [], steps: List<u32> = [] }
 
 // A zone numbers its blocks from 0. The guests come first, and then its own.
 pub data Zone {
@@ -38,9 +39,9 @@ pub data Zone {
   labels: List<LabelId> = [],  // those of its own blocks that a plan may move
   classes: List<SlotClass> = [],
   kinds: List<Kind> = [],
-  events: List<Event> = [],
-  max_free_slots: List<Int> = [],  // by class, under any plan
-  period: Int,                     // Moving the zone by a multiple of this changes nothing in it.
+  events: Events = Events {},
+  max_slots: List<Int> = [],  // by class, under any plan
+  period: Int,                // Moving the zone by a multiple of this changes nothing in it.
   largest_block: Int = 0,
   probes: List<Probes> = [],
 }
@@ -69,6 +70,9 @@ pub fn divide(trace: Trace, line_size: LineSize, movable: [LabelId]) -> List<Zon
   zones
 }
 
+// A place before `block` where a zone could begin. `repeated` is the traffic of its guests.
+type Cut { block: Int, guests: List<BlockId>, repeated: Int }
+
 // Any cuts among the settled blocks would give the same answers.
 fn choose_zones(trace: Trace, line_size: LineSize, positions: [Int?]) -> List<Zone> {
   settled = trace.settled_blocks()
@@ -82,19 +86,30 @@ fn choose_zones(trace: Trace, line_size: LineSize, positions: [Int?]) -> List<Zo
     end_traffic[min(access.block, settled)] += u32(is_at_end)
   }
 
-  var zones = List<Zone>(), first = 0, guests = List<BlockId>()
-  for cut in possible_cuts(trace, line_size, positions, settled) {
-    if cut == first or cut == trace.blocks.size { continue }
-    held = traffic[first..cut].sum() + guests.sum(guest => end_traffic[guest])
-    if zones.size >= max_idle_zones and held * max_idle_zones <= sample.size { continue }
+  cuts = possible_cuts(trace, line_size, positions, settled).map(block => {
+    guests = possible_guests(trace, line_size, positions, block)
+    Cut { block, repeated: guests.sum(guest => end_traffic[guest]), guests }
+  })
 
-    // A guest is replayed in two zones, which has to be cheap, or else worth it.
-    next_guests = possible_guests(trace, line_size, positions, cut)
-    repeated = next_guests.sum(guest => end_traffic[guest])
-    if repeated * max_idle_zones > sample.size and 2 * held < 3 * repeated { continue }
+  // A cut's guests are replayed on both sides of it. If they're busy, it has to end a busy zone,
+  // with no better cut close behind.
+  light = sample.size / max_idle_zones
+  var zones = List<Zone>(), first = 0, guests = List<BlockId>(), repeated = 0
+  for at, cut in cuts {
+    if cut.block == first or cut.block == trace.blocks.size { continue }
+    own = traffic[first..cut.block].sum()
+    if zones.size >= max_idle_zones and own <= light { continue }
+    if cut.repeated > light {
+      has_better = cuts[at + 1..].any(later => {
+        later.repeated < cut.repeated and traffic[cut.block..later.block].sum() <= light
+      })
 
-    zones.push(Zone { guests, first, end: cut, is_last: false, period: line_size })
-    (first, guests) = (cut, next_guests)
+      if has_better or 4 * own < cut.repeated or repeated + cut.repeated > sample.size { continue }
+    }
+
+    repeated += cut.repeated
+    zones.push(Zone { guests, first, end: cut.block, is_last: false, period: line_size })
+    (first, guests) = (cut.block, cut.guests)
   }
 
   zones.push(Zone { guests, first, end: trace.blocks.size, is_last: true, period: line_size })
@@ -122,7 +137,9 @@ fn possible_cuts(trace: Trace, line_size: LineSize, positions: [Int?], settled: 
     cuts.extend([start, cut])
   }
 
-  cuts.sorted()
+  cuts.sort()
+  cuts.dedup()
+  cuts
 }
 
 // Returns the blocks that could be on the last line before `cut`. A block can't if a line's worth
@@ -152,7 +169,7 @@ fn possible_guests(
 fn Zone.add_events(edit self, trace: Trace, line_size: LineSize, positions: [Int?]) {
   var labels = Map<LabelId, Int>(), classes = Map<SlotClass, Int>(), kinds = Map<Kind, Int>()
   var kind_of_request = List<u32?>.filled(trace.requests.size, none)
-  var frees = List<Int>(), live = 0, max_live = 0, allocated = @first
+  var allocations = List<Int>(), live = 0, max_live = 0, allocated = @first
 
   // Nothing is freed that matters before the last zone, or after the last allocation.
   for event in trace.heap_events[@first..] {
@@ -180,9 +197,10 @@ fn Zone.add_events(edit self, trace: Trace, line_size: LineSize, positions: [Int
 
     known_kind = kind
     is_free = event is :free(_)
-    @events.push(Event { block: u32(block - @first + @guests.size), kind, is_free })
-    frees.grow_to(kinds.size, 0)
-    frees[kind] += Int(is_free)
+    @events.blocks.push(u32(block - @first + @guests.size))
+    @events.steps.push(2 * kind + u32(is_free))
+    allocations.grow_to(kinds.size, 0)
+    allocations[kind] += Int(not is_free)
     allocated += Int(not is_free)
     live += if is_free { -1 } else { 1 }
     max_live = max(max_live, live)
@@ -193,10 +211,10 @@ fn Zone.add_events(edit self, trace: Trace, line_size: LineSize, positions: [Int
     @largest_block = max(@largest_block, trace.request_of(guest).size)
   }
 
-  @max_free_slots = List.filled(@classes.size, 0)
+  @max_slots = List.filled(@classes.size, 0)
   for at, kind in @kinds {
     for class in [kind.class, kind.padded_class] {
-      @max_free_slots[class] = min(@max_free_slots[class] + frees[at], max_live)
+      @max_slots[class] = min(@max_slots[class] + allocations[at], max_live)
     }
   }
 }
@@ -219,34 +237,42 @@ fn route_blocks(trace: Trace, line_size: LineSize, zones: [Zone]) -> List<Route>
 }
 
 // Returns the probes for each zone, or none if there would be too many.
-fn make_probes(
+simd fn make_probes(
   trace: Trace,
   chunks: [Chunk],
   line_size: LineSize,
   zones: [Zone],
   routes: [Route],
 ) -> List<Probes>? {
-  var made = List.filled(zones.size, List<Probe>())
-  var allowance = max_probes_per_access * max(chunks.sum(chunk => chunk.packed.size), 1 << 16)
-  each_access(chunks, access => {
-    allowance -= 1 + access.size / line_size
-    if allowance < 0 { return }
+  var builders = List.filled(zones.size, probes.Builder.new())
+  var allowance = max_extra_probes * max(chunks.sum(chunk => chunk.packed.size), 1 << 16)
 
-    (route, action) = (routes[access.block], access.action)
-    zone = zones[route.zone]
-    block = u32(access.block - zone.first + zone.guests.size)
+  // Adding this to one of a zone's own blocks gives its number there.
+  renumbering = zones.map(zone => u32.wrap(zone.guests.size - zone.first))
+  each_access(chunks, access => {
+    route = routes[access.block]
+    (block, action) = (access.block +% renumbering[route.zone], access.action)
     last = access.offset + access.size - 1
+    if ((access.offset ^ last) >> (route.shift & 31) == 0) & (not route.is_guest) {
+      builders[route.zone].add(block, u32(access.offset), action)
+      return
+    }
+
+    allowance -= access.size >> line_size.trailing_zeros()
+    if allowance < 0 { return }
     probes.each_offset(access.offset, last, route.shift, line_size, offset => {
-      made[route.zone].push(Probe { block, offset: u32(offset), action })
+      builders[route.zone].add(block, u32(offset), action)
       if route.is_guest and offset + line_size > trace.request_of(access.block).size {
         for later in route.zone + 1..zones.size {
           guest = zones[later].guests.find(access.block) else break
-          made[later].push(Probe { block: u32(guest), offset: u32(offset), action })
+          builders[later].add(u32(guest), u32(offset), action)
         }
       }
     })
   })
 
   if allowance < 0 { return none }
-  made.map(part => Probes.of(part))
+  var made = List<Probes>()
+  for edit builder in builders { made.push(builder.finish()) }
+  made
 }
