@@ -37,7 +37,7 @@ pub inline fn Packed.new(block: u32, action: u32, offset: Int, size: Int) -> Pac
   )
 }
 
-// Returns the bits of an access by no thaction to block 0, or 0 if it isn't valid or doesn't fit.
+// Returns the bits of an access by no thread to block 0, or 0 if it isn't valid or doesn't fit.
 pub inline fn partly_packed(is_valid: Bool, is_write: Bool, offset: u64, size: u64) -> u64 {
   bits = (offset <<% offset_shift) | (size <<% action_bits) | if is_write { 1 } else { 0 }
   if is_valid & (offset < 1 << offset_bits) & (size != 0) & (size < 1 << size_bits) {
@@ -47,11 +47,14 @@ pub inline fn partly_packed(is_valid: Bool, is_write: Bool, offset: u64, size: u
   }
 }
 
-// Adds the thaction and the block to those bits. Returns 0 if they don't fit.
-pub inline fn complete(bits: u64, thaction: u32, block: u32) -> Packed {
-  action = (u64(thaction) + 1) * 2
-  if action >= 1 << action_bits or block >= 1 << block_bits { return Packed(0) }
-  Packed(bits | action | (u64(block) << block_shift))
+// These two add the rest to those bits, or return 0 if it doesn't fit.
+pub inline fn add_thread(bits: u64, thread: u32) -> u64 {
+  action = (u64(thread) + 1) * 2
+  if action < 1 << action_bits { bits | action } else { 0 }
+}
+
+pub inline fn add_block(bits: u64, block: u32) -> Packed {
+  Packed(if block < 1 << block_bits { bits | (u64(block) << block_shift) } else { 0 })
 }
 
 pub inline fn Packed.block(self) -> BlockId { u32(u64(self) >> block_shift) }

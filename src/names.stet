@@ -41,7 +41,7 @@ inline fn Key.hash(self) -> u64 {
 // No name has this key, since it has no space.
 const no_key = Key { first: 0, second: 0, third: 0 }
 
-const min_slots = 256
+const min_slots = 2048
 const slots_per_name = 3
 
 pub type Names {

@@ -5,7 +5,7 @@ import masks
 import ./accesses { Packed }
 import ./names { Key, Names }
 
-const batch_size = 128
+const batch_size = 136
 
 // A line is read through a window of this size, which may hold more than the line.
 const window_size = 96
@@ -130,6 +130,8 @@ inline fn Batch.read_words(edit self, count: Int, threads: Names, blocks: Names)
     (@thread_slot[line], @name_slot[line]) = (threads.first_slot(thread), blocks.first_slot(name))
   }
 
+  for line in 0..count { blocks.prefetch_slot(@name_slot[line]) }
+
   for line in 0..count {
     is_read = @kind[line] & 0xff_ffff_ffff == read_word
     is_write = @kind[line] & 0xffff_ffff_ffff == write_word
@@ -160,17 +162,24 @@ inline fn number(word: u64, length: u64) -> u64 {
   if is_number { value } else { u64.max_value() }
 }
 
-inline fn Batch.look_up(self, threads: Names, blocks: Names, edit lines: [Packed]) {
+// The blocks' table is large, so it's fetched while the threads are looked up.
+inline fn Batch.look_up(edit self, threads: Names, blocks: Names, edit lines: [Packed]) {
   require lines.size <= batch_size
 
-  for line in 0..lines.size { blocks.prefetch_slot(@name_slot[line]) }
-  for line in 0..lines.size { blocks.prefetch_key(@name_slot[line]) }
+  for line in 0..lines.size {
+    blocks.prefetch_key(@name_slot[line])
+    if @access[line] == 0 { continue }
+    key = Key { first: @thread[0][line], second: @thread[1][line], third: 0 }
+    @access[line] = match threads.find_from(@thread_slot[line], key) {
+      some(thread) => accesses.add_thread(@access[line], thread)
+      none => 0
+    }
+  }
+
   for line in 0..lines.size {
     if @access[line] == 0 { continue }
-    thread_key = Key { first: @thread[0][line], second: @thread[1][line], third: 0 }
-    name_key = Key { first: @name[0][line], second: @name[1][line], third: @name[2][line] }
-    thread = threads.find_from(@thread_slot[line], thread_key) else continue
-    name = blocks.find_from(@name_slot[line], name_key) else continue
-    lines[line] = accesses.complete(@access[line], thread, name)
+    key = Key { first: @name[0][line], second: @name[1][line], third: @name[2][line] }
+    name = blocks.find_from(@name_slot[line], key) else continue
+    lines[line] = accesses.add_block(@access[line], name)
   }
 }

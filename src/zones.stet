@@ -64,7 +64,8 @@ pub fn divide(trace: Trace, line_size: LineSize, movable: [LabelId]) -> List<Zon
   })
 
   for part in take parts {
-    for at, made in try take part { zones[at].probes.push(made) }
+    made = take part else return none
+    for at, one in take made { zones[at].probes.push(one) }
   }
 
   zones
