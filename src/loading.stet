@@ -119,7 +119,11 @@ fn Stream.next(edit self) -> (List<u8>, Bool)? {
 
 fn load_stream(take input: io.Reader, piece_size: Size) -> Trace {
   var reader = Reader.new(), known = KnownNames {}, rounds = Rounds {}
-  var stream = Stream { input, piece_size }
+  var stream = Stream { input, piece_size, round_end: 1 }
+
+  // A short trace is read without starting any other core.
+  if stream.next() is some((text, is_first)) { reader.add_piece(scan(text, is_first, known)) }
+  rounds.end(reader, edit known)
   while not stream.has_ended {
     stream.round_end += rounds.pieces
     (reader, stream) = cores.fold_stream(

@@ -14,6 +14,9 @@ import ./report
 import ./search { LabelLimit }
 import ./traces { BadLine, Trace }
 
+// For a shorter trace, starting the other cores takes longer than they save.
+const min_accesses_to_share = 1000
+
 // Finds allocations whose threads fight over a cache line, and recommends which to separate.
 data Options {
   file: cli.FileOrDash?,     // the trace, which is standard input if it's left out
@@ -61,6 +64,7 @@ fn main() -> u8 {
     }
   }
 
+  if trace.access_count < min_accesses_to_share { cores.at_most(1) }
   trace.drop_quiet_accesses(options.line_size)
   text = analyze(trace, options, cores.count())
   io.with_stdout(print => print(text)) catch e {

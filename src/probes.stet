@@ -31,7 +31,12 @@ const prefetch_distance = 2 * batch_size
 // Collects probes, in the order of the trace. A place has a block above a 32-bit offset.
 pub type Builder { places: List<u64> = [], actions: List<u16> = [] }
 
-pub fn Builder.new() -> Builder { Builder {} }
+pub fn Builder.new(expected_size: Int) -> Builder {
+  var builder = Builder {}
+  builder.places.reserve(expected_size)
+  builder.actions.reserve(expected_size)
+  builder
+}
 
 pub inline fn Builder.add(edit self, block: u32, offset: u32, action: Action) {
   @places.push((u64(block) << 32) | offset)
@@ -47,15 +52,14 @@ pub type Probes {
   codes: List<u16>,
 } where codes.size == places.size
 
-// Returns the probes that have been added, and starts again.
-pub simd fn Builder.finish(edit self) -> Probes {
+pub simd fn Builder.finish(self) -> Probes {
   var union: u64 = 0
   for place in @places { union |= place }
 
   is_split = (union >> 32).bit_width() + (union & 0xffff_ffff).bit_width() >= 32
   offset_bits = if is_split { 0 } else { (union & 0xffff_ffff).bit_width() }
   offset_mask = if is_split { 0 } else { u32.max_value() }
-  probes = Probes {
+  Probes {
     places: @places.map(
       place => (u32(place >> 32) <<% offset_bits) | (u32.wrap(place) & offset_mask)
     ),
@@ -63,10 +67,6 @@ pub simd fn Builder.finish(edit self) -> Probes {
     offsets: if is_split { @places.map(place => u32.wrap(place)) } else { [] },
     codes: @actions.map(bits => action_codes[bits]),
   }
-
-  @places.clear()
-  @actions.clear()
-  probes
 }
 
 // Calls `visit` with the offset of each probe for the bytes `first..=last` of a block. Bytes whose

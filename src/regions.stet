@@ -16,7 +16,7 @@ pub data Touch { start: Int, end: Int, block_start: Int, block: BlockId, action:
 
 const no_touch = Touch { start: 0, end: 0, block_start: 0, block: 0, action: Action.new(0, false) }
 
-const sample_size = 1 << 12
+const sample_size = 1 << 11
 const group_size = 64
 const batch_size = 512
 const prefetch_distance = 512
@@ -26,10 +26,15 @@ pub fn divide(trace: Trace, layout: Layout, count: Int) -> List<(Int, Int)> {
   var starts = List<Int>()
   for access in trace.sample_accesses(sample_size) {
     line = (layout.addresses[access.block] + access.offset).round_down(layout.line_size)
-    starts.grow_by(min(1 + access.size / layout.line_size, 4), line)
+    starts.grow_by(2 + min(access.size / 32, 16), line)
   }
 
+  // A line that's seldom used costs more, since it isn't in the processor's cache.
   starts.sort_by_int(start => start)
+  starts = starts
+    .chunks_by(start => start)
+    .flat_map(same => same.repeat(if same.size <= 4 { 3 } else { 2 }))
+
   var bounds: List<Int> = [0]
   if not starts.is_empty() {
     for at in 1..count { bounds.push(starts[starts.size * at / count]) }

@@ -10,7 +10,7 @@ import ./heap { LineSize }
 import ./probes { Probes }
 import ./traces { Alignment, BlockId, LabelId, Trace }
 
-const chunks_per_part = 16
+const chunks_per_part = 6
 
 // If accesses span more lines than this on average, the plain replay takes far less memory.
 const max_extra_probes = 3
@@ -36,6 +36,7 @@ pub data Zone {
   first: Int,
   end: Int,
   is_last: Bool,
+  is_busy: Bool,
   labels: List<LabelId> = [],  // those of its own blocks that a plan may move
   classes: List<SlotClass> = [],
   kinds: List<Kind> = [],
@@ -109,11 +110,27 @@ fn choose_zones(trace: Trace, line_size: LineSize, positions: [Int?]) -> List<Zo
     }
 
     repeated += cut.repeated
-    zones.push(Zone { guests, first, end: cut.block, is_last: false, period: line_size })
+    zones.push(Zone {
+      guests,
+      first,
+      end: cut.block,
+      is_last: false,
+      is_busy: own > light,
+      period: line_size,
+    })
+
     (first, guests) = (cut.block, cut.guests)
   }
 
-  zones.push(Zone { guests, first, end: trace.blocks.size, is_last: true, period: line_size })
+  zones.push(Zone {
+    guests,
+    first,
+    end: trace.blocks.size,
+    is_last: true,
+    is_busy: true,
+    period: line_size,
+  })
+
   zones
 }
 
@@ -245,8 +262,9 @@ simd fn make_probes(
   zones: [Zone],
   routes: [Route],
 ) -> List<Probes>? {
-  var builders = List.filled(zones.size, probes.Builder.new())
-  var allowance = max_extra_probes * max(chunks.sum(chunk => chunk.packed.size), 1 << 16)
+  count = chunks.sum(chunk => chunk.packed.size)
+  var builders = zones.map(zone => probes.Builder.new(if zone.is_busy { count } else { 0 }))
+  var allowance = max_extra_probes * max(count, 1 << 16)
 
   // Adding this to one of a zone's own blocks gives its number there.
   renumbering = zones.map(zone => u32.wrap(zone.guests.size - zone.first))
@@ -273,7 +291,5 @@ simd fn make_probes(
   })
 
   if allowance < 0 { return none }
-  var made = List<Probes>()
-  for edit builder in builders { made.push(builder.finish()) }
-  made
+  builders.map(builder => builder.finish())
 }
