@@ -1,4 +1,5 @@
 import ./heap { Remedy }
+import ./probes
 import ./samples { generate_either, generate_server, parse, random_fixes }
 
 fn expect_same_as_plain(edit meter: Meter, plans: [List<Fix>], max_size: Int) {
@@ -50,7 +51,7 @@ test "the generated traces have many zones" {
 test "a trace that's too large for probes, in any way, is measured plainly" {
   blocks = "alloc t a x 8\nalloc t b y 8\n"
   writes = "write 1 a 0 8\nwrite 2 b 0 8\n".repeat(3)
-  many_threads = List.filled_by(3500, thread => "read {thread} a 0 8\n").join("")
+  many_threads = List.filled_by(33_000, thread => "read {thread} a 0 8\n").join("")
   trace = parse(
     each(
       "alloc t arena z {1 << 40}\n{blocks}{writes}",
@@ -80,8 +81,19 @@ test "a probe's block and offset may not fit in one word" {
   size = 5_000_000
   writes =
     "write 1 big {size - 8} 8\nwrite 2 b0 0 8\nwrite 3 b1 0 8\nwrite 2 b599 0 8\n".repeat(300)
-  trace = parse("alloc t gone x 1\nfree gone\nalloc t big y {size}\n{blocks}{writes}")
+  trace = parse("alloc t gone x 1\nfree gone\nalloc t big y {size} 1\n{blocks}{writes}")
   var meter = Meter.new(trace, 4096)
   expect_same_as_plain(edit meter, each_single_fix(trace), Int.max_value())
   expect meter.zones.size == 1 and meter.whole_plans.is_empty()
+}
+
+test "the last thread that has a code is told from the others" {
+  threads = List.filled_by(probes.max_threads, thread => "read {thread} a 0 8\n").join("")
+  last = probes.max_threads - 1
+  trace = parse(
+    "alloc 0 a x 8\nalloc 0 b y 8\n{threads}write {last} a 0 8\nread 0 b 0 8\nwrite {last} b 0 8"
+  )
+  var meter = Meter.new(trace, 64)
+  expect_same_as_plain(edit meter, [[], [Fix { label: 0, remedy: :pad }]], Int.max_value())
+  expect meter.whole_plans.is_empty()
 }

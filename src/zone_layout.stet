@@ -22,7 +22,7 @@ pub data Extent { size: Int, seam: List<SeamBlock> }
 pub data ZoneLayout { addresses: List<u32>, origin: Int, end: Int, extent: Extent }
 
 const removed_address: u32 = 1
-const batch_size = 512
+const batch_size = 368
 const no_slot: u32 = 0
 
 pub fn treatments(zone: Zone, fixes: [Fix]) -> List<Treatment> {
@@ -53,7 +53,7 @@ pub fn lay_out(zone: Zone, line_size: LineSize, setting: Setting, max_address: u
   addresses[..zone.guests.size].fill(removed_address)
   for placed in setting.seam {
     guest = zone.guests.find(placed.block) else panic("a block on a seam is a possible guest")
-    addresses[guest] = u32(start.round_down(line_size) + placed.offset)
+    addresses[guest] = u32(start.round_down(line_size) + placed.offset + zone.tail_starts[guest])
   }
 
   last_line = end.round_down(line_size)

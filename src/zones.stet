@@ -41,9 +41,10 @@ pub data Zone {
   classes: List<SlotClass> = [],
   kinds: List<Kind> = [],
   events: Events = Events {},
-  max_slots: List<Int> = [],  // by class, under any plan
-  period: Int,                // Moving the zone by a multiple of this changes nothing in it.
-  largest_block: Int = 0,
+  max_slots: List<Int> = [],    // by class, under any plan
+  period: Int,                  // Moving the zone by a multiple of this changes nothing in it.
+  largest_block: Int = 0,       // or tail
+  tail_starts: List<Int> = [],  // by guest
   probes: List<Probes> = [],
 }
 
@@ -225,9 +226,8 @@ fn Zone.add_events(edit self, trace: Trace, line_size: LineSize, positions: [Int
   }
 
   (@labels, @classes, @kinds) = (labels.keys(), classes.keys(), kinds.keys())
-  for guest in @guests {
-    @largest_block = max(@largest_block, trace.request_of(guest).size)
-  }
+  @tail_starts = @guests.map(guest => tail_start(trace, guest, line_size))
+  @largest_block = max(@largest_block, 2 * line_size)
 
   @max_slots = List.filled(@classes.size, 0)
   for at, kind in @kinds {
@@ -237,8 +237,14 @@ fn Zone.add_events(edit self, trace: Trace, line_size: LineSize, positions: [Int
   }
 }
 
-// Where a block's accesses go. `shift` is for `probes.each_offset`.
-type Route { zone: u16, shift: u8, is_guest: Bool }
+// A guest only brings its tail, which has all of its bytes that can be on its last line. Its
+// offsets and its address are those of the tail.
+fn tail_start(trace: Trace, block: BlockId, line_size: LineSize) -> Int {
+  max(trace.request_of(block).size.round_down(line_size) - line_size, 0)
+}
+
+// Where a block's accesses go. It and the lines are aligned to `1 << shift` bytes.
+type Route { zone: u16, shift: u8 where it <= 12, is_guest: Bool }
 
 fn route_blocks(trace: Trace, line_size: LineSize, zones: [Zone]) -> List<Route> {
   var routes = List<Route>()
@@ -272,19 +278,22 @@ simd fn make_probes(
     route = routes[access.block]
     (block, action) = (access.block +% renumbering[route.zone], access.action)
     last = access.offset + access.size - 1
-    if ((access.offset ^ last) >> (route.shift & 31) == 0) & (not route.is_guest) {
-      builders[route.zone].add(block, u32(access.offset), action)
+    unit = 1 << route.shift
+    if ((access.offset ^ last) < unit) & (not route.is_guest) {
+      builders[route.zone].add(block, u32(access.offset & -unit), action)
       return
     }
 
     allowance -= access.size >> line_size.trailing_zeros()
     if allowance < 0 { return }
-    probes.each_offset(access.offset, last, route.shift, line_size, offset => {
+    probes.each_offset(access.offset, last, unit, line_size, offset => {
       builders[route.zone].add(block, u32(offset), action)
-      if route.is_guest and offset + line_size > trace.request_of(access.block).size {
+      if not route.is_guest { return }
+      in_tail = offset - tail_start(trace, access.block, line_size)
+      if in_tail >= 0 {
         for later in route.zone + 1..zones.size {
           guest = zones[later].guests.find(access.block) else break
-          builders[later].add(u32(guest), u32(offset), action)
+          builders[later].add(u32(guest), u32(in_tail), action)
         }
       }
     })
