@@ -45,6 +45,9 @@ pub fn load(path: Path?, piece_size: Size = default_piece_size) -> Trace {
 // one is left to the Reader. So rounds are kept short while many names are new.
 type Rounds { pieces: Int = 1, lines: Int = 0 }
 
+// Huge pages save time once a trace takes some megabytes, and would only waste memory before.
+const min_lines_for_huge_pages = 1 << 18
+
 const short_round = 4
 const lines_per_new_name = 256
 
@@ -53,6 +56,7 @@ fn Rounds.end(edit self, reader: Reader, edit known: KnownNames) {
   is_learning = new_names * lines_per_new_name > reader.line_number - @lines
   @pieces = if is_learning { short_round } else { 2 * @pieces }
   @lines = reader.line_number
+  if @lines >= min_lines_for_huge_pages { cores.use_huge_pages() }
 }
 
 // A line is usually shorter than this, so one read gets the end of a range's last line too.

@@ -107,11 +107,11 @@ simd fn place_blocks(
         (steps[at] >> 1, if steps[at] & 1 == 1 { u32.max_value() } else { 1 })
     }
 
-    for at in 0..size {
+    each_unrolled(size, at => {
       edit next = next_free[classes[targets[at]]]
       sources[at] = next
       next +%= changes[at]
-    }
+    })
 
     for at in 0..size {
       (is_free, cell, block) = (steps[at] & 1 == 1, sources[at], blocks[at])
@@ -137,6 +137,17 @@ simd fn place_blocks(
 
   cells.truncate(block_count)
   end
+}
+
+inline fn each_unrolled(count: Int, visit: fn(Int)) {
+  require 0 <= count <= batch_size
+
+  whole = count & ~7
+  for group in 0..whole by 8 {
+    for k in 0..8 { visit(group + k) }
+  }
+
+  for at in whole..count { visit(at) }
 }
 
 // Returns the blocks that reach past `line`, in a zone that only has settled ones.
