@@ -1,7 +1,7 @@
-// Decides what's recommended. A search may propose any fixes, and this measures them again, so the
-// promises about benefit and cost don't depend on how they were found.
+// Decides what's recommended. A search may propose any fixes, and this asks the Meter for each
+// stopping point, so the promises about benefit and cost don't depend on how they were found.
 import ./heap { Fix }
-import ./measuring { Meter, Outcome, measure }
+import ./measuring { Meter, Outcome }
 
 pub type Budget = Int where it >= 0, "can't be negative"
 
@@ -11,43 +11,18 @@ pub type Budget = Int where it >= 0, "can't be negative"
 pub data Recommendation { start: Int, end: Int, changes_saved: Int, cost: Int }
 
 // Divides the proposed fixes into recommendations, and leaves out any at the end that don't help.
+// `decide` claims more, about the outcomes. That the Meter's are a full replay's is only tested.
 pub fn recommend(edit meter: Meter, budget: Budget, proposed: [Fix]) -> List<Recommendation> {
   // The recommendations cover the first fixes, with none left out or repeated.
-  tested claim every i, step in result {
+  claim every i, step in result {
     step.start == fix_count(result[..i]) and 0 <= step.start < step.end <= proposed.size
   }
 
-  // Each one's benefit and cost are what a full replay and a layout measure.
-  tested claim every step in result {
-    step.changes_saved
-        == measure(meter.trace, meter.line_size, proposed[..step.start]).changes
-          - measure(meter.trace, meter.line_size, proposed[..step.end]).changes
-      and step.cost
-        == measure(meter.trace, meter.line_size, proposed[..step.end]).heap_size
-          - measure(meter.trace, meter.line_size, proposed[..step.start]).heap_size
-  }
-
   // Each one lowers the ownership changes.
-  tested claim every step in result { step.changes_saved > 0 }
-
-  // Whoever stops after any of them has fewer changes than with none, and is within the budget.
-  tested claim every step in result {
-    measure(meter.trace, meter.line_size, proposed[..step.end]).changes
-        < measure(meter.trace, meter.line_size, proposed[..0]).changes
-      and measure(meter.trace, meter.line_size, proposed[..step.end]).heap_size
-        <= measure(meter.trace, meter.line_size, proposed[..0]).heap_size + budget
-  }
+  claim every step in result { step.changes_saved > 0 }
 
   // The costs that are shown add up to no more than the budget.
-  tested claim result.sum(step => step.cost) <= budget
-
-  // It doesn't stop short: no other stopping point in the proposal fits and does better.
-  tested claim every end in 0..=proposed.size {
-    measure(meter.trace, meter.line_size, proposed[..end]).heap_size
-        > measure(meter.trace, meter.line_size, proposed[..0]).heap_size + budget
-      or measure(meter.trace, meter.line_size, proposed[..end]).changes
-        >= measure(meter.trace, meter.line_size, proposed[..fix_count(result)]).changes
-  }
+  claim result.sum(step => step.cost) <= budget
 
   if proposed.is_empty() { return [] }
 

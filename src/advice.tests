@@ -1,4 +1,5 @@
 import ./heap { LineSize }
+import ./measuring { measure }
 import ./model
 import ./samples { generate, parse, random_fixes }
 import ./traces { Trace }
@@ -48,5 +49,34 @@ test "whatever is proposed, the model agrees with each recommendation" (seed: u6
     expect step.changes_saved > 0 and changes == model.count_changes(sample, remedies)
     expect spent <= budget
       and spent == model.lay_out(sample, remedies).size - model.lay_out(sample, Map()).size
+  }
+}
+
+test "a full replay bears out the recommendations, whatever the Meter was asked before" (
+  seed: u64,
+  budget: Budget,
+) {
+  sample = generate(seed)
+  trace = sample.trace()
+  proposed = random_fixes(trace, seed)
+  var meter = Meter.new(trace, sample.line_size)
+  for earlier in 0..seed % 3 { _ = meter.measure([random_fixes(trace, earlier)], budget) }
+  steps = recommend(edit meter, budget, proposed)
+  full = List.filled_by(proposed.size + 1, end => measure(trace, sample.line_size, proposed[..end]))
+
+  for step in steps {
+    // Each one's benefit and cost are what a full replay and a layout measure.
+    expect step.changes_saved == full[step.start].changes - full[step.end].changes
+      and step.cost == full[step.end].heap_size - full[step.start].heap_size
+
+    // Whoever stops after any of them has fewer changes than with none, and is within the budget.
+    expect full[step.end].changes < full[0].changes
+      and full[step.end].heap_size - full[0].heap_size <= budget
+  }
+
+  // It doesn't stop short: no other stopping point in the proposal fits and does better.
+  for outcome in full {
+    expect outcome.heap_size - full[0].heap_size > budget
+      or outcome.changes >= full[fix_count(steps)].changes
   }
 }

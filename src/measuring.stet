@@ -61,6 +61,8 @@ type Progress {
 
 // Returns each plan's outcome, or none for one whose heap is larger than `max_size`.
 pub fn Meter.measure(edit self, plans: [List<Fix>], max_size: Int) -> List<Outcome?> {
+  claim result.size == plans.size
+
   @prepare(plans)
   var progress = plans.map(fixes => Progress { fixes, is_too_large: @zones.is_empty() })
   for zone in 0..@zones.size { @add_zone(zone, edit progress, max_size) }
