@@ -43,7 +43,7 @@ pub data Zone {
   events: Events = Events {},
   max_slots: List<Int> = [],    // by class, under any plan
   period: Int,                  // Moving the zone by a multiple of this changes nothing in it.
-  largest_block: Int = 0,       // or tail
+  largest_block: Int = 0,       // No block or guest's tail has more bytes than this.
   tail_starts: List<Int> = [],  // by guest
   probes: List<Probes> = [],
 }

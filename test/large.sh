@@ -19,12 +19,24 @@ awk 'BEGIN {
     print "write", t, "buffer" t, round % 4000, 96
     print "read", t, "table", round % 4000, 8
   }
-}' | "$PROGRAM" --budget 448 > out
+}' > trace
+"$PROGRAM" --budget 448 trace > out
 expect_line 'Trace: 10,000,000 accesses, 18 blocks, 4 labels, 9 threads'
 expect_line '2,499,999  placement: separate blocks on one line'
 expect_line '2,499,999  the same bytes'
 expect_line '1\. +2,499,999 +448  counter  pad to whole lines'
 expect_line '2,499,999  in all'
+
+# A file is read in ranges on all cores, and a pipe in order.
+cat trace | "$PROGRAM" --budget 448 | cmp - out
+
+# A mistake in the last range gets its line's number, and no report.
+echo 'read 0 table 4096 1' >> trace
+status=0
+"$PROGRAM" trace > out 2> errors || status=$?
+rm trace
+[ "$status" = 1 ] && [ ! -s out ] && grep -q '^falseshare: line 10000019: ' errors ||
+  { echo "expected line 10000019 to be refused, but got $status: $(cat errors)"; exit 1; }
 
 # A million live blocks, which two threads take turns to allocate and write. There are four to a
 # line, so each line changes its owner three times, and a pool for each thread costs nothing.
