@@ -2,7 +2,7 @@
 
 Finds separate allocations whose threads fight over one cache line, and spends a budget of extra
 bytes on the separations that help most. It lays a trace out in a simulated heap, counts the changes
-of line ownership, and replays the whole trace for each padding or pool that it tries.
+of line ownership, and measures each padding or pool that it tries by replaying what that moves.
 
     stet build
     tmp/main --budget 256 examples/workers.trace
@@ -52,7 +52,7 @@ the recommendation above it, which needs both.
 |-|-|-|
 | `--budget BYTES` | 4096 | How much the recommendations may add to the heap |
 | `--line-size BYTES` | 64 | A power of two, up to 4096 |
-| `--labels N` | 8 | How many of the worst labels to try. The time grows with its square |
+| `--labels N` | 8 | How many of the worst labels to try. The plans grow with its square |
 
 With no file, or `-`, it reads standard input. It exits with 1 for a mistake in the trace, 2 for a
 bad option or an unreadable file, and 3 if the report couldn't be written.
@@ -88,27 +88,44 @@ cause is the first of these that fits any access from then until the line's next
    lost it.
 
 ## Speed
-On four cores, a whole run over ten million accesses takes about 6 s and 240 MB with 2,000 blocks.
-That includes some 400 replays. With a million blocks used at random it takes 30 s and 620 MB. A heap
-of many gigabytes that's barely touched takes little memory, but is up to five times slower. Each
-line that changes its owner takes about ten times its size in memory.
+`python3 bench/server_trace.py` prints a threaded server's trace of ten million accesses, in 340 MB.
+With `--budget 65536`, a whole run over that file takes this on four cores:
+
+| Accesses | `--labels 8` | `--labels 16` | Memory |
+|-|-|-|-|
+| 10 million | 0.5 to 0.7 s | 0.75 to 1.1 s | 170 MB |
+| 40 million | 2.2 to 2.6 s | 3.1 to 3.7 s | 570 MB |
+
+The search is fast because a plan's changes are a sum over parts of the heap, and each arrangement
+of a part is only replayed once. These traces get less from that, with the same answers:
+- The oldest block that's freed makes one part with all that were allocated after it. If it's one of
+  the first, a run takes about three times as long.
+- With a heap of many gigabytes that's barely touched, accesses of many lines each, or over 32,767
+  threads, every plan gets a full replay. That can take twenty times as long.
+- A million blocks used at random take about 3.5 s and 350 MB for three million accesses.
+
+A pipe is read in pieces of 256 KB, so a mistake may only be reported once more of it has come.
 
 ## What's proved
-The first three are about the program's own layout and replay. That those follow the model above is
-only tested.
-- Every recommendation lowers the ownership changes in a full replay, on top of those before it.
-- After any of them, the heap has grown by no more than the budget, and their costs add up to no
-  more than it.
-- Each one's benefit and cost are the differences that the replay and the layout measure.
-- For one line and one access, the packed ownership state follows the rule above.
-- Once a change is found to involve the same bytes, it's counted as that, and no block is blamed.
-  Finding that is only tested.
+The first three are about the counts and heap sizes that the program measured. That those are a full
+replay's and a layout's, and follow the model above, is only tested.
+- Every recommendation lowers the measured ownership changes, on top of those before it.
+- After any of them, the measured heap has grown by no more than the budget, and their costs add up
+  to no more than it.
+- Each one's benefit and cost are the differences between the measurements.
+- For one line and one access, the plain replay's ownership state follows the rule above. The faster
+  forms of it, which the search and most diagnoses use, are only tested.
+- Once a change is found to involve the same bytes, it's tallied as that, and isn't passed on for
+  blame. Finding that, and adding up the tallies, are only tested.
 
 ## What's only tested
 - The layout, the replay, the causes and the fights agree with a slow model on generated traces,
   where live blocks are also aligned and never overlap.
-- The search's vector replay agrees with the plain one, which measures the recommendations.
+- Measuring a plan in parts agrees with a plain layout and a full replay, and so do the
+  recommendations.
+- The diagnosis on any number of cores agrees with a plain one, and is the same without the accesses
+  that are dropped because they can't matter.
 - The search isn't always optimal. No change to one tried label would improve its plan, and on 100
   small traces it saves at least 95% of what trying every plan for those labels does.
-- Reading the trace and printing the report. test/large.sh runs ten million accesses, and a million
-  blocks.
+- Reading a trace in pieces gives what reading it line by line does, or refuses the same line.
+- Printing the report. test/large.sh runs ten million accesses, and a million blocks.
