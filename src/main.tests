@@ -1,5 +1,8 @@
 // These tests run the real main on a simulated machine.
 import server/scenarios { CommandResult, run_command, start_command, write_file }
+import ./heap { Remedy }
+import ./model
+import ./samples { Sample, all_accesses, generate_either, generate_server }
 
 const two_counters = """
   alloc main a counter 8
@@ -153,5 +156,103 @@ test "a reader that goes away ends the tool with 141" with scenarios {
     process = start_command("counters")
     process.close_output()
     expect process.wait_for_exit(1m) == 141
+  })
+}
+
+// Returns the cells of each row of a section, or no rows if the report doesn't have it.
+fn rows_under(title: Str, output: Str) -> List<List<Text>> {
+  section = output.split_text("\n\n").first_where(part => part.starts_with(title)) else return []
+  section.lines()[1..].map(line => {
+    line.split_text("  ").filter(cell => not cell.is_blank()).map(cell => "{cell.trim()}")
+  })
+}
+
+fn number_in(cell: Str) -> Int {
+  cell.replace(",", "").to_int() else panic("expected a number")
+}
+
+fn counts_under(title: Str, output: Str) -> List<Int> {
+  rows_under(title, output).map(row => number_in(row[0]))
+}
+
+fn counts_of(causes: model.Causes) -> List<Int> {
+  counts: List<Int> = [causes.placement, causes.same_block, causes.same_bytes]
+  counts + [counts.sum()]
+}
+
+fn remedy_in(cell: Str) -> Remedy {
+  match cell {
+    "pad to whole lines" => :pad
+    "its own pool" => :pool
+    "a pool per thread" => :thread_pools
+    else => panic("expected a remedy")
+  }
+}
+
+// Follows the printed advice on the model, as a user would on their program. Returns the fixes.
+fn expect_true_advice(sample: Sample, budget: Int, output: Str) -> Map<Int, Remedy> {
+  var remedies = Map<Int, Remedy>(), saved = 0, spent = 0
+  rows = rows_under("Recommendations", output)
+  expect rows.is_empty() == output.contains("No recommendations")
+  if rows.is_empty() { return remedies }
+
+  (changes, size) = (model.count_changes(sample, Map()), model.lay_out(sample, Map()).size)
+  for at in 1..rows.size - 1 {
+    row = rows[at]
+    remedies[number_in(row[row.size - 2])] = remedy_in(row[row.size - 1])
+    if row[0] != "with" {
+      expect number_in(row[1]) > 0
+      (saved, spent) = (saved + number_in(row[1]), spent + number_in(row[2]))
+    }
+
+    if rows[at + 1][0] == "with" { continue }
+    expect model.count_changes(sample, remedies) == changes - saved
+    expect model.lay_out(sample, remedies).size == size + spent and spent <= budget
+  }
+
+  expect rows[rows.size - 1][..2].map(number_in) == [saved, spent]
+  expect counts_under("Ownership changes that remain", output)
+    == counts_of(model.causes(sample, remedies))
+  remedies
+}
+
+// Runs the whole command, and returns how many fixes it recommends.
+fn expect_true_report(sample: Sample, budget: Int, labels: Int) -> Int {
+  options = "--budget {budget} --line-size {sample.line_size} --labels {labels}"
+  result = run_command(options, input: sample.text())
+  expect result.exit_code == 0
+
+  (output, causes) = (result.stdout, model.causes(sample, Map()))
+  expect output.contains("Heap: {model.lay_out(sample, Map()).size.with_commas()} byte")
+  expect counts_under("Ownership changes\n", output) == counts_of(causes)
+
+  fights = rows_under("Blocks that fight", output).filter(row => row[0] != "changes")
+  expect fights.map(row => number_in(row[0]))
+    == causes.pairs.values().sorted().reversed().first_items(10)
+
+  expect_true_advice(sample, budget, output).size
+}
+
+test "the model bears out the printed counts, benefits and costs" (seed: u64, lines: u8, labels: u8)
+    with scenarios {
+  sample = generate_either(seed)
+  with_tool(() => {
+    _ = expect_true_report(sample, sample.line_size * lines / 8, 8 - labels % 8)
+  })
+}
+
+test "so it does on traces that lose quiet accesses and get several fixes" with scenarios {
+  set_time_limit(120s)
+  with_tool(() => {
+    var telling = 0
+    for seed in 0..16 {
+      sample = generate_server(u64(seed))
+      var trace = sample.trace()
+      trace.drop_quiet_accesses(sample.line_size)
+      if all_accesses(trace).size == trace.access_count { continue }
+      telling += Int(expect_true_report(sample, 6 * sample.line_size, 8) > 1)
+    }
+
+    expect telling >= 3
   })
 }

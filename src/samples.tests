@@ -88,7 +88,9 @@ pub fn generate_either(seed: u64) -> Sample {
   if seed % 2 == 0 { generate(seed) } else { generate_server(seed) }
 }
 
-pub fn Sample.trace(self) -> Trace {
+pub fn Sample.trace(self) -> Trace { parse(@text()) }
+
+pub fn Sample.text(self) -> Text {
   var text = "", blocks = 0
   for event in @events {
     match event {
@@ -102,7 +104,7 @@ pub fn Sample.trace(self) -> Trace {
     }
   }
 
-  parse(text)
+  text
 }
 
 // Gives about half of the labels a fix.
