@@ -1,7 +1,9 @@
-// Decides what's recommended. A search may propose any fixes, and this asks the Meter for each
-// stopping point, so the promises about benefit and cost don't depend on how they were found.
-import ./heap { Fix }
-import ./measuring { Meter, Outcome }
+// Decides what's recommended. A search may propose any fixes, and this lays out and replays each
+// stopping point in full, so the promises about benefit and cost don't rest on the search's Meter.
+import parallel
+import ./heap { Fix, LineSize }
+import ./measuring { Outcome, measure }
+import ./traces { Trace }
 
 pub type Budget = Int where it >= 0, "can't be negative"
 
@@ -11,24 +13,50 @@ pub type Budget = Int where it >= 0, "can't be negative"
 pub data Recommendation { start: Int, end: Int, changes_saved: Int, cost: Int }
 
 // Divides the proposed fixes into recommendations, and leaves out any at the end that don't help.
-// `decide` claims more, about the outcomes. That the Meter's are a full replay's is only tested.
-pub fn recommend(edit meter: Meter, budget: Budget, proposed: [Fix]) -> List<Recommendation> {
+pub fn recommend(
+  trace: Trace,
+  line_size: LineSize,
+  budget: Budget,
+  proposed: [Fix],
+) -> List<Recommendation> {
   // The recommendations cover the first fixes, with none left out or repeated.
   claim every i, step in result {
     step.start == fix_count(result[..i]) and 0 <= step.start < step.end <= proposed.size
   }
 
+  // Each one's benefit and cost are what a full replay and a layout measure.
+  claim every step in result {
+    before = measure(trace, line_size, proposed[..step.start])
+    after = measure(trace, line_size, proposed[..step.end])
+    step.changes_saved == before.changes - after.changes
+      and step.cost == after.heap_size - before.heap_size
+  }
+
   // Each one lowers the ownership changes.
   claim every step in result { step.changes_saved > 0 }
+
+  // Whoever stops after any of them has fewer changes than with none, and is within the budget.
+  claim every step in result {
+    unfixed = measure(trace, line_size, proposed[..0])
+    stopped = measure(trace, line_size, proposed[..step.end])
+    stopped.changes < unfixed.changes and stopped.heap_size <= unfixed.heap_size + budget
+  }
 
   // The costs that are shown add up to no more than the budget.
   claim result.sum(step => step.cost) <= budget
 
+  // It doesn't stop short: no other stopping point in the proposal fits and does better.
+  claim every end in 0..=proposed.size {
+    other = measure(trace, line_size, proposed[..end])
+    other.heap_size > measure(trace, line_size, proposed[..0]).heap_size + budget
+      or other.changes >= measure(trace, line_size, proposed[..fix_count(result)]).changes
+  }
+
   if proposed.is_empty() { return [] }
 
-  plans = List.filled_by(proposed.size + 1, end => copy proposed[..end])
-  outcomes = meter.measure(plans, Int.max_value())
-  decide(outcomes.map(outcome => outcome else panic("no heap is too large")), budget)
+  outcomes =
+    parallel.filled_by(proposed.size + 1, end => measure(trace, line_size, proposed[..end]))
+  decide(outcomes, budget)
 }
 
 // `outcomes[n]` is the outcome of the first n fixes.
