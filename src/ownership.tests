@@ -11,10 +11,11 @@ fn changes(actions: Str) -> Text {
 }
 
 test "a small holder follows the same rule, unless it's masked" (steps: List<(u8, Bool, Bool)>) {
-  var small = SmallHolder.nobody(), by_table = Holder.nobody(), holder = Holder.nobody()
+  var small = SmallHolder.nobody(), by_table = SmallHolder.nobody(), holder = Holder.nobody()
+  rules = SmallRules.new(max_small_threads)
   for (number, is_write, is_masked) in steps {
     action = Action.new(u32([0, 1, max_small_threads - 1][number % 3]), is_write)
-    rule = small_rules[action.bits]
+    rule = rules.at(action.bits)
     mask: u8 = if is_masked { 0 } else { 0xff }
     is_change = small.apply_masked(rule.action[0], rule.taken[0], mask) % 2 == 1
     expect is_change == (not is_masked and rule.apply(edit by_table))

@@ -7,7 +7,7 @@
 // that's written just before a shared one.
 import masks
 import ./heap { LineSize }
-import ./ownership { Action, Holder, SmallHolder, SmallRule, ThreadId }
+import ./ownership { Action, Holder, SmallHolder, SmallRule, SmallRules, ThreadId }
 import ./regions { Touch }
 import ./traces { Alignment, BlockId }
 
@@ -78,7 +78,7 @@ inline fn Tally.end_turn(edit self, line: Line) {
 // The bytes' holders are updated this many at a time.
 const row_size = 16
 
-type ByteHolders = small(List<[SmallHolder; row_size]>) | large(List<Holder>)
+type ByteHolders = small(List<[SmallHolder; row_size]>, SmallRules) | large(List<Holder>)
 
 // Some lines, whose addresses begin at 0.
 pub type Turns {
@@ -113,7 +113,10 @@ pub fn Turns.new(shape: Shape, line_count: Int) -> Turns {
     parts: List.filled(size / shape.part_size(), Holder.nobody()),
     part_shift: shape.part_size().trailing_zeros(),
     bytes: if shape.has_few_threads() {
-      :small(List.filled(size.ceil_div(row_size), [SmallHolder.nobody(); row_size]))
+      :small(
+        List.filled(size.ceil_div(row_size), [SmallHolder.nobody(); row_size]),
+        SmallRules.new(shape.threads),
+      )
     } else {
       :large(List.filled(size, Holder.nobody()))
     },
@@ -123,12 +126,13 @@ pub fn Turns.new(shape: Shape, line_count: Int) -> Turns {
 pub fn Turns.add(edit self, touches: [Touch]) {
   @tally.placements.clear()
   match edit @bytes {
-    :small(rows) => follow_few_threads(
+    :small(rows, rules) => follow_few_threads(
       edit @lines,
       @line_shift,
       edit @parts,
       @part_shift,
       edit rows,
+      rules,
       touches,
       edit @tally,
     )
@@ -162,6 +166,7 @@ simd fn follow_few_threads(
   edit parts: [Holder],
   part_shift: Shift,
   edit rows: [[SmallHolder; row_size]],
+  rules: SmallRules,
   touches: [Touch],
   edit tally: Tally,
 ) {
@@ -173,14 +178,14 @@ simd fn follow_few_threads(
       parts.prefetch(soon.start >> part_shift)
     }
 
-    rule = ownership.small_rules[touch.action.bits]
+    rule = rules.at(touch.action.bits)
     var start = touch.start
     loop {
       end = min(start | line_mask, touch.end - 1)
       edit line = lines[start >> line_shift]
-      line.add(Use.of(touch), rule.apply(edit line.holder), edit tally)
+      line.add(Use.of(touch), rule.apply_wide(edit line.holder), edit tally)
       part = max(touch.block_start, start & ~line_mask) >> part_shift
-      line.evidence |= block_conflict * u32(rule.apply(edit parts[part]))
+      line.evidence |= block_conflict * u32(rule.apply_wide(edit parts[part]))
       line.evidence |= byte_conflict * u32(touch_rows(edit rows, start, end, rule))
       if end == touch.end - 1 { break }
       start = end + 1
