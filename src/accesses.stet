@@ -10,7 +10,7 @@ pub data Access { block: BlockId, action: Action, offset: Int, size: Int }
 // fit has a size of 0, and its position in a separate list in place of the offset and the block.
 pub type Packed = distinct u64
 
-const prefetch_distance = 256
+pub const prefetch_distance = 256
 
 const action_bits = 10
 const size_bits = 9
@@ -102,6 +102,8 @@ inline fn Packed.unpack(self) -> Access {
 }
 
 pub inline fn Chunk.unpack(self, packed: Packed) -> Access {
+  claim result == @access_of(packed)
+
   if packed.size() == 0 { @large[Int(u64(packed) >> offset_shift)] } else { packed.unpack() }
 }
 
@@ -113,3 +115,18 @@ pub inline fn each_access(chunks: [Chunk], visit: fn(Access)) {
     }
   }
 }
+
+// For claims, bits that stand for no access are read as this one, which no block contains.
+const no_access = Access { block: 0, action: Action.new(0, false), offset: -1, size: 0 }
+
+pub spec fn Chunk.access_of(self, packed: Packed) -> Access {
+  if packed.size() == 0 {
+    return @large.get(Int(u64(packed) >> offset_shift)) else no_access
+  }
+
+  if packed.action_bits() < 2 { no_access } else { packed.unpack() }
+}
+
+pub spec fn Chunk.accesses(self) -> [Access] { @packed.map(packed => @access_of(packed)) }
+
+pub spec fn accesses_in(chunks: [Chunk]) -> [Access] { chunks.flat_map(chunk => chunk.accesses()) }

@@ -20,6 +20,12 @@ pub data Fix { label: LabelId, remedy: Remedy }
 // `addresses` has an item for each block. `heap_size` includes all padding and alignment gaps.
 pub data Layout { line_size: LineSize, addresses: List<Int>, heap_size: Int }
 
+pub inline fn Layout.line_of(self, address: Int) -> Int {
+  claim result == address.floor_div(@line_size)
+
+  address >> @line_size.trailing_zeros()
+}
+
 type PoolOwner = everyone | label(LabelId) | label_and_thread(LabelId, Int)
 
 // A block can only reuse a slot of its own class.

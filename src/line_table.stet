@@ -27,6 +27,10 @@ pub inline fn LineTable.at<T: Plain>(edit self, line: Int) -> edit T {
   if line < @listed.size { @listed[line] } else { @others.get_or_insert(line, @initial) }
 }
 
+pub spec fn LineTable.value<T: Plain>(self, line: Int) -> T {
+  if 0 <= line < @listed.size { @listed[line] } else { @others.get(line) else @initial }
+}
+
 // Visits every line that may have been used, in no particular order.
 pub fn LineTable.each_line<T: Plain>(self, visit: fn(Int, T)) {
   for line, value in @listed { visit(line, value) }
