@@ -93,6 +93,9 @@ fn add_large(edit large: List<Access>, access: Access) -> Packed {
 }
 
 inline fn Packed.unpack(self) -> Access {
+  require @action_bits() >= 2
+  claim never panics
+
   Access {
     block: @block(),
     action: Action.from_bits(@action_bits()),

@@ -6,7 +6,8 @@ import parallel
 import ./heap { Fix, LineSize }
 import ./line_table
 import ./pools { Pools }
-import ./replay
+import ./quick_replay
+import ./replay { full_replay }
 import ./traces { LabelId, Trace }
 import ./zone_layout { Extent, Setting }
 import ./zones { Zone }
@@ -15,8 +16,11 @@ pub data Outcome { changes: Int, heap_size: Int }
 
 // Lays the trace out with the fixes, and replays all of it. This is what a Meter has to agree with.
 pub fn measure(trace: Trace, line_size: LineSize, fixes: [Fix]) -> Outcome {
+  claim result.changes == full_replay(trace, heap.lay_out(trace, line_size, fixes))
+  claim result.heap_size == heap.lay_out(trace, line_size, fixes).heap_size
+
   layout = heap.lay_out(trace, line_size, fixes)
-  Outcome { changes: replay.count_changes(trace, layout), heap_size: layout.heap_size }
+  Outcome { changes: quick_replay.count_changes(trace, layout), heap_size: layout.heap_size }
 }
 
 pub type Meter {

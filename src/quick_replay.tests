@@ -1,0 +1,23 @@
+// The proof covers the calls that return. These show that real ones do, on each path.
+import ./heap { lay_out }
+import ./samples { generate_either, parse, random_fixes }
+
+test "the count is the plain replay's" (seed: u64) {
+  sample = generate_either(seed)
+  trace = sample.trace()
+  layout = lay_out(trace, sample.line_size, random_fixes(trace, seed))
+  expect count_changes(trace, layout) == replay.count_changes(trace, layout)
+}
+
+test "an access may have as many lines as a run, or more, or be too large to pack" {
+  size = each(max_lines, max_lines + 1, 600)
+  trace = parse("alloc t a x 600\n" + "write 1 a 0 {size}\nwrite 2 a 0 {size}\n".repeat(200))
+  expect count_changes(trace, lay_out(trace, 1, [])) == 399 * size
+}
+
+test "the last thread that fits in a byte is told from the others, and so is the next" {
+  threads = each(126, 127)
+  writes = List.filled_by(threads, thread => "write {thread} a 0 8\n").join("")
+  trace = parse("alloc 0 a x 8\n{writes}read 0 a 0 8\nwrite {threads - 1} a 0 8")
+  expect count_changes(trace, lay_out(trace, 64, [])) == threads + 1
+}
