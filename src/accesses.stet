@@ -28,6 +28,8 @@ pub inline fn fits(block: u32, action: u32, offset: Int, size: Int) -> Bool {
 
 pub inline fn Packed.new(block: u32, action: u32, offset: Int, size: Int) -> Packed {
   require fits(block, action, offset, size)
+  claim result.block() == block and result.action_bits() == action
+  claim result.offset() == offset and result.size() == size
 
   Packed(
     (u64(block) << block_shift)
@@ -74,6 +76,9 @@ pub inline fn Packed.is_to(self, first: BlockId, last: BlockId) -> Bool {
 pub data Chunk { packed: List<Packed> = [], large: List<Access> = [] }
 
 pub fn Chunk.pack(edit self, access: Access) -> Packed {
+  claim @access_of(result) == access
+  claim @packed == old @packed and (old @large).is_prefix_of(@large)
+
   if fits(access.block, access.action.bits, access.offset, access.size) {
     return Packed.new(access.block, access.action.bits, access.offset, access.size)
   }
@@ -83,6 +88,12 @@ pub fn Chunk.pack(edit self, access: Access) -> Packed {
 
 // Returns the access with another block. `large` is that list of the chunk that will hold it.
 pub inline fn Packed.with_block(self, block: BlockId, edit large: List<Access>) -> Packed {
+  claim if @size() != 0 {
+    access_among(large, result) == Access { ..access_among([], self), block }
+  }
+
+  claim (old large).is_prefix_of(large)
+
   if block >= 1 << block_bits { return add_large(edit large, Access { ..@unpack(), block }) }
   Packed((u64(self) & ((1 << block_shift) - 1)) | (u64(block) << block_shift))
 }
@@ -93,9 +104,6 @@ fn add_large(edit large: List<Access>, access: Access) -> Packed {
 }
 
 inline fn Packed.unpack(self) -> Access {
-  require @action_bits() >= 2
-  claim never panics
-
   Access {
     block: @block(),
     action: Action.from_bits(@action_bits()),
@@ -119,17 +127,30 @@ pub inline fn each_access(chunks: [Chunk], visit: fn(Access)) {
   }
 }
 
-// For claims, bits that stand for no access are read as this one, which no block contains.
+// `access_of` needs an answer where `unpack` would panic. No block contains this one.
 const no_access = Access { block: 0, action: Action.new(0, false), offset: -1, size: 0 }
 
-pub spec fn Chunk.access_of(self, packed: Packed) -> Access {
+pub spec fn Chunk.access_of(self, packed: Packed) -> Access { access_among(@large, packed) }
+
+pub spec fn access_among(large: [Access], packed: Packed) -> Access {
+  opaque
+
   if packed.size() == 0 {
-    return @large.get(Int(u64(packed) >> offset_shift)) else no_access
+    return large.get(Int(u64(packed) >> offset_shift)) else no_access
   }
 
-  if packed.action_bits() < 2 { no_access } else { packed.unpack() }
+  action = Action.from_bits(max(packed.action_bits(), 2))
+  Access { block: packed.block(), action, offset: packed.offset(), size: packed.size() }
 }
 
 pub spec fn Chunk.accesses(self) -> [Access] { @packed.map(packed => @access_of(packed)) }
 
 pub spec fn accesses_in(chunks: [Chunk]) -> [Access] { chunks.flat_map(chunk => chunk.accesses()) }
+
+pub proof fn more_large_accesses_change_none(large: [Access], longer: [Access]) {
+  require large.is_prefix_of(longer)
+  claim every packed: Packed {
+    access_among(large, packed).offset < 0
+      or access_among(longer, packed) == access_among(large, packed)
+  }
+}

@@ -3,7 +3,7 @@
 // A line that's wholly inside a settled block is used by no other. If only one thread uses the
 // block, or none writes it, that line never changes its owner. Buffers and tables are like that.
 import parallel
-import ./accesses { Chunk, each_access }
+import ./accesses { Access, Chunk, each_access }
 import ./heap { LineSize }
 import ./traces { Trace }
 
@@ -57,9 +57,22 @@ fn find_usage(chunks: [Chunk], first: u32, count: Int) -> List<Usage> {
   usage
 }
 
+pub spec fn QuietBytes.hold(self, access: Access) -> Bool {
+  end = @ends[min(Int(access.block -% @first), @ends.size - 1)]
+  @start <= access.offset and access.offset + access.size <= end
+}
+
 pub fn QuietBytes.remove_from(self, edit chunk: Chunk) {
+  claim chunk.large == old chunk.large
+  claim chunk.packed
+    == (old chunk.packed).filter(packed => not @hold((old chunk).access_of(packed)))
+
   var kept = 0
   for at in 0..chunk.packed.size {
+    invariant 0 <= kept <= at and chunk.packed[at..] == (old chunk.packed)[at..]
+    invariant chunk.packed[..kept]
+      == (old chunk.packed)[..at].filter(each => not @hold((old chunk).access_of(each)))
+
     chunk.packed.prefetch(at + 256)
     packed = chunk.packed[at]
     access = chunk.unpack(packed)

@@ -23,7 +23,7 @@ pub type NameId = u32
 pub type Alignment = Int where it.is_power_of_two()
 
 // What the allocator is asked for. Most programs make the same few requests many times.
-pub data Request { label: LabelId, thread: ThreadId, size: Int, alignment: Alignment }
+pub data Request { label: LabelId, thread: ThreadId, size: Int where it >= 0, alignment: Alignment }
 
 // One allocation. Its name can be used again once it's freed, so the line tells them apart.
 pub data Block { name: NameId, request: RequestId, line_number: Int }
@@ -40,6 +40,42 @@ pub type Trace {
   pub readonly chunks: List<Chunk> = [],
   pub readonly access_count: Int = 0,
   block_names: Names = Names.new(),
+}
+  // The blocks are numbered as they're allocated, and only a live one is freed.
+  claim are_valid(@heap_events) and @blocks.size == allocation_count(@heap_events)
+  claim every block in @blocks { block.request < @requests.size }
+  // Every access is inside its block.
+  claim every chunk in @chunks {
+    every packed in chunk.packed { is_inside(chunk.access_of(packed), @blocks, @requests) }
+  }
+
+pub spec fn allocation_count(events: [HeapEvent]) -> Int {
+  events.count(event => event is :allocate(_))
+}
+
+// Whether the block has been allocated, and not freed, once these events have happened.
+pub spec fn is_live(events: [HeapEvent], block: Int) -> Bool {
+  last = events.last() else return false
+  (:allocate(named) | :free(named)) = last
+  if named == block { last is :allocate(_) } else { is_live(events[..events.size - 1], block) }
+}
+
+pub spec fn are_valid(events: [HeapEvent]) -> Bool {
+  every at, event in events {
+    match event {
+      :allocate(block) => block == allocation_count(events[..at])
+      :free(block) => is_live(events[..at], block)
+    }
+  }
+}
+
+pub spec fn size_of(block: Int, blocks: [Block], requests: [Request]) -> Int? {
+  requests.get((try blocks.get(block)).request)?.size
+}
+
+pub spec fn is_inside(access: Access, blocks: [Block], requests: [Request]) -> Bool {
+  size_of(access.block, blocks, requests) is some(size)
+    and 0 <= access.offset < access.offset + access.size <= size
 }
 
 pub fn Trace.name_of(self, block: BlockId) -> Text {
@@ -115,6 +151,34 @@ pub type Reader {
   request_ids: Map<Request, RequestId> = Map(),
   live: List<LiveBlock> = [],  // by name
 }
+  claim every request, id in @request_ids { @trace.requests.get(id) == request }
+  claim have_true_sizes(@live, @trace.blocks, @trace.requests)
+  claim every name, block in @live {
+    block == not_live
+      or (is_live(@trace.heap_events, block.id)
+        and @trace.blocks.get(block.id) is some(named)
+        and named.name == name)
+  }
+
+spec fn have_true_sizes(live: [LiveBlock], blocks: [Block], requests: [Request]) -> Bool {
+  every block in live {
+    block == not_live or size_of(block.id, blocks, requests) == block.size
+  }
+}
+
+// The chunk's first `count` accesses are inside their blocks.
+spec fn are_checked(chunk: Chunk, count: Int, blocks: [Block], requests: [Request]) -> Bool {
+  0 <= count <= chunk.packed.size and every at in 0..count {
+    is_inside(chunk.access_of(chunk.packed[at]), blocks, requests)
+  }
+}
+
+// No block has changed its size, and no access has been added.
+spec fn Trace.extends(self, earlier: Trace) -> Bool {
+  @chunks == earlier.chunks
+    and earlier.blocks.is_prefix_of(@blocks)
+    and earlier.requests.is_prefix_of(@requests)
+}
 
 pub fn Reader.new() -> Reader { Reader {} }
 
@@ -135,19 +199,24 @@ pub fn Reader.add_piece(edit self, take piece: Piece) {
   var chunk = Chunk { packed: take piece.lines }, at = 0, kept = 0
   first_line = @line_number + 1
   for other in piece.others {
-    (at, kept) = resolve_names(edit chunk, at, kept, @live, first_line)
+    invariant are_checked(chunk, kept, @trace.blocks, @trace.requests)
+
+    (at, kept) = resolve_names(edit chunk, at, kept, @live, first_line, @trace)
     @line_number = first_line + at
     at += 1
     access = @add_other(other, piece.text) catch problem {
       fail BadLine { line_number: @line_number, problem }
     }
 
+    prove are_checked(chunk, kept, @trace.blocks, @trace.requests)
+    spec large = chunk.large
     packed = chunk.pack(access else continue)
+    proof accesses.more_large_accesses_change_none(large, chunk.large)
     chunk.packed[kept] = packed
     kept += 1
   }
 
-  (at, kept) = resolve_names(edit chunk, at, kept, @live, first_line)
+  (at, kept) = resolve_names(edit chunk, at, kept, @live, first_line, @trace)
   @line_number = first_line + at - 1
   chunk.packed.truncate(kept)
   @trace.access_count += kept
@@ -161,10 +230,17 @@ inline fn resolve_names(
   to: Int,
   live: [LiveBlock],
   first_line: Int,
+  _trace: Trace,
 ) -> (Int, Int) {
+  proved require have_true_sizes(live, _trace.blocks, _trace.requests)
+  proved require are_checked(chunk, to, _trace.blocks, _trace.requests)
+  claim if succeeds { are_checked(chunk, result.1, _trace.blocks, _trace.requests) }
+
   edit lines = chunk.packed
   var at = from, kept = to
   while at < lines.size and lines[at].size() != 0 {
+    invariant are_checked(chunk, kept, _trace.blocks, _trace.requests)
+
     if lines.get(at + prefetch_distance) is some(soon) { live.prefetch(soon.block()) }
     line = lines[at]
     block = live[line.block()]
@@ -173,7 +249,13 @@ inline fn resolve_names(
       fail BadLine { line_number: first_line + at, problem }
     }
 
+    spec large = chunk.large
     lines[kept] = line.with_block(block.id, edit chunk.large)
+    proof accesses.more_large_accesses_change_none(large, chunk.large)
+    prove is_inside(chunk.access_of(lines[kept]), _trace.blocks, _trace.requests) by {
+      unfold accesses.access_among([], line)
+    }
+
     (at, kept) = (at + 1, kept + 1)
   }
 
@@ -182,6 +264,9 @@ inline fn resolve_names(
 
 // Checks a line and applies it, except that an access is returned for the caller to store.
 fn Reader.add_other(edit self, line: OtherLine, text: [u8]) -> Access? {
+  claim @trace.extends(old @trace)
+  claim if succeeds and result is some(access) { is_inside(access, @trace.blocks, @trace.requests) }
+
   match line {
     :skipped => {}
     :access(access) => return @access(access.action, access.block, access.offset, access.size)
@@ -240,6 +325,14 @@ fn Reader.add_event(edit self, kind: [u8], fields: [[u8]]) -> Access? {
 }
 
 fn Reader.access(self, action: Action, name: NameId, offset: Int, size: Int) -> Access? {
+  require offset >= 0
+
+  // An access is refused just when its block isn't live, or ends before it does.
+  claim fails == (@live[name] == not_live or offset + size > @live[name].size)
+  claim if succeeds and result is some(access) {
+    is_inside(access, @trace.blocks, @trace.requests) and is_live(@trace.heap_events, access.block)
+  }
+
   block = @live[name]
   if block == not_live { fail Problem.not_live }
   if offset > block.size - size { fail Problem.outside_block }
@@ -255,6 +348,8 @@ fn Reader.allocate_named(edit self, word: [u8], request: Request) {
 }
 
 fn Reader.allocate(edit self, name: NameId, request: Request) {
+  claim @trace.extends(old @trace)
+
   if @live[name] != not_live { fail Problem.already_live }
   if request.size > max_total_bytes - @total_bytes - request.alignment {
     fail Problem.heap_too_large
@@ -271,6 +366,8 @@ fn Reader.allocate(edit self, name: NameId, request: Request) {
 }
 
 fn Reader.free(edit self, name: NameId) {
+  claim @trace.extends(old @trace)
+
   if @live[name] == not_live { fail Problem.not_live }
   @trace.heap_events.push(:free(@live[name].id))
   @live[name] = not_live
