@@ -1,9 +1,10 @@
 // Lays a trace's blocks out in a byte heap.
 //
-// The heap is a shared pool at address 0, followed by any pools that the fixes ask for. A pool puts
-// each block at its next aligned address, unless it has a freed slot of the same size and
-// alignment, and then it reuses the latest one. Slots are never split or merged.
-import ./traces { Alignment, BlockId, LabelId, Request, Trace }
+// The heap is a shared pool at address 0, followed by any pools that the fixes ask for.
+part proofs/heap
+
+import ./allocator { Allocator, Pool, Slot, SlotClass, is_multiple }
+import ./traces { Alignment, HeapEvent, LabelId, Request, Trace, allocation_count, is_live }
 
 // The largest is a page, which is what some systems pass between their nodes.
 pub type LineSize = Int
@@ -28,18 +29,51 @@ pub inline fn Layout.line_of(self, address: Int) -> Int {
 
 type PoolOwner = everyone | label(LabelId) | label_and_thread(LabelId, Int)
 
-// A block can only reuse a slot of its own class.
-type SlotClass { pool: Int, size: Int, alignment: Alignment }
-
-type Pool { size: Int = 0, alignment: Alignment = 1 }
-
 const shared_pool = 0
 
 // A pool that a fix adds, as whole lines. The heap has them in the order of their first requests.
 pub data SeparatePool { fix: Fix, first_request: Int, start: Int, size: Int, alignment: Alignment }
 
+// Every block is aligned and inside the heap, and no two overlap that are ever live together.
+pub spec fn Layout.is_sound_for(self, trace: Trace) -> Bool {
+  @addresses.size == trace.blocks.size
+    and (every block, address in @addresses {
+      is_multiple(address, request_at(trace, block).alignment)
+        and 0 <= address <= @heap_size - room_for(trace, block)
+    })
+    and every a, at_a in @addresses {
+      every b, at_b in @addresses {
+        if coexist(trace.heap_events, a, b) {
+          at_a + room_for(trace, a) <= at_b or at_b + room_for(trace, b) <= at_a
+        }
+      }
+    }
+}
+
+pub spec fn request_at(trace: Trace, block: Int) -> Request {
+  require 0 <= block < trace.blocks.size
+
+  trace.requests[trace.blocks[block].request]
+}
+
+// A block of no bytes still takes one.
+pub spec fn room_for(trace: Trace, block: Int) -> Int {
+  require 0 <= block < trace.blocks.size
+
+  max(request_at(trace, block).size, 1)
+}
+
+pub spec fn coexist(events: [HeapEvent], a: Int, b: Int) -> Bool {
+  opaque
+
+  a != b
+    and any time in 0..events.size + 1 { is_live(events[..time], a) and is_live(events[..time], b) }
+}
+
 // A label may be in at most one of the fixes, and their order makes no difference.
 pub fn lay_out(trace: Trace, line_size: LineSize, fixes: [Fix]) -> Layout {
+  claim result.is_sound_for(trace) and result.line_size == line_size
+
   (layout, _) = lay_out_with_pools(trace, line_size, fixes)
   layout
 }
@@ -49,50 +83,110 @@ pub fn lay_out_with_pools(
   line_size: LineSize,
   fixes: [Fix],
 ) -> (Layout, List<SeparatePool>) {
+  claim result.0.is_sound_for(trace) and result.0.line_size == line_size
+
   (classes, class_of_request, first_requests) = classify(trace, line_size, fixes)
-  var pools = List.filled(first_requests.size, Pool {})
-  var freed = List.filled(classes.size, List<Int>())
+  var slots = Allocator.new(classes, first_requests.size)
 
   // These start as offsets in a pool, since its start depends on the sizes of those before it.
-  var addresses = List.filled(trace.blocks.size, 0)
-  for event in trace.heap_events {
-    match event {
-      :allocate(block) => {
-        class = class_of_request[trace.blocks[block].request]
-        slot = classes[class]
-        addresses[block] = freed[class].pop() else pools[slot.pool].grow(slot.size, slot.alignment)
-      }
-      :free(block) => freed[class_of_request[trace.blocks[block].request]].push(addresses[block])
+  var addresses = find_offsets(trace, class_of_request, edit slots)
+  spec offsets = addresses
+  (starts, heap_size) = join_pools(slots.pools, line_size)
+  for id, block in trace.blocks {
+    invariant addresses.size == offsets.size
+    invariant every at, address in addresses {
+      address
+        == offsets[at]
+          + if at < id {
+            starts[slots.classes[class_of_request[trace.blocks[at].request]].pool]
+          } else {
+            0
+          }
     }
+
+    addresses[id] += starts[slots.classes[class_of_request[block.request]].pool]
   }
 
-  // A separate pool takes whole lines, so that it shares none with another pool.
-  var heap = copy pools[shared_pool], starts: List<Int> = [0], separate = List<SeparatePool>()
-  for at in shared_pool + 1..pools.size {
-    (size, alignment) = (pools[at].size.round_up(line_size), max(pools[at].alignment, line_size))
-    first_request = first_requests[at]
+  var separate = List<SeparatePool>()
+  for at in shared_pool + 1..starts.size {
+    (Pool { size, alignment }, first_request) =
+      (in_whole_lines(slots.pools[at], line_size), first_requests[at])
     fix = fixes.first_where(fix => fix.label == trace.requests[first_request].label)
       else panic("a separate pool comes from a fix")
-    starts.push(heap.grow(size, alignment))
     separate.push(SeparatePool { fix, first_request, start: starts[at], size, alignment })
   }
 
-  for id, block in trace.blocks {
-    addresses[id] += starts[classes[class_of_request[block.request]].pool]
-  }
-
-  (Layout { line_size, addresses, heap_size: heap.size }, separate)
+  layout = Layout { line_size, addresses, heap_size }
+  proof slots_make_a_sound_layout(trace, class_of_request, slots, offsets, starts, layout)
+  (layout, separate)
 }
 
-// Adds a slot at the end, and returns its offset.
-fn Pool.grow(edit self, size: Int, alignment: Alignment) -> Int {
-  claim result % alignment == 0 and old @size <= result < old @size + alignment
-  claim @size == result + size
+// Returns each block's offset in its pool.
+fn find_offsets(trace: Trace, class_of_request: [Int], edit slots: Allocator) -> List<Int> {
+  require class_of_request.size == trace.requests.size
+  claim slots.classes == old slots.classes
+  claim have_own_slots(trace, class_of_request, slots, result)
 
-  offset = @size.round_up(alignment)
-  @size = offset + size
-  @alignment = max(@alignment, alignment)
-  offset
+  spec events = trace.heap_events
+  var offsets = List.filled(trace.blocks.size, 0)
+  for now, event in trace.heap_events {
+    invariant offsets.size == trace.blocks.size and slots.classes == old slots.classes
+    invariant every id in 0..offsets.size {
+      slot = slot_of(trace, class_of_request, offsets, id)
+      (if id < allocation_count(events[..now]) { slots.made.has(slot) })
+        and if is_live(events[..now], id) { slots.in_use.has(slot) }
+    }
+
+    invariant every time in 0..now + 1 {
+      share_no_slot(trace, class_of_request, offsets, events[..time])
+    }
+
+    spec before = offsets
+    proof traces.one_more_event(events, now)
+    match event {
+      :allocate(block) =>
+        offsets[block] = slots.acquire(class_of_request[trace.blocks[block].request])
+      :free(block) => slots.release(Slot {
+        class: class_of_request[trace.blocks[block].request],
+        offset: offsets[block],
+      })
+    }
+
+    prove every time in 0..now + 1 {
+      share_no_slot(trace, class_of_request, offsets, events[..time])
+    } by {
+      prove share_no_slot(trace, class_of_request, before, events[..time])
+      traces.live_blocks_are_counted(events, time, now)
+    }
+
+    prove share_no_slot(trace, class_of_request, offsets, events[..now + 1]) by {
+      prove share_no_slot(trace, class_of_request, before, events[..now])
+    }
+  }
+
+  offsets
+}
+
+// Returns where each pool starts, and the size of the heap.
+fn join_pools(pools: [Pool], line_size: LineSize) -> (List<Int>, Int) {
+  claim are_joined(pools, result.0, result.1)
+
+  var heap = copy pools[shared_pool], starts: List<Int> = [0]
+  for at in shared_pool + 1..pools.size {
+    invariant are_joined(pools[..at], starts, heap.size)
+
+    pool = in_whole_lines(pools[at], line_size)
+    start = heap.grow(pool.size, pool.alignment)
+    proof smaller_alignment_divides(start, pools[at].alignment, pool.alignment)
+    starts.push(start)
+  }
+
+  (starts, heap.size)
+}
+
+// A separate pool takes whole lines, so that it shares none with another pool.
+fn in_whole_lines(pool: Pool, line_size: LineSize) -> Pool {
+  Pool { size: pool.size.round_up(line_size), alignment: max(pool.alignment, line_size) }
 }
 
 // Returns the slot classes, the index of each request's class, and each pool's first request.
@@ -102,6 +196,8 @@ fn classify(
   line_size: LineSize,
   fixes: [Fix],
 ) -> (List<SlotClass>, List<Int>, List<Int>) {
+  claim suit(result.0, result.1, trace.requests)
+
   remedies = Map.of(fixes, fix => (fix.label, fix.remedy))
   if remedies.size != fixes.size { panic("a label has two fixes") }
 
@@ -110,6 +206,13 @@ fn classify(
   var class_of_request = List<Int>()
   var first_requests: List<Int> = [0]
   for id, request in trace.requests {
+    invariant suit(
+      class_ids.entry_list().map(entry => entry.key),
+      class_of_request,
+      trace.requests[..id],
+    )
+    invariant every at, entry in class_ids.entry_list() { entry.value == at }
+
     remedy = remedies.get(request.label)
     pool = copy pool_ids.get_or_insert(pool_owner(request, remedy), pool_ids.size)
     if pool == first_requests.size { first_requests.push(id) }

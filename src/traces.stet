@@ -69,6 +69,31 @@ pub spec fn are_valid(events: [HeapEvent]) -> Bool {
   }
 }
 
+pub proof fn one_more_event(events: [HeapEvent], now: Int) {
+  require 0 <= now < events.size
+  claim allocation_count(events[..now + 1])
+    == allocation_count(events[..now]) + Int(events[now] is :allocate(_))
+  claim every block: Int {
+    is_live(events[..now + 1], block) == match events[now] {
+      :allocate(named) => named == block or is_live(events[..now], block)
+      :free(named) => named != block and is_live(events[..now], block)
+    }
+  }
+}
+
+pub proof fn live_blocks_are_counted(events: [HeapEvent], time: Int, later: Int) {
+  require are_valid(events) and 0 <= time <= later <= events.size
+  decreases time + later
+  claim every block: Int {
+    if is_live(events[..time], block) { block < allocation_count(events[..later]) }
+  }
+
+  if later > 0 {
+    one_more_event(events, later - 1)
+    live_blocks_are_counted(events, min(time, later - 1), later - 1)
+  }
+}
+
 pub spec fn size_of(block: Int, blocks: [Block], requests: [Request]) -> Int? {
   requests.get((try blocks.get(block)).request)?.size
 }
