@@ -41,3 +41,58 @@ pub proof fn one_more_visit(earlier: [Visit], last: Visit) {
       }
   }
 }
+
+// Only one thread uses the place, or none writes it.
+pub spec fn is_calm(visits: [Visit], place: Int) -> Bool {
+  opaque
+
+  every a in visits {
+    every b in visits {
+      if a.place == place and b.place == place and a.is_write { a.thread == b.thread }
+    }
+  }
+}
+
+pub spec fn without_calm(some_visits: [Visit], all: [Visit]) -> [Visit] {
+  some_visits.filter(visit => not is_calm(all, visit.place))
+}
+
+// A calm place never changes its owner, whichever of its visits are made.
+pub proof fn calm_places_never_change(visits: [Visit], all: [Visit], place: Int) {
+  require is_calm(all, place) and every visit in visits { all.has(visit) }
+  claim every next in all {
+    if next.place == place {
+      not is_change(holder_after(visits, place), next.thread, next.is_write)
+    }
+  }
+
+  unfold is_calm(all, place)
+  if visits.size > 0 {
+    calm_places_never_change(visits[..visits.size - 1], all, place)
+  }
+}
+
+pub proof fn calm_visits_dont_count(visits: [Visit], all: [Visit]) {
+  require every visit in visits { all.has(visit) }
+  claim change_count(without_calm(visits, all)) == change_count(visits)
+
+  if visits.last() is some(last) {
+    earlier = visits[..visits.size - 1]
+    calm_visits_dont_count(earlier, all)
+    if is_calm(all, last.place) {
+      calm_places_never_change(earlier, all, last.place)
+    } else {
+      other_places_are_unaffected(earlier, all, last.place)
+      one_more_visit(without_calm(earlier, all), last)
+    }
+  }
+}
+
+proof fn other_places_are_unaffected(visits: [Visit], all: [Visit], place: Int) {
+  require not is_calm(all, place)
+  claim holder_after(without_calm(visits, all), place) == holder_after(visits, place)
+
+  if visits.size > 0 {
+    other_places_are_unaffected(visits[..visits.size - 1], all, place)
+  }
+}

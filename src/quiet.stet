@@ -2,19 +2,26 @@
 //
 // A line that's wholly inside a settled block is used by no other. If only one thread uses the
 // block, or none writes it, that line never changes its owner. Buffers and tables are like that.
+part proofs/quiet
+
 import parallel
-import ./accesses { Access, Chunk, each_access }
-import ./heap { LineSize }
-import ./traces { Trace }
+import ./accesses { Access, Chunk, accesses_in }
+import ./heap { Layout, LineSize }
+import ./history { Visit, change_count, is_calm, without_calm }
+import ./ownership { Action }
+import ./replay { all_visits, line_visits }
+import ./traces { HeapEvent, Trace, allocation_count, is_inside, is_live, is_settled }
 
 const parts = 4
 
 // The union of a block's actions is in the low half, and that of their complements in the high.
 type Usage = u64
 
+inline fn usage_of(action: Action) -> Usage { u64(action.bits) | (u64(~action.bits) << 32) }
+
 fn is_quiet(usage: Usage) -> Bool {
   is_written = usage & 1 == 1
-  has_several_threads = (usage & (usage >> 32)) > 1
+  has_several_threads = (u32.wrap(usage) & u32(usage >> 32)) > 1
   not (is_written and has_several_threads)
 }
 
@@ -24,37 +31,121 @@ pub type QuietBytes { first: u32, start: Int, ends: List<Int> } where ends.size 
 
 // Returns none if no block is large enough to have such a line wherever it is.
 pub fn find(trace: Trace, line_size: LineSize) -> QuietBytes? {
+  claim if result is some(bytes) { bytes.are_quiet(trace, line_size) }
+
   settled = trace.blocks[..trace.settled_blocks()]
   first = try settled.find_where(block => trace.requests[block.request].size >= 2 * line_size)
   last = try settled.find_last_where(block => trace.requests[block.request].size >= 2 * line_size)
   count = last + 1 - first
 
-  part_size = max(trace.chunks.size.ceil_div(parts), 1)
-  usages = parallel.map(trace.chunks.chunks(part_size).list(), chunks => {
-    find_usage(chunks, u32(first), count)
-  })
-
+  usage = find_usage(trace.chunks, u32(first), count)
   var ends = List.filled(count + 1, 0)
   for at in 0..count {
-    var usage: Usage = 0
-    for part in usages { usage |= part[at] }
-    if is_quiet(usage) {
-      ends[at] = trace.request_of(u32(first + at)).size - (line_size - 1)
+    invariant ends.size == count + 1 and every k, end in ends {
+      end == 0
+        or (k < count
+          and is_quiet(usage[k])
+          and end == heap.request_at(trace, first + k).size - (line_size - 1))
     }
+
+    invariant first + at <= 1 << 32
+
+    size = trace.request_of(u32(first + at)).size
+    if is_quiet(usage[at]) { ends[at] = size - (line_size - 1) }
   }
 
-  QuietBytes { first: u32(first), start: line_size - 1, ends }
+  bytes = QuietBytes { first: u32(first), start: line_size - 1, ends }
+  spec all = accesses_in(trace.chunks)
+  proof accesses_are_inside(trace)
+  prove every access in all {
+    if bytes.hold(access) { is_quiet_access(access, trace, line_size) }
+  } by {
+    prove first <= access.block < first + count
+      and Int(access.block -% u32(first)) == access.block - first
+    quiet_usage_is_calm(all, access.block, usage[access.block - first])
+  }
+
+  bytes
+}
+
+// Returns the usage of `count` blocks, from `first` on.
+fn find_usage(chunks: [Chunk], first: u32, count: Size) -> List<Usage> {
+  claim result.size == count and every chunk in chunks { records(result, first, count, chunk) }
+
+  part_size = chunks.size.ceil_div(parts)
+  usages = parallel.filled_by(parts, at => {
+    usage_in(
+      chunks[min(at * part_size, chunks.size)..min((at + 1) * part_size, chunks.size)],
+      first,
+      count,
+    )
+  })
+
+  var usage = List.filled(count, Usage(0))
+  for at in 0..parts {
+    spec done = min(at * part_size, chunks.size)
+
+    invariant usage.size == count and every k in 0..done { records(usage, first, count, chunks[k]) }
+
+    spec end = min((at + 1) * part_size, chunks.size)
+    prove every k in done..end { records(usages[at], first, count, chunks[k]) } by {
+      prove chunks[k] == chunks[done..end][k - done]
+    }
+
+    merge(edit usage, usages[at])
+  }
+
+  usage
+}
+
+fn merge(edit usage: [Usage], other: [Usage]) {
+  require other.size >= usage.size
+  claim has_all(usage, old usage) and has_all(usage, other)
+
+  for at in 0..usage.size { usage[at] = union(usage[at], other[at]) }
+}
+
+inline fn union(a: Usage, b: Usage) -> Usage {
+  claim every action: Action {
+    if has(a, action) or has(b, action) { has(result, action) }
+  } by {
+    union_has_both(a, b, action)
+  }
+
+  a | b
 }
 
 // The other blocks are spread over some spare items, so that their updates don't wait in line.
-fn find_usage(chunks: [Chunk], first: u32, count: Int) -> List<Usage> {
+fn usage_in(chunks: [Chunk], first: u32, count: Size) -> List<Usage> {
+  claim every chunk in chunks { records(result, first, count, chunk) }
+
   var usage = List.filled(count + 16, Usage(0))
-  each_access(chunks, access => {
-    at = min(Int(access.block -% first), count + Int(access.block & 15))
-    usage[at] |= u64(access.action.bits) | (u64(~access.action.bits) << 32)
-  })
+  for done, chunk in chunks {
+    invariant usage.size == count + 16
+      and every k in 0..done { records(usage, first, count, chunks[k]) }
+
+    add_usage(edit usage, first, count, chunk)
+  }
 
   usage
+}
+
+inline fn add_usage(edit usage: [Usage], first: u32, count: Size, chunk: Chunk) {
+  require usage.size == count + 16
+  claim records(usage, first, count, chunk) and has_all(usage, old usage)
+
+  for done, packed in chunk.packed {
+    invariant has_all(usage, old usage)
+    invariant every k in 0..done {
+      is_recorded(usage, first, count, chunk.access_of(chunk.packed[k]))
+    }
+
+    chunk.packed.prefetch(done + accesses.prefetch_distance)
+    access = chunk.unpack(packed)
+    at = min(Int(access.block -% first), count + Int(access.block & 15))
+    prove has(usage_of(access.action), access.action)
+    usage[at] = union(usage[at], usage_of(access.action))
+  }
 }
 
 pub spec fn QuietBytes.hold(self, access: Access) -> Bool {

@@ -1,10 +1,11 @@
 // Reads a trace, checks it, and stores it in a form that's quick to replay: every name becomes an
 // index. Nothing here has an address, since that depends on the layout.
 import ./accesses { Access, Chunk, Packed }
-import ./heap { LineSize }
+import ./heap { Layout, LineSize }
 import ./names { Names }
 import ./ownership { Action, ThreadId }
 import ./quiet
+import ./replay { full_replay }
 import ./scanning { KnownNames, OtherLine, Piece }
 
 pub const default_alignment = 16  // What malloc gives on 64-bit systems.
@@ -94,6 +95,15 @@ pub proof fn live_blocks_are_counted(events: [HeapEvent], time: Int, later: Int)
   }
 }
 
+// Nothing is allocated after this block, or any earlier one, is freed.
+pub spec fn is_settled(events: [HeapEvent], block: Int) -> Bool {
+  every at, event in events {
+    every later in at..events.size {
+      not (event is :free(freed) and freed <= block and events[later] is :allocate(_))
+    }
+  }
+}
+
 pub spec fn size_of(block: Int, blocks: [Block], requests: [Request]) -> Int? {
   requests.get((try blocks.get(block)).request)?.size
 }
@@ -113,8 +123,17 @@ pub fn Trace.label_of(self, block: BlockId) -> LabelId { @request_of(block).labe
 
 // After this, the trace only suits lines of this size. Its `access_count` is unchanged.
 pub fn Trace.drop_quiet_accesses(edit self, line_size: LineSize) {
+  // Nothing but the accesses changes, and a full replay counts the same in every layout.
+  claim @requests == old @requests and @blocks == old @blocks and @heap_events == old @heap_events
+  claim every layout: Layout {
+    if layout.is_sound_for(self) and layout.line_size == line_size {
+      full_replay(self, layout) == full_replay(old self, layout)
+    }
+  }
+
   bytes = quiet.find(self, line_size) else return
   @chunks.parallel_each((_, edit chunk) => bytes.remove_from(edit chunk))
+  proof quiet.removing_keeps_counts(old self, line_size, bytes, @chunks)
 }
 
 // Returns about `count` accesses, from all through the trace.
@@ -136,6 +155,8 @@ pub fn Trace.sample_accesses(self, count: Int) -> List<Access> {
 // Returns how many of the first blocks are settled. Those are all allocated before anything is
 // freed, and stay live until the last allocation, so no layout gives one's slot to another block.
 pub fn Trace.settled_blocks(self) -> Int {
+  claim 0 <= result <= @blocks.size and every block in 0..result { is_settled(@heap_events, block) }
+
   last_allocation = @heap_events.find_last_where(event => event is :allocate(_)) else 0
   var settled = @blocks.size
   for event in @heap_events[..last_allocation] {
