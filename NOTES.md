@@ -31,4 +31,5 @@
 - The report lists the ten worst labels and fights. Ties go to what came first in the trace. A
   fight's threads are those of its first change.
 - Names have to be UTF-8, and control characters in them are printed as U+FFFD.
-- A trace is refused if its blocks' sizes and alignments add up to more than 2^62 bytes.
+- A trace is refused if its blocks' sizes and alignments add up to more than 2^62 bytes, or
+  their alignments alone to more than 3 * 2^60.

@@ -144,6 +144,30 @@ test "a bad trace gets its line's number, and no report" with scenarios {
   })
 }
 
+// With a pool per thread, each of these alignments leaves two gaps.
+test "a trace whose pools would overflow the heap is refused, and one at the limit isn't"
+    with scenarios {
+  with_tool(() => {
+    var input = "alloc m a x 1 1\nalloc n b x 1 1\nwrite 1 a 0 1\nwrite 2 b 0 1\n"
+    skipped = each(0, 60)
+    for shift in reverse 12..62 {
+      if shift != skipped {
+        input.add("alloc {shift} s{shift} x 1 1\nalloc {shift} l{shift} x 1 {1 << shift}\n")
+      }
+    }
+
+    result = run_command("--line-size 4096", input: input + "alloc p c x 1 1\nalloc q d x 1 1\n")
+    if skipped == 60 {
+      expect result.exit_code == 0
+    } else {
+      expect result == CommandResult {
+        exit_code: 1,
+        stderr: "falseshare: line 8: the blocks' alignments add up to more than 3 * 2^60 bytes\n",
+      }
+    }
+  })
+}
+
 test "a missing file exits with 2" with scenarios {
   with_tool(() => {
     expect run_command("x")

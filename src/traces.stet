@@ -10,8 +10,10 @@ import ./scanning { KnownNames, OtherLine, Piece }
 
 pub const default_alignment = 16  // What malloc gives on 64-bit systems.
 
-// A layout adds at most a few lines to each block, so under this limit no address can overflow.
+// A layout adds at most a few lines to each block, and its alignment twice: once in its pool, and
+// once before that pool. So under these limits no address can overflow.
 const max_total_bytes = 1 << 62
+const max_total_alignment = 3 << 60
 
 const prefetch_distance = 24
 
@@ -178,6 +180,7 @@ pub table Problem | message: Str {
   not_live        | "no live block has this name"
   outside_block   | "the access goes past the end of its block"
   heap_too_large  | "the blocks' sizes and alignments add up to more than 2^62 bytes"
+  too_aligned     | "the blocks' alignments add up to more than 3 * 2^60 bytes"
 }
 
 pub data BadLine { line_number: Int, problem: Problem }
@@ -192,6 +195,7 @@ pub type Reader {
   trace: Trace = Trace {},
   pub readonly line_number: Int = 0,
   total_bytes: Int = 0,
+  total_alignment: Int = 0,
   label_names: Names = Names.new(),
   thread_names: Names = Names.new(),
   request_ids: Map<Request, RequestId> = Map(),
@@ -401,6 +405,9 @@ fn Reader.allocate(edit self, name: NameId, request: Request) {
     fail Problem.heap_too_large
   }
 
+  if request.alignment > max_total_alignment - @total_alignment { fail Problem.too_aligned }
+
+  @total_alignment += request.alignment
   @total_bytes += request.size + request.alignment
   request_id = copy @request_ids.get_or_insert(request, u32(@trace.requests.size))
   if request_id == @trace.requests.size { @trace.requests.push(request) }
