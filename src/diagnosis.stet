@@ -1,11 +1,12 @@
 // Works out why each ownership change happened, and which blocks are to blame.
 import parallel
+import ./judging { Cause }
 import ./heap { Layout }
 import ./line_table
 import ./ownership { Holder, ThreadId }
 import ./regions { Region, Touch }
 import ./traces { BlockId, LabelId, Trace }
-import ./turns { Cause, Handover, Shape, Turns }
+import ./turns { Handover, Shape, Turns }
 
 pub data Party { block: BlockId, thread: ThreadId }
 

@@ -2,6 +2,7 @@
 // doesn't depend on any other, so each core can take a region.
 import masks
 import ./accesses { Chunk, Packed }
+import ./judging { Step }
 import ./heap { Layout }
 import ./ownership { Action }
 import ./traces { BlockId, Trace }
@@ -13,6 +14,18 @@ pub data Region { start: Int, end: Int, first_block: BlockId, last_block: BlockI
 // The part of an access that's in a region, as addresses from the region's start. `block_start` is
 // negative if the block begins before it.
 pub data Touch { start: Int, end: Int, block_start: Int, block: BlockId, action: Action }
+
+// The touch's step on the line that begins at `line_start`, if it has one.
+pub spec fn Touch.steps_on(self, line_start: Int, line_size: Int) -> [Step] {
+  (first, end) = (max(@start - line_start, 0), min(@end - line_start, line_size))
+  part = max(@block_start - line_start, 0)
+  if first >= end { return [] }
+  [Step { first, end, part, thread: @action.thread(), is_write: @action.is_write() }]
+}
+
+pub spec fn steps_on(touches: [Touch], line_start: Int, line_size: Int) -> [Step] {
+  touches.flat_map(touch => touch.steps_on(line_start, line_size))
+}
 
 const no_touch = Touch { start: 0, end: 0, block_start: 0, block: 0, action: Action.new(0, false) }
 

@@ -2,11 +2,11 @@
 // replace any control characters.
 import unicode { Align }
 import ./advice { Budget, Recommendation }
+import ./judging { Cause }
 import ./diagnosis { Diagnosis, Fight, Party }
 import ./heap { Fix, Layout, Remedy }
 import ./search { Proposal }
 import ./traces { Trace }
-import ./turns { Cause }
 
 const max_rows = 10
 

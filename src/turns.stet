@@ -5,16 +5,17 @@
 // If one of them changes its owner at any time in the turn, then the line would have had to move
 // wherever the other blocks were. Judging only the turn's first access would blame a private block
 // that's written just before a shared one.
-import masks
-import ./heap { LineSize }
-import ./ownership { Action, Holder, SmallHolder, SmallRule, SmallRules, ThreadId }
-import ./regions { Touch }
-import ./traces { Alignment, BlockId }
+part proofs/turns
 
-pub type Cause =
-  | placement   // Separate blocks share the line.
-  | same_block  // The threads use different bytes of one block.
-  | same_bytes
+import masks
+import ./allocator { is_multiple }
+import ./judging { Cause, Step, Unit, cause_count, holder_of, judged_count, latest_cause }
+import ./heap { LineSize }
+import ./ownership {
+  Action, Holder, Meaning, SmallHolder, SmallRule, SmallRules, ThreadId, is_change, next_meaning,
+}
+import ./regions { Touch, steps_on }
+import ./traces { Alignment, BlockId }
 
 // What the accesses of a turn have shown so far, as a union of these bits.
 type Evidence = u32 where it < 8
@@ -71,6 +72,10 @@ inline fn Tally.end_turn(edit self, line: Line) {
       and @placements == old @placements
   }
 
+  claim @passed_on() == (old self).passed_on() and every cause: Cause {
+    @count(cause) == (old self).count(cause) + Int(cause_of(line.evidence) == cause)
+  }
+
   @by_evidence[line.evidence] += 1
   if line.evidence == has_begun { @placements.push(line.turn) }
 }
@@ -78,19 +83,37 @@ inline fn Tally.end_turn(edit self, line: Line) {
 // The bytes' holders are updated this many at a time.
 const row_size = 16
 
-type ByteHolders = small(List<[SmallHolder; row_size]>, SmallRules) | large(List<Holder>)
+type Row = [SmallHolder; row_size]
+type ByteHolders = small(List<Row>, SmallRules) | large(List<Holder>)
 
 // Some lines, whose addresses begin at 0.
 pub type Turns {
   lines: List<Line>,
-  line_shift: Shift,
 
   // Each block's part of a line has the item for the address where it begins, so a reused slot
   // carries on from the block that was freed.
   parts: List<Holder>,
-  part_shift: Shift,
   bytes: ByteHolders,
   tally: Tally = Tally {},
+  pub readonly grid: Grid,
+  pub readonly touches: ProofOnly<List<Touch>> = proof_only([]),
+}
+  claim view_of(@lines, @parts, @bytes, @tally, @grid)
+    .follows(by_line(@touches, @lines.size, @grid))
+
+pub spec fn Turns.line_count(self) -> Int { @lines.size }
+
+// How many changes `placements` has had in all.
+pub spec fn Turns.blamed_count(self) -> Int { @tally.by_evidence[has_begun] }
+
+// Lines and parts begin at multiples of these powers of two.
+pub data Grid { line_shift: Shift, part_shift: Shift } where part_shift <= line_shift
+
+pub spec fn Grid.line_size(self) -> Int { 1 << @line_shift }
+
+pub spec fn Grid.suits(self, touch: Touch) -> Bool {
+  block_start = max(touch.block_start, 0)
+  block_start <= touch.start < touch.end and is_multiple(block_start, 1 << @part_shift)
 }
 
 type Shift = Int where 0 <= it < 32
@@ -106,12 +129,16 @@ pub fn Shape.memory_per_line(self) -> Int {
 }
 
 pub fn Turns.new(shape: Shape, line_count: Int) -> Turns {
+  claim result.touches.is_empty()
+    and result.blamed_count() == 0
+    and result.line_count() == line_count
+  claim result.grid.line_size() == shape.line_size
+    and 1 << result.grid.part_shift <= shape.alignment
+
   size = line_count * shape.line_size
   Turns {
     lines: List.filled(line_count, Line {}),
-    line_shift: shape.line_size.trailing_zeros(),
     parts: List.filled(size / shape.part_size(), Holder.nobody()),
-    part_shift: shape.part_size().trailing_zeros(),
     bytes: if shape.has_few_threads() {
       :small(
         List.filled(size.ceil_div(row_size), [SmallHolder.nobody(); row_size]),
@@ -120,32 +147,43 @@ pub fn Turns.new(shape: Shape, line_count: Int) -> Turns {
     } else {
       :large(List.filled(size, Holder.nobody()))
     },
+    grid: Grid {
+      line_shift: shape.line_size.trailing_zeros(),
+      part_shift: shape.part_size().trailing_zeros(),
+    },
   }
 }
 
 pub fn Turns.add(edit self, touches: [Touch]) {
+  proved require every touch in touches { @grid.suits(touch) }
+  claim @touches == old @touches + touches
+  claim @grid == old @grid and @line_count() == (old self).line_count()
+  claim @blamed_count() == (old self).blamed_count() + @placements().size
+
   @tally.placements.clear()
   match edit @bytes {
     :small(rows, rules) => follow_few_threads(
       edit @lines,
-      @line_shift,
       edit @parts,
-      @part_shift,
       edit rows,
+      edit @tally,
+      @grid,
       rules,
       touches,
-      edit @tally,
+      @touches,
     )
     :large(bytes) => follow_many_threads(
       edit @lines,
-      @line_shift,
       edit @parts,
-      @part_shift,
       edit bytes,
-      touches,
       edit @tally,
+      @grid,
+      touches,
+      @touches,
     )
   }
+
+  @touches = proof_only(@touches + touches)
 }
 
 // Returns the changes that the latest touches have shown to be caused by placement.
@@ -158,107 +196,339 @@ const row_masks: List<[u8; row_size]> = List.filled_by(row_size + 1, count => {
   mask
 })
 
+const are_masks_right: Bool = every count, mask in row_masks {
+  every k in 0..row_size {
+    mask[k] == if k < count { 0xff } else { 0 }
+  }
+}
+
+spec fn is_mask(mask: [u8; row_size], count: Int) -> Bool {
+  every k in 0..row_size {
+    mask[k] == if k < count { 0xff } else { 0 }
+  }
+}
+
+inline fn row_mask(count: Int) -> [u8; row_size] {
+  claim is_mask(result, count)
+
+  prove are_masks_right
+  row_masks[count]
+}
+
 const prefetch_distance = 12
 
 simd fn follow_few_threads(
   edit lines: [Line],
-  line_shift: Shift,
   edit parts: [Holder],
-  part_shift: Shift,
-  edit rows: [[SmallHolder; row_size]],
+  edit rows: [Row],
+  edit tally: Tally,
+  grid: Grid,
   rules: SmallRules,
   touches: [Touch],
-  edit tally: Tally,
+  earlier: ProofOnly<List<Touch>>,
 ) {
-  line_mask = (1 << line_shift) - 1
+  proved require every touch in touches { grid.suits(touch) }
+  proved require small_view(lines, parts, rows, tally, grid)
+    .follows(by_line(earlier, lines.size, grid))
+  claim small_view(lines, parts, rows, tally, grid)
+    .follows(by_line(earlier + touches, lines.size, grid))
+  claim tally.passed_on() == (old tally).passed_on()
+
+  line_mask = (1 << grid.line_shift) - 1
   for at, touch in touches {
+    spec steps = by_line(earlier + touches[..at], lines.size, grid)
+
+    invariant small_view(lines, parts, rows, tally, grid).follows(steps)
+    invariant tally.passed_on() == (old tally).passed_on()
+
     if touches.get(at + prefetch_distance) is some(soon) {
       rows.prefetch(soon.start >> 4)
-      lines.prefetch(soon.start >> line_shift)
-      parts.prefetch(soon.start >> part_shift)
+      lines.prefetch(soon.start >> grid.line_shift)
+      parts.prefetch(soon.start >> grid.part_shift)
     }
 
+    proof one_more_touch(earlier, touches, at, lines.size, grid)
     rule = rules.at(touch.action.bits)
     var start = touch.start
     loop {
-      end = min(start | line_mask, touch.end - 1)
-      edit line = lines[start >> line_shift]
-      line.add(Use.of(touch), rule.apply_wide(edit line.holder), edit tally)
-      part = max(touch.block_start, start & ~line_mask) >> part_shift
-      line.evidence |= block_conflict * u32(rule.apply_wide(edit parts[part]))
-      line.evidence |= byte_conflict * u32(touch_rows(edit rows, start, end, rule))
-      if end == touch.end - 1 { break }
-      start = end + 1
+      spec view = small_view(lines, parts, rows, tally, grid)
+
+      invariant start == max(touch.start, grid.start_of(grid.line_of(start))) and start < touch.end
+      invariant view.follows(with_touch(steps, touch, grid.line_of(start), grid))
+      invariant tally.passed_on() == (old tally).passed_on()
+
+      proof masks_find_the_line(grid, start)
+      (line, last) = (start >> grid.line_shift, min(start | line_mask, touch.end - 1))
+      part = max(touch.block_start, start & ~line_mask) >> grid.part_shift
+      follow_small(
+        edit lines,
+        edit parts,
+        edit rows,
+        edit tally,
+        grid,
+        rule,
+        touch,
+        line,
+        part,
+        start,
+        last,
+      )
+      proof one_more_line(
+        view,
+        small_view(lines, parts, rows, tally, grid),
+        steps,
+        touch,
+        line,
+        grid,
+      )
+      if last == touch.end - 1 { break }
+      start = last + 1
     }
   }
+}
+
+// Follows the bytes `first..=last` of a touch, which are on one line.
+inline fn follow_small(
+  edit lines: [Line],
+  edit parts: [Holder],
+  edit rows: [Row],
+  edit tally: Tally,
+  _grid: Grid,
+  rule: SmallRule,
+  touch: Touch,
+  number: Int,
+  part: Int,
+  first: Int,
+  last: Int,
+) {
+  proved require rule.action[0] == touch.action.bits and 0 <= first <= last
+  claim small_view(old lines, old parts, old rows, old tally, _grid)
+    .becomes(small_view(lines, parts, rows, tally, _grid), Piece {
+      line: number,
+      part,
+      first,
+      end: last + 1,
+      action: touch.action,
+    })
+
+  claim tally.passed_on() == (old tally).passed_on()
+
+  edit line = lines[number]
+  line.add(Use.of(touch), rule.apply_wide(edit line.holder), edit tally)
+  line.note(
+    rule.apply_wide(edit parts[part]),
+    touch_rows(edit rows, first, last, rule, touch.action),
+  )
 }
 
 // Applies an action to the bytes `first..=last`, and returns whether any changed its owner.
 inline fn touch_rows(
-  edit rows: [[SmallHolder; row_size]],
+  edit rows: [Row],
   first: Int,
   last: Int,
   rule: SmallRule,
+  _action: Action,
 ) -> Bool {
-  var position = first >> 4, skipped = row_masks[first & 15], conflicts = [u8(0); row_size]
+  proved require rule.action[0] == _action.bits and 0 <= first <= last
+  claim last < row_size * rows.size
+  claim result == any byte in first..last + 1 { takes(_action, holder_in(old rows, byte)) }
+  claim are_touched(_action, old rows, rows, first, last + 1)
+
+  var position = first >> 4, skipped = row_mask(first & 15), conflicts = [u8(0); row_size]
   while position != last >> 4 {
-    touch_row(edit rows[position], rule, skipped, [0xff; row_size], edit conflicts)
+    invariant first / row_size <= position <= last / row_size
+      and is_mask(skipped, first - row_size * position)
+    invariant are_touched(_action, old rows, rows, first, row_size * position)
+    invariant has_odd(conflicts)
+      == any byte in first..row_size * position { takes(_action, holder_in(old rows, byte)) }
+
+    touch_row(
+      edit rows,
+      position,
+      rule,
+      skipped,
+      [0xff; row_size],
+      edit conflicts,
+      proof_only(Bytes { first, end: last + 1, action: _action }),
+    )
     (position, skipped) = (position + 1, [0; row_size])
   }
 
-  touch_row(edit rows[position], rule, skipped, row_masks[(last & 15) + 1], edit conflicts)
+  touch_row(
+    edit rows,
+    position,
+    rule,
+    skipped,
+    row_mask((last & 15) + 1),
+    edit conflicts,
+    proof_only(Bytes { first, end: last + 1, action: _action }),
+  )
+  any_is_odd(conflicts)
+}
+
+inline fn any_is_odd(conflicts: [u8; row_size]) -> Bool {
+  claim result == has_odd(conflicts)
+
   masks.bitmask_x16(k => conflicts[k] & 1 != 0) != 0
 }
 
 inline fn touch_row(
-  edit row: [SmallHolder; row_size],
+  edit rows: [Row],
+  position: Int,
   rule: SmallRule,
   skipped: [u8; row_size],
   reached: [u8; row_size],
   edit conflicts: [u8; row_size],
+  bytes: ProofOnly<Bytes>,
 ) {
-  var holders = row
+  spec start = row_size * position
+  spec first = max(bytes.first, start)
+  spec end = min(bytes.end, start + row_size)
+  proved require rule.action[0] == bytes.action.bits
+  proved require is_mask(skipped, bytes.first - start) and is_mask(reached, bytes.end - start)
+  claim 0 <= position < rows.size and are_touched(bytes.action, old rows, rows, first, end)
+  claim has_odd(conflicts)
+    == (has_odd(old conflicts)
+      or any byte in first..end { takes(bytes.action, holder_in(old rows, byte)) })
+
+  var holders = rows[position]
   for k in 0..row_size {
+    invariant every lane in 0..row_size {
+      (held, is_done) = (rows[position][lane].meaning(), lane < k and first <= start + lane < end)
+      holders[lane].meaning() == (if is_done { leaves(bytes.action, held) } else { held })
+        and (conflicts[lane] % 2 == 1)
+          == ((old conflicts)[lane] % 2 == 1 or (is_done and takes(bytes.action, held)))
+    }
+
+    prove reached[k] & ~skipped[k] == if first <= start + k < end { 0xff } else { 0 }
     conflicts[k] |= holders[k].apply_masked(rule.action[k], rule.taken[k], reached[k] & ~skipped[k])
   }
 
-  row = holders
+  prove every lane in 0..row_size {
+    holder_in(rows, start + lane) == rows[position][lane].meaning()
+  }
+
+  prove every byte in first..end {
+    holder_in(rows, byte) == rows[position][byte - start].meaning()
+  }
+
+  rows[position] = holders
 }
 
 simd fn follow_many_threads(
   edit lines: [Line],
-  line_shift: Shift,
   edit parts: [Holder],
-  part_shift: Shift,
   edit bytes: [Holder],
-  touches: [Touch],
   edit tally: Tally,
+  grid: Grid,
+  touches: [Touch],
+  earlier: ProofOnly<List<Touch>>,
 ) {
-  for touch in touches {
-    for number in (touch.start >> line_shift)..=((touch.end - 1) >> line_shift) {
-      (line_start, line_end) = (number << line_shift, (number + 1) << line_shift)
-      edit line = lines[number]
-      line.add(Use.of(touch), line.holder.apply(touch.action), edit tally)
-      edit part = parts[max(touch.block_start, line_start) >> part_shift]
-      if part.apply(touch.action) { line.evidence |= block_conflict }
+  proved require every touch in touches { grid.suits(touch) }
+  proved require large_view(lines, parts, bytes, tally, grid)
+    .follows(by_line(earlier, lines.size, grid))
+  claim large_view(lines, parts, bytes, tally, grid)
+    .follows(by_line(earlier + touches, lines.size, grid))
+  claim tally.passed_on() == (old tally).passed_on()
 
-      var has_conflict = false
-      for edit byte in bytes[max(touch.start, line_start)..min(touch.end, line_end)] {
-        has_conflict |= byte.apply(touch.action)
-      }
+  for at, touch in touches {
+    spec steps = by_line(earlier + touches[..at], lines.size, grid)
 
-      if has_conflict { line.evidence |= byte_conflict }
+    invariant large_view(lines, parts, bytes, tally, grid).follows(steps)
+    invariant tally.passed_on() == (old tally).passed_on()
+
+    proof one_more_touch(earlier, touches, at, lines.size, grid)
+    (first, last) = (touch.start >> grid.line_shift, (touch.end - 1) >> grid.line_shift)
+    prove first == grid.line_of(touch.start)
+      and last == grid.line_of(touch.end - 1)
+      and first <= last
+    for line in first..last + 1 {
+      spec view = large_view(lines, parts, bytes, tally, grid)
+
+      invariant view.follows(with_touch(steps, touch, line, grid))
+      invariant tally.passed_on() == (old tally).passed_on()
+
+      follow_large(edit lines, edit parts, edit bytes, edit tally, grid, touch, line)
+      proof one_more_line(
+        view,
+        large_view(lines, parts, bytes, tally, grid),
+        steps,
+        touch,
+        line,
+        grid,
+      )
     }
   }
 }
 
+inline fn follow_large(
+  edit lines: [Line],
+  edit parts: [Holder],
+  edit bytes: [Holder],
+  edit tally: Tally,
+  grid: Grid,
+  touch: Touch,
+  number: Int,
+) {
+  proved require touch.start < touch.end
+    and grid.line_of(touch.start) <= number <= grid.line_of(touch.end - 1)
+  claim large_view(old lines, old parts, old bytes, old tally, grid)
+    .becomes(large_view(lines, parts, bytes, tally, grid), piece_of(touch, number, grid))
+  claim tally.passed_on() == (old tally).passed_on()
+
+  (start, end) = (number << grid.line_shift, (number + 1) << grid.line_shift)
+  prove start == grid.start_of(number) and end == start + grid.line_size()
+  edit line = lines[number]
+  line.add(Use.of(touch), line.holder.apply(touch.action), edit tally)
+  line.note(
+    parts[max(touch.block_start, start) >> grid.part_shift].apply(touch.action),
+    touch_bytes(edit bytes, max(touch.start, start), min(touch.end, end), touch.action),
+  )
+}
+
+// Applies an action to the bytes `first..end`, and returns whether any changed its owner.
+inline fn touch_bytes(edit bytes: [Holder], first: Int, end: Int, action: Action) -> Bool {
+  claim 0 <= first <= end <= bytes.size
+  claim result == any at in first..end { takes(action, (old bytes)[at].meaning()) }
+  claim every at, held in old bytes {
+    bytes[at].meaning()
+      == if first <= at < end { leaves(action, held.meaning()) } else { held.meaning() }
+  }
+
+  var has_conflict = false
+  for done, edit byte in bytes[first..end] {
+    invariant has_conflict
+      == any at in first..first + done { takes(action, (old bytes)[at].meaning()) }
+    invariant every at, held in old bytes {
+      bytes[at].meaning()
+        == if first <= at < first + done { leaves(action, held.meaning()) } else { held.meaning() }
+    }
+
+    has_conflict |= byte.apply(action)
+  }
+
+  has_conflict
+}
+
+inline fn Line.note(edit self, takes_part: Bool, takes_byte: Bool) {
+  claim cause_of(@evidence) == next_cause(cause_of(old @evidence), false, takes_part, takes_byte)
+
+  @evidence |= (block_conflict * u32(takes_part)) | (byte_conflict * u32(takes_byte))
+}
+
 // A reader takes the line from its writer. A writer takes it from the last other thread to use it.
-inline fn Line.add(edit self, use: Use, is_change: Bool, edit tally: Tally) {
+inline fn Line.add(edit self, use: Use, takes_line: Bool, edit tally: Tally) {
+  claim @holder == old @holder and @evidence == if takes_line { has_begun } else { old @evidence }
+  claim tally.passed_on() == (old tally).passed_on() and every cause: Cause {
+    tally.count(cause)
+      == (old tally).count(cause) + Int(takes_line and cause_of(old @evidence) == cause)
+  }
+
   (last, before_last, last_write) = (@last_access, @last_by_other_thread, @last_write)
   other = if last.has_thread_of(use) { before_last } else { last }
   (@last_access, @last_by_other_thread) = (use, other)
   @last_write = if use.is_write() { use } else { last_write }
-  if is_change {
+  if takes_line {
     tally.end_turn(self)
     @turn = Handover { taker: use, loser: if use.is_write() { other } else { last_write } }
     @evidence = has_begun
@@ -268,12 +538,49 @@ inline fn Line.add(edit self, use: Use, is_change: Bool, edit tally: Tally) {
 // Ends each line's last turn. Returns the changes by Cause, and the rest of those that placement
 // caused.
 pub fn Turns.finish(take self) -> ([Int; 3], List<Handover>) {
-  var tally = Tally { by_evidence: @tally.by_evidence }, changes = [0; 3]
-  for line in @lines { tally.end_turn(line) }
+  // Each count is what judging.stet says of the touches, and only placement's were passed on.
+  claim every cause: Cause {
+    result.0[Int(cause)] == count_on_lines(@touches, @line_count(), @grid.line_size(), cause)
+  }
 
-  for evidence, count in tally.by_evidence {
+  claim result.0[Int(Cause.placement)] == @blamed_count() + result.1.size
+
+  spec steps = by_line(@touches, @lines.size, @grid)
+  proof unfold view_of(@lines, @parts, @bytes, @tally, @grid).follows(steps)
+  prove steps.size == @lines.size
+    and every at, line in @lines { cause_of(line.evidence) == latest_cause(steps[at]) }
+  var tally = Tally { by_evidence: @tally.by_evidence }
+  for done, line in @lines {
+    invariant tally.passed_on() == @blamed_count() and every cause: Cause {
+      tally.count(cause)
+        == @tally.count(cause) + steps[..done].sum(own => Int(latest_cause(own) == cause))
+    }
+
+    tally.end_turn(line)
+  }
+
+  prove every cause: Cause {
+    tally.count(cause) == count_on_lines(@touches, @lines.size, @grid.line_size(), cause)
+  } by {
+    counts_add_up(@touches, @lines.size, @grid, cause)
+  }
+
+  (tally.by_cause(), take tally.placements)
+}
+
+fn Tally.by_cause(self) -> [Int; 3] {
+  claim every cause: Cause { result[Int(cause)] == @count(cause) }
+
+  var changes = [0; 3]
+  for evidence, count in @by_evidence {
     if cause_of(u8(evidence)) is some(cause) { changes[Int(cause)] += count }
   }
 
-  (changes, take tally.placements)
+  changes
+}
+
+// How many changes on the first lines have this cause.
+pub spec fn count_on_lines(touches: [Touch], lines: Int, line_size: Int, cause: Cause) -> Int {
+  range_list(0, lines)
+    .sum(line => cause_count(steps_on(touches, line * line_size, line_size), cause))
 }

@@ -60,7 +60,7 @@ spec fn are_joined(pools: [Pool], starts: [Int], heap_size: Int) -> Bool {
   }
 }
 
-proof fn smaller_alignment_divides(number: Int, small: Alignment, large: Alignment) {
+pub proof fn smaller_alignment_divides(number: Int, small: Alignment, large: Alignment) {
   require number >= 0 and is_multiple(number, large) and small <= large
   claim is_multiple(number, small)
 

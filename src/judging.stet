@@ -1,0 +1,74 @@
+// What causes an ownership change, as README.md defines it. The diagnosis's claims are in these
+// terms. Each function is about the steps on one line, in the order that they happened.
+import ./ownership { Meaning, is_change, next_meaning }
+
+pub type Cause =
+  | placement   // Separate blocks share the line.
+  | same_block  // The threads use different bytes of one block.
+  | same_bytes
+
+// An access to the bytes `first..end` of a line. Its block's part of the line begins at `part`.
+pub spec data Step { first: Int, end: Int, part: Int, thread: Int, is_write: Bool }
+
+// What the ownership rule is applied to.
+pub spec type Unit = line | part(Int) | byte(Int)
+
+pub spec fn Step.reaches(self, unit: Unit) -> Bool {
+  match unit {
+    :line => true
+    :part(start) => start == @part
+    :byte(offset) => @first <= offset < @end
+  }
+}
+
+pub spec fn holder_of(steps: [Step], unit: Unit) -> Meaning {
+  last = steps.last() else return :nobody
+  held = holder_of(steps[..steps.size - 1], unit)
+  if last.reaches(unit) { next_meaning(held, last.thread, last.is_write) } else { held }
+}
+
+pub spec fn Step.takes(self, unit: Unit, earlier: [Step]) -> Bool {
+  is_change(holder_of(earlier, unit), @thread, @is_write)
+}
+
+pub spec fn Step.takes_byte(self, offset: Int, earlier: [Step]) -> Bool {
+  opaque
+
+  @takes(:byte(offset), earlier)
+}
+
+pub spec fn Step.takes_a_byte(self, earlier: [Step]) -> Bool {
+  any offset in @first..@end { @takes_byte(offset, earlier) }
+}
+
+// The cause of the line's latest change, as far as these steps show, or none if it has had none.
+pub spec fn latest_cause(steps: [Step]) -> Cause? {
+  last = try steps.last()
+  earlier = steps[..steps.size - 1]
+  so_far: Cause = if last.takes(:line, earlier) { :placement } else { try latest_cause(earlier) }
+  if last.takes_a_byte(earlier) { return :same_bytes }
+  if so_far is :placement and last.takes(:part(last.part), earlier) { :same_block } else { so_far }
+}
+
+// How many changes had this cause, apart from the latest. Each is judged when the next one comes.
+pub spec fn judged_count(steps: [Step], cause: Cause) -> Int {
+  last = steps.last() else return 0
+  earlier = steps[..steps.size - 1]
+  judged_count(earlier, cause) + Int(last.takes(:line, earlier) and latest_cause(earlier) == cause)
+}
+
+pub spec fn cause_count(steps: [Step], cause: Cause) -> Int {
+  judged_count(steps, cause) + Int(latest_cause(steps) == cause)
+}
+
+// Once a step takes a byte from another thread, nothing can put the line's latest change down to
+// placement, until there's a newer one.
+pub proof fn same_bytes_are_never_blamed(steps: [Step], conflict: Int) {
+  require 0 <= conflict < steps.size and steps[conflict].takes_a_byte(steps[..conflict])
+  require every later in conflict + 1..steps.size { not steps[later].takes(:line, steps[..later]) }
+  claim latest_cause(steps) is none | some(:same_bytes)
+
+  if conflict < steps.size - 1 {
+    same_bytes_are_never_blamed(steps[..steps.size - 1], conflict)
+  }
+}
