@@ -4,7 +4,7 @@ import ./judging { Cause }
 import ./heap { Layout }
 import ./line_table
 import ./ownership { Holder, ThreadId }
-import ./regions { Region, Touch }
+import ./regions { Batches, Region, Touch }
 import ./traces { BlockId, LabelId, Trace }
 import ./turns { Handover, Shape, Turns }
 
@@ -63,6 +63,8 @@ const spare_memory = 1 << 23
 const spare_memory_per_access = 16
 
 fn diagnose_region(trace: Trace, layout: Layout, region: Region, cores: Int) -> Diagnosis {
+  proved require region.has_its_blocks(trace, layout)
+
   shape = Shape {
     line_size: layout.line_size,
     alignment: trace.requests.map(request => request.alignment).min() else 1,
@@ -78,10 +80,12 @@ fn diagnose_region(trace: Trace, layout: Layout, region: Region, cores: Int) -> 
   }
 
   var turns = Turns.new(shape, contested?.count else lines), fights = Map<u64, Fight>()
-  region.each_batch(trace, layout, touches => {
+  var batches = Batches.new()
+  while batches.advance(region, trace, layout) {
+    touches = batches.touches()
     if edit contested is some(found) { turns.add(found.keep(touches)) } else { turns.add(touches) }
     add_fights(edit fights, turns.placements())
-  })
+  }
 
   (changes, last_placements) = turns.finish()
   add_fights(edit fights, last_placements)
@@ -120,6 +124,8 @@ type Contested { lines: line_table.LineTable<LineState>, count: Int = 0, line_si
 type LineState { holder: Holder = Holder.nobody(), number: u32 = 0 }
 
 fn find_contested(trace: Trace, layout: Layout, region: Region, cores: Int) -> Contested {
+  proved require region.has_its_blocks(trace, layout)
+
   lines = (region.end - region.start) / layout.line_size
   var contested = Contested {
     lines: line_table.new(min(lines, line_table.max_listed_lines(trace) / cores), LineState {}),
@@ -127,8 +133,9 @@ fn find_contested(trace: Trace, layout: Layout, region: Region, cores: Int) -> C
   }
 
   shift = layout.line_size.trailing_zeros()
-  region.each_batch(trace, layout, touches => {
-    for touch in touches {
+  var batches = Batches.new()
+  while batches.advance(region, trace, layout) {
+    for touch in batches.touches() {
       for number in (touch.start >> shift)..=((touch.end - 1) >> shift) {
         edit line = contested.lines.at(number)
         if line.holder.apply(touch.action) & (line.number == 0) {
@@ -137,7 +144,7 @@ fn find_contested(trace: Trace, layout: Layout, region: Region, cores: Int) -> C
         }
       }
     }
-  })
+  }
 
   contested
 }

@@ -1,6 +1,9 @@
 // What causes an ownership change, as README.md defines it. The diagnosis's claims are in these
-// terms. Each function is about the steps on one line, in the order that they happened.
-import ./ownership { Meaning, is_change, next_meaning }
+// terms. A list of steps is always that of one line, in the order that they happened.
+import ./accesses { Access, accesses_in }
+import ./heap { Layout }
+import ./traces { Trace }
+import ./ownership { Action, Meaning, is_change, next_meaning }
 
 pub type Cause =
   | placement   // Separate blocks share the line.
@@ -59,6 +62,42 @@ pub spec fn judged_count(steps: [Step], cause: Cause) -> Int {
 
 pub spec fn cause_count(steps: [Step], cause: Cause) -> Int {
   judged_count(steps, cause) + Int(latest_cause(steps) == cause)
+}
+
+// The step, if any, of an access to `start..end`. All three addresses are from the line's start.
+pub spec fn steps_of(
+  start: Int,
+  end: Int,
+  block_start: Int,
+  action: Action,
+  line_size: Int,
+) -> [Step] {
+  step = Step {
+    first: max(start, 0),
+    end: min(end, line_size),
+    part: max(block_start, 0),
+    thread: action.thread(),
+    is_write: action.is_write(),
+  }
+
+  if step.first < step.end { [step] } else { [] }
+}
+
+pub spec fn steps_by(access: Access, layout: Layout, line_start: Int) -> [Step] {
+  block_start = (layout.addresses.get(access.block) else 0) - line_start
+  start = block_start + access.offset
+  steps_of(start, start + access.size, block_start, access.action, layout.line_size)
+}
+
+pub spec fn steps_at(all: [Access], layout: Layout, line_start: Int) -> [Step] {
+  all.flat_map(access => steps_by(access, layout, line_start))
+}
+
+// How many changes on the heap's lines `first..end` have this cause.
+pub spec fn changes_from(cause: Cause, trace: Trace, layout: Layout, first: Int, end: Int) -> Int {
+  range_list(first, end).sum(
+    line => cause_count(steps_at(accesses_in(trace.chunks), layout, line * layout.line_size), cause)
+  )
 }
 
 // Once a step takes a byte from another thread, nothing can put the line's latest change down to

@@ -4,7 +4,7 @@ import parallel
 import ./heap { Fix, Layout, LineSize, Remedy, SeparatePool }
 import ./line_table
 import ./ownership { Holder }
-import ./regions { Region }
+import ./regions { Batches, Region }
 import ./traces { LabelId, Trace }
 
 pub type Pools { in_order: List<SeparatePool> = [], changes_by_fix: Map<Fix, Int> = Map() }
@@ -64,17 +64,19 @@ fn measure_plan(trace: Trace, line_size: LineSize, fixes: [Fix]) -> List<(Separa
 type LineState { holder: Holder = Holder.nobody(), changes: Int = 0 }
 
 fn count_by_line(trace: Trace, layout: Layout, region: Region) -> line_table.LineTable<LineState> {
+  proved require region.has_its_blocks(trace, layout)
+
   shift = layout.line_size.trailing_zeros()
   listed = min((region.end - region.start) >> shift, line_table.max_listed_lines(trace) / 8)
-  var lines = line_table.new(listed, LineState {})
-  region.each_batch(trace, layout, touches => {
-    for touch in touches {
+  var lines = line_table.new(listed, LineState {}), batches = Batches.new()
+  while batches.advance(region, trace, layout) {
+    for touch in batches.touches() {
       for number in (touch.start >> shift)..=((touch.end - 1) >> shift) {
         edit line = lines.at(number)
         line.changes += Int(line.holder.apply(touch.action))
       }
     }
-  })
+  }
 
   lines
 }

@@ -1,11 +1,13 @@
 // Divides a heap into ranges of lines, and finds the accesses to each. What happens on one line
 // doesn't depend on any other, so each core can take a region.
+part proofs/regions
+
 import masks
-import ./accesses { Chunk, Packed }
-import ./judging { Step }
+import ./accesses { Access, Chunk, Packed, accesses_in }
+import ./judging { Step, steps_at }
 import ./heap { Layout }
 import ./ownership { Action }
-import ./traces { BlockId, Trace }
+import ./traces { BlockId, Trace, is_inside }
 
 // The addresses `start..end`, which are whole lines. No block outside `first_block..=last_block`
 // has a byte there.
@@ -17,10 +19,13 @@ pub data Touch { start: Int, end: Int, block_start: Int, block: BlockId, action:
 
 // The touch's step on the line that begins at `line_start`, if it has one.
 pub spec fn Touch.steps_on(self, line_start: Int, line_size: Int) -> [Step] {
-  (first, end) = (max(@start - line_start, 0), min(@end - line_start, line_size))
-  part = max(@block_start - line_start, 0)
-  if first >= end { return [] }
-  [Step { first, end, part, thread: @action.thread(), is_write: @action.is_write() }]
+  judging.steps_of(
+    @start - line_start,
+    @end - line_start,
+    @block_start - line_start,
+    @action,
+    line_size,
+  )
 }
 
 pub spec fn steps_on(touches: [Touch], line_start: Int, line_size: Int) -> [Step] {
@@ -59,8 +64,14 @@ pub fn divide(trace: Trace, layout: Layout, count: Int) -> List<(Int, Int)> {
 }
 
 pub fn Region.new(trace: Trace, layout: Layout, start: Int, end: Int) -> Region {
+  require layout.addresses.size == trace.blocks.size
+  claim result.start == start and result.end == end and result.has_its_blocks(trace, layout)
+
   var region = Region { start, end, first_block: u32.max_value(), last_block: 0 }
   for block, address in layout.addresses {
+    invariant region.start == start and region.end == end and region.last_block <= block
+    invariant every earlier in 0..block { region.allows_for(earlier, trace, layout) }
+
     if address < end and address + trace.request_of(u32(block)).size > start {
       (region.first_block, region.last_block) = (min(region.first_block, u32(block)), u32(block))
     }
@@ -69,18 +80,64 @@ pub fn Region.new(trace: Trace, layout: Layout, start: Int, end: Int) -> Region 
   region
 }
 
-// Passes the region's touches to `visit` in order, a batch at a time.
-pub fn Region.each_batch(self, trace: Trace, layout: Layout, visit: fn([Touch])) {
-  var touches = List.filled(batch_size, no_touch), picked = [Packed(0); batch_size]
-  for chunk in trace.chunks {
-    var at = 0
-    while at < chunk.packed.size {
-      (count, next) = @pick(chunk, at, layout.addresses, edit picked)
-      kept = @locate(chunk, picked[..count], layout.addresses, edit touches)
-      visit(touches[..kept])
-      at = next
+// Finds a region's touches in order, a batch at a time.
+pub type Batches {
+  chunk: Size = 0,
+  at: Size = 0,
+  picked: [Packed; batch_size] = [Packed(0); batch_size],
+  found: List<Touch> = List.filled(batch_size, no_touch),
+  count: Size = 0,
+}
+  claim @count <= @found.size
+
+pub fn Batches.new() -> Batches {
+  claim every trace: Trace { result.passed(trace) == [] }
+
+  Batches {}
+}
+
+// Returns the latest batch.
+pub fn Batches.touches(self) -> [Touch] { @found[..@count] }
+
+// Finds the next batch, or returns false at the end of the trace.
+pub fn Batches.advance(edit self, region: Region, trace: Trace, layout: Layout) -> Bool {
+  proved require region.has_its_blocks(trace, layout)
+
+  // No step on any of the region's lines is lost, added or moved.
+  claim if not result { (old self).passed(trace) == accesses_in(trace.chunks) }
+  claim if result {
+    every start in 0..region.last_line_start(layout) + 1 {
+      steps_at(@passed(trace), layout, region.start + start)
+        == steps_at((old self).passed(trace), layout, region.start + start)
+          + steps_on(@touches(), start, layout.line_size)
     }
   }
+
+  claim if result {
+    every touch in @touches() { region.holds(touch, layout) }
+  }
+
+  chunk = trace.chunks.get(@chunk) else return false
+  (count, next) = region.pick(chunk, @at, layout.addresses, edit @picked)
+  spec given = chunk.packed[@at..next]
+  prove every packed in @picked[..count] { chunk.packed.has(packed) }
+  @count = region.locate(chunk, @picked[..count], layout, edit @found)
+  spec before = (old self).passed(trace)
+  proof passing_adds_up(trace.chunks, @chunk, @at, next)
+  (@chunk, @at) = if next < chunk.packed.size { (@chunk, next) } else { (@chunk + 1, 0) }
+  prove @passed(trace) == before + unpacked(chunk, given)
+  prove every start in 0..region.last_line_start(layout) + 1 {
+    steps_at(unpacked(chunk, given), layout, region.start + start)
+      == steps_on(@touches(), start, layout.line_size)
+  } by {
+    prove every packed in given {
+      is_inside(chunk.access_of(packed), trace.blocks, trace.requests)
+    }
+
+    picking_loses_no_step(region, trace, layout, chunk, given, region.start + start)
+  }
+
+  true
 }
 
 // Copies the accesses that may be in the region, starting at `from`. Returns how many, and where it
@@ -91,7 +148,11 @@ simd fn Region.pick(
   from: Size,
   addresses: [Int],
   edit picked: [Packed; batch_size],
-) -> (Int, Int) {
+) -> (Size, Size) {
+  claim result.0 <= batch_size and from <= result.1 <= chunk.packed.size
+  claim picked[..result.0] == chunk.packed[from..result.1]
+    or (chunk.large.is_empty() and picked[..result.0] == @near(chunk.packed[from..result.1]))
+
   all = chunk.packed[..]
   if not chunk.large.is_empty() or all.size - from < group_size {
     count = min(all.size - from, batch_size)
@@ -101,20 +162,49 @@ simd fn Region.pick(
 
   var count: Size = 0, at = from
   while at + group_size <= all.size and count + group_size <= batch_size {
-    for ahead in 0..group_size by 8 { all.prefetch(at + prefetch_distance + ahead) }
-    group = all[at..at + group_size]
-    var matches = masks.bitmask_x64(k => group[k].is_to(@first_block, @last_block))
-    while matches != 0 {
-      packed = group[masks.first_set_bit(matches)]
-      addresses.prefetch(packed.block())
-      picked[count] = packed
-      (count, matches) = (count + 1, masks.clear_first_set_bit(matches))
-    }
+    invariant count <= batch_size
+      and from <= at <= all.size
+      and picked[..count] == @near(all[from..at])
 
+    for ahead in 0..group_size by 8 { all.prefetch(at + prefetch_distance + ahead) }
+    prove all[from..at + group_size] == all[from..at] + all[at..at + group_size]
+    count = @pick_group(all[at..at + group_size], addresses, edit picked, count)
     at += group_size
   }
 
   (count, at)
+}
+
+// Adds to the first `kept` items of `picked`, and returns how many there are then.
+inline fn Region.pick_group(
+  self,
+  group: [Packed],
+  addresses: [Int],
+  edit picked: [Packed; batch_size],
+  kept: Size,
+) -> Size {
+  require group.size == group_size and kept <= batch_size
+  claim result <= batch_size and picked[..result] == (old picked)[..kept] + @near(group)
+
+  var matches = masks.bitmask_x64(k => group[k].is_to(@first_block, @last_block)), count = kept
+  spec var seen = 0
+  while matches != 0 {
+    invariant 0 <= seen <= group_size and count <= batch_size
+    invariant every k in 0..group_size { has_bit(matches, k) == (k >= seen and @is_near(group[k])) }
+    invariant picked[..count] == (old picked)[..kept] + @near(group[..seen])
+
+    first = masks.first_set_bit(matches)
+    proof skipping_the_far(self, group, seen, first)
+    packed = group[first]
+    prove @near(group[..first + 1]) == @near(group[..first]) + [packed]
+    addresses.prefetch(packed.block())
+    picked[count] = packed
+    (count, matches) = (count + 1, masks.clear_first_set_bit(matches))
+    spec seen = first + 1
+  }
+
+  proof skipping_the_far(self, group, seen, group_size)
+  count
 }
 
 // Makes a touch of each access that's really in the region, and returns how many there are.
@@ -122,20 +212,33 @@ simd fn Region.locate(
   self,
   chunk: Chunk,
   picked: [Packed],
-  addresses: [Int],
+  layout: Layout,
   edit touches: [Touch],
-) -> Int {
+) -> Size {
   require picked.size <= touches.size
+  proved require every packed in picked { chunk.access_of(packed).offset >= 0 }
+  claim result <= touches.size
+    and @have_same_steps(touches[..result], unpacked(chunk, picked), layout)
+  claim every touch in touches[..result] { @holds(touch, layout) }
 
-  (origin, size) = (@start, @end - @start)
-  var count = 0
-  for packed in picked {
+  (origin, size, addresses) = (@start, @end - @start, layout.addresses[..])
+  var count: Size = 0
+  for at, packed in picked {
+    invariant count <= at
+      and @have_same_steps(touches[..count], unpacked(chunk, picked[..at]), layout)
+    invariant every k in 0..count { @holds(touches[k], layout) }
+
     access = chunk.unpack(packed)
     block_start = addresses[access.block] - origin
     first = block_start + access.offset
     (start, end) = (max(first, 0), min(first + access.size, size))
-    touches[count] = Touch { start, end, block_start, block: access.block, action: access.action }
+    touch = Touch { start, end, block_start, block: access.block, action: access.action }
+    spec before = touches[..count]
+    proof one_more_access(self, layout, before, unpacked(chunk, picked[..at]), touch, access)
+    touches[count] = touch
     count += Int(start < end)
+    prove touches[..count] == if start < end { before + [touch] } else { before }
+    prove unpacked(chunk, picked[..at + 1]) == unpacked(chunk, picked[..at]) + [access]
   }
 
   count
