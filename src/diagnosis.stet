@@ -1,11 +1,14 @@
 // Works out why each ownership change happened, and which blocks are to blame.
 import parallel
-import ./judging { Cause }
+import ./accesses { accesses_in }
+import ./allocator { is_multiple }
+import ./contested { Contested }
+import ./grids { Grid }
 import ./heap { Layout }
-import ./line_table
-import ./ownership { Holder, ThreadId }
+import ./judging { Cause, Step, cause_count, changes_from, steps_at }
+import ./ownership { ThreadId }
 import ./regions { Batches, Region, Touch }
-import ./traces { BlockId, LabelId, Trace }
+import ./traces { Alignment, BlockId, LabelId, Trace }
 import ./turns { Handover, Shape, Turns }
 
 pub data Party { block: BlockId, thread: ThreadId }
@@ -33,24 +36,73 @@ pub fn Diagnosis.count(self, cause: Cause) -> Int { @changes[Int(cause)] }
 
 pub fn Diagnosis.total(self) -> Int { @changes.sum() }
 
+pub spec fn changes_in(fights: [Fight]) -> Int { fights.sum(fight => fight.changes) }
+
+// The changes in the fights that a label's blocks take part in.
+pub spec fn blame_for(label: Int, fights: [Fight], trace: Trace) -> Int {
+  fights.sum(fight => if fight.first.has(label, trace) or fight.second.has(label, trace) {
+    fight.changes
+  } else {
+    0
+  })
+}
+
+spec fn Party.has(self, label: Int, trace: Trace) -> Bool {
+  @block < trace.blocks.size and heap.request_at(trace, @block).label == label
+}
+
 // The answer is the same for any number of `cores`.
 pub fn diagnose(trace: Trace, layout: Layout, cores: Int = 1) -> Diagnosis {
-  parts = parallel.map(regions.divide(trace, layout, cores), ((start, end)) => {
-    diagnose_region(trace, layout, Region.new(trace, layout, start, end), cores)
-  })
+  proved require layout.is_sound_for(trace)
 
-  var diagnosis = Diagnosis {}, blamed = List.filled(trace.labels.size, 0)
-  for part in parts {
-    for cause, count in part.changes { diagnosis.changes[cause] += count }
-    for (label, changes) in part.blame { blamed[label] += changes }
-    diagnosis.fights.extend(part.fights)
+  // Each cause's count is the one that judging.stet defines.
+  claim every cause: Cause {
+    result.count(cause) == changes_from(cause, trace, layout, 0, layout.line_count())
   }
 
-  diagnosis.blame = worst_first(blamed)
-  diagnosis
+  // The fights have as many changes as placement caused, and a label is only blamed for its fights.
+  claim changes_in(result.fights) == result.count(:placement)
+  claim every (label, changes) in result.blame {
+    changes > 0 and changes == blame_for(label, result.fights, trace)
+  }
+
+  bounds = regions.divide(trace, layout, cores)
+  parts = parallel.filled_by(
+    bounds.size - 1,
+    at => diagnose_lines(trace, layout, bounds[at], bounds[at + 1], cores),
+  )
+  var changes = [0; 3], fights = List<Fight>(), blamed = List.filled(trace.labels.size, 0)
+  for at, part in parts {
+    invariant are_true(changes, fights, blamed, trace, layout, 0, bounds[at])
+
+    prove are_true(
+      part.changes,
+      part.fights,
+      part.blamed,
+      trace,
+      layout,
+      bounds[at],
+      bounds[at + 1],
+    )
+    proof judging.ranges_add_up(trace, layout, bounds[at], bounds[at + 1])
+    add_each(edit changes, part.changes)
+    add_each(edit blamed, part.blamed)
+    fights.extend(part.fights)
+  }
+
+  Diagnosis { changes, fights, blame: worst_first(blamed) }
+}
+
+fn add_each(edit totals: [Int], added: [Int]) {
+  require added.size == totals.size
+  claim every at, total in totals { total == (old totals)[at] + added[at] }
+
+  for at, count in added { totals[at] += count }
 }
 
 fn worst_first(changes_by_label: [Int]) -> List<(LabelId, Int)> {
+  claim every (label, changes) in result { changes > 0 and changes_by_label.get(label) == changes }
+
   List
     .filled_by(changes_by_label.size, label => (u32(label), changes_by_label[label]))
     .into_filtered(((_, changes)) => changes > 0)
@@ -62,47 +114,162 @@ fn worst_first(changes_by_label: [Int]) -> List<(LabelId, Int)> {
 const spare_memory = 1 << 23
 const spare_memory_per_access = 16
 
-fn diagnose_region(trace: Trace, layout: Layout, region: Region, cores: Int) -> Diagnosis {
-  proved require region.has_its_blocks(trace, layout)
+// What's found on some lines. `blamed` has an item for each label.
+type Part { changes: [Int; 3], fights: List<Fight>, blamed: List<Int> }
 
+spec fn are_true(
+  changes: [Int],
+  fights: [Fight],
+  blamed: [Int],
+  trace: Trace,
+  layout: Layout,
+  first: Int,
+  end: Int,
+) -> Bool {
+  changes.size == 3
+    and blamed.size == trace.labels.size
+    and (every cause: Cause {
+      changes[Int(cause)] == changes_from(cause, trace, layout, first, end)
+    })
+    and changes_in(fights) == changes[Int(Cause.placement)]
+    and every label, count in blamed { count == blame_for(label, fights, trace) }
+}
+
+fn diagnose_lines(trace: Trace, layout: Layout, first: Int, end: Int, cores: Int) -> Part {
+  require 0 <= first <= end
+  proved require layout.is_sound_for(trace)
+  claim are_true(result.changes, result.fights, result.blamed, trace, layout, first, end)
+
+  region = Region.new(trace, layout, first * layout.line_size, end * layout.line_size)
   shape = Shape {
     line_size: layout.line_size,
-    alignment: trace.requests.map(request => request.alignment).min() else 1,
+    alignment: least_alignment(trace),
     threads: trace.threads.size,
   }
 
-  lines = (region.end - region.start) / layout.line_size
+  (grid, lines) = (shape.grid(), end - first)
+  prove grid.divides(region, layout, lines)
+  proof touches_suit_the_grid(trace, layout, region, grid, first)
+
   memory = spare_memory + spare_memory_per_access * trace.access_count / cores
-  var contested = if lines > memory / shape.memory_per_line() {
-    find_contested(trace, layout, region, cores)
+  only = if lines > memory / shape.memory_per_line() {
+    contested.find(trace, layout, region, grid, lines, cores)
   } else {
     none
   }
 
-  var turns = Turns.new(shape, contested?.count else lines), fights = Map<u64, Fight>()
-  var batches = Batches.new()
-  while batches.advance(region, trace, layout) {
-    touches = batches.touches()
-    if edit contested is some(found) { turns.add(found.keep(touches)) } else { turns.add(touches) }
-    add_fights(edit fights, turns.placements())
+  var turns = Turns.new(shape, only?.count else lines)
+  var found = follow(trace, layout, region, only, edit turns, lines)
+  spec steps = grid.region_steps(accesses_in(trace.chunks), layout, region, lines)
+  prove every cause: Cause {
+    turns.steps().sum(own => cause_count(own, cause))
+      == changes_from(cause, trace, layout, first, end)
+  } by {
+    regions_count_their_lines(trace, layout, region, grid, first, end, cause)
+    if only is some(kept) {
+      prove turns.steps() == kept.order.map(line => steps[line])
+      contested.other_lines_dont_count(kept, steps, cause)
+    } else {
+      prove turns.steps() == steps
+    }
   }
 
   (changes, last_placements) = turns.finish()
-  add_fights(edit fights, last_placements)
+  add_fights(edit found, last_placements)
+  fights = found.values()
+  Part { changes, blamed: blame_labels(trace, fights), fights }
+}
+
+fn least_alignment(trace: Trace) -> Alignment {
+  claim every request in trace.requests { result <= request.alignment }
+
+  trace.requests.map(request => request.alignment).min() else 1
+}
+
+// Gives `turns` a region's touches, or `only` those on contested lines. Returns the fights so far.
+fn follow(
+  trace: Trace,
+  layout: Layout,
+  region: Region,
+  only: Contested?,
+  edit turns: Turns,
+  _lines: Int,
+) -> Map<u64, Fight> {
+  spec grid = old turns.grid
+  spec count = (old turns).line_count()
+  proved require turns.touches.is_empty() and turns.blamed_count() == 0
+  proved require region.has_its_blocks(trace, layout) and grid.divides(region, layout, _lines)
+  proved require every touch: Touch {
+    if region.holds(touch, layout) { grid.suits(touch) }
+  }
+
+  proved require if only is some(kept) { kept.grid == grid and kept.count == count }
+  proved require every at in 0..count { 0 <= line_at(only, at) < _lines }
+  claim turns.grid == grid
+    and turns.line_count() == count
+    and changes_in(result.values()) == turns.blamed_count()
+  claim every at in 0..count {
+    grid.steps(turns.touches, at) == steps_at(
+      accesses_in(trace.chunks),
+      layout,
+      region.start + grid.start_of(line_at(only, at)),
+    )
+  }
+
+  var fights = Map<u64, Fight>(), batches = Batches.new()
+  while batches.advance(region, trace, layout) {
+    invariant turns.grid == grid
+      and turns.line_count() == count
+      and changes_in(fights.values()) == turns.blamed_count()
+    invariant every at in 0..count {
+      grid.steps(turns.touches, at)
+        == steps_at(batches.passed(trace), layout, region.start + grid.start_of(line_at(only, at)))
+    }
+
+    proof grids.lines_are_inside(grid, _lines)
+    spec earlier = turns.touches
+    touches = batches.touches()
+    if only is some(kept) { turns.add(kept.keep(touches)) } else { turns.add(touches) }
+    prove every at in 0..count {
+      grid.steps(turns.touches, at)
+        == grid.steps(earlier, at) + grid.steps(touches, line_at(only, at))
+    }
+
+    add_fights(edit fights, turns.placements())
+  }
+
+  fights
+}
+
+// Which of a region's lines is followed at this position.
+spec fn line_at(only: Contested?, at: Int) -> Int {
+  if only is some(kept) { kept.order.get(at) else at } else { at }
+}
+
+fn blame_labels(trace: Trace, fights: [Fight]) -> List<Int> {
+  claim result.size == trace.labels.size
+    and every label, count in result { count == blame_for(label, fights, trace) }
 
   var blamed = List.filled(trace.labels.size, 0)
-  for _, fight in fights {
+  for at, fight in fights {
+    invariant blamed.size == trace.labels.size
+      and every label, count in blamed { count == blame_for(label, fights[..at], trace) }
+
     (first, second) = (trace.label_of(fight.first.block), trace.label_of(fight.second.block))
     blamed[first] += fight.changes
     if second != first { blamed[second] += fight.changes }
   }
 
-  Diagnosis { changes, fights: fights.values(), blame: worst_first(blamed) }
+  blamed
 }
 
 // A fight's key has its two blocks.
 fn add_fights(edit fights: Map<u64, Fight>, placements: [Handover]) {
-  for Handover { taker, loser } in placements {
+  claim changes_in(fights.values()) == changes_in((old fights).values()) + placements.size
+
+  for at, Handover { taker, loser } in placements {
+    invariant changes_in(fights.values()) == changes_in((old fights).values()) + at
+
     key = (u64(min(taker.block(), loser.block())) << 32) | max(taker.block(), loser.block())
     edit fight = fights.get_or_insert_by(key, () => {
       (first, second) = if taker.block() < loser.block() { (taker, loser) } else { (loser, taker) }
@@ -117,56 +284,47 @@ fn add_fights(edit fights: Map<u64, Fight>, placements: [Handover]) {
   }
 }
 
-// The lines of a region whose ownership changes at least once. No other line needs any detail.
-type Contested { lines: line_table.LineTable<LineState>, count: Int = 0, line_size: heap.LineSize }
-
-// A contested line's `number` is its position among them plus 1, and any other's is 0.
-type LineState { holder: Holder = Holder.nobody(), number: u32 = 0 }
-
-fn find_contested(trace: Trace, layout: Layout, region: Region, cores: Int) -> Contested {
-  proved require region.has_its_blocks(trace, layout)
-
-  lines = (region.end - region.start) / layout.line_size
-  var contested = Contested {
-    lines: line_table.new(min(lines, line_table.max_listed_lines(trace) / cores), LineState {}),
-    line_size: layout.line_size,
+proof fn touches_suit_the_grid(
+  trace: Trace,
+  layout: Layout,
+  region: Region,
+  grid: Grid,
+  first: Int,
+) {
+  require layout.is_sound_for(trace) and first >= 0 and region.start == first * grid.line_size()
+  require every request in trace.requests { 1 << grid.part_shift <= request.alignment }
+  claim every touch: Touch {
+    if region.holds(touch, layout) { grid.suits(touch) }
+  } by {
+    address = layout.addresses[touch.block]
+    heap.smaller_alignment_divides(
+      address,
+      1 << grid.part_shift,
+      heap.request_at(trace, touch.block).alignment,
+    )
+    grids.parts_stay_aligned(grid, address, first, 0)
   }
-
-  shift = layout.line_size.trailing_zeros()
-  var batches = Batches.new()
-  while batches.advance(region, trace, layout) {
-    for touch in batches.touches() {
-      for number in (touch.start >> shift)..=((touch.end - 1) >> shift) {
-        edit line = contested.lines.at(number)
-        if line.holder.apply(touch.action) & (line.number == 0) {
-          contested.count += 1
-          line.number = u32(contested.count)
-        }
-      }
-    }
-  }
-
-  contested
 }
 
-// Returns the parts of the touches that are on contested lines, with the addresses that they would
-// have if those were the only lines.
-fn Contested.keep(edit self, touches: [Touch]) -> List<Touch> {
-  shift = @line_size.trailing_zeros()
-  var kept = List<Touch>()
-  for touch in touches {
-    for line in (touch.start >> shift)..=((touch.end - 1) >> shift) {
-      number = Int(@lines.at(line).number)
-      if number == 0 { continue }
-      (from, to) = (line * @line_size, (number - 1) * @line_size)
-      kept.push(Touch {
-        ..touch,
-        start: to + max(touch.start - from, 0),
-        end: to + min(touch.end - from, @line_size),
-        block_start: to + max(touch.block_start - from, 0),
-      })
-    }
-  }
+proof fn regions_count_their_lines(
+  trace: Trace,
+  layout: Layout,
+  region: Region,
+  grid: Grid,
+  first: Int,
+  end: Int,
+  cause: Cause,
+) {
+  require first <= end
+    and grid.line_size() == layout.line_size
+    and region.start == first * layout.line_size
+  decreases end - first
+  claim grid.region_steps(accesses_in(trace.chunks), layout, region, end - first)
+      .sum(own => cause_count(own, cause))
+    == changes_from(cause, trace, layout, first, end)
 
-  kept
+  if first < end {
+    regions_count_their_lines(trace, layout, region, grid, first, end - 1, cause)
+    prove region.start + grid.start_of(end - first - 1) == (end - 1) * layout.line_size
+  }
 }

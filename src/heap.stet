@@ -19,7 +19,13 @@ pub type Remedy =
 pub data Fix { label: LabelId, remedy: Remedy }
 
 // `addresses` has an item for each block. `heap_size` includes all padding and alignment gaps.
-pub data Layout { line_size: LineSize, addresses: List<Int>, heap_size: Int }
+pub data Layout { line_size: LineSize, addresses: List<Int>, heap_size: Int where it >= 0 }
+
+pub fn Layout.line_count(self) -> Int {
+  claim result >= 0
+
+  @heap_size.ceil_div(@line_size)
+}
 
 pub inline fn Layout.line_of(self, address: Int) -> Int {
   claim result == address.floor_div(@line_size)

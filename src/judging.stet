@@ -95,6 +95,8 @@ pub spec fn steps_at(all: [Access], layout: Layout, line_start: Int) -> [Step] {
 
 // How many changes on the heap's lines `first..end` have this cause.
 pub spec fn changes_from(cause: Cause, trace: Trace, layout: Layout, first: Int, end: Int) -> Int {
+  opaque
+
   range_list(first, end).sum(
     line => cause_count(steps_at(accesses_in(trace.chunks), layout, line * layout.line_size), cause)
   )
@@ -109,5 +111,14 @@ pub proof fn same_bytes_are_never_blamed(steps: [Step], conflict: Int) {
 
   if conflict < steps.size - 1 {
     same_bytes_are_never_blamed(steps[..steps.size - 1], conflict)
+  }
+}
+
+pub proof fn ranges_add_up(trace: Trace, layout: Layout, middle: Int, end: Int) {
+  require 0 <= middle <= end
+  claim every cause: Cause {
+    changes_from(cause, trace, layout, 0, end)
+      == changes_from(cause, trace, layout, 0, middle)
+        + changes_from(cause, trace, layout, middle, end)
   }
 }

@@ -27,6 +27,10 @@ pub inline fn LineTable.at<T: Plain>(edit self, line: Int) -> edit T {
   if line < @listed.size { @listed[line] } else { @others.get_or_insert(line, @initial) }
 }
 
+pub inline fn LineTable.get<T: Plain>(self, line: Int) -> T {
+  if line < @listed.size { @listed[line] } else { @others.get(line) else @initial }
+}
+
 pub spec fn LineTable.value<T: Plain>(self, line: Int) -> T {
   if 0 <= line < @listed.size { @listed[line] } else { @others.get(line) else @initial }
 }

@@ -39,11 +39,15 @@ const group_size = 64
 const batch_size = 512
 const prefetch_distance = 512
 
-// Returns at most `count` ranges that cover the heap, and have about the same traffic.
-pub fn divide(trace: Trace, layout: Layout, count: Int) -> List<(Int, Int)> {
+// Returns the lines that bound at most `count` regions, which have about the same traffic.
+pub fn divide(trace: Trace, layout: Layout, count: Int) -> List<Int> {
+  // Each line of the heap is in just one of them.
+  claim result.first() == 0 and result.last() == layout.line_count()
+  claim every at in 1..result.size { 0 <= result[at - 1] < result[at] }
+
   var starts = List<Int>()
   for access in trace.sample_accesses(sample_size) {
-    line = (layout.addresses[access.block] + access.offset).round_down(layout.line_size)
+    line = layout.line_of(layout.addresses[access.block] + access.offset)
     starts.grow_by(2 + min(access.size / 32, 16), line)
   }
 
@@ -53,14 +57,20 @@ pub fn divide(trace: Trace, layout: Layout, count: Int) -> List<(Int, Int)> {
     .chunks_by(start => start)
     .flat_map(same => same.repeat(if same.size <= 4 { 3 } else { 2 }))
 
+  end = layout.line_count()
   var bounds: List<Int> = [0]
   if not starts.is_empty() {
-    for at in 1..count { bounds.push(starts[starts.size * at / count]) }
+    for share in 1..count {
+      invariant bounds.first() == 0 and 0 <= bounds[bounds.size - 1] <= end
+      invariant every at in 1..bounds.size { 0 <= bounds[at - 1] < bounds[at] }
+
+      bound = starts[starts.size * share / count]
+      if bounds[bounds.size - 1] < bound < end { bounds.push(bound) }
+    }
   }
 
-  bounds.push(layout.heap_size.round_up(layout.line_size))
-  bounds.dedup()
-  List.filled_by(bounds.size - 1, at => (bounds[at], bounds[at + 1]))
+  if bounds[bounds.size - 1] < end { bounds.push(end) }
+  bounds
 }
 
 pub fn Region.new(trace: Trace, layout: Layout, start: Int, end: Int) -> Region {

@@ -10,6 +10,7 @@ part proofs/turns
 import masks
 import ./allocator { is_multiple }
 import ./judging { Cause, Step, Unit, cause_count, holder_of, judged_count, latest_cause }
+import ./grids { Grid }
 import ./heap { LineSize }
 import ./ownership {
   Action, Holder, Meaning, SmallHolder, SmallRule, SmallRules, ThreadId, is_change, next_meaning,
@@ -103,25 +104,22 @@ pub type Turns {
 
 pub spec fn Turns.line_count(self) -> Int { @lines.size }
 
+pub spec fn Turns.steps(self) -> [List<Step>] { by_line(@touches, @lines.size, @grid) }
+
 // How many changes `placements` has had in all.
 pub spec fn Turns.blamed_count(self) -> Int { @tally.by_evidence[has_begun] }
-
-// Lines and parts begin at multiples of these powers of two.
-pub data Grid { line_shift: Shift, part_shift: Shift } where part_shift <= line_shift
-
-pub spec fn Grid.line_size(self) -> Int { 1 << @line_shift }
-
-pub spec fn Grid.suits(self, touch: Touch) -> Bool {
-  block_start = max(touch.block_start, 0)
-  block_start <= touch.start < touch.end and is_multiple(block_start, 1 << @part_shift)
-}
-
-type Shift = Int where 0 <= it < 32
 
 // No block is less aligned than `alignment`.
 pub data Shape { line_size: LineSize, alignment: Alignment, threads: Int }
 
 fn Shape.part_size(self) -> Int { min(@alignment, @line_size) }
+
+pub fn Shape.grid(self) -> Grid {
+  claim result.line_size() == @line_size and 1 << result.part_shift <= @alignment
+
+  Grid { line_shift: @line_size.trailing_zeros(), part_shift: @part_size().trailing_zeros() }
+}
+
 fn Shape.has_few_threads(self) -> Bool { @threads <= ownership.max_small_threads }
 
 pub fn Shape.memory_per_line(self) -> Int {
@@ -132,8 +130,7 @@ pub fn Turns.new(shape: Shape, line_count: Int) -> Turns {
   claim result.touches.is_empty()
     and result.blamed_count() == 0
     and result.line_count() == line_count
-  claim result.grid.line_size() == shape.line_size
-    and 1 << result.grid.part_shift <= shape.alignment
+  claim result.grid == shape.grid()
 
   size = line_count * shape.line_size
   Turns {
@@ -147,10 +144,7 @@ pub fn Turns.new(shape: Shape, line_count: Int) -> Turns {
     } else {
       :large(List.filled(size, Holder.nobody()))
     },
-    grid: Grid {
-      line_shift: shape.line_size.trailing_zeros(),
-      part_shift: shape.part_size().trailing_zeros(),
-    },
+    grid: shape.grid(),
   }
 }
 
@@ -438,11 +432,8 @@ simd fn follow_many_threads(
     invariant tally.passed_on() == (old tally).passed_on()
 
     proof one_more_touch(earlier, touches, at, lines.size, grid)
-    (first, last) = (touch.start >> grid.line_shift, (touch.end - 1) >> grid.line_shift)
-    prove first == grid.line_of(touch.start)
-      and last == grid.line_of(touch.end - 1)
-      and first <= last
-    for line in first..last + 1 {
+    (first, end) = grid.lines_of(touch)
+    for line in first..end {
       spec view = large_view(lines, parts, bytes, tally, grid)
 
       invariant view.follows(with_touch(steps, touch, line, grid))
@@ -540,7 +531,7 @@ inline fn Line.add(edit self, use: Use, takes_line: Bool, edit tally: Tally) {
 pub fn Turns.finish(take self) -> ([Int; 3], List<Handover>) {
   // Each count is what judging.stet says of the touches, and only placement's were passed on.
   claim every cause: Cause {
-    result.0[Int(cause)] == count_on_lines(@touches, @line_count(), @grid.line_size(), cause)
+    result.0[Int(cause)] == @steps().sum(own => cause_count(own, cause))
   }
 
   claim result.0[Int(Cause.placement)] == @blamed_count() + result.1.size
@@ -560,9 +551,9 @@ pub fn Turns.finish(take self) -> ([Int; 3], List<Handover>) {
   }
 
   prove every cause: Cause {
-    tally.count(cause) == count_on_lines(@touches, @lines.size, @grid.line_size(), cause)
+    tally.count(cause) == steps.sum(own => cause_count(own, cause))
   } by {
-    counts_add_up(@touches, @lines.size, @grid, cause)
+    counts_add_up(steps, cause)
   }
 
   (tally.by_cause(), take tally.placements)
@@ -577,10 +568,4 @@ fn Tally.by_cause(self) -> [Int; 3] {
   }
 
   changes
-}
-
-// How many changes on the first lines have this cause.
-pub spec fn count_on_lines(touches: [Touch], lines: Int, line_size: Int, cause: Cause) -> Int {
-  range_list(0, lines)
-    .sum(line => cause_count(steps_on(touches, line * line_size, line_size), cause))
 }

@@ -69,30 +69,6 @@ spec fn Tally.count(self, cause: Cause) -> Int {
   }
 }
 
-spec fn Grid.line_of(self, address: Int) -> Int {
-  opaque
-
-  address >> @line_shift
-}
-
-spec fn Grid.start_of(self, line: Int) -> Int {
-  opaque
-
-  line * @line_size()
-}
-
-spec fn Grid.part_start(self, part: Int) -> Int {
-  opaque
-
-  part << @part_shift
-}
-
-proof fn line_has_its_bytes(grid: Grid, line: Int, address: Int) {
-  about grid.start_of(line), grid.line_of(address)
-  claim (grid.line_of(address) >= line) == (address >= grid.start_of(line))
-  claim (grid.line_of(address) <= line) == (address < grid.start_of(line) + grid.line_size())
-}
-
 // `steps` has a list for each line.
 spec fn View.follows(self, steps: [List<Step>]) -> Bool {
   opaque
@@ -334,15 +310,8 @@ proof fn pieces_are_steps(touch: Touch, line: Int, grid: Grid) {
   claim touch.steps_on(grid.start_of(line), grid.line_size()) == [piece.step(grid)]
 
   prove line >= 0
-  lines_start_parts(grid, line)
+  grids.lines_start_parts(grid, line)
   prove grid.part_start(piece.part) == max(touch.block_start, grid.start_of(line))
-}
-
-pub proof fn lines_start_parts(grid: Grid, line: Int) {
-  require line >= 0
-  claim is_multiple(line * grid.line_size(), 1 << grid.part_shift)
-
-  heap.smaller_alignment_divides(line * grid.line_size(), 1 << grid.part_shift, grid.line_size())
 }
 
 proof fn one_more_line(
@@ -369,7 +338,7 @@ proof fn one_more_line(
 spec fn by_line(touches: [Touch], count: Int, grid: Grid) -> [List<Step>] {
   opaque
 
-  range_list(0, count).map(line => steps_on(touches, grid.start_of(line), grid.line_size()))
+  range_list(0, count).map(line => grid.steps(touches, line))
 }
 
 proof fn one_more_touch(earlier: [Touch], touches: [Touch], at: Int, count: Int, grid: Grid) {
@@ -413,9 +382,8 @@ spec fn has_odd(conflicts: [u8; row_size]) -> Bool {
   any k in 0..row_size { conflicts[k] % 2 == 1 }
 }
 
-proof fn counts_add_up(touches: [Touch], lines: Int, grid: Grid, cause: Cause) {
-  spec steps = by_line(touches, lines, grid)
-  claim count_on_lines(touches, lines, grid.line_size(), cause)
+proof fn counts_add_up(steps: [List<Step>], cause: Cause) {
+  claim steps.sum(own => cause_count(own, cause))
     == steps.sum(own => judged_count(own, cause))
       + steps.sum(own => Int(latest_cause(own) == cause))
 }
