@@ -8,8 +8,11 @@
 // write. A thread's code is its number beside that number's complement, so the two halves of a
 // union overlap if there were several threads. Changes are counted at the next write, or at the
 // end, many at a time.
+part proofs/probes
+
 import ./heap { LineSize }
-import ./ownership { Action }
+import ./history { Visit, change_count, holder_after, visit_by }
+import ./ownership { Action, Meaning, is_change, next_meaning }
 
 const half_bits = 15
 const low_half: u32 = (1 << half_bits) - 1
@@ -49,7 +52,7 @@ pub inline fn Builder.add(edit self, block: u32, offset: u32, action: Action) {
 pub type Probes { words: List<u32>, format: Format, offsets: List<u32>, actions: List<u16> }
 
 type Shift = Int where 0 <= it < 32
-type Format { action_bits: Shift, offset_bits: Shift, offset_zeros: Shift }
+type Format { action_bits: Shift, offset_bits: Shift, offset_zeros: Shift } where action_bits <= 16
 
 pub simd fn Builder.finish(self) -> Probes {
   (places, actions) = (@places[..], @actions[..@places.size])
@@ -101,68 +104,154 @@ pub fn count_changes(
   counted_from: Int,
   counted_to: Int,
 ) -> Int {
+  // The codes count what the ownership rule does, of the probes on those lines.
+  spec counted = Counted { from: counted_from, to: counted_to }
+  claim result
+    == change_count(counted.among(visits_in(parts, addresses, line_size.trailing_zeros())))
+
+  shift = line_size.trailing_zeros()
   var states = List.filled(counted_to + 1, ignored), changes = 0
   states[counted_from..counted_to].fill(0)
-  for part in parts {
-    changes += replay(part, addresses, line_size.trailing_zeros(), edit states)
+  for at, part in parts {
+    spec earlier = visits_in(parts[..at], addresses, shift)
+
+    invariant counted.follows(earlier, states, changes)
+
+    changes += replay(
+      part,
+      addresses,
+      shift,
+      edit states,
+      proof_only(Past { counted, visits: earlier, changes }),
+    )
   }
 
   changes + states.count(state => was_taken_by_reader(state))
 }
 
-// Some probes, unpacked. Each keeps the `kept` bits of the state that it has `found`.
+// Some probes, unpacked. Each keeps the `kept` bits of the state that it finds.
 type Batch {
   blocks: [u32; batch_size] = [0; batch_size],
   offsets: [u32; batch_size] = [0; batch_size],
   codes: [u32; batch_size] = [0; batch_size],
   kept: [u32; batch_size] = [0; batch_size],
-  found: [u32; batch_size] = [0; batch_size],
+}
+
+inline fn Format.block(self, word: u32) -> u32 { (word >> @action_bits) >> @offset_bits }
+
+inline fn Format.offset(self, word: u32) -> u32 {
+  low_bits(word >> @action_bits, @offset_bits) <<% @offset_zeros
+}
+
+inline fn Format.action(self, word: u32) -> u32 {
+  claim result < 1 << 16
+
+  low_bits(word, @action_bits)
+}
+
+inline fn kept_by(action_bits: u32) -> u32 {
+  if action_bits & 1 == 1 { ignored } else { u32.max_value() }
 }
 
 inline fn Batch.unpack(edit self, probes: Probes, start: Int, size: Int) {
   require 0 <= size <= batch_size
+  claim @has(probes, start, size)
 
-  Format { action_bits, offset_bits, offset_zeros } = probes.format
-  words = probes.words[start..][..size]
+  (format, words) = (probes.format, probes.words[start..][..size])
   for at in 0..size {
-    @blocks[at] = (words[at] >> action_bits) >> offset_bits
-    @offsets[at] = low_bits(words[at] >> action_bits, offset_bits) <<% offset_zeros
-    @set_action(at, low_bits(words[at], action_bits))
+    invariant every k in 0..at {
+      @blocks[k] == format.block(words[k])
+        and @offsets[k] == format.offset(words[k])
+        and @has_action(k, format.action(words[k]))
+    }
+
+    (@blocks[at], @offsets[at]) = (format.block(words[at]), format.offset(words[at]))
+    @set_action(at, format.action(words[at]))
   }
 
   if not probes.offsets.is_empty() { @offsets[..size].copy_from(probes.offsets[start..][..size]) }
   if not probes.actions.is_empty() {
     actions = probes.actions[start..][..size]
-    for at in 0..size { @set_action(at, actions[at]) }
+    for at in 0..size {
+      invariant every k in 0..at { @has_action(k, actions[k]) }
+
+      @set_action(at, actions[at])
+    }
   }
 }
 
 inline fn Batch.set_action(edit self, at: Int, bits: u32) {
-  @codes[at] = code_of(bits)
-  @kept[at] = if bits & 1 == 1 { ignored } else { u32.max_value() }
+  (@codes[at], @kept[at]) = (code_of(bits), kept_by(bits))
 }
 
-inline fn Batch.apply(edit self, at: Int, addresses: [u32], shift: Shift, edit states: [u32]) {
-  edit state = states[(Int(addresses[@blocks[at]]) + @offsets[at]) >> shift]
-  @found[at] = state
-  state = (state & @kept[at]) | @codes[at]
+// Applies the probes `from..from + count`, and notes the state that each has `found`.
+inline fn Batch.apply(
+  self,
+  from: Size,
+  count: Size,
+  addresses: [u32],
+  shift: Shift,
+  edit states: [u32],
+  edit found: [u32; batch_size],
+  run: ProofOnly<Run>,
+) {
+  proved require from + count <= run.added.size and @makes(run.added, addresses, shift)
+  proved require run.has_reached(from, states, found, @codes)
+  claim run.has_reached(from + count, states, found, @codes)
+
+  for k in 0..count {
+    invariant run.has_reached(from + k, states, found, @codes)
+
+    at = from + k
+    line = (Int(addresses[@blocks[at]]) + @offsets[at]) >> shift
+    state = states[line]
+    proof one_more_probe(run, at, states, found, self, line)
+    found[at] = state
+    states[line] = (state & @kept[at]) | @codes[at]
+  }
 }
 
-simd fn replay(probes: Probes, addresses: [u32], shift: Shift, edit states: [u32]) -> Int {
-  var changes = 0, batch = Batch {}
-  for start in 0..probes.words.size by batch_size {
+simd fn replay(
+  probes: Probes,
+  addresses: [u32],
+  shift: Shift,
+  edit states: [u32],
+  past: ProofOnly<Past>,
+) -> Int {
+  spec added = probes.visits(addresses, shift)
+  proved require past.counted.follows(past.visits, states, past.changes)
+  claim past.counted.follows(past.visits + added, states, past.changes + result)
+
+  var changes = 0, batch = Batch {}, found = [u32(0); batch_size], start: Size = 0
+  while start < probes.words.size {
+    invariant start <= probes.words.size
+    invariant past.counted.follows(past.visits + added[..start], states, past.changes + changes)
+
     size = min(batch_size, probes.words.size - start)
     batch.unpack(probes, start, size)
-
-    whole = size & ~15
-    for group in 0..whole by 16 {
-      probes.words.prefetch(start + group + prefetch_distance)
-      for k in 0..16 { batch.apply(group + k, addresses, shift, edit states) }
+    spec run = Run {
+      past: Past {
+        counted: past.counted,
+        visits: past.visits + added[..start],
+        changes: past.changes + changes,
+      },
+      added: added[start..start + size],
     }
 
-    for at in whole..size { batch.apply(at, addresses, shift, edit states) }
+    prove batch.makes(run.added, addresses, shift)
 
-    changes += count_at_writes(batch.found[..size], batch.codes[..size])
+    whole = size & ~15
+    for group in 0..whole / 16 {
+      invariant run.has_reached(16 * group, states, found, batch.codes)
+
+      probes.words.prefetch(start + 16 * group + prefetch_distance)
+      batch.apply(16 * group, 16, addresses, shift, edit states, edit found, proof_only(run))
+    }
+
+    batch.apply(whole, size - whole, addresses, shift, edit states, edit found, proof_only(run))
+    prove past.visits + added[..start + size] == run.past.visits + run.added[..size]
+    changes += count_at_writes(found[..size], batch.codes[..size])
+    start += size
   }
 
   changes
@@ -171,16 +260,22 @@ simd fn replay(probes: Probes, addresses: [u32], shift: Shift, edit states: [u32
 // `found` has the state that each probe found on its line.
 inline fn count_at_writes(found: [u32], codes: [u32]) -> Int {
   require found.size == codes.size, codes.size <= batch_size
+  claim result == counted_at_writes(found, codes)
 
   var by_writers: u32 = 0, by_readers: u32 = 0
   for at in 0..codes.size {
+    invariant by_writers + by_readers == counted_at_writes(found[..at], codes[..at])
+
     (state, code) = (found[at], codes[at])
-    is_write = code & written != 0
-    by_writers += u32(is_write & (state < ignored) & (state & ~code != 0))
-    by_readers += u32(is_write & was_taken_by_reader(state))
+    by_writers += u32(is_taken_by_writer(state, code))
+    by_readers += u32((code & written != 0) & was_taken_by_reader(state))
   }
 
   Int(by_writers) + by_readers
+}
+
+inline fn is_taken_by_writer(state: u32, code: u32) -> Bool {
+  (code & written != 0) & (state < ignored) & (state & ~code != 0)
 }
 
 // Returns whether another thread has read the line since it was written.
