@@ -96,3 +96,83 @@ proof fn other_places_are_unaffected(visits: [Visit], all: [Visit], place: Int) 
     other_places_are_unaffected(visits[..visits.size - 1], all, place)
   }
 }
+
+// How many of the visits change the ownership of this place.
+pub spec fn changes_at(visits: [Visit], place: Int) -> Int {
+  last = visits.last() else return 0
+  earlier = visits[..visits.size - 1]
+  changes_at(earlier, place) + Int(
+    last.place == place and is_change(holder_after(earlier, place), last.thread, last.is_write)
+  )
+}
+
+pub spec fn changes_between(visits: [Visit], from: Int, to: Int) -> Int {
+  range_list(from, to).sum(place => changes_at(visits, place))
+}
+
+pub spec fn between(visits: [Visit], from: Int, to: Int) -> [Visit] {
+  visits.filter(visit => from <= visit.place < to)
+}
+
+pub proof fn places_add_up(visits: [Visit], from: Int, to: Int) {
+  claim change_count(between(visits, from, to)) == changes_between(visits, from, to)
+
+  if visits.last() is some(last) {
+    earlier = visits[..visits.size - 1]
+    places_add_up(earlier, from, to)
+    a_visit_changes_one_place(visits, from, to)
+    if from <= last.place < to {
+      places_are_independent(earlier, from, to, last.place)
+      one_more_visit(between(earlier, from, to), last)
+    }
+  }
+}
+
+proof fn a_visit_changes_one_place(visits: [Visit], from: Int, to: Int) {
+  require visits.size > 0
+
+  spec earlier = visits[..visits.size - 1]
+  spec place = visits[visits.size - 1].place
+
+  decreases max(to - from, 0)
+
+  claim changes_between(visits, from, to) - changes_between(earlier, from, to)
+    == if from <= place < to { changes_at(visits, place) - changes_at(earlier, place) } else { 0 }
+
+  if from < to { a_visit_changes_one_place(visits, from, to - 1) }
+}
+
+proof fn places_are_independent(visits: [Visit], from: Int, to: Int, place: Int) {
+  require from <= place < to
+  claim holder_after(between(visits, from, to), place) == holder_after(visits, place)
+
+  if visits.size > 0 {
+    places_are_independent(visits[..visits.size - 1], from, to, place)
+  }
+}
+
+// Of one action's visits, it only matters whether any is to the place.
+pub proof fn repeating_changes_nothing(
+  earlier: [Visit],
+  added: [Visit],
+  action_bits: Int,
+  place: Int,
+) {
+  require every visit in added { visit == visit_by(action_bits, visit.place) }
+
+  spec once = if added.has(visit_by(action_bits, place)) {
+    earlier + [visit_by(action_bits, place)]
+  } else {
+    earlier
+  }
+
+  decreases added.size
+
+  claim holder_after(earlier + added, place) == holder_after(once, place)
+  claim changes_at(earlier + added, place) == changes_at(once, place)
+
+  if added.size > 0 {
+    repeating_changes_nothing(earlier, added[..added.size - 1], action_bits, place)
+    prove earlier + added == earlier + added[..added.size - 1] + [added[added.size - 1]]
+  }
+}

@@ -2,6 +2,8 @@
 // terms. A list of steps is always that of one line, in the order that they happened.
 import ./accesses { Access, accesses_in }
 import ./heap { Layout }
+import ./history { changes_at, holder_after }
+import ./replay { all_visits, full_replay }
 import ./traces { Trace }
 import ./ownership { Action, Meaning, is_change, next_meaning }
 
@@ -120,5 +122,53 @@ pub proof fn ranges_add_up(trace: Trace, layout: Layout, middle: Int, end: Int) 
     changes_from(cause, trace, layout, 0, end)
       == changes_from(cause, trace, layout, 0, middle)
         + changes_from(cause, trace, layout, middle, end)
+  }
+}
+
+spec fn total_of(count: fn(Cause) -> Int) -> Int {
+  count(:placement) + count(:same_block) + count(:same_bytes)
+}
+
+// Each of a full replay's changes has just one cause.
+pub proof fn causes_add_up(trace: Trace, layout: Layout) {
+  require layout.is_sound_for(trace)
+  claim total_of(cause => changes_from(cause, trace, layout, 0, layout.line_count()))
+    == full_replay(trace, layout)
+
+  replay.lines_add_up(trace, layout)
+  causes_add_up_before(trace, layout, layout.line_count())
+}
+
+proof fn causes_add_up_before(trace: Trace, layout: Layout, end: Int) {
+  require end >= 0
+
+  spec all = accesses_in(trace.chunks)
+  claim total_of(cause => changes_from(cause, trace, layout, 0, end))
+    == history.changes_between(all_visits(all, layout), 0, end)
+
+  if end > 0 {
+    causes_add_up_before(trace, layout, end - 1)
+    traces.accesses_are_inside(trace)
+    causes_add_up_on(all, layout, end - 1)
+  }
+}
+
+proof fn causes_add_up_on(all: [Access], layout: Layout, line: Int) {
+  require every access in all { access.size > 0 }
+
+  spec steps = steps_at(all, layout, line * layout.line_size)
+  claim total_of(cause => cause_count(steps, cause)) == changes_at(all_visits(all, layout), line)
+  claim holder_of(steps, :line) == holder_after(all_visits(all, layout), line)
+
+  if all.last() is some(last) {
+    earlier = all[..all.size - 1]
+    causes_add_up_on(earlier, layout, line)
+    replay.visits_its_lines(last, layout, line)
+    history.repeating_changes_nothing(
+      all_visits(earlier, layout),
+      replay.line_visits(last, layout),
+      last.action.bits,
+      line,
+    )
   }
 }

@@ -56,7 +56,7 @@ pub fn find(trace: Trace, line_size: LineSize) -> QuietBytes? {
 
   bytes = QuietBytes { first: u32(first), start: line_size - 1, ends }
   spec all = accesses_in(trace.chunks)
-  proof accesses_are_inside(trace)
+  proof traces.accesses_are_inside(trace)
   prove every access in all {
     if bytes.hold(access) { is_quiet_access(access, trace, line_size) }
   } by {

@@ -80,3 +80,40 @@ inline fn Replay.visit(edit self, line: Int, action: Action) {
   @changes += Int(@holders.at(line).apply(action))
   @visits = proof_only(@visits + [visit_by(action.bits, line)])
 }
+
+// An access visits just the lines that it has a byte on.
+pub proof fn visits_its_lines(access: Access, layout: Layout, line: Int) {
+  spec start = (layout.addresses.get(access.block) else 0) + access.offset
+  spec visits = line_visits(access, layout)
+  claim every visit in visits { visit == visit_by(access.action.bits, visit.place) }
+  claim visits.has(visit_by(access.action.bits, line))
+    == (start - layout.line_size < line * layout.line_size < start + access.size)
+
+  (first, last) =
+    (start.floor_div(layout.line_size), (start + access.size - 1).floor_div(layout.line_size))
+  prove (first <= line) == (start - layout.line_size < line * layout.line_size)
+  prove (line <= last) == (line * layout.line_size < start + access.size)
+  prove if first <= line <= last { visits[line - first] == visit_by(access.action.bits, line) }
+}
+
+pub proof fn lines_add_up(trace: Trace, layout: Layout) {
+  require layout.is_sound_for(trace)
+
+  spec visits = all_visits(accesses_in(trace.chunks), layout)
+  claim full_replay(trace, layout) == history.changes_between(visits, 0, layout.line_count())
+
+  traces.accesses_are_inside(trace)
+  prove every access in accesses_in(trace.chunks) {
+    every visit in line_visits(access, layout) { 0 <= visit.place < layout.line_count() }
+  } by {
+    stays_in_the_heap(trace, layout, access)
+  }
+
+  prove history.between(visits, 0, layout.line_count()) == visits
+  history.places_add_up(visits, 0, layout.line_count())
+}
+
+proof fn stays_in_the_heap(trace: Trace, layout: Layout, access: Access) {
+  require layout.is_sound_for(trace) and traces.is_inside(access, trace.blocks, trace.requests)
+  claim every visit in line_visits(access, layout) { 0 <= visit.place < layout.line_count() }
+}

@@ -115,6 +115,12 @@ pub spec fn is_inside(access: Access, blocks: [Block], requests: [Request]) -> B
     and 0 <= access.offset < access.offset + access.size <= size
 }
 
+pub proof fn accesses_are_inside(trace: Trace) {
+  claim every access in accesses.accesses_in(trace.chunks) {
+    is_inside(access, trace.blocks, trace.requests)
+  }
+}
+
 pub fn Trace.name_of(self, block: BlockId) -> Text {
   @block_names.name(@blocks[block].name).into_text() else panic("names are checked as they're read")
 }

@@ -81,12 +81,6 @@ pub spec fn QuietBytes.are_quiet(self, trace: Trace, line_size: Int) -> Bool {
   }
 }
 
-proof fn accesses_are_inside(trace: Trace) {
-  claim every access in accesses_in(trace.chunks) {
-    is_inside(access, trace.blocks, trace.requests)
-  }
-}
-
 // A settled block is live from its allocation until the last one.
 proof fn stays_live(events: [HeapEvent], block: Int, time: Int, allocation: Int) {
   require traces.are_valid(events) and is_settled(events, block)
@@ -152,7 +146,7 @@ proof fn quiet_lines_are_calm(trace: Trace, layout: Layout, access: Access, visi
   spec all = accesses_in(trace.chunks)
   claim is_calm(all_visits(all, layout), visit.place)
 
-  accesses_are_inside(trace)
+  traces.accesses_are_inside(trace)
   prove every other in all {
     every met in line_visits(other, layout) {
       if met.place == visit.place { is_by_block(met, all, access.block) }
