@@ -8,7 +8,7 @@
 // write. A thread's code is its number beside that number's complement, so the two halves of a
 // union overlap if there were several threads. Changes are counted at the next write, or at the
 // end, many at a time.
-part proofs/probes
+part proofs/probes, proofs/packing
 
 import ./heap { LineSize }
 import ./history { Visit, change_count, holder_after, visit_by }
@@ -33,8 +33,13 @@ const prefetch_distance = 1024
 
 // Collects probes, in the order of the trace. A place has a block above a 32-bit offset.
 pub type Builder { places: List<u64> = [], actions: List<u16> = [] }
+  claim @actions.size == @places.size
+
+pub spec data Probe { block: Int, offset: Int, action: Int }
 
 pub fn Builder.new(expected_size: Int) -> Builder {
+  claim result.all().is_empty()
+
   var builder = Builder {}
   builder.places.reserve(expected_size)
   builder.actions.reserve(expected_size)
@@ -42,6 +47,8 @@ pub fn Builder.new(expected_size: Int) -> Builder {
 }
 
 pub inline fn Builder.add(edit self, block: u32, offset: u32, action: Action) {
+  claim @all() == (old self).all() + [Probe { block, offset, action: action.bits }]
+
   @places.push((u64(block) << 32) | offset)
   @actions.push(u16(action.bits))
 }
@@ -55,26 +62,61 @@ type Shift = Int where 0 <= it < 32
 type Format { action_bits: Shift, offset_bits: Shift, offset_zeros: Shift } where action_bits <= 16
 
 pub simd fn Builder.finish(self) -> Probes {
+  claim result.all() == @all()
+
   (places, actions) = (@places[..], @actions[..@places.size])
   var all_places: u64 = 0, all_actions: u16 = 0
-  for place in places { all_places |= place }
-  for action in actions { all_actions |= action }
+  for at, place in places {
+    invariant every k in 0..at { is_within(places[k], all_places) }
 
-  all_offsets = u32.wrap(all_places)
-  offset_zeros = all_offsets.trailing_zeros() % 32
-  room = 31 - min((all_places >> 32).bit_width(), 31)
-  has_offsets = (all_offsets >> offset_zeros).bit_width() <= room
-  offset_bits = if has_offsets { (all_offsets >> offset_zeros).bit_width() } else { 0 }
-  has_actions = offset_bits + all_actions.bit_width() <= room
-  action_bits = if has_actions { all_actions.bit_width() } else { 0 }
+    proof union_has(all_places, place)
+    all_places |= place
+  }
 
-  format = Format { action_bits, offset_bits, offset_zeros }
-  Probes {
+  for at, action in actions {
+    invariant every k in 0..at { actions[k] <= all_actions }
+
+    all_actions |= action
+  }
+
+  (format, has_offsets, has_actions) = choose_format(all_places, all_actions)
+  made = Probes {
     words: List.filled_by(places.size, at => format.pack(places[at], actions[at])),
     format,
     offsets: if has_offsets { [] } else { places.map(place => u32.wrap(place)) },
     actions: if has_actions { [] } else { actions },
   }
+
+  prove every at in 0..places.size { made.probe(at) == probe_of(places[at], actions[at]) } by {
+    packing_loses_nothing(format, places[at], actions[at], all_places, all_actions)
+  }
+
+  made
+}
+
+// Takes the unions of the probes' bits. Also returns whether the offsets and the actions fit.
+fn choose_format(all_places: u64, all_actions: u16) -> (Format, Bool, Bool) {
+  claim result.0.fits_blocks(all_places)
+  claim if result.1 { result.0.fits_offsets(all_places) }
+  claim if result.2 { all_actions < 1 << result.0.action_bits }
+
+  (all_blocks, all_offsets) = (u32(all_places >> 32), u32.wrap(all_places))
+  offset_zeros = all_offsets.trailing_zeros() % 32
+  prove low_bits(all_offsets, offset_zeros) == 0 by bits
+  (block_width, offset_width, action_width) =
+    (width(all_blocks), width(all_offsets >> offset_zeros), width(all_actions))
+  room = 31 - min(block_width, 31)
+  has_offsets = offset_width <= room
+  offset_bits = if has_offsets { offset_width } else { 0 }
+  has_actions = offset_bits + action_width <= room
+  action_bits = if has_actions { action_width } else { 0 }
+  (Format { action_bits, offset_bits, offset_zeros }, has_offsets, has_actions)
+}
+
+fn width(number: u32) -> Int {
+  claim 0 <= result <= 32 and number < 1 << result
+
+  number.bit_width()
 }
 
 inline fn low_bits(word: u32, count: Shift) -> u32 { word & ~(u32.max_value() <<% count) }
@@ -105,15 +147,18 @@ pub fn count_changes(
   counted_to: Int,
 ) -> Int {
   // The codes count what the ownership rule does, of the probes on those lines.
-  spec counted = Counted { from: counted_from, to: counted_to }
-  claim result
-    == change_count(counted.among(visits_in(parts, addresses, line_size.trailing_zeros())))
+  claim result == history.changes_between(
+    visits_of(all_in(parts), addresses, line_size.trailing_zeros()),
+    counted_from,
+    counted_to,
+  )
 
+  spec counted = Counted { from: counted_from, to: counted_to }
   shift = line_size.trailing_zeros()
   var states = List.filled(counted_to + 1, ignored), changes = 0
   states[counted_from..counted_to].fill(0)
   for at, part in parts {
-    spec earlier = visits_in(parts[..at], addresses, shift)
+    spec earlier = visits_of(all_in(parts[..at]), addresses, shift)
 
     invariant counted.follows(earlier, states, changes)
 
@@ -126,6 +171,7 @@ pub fn count_changes(
     )
   }
 
+  proof history.places_add_up(visits_of(all_in(parts), addresses, shift), counted_from, counted_to)
   changes + states.count(state => was_taken_by_reader(state))
 }
 
@@ -218,7 +264,7 @@ simd fn replay(
   edit states: [u32],
   past: ProofOnly<Past>,
 ) -> Int {
-  spec added = probes.visits(addresses, shift)
+  spec added = visits_of(probes.all(), addresses, shift)
   proved require past.counted.follows(past.visits, states, past.changes)
   claim past.counted.follows(past.visits + added, states, past.changes + result)
 

@@ -1,14 +1,18 @@
 // Why the probes' codes count what the ownership rule does.
 part of probes
 
-pub spec fn visits_in(parts: [Probes], addresses: [u32], shift: Shift) -> [Visit] {
-  parts.flat_map(part => part.visits(addresses, shift))
+pub spec fn visits_of(all: [Probe], addresses: [u32], shift: Shift) -> [Visit] {
+  all.map(probe => visit_by(probe.action, line_of(probe.block, probe.offset, addresses, shift)))
 }
 
-spec fn Probes.visits(self, addresses: [u32], shift: Shift) -> [Visit] {
-  range_list(0, @words.size).map(at => {
-    visit_by(@action(at), line_of(@format.block(@words[at]), @offset(at), addresses, shift))
-  })
+pub spec fn all_in(parts: [Probes]) -> [Probe] { parts.flat_map(part => part.all()) }
+
+pub spec fn Probes.all(self) -> [Probe] { range_list(0, @words.size).map(at => @probe(at)) }
+
+spec fn Probes.probe(self, at: Int) -> Probe {
+  require 0 <= at < @words.size
+
+  Probe { block: @format.block(@words[at]), offset: @offset(at), action: @action(at) }
 }
 
 spec fn Probes.action(self, at: Int) -> u32 {
@@ -23,15 +27,13 @@ spec fn Probes.offset(self, at: Int) -> u32 {
   @offsets.get(at) else @format.offset(@words[at])
 }
 
-spec fn line_of(block: u32, offset: u32, addresses: [u32], shift: Shift) -> Int {
+spec fn line_of(block: Int, offset: Int, addresses: [u32], shift: Shift) -> Int {
   (Int(addresses.get(block) else 0) + offset) >> shift
 }
 
-pub spec data Counted { from: Int, to: Int }
+spec data Counted { from: Int, to: Int }
 
-pub spec fn Counted.among(self, visits: [Visit]) -> [Visit] {
-  visits.filter(visit => @from <= visit.place < @to)
-}
+spec fn Counted.among(self, visits: [Visit]) -> [Visit] { history.between(visits, @from, @to) }
 
 // The states are right for these visits, and `changes` lacks only those that they still hold.
 spec fn Counted.follows(self, visits: [Visit], states: [u32], changes: Int) -> Bool {
