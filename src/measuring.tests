@@ -48,6 +48,19 @@ test "the generated traces have many zones" {
   expect counts.count(count => count >= 4) >= 5
 }
 
+test "hundreds of movable labels don't make too many zones" {
+  var text = ""
+  for at in 0..300 {
+    text.add("alloc t a{at} x{at} 8\nalloc t b{at} y 72\nwrite 1 a{at} 0 8\nwrite 2 b{at} 0 8\n")
+  }
+
+  trace = parse(text)
+  var meter = Meter.new(trace, 64)
+  plan = List.filled_by(trace.labels.size, at => Fix { label: u32(at), remedy: Remedy.all[at % 3] })
+  expect_same_as_plain(edit meter, [[], plan.filter(fix => fix.label != 1)], Int.max_value())
+  expect 48 < meter.zones.size <= 97
+}
+
 test "a trace that's too large for probes, in any way, is measured plainly" {
   blocks = "alloc t a x 8\nalloc t b y 8\n"
   writes = "write 1 a 0 8\nwrite 2 b 0 8\n".repeat(3)

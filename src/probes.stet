@@ -58,7 +58,7 @@ pub inline fn Builder.add(edit self, block: u32, offset: u32, action: Action) {
 // their own, which is otherwise empty.
 pub type Probes { words: List<u32>, format: Format, offsets: List<u32>, actions: List<u16> }
 
-type Shift = Int where 0 <= it < 32
+pub type Shift = Int where 0 <= it < 32
 type Format { action_bits: Shift, offset_bits: Shift, offset_zeros: Shift } where action_bits <= 16
 
 pub simd fn Builder.finish(self) -> Probes {
@@ -126,15 +126,52 @@ inline fn Format.pack(self, place: u64, action: u16) -> u32 {
   (((u32(place >> 32) <<% @offset_bits) | offset) <<% @action_bits) | low_bits(action, @action_bits)
 }
 
-// Calls `visit` with the offset of each probe for the bytes `first..=last` of a block. The block
-// and the lines begin at multiples of `unit`, which is a power of two, and so do the probes.
-pub inline fn each_offset(first: Int, last: Int, unit: Int, line_size: Int, visit: fn(Int)) {
-  var offset = first & -unit
-  visit(offset)
-  while offset < (last & -unit) {
-    offset = min(offset + line_size, (last & -unit))
-    visit(offset)
+// Adds the probes for the bytes `first..=last` of a block. The block and the lines begin at
+// multiples of `1 << shift`, and so do the probes.
+pub inline fn Builder.add_range(
+  edit self,
+  block: u32,
+  first: Int,
+  last: Int,
+  shift: Shift,
+  line_size: LineSize,
+  action: Action,
+) {
+  spec from = aligned(first, shift)
+  spec to = aligned(last, shift)
+  claim @all() == (old self).all() + spread(block, from, to, line_size, action.bits)
+
+  var offset = align(first, shift)
+  end = align(last, shift)
+  loop {
+    invariant @all() + spread(block, offset, to, line_size, action.bits)
+      == (old self).all() + spread(block, from, to, line_size, action.bits)
+
+    @add(block, u32(offset), action)
+    if offset >= end { break }
+    offset = min(offset + line_size, end)
   }
+}
+
+pub inline fn align(offset: Int, shift: Shift) -> Int {
+  claim result == aligned(offset, shift)
+
+  offset & -(1 << shift)
+}
+
+pub spec fn aligned(offset: Int, shift: Shift) -> Int {
+  opaque
+
+  (offset >> shift) << shift
+}
+
+// Probes a line apart from `from`, and one at `to`.
+pub spec fn spread(block: Int, from: Int, to: Int, line_size: LineSize, action: Int) -> [Probe] {
+  decreases max(to - from, 0)
+
+  probe = Probe { block, offset: from, action }
+  if from >= to { return [probe] }
+  [probe] + spread(block, min(from + line_size, to), to, line_size, action)
 }
 
 // Counts the changes on the lines `counted_from..counted_to`. No probe may land past the line after

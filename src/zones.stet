@@ -4,10 +4,12 @@
 // settled blocks, whose slots are never reused. So all that a zone needs to know of those before it
 // is where they ended, and which of their blocks are on that last line, which is called the seam.
 // The changes on a seam are counted by the zone that comes after it.
+part proofs/zones
+
 import parallel
-import ./accesses { Chunk, each_access }
+import ./accesses { Access, Chunk, accesses_in }
 import ./heap { LineSize }
-import ./probes { Probes }
+import ./probes { Builder, Probe, Probes, Shift }
 import ./traces { Alignment, BlockId, LabelId, Trace }
 
 const chunks_per_part = 6
@@ -18,7 +20,8 @@ const max_extra_probes = 3
 // Traffic is estimated from about this many accesses.
 const sample_size = 1 << 13
 
-// Each zone costs a little for every plan, so past this many, only busy ones are split off.
+// Each zone costs a little for every plan, so past this many, only busy ones are split off. No
+// more than this many can be busy, so a zone's position fits in a byte.
 const max_idle_zones = 48
 
 pub data SlotClass { size: Int, alignment: Alignment }
@@ -51,6 +54,10 @@ pub data Zone {
 // Returns the zones for plans that only fix the `movable` labels, or none if the trace has too many
 // threads, or blocks or accesses that are too large, for probes.
 pub fn divide(trace: Trace, line_size: LineSize, movable: [LabelId]) -> List<Zone>? {
+  claim if result is some(found) {
+    every zone in found { zone.has_its_probes(trace, line_size) }
+  }
+
   if trace.threads.size > probes.max_threads { return none }
   if trace.requests.any(request => max(request.size, request.alignment) >= 1 << 30) { return none }
 
@@ -60,17 +67,61 @@ pub fn divide(trace: Trace, line_size: LineSize, movable: [LabelId]) -> List<Zon
   var zones = choose_zones(trace, line_size, positions)
   zones.parallel_each((_, edit zone) => zone.add_events(trace, line_size, positions))
 
-  routes = route_blocks(trace, line_size, zones)
-  parts = parallel.map(trace.chunks.chunks(chunks_per_part).list(), chunks => {
-    make_probes(trace, chunks, line_size, zones, routes)
-  })
+  spec chosen = zones
+  made = try make_all_probes(trace, line_size, zones)
+  for at, parts in take made {
+    invariant zones.size == chosen.size and every k, zone in zones {
+      zone.members() == chosen[k].members() and (k >= at or zone.has_its_probes(trace, line_size))
+    }
 
-  for part in take parts {
-    made = take part else return none
-    for at, one in take made { zones[at].probes.push(one) }
+    zones[at].probes = parts
   }
 
   zones
+}
+
+// Returns each zone's probes, or none if there would be too many.
+fn make_all_probes(trace: Trace, line_size: LineSize, zones: [Zone]) -> List<List<Probes>>? {
+  claim if result is some(made) {
+    are_made(made, zones, accesses_in(trace.chunks), trace, line_size)
+  }
+
+  (routes, chunks) = (route_blocks(trace, line_size, zones), trace.chunks[..])
+  parts = parallel.filled_by(chunks.size.ceil_div(chunks_per_part), at => {
+    make_probes(
+      trace,
+      chunks[at * chunks_per_part..min((at + 1) * chunks_per_part, chunks.size)],
+      line_size,
+      zones,
+      routes,
+    )
+  })
+
+  var made = List.filled(zones.size, List<Probes>())
+  for at, part in take parts {
+    spec done = min(at * chunks_per_part, chunks.size)
+
+    invariant are_made(made, zones, accesses_in(chunks[..done]), trace, line_size)
+
+    spec end = min(done + chunks_per_part, chunks.size)
+    prove accesses_in(chunks[..end]) == accesses_in(chunks[..done]) + accesses_in(chunks[done..end])
+    push_each(edit made, take part else return none)
+  }
+
+  made
+}
+
+fn push_each(edit lists: [List<Probes>], take added: List<Probes>) {
+  require added.size == lists.size
+  claim every at, list in lists { list == (old lists)[at] + [added[at]] }
+
+  for done, one in take added {
+    invariant every at, list in lists {
+      list == if at < done { (old lists)[at] + [(old added)[at]] } else { (old lists)[at] }
+    }
+
+    lists[done].push(one)
+  }
 }
 
 // A place before `block` where a zone could begin. `repeated` is the traffic of its guests.
@@ -239,25 +290,62 @@ fn Zone.add_events(edit self, trace: Trace, line_size: LineSize, positions: [Int
 
 // A guest only brings its tail, which has all of its bytes that can be on its last line. Its
 // offsets and its address are those of the tail.
-fn tail_start(trace: Trace, block: BlockId, line_size: LineSize) -> Int {
-  max(trace.request_of(block).size.round_down(line_size) - line_size, 0)
+pub fn tail_start(trace: Trace, block: BlockId, line_size: LineSize) -> Int {
+  claim block < trace.blocks.size
+    and result == tail_of(heap.request_at(trace, block).size, line_size)
+
+  max((trace.request_of(block).size & ~(line_size - 1)) - line_size, 0)
 }
 
-// Where a block's accesses go. It and the lines are aligned to `1 << shift` bytes.
-type Route { zone: u16, shift: u8 where it <= 12, is_guest: Bool }
+// Where a block's accesses go: to its `zone`, and to any up to `last_zone` that it's a guest of. It
+// and the lines are aligned to `1 << shift` bytes.
+type Route { zone: u8, last_zone: u8, shift: u16 where it <= 12 }
 
 fn route_blocks(trace: Trace, line_size: LineSize, zones: [Zone]) -> List<Route> {
+  claim are_routes(result, zones, trace, line_size)
+
   var routes = List<Route>()
   for at, zone in zones {
-    for block in zone.first..zone.end {
-      shift = min(trace.request_of(u32(block)).alignment, line_size).trailing_zeros()
-      routes.push(Route { zone: u16(at), shift: u8(shift), is_guest: false })
-    }
+    invariant are_routes(routes, zones[..at], trace, line_size)
 
-    for guest in zone.guests { routes[guest].is_guest = true }
+    mark_guests(edit routes, zone.guests, u8(at))
+    add_routes(edit routes, zone, u8(at), trace, line_size)
   }
 
   routes
+}
+
+fn mark_guests(edit routes: [Route], guests: [BlockId], zone: u8) {
+  claim every guest in guests { guest < routes.size and routes[guest].last_zone == zone }
+  claim every block, was in old routes {
+    routes[block] == was or routes[block] == Route { ..was, last_zone: zone }
+  }
+
+  for guest in guests { routes[guest].last_zone = zone }
+}
+
+fn add_routes(
+  edit routes: List<Route>,
+  zone: Zone,
+  position: u8,
+  trace: Trace,
+  line_size: LineSize,
+) {
+  require routes.size == zone.first and zone.guests.size <= zone.first <= zone.end
+  claim routes.size == zone.end and (old routes).is_prefix_of(routes)
+  claim every block in zone.first..zone.end {
+    routes[block] == own_route(block, position, trace, line_size)
+  }
+
+  for block in zone.first..zone.end {
+    invariant routes.size == block and (old routes).is_prefix_of(routes)
+    invariant every done in zone.first..block {
+      routes[done] == own_route(done, position, trace, line_size)
+    }
+
+    shift = min(trace.request_of(u32(block)).alignment, line_size).trailing_zeros()
+    routes.push(Route { zone: position, last_zone: position, shift: u16(shift) })
+  }
 }
 
 // Returns the probes for each zone, or none if there would be too many.
@@ -268,37 +356,100 @@ simd fn make_probes(
   zones: [Zone],
   routes: [Route],
 ) -> List<Probes>? {
-  count = chunks.sum(chunk => chunk.packed.size)
-  var builders = zones.map(zone => probes.Builder.new(if zone.is_busy { count } else { 0 }))
-  var allowance = max_extra_probes * max(count, 1 << 16)
-
-  // Adding this to one of a zone's own blocks gives its number there.
-  renumbering = zones.map(zone => u32.wrap(zone.guests.size - zone.first))
-  each_access(chunks, access => {
-    route = routes[access.block]
-    (block, action) = (access.block +% renumbering[route.zone], access.action)
-    last = access.offset + access.size - 1
-    unit = 1 << route.shift
-    if ((access.offset ^ last) < unit) & (not route.is_guest) {
-      builders[route.zone].add(block, u32(access.offset & -unit), action)
-      return
+  proved require are_routes(routes, zones, trace, line_size)
+  claim if result is some(made) {
+    made.size == zones.size and every at, zone in zones {
+      made[at].all() == zone.members().probes_in(accesses_in(chunks), trace, line_size)
     }
+  }
 
-    allowance -= access.size >> line_size.trailing_zeros()
-    if allowance < 0 { return }
-    probes.each_offset(access.offset, last, unit, line_size, offset => {
-      builders[route.zone].add(block, u32(offset), action)
-      if not route.is_guest { return }
-      in_tail = offset - tail_start(trace, access.block, line_size)
-      if in_tail >= 0 {
-        for later in route.zone + 1..zones.size {
-          guest = zones[later].guests.find(access.block) else break
-          builders[later].add(u32(guest), u32(in_tail), action)
-        }
+  count = chunks.sum(chunk => chunk.packed.size)
+  var builders = zones.map(zone => Builder.new(if zone.is_busy { count } else { 0 }))
+  var allowance = max_extra_probes * max(count, 1 << 16)
+  renumbering = zones.map(zone => zone.renumbering())
+  spec var done = accesses_in(chunks[..0])
+  for number, chunk in chunks {
+    invariant done == accesses_in(chunks[..number])
+      and are_built(builders, zones, done, trace, line_size)
+
+    for at, packed in chunk.packed {
+      invariant done == accesses_in(chunks[..number]) + chunk.accesses()[..at]
+      invariant are_built(builders, zones, done, trace, line_size)
+
+      chunk.packed.prefetch(at + accesses.prefetch_distance)
+      access = chunk.unpack(packed)
+      spec before = builders
+      if not add_probes(
+        edit builders,
+        access,
+        trace,
+        line_size,
+        zones,
+        routes,
+        renumbering,
+        edit allowance,
+      ) {
+        return none
       }
-    })
-  })
 
-  if allowance < 0 { return none }
+      proof one_more_access(before, builders, zones, done, access, trace, line_size)
+      spec done += [access]
+    }
+  }
+
   builders.map(builder => builder.finish())
+}
+
+// Adding this to one of a zone's own blocks gives its number there.
+fn Zone.renumbering(self) -> u32 { u32.wrap(@guests.size -% @first) }
+
+// Returns false if the access takes more than the `allowance` of extra probes.
+inline fn add_probes(
+  edit builders: [Builder],
+  access: Access,
+  trace: Trace,
+  line_size: LineSize,
+  zones: [Zone],
+  routes: [Route],
+  renumbering: [u32],
+  edit allowance: Int,
+) -> Bool {
+  proved require are_routes(routes, zones, trace, line_size) and builders.size == zones.size
+  proved require renumbering == zones.map(zone => zone.renumbering())
+  claim if result {
+    are_added(old builders, builders, zones, zones.size, access, trace, line_size)
+  }
+
+  route = routes[access.block]
+  proof routes_find_the_members(routes, zones, trace, line_size, access.block)
+  (block, action) = (access.block +% renumbering[route.zone], access.action)
+  prove zones[route.zone].members().number_of(access.block) == Int(block)
+  last = access.offset + access.size - 1
+  offset = probes.align(access.offset, route.shift)
+  if (offset == probes.align(last, route.shift)) & (route.last_zone == route.zone) {
+    builders[route.zone].add(block, u32(offset), action)
+    return true
+  }
+
+  allowance -= access.size >> line_size.trailing_zeros()
+  if allowance < 0 { return false }
+  builders[route.zone].add_range(block, access.offset, last, route.shift, line_size, action)
+  for later in Int(route.zone) + 1..Int(route.last_zone) + 1 {
+    invariant are_added(old builders, builders, zones, later, access, trace, line_size)
+
+    guest = zones[later].guests.find(access.block) else continue
+    tail = tail_start(trace, access.block, line_size)
+    if last >= tail {
+      builders[later].add_range(
+        u32(guest),
+        max(access.offset - tail, 0),
+        last - tail,
+        route.shift,
+        line_size,
+        action,
+      )
+    }
+  }
+
+  true
 }
