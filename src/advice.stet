@@ -1,9 +1,8 @@
-// Decides what's recommended. A search may propose any fixes, and this lays out and replays each
-// stopping point in full, so the promises about benefit and cost don't rest on the search's Meter.
-import parallel
-import ./heap { Fix, LineSize }
-import ./measuring { Outcome, measure }
-import ./traces { Trace }
+// Decides what's recommended. A search may propose any fixes, and this has the Meter confirm each
+// stopping point, so the promises about benefit and cost don't depend on how they were found.
+import ./heap { Fix, lay_out }
+import ./measuring { Meter, Outcome }
+import ./replay { full_replay }
 
 pub type Budget = Int where it >= 0, "can't be negative"
 
@@ -13,12 +12,10 @@ pub type Budget = Int where it >= 0, "can't be negative"
 pub data Recommendation { start: Int, end: Int, changes_saved: Int, cost: Int }
 
 // Divides the proposed fixes into recommendations, and leaves out any at the end that don't help.
-pub fn recommend(
-  trace: Trace,
-  line_size: LineSize,
-  budget: Budget,
-  proposed: [Fix],
-) -> List<Recommendation> {
+pub fn recommend(edit meter: Meter, budget: Budget, proposed: [Fix]) -> List<Recommendation> {
+  spec trace = old meter.trace
+  spec line_size = old meter.line_size
+
   // The recommendations cover the first fixes, with none left out or repeated.
   claim every i, step in result {
     step.start == fix_count(result[..i]) and 0 <= step.start < step.end <= proposed.size
@@ -26,9 +23,9 @@ pub fn recommend(
 
   // Each one's benefit and cost are what a full replay and a layout measure.
   claim every step in result {
-    before = measure(trace, line_size, proposed[..step.start])
-    after = measure(trace, line_size, proposed[..step.end])
-    step.changes_saved == before.changes - after.changes
+    before = lay_out(trace, line_size, proposed[..step.start])
+    after = lay_out(trace, line_size, proposed[..step.end])
+    step.changes_saved == full_replay(trace, before) - full_replay(trace, after)
       and step.cost == after.heap_size - before.heap_size
   }
 
@@ -37,9 +34,10 @@ pub fn recommend(
 
   // Whoever stops after any of them has fewer changes than with none, and is within the budget.
   claim every step in result {
-    unfixed = measure(trace, line_size, proposed[..0])
-    stopped = measure(trace, line_size, proposed[..step.end])
-    stopped.changes < unfixed.changes and stopped.heap_size <= unfixed.heap_size + budget
+    unfixed = lay_out(trace, line_size, proposed[..0])
+    stopped = lay_out(trace, line_size, proposed[..step.end])
+    full_replay(trace, stopped) < full_replay(trace, unfixed)
+      and stopped.heap_size <= unfixed.heap_size + budget
   }
 
   // The costs that are shown add up to no more than the budget.
@@ -47,15 +45,20 @@ pub fn recommend(
 
   // It doesn't stop short: no other stopping point in the proposal fits and does better.
   claim every end in 0..=proposed.size {
-    other = measure(trace, line_size, proposed[..end])
-    other.heap_size > measure(trace, line_size, proposed[..0]).heap_size + budget
-      or other.changes >= measure(trace, line_size, proposed[..fix_count(result)]).changes
+    other = lay_out(trace, line_size, proposed[..end])
+    other.heap_size > lay_out(trace, line_size, proposed[..0]).heap_size + budget
+      or full_replay(trace, other)
+        >= full_replay(trace, lay_out(trace, line_size, proposed[..fix_count(result)]))
   }
 
   if proposed.is_empty() { return [] }
 
-  outcomes =
-    parallel.filled_by(proposed.size + 1, end => measure(trace, line_size, proposed[..end]))
+  plans = List.filled_by(proposed.size + 1, end => copy proposed[..end])
+  outcomes = meter.confirm(plans)
+  prove every end, outcome in outcomes {
+    outcome.is_of(trace, lay_out(trace, line_size, proposed[..end]))
+  }
+
   decide(outcomes, budget)
 }
 

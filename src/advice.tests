@@ -1,7 +1,18 @@
-import ./measuring { Meter }
+import ./heap { LineSize }
+import ./measuring { measure }
 import ./model
 import ./samples { generate, parse, random_fixes }
 import ./traces { Trace }
+
+fn recommend_for(
+  trace: Trace,
+  line_size: LineSize,
+  budget: Budget,
+  proposed: [Fix],
+) -> List<Recommendation> {
+  var meter = Meter.new(trace, line_size)
+  recommend(edit meter, budget, proposed)
+}
 
 // Labels 0 to 3 share a line. Thread 1 writes the first and third, and thread 2 the others.
 fn interleaved() -> Trace {
@@ -12,18 +23,18 @@ fn interleaved() -> Trace {
 fn pads(labels: [u32]) -> List<Fix> { labels.map(label => Fix { label, remedy: :pad }) }
 
 test "fixes that only help together are one recommendation, and a useless last one is dropped" {
-  expect recommend(interleaved(), 64, 1000, pads([1, 2, 0]))
+  expect recommend_for(interleaved(), 64, 1000, pads([1, 2, 0]))
     == [Recommendation { start: 0, end: 2, changes_saved: 9, cost: 144 }]
 }
 
 test "the budget can be spent to its last byte, and no further" {
-  expect recommend(interleaved(), 64, 144, pads([1, 2])).size == 1
-  expect recommend(interleaved(), 64, 143, pads([1, 2])).is_empty()
+  expect recommend_for(interleaved(), 64, 144, pads([1, 2])).size == 1
+  expect recommend_for(interleaved(), 64, 143, pads([1, 2])).is_empty()
 }
 
 test "nothing is recommended that doesn't help" {
-  expect recommend(interleaved(), 64, 1000, pads([0])).is_empty()
-  expect recommend(interleaved(), 64, 1000, []).is_empty()
+  expect recommend_for(interleaved(), 64, 1000, pads([0])).is_empty()
+  expect recommend_for(interleaved(), 64, 1000, []).is_empty()
 }
 
 test "whatever is proposed, the model agrees with each recommendation" (seed: u64, budget: u8) {
@@ -31,7 +42,7 @@ test "whatever is proposed, the model agrees with each recommendation" (seed: u6
   trace = sample.trace()
   proposed = random_fixes(trace, seed)
   var changes = model.count_changes(sample, Map()), spent = 0
-  for step in recommend(trace, sample.line_size, budget, proposed) {
+  for step in recommend_for(trace, sample.line_size, budget, proposed) {
     remedies = model.remedies_of(trace, proposed[..step.end])
     changes -= step.changes_saved
     spent += step.cost
@@ -41,7 +52,7 @@ test "whatever is proposed, the model agrees with each recommendation" (seed: u6
   }
 }
 
-test "a full replay bears out the recommendations, and the Meter, whatever it was asked before" (
+test "a full replay bears out the recommendations, whatever the Meter was asked before" (
   seed: u64,
   budget: Budget,
 ) {
@@ -50,11 +61,8 @@ test "a full replay bears out the recommendations, and the Meter, whatever it wa
   proposed = random_fixes(trace, seed)
   var meter = Meter.new(trace, sample.line_size)
   for earlier in 0..seed % 3 { _ = meter.measure([random_fixes(trace, earlier)], budget) }
-  steps = recommend(trace, sample.line_size, budget, proposed)
+  steps = recommend(edit meter, budget, proposed)
   full = List.filled_by(proposed.size + 1, end => measure(trace, sample.line_size, proposed[..end]))
-  for end, outcome in full {
-    expect meter.measure([copy proposed[..end]], Int.max_value())[0] == outcome
-  }
 
   for step in steps {
     // Each one's benefit and cost are what a full replay and a layout measure.

@@ -40,7 +40,7 @@ fn analyze(trace: Trace, options: Options, core_count: Int) -> Text {
 
   var meter = Meter.new(trace, line_size)
   proposal = search.propose(edit meter, budget, options.labels, before, heap_size, core_count)
-  steps = advice.recommend(trace, line_size, budget, proposal.fixes)
+  steps = advice.recommend(edit meter, budget, proposal.fixes)
   recommended = proposal.fixes[..advice.fix_count(steps)]
   after = if recommended.size == proposal.fixes.size {
     copy proposal.diagnosis

@@ -3,21 +3,25 @@
 // No line is in two pools, or is counted by two zones, so a plan's changes are the sum of theirs.
 // A plan differs from the last in a fix or two, and most of its parts have been measured before.
 import parallel
+import ./confirming
 import ./heap { Fix, LineSize }
 import ./line_table
 import ./pools { Pools }
 import ./quick_replay
 import ./replay { full_replay }
 import ./traces { LabelId, Trace }
-import ./zone_layout { Extent, Setting }
+import ./zone_layout { Extent, Replayed, Setting }
 import ./zones { Zone }
 
 pub data Outcome { changes: Int, heap_size: Int }
 
+pub spec fn Outcome.is_of(self, trace: Trace, layout: heap.Layout) -> Bool {
+  @changes == full_replay(trace, layout) and @heap_size == layout.heap_size
+}
+
 // Lays the trace out with the fixes, and replays all of it. This is what a Meter has to agree with.
 pub fn measure(trace: Trace, line_size: LineSize, fixes: [Fix]) -> Outcome {
-  claim result.changes == full_replay(trace, heap.lay_out(trace, line_size, fixes))
-  claim result.heap_size == heap.lay_out(trace, line_size, fixes).heap_size
+  claim result.is_of(trace, heap.lay_out(trace, line_size, fixes))
 
   layout = heap.lay_out(trace, line_size, fixes)
   Outcome { changes: quick_replay.count_changes(trace, layout), heap_size: layout.heap_size }
@@ -29,10 +33,16 @@ pub type Meter {
   movable: List<LabelId> = [],  // the labels that the zones and the pools were made for
   zones: List<Zone> = [],       // empty if the trace can't be divided
   pools: Pools = Pools.new(),
-  extents: Map<Setting, Extent?> = Map(),  // none for a zone that's too large to replay
-  changes: Map<Setting, Int> = Map(),      // by `replay_setting`
+  extents: Map<Setting, Extent?> = Map(),   // none for a zone that's too large to replay
+  changes: Map<Setting, Replayed> = Map(),  // by `replay_setting`
   whole_plans: Map<List<Fix>, Outcome> = Map(),
 }
+  // Nothing that it remembers of a zone's replay is ever stale.
+  claim every zone in @zones { zone.has_its_probes(@trace, @line_size) }
+  claim every _, replayed in @changes { replayed.is_true(@zones, @line_size) }
+  claim every method {
+    identical(@trace, old @trace) and @line_size == old @line_size
+  }
 
 pub fn Meter.new(trace: Trace, line_size: LineSize) -> Meter { Meter { trace, line_size } }
 
@@ -67,27 +77,12 @@ type Progress {
 pub fn Meter.measure(edit self, plans: [List<Fix>], max_size: Int) -> List<Outcome?> {
   claim result.size == plans.size
 
-  @prepare(plans)
-  var progress = plans.map(fixes => Progress { fixes, is_too_large: @zones.is_empty() })
-  for zone in 0..@zones.size { @add_zone(zone, edit progress, max_size) }
-
-  var unknown = Set<Setting>(), whole = Set<List<Fix>>()
-  for edit plan in progress {
-    if plan.is_too_large {
-      sorted = plan.fixes.sorted_by(fix => fix.label)
-      if not @whole_plans.has(sorted) { whole.add(sorted) }
-      continue
-    }
-
-    plan.size = @pools.heap_size(plan.fixes, plan.size)
-    if plan.size <= max_size {
-      unknown.extend(plan.settings.filter(key => not @changes.has(key)))
-    }
-  }
-
-  settings = unknown.keys()
-  for at, changes in parallel.map(settings, setting => @replay_zone(setting)) {
-    @changes[settings[at]] = changes
+  progress = @follow(plans, max_size)
+  var whole = Set<List<Fix>>()
+  for plan in progress {
+    if not plan.is_too_large { continue }
+    sorted = plan.fixes.sorted_by(fix => fix.label)
+    if not @whole_plans.has(sorted) { whole.add(sorted) }
   }
 
   whole_plans = whole.keys()
@@ -98,6 +93,57 @@ pub fn Meter.measure(edit self, plans: [List<Fix>], max_size: Int) -> List<Outco
   progress.map(plan => @outcome(plan, max_size))
 }
 
+// Like `Meter.measure`, but it also takes a plain layout of each plan, and its answers are proved.
+pub fn Meter.confirm(edit self, plans: [List<Fix>]) -> List<Outcome> {
+  claim result.size == plans.size
+  claim every at, fixes in plans {
+    result[at].is_of(@trace, heap.lay_out(@trace, @line_size, fixes))
+  }
+
+  progress = @follow(plans, Int.max_value())
+  parallel.filled_by(plans.size, at => @confirm_plan(plans[at], progress[at]))
+}
+
+fn Meter.confirm_plan(self, fixes: [Fix], plan: Progress) -> Outcome {
+  claim result.is_of(@trace, heap.lay_out(@trace, @line_size, fixes))
+
+  layout = heap.lay_out(@trace, @line_size, fixes)
+  changes = @add_up_zones(layout, plan) else quick_replay.count_changes(@trace, layout)
+  Outcome { changes, heap_size: layout.heap_size }
+}
+
+fn Meter.add_up_zones(self, layout: heap.Layout, plan: Progress) -> Int? {
+  proved require layout.is_sound_for(@trace) and layout.line_size == @line_size
+  claim if result is some(changes) { changes == full_replay(@trace, layout) }
+
+  if plan.is_too_large { return none }
+  confirming.add_up(@trace, layout, @zones, plan.settings.map(key => copy @changes[key]))
+}
+
+// Lays each plan out zone by zone, and replays the zones that are new, if the plan fits.
+fn Meter.follow(edit self, plans: [List<Fix>], max_size: Int) -> List<Progress> {
+  claim result.size == plans.size
+
+  @prepare(plans)
+  var progress = plans.map(fixes => Progress { fixes, is_too_large: @zones.is_empty() })
+  for zone in 0..@zones.size { @add_zone(zone, edit progress, max_size) }
+
+  var unknown = Set<Setting>()
+  for edit plan in progress {
+    if plan.is_too_large { continue }
+    plan.size = @pools.heap_size(plan.fixes, plan.size)
+    if plan.size <= max_size {
+      unknown.extend(plan.settings.filter(key => not @changes.has(key)))
+    }
+  }
+
+  for replayed in parallel.map(unknown.keys(), setting => @replay_zone(setting)) {
+    @changes[replayed.setting] = replayed
+  }
+
+  progress
+}
+
 fn Meter.outcome(self, plan: Progress, max_size: Int) -> Outcome? {
   if plan.is_too_large {
     outcome = @whole_plans[plan.fixes.sorted_by(fix => fix.label)]
@@ -106,13 +152,12 @@ fn Meter.outcome(self, plan: Progress, max_size: Int) -> Outcome? {
 
   if plan.size > max_size { return none }
   Outcome {
-    changes: @pools.changes(plan.fixes) + plan.settings.sum(key => @changes[key]),
+    changes: @pools.changes(plan.fixes) + plan.settings.sum(key => @changes[key].changes),
     heap_size: plan.size,
   }
 }
 
-// Extends each plan by one zone. The last zone's layout is costly, and shows whether the plan can
-// fit, so that one is replayed right away.
+// Extends each plan by one zone.
 fn Meter.add_zone(edit self, position: Int, edit progress: [Progress], max_size: Int) {
   zone = @zones[position]
   settings = progress.map(plan => Setting {
@@ -131,17 +176,10 @@ fn Meter.add_zone(edit self, position: Int, edit progress: [Progress], max_size:
   }
 
   jobs = unknown.entry_list()
-  results = parallel.map(jobs, job => {
-    layout = zone_layout.lay_out(zone, @line_size, job.key, @max_address()) else return none
-    is_needed = zone.is_last
-      and layout.extent.size <= job.value
-      and not @changes.has(@replay_setting(job.key))
-    (layout.extent, if is_needed { layout.count_changes(zone, @line_size) } else { none })
-  })
-
+  results = parallel.map(jobs, job => @lay_out_zone(job.key, job.value))
   for at, job in jobs {
     @extents[job.key] = results[at].map(result => copy result.0)
-    if results[at] is some((_, some(changes))) { @changes[@replay_setting(job.key)] = changes }
+    if results[at] is some((_, some(replayed))) { @changes[@replay_setting(job.key)] = replayed }
   }
 
   for at, edit plan in progress {
@@ -157,6 +195,22 @@ fn Meter.add_zone(edit self, position: Int, edit progress: [Progress], max_size:
   }
 }
 
+// The last zone's layout is costly, and shows whether the plan can fit, so that one is replayed
+// right away if it takes no more than the `room` that's left.
+fn Meter.lay_out_zone(self, setting: Setting, room: Int) -> (Extent, Replayed?)? {
+  claim if result is some((_, some(replayed))) { replayed.is_true(@zones, @line_size) }
+
+  zone = @zones[setting.zone]
+  max_address = @max_address()
+  layout = try zone_layout.lay_out(zone, @line_size, setting, max_address)
+  if not zone.is_last or layout.extent.size > room or @changes.has(@replay_setting(setting)) {
+    return (layout.extent, none)
+  }
+
+  changes = layout.count_changes(zone, @line_size)
+  (layout.extent, Replayed { setting, max_address, changes })
+}
+
 // A block that's aligned to more than a line skips whole lines, so which bytes share a line only
 // depends on where in its line the zone starts.
 fn Meter.replay_setting(self, setting: Setting) -> Setting {
@@ -167,9 +221,12 @@ fn Meter.max_address(self) -> u32 {
   u32(min(line_table.max_listed_lines(@trace) * @line_size, 1 << 31))
 }
 
-fn Meter.replay_zone(self, setting: Setting) -> Int {
+fn Meter.replay_zone(self, setting: Setting) -> Replayed {
+  claim result.is_true(@zones, @line_size)
+
   zone = @zones[setting.zone]
-  layout = zone_layout.lay_out(zone, @line_size, setting, u32.max_value())
+  max_address = u32.max_value()
+  layout = zone_layout.lay_out(zone, @line_size, setting, max_address)
     else panic("a zone that starts earlier doesn't end later")
-  layout.count_changes(zone, @line_size)
+  Replayed { setting, max_address, changes: layout.count_changes(zone, @line_size) }
 }

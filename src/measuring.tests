@@ -36,6 +36,36 @@ test "each outcome is that of a plain layout and a full replay" (seed: u64, budg
   }
 }
 
+// `confirm` would hide a fault in the zones by replaying in full, and only be slower.
+test "the zones' replays are confirmed for any plan that only pads" (seed: u64) {
+  sample = generate_either(seed)
+  trace = sample.trace()
+  var fixes = random_fixes(trace, seed)
+
+  // A Meter has no zones until some plan has a fix.
+  if fixes.is_empty() { fixes.push(Fix { label: 0, remedy: :pool }) }
+  plans: List<List<Fix>> = [[], fixes.map(fix => Fix { ..fix, remedy: :pad }), fixes]
+  var meter = Meter.new(trace, sample.line_size)
+  expected = plans.map(plan => measure(trace, sample.line_size, plan))
+  expect meter.confirm(plans) == expected
+
+  // Such a block's zone may have been replayed with other gaps, of whole lines.
+  is_overaligned = trace.requests.any(request => request.alignment > sample.line_size)
+  progress = meter.follow(plans, Int.max_value())
+  for at, plan in plans {
+    layout = heap.lay_out(trace, sample.line_size, plan)
+    if at < 2 and not is_overaligned {
+      expect meter.add_up_zones(layout, progress[at]) == expected[at].changes
+    }
+
+    for other in 0..plans.size {
+      if expected[other].changes != expected[at].changes and other < 2 {
+        expect meter.add_up_zones(layout, progress[other]) is none
+      }
+    }
+  }
+}
+
 test "the generated traces have many zones" {
   counts = List.filled_by(20, seed => {
     sample = generate_server(u64(seed))
@@ -69,6 +99,10 @@ test "a trace that's too large for probes, in any way, is measured plainly" {
     each(
       "alloc t arena z {1 << 40}\n{blocks}{writes}",
       "alloc t arena z {1 << 29}\n{blocks}{writes}",
+      blocks
+        + "alloc t gone z 100000\nfree gone\n"
+        + List.filled_by(50, at => "alloc t c{at} z 100000\n").join("")
+        + writes,
       "{blocks}alloc t far z 8 {1 << 40}\n{writes}",
       "{blocks}alloc t big z 4000000\n{writes}" + "write 1 big 0 4000000\n".repeat(4),
       "{blocks}{many_threads}{writes}",
@@ -79,6 +113,7 @@ test "a trace that's too large for probes, in any way, is measured plainly" {
   plans: List<List<Fix>> = [[], [Fix { label: 0, remedy: :pool }, Fix { label: 1, remedy: :pad }]]
   expect_same_as_plain(edit meter, plans, Int.max_value())
   expect_same_as_plain(edit meter, plans, measure(trace, 64, []).heap_size)
+  expect meter.confirm(plans) == plans.map(fixes => measure(trace, 64, fixes))
 }
 
 test "owners carry over from one part of a long trace to the next" {

@@ -105,7 +105,8 @@ test "all of a plan is recommended" (seed: u64, budget: u8) {
   sample = generate(seed)
   trace = sample.trace()
   fixes = proposal_for(trace, sample.line_size, budget, 8).fixes
-  expect advice.fix_count(advice.recommend(trace, sample.line_size, budget, fixes)) == fixes.size
+  var meter = Meter.new(trace, sample.line_size)
+  expect advice.fix_count(advice.recommend(edit meter, budget, fixes)) == fixes.size
 }
 
 // Returns the fewest changes that any fixes for these labels can reach within the budget.

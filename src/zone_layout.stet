@@ -1,5 +1,6 @@
 // Lays out one zone of the shared pool by the rules in heap.stet, and replays it.
 import ./heap { Fix, LineSize, Remedy }
+import ./history
 import ./probes
 import ./traces { BlockId }
 import ./zones { Zone }
@@ -163,7 +164,29 @@ fn own_blocks_after(zone: Zone, classes: [u32], addresses: [u32], line: Int) -> 
   found.reversed()
 }
 
+// The changes on a seam are counted by the zone that comes after it.
+pub fn ZoneLayout.counted_lines(self, zone: Zone, line_size: LineSize) -> (Int, Int) {
+  (@origin / line_size, if zone.is_last { @end.ceil_div(line_size) } else { @end / line_size })
+}
+
 pub fn ZoneLayout.count_changes(self, zone: Zone, line_size: LineSize) -> Int {
-  end_line = if zone.is_last { @end.ceil_div(line_size) } else { @end / line_size }
-  probes.count_changes(zone.probes, @addresses, line_size, @origin / line_size, end_line)
+  claim result == @changes(zone, line_size)
+
+  (from, to) = @counted_lines(zone, line_size)
+  probes.count_changes(zone.probes, @addresses, line_size, from, to)
+}
+
+pub spec fn ZoneLayout.changes(self, zone: Zone, line_size: LineSize) -> Int {
+  (from, to) = @counted_lines(zone, line_size)
+  visits = probes.visits_of(probes.all_in(zone.probes), @addresses, line_size.trailing_zeros())
+  history.changes_between(visits, from, to)
+}
+
+// The changes that a zone was found to have, and the arguments that it was laid out with.
+pub data Replayed { setting: Setting, max_address: u32, changes: Int }
+
+pub spec fn Replayed.is_true(self, all: [Zone], line_size: LineSize) -> Bool {
+  all.get(@setting.zone) is some(zone)
+    and lay_out(zone, line_size, @setting, @max_address) is some(layout)
+    and @changes == layout.changes(zone, line_size)
 }

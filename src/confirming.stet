@@ -1,0 +1,137 @@
+// Gets a full replay's count from the zones' remembered replays, once it has checked that they had
+// their blocks where a plain layout has. So nothing has to be proved of how a zone is laid out.
+part proofs/confirming
+
+import ./accesses { Access, accesses_in }
+import ./allocator { is_multiple }
+import ./heap { Layout, LineSize }
+import ./history { changes_at, changes_between, holder_after, visit_by }
+import ./probes { Shift, aligned, spread, visits_of }
+import ./replay { all_visits, full_replay, line_visits }
+import ./traces { BlockId, Trace, is_inside }
+import ./zone_layout { Replayed }
+import ./zones { Members, Zone }
+
+// The heap's addresses `start..end`, which are the lines that a zone counted. An address in the
+// zone's replay is `shift` less than the same one in the heap.
+type Window { start: Int, end: Int, shift: Int }
+
+// `replays` has an item for each zone. Returns none unless they make up just this layout, which
+// they don't if it has a separate pool, and may not if a block is aligned to more than a line.
+pub fn add_up(trace: Trace, layout: Layout, all: [Zone], replays: [Replayed]) -> Int? {
+  require replays.size == all.size
+  proved require layout.is_sound_for(trace)
+  proved require every zone in all { zone.has_its_probes(trace, layout.line_size) }
+  proved require every replayed in replays { replayed.is_true(all, layout.line_size) }
+  claim if result is some(changes) { changes == full_replay(trace, layout) }
+
+  line_size = layout.line_size
+  var changes = 0, line = 0, blocks = 0, crossing = List<BlockId>()
+  for at, zone in all {
+    invariant line >= 0 and only_these_cross(crossing, blocks, line * line_size, trace, layout)
+    invariant if lie_after(blocks, line * line_size, layout) {
+      changes == changes_on(trace, layout, 0, line)
+    }
+
+    replayed = replays[at]
+    if replayed.setting.zone != at or zone.first != blocks or zone.end < blocks { return none }
+    if not crossing.all(block => zone.guests.has(block)) { return none }
+
+    placed = try zone_layout.lay_out(zone, line_size, replayed.setting, replayed.max_address)
+    (from, to) = placed.counted_lines(zone, line_size)
+    if to < from { return none }
+
+    next = line + (to - from)
+    window = Window {
+      start: line * line_size,
+      end: next * line_size,
+      shift: (line - from) * line_size,
+    }
+
+    spec earlier = crossing
+    crossing = try match_guests(trace, layout, zone, placed.addresses, window)
+    crossing.append(try match_own_blocks(trace, layout, zone, placed.addresses, window))
+    prove window.start <= window.end
+    prove if lie_after(zone.end, window.end, layout) {
+      changes + replayed.changes == changes_on(trace, layout, 0, next)
+    } by {
+      prove lie_after(blocks, window.start, layout)
+      every_block_is_in_place(trace, layout, zone.members(), placed.addresses, window, earlier)
+      zones_count_their_lines(trace, layout, zone, placed.addresses, window, line, from, to)
+    }
+
+    (changes, line, blocks) = (changes + replayed.changes, next, zone.end)
+  }
+
+  proof replay.lines_add_up(trace, layout)
+  if blocks == trace.blocks.size and line == layout.line_count() { changes } else { none }
+}
+
+// These two return the blocks that reach past the window, or none if one is out of place.
+fn match_own_blocks(
+  trace: Trace,
+  layout: Layout,
+  zone: Zone,
+  placed: [u32],
+  window: Window,
+) -> List<BlockId>? {
+  claim if result is some(crossing) {
+    every block in zone.first..zone.end {
+      is_own_in_place(block, zone.members(), placed, window, layout)
+        and (crossing.has(u32.wrap(block)) or end_of(block, trace, layout) <= window.end)
+    }
+  }
+
+  var crossing = List<BlockId>()
+  for block in zone.first..zone.end {
+    invariant every done in zone.first..block {
+      is_own_in_place(done, zone.members(), placed, window, layout)
+        and (crossing.has(u32.wrap(done)) or end_of(done, trace, layout) <= window.end)
+    }
+
+    address = layout.addresses[block]
+    if address < window.start
+        or address != placed[block - zone.first + zone.guests.size] + window.shift {
+      return none
+    }
+
+    if address + trace.request_of(u32(block)).size > window.end { crossing.push(u32(block)) }
+  }
+
+  crossing
+}
+
+fn match_guests(
+  trace: Trace,
+  layout: Layout,
+  zone: Zone,
+  placed: [u32],
+  window: Window,
+) -> List<BlockId>? {
+  claim if result is some(crossing) {
+    every at, guest in zone.guests {
+      is_guest_in_place(guest, at, placed, window, trace, layout)
+        and (crossing.has(guest) or end_of(guest, trace, layout) <= window.end)
+    }
+  }
+
+  var crossing = List<BlockId>()
+  for number, guest in zone.guests {
+    invariant every at, done in zone.guests[..number] {
+      is_guest_in_place(done, at, placed, window, trace, layout)
+        and (crossing.has(done) or end_of(done, trace, layout) <= window.end)
+    }
+
+    start = layout.addresses[guest]
+    (tail, end) = (
+      start + zones.tail_start(trace, guest, layout.line_size),
+      start + trace.request_of(guest).size,
+    )
+    error = placed[number] + window.shift - tail
+    is_on_the_seam = error == 0 and (tail == start or tail <= window.start)
+    if not is_on_the_seam and max(end, end + error) > window.start { return none }
+    if end > window.end { crossing.push(guest) }
+  }
+
+  crossing
+}
