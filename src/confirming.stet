@@ -75,6 +75,7 @@ fn match_own_blocks(
   placed: [u32],
   window: Window,
 ) -> List<BlockId>? {
+  proved require layout.is_sound_for(trace)
   claim if result is some(crossing) {
     every block in zone.first..zone.end {
       is_own_in_place(block, zone.members(), placed, window, layout)
@@ -95,7 +96,9 @@ fn match_own_blocks(
       return none
     }
 
-    if address + trace.request_of(u32(block)).size > window.end { crossing.push(u32(block)) }
+    if window.end < layout.heap_size and address + trace.request_of(u32(block)).size > window.end {
+      crossing.push(u32(block))
+    }
   }
 
   crossing

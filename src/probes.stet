@@ -324,11 +324,14 @@ simd fn replay(
     prove batch.makes(run.added, addresses, shift)
 
     whole = size & ~15
-    for group in 0..whole / 16 {
-      invariant run.has_reached(16 * group, states, found, batch.codes)
+    var group: Size = 0
+    while group < whole {
+      invariant group % 16 == 0 and group <= whole
+      invariant run.has_reached(group, states, found, batch.codes)
 
-      probes.words.prefetch(start + 16 * group + prefetch_distance)
-      batch.apply(16 * group, 16, addresses, shift, edit states, edit found, proof_only(run))
+      probes.words.prefetch(start + group + prefetch_distance)
+      batch.apply(group, 16, addresses, shift, edit states, edit found, proof_only(run))
+      group += 16
     }
 
     batch.apply(whole, size - whole, addresses, shift, edit states, edit found, proof_only(run))
