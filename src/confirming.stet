@@ -29,6 +29,8 @@ pub fn add_up(trace: Trace, layout: Layout, all: [Zone], replays: [Replayed]) ->
   var changes = 0, line = 0, blocks = 0, crossing = List<BlockId>()
   for at, zone in all {
     invariant line >= 0 and only_these_cross(crossing, blocks, line * line_size, trace, layout)
+
+    // The sum so far is right as long as the later zones' blocks turn out to lie after these lines.
     invariant if lie_after(blocks, line * line_size, layout) {
       changes == changes_on(trace, layout, 0, line)
     }
@@ -85,11 +87,6 @@ fn match_own_blocks(
 
   var crossing = List<BlockId>()
   for block in zone.first..zone.end {
-    invariant every done in zone.first..block {
-      is_own_in_place(done, zone.members(), placed, window, layout)
-        and (crossing.has(u32.wrap(done)) or end_of(done, trace, layout) <= window.end)
-    }
-
     address = layout.addresses[block]
     if address < window.start
         or address != placed[block - zone.first + zone.guests.size] + window.shift {
@@ -120,11 +117,6 @@ fn match_guests(
 
   var crossing = List<BlockId>()
   for number, guest in zone.guests {
-    invariant every at, done in zone.guests[..number] {
-      is_guest_in_place(done, at, placed, window, trace, layout)
-        and (crossing.has(done) or end_of(done, trace, layout) <= window.end)
-    }
-
     start = layout.addresses[guest]
     (tail, end) = (
       start + zones.tail_start(trace, guest, layout.line_size),

@@ -65,7 +65,6 @@ pub fn find(
     spec earlier = found.touches
     touches = batches.touches()
     for at, touch in touches {
-      invariant found.grid == grid and every line in found.order { 0 <= line < line_count }
       invariant found.touches == earlier + touches[..at]
 
       found.add(touch)
@@ -196,7 +195,6 @@ proof fn zeros_can_be_skipped(counts: [Int], order: [Int]) {
   if order.last() is some(last) {
     (rest, earlier) = (counts.with_item_at(last, 0), order[..order.size - 1])
     zeros_can_be_skipped(rest, earlier)
-    prove earlier.sum(line => rest[line]) == earlier.sum(line => counts[line])
   }
 }
 

@@ -148,7 +148,6 @@ fn diagnose_lines(trace: Trace, layout: Layout, first: Int, end: Int, cores: Int
   }
 
   (grid, lines) = (shape.grid(), end - first)
-  prove grid.divides(region, layout, lines)
   proof touches_suit_the_grid(trace, layout, region, grid, first)
 
   memory = spare_memory + spare_memory_per_access * trace.access_count / cores
@@ -218,9 +217,6 @@ fn follow(
 
   var fights = Map<u64, Fight>(), batches = Batches.new()
   while batches.advance(region, trace, layout) {
-    invariant turns.grid == grid
-      and turns.line_count() == count
-      and changes_in(fights.values()) == turns.blamed_count()
     invariant every at in 0..count {
       grid.steps(turns.touches, at)
         == steps_at(batches.passed(trace), layout, region.start + grid.start_of(line_at(only, at)))

@@ -52,8 +52,6 @@ pub proof fn line_has_its_bytes(grid: Grid, line: Int, address: Int) {
 pub proof fn lines_start_parts(grid: Grid, line: Int) {
   require line >= 0
   claim is_multiple(line * grid.line_size(), 1 << grid.part_shift)
-
-  heap.smaller_alignment_divides(line * grid.line_size(), 1 << grid.part_shift, grid.line_size())
 }
 
 // Moving a line's bytes to another line keeps its blocks' parts aligned.
@@ -64,15 +62,7 @@ pub proof fn parts_stay_aligned(grid: Grid, block_start: Int, from: Int, to: Int
 
   claim is_multiple(to * grid.line_size() + max(block_start - from * grid.line_size(), 0), step)
 
-  lines_start_parts(grid, from)
   lines_start_parts(grid, to)
-  multiples_combine(to * grid.line_size(), block_start, from * grid.line_size(), step)
-}
-
-proof fn multiples_combine(a: Int, b: Int, c: Int, step: Int) {
-  require a >= 0 and b >= 0 and c >= 0
-  require is_multiple(a, step) and is_multiple(b, step) and is_multiple(c, step)
-  claim is_multiple(a + max(b - c, 0), step)
 }
 
 pub spec fn Grid.steps(self, touches: [Touch], line: Int) -> [Step] {

@@ -99,17 +99,6 @@ pub fn lay_out_with_pools(
   spec offsets = addresses
   (starts, heap_size) = join_pools(slots.pools, line_size)
   for id, block in trace.blocks {
-    invariant addresses.size == offsets.size
-    invariant every at, address in addresses {
-      address
-        == offsets[at]
-          + if at < id {
-            starts[slots.classes[class_of_request[trace.blocks[at].request]].pool]
-          } else {
-            0
-          }
-    }
-
     addresses[id] += starts[slots.classes[class_of_request[block.request]].pool]
   }
 
@@ -179,8 +168,6 @@ fn join_pools(pools: [Pool], line_size: LineSize) -> (List<Int>, Int) {
 
   var heap = copy pools[shared_pool], starts: List<Int> = [0]
   for at in shared_pool + 1..pools.size {
-    invariant are_joined(pools[..at], starts, heap.size)
-
     pool = in_whole_lines(pools[at], line_size)
     start = heap.grow(pool.size, pool.alignment)
     proof smaller_alignment_divides(start, pools[at].alignment, pool.alignment)

@@ -66,7 +66,6 @@ pub proof fn calm_places_never_change(visits: [Visit], all: [Visit], place: Int)
     }
   }
 
-  unfold is_calm(all, place)
   if visits.size > 0 {
     calm_places_never_change(visits[..visits.size - 1], all, place)
   }
@@ -83,7 +82,6 @@ pub proof fn calm_visits_dont_count(visits: [Visit], all: [Visit]) {
       calm_places_never_change(earlier, all, last.place)
     } else {
       other_places_are_unaffected(earlier, all, last.place)
-      one_more_visit(without_calm(earlier, all), last)
     }
   }
 }
@@ -121,10 +119,7 @@ pub proof fn places_add_up(visits: [Visit], from: Int, to: Int) {
     earlier = visits[..visits.size - 1]
     places_add_up(earlier, from, to)
     a_visit_changes_one_place(visits, from, to)
-    if from <= last.place < to {
-      places_are_independent(earlier, from, to, last.place)
-      one_more_visit(between(earlier, from, to), last)
-    }
+    if from <= last.place < to { places_are_independent(earlier, from, to, last.place) }
   }
 }
 
@@ -173,6 +168,5 @@ pub proof fn repeating_changes_nothing(
 
   if added.size > 0 {
     repeating_changes_nothing(earlier, added[..added.size - 1], action_bits, place)
-    prove earlier + added == earlier + added[..added.size - 1] + [added[added.size - 1]]
   }
 }

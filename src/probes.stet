@@ -66,18 +66,9 @@ pub simd fn Builder.finish(self) -> Probes {
 
   (places, actions) = (@places[..], @actions[..@places.size])
   var all_places: u64 = 0, all_actions: u16 = 0
-  for at, place in places {
-    invariant every k in 0..at { is_within(places[k], all_places) }
+  for place in places { all_places |= place }
 
-    proof union_has(all_places, place)
-    all_places |= place
-  }
-
-  for at, action in actions {
-    invariant every k in 0..at { actions[k] <= all_actions }
-
-    all_actions |= action
-  }
+  for action in actions { all_actions |= action }
 
   (format, has_offsets, has_actions) = choose_format(all_places, all_actions)
   made = Probes {
@@ -102,7 +93,6 @@ fn choose_format(all_places: u64, all_actions: u16) -> (Format, Bool, Bool) {
 
   (all_blocks, all_offsets) = (u32(all_places >> 32), u32.wrap(all_places))
   offset_zeros = all_offsets.trailing_zeros() % 32
-  prove low_bits(all_offsets, offset_zeros) == 0 by bits
   (block_width, offset_width, action_width) =
     (width(all_blocks), width(all_offsets >> offset_zeros), width(all_actions))
   room = 31 - min(block_width, 31)
@@ -242,12 +232,6 @@ inline fn Batch.unpack(edit self, probes: Probes, start: Int, size: Int) {
 
   (format, words) = (probes.format, probes.words[start..][..size])
   for at in 0..size {
-    invariant every k in 0..at {
-      @blocks[k] == format.block(words[k])
-        and @offsets[k] == format.offset(words[k])
-        and @has_action(k, format.action(words[k]))
-    }
-
     (@blocks[at], @offsets[at]) = (format.block(words[at]), format.offset(words[at]))
     @set_action(at, format.action(words[at]))
   }
@@ -255,11 +239,7 @@ inline fn Batch.unpack(edit self, probes: Probes, start: Int, size: Int) {
   if not probes.offsets.is_empty() { @offsets[..size].copy_from(probes.offsets[start..][..size]) }
   if not probes.actions.is_empty() {
     actions = probes.actions[start..][..size]
-    for at in 0..size {
-      invariant every k in 0..at { @has_action(k, actions[k]) }
-
-      @set_action(at, actions[at])
-    }
+    for at in 0..size { @set_action(at, actions[at]) }
   }
 }
 
@@ -283,8 +263,6 @@ inline fn Batch.apply(
   claim run.has_reached(from + count, states, found, @codes)
 
   for k in 0..count {
-    invariant run.has_reached(from + k, states, found, @codes)
-
     at = from + k
     line = (Int(addresses[@blocks[at]]) + @offsets[at]) >> shift
     state = states[line]
@@ -307,7 +285,6 @@ simd fn replay(
 
   var changes = 0, batch = Batch {}, found = [u32(0); batch_size], start: Size = 0
   while start < probes.words.size {
-    invariant start <= probes.words.size
     invariant past.counted.follows(past.visits + added[..start], states, past.changes + changes)
 
     size = min(batch_size, probes.words.size - start)
@@ -321,13 +298,10 @@ simd fn replay(
       added: added[start..start + size],
     }
 
-    prove batch.makes(run.added, addresses, shift)
-
     whole = size & ~15
     var group: Size = 0
     while group < whole {
       invariant group % 16 == 0 and group <= whole
-      invariant run.has_reached(group, states, found, batch.codes)
 
       probes.words.prefetch(start + group + prefetch_distance)
       batch.apply(group, 16, addresses, shift, edit states, edit found, proof_only(run))
@@ -335,7 +309,6 @@ simd fn replay(
     }
 
     batch.apply(whole, size - whole, addresses, shift, edit states, edit found, proof_only(run))
-    prove past.visits + added[..start + size] == run.past.visits + run.added[..size]
     changes += count_at_writes(found[..size], batch.codes[..size])
     start += size
   }

@@ -71,14 +71,12 @@ simd fn State.add_chunk(
 
   var runs = Runs {}, words = [u32(0); max_words], from: Size = 0
   while from < chunk.packed.size {
-    invariant from <= chunk.packed.size
     invariant @visits == old @visits + all_visits(chunk.accesses()[..from], layout)
 
     end = min(from + batch_size, chunk.packed.size)
     for ahead in 0..batch_size by 8 { chunk.packed.prefetch(end + ahead) }
     batch = chunk.packed[from..end]
     spec added = batch.map(packed => chunk.access_of(packed))
-    prove chunk.accesses()[..end] == chunk.accesses()[..from] + added
     if runs.locate(chunk, batch, layout, addresses) {
       count = runs.spread(batch.size, edit words, proof_only(added), layout)
       @add_words(words[..count], rules)
@@ -185,13 +183,9 @@ inline fn Runs.spread(
   for at in 0..size {
     invariant count <= max_lines * at
       and visits_in(words[..count]) == all_visits(batch[..at], _layout)
-    invariant every k in 0..count { words[k] % 256 >= 2 }
 
-    spec before = words[..count]
     (first, lines) = (@firsts[at], @counts[at])
     fill_run(edit words[count..count + max_lines], first)
-    prove words[..count + lines] == before + words[count..count + lines]
-    prove visits_in(words[count..count + lines]) == line_visits(batch[at], _layout)
     count += lines
   }
 
@@ -229,11 +223,9 @@ inline fn apply_words(
   var changes = 0
   for at, word in words {
     invariant are_holders_after(holders, earlier + visits_in(words[..at]))
-    invariant change_count(earlier + visits_in(words[..at])) == change_count(earlier) + changes
 
     spec visit = visit_by(word % 256, word / 256)
     prove earlier + visits_in(words[..at + 1]) == earlier + visits_in(words[..at]) + [visit]
-    proof one_more_visit(earlier + visits_in(words[..at]), visit)
     changes += Int(rules.at(word % 256).apply(edit holders[word / 256]))
   }
 
@@ -244,11 +236,7 @@ fn State.add_slowly(edit self, chunk: Chunk, batch: [Packed], layout: Layout, ru
   spec added = batch.map(packed => chunk.access_of(packed))
   claim @visits == old @visits + all_visits(added, layout)
 
-  for at, packed in batch {
-    invariant @visits == old @visits + all_visits(added[..at], layout)
-
-    @add(chunk.unpack(packed), layout, rules)
-  }
+  for packed in batch { @add(chunk.unpack(packed), layout, rules) }
 }
 
 inline fn State.add(edit self, access: Access, layout: Layout, rules: SmallRules) {
@@ -259,9 +247,7 @@ inline fn State.add(edit self, access: Access, layout: Layout, rules: SmallRules
   rule = rules.at(bits)
   for line in first..last + 1 {
     invariant @visits == old @visits + visits_by(bits, first, line)
-    invariant @changes == change_count(@visits) and are_holders_after(@holders, @visits)
 
-    proof one_more_visit(@visits, visit_by(bits, line))
     @changes += Int(rule.apply(edit @holders[line]))
     @visits = proof_only(@visits + [visit_by(bits, line)])
   }

@@ -87,11 +87,6 @@ fn find_usage(chunks: [Chunk], first: u32, count: Size) -> List<Usage> {
 
     invariant usage.size == count and every k in 0..done { records(usage, first, count, chunks[k]) }
 
-    spec end = min((at + 1) * part_size, chunks.size)
-    prove every k in done..end { records(usages[at], first, count, chunks[k]) } by {
-      prove chunks[k] == chunks[done..end][k - done]
-    }
-
     merge(edit usage, usages[at])
   }
 
@@ -120,12 +115,7 @@ fn usage_in(chunks: [Chunk], first: u32, count: Size) -> List<Usage> {
   claim every chunk in chunks { records(result, first, count, chunk) }
 
   var usage = List.filled(count + 16, Usage(0))
-  for done, chunk in chunks {
-    invariant usage.size == count + 16
-      and every k in 0..done { records(usage, first, count, chunks[k]) }
-
-    add_usage(edit usage, first, count, chunk)
-  }
+  for chunk in chunks { add_usage(edit usage, first, count, chunk) }
 
   usage
 }
@@ -135,11 +125,6 @@ inline fn add_usage(edit usage: [Usage], first: u32, count: Size, chunk: Chunk) 
   claim records(usage, first, count, chunk) and has_all(usage, old usage)
 
   for done, packed in chunk.packed {
-    invariant has_all(usage, old usage)
-    invariant every k in 0..done {
-      is_recorded(usage, first, count, chunk.access_of(chunk.packed[k]))
-    }
-
     chunk.packed.prefetch(done + accesses.prefetch_distance)
     access = chunk.unpack(packed)
     at = min(Int(access.block -% first), count + Int(access.block & 15))

@@ -61,9 +61,6 @@ pub fn divide(trace: Trace, layout: Layout, count: Int) -> List<Int> {
   var bounds: List<Int> = [0]
   if not starts.is_empty() {
     for share in 1..count {
-      invariant bounds.first() == 0 and 0 <= bounds[bounds.size - 1] <= end
-      invariant every at in 1..bounds.size { 0 <= bounds[at - 1] < bounds[at] }
-
       bound = starts[starts.size * share / count]
       if bounds[bounds.size - 1] < bound < end { bounds.push(bound) }
     }
@@ -79,9 +76,6 @@ pub fn Region.new(trace: Trace, layout: Layout, start: Int, end: Int) -> Region 
 
   var region = Region { start, end, first_block: u32.max_value(), last_block: 0 }
   for block, address in layout.addresses {
-    invariant region.start == start and region.end == end and region.last_block <= block
-    invariant every earlier in 0..block { region.allows_for(earlier, trace, layout) }
-
     if address < end and address + trace.request_of(u32(block)).size > start {
       (region.first_block, region.last_block) = (min(region.first_block, u32(block)), u32(block))
     }
@@ -130,20 +124,13 @@ pub fn Batches.advance(edit self, region: Region, trace: Trace, layout: Layout) 
   chunk = trace.chunks.get(@chunk) else return false
   (count, next) = region.pick(chunk, @at, layout.addresses, edit @picked)
   spec given = chunk.packed[@at..next]
-  prove every packed in @picked[..count] { chunk.packed.has(packed) }
   @count = region.locate(chunk, @picked[..count], layout, edit @found)
-  spec before = (old self).passed(trace)
   proof passing_adds_up(trace.chunks, @chunk, @at, next)
   (@chunk, @at) = if next < chunk.packed.size { (@chunk, next) } else { (@chunk + 1, 0) }
-  prove @passed(trace) == before + unpacked(chunk, given)
   prove every start in 0..region.last_line_start(layout) + 1 {
     steps_at(unpacked(chunk, given), layout, region.start + start)
       == steps_on(@touches(), start, layout.line_size)
   } by {
-    prove every packed in given {
-      is_inside(chunk.access_of(packed), trace.blocks, trace.requests)
-    }
-
     picking_loses_no_step(region, trace, layout, chunk, given, region.start + start)
   }
 
@@ -177,7 +164,6 @@ simd fn Region.pick(
       and picked[..count] == @near(all[from..at])
 
     for ahead in 0..group_size by 8 { all.prefetch(at + prefetch_distance + ahead) }
-    prove all[from..at + group_size] == all[from..at] + all[at..at + group_size]
     count = @pick_group(all[at..at + group_size], addresses, edit picked, count)
     at += group_size
   }
@@ -199,14 +185,12 @@ inline fn Region.pick_group(
   var matches = masks.bitmask_x64(k => group[k].is_to(@first_block, @last_block)), count = kept
   spec var seen = 0
   while matches != 0 {
-    invariant 0 <= seen <= group_size and count <= batch_size
     invariant every k in 0..group_size { has_bit(matches, k) == (k >= seen and @is_near(group[k])) }
     invariant picked[..count] == (old picked)[..kept] + @near(group[..seen])
 
     first = masks.first_set_bit(matches)
     proof skipping_the_far(self, group, seen, first)
     packed = group[first]
-    prove @near(group[..first + 1]) == @near(group[..first]) + [packed]
     addresses.prefetch(packed.block())
     picked[count] = packed
     (count, matches) = (count + 1, masks.clear_first_set_bit(matches))
@@ -234,9 +218,9 @@ simd fn Region.locate(
   (origin, size, addresses) = (@start, @end - @start, layout.addresses[..])
   var count: Size = 0
   for at, packed in picked {
+    // The touches that are kept make the same steps as the accesses so far.
     invariant count <= at
       and @have_same_steps(touches[..count], unpacked(chunk, picked[..at]), layout)
-    invariant every k in 0..count { @holds(touches[k], layout) }
 
     access = chunk.unpack(packed)
     block_start = addresses[access.block] - origin
@@ -247,8 +231,6 @@ simd fn Region.locate(
     proof one_more_access(self, layout, before, unpacked(chunk, picked[..at]), touch, access)
     touches[count] = touch
     count += Int(start < end)
-    prove touches[..count] == if start < end { before + [touch] } else { before }
-    prove unpacked(chunk, picked[..at + 1]) == unpacked(chunk, picked[..at]) + [access]
   }
 
   count

@@ -54,8 +54,6 @@ fn Replay.add_chunk(edit self, chunk: Chunk, layout: Layout) {
   claim @visits == old @visits + all_visits(chunk.accesses(), layout)
 
   for at, packed in chunk.packed {
-    invariant @visits == old @visits + all_visits(chunk.accesses()[..at], layout)
-
     chunk.packed.prefetch(at + accesses.prefetch_distance)
     @add(chunk.unpack(packed), layout)
   }
@@ -91,7 +89,6 @@ pub proof fn visits_its_lines(access: Access, layout: Layout, line: Int) {
 
   (first, last) =
     (start.floor_div(layout.line_size), (start + access.size - 1).floor_div(layout.line_size))
-  prove (first <= line) == (start - layout.line_size < line * layout.line_size)
   prove (line <= last) == (line * layout.line_size < start + access.size)
   prove if first <= line <= last { visits[line - first] == visit_by(access.action.bits, line) }
 }
@@ -105,15 +102,7 @@ pub proof fn lines_add_up(trace: Trace, layout: Layout) {
   traces.accesses_are_inside(trace)
   prove every access in accesses_in(trace.chunks) {
     every visit in line_visits(access, layout) { 0 <= visit.place < layout.line_count() }
-  } by {
-    stays_in_the_heap(trace, layout, access)
   }
 
-  prove history.between(visits, 0, layout.line_count()) == visits
   history.places_add_up(visits, 0, layout.line_count())
-}
-
-proof fn stays_in_the_heap(trace: Trace, layout: Layout, access: Access) {
-  require layout.is_sound_for(trace) and traces.is_inside(access, trace.blocks, trace.requests)
-  claim every visit in line_visits(access, layout) { 0 <= visit.place < layout.line_count() }
 }

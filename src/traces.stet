@@ -92,7 +92,6 @@ pub proof fn live_blocks_are_counted(events: [HeapEvent], time: Int, later: Int)
   }
 
   if later > 0 {
-    one_more_event(events, later - 1)
     live_blocks_are_counted(events, min(time, later - 1), later - 1)
   }
 }
@@ -255,8 +254,6 @@ pub fn Reader.add_piece(edit self, take piece: Piece) {
   var chunk = Chunk { packed: take piece.lines }, at = 0, kept = 0
   first_line = @line_number + 1
   for other in piece.others {
-    invariant are_checked(chunk, kept, @trace.blocks, @trace.requests)
-
     (at, kept) = resolve_names(edit chunk, at, kept, @live, first_line, @trace)
     @line_number = first_line + at
     at += 1

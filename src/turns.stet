@@ -233,7 +233,6 @@ simd fn follow_few_threads(
     spec steps = by_line(earlier + touches[..at], lines.size, grid)
 
     invariant small_view(lines, parts, rows, tally, grid).follows(steps)
-    invariant tally.passed_on() == (old tally).passed_on()
 
     if touches.get(at + prefetch_distance) is some(soon) {
       rows.prefetch(soon.start >> 4)
@@ -249,7 +248,6 @@ simd fn follow_few_threads(
 
       invariant start == max(touch.start, grid.start_of(grid.line_of(start))) and start < touch.end
       invariant view.follows(with_touch(steps, touch, grid.line_of(start), grid))
-      invariant tally.passed_on() == (old tally).passed_on()
 
       proof masks_find_the_line(grid, start)
       (line, last) = (start >> grid.line_shift, min(start | line_mask, touch.end - 1))
@@ -330,8 +328,6 @@ inline fn touch_rows(
 
   var position = first >> 4, skipped = row_mask(first & 15), conflicts = [u8(0); row_size]
   while position != last >> 4 {
-    invariant first / row_size <= position <= last / row_size
-      and is_mask(skipped, first - row_size * position)
     invariant are_touched(_action, old rows, rows, first, row_size * position)
     invariant has_odd(conflicts)
       == any byte in first..row_size * position { takes(_action, holder_in(old rows, byte)) }
@@ -402,10 +398,6 @@ inline fn touch_row(
     holder_in(rows, start + lane) == rows[position][lane].meaning()
   }
 
-  prove every byte in first..end {
-    holder_in(rows, byte) == rows[position][byte - start].meaning()
-  }
-
   rows[position] = holders
 }
 
@@ -429,7 +421,6 @@ simd fn follow_many_threads(
     spec steps = by_line(earlier + touches[..at], lines.size, grid)
 
     invariant large_view(lines, parts, bytes, tally, grid).follows(steps)
-    invariant tally.passed_on() == (old tally).passed_on()
 
     proof one_more_touch(earlier, touches, at, lines.size, grid)
     (first, end) = grid.lines_of(touch)
@@ -437,7 +428,6 @@ simd fn follow_many_threads(
       spec view = large_view(lines, parts, bytes, tally, grid)
 
       invariant view.follows(with_touch(steps, touch, line, grid))
-      invariant tally.passed_on() == (old tally).passed_on()
 
       follow_large(edit lines, edit parts, edit bytes, edit tally, grid, touch, line)
       proof one_more_line(
@@ -487,16 +477,7 @@ inline fn touch_bytes(edit bytes: [Holder], first: Int, end: Int, action: Action
   }
 
   var has_conflict = false
-  for done, edit byte in bytes[first..end] {
-    invariant has_conflict
-      == any at in first..first + done { takes(action, (old bytes)[at].meaning()) }
-    invariant every at, held in old bytes {
-      bytes[at].meaning()
-        == if first <= at < first + done { leaves(action, held.meaning()) } else { held.meaning() }
-    }
-
-    has_conflict |= byte.apply(action)
-  }
+  for edit byte in bytes[first..end] { has_conflict |= byte.apply(action) }
 
   has_conflict
 }
@@ -537,7 +518,6 @@ pub fn Turns.finish(take self) -> ([Int; 3], List<Handover>) {
   claim result.0[Int(Cause.placement)] == @blamed_count() + result.1.size
 
   spec steps = by_line(@touches, @lines.size, @grid)
-  proof unfold view_of(@lines, @parts, @bytes, @tally, @grid).follows(steps)
   prove steps.size == @lines.size
     and every at, line in @lines { cause_of(line.evidence) == latest_cause(steps[at]) }
   var tally = Tally { by_evidence: @tally.by_evidence }

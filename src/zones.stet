@@ -67,15 +67,8 @@ pub fn divide(trace: Trace, line_size: LineSize, movable: [LabelId]) -> List<Zon
   var zones = choose_zones(trace, line_size, positions)
   zones.parallel_each((_, edit zone) => zone.add_events(trace, line_size, positions))
 
-  spec chosen = zones
   made = try make_all_probes(trace, line_size, zones)
-  for at, parts in take made {
-    invariant zones.size == chosen.size and every k, zone in zones {
-      zone.members() == chosen[k].members() and (k >= at or zone.has_its_probes(trace, line_size))
-    }
-
-    zones[at].probes = parts
-  }
+  for at, parts in take made { zones[at].probes = parts }
 
   zones
 }
@@ -115,13 +108,7 @@ fn push_each(edit lists: [List<Probes>], take added: List<Probes>) {
   require added.size == lists.size
   claim every at, list in lists { list == (old lists)[at] + [added[at]] }
 
-  for done, one in take added {
-    invariant every at, list in lists {
-      list == if at < done { (old lists)[at] + [(old added)[at]] } else { (old lists)[at] }
-    }
-
-    lists[done].push(one)
-  }
+  for done, one in take added { lists[done].push(one) }
 }
 
 // A place before `block` where a zone could begin. `repeated` is the traffic of its guests.
@@ -306,8 +293,6 @@ fn route_blocks(trace: Trace, line_size: LineSize, zones: [Zone]) -> List<Route>
 
   var routes = List<Route>()
   for at, zone in zones {
-    invariant are_routes(routes, zones[..at], trace, line_size)
-
     mark_guests(edit routes, zone.guests, u8(at))
     add_routes(edit routes, zone, u8(at), trace, line_size)
   }
@@ -338,7 +323,6 @@ fn add_routes(
   }
 
   for block in zone.first..zone.end {
-    invariant routes.size == block and (old routes).is_prefix_of(routes)
     invariant every done in zone.first..block {
       routes[done] == own_route(done, position, trace, line_size)
     }
@@ -378,7 +362,6 @@ simd fn make_probes(
 
       chunk.packed.prefetch(at + accesses.prefetch_distance)
       access = chunk.unpack(packed)
-      spec before = builders
       if not add_probes(
         edit builders,
         access,
@@ -392,7 +375,6 @@ simd fn make_probes(
         return none
       }
 
-      proof one_more_access(before, builders, zones, done, access, trace, line_size)
       spec done += [access]
     }
   }

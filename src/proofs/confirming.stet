@@ -147,16 +147,6 @@ proof fn aligning_passes_no_multiple(offset: Int, shift: Shift, bound: Int) {
   claim (aligned(offset, shift) >= bound) == (offset >= bound)
 }
 
-proof fn aligning_keeps_order(first: Int, last: Int, shift: Shift) {
-  require first <= last
-  claim aligned(first, shift) <= aligned(last, shift) <= last
-}
-
-proof fn multiples_subtract(a: Int, b: Int, step: Int) {
-  require is_multiple(a, step) and is_multiple(b, step)
-  claim is_multiple(a - b, step)
-}
-
 // A line begins a whole number of the block's units from the block's start, or from its tail's.
 proof fn lines_begin_at_units(
   trace: Trace,
@@ -177,8 +167,6 @@ proof fn lines_begin_at_units(
   heap.smaller_alignment_divides(line * line_size, unit, line_size)
   heap.smaller_alignment_divides(skipped, unit, line_size)
   heap.smaller_alignment_divides(address, unit, alignment)
-  multiples_subtract(line * line_size, address, unit)
-  multiples_subtract(line * line_size - address, skipped, unit)
 }
 
 // The heap's `line` is in the window, and is the zone's line `own`.
@@ -226,9 +214,7 @@ proof fn probes_visit_the_same_lines(
       start = line * line_size - layout.addresses[access.block] - skipped
       lines_begin_at_units(trace, layout, access.block, skipped, line)
       lines_begin_at_units(trace, layout, access.block, skipped, line + 1)
-      aligning_keeps_order(first, last, shift)
       aligning_passes_no_multiple(last, shift, start)
-      aligning_passes_no_multiple(first, shift, start + line_size)
       probes_skip_no_line(
         number,
         aligned(first, shift),

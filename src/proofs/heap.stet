@@ -63,21 +63,6 @@ spec fn are_joined(pools: [Pool], starts: [Int], heap_size: Int) -> Bool {
 pub proof fn smaller_alignment_divides(number: Int, small: Alignment, large: Alignment) {
   require number >= 0 and is_multiple(number, large) and small <= large
   claim is_multiple(number, small)
-
-  shift_of_sum(small.trailing_zeros(), large.trailing_zeros() - small.trailing_zeros())
-  factor = 1 << (large.trailing_zeros() - small.trailing_zeros())
-  factor_divides(number, small, factor, large)
-}
-
-proof fn factor_divides(number: Int, small: Int, factor: Int, large: Int) {
-  require number >= 0
-    and small > 0
-    and factor > 0
-    and large == small * factor
-    and number % large == 0
-  claim number % small == 0
-
-  prove number == small * (factor * (number / large))
 }
 
 proof fn multiples_add_up(a: Int, b: Int, step: Int) {
@@ -107,12 +92,6 @@ proof fn slots_make_a_sound_layout(
   } by {
     slot = slot_of(trace, class_of_request, offsets, block)
     class = slots.classes[slot.class]
-    prove slots.made.has(slot)
-    smaller_alignment_divides(
-      starts[class.pool],
-      class.alignment,
-      slots.pools[class.pool].alignment,
-    )
     multiples_add_up(starts[class.pool], slot.offset, class.alignment)
     smaller_alignment_divides(address, request_at(trace, block).alignment, class.alignment)
   }

@@ -15,13 +15,6 @@ spec fn is_within(bits: u64, union: u64) -> Bool {
   bits & union == bits
 }
 
-proof fn union_has(union: u64, added: u64) {
-  claim is_within(added, union | added)
-  claim every bits: u64 {
-    if is_within(bits, union) { is_within(bits, union | added) }
-  }
-}
-
 spec fn Format.fits_blocks(self, places: u64) -> Bool {
   @offset_bits + @action_bits < 32 and u32(places >> 32) < 1 << (32 - @offset_bits - @action_bits)
 }
@@ -35,8 +28,8 @@ proof fn fields_come_apart(high: u32, low: u32, count: Shift, spare: Shift) {
   require count + spare < 32 and high < 1 << (32 - count - spare)
 
   spec joined = (high <<% count) | low_bits(low, count)
-  claim joined >> count == high and joined < 1 << (32 - spare) by { cases count }
-  claim if low < 1 << count { low_bits(joined, count) == low } by { cases count }
+  claim joined >> count == high and joined < 1 << (32 - spare)
+  claim if low < 1 << count { low_bits(joined, count) == low }
 }
 
 proof fn zeros_come_back(offset: u32, all: u32, zeros: Shift) {
@@ -59,7 +52,6 @@ proof fn packing_loses_nothing(
   claim if all_actions < 1 << format.action_bits { format.action(word) == action }
 
   (block, offset) = (u32(place >> 32), u32.wrap(place))
-  prove block <= u32(all_places >> 32) and offset & u32.wrap(all_places) == offset
   if format.fits_offsets(all_places) {
     zeros_come_back(offset, u32.wrap(all_places), format.offset_zeros)
   }

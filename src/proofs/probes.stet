@@ -80,15 +80,6 @@ spec fn added_by(state: u32, action: u32) -> Int {
     - Int(was_taken_by_reader(state))
 }
 
-proof fn after_any_state(state: u32, action: u32) {
-  require action < 1 << 16
-
-  spec next = next_state(state, action)
-  claim if state >= ignored { next >= ignored and added_by(state, action) == 0 } by bits
-  claim if state < ignored and action % 2 == 1 { next == code_of(action) } by bits
-  claim if state == 0 { next == code_of(action) and added_by(state, action) == 0 } by bits
-}
-
 proof fn overlap_grows(a: u32, b: u32, more_a: u32, more_b: u32) {
   claim if a & b & low_half != 0 { (a | more_a) & (b | more_b) & low_half != 0 } by bits
 }
@@ -139,7 +130,6 @@ proof fn codes_follow_the_rule(state: u32, held: Meaning, action: u32) {
   claim added_by(state, action) == Int(is_change(held, visit.thread, visit.is_write))
 
   unfold stands_for(state, held)
-  after_any_state(state, action)
   if held is :readers { after_several_threads(state, action) }
   if held is :reader(thread) { after_one_thread(u32(2 * thread + 2), action) }
   if held is :writer(thread) { after_one_thread(u32(2 * thread + 3), action) }
@@ -200,16 +190,9 @@ proof fn one_more_state(
     changes + counted_at(states[line], code_of(action)),
   )
 
-  unfold counted.follows(visits, states, changes)
   count_with(states, line, next_state(states[line], action), state => was_taken_by_reader(state))
   if counted.from <= line < counted.to {
-    prove counted.among(visits + [visit_by(action, line)])
-      == counted.among(visits) + [visit_by(action, line)]
-    history.one_more_visit(counted.among(visits), visit_by(action, line))
     codes_follow_the_rule(states[line], holder_after(counted.among(visits), line), action)
-  } else {
-    prove counted.among(visits + [visit_by(action, line)]) == counted.among(visits)
-    after_any_state(states[line], action)
   }
 }
 
@@ -232,7 +215,4 @@ proof fn one_more_probe(run: Run, at: Int, states: [u32], found: [u32], batch: B
   action = u32(2 * visit.thread + 2 + Int(visit.is_write))
   so_far = counted_at_writes(found[..at], batch.codes[..at])
   one_more_state(run.past.counted, visits, states, run.past.changes + so_far, line, action)
-  prove run.past.visits + run.added[..at + 1] == visits + [visit_by(action, line)]
-  prove counted_at_writes(found.with_item_at(at, state)[..at + 1], batch.codes[..at + 1])
-    == so_far + counted_at(state, code_of(action))
 }

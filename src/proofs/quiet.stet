@@ -88,10 +88,7 @@ proof fn stays_live(events: [HeapEvent], block: Int, time: Int, allocation: Int)
   decreases time
   claim if 0 <= block < allocation_count(events[..time]) { is_live(events[..time], block) }
 
-  if time > 0 {
-    traces.one_more_event(events, time - 1)
-    stays_live(events, block, time - 1, allocation)
-  }
+  if time > 0 { stays_live(events, block, time - 1, allocation) }
 }
 
 proof fn coexists_with_later_blocks(events: [HeapEvent], block: Int, later: Int, time: Int) {
@@ -100,12 +97,10 @@ proof fn coexists_with_later_blocks(events: [HeapEvent], block: Int, later: Int,
   decreases time
   claim heap.coexist(events, block, later)
 
-  traces.one_more_event(events, time - 1)
   if later < allocation_count(events[..time - 1]) {
     coexists_with_later_blocks(events, block, later, time - 1)
   } else {
     stays_live(events, block, time - 1, time - 1)
-    prove is_live(events[..time], block) and is_live(events[..time], later)
   }
 }
 
@@ -126,7 +121,6 @@ proof fn shares_no_line(trace: Trace, layout: Layout, access: Access, visit: Vis
     if met.place == visit.place { other.block == access.block }
   } by {
     has_a_byte_on(access, layout, visit)
-    has_a_byte_on(other, layout, met)
     if other.block != access.block {
       events = trace.heap_events
       coexists_with_later_blocks(
@@ -158,8 +152,6 @@ proof fn quiet_lines_are_calm(trace: Trace, layout: Layout, access: Access, visi
   prove every met in all_visits(all, layout) {
     if met.place == visit.place { is_by_block(met, all, access.block) }
   }
-
-  unfold is_calm_block(all, access.block)
 }
 
 spec fn is_by_block(visit: Visit, all: [Access], block: Int) -> Bool {

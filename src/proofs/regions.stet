@@ -112,9 +112,4 @@ proof fn one_more_access(
     earlier + [access],
     layout,
   )
-
-  prove every start in 0..region.last_line_start(layout) + 1 {
-    touch.steps_on(start, layout.line_size)
-      == judging.steps_by(access, layout, region.start + start)
-  }
 }

@@ -207,12 +207,6 @@ proof fn one_more_step(own: [Step], step: Step) {
   }
 }
 
-proof fn next_holder(own: [Step], step: Step, unit: Unit) {
-  spec held = holder_of(own, unit)
-  claim holder_of(own + [step], unit)
-    == if step.reaches(unit) { next_meaning(held, step.thread, step.is_write) } else { held }
-}
-
 proof fn parts_start_apart(grid: Grid, a: Int, b: Int) {
   claim a == b or grid.part_start(a) != grid.part_start(b)
 }
@@ -257,13 +251,10 @@ proof fn a_piece_adds_its_step(view: View, next: View, piece: Piece, steps: [Lis
   claim 0 <= piece.line < steps.size
     and next.follows(steps.with_item_at(piece.line, steps[piece.line] + [piece.step(view.grid)]))
 
-  unfold view.follows(steps)
-  unfold view.becomes(next, piece)
   (grid, own, step) = (view.grid, steps[piece.line], piece.step(view.grid))
   (start, later) = (grid.start_of(piece.line), steps.with_item_at(piece.line, own + [step]))
   one_more_step(own, step)
   prove lines_follow(next.lines, next.causes, later) by {
-    next_holder(own, step, :line)
     the_same_bytes_are_taken(view.bytes, own, piece, step, start)
   }
 
@@ -274,7 +265,6 @@ proof fn a_piece_adds_its_step(view: View, next: View, piece: Piece, steps: [Lis
     }
   } by {
     parts_start_apart(grid, part, piece.part)
-    next_holder(own, step, :part(grid.part_start(part) - start))
   }
 
   prove every byte, held in next.bytes {
@@ -282,12 +272,6 @@ proof fn a_piece_adds_its_step(view: View, next: View, piece: Piece, steps: [Lis
     if 0 <= line < steps.size {
       held == holder_of(later[line], :byte(byte - grid.start_of(line)))
     }
-  } by {
-    next_holder(own, step, :byte(byte - start))
-  }
-
-  prove every cause: Cause {
-    next.tally.count(cause) == later.sum(each => judged_count(each, cause))
   }
 }
 
@@ -309,7 +293,6 @@ proof fn pieces_are_steps(touch: Touch, line: Int, grid: Grid) {
   claim piece.is_on_its_line(grid)
   claim touch.steps_on(grid.start_of(line), grid.line_size()) == [piece.step(grid)]
 
-  prove line >= 0
   grids.lines_start_parts(grid, line)
   prove grid.part_start(piece.part) == max(touch.block_start, grid.start_of(line))
 }
@@ -330,8 +313,6 @@ proof fn one_more_line(
   (piece, before) = (piece_of(touch, line, grid), with_touch(steps, touch, line, grid))
   pieces_are_steps(touch, line, grid)
   a_piece_adds_its_step(view, next, piece, before)
-  prove with_touch(steps, touch, line + 1, grid)
-    == before.with_item_at(line, before[line] + [piece.step(grid)])
 }
 
 // Each line's steps, once all of these touches have been followed.

@@ -98,20 +98,6 @@ spec fn are_added(
   }
 }
 
-proof fn one_more_access(
-  before: [Builder],
-  after: [Builder],
-  zones: [Zone],
-  done: [Access],
-  access: Access,
-  trace: Trace,
-  line_size: LineSize,
-) {
-  require are_built(before, zones, done, trace, line_size)
-  require are_added(before, after, zones, zones.size, access, trace, line_size)
-  claim are_built(after, zones, done + [access], trace, line_size)
-}
-
 spec fn own_route(block: Int, zone: u8, trace: Trace, line_size: LineSize) -> Route {
   Route { zone, last_zone: zone, shift: u16(shift_of(block, trace, line_size)) }
 }
