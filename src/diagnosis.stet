@@ -1,4 +1,6 @@
 // Works out why each ownership change happened, and which blocks are to blame.
+part proofs/diagnosis
+
 import parallel
 import ./accesses { accesses_in }
 import ./allocator { is_multiple }
@@ -277,50 +279,5 @@ fn add_fights(edit fights: Map<u64, Fight>, placements: [Handover]) {
     })
 
     fight.changes += 1
-  }
-}
-
-proof fn touches_suit_the_grid(
-  trace: Trace,
-  layout: Layout,
-  region: Region,
-  grid: Grid,
-  first: Int,
-) {
-  require layout.is_sound_for(trace) and first >= 0 and region.start == first * grid.line_size()
-  require every request in trace.requests { 1 << grid.part_shift <= request.alignment }
-  claim every touch: Touch {
-    if region.holds(touch, layout) { grid.suits(touch) }
-  } by {
-    address = layout.addresses[touch.block]
-    heap.smaller_alignment_divides(
-      address,
-      1 << grid.part_shift,
-      heap.request_at(trace, touch.block).alignment,
-    )
-    grids.parts_stay_aligned(grid, address, first, 0)
-  }
-}
-
-proof fn regions_count_their_lines(
-  trace: Trace,
-  layout: Layout,
-  region: Region,
-  grid: Grid,
-  first: Int,
-  end: Int,
-  cause: Cause,
-) {
-  require first <= end
-    and grid.line_size() == layout.line_size
-    and region.start == first * layout.line_size
-  decreases end - first
-  claim grid.region_steps(accesses_in(trace.chunks), layout, region, end - first)
-      .sum(own => cause_count(own, cause))
-    == changes_from(cause, trace, layout, first, end)
-
-  if first < end {
-    regions_count_their_lines(trace, layout, region, grid, first, end - 1, cause)
-    prove region.start + grid.start_of(end - first - 1) == (end - 1) * layout.line_size
   }
 }

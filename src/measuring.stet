@@ -1,4 +1,5 @@
-// Measures the plans that the search tries. Each answer is that of a layout and a full replay.
+// Measures the plans that the search tries. Each answer is that of a layout and a full replay,
+// which is proved of `Meter.confirm`, and only tested of `Meter.measure`.
 //
 // No line is in two pools, or is counted by two zones, so a plan's changes are the sum of theirs.
 // A plan differs from the last in a fix or two, and most of its parts have been measured before.
