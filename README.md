@@ -102,30 +102,50 @@ of a part is only replayed once. These traces get less from that, with the same 
   the first, a run takes about three times as long.
 - With a heap of many gigabytes that's barely touched, accesses of many lines each, or over 32,767
   threads, every plan gets a full replay. That can take twenty times as long.
+- If a pool is recommended, or a block is aligned to more than a line, each stopping point may get a
+  full replay. That adds about a sixth to a run, or a third with over 126 threads.
 - A million blocks used at random take about 3.5 s and 350 MB for three million accesses.
 
 A pipe is read in pieces of 256 KB, so a mistake may only be reported once more of it has come.
 
 ## What's proved
-The first three are about the counts and heap sizes that the program measured. That those are a full
-replay's and a layout's, and follow the model above, is only tested.
-- Every recommendation lowers the measured ownership changes, on top of those before it.
-- After any of them, the measured heap has grown by no more than the budget, and their costs add up
-  to no more than it.
-- Each one's benefit and cost are the differences between the measurements.
-- For one line and one access, the plain replay's ownership state follows the rule above. The faster
-  forms of it, which the search and most diagnoses use, are only tested.
-- Once a change is found to involve the same bytes, it's tallied as that, and isn't passed on for
-  blame. Finding that, and adding up the tallies, are only tested.
+These are about the trace as it was read, and the numbers that are passed to the report, in a run
+that finishes. src/replay.stet defines a full replay, and src/judging.stet the causes.
+
+**The recommendations**
+- Each one's benefit and cost are what a layout and a full replay give, on top of those before it.
+- Each lowers the ownership changes. After any of them, the heap has grown by no more than the
+  budget, and their costs add up to no more than it.
+- No other stopping point in the search's list of fixes fits the budget and leaves fewer changes.
+
+**The causes**
+- The count of each cause is the one that the model gives, on any number of cores, and the three add
+  up to a full replay's. So a change that involves the same bytes is never counted as placement.
+- The fights add up to just the placement changes, and a blamed label's count is the sum of its
+  fights. Which blocks and threads a fight names is only tested.
+
+**The heap and the replay**
+- With any fixes, every block is aligned and inside the heap, and no two live blocks overlap. Which
+  address a block gets, and so the heap's exact size, is only tested.
+- Every form of the ownership rule follows the model: the plain one, the table, the vector one and
+  the search's.
+- Dropping the accesses that can't matter leaves a full replay's count the same, with any fixes. The
+  causes are counted after that, and that they stay the same too is only tested.
+- A trace that's accepted frees only live blocks, and has every access inside its block.
+
+## What's checked at run time
+The search lays the heap out in parts, in a way that isn't proved. So each stopping point's parts
+are checked against a plain layout, and it gets a full replay unless they match. That check is
+proved. A fault in the search could mean poorer advice, a slower run or a panic, but not a wrong
+benefit or cost.
 
 ## What's only tested
-- The layout, the replay, the causes and the fights agree with a slow model on generated traces,
-  where live blocks are also aligned and never overlap.
-- Measuring a plan in parts agrees with a plain layout and a full replay, and so do the
-  recommendations.
-- The diagnosis on any number of cores agrees with a plain one, and is the same without the accesses
-  that are dropped because they can't matter.
+- On generated traces, the whole command prints the counts, benefits and costs that a slow model
+  gives. That covers the printing, and that the changes which remain are for the recommended fixes.
+- The addresses and the fights agree with that model.
+- The outcomes that the search chooses its plan by agree with a plain layout and a full replay.
 - The search isn't always optimal. No change to one tried label would improve its plan, and on 100
   small traces it saves at least 95% of what trying every plan for those labels does.
 - Reading a trace in pieces gives what reading it line by line does, or refuses the same line.
-- Printing the report. test/large.sh runs ten million accesses, and a million blocks.
+- Each kind of mistake in a trace is refused, with its line's number.
+- A run finishes without a panic. test/large.sh runs ten million accesses, and a million blocks.
