@@ -130,6 +130,23 @@ test "the report says when blamed labels weren't tried" with scenarios {
   })
 }
 
+// Only the last block of one turn and the first of the next are blamed, so c and d aren't.
+fn six_on_a_line() -> Text {
+  blocks = ["a", "b", "c", "d", "e", "f"].map(name => "alloc m {name} {name} 8 8\n").join("")
+  first_turn = "write 1 a 0 8\nwrite 1 c 0 8\nwrite 1 e 0 8\n"
+  second_turn = "write 2 b 0 8\nwrite 2 d 0 8\nwrite 2 f 0 8\n"
+  blocks + (first_turn + second_turn).repeat(5)
+}
+
+test "a fight that's hidden behind the blamed blocks is ended too" with scenarios {
+  with_tool(() => {
+    output = run_command("", input: six_on_a_line()).stdout
+    expect counts_under("Ownership changes that remain", output) == [0, 0, 0, 0]
+    expect run_command("--labels 4", input: six_on_a_line()).stdout
+      .ends_with("\nNot tried: 2 other blamed labels. Raise --labels to try more.\n")
+  })
+}
+
 test "a negative budget and a limit of no labels are refused" with scenarios {
   with_tool(() => {
     result = run_command("counters {each("--budget=-1", "--labels 0")}")
