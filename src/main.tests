@@ -2,7 +2,7 @@
 import server/scenarios { CommandResult, run_command, start_command, write_file }
 import ./heap { Remedy }
 import ./model
-import ./samples { Sample, all_accesses, generate_either, generate_server }
+import ./samples { Sample, all_accesses, generate_either, generate_server, generate_turns }
 
 const two_counters = """
   alloc main a counter 8
@@ -295,5 +295,20 @@ test "so it does on traces that lose quiet accesses and get several fixes" with 
     }
 
     expect telling >= 3
+  })
+}
+
+// Padding every label would leave no changes, and the default budget has room for that.
+test "no false sharing is left that the budget could end, unless it says to try more labels" (
+  seed: u64,
+) with scenarios {
+  sample = generate_turns(seed, 10)
+  labels = [2, 5, 10, 10][Int(seed % 4)]
+  with_tool(() => {
+    options = "--line-size {sample.line_size} --labels {labels}"
+    output = run_command(options, input: sample.text()).stdout
+    remedies = expect_true_advice(sample, 4096, output)
+    expect model.count_changes(sample, remedies) == 0
+      or (labels < sample.trace().labels.size and output.contains("Raise --labels"))
   })
 }

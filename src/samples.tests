@@ -84,6 +84,25 @@ pub fn generate_server(seed: u64) -> Sample {
   Sample { events, line_size: [1, 8, 16, 32, 64, 64, 64, 128, 4096][rng.below(9)] }
 }
 
+// Makes a trace of threads that take turns to go through their own blocks, so every change is due
+// to placement, and it can take many fixes to save any. It has no more than `labels` labels.
+pub fn generate_turns(seed: u64, labels: Int) -> Sample {
+  var rng = random.new(seed), events = List<Event>()
+  threads = rng.between(2, 3)
+  owners = List.filled_by(rng.between(2, 16), _ => rng.below(threads))
+  for _ in owners {
+    events.push(:alloc(0, rng.below(labels), [4, 4, 8, 24][rng.below(4)], 4))
+  }
+
+  for turn in 0..3 * threads {
+    for block, owner in owners {
+      if owner == turn % threads { events.push(:access(owner, block, 0, 4, block % 7 != 6)) }
+    }
+  }
+
+  Sample { events, line_size: [32, 64, 128][rng.below(3)] }
+}
+
 pub fn generate_either(seed: u64) -> Sample {
   if seed % 2 == 0 { generate(seed) } else { generate_server(seed) }
 }
