@@ -24,8 +24,10 @@
 - An access that spans several lines can change the owner of each.
 - Freeing a block doesn't release its lines, and a block in a reused slot counts as the same block
   when a cause is judged.
-- A label is only tried if it's blamed for placement, with no fixes or after some. Its benefit is the
-  fall in all ownership changes, whatever their causes.
+- A label is only tried if it's blamed for placement: with no fixes, after some, or once the labels
+  that were tried in vain are padded. So a recommended label may not be among those listed as blamed,
+  and "Not tried" can count such a label too.
+- A benefit is the fall in all ownership changes, whatever their causes.
 - Between plans that leave the same changes, the one with fewer fixes wins, and then the smaller.
 - A cost can be negative, if moving blocks closes gaps or lets slots be reused.
 - The report lists the ten worst labels and fights. Ties go to what came first in the trace. A

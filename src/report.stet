@@ -105,7 +105,7 @@ pub fn recommendations(
     return "\nNo recommendations: placement causes no changes.\n"
   }
 
-  untried = after.blame.count(((label, _)) => not proposal.tried.has(label))
+  untried = proposal.untried.size
   reminder = if untried == 0 {
     ""
   } else {

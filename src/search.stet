@@ -12,7 +12,13 @@ import ./traces { LabelId }
 pub type LabelLimit = Int where it >= 1, "must be at least 1"
 
 // The fixes are in the order that they were chosen, and the diagnosis is with all of them.
-pub data Proposal { fixes: List<Fix>, tried: List<LabelId>, diagnosis: Diagnosis }
+// `untried` has the blamed labels that a higher limit would try next.
+pub data Proposal {
+  fixes: List<Fix>,
+  tried: List<LabelId>,
+  untried: List<LabelId>,
+  diagnosis: Diagnosis,
+}
 
 // Fixes that fit in the budget, and what they were measured to do.
 type Plan { fixes: List<Fix>, outcome: Outcome }
@@ -43,27 +49,54 @@ pub fn propose(
     outcome: Outcome { changes: baseline.total(), heap_size: baseline_size },
   }
 
-  var diagnosis = take baseline
+  var diagnosis = take baseline, untried = search.untried_in(diagnosis)
   loop {
-    for (label, _) in diagnosis.blame {
-      if search.tried.size < label_limit { search.tried.push_unique(label) }
+    search.tried.extend(untried.first_items(label_limit - search.tried.size))
+    if search.tried.is_empty() { break }
+
+    suspects = search.suspects(best.fixes, diagnosis)
+    if search.improve(edit meter, best, suspects) is some(better) {
+      best = better
+      diagnosis = diagnose(trace, lay_out(trace, meter.line_size, best.fixes), cores)
+      untried = search.untried_in(diagnosis)
+      continue
     }
 
-    if search.tried.is_empty() { break }
-    best = search.improve(edit meter, best, diagnosis.blame) else break
-    diagnosis = diagnose(trace, lay_out(trace, meter.line_size, best.fixes), cores)
+    // A change is only blamed on two blocks, which can hide others that would fight in their place.
+    untried = search.untried_in(diagnosis)
+    if untried.is_empty() and not diagnosis.blame.is_empty() {
+      var padded = copy best.fixes
+      for label in suspects { padded = with_fix(padded, Fix { label, remedy: :pad }) }
+      untried = search.untried_in(diagnose(trace, lay_out(trace, meter.line_size, padded), cores))
+    }
+
+    if untried.is_empty() or search.tried.size == label_limit { break }
   }
 
-  Proposal { fixes: best.fixes, tried: search.tried, diagnosis }
+  Proposal { fixes: best.fixes, tried: search.tried, untried, diagnosis }
+}
+
+fn blamed_labels(diagnosis: Diagnosis) -> List<LabelId> {
+  diagnosis.blame.map(((label, _)) => label)
+}
+
+fn Search.untried_in(self, diagnosis: Diagnosis) -> List<LabelId> {
+  blamed_labels(diagnosis).filter(label => not @tried.has(label))
+}
+
+// Returns the tried labels that may still need moving: those that are blamed, the worst first, and
+// then the others that have no fix.
+fn Search.suspects(self, fixes: [Fix], diagnosis: Diagnosis) -> List<LabelId> {
+  blamed = blamed_labels(diagnosis).filter(label => @tried.has(label))
+  blamed + @tried.filter(label => not blamed.has(label) and fixes.all(fix => fix.label != label))
 }
 
 // Returns a better plan, if it can find one.
-fn Search.improve(self, edit meter: Meter, plan: Plan, blame: [(LabelId, Int)]) -> Plan? {
+fn Search.improve(self, edit meter: Meter, plan: Plan, suspects: [LabelId]) -> Plan? {
   var found = @climb(edit meter, plan)
   found.retain(other => other.rank() < plan.rank())
   if found.is_empty() {
-    worst = blame.map(((label, _)) => label).filter(label => @tried.has(label))
-    choices = group_changes(plan.fixes, worst)
+    choices = group_changes(plan.fixes, suspects)
     found = better_plans(plan, choices, meter.measure(choices, @max_size))
   }
 
