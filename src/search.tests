@@ -70,6 +70,12 @@ test "labels are moved together when moving any one saves nothing" {
   expect proposed(text, 1000) == "pad b, pad c"
 }
 
+test "a worse label that's too costly doesn't stop the others from being moved together" {
+  blocks = "alloc m a x 8\nalloc m b x 8\nalloc m c y 8\nalloc m d y 8\n"
+  writes = "write 1 a 0 8\nwrite 1 c 0 8\nwrite 2 b 0 8\nwrite 2 d 0 8\n".repeat(5)
+  expect proposed(fight("big", 40, 10) + blocks + writes, 1000) == "pad x, pad y"
+}
+
 test "conflicts over the same bytes get no fix, even if moving the block would save some" {
   // The block lies across two lines, and padding would put it in one.
   text = "alloc m gap x 56\nalloc m a y 16 8\n" + "write 1 a 0 16\nwrite 2 a 0 16\n".repeat(5)
