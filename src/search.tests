@@ -1,7 +1,7 @@
 import ./heap { LineSize }
 import ./measuring { measure }
 import ./model
-import ./samples { generate, parse }
+import ./samples { generate, generate_turns, parse }
 import ./traces { Trace }
 
 fn proposal_for(trace: Trace, line_size: LineSize, budget: Budget, limit: LabelLimit) -> Proposal {
@@ -105,6 +105,15 @@ test "by the model, the plan fits and no one change to it does better" (seed: u6
       }
     }
   }
+}
+
+// The costly labels fill whole lines of their own, and can be anywhere in the order of blame.
+test "labels that are too costly to fix leave only their own changes" (seed: u64, rounds: [u8; 2]) {
+  sample = generate_turns(seed, 6)
+  costly = fight("x", 128, 1 + rounds[0] % 8) + fight("y", 128, 1 + rounds[1] % 8)
+  (trace, line_size) = (parse(costly + sample.text()), sample.line_size)
+  fixes = proposal_for(trace, line_size, 32 * line_size, 8).fixes
+  expect measure(trace, line_size, fixes).changes == measure(parse(costly), line_size, []).changes
 }
 
 test "all of a plan is recommended" (seed: u64, budget: u8) {
