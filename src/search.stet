@@ -65,8 +65,7 @@ pub fn propose(
     // A change is only blamed on two blocks, which can hide others that would fight in their place.
     untried = search.untried_in(diagnosis)
     if untried.is_empty() and not diagnosis.blame.is_empty() {
-      var padded = copy best.fixes
-      for label in suspects { padded = with_fix(padded, Fix { label, remedy: :pad }) }
+      padded = with_fixes(best.fixes, suspects.map(label => Fix { label, remedy: :pad }))
       untried = search.untried_in(diagnose(trace, lay_out(trace, meter.line_size, padded), cores))
     }
 
@@ -96,7 +95,7 @@ fn Search.improve(self, edit meter: Meter, plan: Plan, suspects: [LabelId]) -> P
   var found = @climb(edit meter, plan)
   found.retain(other => other.rank() < plan.rank())
   if found.is_empty() {
-    choices = group_changes(plan.fixes, suspects)
+    choices = @group_changes(edit meter, plan.fixes, suspects)
     found = better_plans(plan, choices, meter.measure(choices, @max_size))
   }
 
@@ -140,7 +139,7 @@ fn price(from: Plan, to: Plan) -> F64 {
 fn single_changes(fixes: [Fix], labels: [LabelId]) -> List<List<Fix>> {
   var choices = List<List<Fix>>()
   for label in labels {
-    for remedy in Remedy.all { choices.push(with_fix(fixes, Fix { label, remedy })) }
+    for remedy in Remedy.all { choices.push(with_fixes(fixes, [Fix { label, remedy }])) }
   }
 
   for dropped in fixes { choices.push(fixes.filter(fix => fix != dropped)) }
@@ -150,26 +149,34 @@ fn single_changes(fixes: [Fix], labels: [LabelId]) -> List<List<Fix>> {
 
 // Lists the larger steps that are tried when no single change helps. If each thread writes two
 // blocks of a line, moving one block saves nothing, so the worst two, three or more labels are
-// moved together. Dropping the last few fixes is tried too, so that none of a plan's fixes is
-// wasted.
-fn group_changes(fixes: [Fix], worst: [LabelId]) -> List<List<Fix>> {
+// moved together, both with and without those that are too costly by themselves. Dropping the last
+// few fixes is tried too, so that none of a plan's fixes is wasted.
+fn Search.group_changes(
+  self,
+  edit meter: Meter,
+  fixes: [Fix],
+  worst: [LabelId],
+) -> List<List<Fix>> {
   var choices = List.filled_by(fixes.size, count => copy fixes[..count])
   for remedy in Remedy.all {
-    var group = copy fixes
-    for label in worst {
-      group = with_fix(group, Fix { label, remedy })
-      choices.push(group)
+    all = worst.map(label => Fix { label, remedy })
+    affordable =
+      all.filter(fix => meter.measure([with_fixes(fixes, [fix])], @max_size)[0] is not none)
+    for group in [all, affordable] {
+      for count in 1..=group.size { choices.push(with_fixes(fixes, group[..count])) }
     }
   }
 
   choices
 }
 
-fn with_fix(fixes: [Fix], added: Fix) -> List<Fix> {
+fn with_fixes(fixes: [Fix], added: [Fix]) -> List<Fix> {
   var changed = copy fixes
-  match fixes.find_where(fix => fix.label == added.label) {
-    some(at) => changed[at] = added
-    none => changed.push(added)
+  for fix in added {
+    match changed.find_where(other => other.label == fix.label) {
+      some(at) => changed[at] = fix
+      none => changed.push(fix)
+    }
   }
 
   changed
