@@ -1,6 +1,7 @@
 import ./heap { Remedy }
 import ./probes
 import ./samples { generate_either, generate_server, parse, random_fixes }
+import ./scanning { KnownNames }
 
 fn expect_same_as_plain(edit meter: Meter, plans: [List<Fix>], max_size: Int) {
   expected = plans.map(fixes => {
@@ -114,6 +115,28 @@ test "a trace that's too large for probes, in any way, is measured plainly" {
   expect_same_as_plain(edit meter, plans, Int.max_value())
   expect_same_as_plain(edit meter, plans, measure(trace, 64, []).heap_size)
   expect meter.confirm(plans) == plans.map(fixes => measure(trace, 64, fixes))
+}
+
+// Reads 120,000 short accesses in 12 pieces, of which one also has the `extra` lines.
+fn expect_no_full_replay(extra: Str, position: Int) {
+  var reader = traces.Reader.new()
+  blocks = "alloc t a x 4 4\nalloc t b y 4 4\nalloc t big z 2000000\n"
+  reader.add_piece(scanning.scan(blocks, KnownNames {}))
+  writes = "write 1 a 0 4\nwrite 2 b 0 4\n".repeat(5000)
+  for at in 0..12 {
+    reader.add_piece(
+      scanning.scan(if at == position { writes + extra } else { writes }, KnownNames {})
+    )
+  }
+
+  trace = reader.finish()
+  var meter = Meter.new(trace, 8)
+  expect_same_as_plain(edit meter, [[], [Fix { label: 0, remedy: :pad }]], Int.max_value())
+  expect meter.whole_plans.is_empty()
+}
+
+test "one long write in a long trace doesn't give every plan a full replay" {
+  expect_no_full_replay("write 1 big 0 2000000\n", 0)
 }
 
 test "owners carry over from one part of a long trace to the next" {
