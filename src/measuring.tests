@@ -139,6 +139,12 @@ test "one long write in a long trace doesn't give every plan a full replay" {
   expect_no_full_replay("write 1 big 0 2000000\n", 0)
 }
 
+test "nor does a burst of them, wherever it comes and however it's divided" {
+  set_time_limit(120s)
+  count = each(2, 100, 5000)
+  expect_no_full_replay("write 1 big 0 {2_000_000 / count}\n".repeat(count), each(0, 6, 11))
+}
+
 test "owners carry over from one part of a long trace to the next" {
   trace = parse("alloc t a x 8\nalloc t b y 8\n" + "write 1 a 0 8\nread 2 b 0 8\n".repeat(33_000))
   var meter = Meter.new(trace, 64)
