@@ -17,6 +17,9 @@ const chunks_per_part = 6
 // If accesses span more lines than this on average, the plain replay takes far less memory.
 const max_extra_probes = 3
 
+// That average is taken over at least this many accesses, since a short trace has memory to spare.
+const min_accesses_per_part = 1 << 16
+
 // Traffic is estimated from about this many accesses.
 const sample_size = 1 << 13
 
@@ -60,6 +63,7 @@ pub fn divide(trace: Trace, line_size: LineSize, movable: [LabelId]) -> List<Zon
 
   if trace.threads.size > probes.max_threads { return none }
   if trace.requests.any(request => max(request.size, request.alignment) >= 1 << 30) { return none }
+  if spans_too_many_lines(trace, line_size) { return none }
 
   var positions = List<Int?>.filled(trace.labels.size, none)
   for position, label in movable { positions[label] = position }
@@ -67,17 +71,25 @@ pub fn divide(trace: Trace, line_size: LineSize, movable: [LabelId]) -> List<Zon
   var zones = choose_zones(trace, line_size, positions)
   zones.parallel_each((_, edit zone) => zone.add_events(trace, line_size, positions))
 
-  made = try make_all_probes(trace, line_size, zones)
+  made = make_all_probes(trace, line_size, zones)
   for at, parts in take made { zones[at].probes = parts }
 
   zones
 }
 
-// Returns each zone's probes, or none if there would be too many.
-fn make_all_probes(trace: Trace, line_size: LineSize, zones: [Zone]) -> List<List<Probes>>? {
-  claim if result is some(made) {
-    are_made(made, zones, accesses_in(trace.chunks), trace, line_size)
-  }
+fn spans_too_many_lines(trace: Trace, line_size: LineSize) -> Bool {
+  shift = line_size.trailing_zeros()
+  extra = parallel.map(trace.chunks, chunk => {
+    chunk.packed.sum(packed => i128(chunk.unpack(packed).size >> shift))
+  })
+
+  parts = trace.chunks.size.ceil_div(chunks_per_part)
+  extra.sum() > max_extra_probes * max(trace.access_count, min_accesses_per_part * parts)
+}
+
+// Returns each zone's probes.
+fn make_all_probes(trace: Trace, line_size: LineSize, zones: [Zone]) -> List<List<Probes>> {
+  claim are_made(result, zones, accesses_in(trace.chunks), trace, line_size)
 
   (routes, chunks) = (route_blocks(trace, line_size, zones), trace.chunks[..])
   parts = parallel.filled_by(chunks.size.ceil_div(chunks_per_part), at => {
@@ -98,7 +110,7 @@ fn make_all_probes(trace: Trace, line_size: LineSize, zones: [Zone]) -> List<Lis
 
     spec end = min(done + chunks_per_part, chunks.size)
     prove accesses_in(chunks[..end]) == accesses_in(chunks[..done]) + accesses_in(chunks[done..end])
-    push_each(edit made, take part else return none)
+    push_each(edit made, take part)
   }
 
   made
@@ -332,24 +344,21 @@ fn add_routes(
   }
 }
 
-// Returns the probes for each zone, or none if there would be too many.
+// Returns the probes for each zone.
 simd fn make_probes(
   trace: Trace,
   chunks: [Chunk],
   line_size: LineSize,
   zones: [Zone],
   routes: [Route],
-) -> List<Probes>? {
+) -> List<Probes> {
   proved require are_routes(routes, zones, trace, line_size)
-  claim if result is some(made) {
-    made.size == zones.size and every at, zone in zones {
-      made[at].all() == zone.members().probes_in(accesses_in(chunks), trace, line_size)
-    }
+  claim result.size == zones.size and every at, zone in zones {
+    result[at].all() == zone.members().probes_in(accesses_in(chunks), trace, line_size)
   }
 
   count = chunks.sum(chunk => chunk.packed.size)
   var builders = zones.map(zone => Builder.new(if zone.is_busy { count } else { 0 }))
-  var allowance = max_extra_probes * max(count, 1 << 16)
   renumbering = zones.map(zone => zone.renumbering())
   spec var done = accesses_in(chunks[..0])
   for number, chunk in chunks {
@@ -362,19 +371,7 @@ simd fn make_probes(
 
       chunk.packed.prefetch(at + accesses.prefetch_distance)
       access = chunk.unpack(packed)
-      if not add_probes(
-        edit builders,
-        access,
-        trace,
-        line_size,
-        zones,
-        routes,
-        renumbering,
-        edit allowance,
-      ) {
-        return none
-      }
-
+      add_probes(edit builders, access, trace, line_size, zones, routes, renumbering)
       spec done += [access]
     }
   }
@@ -385,7 +382,6 @@ simd fn make_probes(
 // Adding this to one of a zone's own blocks gives its number there.
 fn Zone.renumbering(self) -> u32 { u32.wrap(@guests.size -% @first) }
 
-// Returns false if the access takes more than the `allowance` of extra probes.
 inline fn add_probes(
   edit builders: [Builder],
   access: Access,
@@ -394,13 +390,10 @@ inline fn add_probes(
   zones: [Zone],
   routes: [Route],
   renumbering: [u32],
-  edit allowance: Int,
-) -> Bool {
+) {
   proved require are_routes(routes, zones, trace, line_size) and builders.size == zones.size
   proved require renumbering == zones.map(zone => zone.renumbering())
-  claim if result {
-    are_added(old builders, builders, zones, zones.size, access, trace, line_size)
-  }
+  claim are_added(old builders, builders, zones, zones.size, access, trace, line_size)
 
   route = routes[access.block]
   proof routes_find_the_members(routes, zones, trace, line_size, access.block)
@@ -410,11 +403,9 @@ inline fn add_probes(
   offset = probes.align(access.offset, route.shift)
   if (offset == probes.align(last, route.shift)) & (route.last_zone == route.zone) {
     builders[route.zone].add(block, u32(offset), action)
-    return true
+    return
   }
 
-  allowance -= access.size >> line_size.trailing_zeros()
-  if allowance < 0 { return false }
   builders[route.zone].add_range(block, access.offset, last, route.shift, line_size, action)
   for later in Int(route.zone) + 1..Int(route.last_zone) + 1 {
     invariant are_added(old builders, builders, zones, later, access, trace, line_size)
@@ -432,6 +423,4 @@ inline fn add_probes(
       )
     }
   }
-
-  true
 }
