@@ -128,6 +128,10 @@ test "the quick scan takes no line that the Reader would refuse, or read in anot
   expect_same_as_plain("alloc 1 a x 8\nalloc 1 b x 8\nfree b\n{filler}{line}\n{filler}", 250)
 }
 
+test "a byte order mark is only skipped at the start of the trace, and not of each piece" {
+  expect_same_as_plain("\u{feff}alloc 1 a x 8\n\u{feff}read 1 a 0 8\n", each(1, 7, 17))
+}
+
 test "lines may be very short or very long, and there may be more threads than pack" {
   threads = List.filled_by(520, thread => "write {thread} a 0 8\n").join("")
   body = each("\n".repeat(3000), "#{"x".repeat(3000)}\n", threads.repeat(3))

@@ -91,6 +91,16 @@ test "the line size decides which blocks are neighbors" with scenarios {
   })
 }
 
+test "the middle of a private block counts, if it shares a line of the size that was asked for"
+    with scenarios {
+  with_tool(() => {
+    size = 1 << each(2..=12)
+    input = "alloc m a x {size - 1} 1\nalloc m b y 1 1\nwrite 1 a {size / 2} 1\nwrite 2 b 0 1\n"
+    output = run_command("--line-size {size}", input: input).stdout
+    expect counts_under("Ownership changes\n", output) == [1, 0, 0, 1]
+  })
+}
+
 test "a fix that's one byte over the budget isn't recommended" with scenarios {
   with_tool(() => {
     expect run_command("counters --budget {each(104, Int.max_value())}").stdout
@@ -257,6 +267,31 @@ fn expect_true_advice(sample: Sample, budget: Int, output: Str) -> Map<Int, Reme
   remedies
 }
 
+// Checks which blocks and labels are named, for how many changes, and in what order.
+fn expect_true_blame(sample: Sample, causes: model.Causes, output: Str) {
+  var names = List<Text>(), labels = List<Int>(), blamed = Map<Int, Int>()
+  for at, event in sample.events {
+    :alloc(_, label, _, _) = event else continue
+    names.push("b{labels.size}@{at + 1} ({label})")
+    labels.push(label)
+    blamed[label] = 0
+  }
+
+  for (first, second), changes in causes.pairs {
+    for label in Set.of([labels[first], labels[second]]) { blamed[label] += changes }
+  }
+
+  fights = causes.pairs.entry_list().sorted_by(pair => (-pair.value, pair.key))
+  fight_rows = rows_under("Blocks that fight", output).filter(row => row[0] != "changes")
+  expect fight_rows.map(row => (number_in(row[0]), row[2], row[4]))
+    == fights.first_items(10).map(pair => (pair.value, names[pair.key.0], names[pair.key.1]))
+
+  worst = blamed.entry_list().filter(label => label.value > 0).sorted_by(label => -label.value)
+  label_rows = rows_under("Labels blamed", output).filter(row => row[0] != "changes")
+  expect label_rows.map(row => (number_in(row[0]), number_in(row[1])))
+    == worst.first_items(10).map(label => (label.value, label.key))
+}
+
 // Runs the whole command, and returns how many fixes it recommends.
 fn expect_true_report(sample: Sample, budget: Int, labels: Int) -> Int {
   options = "--budget {budget} --line-size {sample.line_size} --labels {labels}"
@@ -266,11 +301,7 @@ fn expect_true_report(sample: Sample, budget: Int, labels: Int) -> Int {
   (output, causes) = (result.stdout, model.causes(sample, Map()))
   expect output.contains("Heap: {model.lay_out(sample, Map()).size.with_commas()} byte")
   expect counts_under("Ownership changes\n", output) == counts_of(causes)
-
-  fights = rows_under("Blocks that fight", output).filter(row => row[0] != "changes")
-  expect fights.map(row => number_in(row[0]))
-    == causes.pairs.values().sorted().reversed().first_items(10)
-
+  expect_true_blame(sample, causes, output)
   expect_true_advice(sample, budget, output).size
 }
 

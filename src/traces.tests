@@ -69,7 +69,10 @@ test problem_in {
   "alloc t b x 9223372036854775807 4611686018427387904" => :heap_too_large
 }
 
-expect problem_in(concat(["alloc t b ", [u8(0xff)], " 8"])) == :not_utf8
+test "each kind of name has to be UTF-8" {
+  line = each("alloc ? b x 8", "alloc t ? x 8", "alloc t b ? 8", "read ? a 0 1")
+  expect problem_in(line.bytes.replace("?", [u8(0xff)])) == :not_utf8
+}
 
 test "a freed block can't be used or freed again" {
   expect parse("alloc t a x 8\nfree a\n{each("read t a 0 1", "free a")}") fails BadLine {
