@@ -1,6 +1,10 @@
 # Notes
 
 ## Open questions about the spec
+- **How large can one access be?** There's no limit here, and a replay visits each line of it, so one
+  access of many gigabytes can use up the memory (README.md has figures). The alternatives are to
+  refuse accesses over some size, or to replay runs of lines together, which means new replays and
+  proofs.
 - **Does a recommendation have to help by itself?** Here each one is measured on top of those that
   are listed before it, so the benefits and the costs add up, and a user can stop after any of them.
   One that's applied out of order may help more, less or not at all.
@@ -25,8 +29,8 @@
 - Freeing a block doesn't release its lines, and a block in a reused slot counts as the same block
   when a cause is judged.
 - A label is only tried if it's blamed for placement: with no fixes, after some, or once the labels
-  that were tried in vain are padded. So a recommended label may not be among those listed as blamed,
-  and "Not tried" can count such a label too.
+  that were tried in vain are padded. So a recommended label may not be among those listed as
+  blamed, and "Not tried" can count such a label too.
 - A benefit is the fall in all ownership changes, whatever their causes.
 - Between plans that leave the same changes, the one with fewer fixes wins, and then the smaller.
 - A cost can be negative, if moving blocks closes gaps or lets slots be reused.

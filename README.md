@@ -46,7 +46,7 @@ Ownership changes that remain
 
 `lock@4` is the block that line 4 of the trace allocates. Each recommendation is measured on top of
 those above it, so apply them in order, and stop wherever you like. A row marked `with` belongs to
-the recommendation above it, which needs both.
+the recommendation above it, whose benefit and cost are for all of its rows together.
 
 | Option | Default | Meaning |
 |-|-|-|
@@ -99,18 +99,25 @@ With `--budget 65536`, a whole run over that file takes this on four cores:
 The search is fast because a plan's changes are a sum over parts of the heap, and each arrangement
 of a part is only replayed once. These traces get less from that, with the same answers:
 - The oldest block that's freed makes one part with all that were allocated after it. If it's one of
-  the first, a run takes about three times as long.
-- With a heap of many gigabytes that's barely touched, accesses of many lines each, or over 32,767
-  threads, every plan gets a full replay. That can take twenty times as long.
+  the first, a run takes three to five times as long.
+- With a block or an alignment of 1 GiB or more, a heap of many gigabytes that's barely touched,
+  accesses that span many lines on average, or over 32,767 threads, every plan gets a full replay.
+  That can take twenty times as long.
 - If a pool is recommended, or a block is aligned to more than a line, each stopping point may get a
   full replay. That adds about a sixth to a run, or a third with over 126 threads.
 - A million blocks used at random take about 3.5 s and 350 MB for three million accesses.
 
+Time and memory also grow with the lines that are touched, however short the trace is. One write of
+1 GiB takes 2 s and 500 MB. If another thread reads it, and there are labels to try, that becomes
+nearly a minute and 3.6 GB. With `--line-size 4096`, each line that changes its owner takes 5 to
+33 KB.
+
 A pipe is read in pieces of 256 KB, so a mistake may only be reported once more of it has come.
 
 ## What's proved
-These are about the trace as it was read, and the numbers that are passed to the report, in a run
-that finishes. src/replay.stet defines a full replay, and src/judging.stet the causes.
+These are about the trace as it was read, and each stage's answer, in a run that finishes. That
+src/main.stet gives every stage your budget and line size, and passes their answers to the report,
+is only tested. src/replay.stet defines a full replay, and src/judging.stet the causes.
 
 **The recommendations**
 - Each one's benefit and cost are what a layout and a full replay give, on top of those before it.
@@ -126,7 +133,8 @@ that finishes. src/replay.stet defines a full replay, and src/judging.stet the c
 
 **The heap and the replay**
 - With any fixes, every block is aligned and inside the heap, and no two live blocks overlap. Which
-  address a block gets, and so the heap's exact size, is only tested.
+  address a block gets is only tested, and so are the heap's exact size, and that a remedy pads or
+  pools as it says.
 - Every form of the ownership rule follows the model: the plain one, the table, the vector one and
   the search's.
 - Dropping the accesses that can't matter leaves a full replay's count the same, with any fixes. The
@@ -141,11 +149,14 @@ benefit or cost.
 
 ## What's only tested
 - On generated traces, the whole command prints the counts, benefits and costs that a slow model
-  gives. That covers the printing, and that the changes which remain are for the recommended fixes.
+  gives, and blames the same blocks and labels. That covers the printing, and that the changes which
+  remain are for the recommended fixes.
 - The addresses and the fights agree with that model.
 - The outcomes that the search chooses its plan by agree with a plain layout and a full replay.
 - The search isn't always optimal. No change to one tried label would improve its plan, and on 100
   small traces it saves at least 95% of what trying every plan for those labels does.
+- If each block has one thread, and the budget has room to pad them all, the advice leaves no
+  changes, or else says to raise `--labels`. No proof says that any advice is found.
 - Reading a trace in pieces gives what reading it line by line does, or refuses the same line.
 - Each kind of mistake in a trace is refused, with its line's number.
 - A run finishes without a panic. test/large.sh runs ten million accesses, and a million blocks.
