@@ -80,3 +80,10 @@ test "a freed block can't be used or freed again" {
     problem: :not_live,
   }
 }
+
+test "an access of 64 GiB is refused" {
+  expect parse("alloc main buf buffer 68719476736\nwrite main buf 0 68719476736\n") fails BadLine {
+    line_number: 2,
+    ..,
+  }
+}
