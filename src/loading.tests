@@ -137,3 +137,40 @@ test "lines may be very short or very long, and there may be more threads than p
   body = each("\n".repeat(3000), "#{"x".repeat(3000)}\n", threads.repeat(3))
   expect_same_as_plain("alloc 1 a x 8\n{body}read 1 a 0 8", 500)
 }
+
+// Makes a trace whose large accesses often end within a byte or two of the limit, and returns the
+// first line that's a mistake, by README.md's rules.
+fn trace_with_large_accesses(edit rng: random.Rng) -> (Text, Int?) {
+  (large, limit) = (16_777_216, 2_147_483_648)
+  var lines = List.filled_by(3, block => "alloc main b{block} buffer {1 << 40}")
+  var total = 0, mistakes = List<Int>()
+  for _ in 0..rng.below(40) {
+    (thread, block, choice) = (rng.below(3), rng.below(3), rng.below(50))
+    if choice == 0 {
+      lines.push("free nothing")
+      mistakes.push(lines.size)
+    } else if choice < 8 {
+      lines.extend(["free b{block}", "alloc t{thread} b{block} l{thread} {1 << 40}"])
+    } else {
+      left = max(limit - total, 0)
+      size = [8, large, large, large + 1, left / 3, max(left - large - 1, 0), left, left + 1][
+        rng.below(if rng.chance(0.2) { 8 } else { 6 })
+      ]
+      lines.push("{["read", "write"][rng.below(2)]} t{thread} b{block} {rng.below(9)} {size}")
+      if size > large { total += size }
+      if total > limit { mistakes.push(lines.size) }
+    }
+  }
+
+  (lines.join("\n"), mistakes.first())
+}
+
+test "a trace is refused just where its large accesses pass the limit, or at an earlier mistake" (
+  seed: u64,
+) {
+  var rng = random.new(seed)
+  (text, mistake) = trace_with_large_accesses(edit rng)
+  loaded = contents(parse(text)) catch bad { :refused(bad) }
+  expect (if loaded is :refused(bad) { bad.line_number } else { none }) == mistake
+  expect_same_as_plain(text, [7, 100, 700][rng.below(3)])
+}
