@@ -1,19 +1,7 @@
 # Notes
 
 ## Open questions about the spec
-- **How large can one access be?** There's no limit here, and a replay visits each line of it, so one
-  access of many gigabytes can use up the memory (README.md has figures). The alternatives are to
-  refuse accesses over some size, or to replay runs of lines together, which means new replays and
-  proofs.
-- **Does a recommendation have to help by itself?** Here each one is measured on top of those that
-  are listed before it, so the benefits and the costs add up, and a user can stop after any of them.
-  One that's applied out of order may help more, less or not at all.
-- **Do reads change a line's ownership?** The spec speaks of writes, and of accesses. Here a read
-  counts if it takes a line that another thread has written, since that stalls a processor too.
-- **Is reused memory "the same bytes"?** Here it is: bytes are the heap's, so a thread that gets a
-  block which another thread wrote and freed is never blamed on placement for those bytes.
-- **Which allocator is meant?** The spec names none, and gives no trace format. README.md has the
-  ones that were chosen.
+None.
 
 ## Rules that must always hold
 1. A conflict over the same bytes is counted separately, and is never blamed on placement.
@@ -22,12 +10,16 @@
 4. The benefit and the cost that I'm shown are the ones that a replay and a layout measure.
 5. No two live blocks overlap in the heap, and each is aligned as it asked to be.
 6. A trace with a mistake in it is refused, with the line's number, and gets no advice.
+7. A trace whose large accesses pass the limit is refused at the line that passes it, from a file or
+   a pipe, before any replay.
 
 ## Other rules
 - A block of no bytes still takes one. An access of no bytes is checked, and then isn't counted.
+- An access that's outside its block is refused for that, even if it also passes the limit on large
+  accesses.
 - An access that spans several lines can change the owner of each.
-- Freeing a block doesn't release its lines, and a block in a reused slot counts as the same block
-  when a cause is judged.
+- Freeing a block doesn't release its lines. When a cause is judged, a block in a reused slot counts
+  as the same block, and its bytes as the same bytes.
 - A label is only tried if it's blamed for placement: with no fixes, after some, or once the labels
   that were tried in vain are padded. So a recommended label may not be among those listed as
   blamed, and "Not tried" can count such a label too.

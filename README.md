@@ -70,6 +70,12 @@ Threads, blocks and labels are named by any word, such as a thread id, a pointer
 block's name can be used again once it's freed. Numbers are decimal bytes, and the alignment is a
 power of two, 16 by default. An access has to be inside a live block.
 
+A read or write of over 16,777,216 bytes is *large*. The sizes of a trace's large accesses may add
+up to 2,147,483,648 bytes, whatever their threads and blocks, and whatever the options. A free gives
+nothing back. The access that passes this limit is a mistake, so shorten such accesses or leave them
+out. Smaller accesses have no limit, and can still touch more lines than memory holds. Of several
+mistakes, the earliest is reported.
+
 ## The model
 **The heap** puts each block at the next aligned address, or in the latest freed slot of the same
 size and alignment. A real allocator may choose other neighbors. A label can get one remedy:
@@ -158,5 +164,6 @@ benefit or cost.
 - If each block has one thread, and the budget has room to pad them all, the advice leaves no
   changes, or else says to raise `--labels`. No proof says that any advice is found.
 - Reading a trace in pieces gives what reading it line by line does, or refuses the same line.
-- Each kind of mistake in a trace is refused, with its line's number.
+- Each kind of mistake in a trace is refused, with its line's number. That includes the limit on
+  large accesses, on generated traces, from a file and from a pipe.
 - A run finishes without a panic. test/large.sh runs ten million accesses, and a million blocks.

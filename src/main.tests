@@ -171,6 +171,46 @@ test "a bad trace gets its line's number, and no report" with scenarios {
   })
 }
 
+test "the access that passes the limit on large ones is refused, with the limit and what to do"
+    with scenarios {
+  with_tool(() => {
+    (options, input, line) = each(
+      ("", "alloc main buf buffer 68719476736\nwrite main buf 0 68719476736\n", 2),
+      (
+        "",
+        "alloc main buf buffer 134217728 64\n"
+          + "write main buf 0 134217728\n".repeat(16)
+          + "read w1 buf 0 16777217\n",
+        18,
+      ),
+      (
+        "--line-size 128",
+        "# one buffer after another\nalloc w1 a buffer 1073741824\nwrite w1 a 0 1073741824\n"
+          + "free a\nalloc w2 b scratch 1073741825\nread w2 b 0 1073741825\nfree nothing\n",
+        6,
+      ),
+    )
+
+    expected = CommandResult {
+      exit_code: 1,
+      stderr: "falseshare: line {line}: accesses of over 16,777,216 bytes add up to more than "
+        + "2,147,483,648 bytes, so shorten them or leave them out\n",
+    }
+
+    write_file("large", input)
+    expect run_command(options, input: input) == expected
+    expect run_command("{options} large") == expected
+  })
+}
+
+test "a mistake before that access is reported first" with scenarios {
+  with_tool(() => {
+    input = "alloc main buf buffer 4294967296\nwrite main gone 0 8\nwrite main buf 0 4294967296\n"
+    expect run_command("", input: input)
+      == CommandResult { exit_code: 1, stderr: "falseshare: line 2: no live block has this name\n" }
+  })
+}
+
 // With a pool per thread, each of these alignments leaves two gaps.
 test "a trace whose pools would overflow the heap is refused, and one at the limit isn't"
     with scenarios {

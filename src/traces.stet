@@ -15,6 +15,10 @@ pub const default_alignment = 16  // What malloc gives on 64-bit systems.
 const max_total_bytes = 1 << 62
 const max_total_alignment = 3 << 60
 
+// A replay visits each line of an access, so a few large ones could use up the memory.
+const max_small_access = 1 << 24
+const max_large_bytes = 1 << 31
+
 const prefetch_distance = 24
 
 // Indexes into a Trace's lists.
@@ -186,6 +190,7 @@ pub table Problem | message: Str {
   outside_block   | "the access goes past the end of its block"
   heap_too_large  | "the blocks' sizes and alignments add up to more than 2^62 bytes"
   too_aligned     | "the blocks' alignments add up to more than 3 * 2^60 bytes"
+  too_many_bytes  | "accesses of over 16,777,216 bytes add up to more than 2,147,483,648 bytes, so shorten them or leave them out"
 }
 
 pub data BadLine { line_number: Int, problem: Problem }
@@ -201,6 +206,7 @@ pub type Reader {
   pub readonly line_number: Int = 0,
   total_bytes: Int = 0,
   total_alignment: Int = 0,
+  large_bytes: Int = 0,  // the sizes of the large accesses so far
   label_names: Names = Names.new(),
   thread_names: Names = Names.new(),
   request_ids: Map<Request, RequestId> = Map(),
@@ -377,11 +383,20 @@ fn Reader.add_event(edit self, kind: [u8], fields: [[u8]]) -> Access? {
   none
 }
 
-fn Reader.access(self, action: Action, name: NameId, offset: Int, size: Int) -> Access? {
+// Every large access comes here, since none fits in a Packed.
+fn Reader.access(edit self, action: Action, name: NameId, offset: Int, size: Int) -> Access? {
   require offset >= 0
 
-  // An access is refused just when its block isn't live, or ends before it does.
-  claim fails == (@live[name] == not_live or offset + size > @live[name].size)
+  // An access is refused just when its block isn't live or ends before it does, or when it's large
+  // and takes the large ones past their limit.
+  claim fails
+    == (@live[name] == not_live
+      or offset + size > @live[name].size
+      or (size > 16_777_216 and old @large_bytes + size > 2_147_483_648))
+  claim if succeeds {
+    @large_bytes == old @large_bytes + if size > 16_777_216 { size } else { 0 }
+  }
+
   claim if succeeds and result is some(access) {
     is_inside(access, @trace.blocks, @trace.requests) and is_live(@trace.heap_events, access.block)
   }
@@ -389,6 +404,11 @@ fn Reader.access(self, action: Action, name: NameId, offset: Int, size: Int) -> 
   block = @live[name]
   if block == not_live { fail Problem.not_live }
   if offset > block.size - size { fail Problem.outside_block }
+  if size > max_small_access {
+    if size > max_large_bytes - @large_bytes { fail Problem.too_many_bytes }
+    @large_bytes += size
+  }
+
   if size > 0 { Access { block: block.id, action, offset, size } } else { none }
 }
 

@@ -63,6 +63,7 @@ test problem_in {
   "free b"                          => :not_live
   "write t a 1 8"                   => :outside_block
   "write t a 9 0"                   => :outside_block
+  "write t a 0 4294967296"          => :outside_block
   "write t a 9223372036854775807 9223372036854775807" => :outside_block
   "alloc t b x 4611686018427387864" => none
   "alloc t b x 4611686018427387865" => :heap_too_large
@@ -84,6 +85,6 @@ test "a freed block can't be used or freed again" {
 test "an access of 64 GiB is refused" {
   expect parse("alloc main buf buffer 68719476736\nwrite main buf 0 68719476736\n") fails BadLine {
     line_number: 2,
-    ..,
+    problem: :too_many_bytes,
   }
 }

@@ -46,3 +46,22 @@ awk 'BEGIN {
 }' | "$PROGRAM" --budget 0 > out
 expect_line 'Blocks that fight over a line \(the worst 10 of 750,000\)'
 expect_line '1\. +750,000 +0  node +a pool per thread'
+
+# Large accesses that add up to just the limit, and then one that isn't large.
+awk 'BEGIN {
+  print "alloc main buf buffer 134217728 64"
+  for (n = 0; n < 16; n++) print "write main buf 0 134217728"
+  print "read w1 buf 0 16777216"
+}' | "$PROGRAM" --line-size 1024 > out
+cmp - out <<'END'
+Trace: 17 accesses, 1 block, 1 label, 2 threads
+Heap: 134,217,728 bytes, in 1024-byte lines
+
+Ownership changes
+       0  placement: separate blocks on one line
+       0  different bytes of one block
+  16,384  the same bytes
+  16,384  in all
+
+No recommendations: placement causes no changes.
+END
