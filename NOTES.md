@@ -12,6 +12,7 @@ None.
 6. A trace with a mistake in it is refused, with the line's number, and gets no advice.
 7. A trace whose large accesses pass the limit is refused at the line that passes it, from a file or
    a pipe, before any replay.
+8. The changes that I'm told remain are those of the recommended fixes.
 
 ## Other rules
 - A block of no bytes still takes one. An access of no bytes is checked, and then isn't counted.

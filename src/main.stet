@@ -11,7 +11,7 @@ import ./heap { LineSize, lay_out }
 import ./loading
 import ./measuring { Meter }
 import ./report
-import ./search { LabelLimit }
+import ./search { LabelLimit, Proposal }
 import ./traces { BadLine, Trace }
 
 // For a shorter trace, starting the other cores takes longer than they save.
@@ -40,6 +40,12 @@ fn analyze(trace: Trace, options: Options, core_count: Int) -> Text {
 
   var meter = Meter.new(trace, line_size)
   proposal = search.propose(edit meter, budget, options.labels, before, heap_size, core_count)
+  findings + advise(edit meter, budget, proposal, core_count)
+}
+
+// Words the advice for any proposal, even one with fixes that don't fit or don't help.
+fn advise(edit meter: Meter, budget: Budget, proposal: Proposal, core_count: Int) -> Text {
+  (trace, line_size) = (meter.trace, meter.line_size)
   steps = advice.recommend(edit meter, budget, proposal.fixes)
   recommended = proposal.fixes[..advice.fix_count(steps)]
   after = if recommended.size == proposal.fixes.size {
@@ -48,7 +54,7 @@ fn analyze(trace: Trace, options: Options, core_count: Int) -> Text {
     diagnose(trace, lay_out(trace, line_size, recommended), core_count)
   }
 
-  findings + report.recommendations(trace, budget, proposal, steps, after)
+  report.recommendations(trace, budget, proposal, steps, after)
 }
 
 fn report_error(exit_code: u8, message: Str) -> u8 {

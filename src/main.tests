@@ -1,6 +1,6 @@
 // These tests run the real main on a simulated machine.
 import server/scenarios { CommandResult, run_command, start_command, write_file }
-import ./heap { Remedy }
+import ./heap { Fix, Remedy }
 import ./model
 import ./samples { Sample, all_accesses, generate_either, generate_server, generate_turns }
 
@@ -250,6 +250,66 @@ test "a reader that goes away ends the tool with 141" with scenarios {
   })
 }
 
+fn advice_for(trace: Trace, line_size: LineSize, budget: Budget, fixes: [Fix]) -> Text {
+  proposal = Proposal {
+    fixes,
+    tried: List.filled_by(trace.labels.size, label => u32(label)),
+    untried: [],
+    diagnosis: diagnose(trace, lay_out(trace, line_size, fixes)),
+  }
+
+  var meter = Meter.new(trace, line_size)
+  advise(edit meter, budget, proposal, 1)
+}
+
+test "the changes that remain are for the fix that fits, even if two are proposed" with scenarios {
+  input = "alloc main a hits 8 64\nalloc main b hits 8\n"
+    + "alloc main c misses 8 64\nalloc main d misses 8\n"
+    + "write w1 a 0 8\nwrite w2 b 0 8\n".repeat(3)
+    + "write w1 c 0 8\nwrite w2 d 0 8\n".repeat(2)
+  findings = """
+    Trace: 10 accesses, 4 blocks, 2 labels, 3 threads
+    Heap: 88 bytes, in 64-byte lines
+
+    Ownership changes
+      8  placement: separate blocks on one line
+      0  different bytes of one block
+      0  the same bytes
+      8  in all
+
+    Labels blamed for placement
+      changes  label
+            5  hits
+            3  misses
+
+    Blocks that fight over a line
+      changes  line  block         thread  block         thread
+            5  0x0   a@1 (hits)    w1      b@2 (hits)    w2
+            3  0x40  c@3 (misses)  w1      d@4 (misses)  w2
+
+    """
+  expected = """
+
+    Recommendations, in order, within 64 extra bytes
+          changes saved  extra bytes  label   remedy
+      1.              5           64  hits    pad to whole lines
+                      5           64  in all
+
+    Ownership changes that remain
+      3  placement: separate blocks on one line
+      0  different bytes of one block
+      0  the same bytes
+      3  in all
+
+    """
+
+  both = [Fix { label: 0, remedy: :pad }, Fix { label: 1, remedy: :pad }]
+  expect advice_for(samples.parse(input), 64, 64, both) == expected
+  with_tool(() => {
+    expect run_command("--budget 64", input: input) == CommandResult { stdout: findings + expected }
+  })
+}
+
 // Returns the cells of each row of a section, or no rows if the report doesn't have it.
 fn rows_under(title: Str, output: Str) -> List<List<Text>> {
   section = output.split_text("\n\n").first_where(part => part.starts_with(title)) else return []
@@ -351,6 +411,13 @@ test "the model bears out the printed counts, benefits and costs" (seed: u64, li
   with_tool(() => {
     _ = expect_true_report(sample, sample.line_size * lines / 8, 8 - labels % 8)
   })
+}
+
+test "so it does whatever is proposed" (seed: u64, lines: u8) {
+  sample = generate_either(seed)
+  (trace, budget) = (sample.trace(), sample.line_size * lines / 8)
+  output = advice_for(trace, sample.line_size, budget, samples.random_fixes(trace, seed))
+  _ = expect_true_advice(sample, budget, output.trim_start())
 }
 
 test "so it does on traces that lose quiet accesses and get several fixes" with scenarios {
