@@ -130,6 +130,7 @@ is only tested. src/replay.stet defines a full replay, and src/judging.stet the 
 - Each lowers the ownership changes. After any of them, the heap has grown by no more than the
   budget, and their costs add up to no more than it.
 - No other stopping point in the search's list of fixes fits the budget and leaves fewer changes.
+- The changes that remain are counted, by cause, in a layout with just the recommended fixes.
 
 **The causes**
 - The count of each cause is the one that the model gives, on any number of cores, and the three add
@@ -155,8 +156,8 @@ benefit or cost.
 
 ## What's only tested
 - On generated traces, the whole command prints the counts, benefits and costs that a slow model
-  gives, and blames the same blocks and labels. That covers the printing, and that the changes which
-  remain are for the recommended fixes.
+  gives, and blames the same blocks and labels. That covers the printing. So does its advice for
+  fixes that are proposed at random.
 - The addresses and the fights agree with that model.
 - The outcomes that the search chooses its plan by agree with a plain layout and a full replay.
 - The search isn't always optimal. No change to one tried label would improve its plan, and on 100

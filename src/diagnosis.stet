@@ -38,6 +38,13 @@ pub fn Diagnosis.count(self, cause: Cause) -> Int { @changes[Int(cause)] }
 
 pub fn Diagnosis.total(self) -> Int { @changes.sum() }
 
+// Each cause's count is the one that judging.stet defines.
+pub spec fn Diagnosis.is_of(self, trace: Trace, layout: Layout) -> Bool {
+  every cause: Cause {
+    @count(cause) == changes_from(cause, trace, layout, 0, layout.line_count())
+  }
+}
+
 pub spec fn changes_in(fights: [Fight]) -> Int { fights.sum(fight => fight.changes) }
 
 // The changes in the fights that a label's blocks take part in.
@@ -56,11 +63,7 @@ spec fn Party.has(self, label: Int, trace: Trace) -> Bool {
 // The answer is the same for any number of `cores`.
 pub fn diagnose(trace: Trace, layout: Layout, cores: Int = 1) -> Diagnosis {
   proved require layout.is_sound_for(trace)
-
-  // Each cause's count is the one that judging.stet defines.
-  claim every cause: Cause {
-    result.count(cause) == changes_from(cause, trace, layout, 0, layout.line_count())
-  }
+  claim result.is_of(trace, layout)
 
   // The fights have as many changes as placement caused, and a label is only blamed for its fights.
   claim changes_in(result.fights) == result.count(:placement)

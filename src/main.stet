@@ -33,6 +33,14 @@ Options is cli.Cli {
 }
 
 fn analyze(trace: Trace, options: Options, core_count: Int) -> Text {
+  // The changes that are said to remain are those of the recommended fixes.
+  claim before report.recommendations(_, _, proposed, rows, remaining) {
+    remaining.is_of(
+      trace,
+      lay_out(trace, options.line_size, proposed.fixes[..advice.fix_count(rows)]),
+    )
+  }
+
   (line_size, budget) = (options.line_size, options.budget)
   layout = lay_out(trace, line_size, [])
   before = diagnose(trace, layout, core_count)

@@ -42,6 +42,10 @@ pub fn propose(
   baseline_size: Int,
   cores: Int,
 ) -> Proposal {
+  claim if (old baseline).is_of(meter.trace, lay_out(meter.trace, meter.line_size, [])) {
+    result.diagnosis.is_of(meter.trace, lay_out(meter.trace, meter.line_size, result.fixes))
+  }
+
   trace = meter.trace
   var search = Search { max_size: baseline_size.checked_add(budget) else Int.max_value() }
   var best = Plan {
