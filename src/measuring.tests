@@ -179,3 +179,11 @@ test "the last thread that has a code is told from the others" {
   expect_same_as_plain(edit meter, [[], [Fix { label: 0, remedy: :pad }]], Int.max_value())
   expect meter.whole_plans.is_empty()
 }
+
+test "an untouched arena doesn't give every plan a full replay" {
+  arena = "alloc main arena arena {each(1 << 30, 1 << 36)}\n"
+  trace = parse(arena + "alloc t a x 8\nalloc t b y 8\nwrite 1 a 0 8\nwrite 2 b 0 8\n")
+  var meter = Meter.new(trace, 64)
+  expect_same_as_plain(edit meter, [[], [Fix { label: 1, remedy: :pad }]], Int.max_value())
+  expect meter.whole_plans.is_empty()
+}
