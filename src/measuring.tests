@@ -187,3 +187,13 @@ test "an untouched arena doesn't give every plan a full replay" {
   expect_same_as_plain(edit meter, [[], [Fix { label: 1, remedy: :pad }]], Int.max_value())
   expect meter.whole_plans.is_empty()
 }
+
+test "nor do untouched blocks of any size, wherever they are" (seed: u64) {
+  sample = generate_either(seed).with_arenas(seed)
+  trace = sample.trace()
+  var meter = Meter.new(trace, sample.line_size)
+  plans = each_single_fix(trace) + List.filled_by(6, at => random_fixes(trace, seed +% u64(at)))
+  expect_same_as_plain(edit meter, plans, Int.max_value())
+  expect meter.whole_plans.is_empty()
+  expect meter.confirm(plans) == plans.map(fixes => measure(trace, sample.line_size, fixes))
+}

@@ -107,6 +107,34 @@ pub fn generate_either(seed: u64) -> Sample {
   if seed % 2 == 0 { generate(seed) } else { generate_server(seed) }
 }
 
+// Adds one to three huge blocks that are never touched, with any size, alignment and label. They
+// come anywhere, and some are freed, or are as large as each other.
+pub fn Sample.with_arenas(self, seed: u64) -> Sample {
+  var rng = random.new(seed ^ 1), sample = copy self
+  sizes = [1 << rng.between(30, 59), rng.between(1 << 24, 1 << rng.between(25, 59))]
+  for _ in 0..rng.between(1, 3) {
+    alignment = [16, 16, 1, 4096, 1 << rng.between(0, 58)][rng.below(5)]
+    at = [0, rng.between(0, sample.events.size)][rng.below(2)]
+    block = sample.insert_block(at, :alloc(0, rng.below(9), sizes[rng.below(2)], alignment))
+    if rng.chance(0.3) {
+      sample.events.insert(rng.between(at + 1, sample.events.size), :free(block))
+    }
+  }
+
+  sample
+}
+
+// Returns the new block's number, and renumbers those after it.
+fn Sample.insert_block(edit self, at: Int, allocation: Event) -> Int {
+  added = @events[..at].count(event => event is :alloc(..))
+  for edit event in @events {
+    if edit event is :access(_, block, _, _, _) | :free(block) { block += Int(block >= added) }
+  }
+
+  @events.insert(at, allocation)
+  added
+}
+
 pub fn Sample.trace(self) -> Trace { parse(@text()) }
 
 pub fn Sample.text(self) -> Text {
