@@ -104,6 +104,8 @@ test "a trace that's too large for probes, in any way, is measured plainly" {
         + "alloc t gone z 100000\nfree gone\n"
         + List.filled_by(50, at => "alloc t c{at} z 100000\n").join("")
         + writes,
+      "alloc t arena z {1 << 40}\nwrite 1 arena {1 << 39} 8\n{blocks}{writes}",
+      "alloc t arena z {1 << 29}\nwrite 1 arena {1 << 28} 8\n{blocks}{writes}",
       "{blocks}alloc t far z 8 {1 << 40}\n{writes}",
       "{blocks}alloc t big z 4000000\n{writes}" + "write 1 big 0 4000000\n".repeat(4),
       "{blocks}{many_threads}{writes}",
@@ -196,4 +198,23 @@ test "nor do untouched blocks of any size, wherever they are" (seed: u64) {
   expect_same_as_plain(edit meter, plans, Int.max_value())
   expect meter.whole_plans.is_empty()
   expect meter.confirm(plans) == plans.map(fixes => measure(trace, sample.line_size, fixes))
+}
+
+test "the part of an arena that's used is still replayed, in whichever block has its slot" {
+  (size, used) = ((1 << 36) + each(0, 8, 56), each(1, 64, 1000))
+  trace = parse("""
+    alloc t a x 8 8
+    alloc t first y {size} 8
+    alloc t b x 8 8
+    write 1 a 0 8
+    write 2 first 0 {used}
+    write 1 b 0 8
+    free first
+    alloc t second z {size} 8
+    write 3 second {used - 1} 1
+    write 1 b 0 8
+    """)
+  var meter = Meter.new(trace, 64)
+  expect_same_as_plain(edit meter, each_single_fix(trace), Int.max_value())
+  expect meter.whole_plans.is_empty()
 }

@@ -1,9 +1,10 @@
 // Lays out one zone of the shared pool by the rules in heap.stet, and replays it.
+import ./arenas { min_skipped_lines }
 import ./heap { Fix, LineSize, Remedy }
 import ./history
 import ./probes
 import ./traces { BlockId }
-import ./zones { Zone }
+import ./zones { SlotClass, Zone }
 
 // What a fix does to a label's blocks in the shared pool. Both kinds of pool just take them out.
 pub type Treatment = kept | padded | removed
@@ -20,6 +21,7 @@ pub data Extent { size: Int, seam: List<SeamBlock> }
 
 // The zone's first line begins at `origin`. The lines before it aren't counted, and hold the blocks
 // that have been removed, the guests that aren't on the seam, and the rest of those that are.
+// Long runs of lines that nothing uses are left out, so the `extent` can be larger than it looks.
 pub data ZoneLayout { addresses: List<u32>, origin: Int, end: Int, extent: Extent }
 
 const removed_address: u32 = 1
@@ -38,8 +40,8 @@ table treatment_of(remedy: Remedy?) -> Treatment {
 
 // Returns none if the zone would reach past `max_address`.
 pub fn lay_out(zone: Zone, line_size: LineSize, setting: Setting, max_address: u32) -> ZoneLayout? {
-  origin = (removed_address + zone.largest_block).round_up(zone.period)
-  start = origin + setting.start
+  origin = (removed_address + zone.largest_block).round_up(line_size)
+  start = origin + setting.start % line_size
   if start > max_address { return none }
 
   // Removed blocks are in a class after the others, so that they need no branch.
@@ -50,11 +52,13 @@ pub fn lay_out(zone: Zone, line_size: LineSize, setting: Setting, max_address: u
   })
 
   var addresses = List<u32>()
-  end = try place_blocks(zone, classes, start, max_address, edit addresses)
+  var pool = Pool { size: setting.start, skipped: setting.start - start, line_size }
+  if not place_blocks(zone, classes, edit pool, max_address, edit addresses) { return none }
+  end = pool.end()
   addresses[..zone.guests.size].fill(removed_address)
   for placed in setting.seam {
     guest = zone.guests.find(placed.block) else panic("a block on a seam is a possible guest")
-    addresses[guest] = u32(start.round_down(line_size) + placed.offset + zone.tail_starts[guest])
+    addresses[guest] = u32(origin + placed.offset + zone.tail_starts[guest])
   }
 
   last_line = end.round_down(line_size)
@@ -64,16 +68,26 @@ pub fn lay_out(zone: Zone, line_size: LineSize, setting: Setting, max_address: u
     seam += own_blocks_after(zone, classes, addresses, last_line)
   }
 
-  ZoneLayout {
-    addresses,
-    origin: start.round_down(line_size),
-    end,
-    extent: Extent { size: end - start, seam },
-  }
+  ZoneLayout { addresses, origin, end, extent: Extent { size: pool.size - setting.start, seam } }
 }
 
-// Fills `cells` with the blocks' addresses, and returns where the zone ends. `classes` has each
-// kind's class.
+// The shared pool so far. Its end is `skipped` bytes earlier in the replay, which are whole lines.
+type Pool { size: Int, skipped: Int, line_size: LineSize }
+
+inline fn Pool.end(self) -> Int { @size - @skipped }
+
+// Adds a slot, and returns its address in the replay.
+inline fn Pool.grow(edit self, shape: SlotClass) -> Int {
+  gap = -@size & (shape.alignment - 1)
+  if gap >= min_skipped_lines * @line_size { @skipped += gap.round_down(@line_size) }
+  address = @end() + gap
+  @size += gap + shape.size
+  @skipped += shape.unused
+  address
+}
+
+// Fills `cells` with the blocks' addresses, or returns false if the zone would reach past
+// `max_address`. `classes` has each kind's class.
 //
 // While it works, each class has more cells after those, one for each of its slots. With n blocks
 // live, the cells from the nth on have the free slots, the latest first, and then `no_slot`. So an
@@ -81,10 +95,10 @@ pub fn lay_out(zone: Zone, line_size: LineSize, setting: Setting, max_address: u
 simd fn place_blocks(
   zone: Zone,
   classes: [u32],
-  start: Int,
+  edit pool: Pool,
   max_address: u32,
   edit cells: List<u32>,
-) -> Int? {
+) -> Bool {
   block_count = zone.guests.size + zone.end - zone.first
   var next_free = List<u32>(), cell_count = block_count
   for max_slots in zone.max_slots + [min(zone.max_slots.sum(), block_count)] {
@@ -93,7 +107,7 @@ simd fn place_blocks(
   }
 
   cells = List.filled(cell_count, no_slot)
-  var end = start, changes = [u32(0); batch_size]
+  var changes = [u32(0); batch_size]
   var sources = [u32(0); batch_size], targets = [u32(0); batch_size]
   for first in 0..zone.events.steps.size by batch_size {
     size = min(batch_size, zone.events.steps.size - first)
@@ -125,10 +139,9 @@ simd fn place_blocks(
       if slot == no_slot {
         slot = removed_address
         if zone.classes.get(classes[steps[at] >> 1]) is some(shape) {
-          aligned = (end + shape.alignment - 1) & -shape.alignment
-          end = aligned + shape.size
-          if end > max_address { return none }
-          slot = u32(aligned)
+          address = pool.grow(shape)
+          if pool.end() > max_address { return false }
+          slot = u32(address)
         }
       }
 
@@ -137,7 +150,7 @@ simd fn place_blocks(
   }
 
   cells.truncate(block_count)
-  end
+  true
 }
 
 inline fn each_unrolled(count: Int, visit: fn(Int)) {
@@ -156,7 +169,9 @@ fn own_blocks_after(zone: Zone, classes: [u32], addresses: [u32], line: Int) -> 
   var found = List<SeamBlock>()
   for at, step in reverse zone.events.steps {
     shape = zone.classes.get(classes[step >> 1]) else continue
-    address = Int(addresses[zone.guests.size + at])
+
+    // This is where it would begin if none of it were left out.
+    address = Int(addresses[zone.guests.size + at]) - shape.unused
     if address + shape.size <= line { break }
     found.push(SeamBlock { block: u32(zone.first + at), offset: address - line })
   }

@@ -8,6 +8,7 @@ part proofs/zones
 
 import parallel
 import ./accesses { Access, Chunk, accesses_in }
+import ./arenas { Arenas }
 import ./heap { LineSize }
 import ./probes { Builder, Probe, Probes, Shift }
 import ./traces { Alignment, BlockId, LabelId, Trace }
@@ -27,7 +28,8 @@ const sample_size = 1 << 13
 // more than this many can be busy, so a zone's position fits in a byte.
 const max_idle_zones = 48
 
-pub data SlotClass { size: Int, alignment: Alignment }
+// A replay leaves out `unused` of a slot's bytes.
+pub data SlotClass { size: Int, alignment: Alignment, unused: Int }
 
 // Blocks that every plan treats alike. `label` is a position in the zone's `labels`, or none if no
 // plan moves them. The classes are positions in its `classes`.
@@ -49,27 +51,31 @@ pub data Zone {
   events: Events = Events {},
   max_slots: List<Int> = [],    // by class, under any plan
   period: Int,                  // Moving the zone by a multiple of this changes nothing in it.
-  largest_block: Int = 0,       // No block or guest's tail has more bytes than this.
+  largest_block: Int = 0,       // No block or guest's tail has more bytes in a replay.
   tail_starts: List<Int> = [],  // by guest
   probes: List<Probes> = [],
 }
 
 // Returns the zones for plans that only fix the `movable` labels, or none if the trace has too many
-// threads, or blocks or accesses that are too large, for probes.
+// threads, or uses too much of a block, or has accesses that are too large, for probes.
 pub fn divide(trace: Trace, line_size: LineSize, movable: [LabelId]) -> List<Zone>? {
   claim if result is some(found) {
     every zone in found { zone.has_its_probes(trace, line_size) }
   }
 
   if trace.threads.size > probes.max_threads { return none }
-  if trace.requests.any(request => max(request.size, request.alignment) >= 1 << 30) { return none }
+  reserved = arenas.find(trace, line_size)
+  if trace.requests.any(request => request.size - reserved.unused_bytes(request.size) >= 1 << 30) {
+    return none
+  }
+
   if spans_too_many_lines(trace, line_size) { return none }
 
   var positions = List<Int?>.filled(trace.labels.size, none)
   for position, label in movable { positions[label] = position }
 
   var zones = choose_zones(trace, line_size, positions)
-  zones.parallel_each((_, edit zone) => zone.add_events(trace, line_size, positions))
+  zones.parallel_each((_, edit zone) => zone.add_events(trace, line_size, positions, reserved))
 
   made = make_all_probes(trace, line_size, zones)
   for at, parts in take made { zones[at].probes = parts }
@@ -235,7 +241,13 @@ fn possible_guests(
   guests.reversed()
 }
 
-fn Zone.add_events(edit self, trace: Trace, line_size: LineSize, positions: [Int?]) {
+fn Zone.add_events(
+  edit self,
+  trace: Trace,
+  line_size: LineSize,
+  positions: [Int?],
+  reserved: Arenas,
+) {
   var labels = Map<LabelId, Int>(), classes = Map<SlotClass, Int>(), kinds = Map<Kind, Int>()
   var kind_of_request = List<u32?>.filled(trace.requests.size, none)
   var allocations = List<Int>(), live = 0, max_live = 0, allocated = @first
@@ -247,8 +259,14 @@ fn Zone.add_events(edit self, trace: Trace, line_size: LineSize, positions: [Int
     edit known_kind = kind_of_request[trace.blocks[block].request]
     kind = known_kind else {
       request = trace.request_of(block)
-      class = SlotClass { size: max(request.size, 1), alignment: request.alignment }
+      class = SlotClass {
+        size: max(request.size, 1),
+        alignment: request.alignment,
+        unused: reserved.unused_bytes(request.size),
+      }
+
       padded = SlotClass {
+        ..class,
         size: class.size.round_up(line_size),
         alignment: max(class.alignment, line_size),
       }
@@ -260,7 +278,7 @@ fn Zone.add_events(edit self, trace: Trace, line_size: LineSize, positions: [Int
       }
 
       @period = max(@period, request.alignment)
-      @largest_block = max(@largest_block, class.size)
+      @largest_block = max(@largest_block, class.size - class.unused)
       u32(kinds.get_or_insert(new_kind, kinds.size))
     }
 
