@@ -1,7 +1,5 @@
 // Finds the lines at the ends of large blocks that no access reaches. A server may reserve
 // gigabytes and use little or none of them, and a zone's replay leaves those lines out.
-import parallel
-import ./accesses { each_access }
 import ./heap { LineSize }
 import ./traces { Trace }
 
@@ -11,8 +9,6 @@ pub const min_skipped_lines = 1 << 12
 // A zone that leaves lines out can't be confirmed, so that's only done for a heap which has more
 // lines in large blocks than one for this many accesses.
 const accesses_per_line = 8
-
-const parts = 4
 
 // Blocks that take as many lines as each other may share a slot, so they have one entry, which is
 // the lines that none of them uses.
@@ -27,30 +23,15 @@ pub fn find(trace: Trace, line_size: LineSize) -> Arenas {
 
   if large.sum(((_, lines)) => lines) <= trace.access_count / accesses_per_line { return arenas }
 
-  reaches = find_reaches(trace)
+  reaches = trace.reaches()
   for (block, lines) in large {
-    reach = reaches.map(part => part[block]).max() else 0
-
     // A block's end can be anywhere in a line, and the next block mustn't come near what's used.
     edit unused = arenas.unused_lines.get_or_insert(lines, lines)
-    unused = min(unused, lines - reach.ceil_div(line_size) - 2)
+    unused = min(unused, lines - reaches[block].ceil_div(line_size) - 2)
   }
 
   arenas.unused_lines.retain((_, unused) => unused >= min_skipped_lines)
   arenas
-}
-
-// Returns where each block's accesses end, in each of a few parts of the trace.
-fn find_reaches(trace: Trace) -> List<List<Int>> {
-  count = trace.chunks.size
-  parallel.filled_by(parts, at => {
-    var reaches = List.filled(trace.blocks.size, 0)
-    each_access(trace.chunks[at * count / parts..(at + 1) * count / parts], access => {
-      reaches[access.block] = max(reaches[access.block], access.offset + access.size)
-    })
-
-    reaches
-  })
 }
 
 // Returns how many bytes can be left out of a block or a slot of this size. They're whole lines.

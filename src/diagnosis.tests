@@ -107,6 +107,13 @@ test "so does a huge heap, and a trace with many threads" (
   expect_same_as_plain(trace, layout, 1 + Int(seed % 2))
 }
 
+test "so does a heap with untouched arenas" (seed: u64, cores: u8) {
+  sample = generate_either(seed).with_arenas(seed)
+  trace = sample.trace()
+  layout = lay_out(trace, sample.line_size, random_fixes(trace, seed))
+  expect_same_as_plain(trace, layout, 1 + cores % 5)
+}
+
 test "the last thread that fits in a byte is told from the others, and so is the next" {
   threads = each(126, 127)
   var text = "alloc 0 a x 8\nalloc 0 b y 8\n"

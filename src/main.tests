@@ -101,6 +101,44 @@ test "the middle of a private block counts, if it shares a line of the size that
   })
 }
 
+test "an untouched arena counts in the heap's size and in the addresses" with scenarios {
+  with_tool(() => {
+    input = "alloc main arena arena 68719476736\nalloc main a counter 8\nalloc main b counter 8\n"
+      + "write w1 a 0 8\nwrite w2 b 0 8\n".repeat(3)
+    expected = """
+      Trace: 6 accesses, 3 blocks, 2 labels, 3 threads
+      Heap: 68,719,476,760 bytes, in 64-byte lines
+
+      Ownership changes
+        5  placement: separate blocks on one line
+        0  different bytes of one block
+        0  the same bytes
+        5  in all
+
+      Labels blamed for placement
+        changes  label
+              5  counter
+
+      Blocks that fight over a line
+        changes  line          block          thread  block          thread
+              5  0x1000000000  a@2 (counter)  w1      b@3 (counter)  w2
+
+      Recommendations, in order, within 4,096 extra bytes
+            changes saved  extra bytes  label    remedy
+        1.              5          104  counter  pad to whole lines
+                        5          104  in all
+
+      Ownership changes that remain
+        0  placement: separate blocks on one line
+        0  different bytes of one block
+        0  the same bytes
+        0  in all
+
+      """
+    expect run_command("", input: input) == CommandResult { stdout: expected }
+  })
+}
+
 test "a fix that's one byte over the budget isn't recommended" with scenarios {
   with_tool(() => {
     expect run_command("counters --budget {each(104, Int.max_value())}").stdout

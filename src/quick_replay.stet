@@ -6,6 +6,7 @@ import ./history { Visit, change_count, holder_after, one_more_visit, visit_by, 
 import ./line_table
 import ./ownership { SmallHolder, SmallRules }
 import ./replay { all_visits, full_replay, line_visits }
+import ./squeezing
 import ./traces { Trace }
 
 const batch_size = 368
@@ -22,16 +23,27 @@ type Address = u32 where it < 1 << 31
 pub fn count_changes(trace: Trace, layout: Layout) -> Int {
   claim result == full_replay(trace, layout)
 
-  lines = layout.heap_size.ceil_div(layout.line_size)
-  if trace.threads.size > ownership.max_small_threads
-      or layout.heap_size >= 1 << 31
-      or lines > line_table.max_listed_lines(trace) {
+  if is_small(trace, layout) and layout.line_count() <= line_limit {
+    count_in(trace, layout)
+  } else {
+    count_in(trace, squeezing.squeeze(trace, layout))
+  }
+}
+
+fn is_small(trace: Trace, layout: Layout) -> Bool {
+  layout.heap_size < 1 << 31 and layout.line_count() <= line_table.max_listed_lines(trace)
+}
+
+fn count_in(trace: Trace, layout: Layout) -> Int {
+  claim result == full_replay(trace, layout)
+
+  if trace.threads.size > ownership.max_small_threads or not is_small(trace, layout) {
     return replay.count_changes(trace, layout)
   }
 
   addresses = layout.addresses.map(address => Address(address))
   rules = SmallRules.new(trace.threads.size)
-  var state = State { holders: List.filled(lines, SmallHolder.nobody()) }
+  var state = State { holders: List.filled(layout.line_count(), SmallHolder.nobody()) }
   for at, chunk in trace.chunks {
     invariant state.visits == all_visits(accesses_in(trace.chunks[..at]), layout)
 

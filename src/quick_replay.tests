@@ -9,6 +9,18 @@ test "the count is the plain replay's" (seed: u64) {
   expect count_changes(trace, layout) == replay.count_changes(trace, layout)
 }
 
+test "so it is in a huge heap, whether or not it can be squeezed" (seed: u64, is_used: Bool) {
+  var sample = generate_either(seed).with_arenas(seed)
+  if is_used {
+    block = sample.events.count(event => event is :alloc(..))
+    sample.events.extend([:alloc(0, 0, 1 << 40, 8), :access(0, block, 1 << 39, 8, true)])
+  }
+
+  trace = sample.trace()
+  layout = lay_out(trace, sample.line_size, random_fixes(trace, seed))
+  expect count_changes(trace, layout) == replay.count_changes(trace, layout)
+}
+
 test "an access may have as many lines as a run, or more, or be too large to pack" {
   size = each(max_lines, max_lines + 1, 600)
   trace = parse("alloc t a x 600\n" + "write 1 a 0 {size}\nwrite 2 a 0 {size}\n".repeat(200))

@@ -39,7 +39,11 @@ const group_size = 64
 const batch_size = 512
 const prefetch_distance = 512
 
-// Returns the lines that bound at most `count` regions, which have about the same traffic.
+// A shorter run of idle lines costs less to follow than a region of its own does.
+const min_idle_lines = 1 << 17
+
+// Returns the lines that bound `count` regions or fewer, which have about the same traffic. The
+// longest runs of idle lines, such as an arena's, are then cut out of those, to keep them compact.
 pub fn divide(trace: Trace, layout: Layout, count: Int) -> List<Int> {
   // Each line of the heap is in just one of them.
   claim result.first() == 0 and result.last() == layout.line_count()
@@ -58,16 +62,29 @@ pub fn divide(trace: Trace, layout: Layout, count: Int) -> List<Int> {
     .flat_map(same => same.repeat(if same.size <= 4 { 3 } else { 2 }))
 
   end = layout.line_count()
-  var bounds: List<Int> = [0]
+  var cuts = idle_runs(starts, end).first_items(count).flatten()
   if not starts.is_empty() {
-    for share in 1..count {
-      bound = starts[starts.size * share / count]
-      if bounds[bounds.size - 1] < bound < end { bounds.push(bound) }
-    }
+    for share in 1..count { cuts.push(starts[starts.size * share / count]) }
+  }
+
+  var bounds: List<Int> = [0]
+  for bound in cuts.sorted() {
+    if bounds[bounds.size - 1] < bound < end { bounds.push(bound) }
   }
 
   if bounds[bounds.size - 1] < end { bounds.push(end) }
   bounds
+}
+
+// Returns the bounds of each long run of lines that has none of the `used` ones, the longest first.
+fn idle_runs(used: [Int], line_count: Int) -> List<List<Int>> {
+  var runs = List<List<Int>>(), start = 0
+  for line in used + [line_count] {
+    if line - start >= min_idle_lines { runs.push([start, line]) }
+    start = line + 1
+  }
+
+  runs.sorted_by(run => run[0] - run[1])
 }
 
 pub fn Region.new(trace: Trace, layout: Layout, start: Int, end: Int) -> Region {

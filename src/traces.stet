@@ -163,6 +163,24 @@ pub fn Trace.sample_accesses(self, count: Int) -> List<Access> {
   sample
 }
 
+// Returns where each block's accesses end, or 0 if it has none.
+pub fn Trace.reaches(self) -> List<Int> {
+  claim result.size == @blocks.size and every access in accesses.accesses_in(@chunks) {
+    access.offset + access.size <= result[access.block]
+  }
+
+  var reaches = List.filled(@blocks.size, 0)
+  for chunk in @chunks {
+    for at, packed in chunk.packed {
+      chunk.packed.prefetch(at + accesses.prefetch_distance)
+      access = chunk.unpack(packed)
+      reaches[access.block] = max(reaches[access.block], access.offset + access.size)
+    }
+  }
+
+  reaches
+}
+
 // Returns how many of the first blocks are settled. Those are all allocated before anything is
 // freed, and stay live until the last allocation, so no layout gives one's slot to another block.
 pub fn Trace.settled_blocks(self) -> Int {

@@ -1,0 +1,183 @@
+// Why moving blocks by whole lines changes no count, if no two lines are joined or parted.
+part of squeezing
+
+spec fn first_line(block: Int, layout: Layout) -> Int {
+  opaque
+
+  (layout.addresses.get(block) else 0).floor_div(layout.line_size)
+}
+
+spec fn last_line(block: Int, reach: Int, layout: Layout) -> Int {
+  opaque
+
+  ((layout.addresses.get(block) else 0) + reach - 1).floor_div(layout.line_size)
+}
+
+spec fn are_in_order(order: [BlockId], reaches: [Int], layout: Layout) -> Bool {
+  (every block, reach in reaches {
+    reach <= 0 or any listed in order { listed == block }
+  })
+    and (every block in order { (reaches.get(block) else 0) > 0 })
+    and every at, block in order {
+      every later in at..order.size {
+        first_line(block, layout) <= first_line(order[later], layout)
+      }
+    }
+}
+
+// Each block that's touched is moved down by its item of `skips`, in lines.
+spec data Move { layout: Layout, reaches: List<Int>, skips: List<Int> }
+
+spec fn Move.reach(self, block: Int) -> Int { @reaches.get(block) else 0 }
+
+spec fn Move.skip(self, block: Int) -> Int { @skips.get(block) else 0 }
+
+spec fn Move.first(self, block: Int) -> Int { first_line(block, @layout) }
+
+spec fn Move.last(self, block: Int) -> Int { last_line(block, @reach(block), @layout) }
+
+spec fn Move.reaches_line(self, block: Int, line: Int) -> Bool {
+  @reach(block) > 0 and @first(block) <= line <= @last(block)
+}
+
+// The block ends before the line, and still does once that's moved down by `skip`.
+spec fn Move.is_before(self, block: Int, line: Int, skip: Int) -> Bool {
+  @last(block) < line and @last(block) - @skip(block) < line - skip
+}
+
+spec fn Move.keeps_apart(self, a: Int, b: Int) -> Bool {
+  @skip(a) == @skip(b) or @is_before(a, @first(b), @skip(b)) or @is_before(b, @first(a), @skip(a))
+}
+
+spec fn Move.keeps_lines_apart(self) -> Bool {
+  @skips.size == @reaches.size and every a in 0..@reaches.size {
+    every b in 0..@reaches.size { @reach(a) <= 0 or @reach(b) <= 0 or @keeps_apart(a, b) }
+  }
+}
+
+spec fn Move.gives(self, moved: Layout) -> Bool {
+  moved.line_size == @layout.line_size and every block, reach in @reaches {
+    reach <= 0
+      or (moved.addresses.get(block) else 0)
+        == (@layout.addresses.get(block) else 0) - @skip(block) * @layout.line_size
+  }
+}
+
+// The two histories have as many changes, and leave each line with the same holder.
+spec fn Move.matches(self, before: [Visit], after: [Visit]) -> Bool {
+  change_count(after) == change_count(before) and every block in 0..@reaches.size {
+    every line in @first(block)..@last(block) + 1 {
+      if @reach(block) > 0 {
+        holder_after(after, line - @skip(block)) == holder_after(before, line)
+      }
+    }
+  }
+}
+
+proof fn a_moved_visit_matches(
+  move: Move,
+  before: [Visit],
+  after: [Visit],
+  block: Int,
+  visit: Visit,
+) {
+  require move.keeps_lines_apart() and move.matches(before, after)
+  require move.reaches_line(block, visit.place)
+
+  spec moved = Visit { ..visit, place: visit.place - move.skip(block) }
+  claim move.matches(before + [visit], after + [moved])
+
+  prove holder_after(after, moved.place) == holder_after(before, visit.place)
+  prove every other in 0..move.reaches.size {
+    every line in move.first(other)..move.last(other) + 1 {
+      if move.reach(other) > 0 {
+        (line - move.skip(other) == moved.place) == (line == visit.place)
+      }
+    }
+  }
+}
+
+proof fn moved_visits_match(
+  move: Move,
+  before: [Visit],
+  after: [Visit],
+  block: Int,
+  bits: Int,
+  first: Int,
+  end: Int,
+) {
+  require move.keeps_lines_apart() and move.matches(before, after)
+  require move.reach(block) > 0 and move.first(block) <= first and end <= move.last(block) + 1
+
+  spec skip = move.skip(block)
+
+  decreases max(end - first, 0)
+
+  claim move.matches(
+    before + visits_by(bits, first, end),
+    after + visits_by(bits, first - skip, end - skip),
+  )
+
+  if first < end {
+    moved_visits_match(move, before, after, block, bits, first, end - 1)
+    (earlier, moved) = (
+      before + visits_by(bits, first, end - 1),
+      after + visits_by(bits, first - skip, end - 1 - skip),
+    )
+    a_moved_visit_matches(move, earlier, moved, block, visit_by(bits, end - 1))
+    prove before + visits_by(bits, first, end) == earlier + [visit_by(bits, end - 1)]
+    prove after + visits_by(bits, first - skip, end - skip)
+      == moved + [visit_by(bits, end - 1 - skip)]
+  }
+}
+
+proof fn moving_by_lines(address: Int, skip: Int, line_size: Int) {
+  require line_size > 0
+  claim (address - skip * line_size).floor_div(line_size) == address.floor_div(line_size) - skip
+}
+
+proof fn lines_are_in_order(address: Int, later: Int, line_size: Int) {
+  require line_size > 0 and address <= later
+  claim address.floor_div(line_size) <= later.floor_div(line_size)
+}
+
+proof fn moving_changes_no_count(given: [Access], move: Move, moved: Layout) {
+  require move.keeps_lines_apart() and move.gives(moved)
+  require every access in given {
+    0 <= access.offset < access.offset + access.size <= move.reach(access.block)
+  }
+
+  decreases given.size
+
+  claim move.matches(all_visits(given, move.layout), all_visits(given, moved))
+
+  if given.last() is some(last) {
+    earlier = given[..given.size - 1]
+    moving_changes_no_count(earlier, move, moved)
+    (line_size, skip, bits) = (moved.line_size, move.skip(last.block), last.action.bits)
+    start = (move.layout.addresses.get(last.block) else 0) + last.offset
+    (first, end) = (start.floor_div(line_size), (start + last.size - 1).floor_div(line_size) + 1)
+    prove line_visits(last, moved) == visits_by(bits, first - skip, end - skip) by {
+      moving_by_lines(start, skip, line_size)
+      moving_by_lines(start + last.size - 1, skip, line_size)
+    }
+
+    prove move.first(last.block) <= first and end <= move.last(last.block) + 1 by {
+      address = move.layout.addresses.get(last.block) else 0
+      lines_are_in_order(address, start, line_size)
+      lines_are_in_order(start + last.size - 1, address + move.reach(last.block) - 1, line_size)
+      unfold first_line(last.block, move.layout)
+      unfold last_line(last.block, move.reach(last.block), move.layout)
+    }
+
+    moved_visits_match(
+      move,
+      all_visits(earlier, move.layout),
+      all_visits(earlier, moved),
+      last.block,
+      bits,
+      first,
+      end,
+    )
+  }
+}
