@@ -218,3 +218,20 @@ test "the part of an arena that's used is still replayed, in whichever block has
   expect_same_as_plain(edit meter, each_single_fix(trace), Int.max_value())
   expect meter.whole_plans.is_empty()
 }
+
+test "one early free doesn't put the whole heap in the last zone" {
+  trace = parse("""
+    alloc main tmp args 32
+    free tmp
+    alloc main a counter 8
+    alloc main b counter 8
+    alloc main request request 200
+    write 1 a 0 8
+    write 2 b 0 8
+    free request
+    alloc main request request 200
+    """)
+  var meter = Meter.new(trace, 64)
+  expect_same_as_plain(edit meter, [[], [Fix { label: 1, remedy: :pad }]], Int.max_value())
+  expect meter.zones.last()?.first == 3
+}

@@ -25,3 +25,15 @@ test "the diagnosis is the same without the quiet accesses" (seed: u64) {
   expect diagnose(shorter, layout) == diagnose(trace, layout)
   expect shorter.access_count == trace.access_count
 }
+
+test "an early free of another size leaves a block's middle quiet" {
+  var trace = parse("""
+    alloc main tmp args 32
+    write main tmp 0 32
+    free tmp
+    alloc 1 a x 256
+    write 1 a 100 8
+    """)
+  trace.drop_quiet_accesses(64)
+  expect all_accesses(trace).map(access => access.block) == [0]
+}
