@@ -235,3 +235,22 @@ test "one early free doesn't put the whole heap in the last zone" {
   expect_same_as_plain(edit meter, [[], [Fix { label: 1, remedy: :pad }]], Int.max_value())
   expect meter.zones.last()?.first == 3
 }
+
+// Each plan replays the last zone unless it has been arranged that way before, so a label that's
+// needlessly in it makes a run much slower.
+test "nor do a few put any label there that's only allocated at the start" (seed: u64) {
+  plain = generate_either(seed)
+  before = plain.trace()
+  settled = before.settled_blocks()
+  later = List.filled_by(before.blocks.size - settled, at => before.label_of(u32(settled + at)))
+
+  sample = plain.with_early_frees(seed, max(settled - 1, 0))
+  trace = sample.trace()
+  var meter = Meter.new(trace, sample.line_size)
+  plans = each_single_fix(trace) + List.filled_by(12, at => random_fixes(trace, seed +% u64(at)))
+  expect_same_as_plain(edit meter, plans, Int.max_value())
+  expect meter.confirm(plans) == plans.map(fixes => measure(trace, sample.line_size, fixes))
+
+  allowed = later.map(label => copy before.labels[label]) + ["9"]
+  for label in meter.zones[meter.zones.size - 1].labels { expect allowed.has(trace.labels[label]) }
+}

@@ -37,3 +37,30 @@ test "an early free of another size leaves a block's middle quiet" {
   trace.drop_quiet_accesses(64)
   expect all_accesses(trace).map(access => access.block) == [0]
 }
+
+// A slot only goes to a block that takes as many lines, whatever is padded.
+test "early frees only keep the quiet accesses of blocks that are as long, and change no cause" (
+  seed: u64,
+) {
+  plain = generate_server(seed)
+  sample = plain.with_early_frees(seed, 10)
+  (line_size, trace) = (sample.line_size, sample.trace())
+  var shorter = copy trace, without_frees = plain.trace()
+  shorter.drop_quiet_accesses(line_size)
+  without_frees.drop_quiet_accesses(line_size)
+  layout = lay_out(trace, line_size, random_fixes(trace, seed))
+  expect diagnose(shorter, layout) == diagnose(trace, layout)
+
+  freed = trace.heap_events.filter_map(event => {
+    if event is :free(block) { trace.request_of(block).size.ceil_div(line_size) } else { none }
+  })
+
+  expect count_apart_from(freed, shorter, line_size)
+    <= count_apart_from(freed, without_frees, line_size)
+}
+
+// Counts the accesses to blocks that don't take any of these numbers of lines.
+fn count_apart_from(lengths: [Int], trace: Trace, line_size: LineSize) -> Int {
+  all_accesses(trace)
+    .count(access => not lengths.has(trace.request_of(access.block).size.ceil_div(line_size)))
+}

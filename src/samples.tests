@@ -124,6 +124,25 @@ pub fn Sample.with_arenas(self, seed: u64) -> Sample {
   sample
 }
 
+// Adds a few blocks before the event `end`, which are used and then freed, mostly soon. Many are
+// the size of another block, or of its padding, so their slots are used again under some plans.
+pub fn Sample.with_early_frees(self, seed: u64, end: Int) -> Sample {
+  var rng = random.new(seed ^ 2), sample = copy self
+  allocations = @events.filter(event => event is :alloc(..))
+  for _ in 0..rng.between(1, 6) {
+    :alloc(thread, label, size, alignment) = allocations[rng.below(allocations.size)] else continue
+    padded = (max(size, 1).round_up(@line_size), max(alignment, @line_size))
+    shape = [(size, alignment), (size, alignment), padded, (33, 1)][rng.below(4)]
+    at = [0, rng.between(0, end)][rng.below(2)]
+    block = sample.insert_block(at, :alloc(thread, [label, 9][rng.below(2)], shape.0, shape.1))
+    sample.events.insert(at + 1, :access(rng.below(3), block, 0, shape.0, true))
+    later = [0, rng.below(9), rng.below(sample.events.size)][rng.below(3)]
+    sample.events.insert(min(at + 2 + later, sample.events.size), :free(block))
+  }
+
+  sample
+}
+
 // Returns the new block's number, and renumbers those after it.
 fn Sample.insert_block(edit self, at: Int, allocation: Event) -> Int {
   added = @events[..at].count(event => event is :alloc(..))
