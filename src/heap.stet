@@ -56,6 +56,25 @@ pub spec fn Layout.is_sound_for(self, trace: Trace) -> Bool {
     }
 }
 
+// Two blocks that need different numbers of lines never share a byte, even at different times.
+pub spec fn Layout.keeps_lengths_apart(self, trace: Trace) -> Bool {
+  @addresses.size == trace.blocks.size and every a, at_a in @addresses {
+    every b, at_b in @addresses {
+      length_of(request_at(trace, a).size, @line_size)
+          == length_of(request_at(trace, b).size, @line_size)
+        or at_a + room_for(trace, a) <= at_b
+        or at_b + room_for(trace, b) <= at_a
+    }
+  }
+}
+
+// The fewest lines that hold a block of this size.
+pub spec fn length_of(size: Int, line_size: LineSize) -> Int {
+  opaque
+
+  max(size, 1).ceil_div(line_size)
+}
+
 pub spec fn request_at(trace: Trace, block: Int) -> Request {
   require 0 <= block < trace.blocks.size
 
@@ -79,6 +98,7 @@ pub spec fn coexist(events: [HeapEvent], a: Int, b: Int) -> Bool {
 // A label may be in at most one of the fixes, and their order makes no difference.
 pub fn lay_out(trace: Trace, line_size: LineSize, fixes: [Fix]) -> Layout {
   claim result.is_sound_for(trace) and result.line_size == line_size
+  claim result.keeps_lengths_apart(trace)
 
   (layout, _) = lay_out_with_pools(trace, line_size, fixes)
   layout
@@ -90,6 +110,7 @@ pub fn lay_out_with_pools(
   fixes: [Fix],
 ) -> (Layout, List<SeparatePool>) {
   claim result.0.is_sound_for(trace) and result.0.line_size == line_size
+  claim result.0.keeps_lengths_apart(trace)
 
   (classes, class_of_request, first_requests) = classify(trace, line_size, fixes)
   var slots = Allocator.new(classes, first_requests.size)
@@ -189,7 +210,7 @@ fn classify(
   line_size: LineSize,
   fixes: [Fix],
 ) -> (List<SlotClass>, List<Int>, List<Int>) {
-  claim suit(result.0, result.1, trace.requests)
+  claim suit(result.0, result.1, trace.requests, line_size)
 
   remedies = Map.of(fixes, fix => (fix.label, fix.remedy))
   if remedies.size != fixes.size { panic("a label has two fixes") }
@@ -203,6 +224,7 @@ fn classify(
       class_ids.entry_list().map(entry => entry.key),
       class_of_request,
       trace.requests[..id],
+      line_size,
     )
     invariant every at, entry in class_ids.entry_list() { entry.value == at }
 
@@ -218,6 +240,7 @@ fn classify(
       alignment: max(request.alignment, unit),
     }
 
+    prove length_of(class.size, line_size) == length_of(request.size, line_size)
     class_of_request.push(class_ids.get_or_insert(class, class_ids.size))
   }
 

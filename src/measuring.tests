@@ -241,7 +241,7 @@ test "one early free doesn't put the whole heap in the last zone" {
 test "nor do a few put any label there that's only allocated at the start" (seed: u64) {
   plain = generate_either(seed)
   before = plain.trace()
-  settled = before.settled_blocks()
+  settled = Int(before.freed_blocks().min() else u32(before.blocks.size))
   later = List.filled_by(before.blocks.size - settled, at => before.label_of(u32(settled + at)))
 
   sample = plain.with_early_frees(seed, max(settled - 1, 0))

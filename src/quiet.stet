@@ -1,16 +1,17 @@
 // Finds accesses that can't cause or affect a change in any layout, so that no replay sees them.
 //
-// A line that's wholly inside a settled block is used by no other. If only one thread uses the
-// block, or none writes it, that line never changes its owner. Buffers and tables are like that.
+// A block is settled if no layout gives its slot to another, before or after it. A line that's
+// wholly inside it is then used by no other. If only one thread uses the block, or none writes it,
+// that line never changes its owner. Buffers and tables are like that.
 part proofs/quiet
 
 import parallel
 import ./accesses { Access, Chunk, accesses_in }
-import ./heap { Layout, LineSize }
+import ./heap { Layout, LineSize, length_of }
 import ./history { Visit, change_count, is_calm, without_calm }
 import ./ownership { Action }
 import ./replay { all_visits, line_visits }
-import ./traces { HeapEvent, Trace, allocation_count, is_inside, is_live, is_settled }
+import ./traces { HeapEvent, Trace, allocation_count, is_inside, is_lasting, is_live }
 
 const parts = 4
 
@@ -33,10 +34,10 @@ pub type QuietBytes { first: u32, start: Int, ends: List<Int> } where ends.size 
 pub fn find(trace: Trace, line_size: LineSize) -> QuietBytes? {
   claim if result is some(bytes) { bytes.are_quiet(trace, line_size) }
 
-  settled = trace.blocks[..trace.settled_blocks()]
-  first = try settled.find_where(block => trace.requests[block.request].size >= 2 * line_size)
-  last = try settled.find_last_where(block => trace.requests[block.request].size >= 2 * line_size)
-  count = last + 1 - first
+  limits = find_limits(trace, line_size)
+  may_be_quiet = List.filled_by(trace.blocks.size, id => id < limits[trace.blocks[id].request])
+  first = try may_be_quiet.find(true)
+  count = (try may_be_quiet.find_last_where(may => may)) + 1 - first
 
   usage = find_usage(trace.chunks, u32(first), count)
   var ends = List.filled(count + 1, 0)
@@ -45,13 +46,14 @@ pub fn find(trace: Trace, line_size: LineSize) -> QuietBytes? {
       end == 0
         or (k < count
           and is_quiet(usage[k])
+          and is_settled(trace, first + k, line_size)
           and end == heap.request_at(trace, first + k).size - (line_size - 1))
     }
 
     invariant first + at <= 1 << 32
 
     size = trace.request_of(u32(first + at)).size
-    if is_quiet(usage[at]) { ends[at] = size - (line_size - 1) }
+    if may_be_quiet[first + at] and is_quiet(usage[at]) { ends[at] = size - (line_size - 1) }
   }
 
   bytes = QuietBytes { first: u32(first), start: line_size - 1, ends }
@@ -66,6 +68,48 @@ pub fn find(trace: Trace, line_size: LineSize) -> QuietBytes? {
   }
 
   bytes
+}
+
+// A block is settled, and large enough, if it comes before its request's item. A slot only goes to
+// a block of as many lines, so that's the first of those to be freed.
+fn find_limits(trace: Trace, line_size: LineSize) -> List<Int> {
+  claim result.size == trace.requests.size and every id, block in trace.blocks {
+    if id < result[block.request] { is_settled(trace, id, line_size) }
+  }
+
+  var oldest = Map<Int, Int>()
+  freed = trace.freed_blocks()
+  for at, block in freed {
+    invariant every done in freed[..at] {
+      length = block_length(trace, done, line_size)
+      length <= 1 or (oldest.get(length) is some(limit) and limit <= done)
+    }
+
+    size = trace.request_of(block).size
+    prove block_length(trace, block, line_size) == max(size, 1).ceil_div(line_size)
+    if size > line_size {
+      edit limit = oldest.get_or_insert(size.ceil_div(line_size), block)
+      limit = min(limit, block)
+    }
+  }
+
+  limits = trace.requests.map(request => {
+    if request.size < 2 * line_size { return 0 }
+    oldest.get(request.size.ceil_div(line_size)) else trace.blocks.size
+  })
+
+  prove every id, block in trace.blocks {
+    if id < limits[block.request] { is_settled(trace, id, line_size) }
+  } by {
+    size = trace.requests[block.request].size
+    prove block_length(trace, id, line_size) == size.ceil_div(line_size) > 1
+    prove every other in 0..id + 1 {
+      block_length(trace, other, line_size) != block_length(trace, id, line_size)
+        or not freed.has(u32(other))
+    }
+  }
+
+  limits
 }
 
 // Returns the usage of `count` blocks, from `first` on.

@@ -100,11 +100,11 @@ pub proof fn live_blocks_are_counted(events: [HeapEvent], time: Int, later: Int)
   }
 }
 
-// Nothing is allocated after this block, or any earlier one, is freed.
-pub spec fn is_settled(events: [HeapEvent], block: Int) -> Bool {
+// Nothing is allocated after this block is freed.
+pub spec fn is_lasting(events: [HeapEvent], block: Int) -> Bool {
   every at, event in events {
     every later in at..events.size {
-      not (event is :free(freed) and freed <= block and events[later] is :allocate(_))
+      not (event is :free(freed) and freed == block and events[later] is :allocate(_))
     }
   }
 }
@@ -134,10 +134,13 @@ pub fn Trace.label_of(self, block: BlockId) -> LabelId { @request_of(block).labe
 
 // After this, the trace only suits lines of this size. Its `access_count` is unchanged.
 pub fn Trace.drop_quiet_accesses(edit self, line_size: LineSize) {
-  // Nothing but the accesses changes, and a full replay counts the same in every layout.
+  // Nothing but the accesses changes, and a full replay counts the same in every layout that keeps
+  // the promises of `lay_out`, whatever the fixes.
   claim @requests == old @requests and @blocks == old @blocks and @heap_events == old @heap_events
   claim every layout: Layout {
-    if layout.is_sound_for(self) and layout.line_size == line_size {
+    if layout.is_sound_for(self)
+        and layout.keeps_lengths_apart(self)
+        and layout.line_size == line_size {
       full_replay(self, layout) == full_replay(old self, layout)
     }
   }
@@ -181,18 +184,17 @@ pub fn Trace.reaches(self) -> List<Int> {
   reaches
 }
 
-// Returns how many of the first blocks are settled. Those are all allocated before anything is
-// freed, and stay live until the last allocation, so no layout gives one's slot to another block.
-pub fn Trace.settled_blocks(self) -> Int {
-  claim 0 <= result <= @blocks.size and every block in 0..result { is_settled(@heap_events, block) }
+// Returns the blocks that are freed before the last allocation. No other's slot is ever reused.
+pub fn Trace.freed_blocks(self) -> List<BlockId> {
+  claim every block: BlockId { result.has(block) or is_lasting(@heap_events, block) }
 
   last_allocation = @heap_events.find_last_where(event => event is :allocate(_)) else 0
-  var settled = @blocks.size
+  var freed = List<BlockId>()
   for event in @heap_events[..last_allocation] {
-    if event is :free(block) { settled = min(settled, block) }
+    if event is :free(block) { freed.push(block) }
   }
 
-  settled
+  freed
 }
 
 pub table Problem | message: Str {

@@ -134,7 +134,7 @@ type Cut { block: Int, guests: List<BlockId>, repeated: Int }
 
 // Any cuts among the settled blocks would give the same answers.
 fn choose_zones(trace: Trace, line_size: LineSize, positions: [Int?]) -> List<Zone> {
-  settled = trace.settled_blocks()
+  settled = Int(trace.freed_blocks().min() else u32(trace.blocks.size))
 
   // The traffic to each block, and to its last line, which is all that it brings as a guest.
   var traffic = List.filled(settled + 1, u32(0)), end_traffic = copy traffic

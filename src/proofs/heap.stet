@@ -1,11 +1,17 @@
 // What each stage of a layout gives the next, and why that makes it sound.
 part of heap
 
-// Each request's class has room for it, and is at least as aligned.
-spec fn suit(classes: [SlotClass], class_of_request: [Int], requests: [Request]) -> Bool {
+// Each request's class has room for it in as few lines, and is at least as aligned.
+spec fn suit(
+  classes: [SlotClass],
+  class_of_request: [Int],
+  requests: [Request],
+  line_size: LineSize,
+) -> Bool {
   class_of_request.size == requests.size and every id, request in requests {
     classes.get(class_of_request[id]) is some(class)
       and class.size >= request.size
+      and length_of(class.size, line_size) == length_of(request.size, line_size)
       and class.alignment >= request.alignment
   }
 }
@@ -78,7 +84,7 @@ proof fn slots_make_a_sound_layout(
   starts: [Int],
   layout: Layout,
 ) {
-  require suit(slots.classes, class_of_request, trace.requests)
+  require suit(slots.classes, class_of_request, trace.requests, layout.line_size)
   require have_own_slots(trace, class_of_request, slots, offsets)
   require are_joined(slots.pools, starts, layout.heap_size)
   require layout.addresses.size == offsets.size and every at, address in layout.addresses {
@@ -86,6 +92,7 @@ proof fn slots_make_a_sound_layout(
   }
 
   claim layout.is_sound_for(trace)
+  claim layout.keeps_lengths_apart(trace)
 
   prove every block, address in layout.addresses {
     is_multiple(address, request_at(trace, block).alignment)

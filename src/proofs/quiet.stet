@@ -66,24 +66,36 @@ proof fn quiet_usage_is_calm(all: [Access], block: Int, usage: Usage) {
   claim is_calm_block(all, block)
 }
 
+spec fn block_length(trace: Trace, block: Int, line_size: LineSize) -> Int {
+  length_of(traces.size_of(block, trace.blocks, trace.requests) else 0, line_size)
+}
+
+// The block lasts, and so does each earlier one of its length.
+spec fn is_settled(trace: Trace, block: Int, line_size: LineSize) -> Bool {
+  every other in 0..block + 1 {
+    block_length(trace, other, line_size) != block_length(trace, block, line_size)
+      or is_lasting(trace.heap_events, other)
+  }
+}
+
 // The access is to a calm and settled block, and is nearly a line from both of its ends.
-spec fn is_quiet_access(access: Access, trace: Trace, line_size: Int) -> Bool {
+spec fn is_quiet_access(access: Access, trace: Trace, line_size: LineSize) -> Bool {
   traces.size_of(access.block, trace.blocks, trace.requests) is some(size)
     and line_size - 1 <= access.offset
     and access.offset + access.size <= size - (line_size - 1)
-    and is_settled(trace.heap_events, access.block)
+    and is_settled(trace, access.block, line_size)
     and is_calm_block(accesses_in(trace.chunks), access.block)
 }
 
-pub spec fn QuietBytes.are_quiet(self, trace: Trace, line_size: Int) -> Bool {
+pub spec fn QuietBytes.are_quiet(self, trace: Trace, line_size: LineSize) -> Bool {
   every access in accesses_in(trace.chunks) {
     if @hold(access) { is_quiet_access(access, trace, line_size) }
   }
 }
 
-// A settled block is live from its allocation until the last one.
+// A lasting block is live from its allocation until the last one.
 proof fn stays_live(events: [HeapEvent], block: Int, time: Int, allocation: Int) {
-  require traces.are_valid(events) and is_settled(events, block)
+  require traces.are_valid(events) and is_lasting(events, block)
   require 0 <= time <= allocation < events.size and events[allocation] is :allocate(_)
   decreases time
   claim if 0 <= block < allocation_count(events[..time]) { is_live(events[..time], block) }
@@ -92,7 +104,7 @@ proof fn stays_live(events: [HeapEvent], block: Int, time: Int, allocation: Int)
 }
 
 proof fn coexists_with_later_blocks(events: [HeapEvent], block: Int, later: Int, time: Int) {
-  require traces.are_valid(events) and is_settled(events, block)
+  require traces.are_valid(events) and is_lasting(events, block)
   require 0 <= time <= events.size and 0 <= block < later < allocation_count(events[..time])
   decreases time
   claim heap.coexist(events, block, later)
@@ -115,13 +127,17 @@ proof fn has_a_byte_on(access: Access, layout: Layout, visit: Visit) {
 
 // A line that a quiet access visits is wholly inside its block, so no other block is on it.
 proof fn shares_no_line(trace: Trace, layout: Layout, access: Access, visit: Visit, other: Access) {
-  require layout.is_sound_for(trace) and is_quiet_access(access, trace, layout.line_size)
+  require layout.is_sound_for(trace)
+    and layout.keeps_lengths_apart(trace)
+    and is_quiet_access(access, trace, layout.line_size)
   require line_visits(access, layout).has(visit) and is_inside(other, trace.blocks, trace.requests)
   claim every met in line_visits(other, layout) {
     if met.place == visit.place { other.block == access.block }
   } by {
     has_a_byte_on(access, layout, visit)
-    if other.block != access.block {
+    if other.block != access.block
+        and block_length(trace, other.block, layout.line_size)
+          == block_length(trace, access.block, layout.line_size) {
       events = trace.heap_events
       coexists_with_later_blocks(
         events,
@@ -134,7 +150,9 @@ proof fn shares_no_line(trace: Trace, layout: Layout, access: Access, visit: Vis
 }
 
 proof fn quiet_lines_are_calm(trace: Trace, layout: Layout, access: Access, visit: Visit) {
-  require layout.is_sound_for(trace) and is_quiet_access(access, trace, layout.line_size)
+  require layout.is_sound_for(trace)
+    and layout.keeps_lengths_apart(trace)
+    and is_quiet_access(access, trace, layout.line_size)
   require line_visits(access, layout).has(visit)
 
   spec all = accesses_in(trace.chunks)
@@ -196,7 +214,9 @@ proof fn the_others_remain(bytes: QuietBytes, before: [Chunk], after: [Chunk]) {
 }
 
 proof fn the_others_count_the_same(trace: Trace, bytes: QuietBytes, layout: Layout) {
-  require layout.is_sound_for(trace) and bytes.are_quiet(trace, layout.line_size)
+  require layout.is_sound_for(trace)
+    and layout.keeps_lengths_apart(trace)
+    and bytes.are_quiet(trace, layout.line_size)
 
   spec given = accesses_in(trace.chunks)
   spec all = all_visits(given, layout)
@@ -217,13 +237,15 @@ proof fn the_others_count_the_same(trace: Trace, bytes: QuietBytes, layout: Layo
 
 pub proof fn removing_keeps_counts(
   trace: Trace,
-  line_size: Int,
+  line_size: LineSize,
   bytes: QuietBytes,
   after: [Chunk],
 ) {
   require bytes.are_quiet(trace, line_size) and bytes.are_removed(trace.chunks, after)
   claim every layout: Layout {
-    if layout.is_sound_for(trace) and layout.line_size == line_size {
+    if layout.is_sound_for(trace)
+        and layout.keeps_lengths_apart(trace)
+        and layout.line_size == line_size {
       change_count(all_visits(accesses_in(after), layout)) == replay.full_replay(trace, layout)
     }
   } by {
