@@ -133,7 +133,7 @@ pub fn Sample.with_early_frees(self, seed: u64, end: Int) -> Sample {
     :alloc(thread, label, size, alignment) = allocations[rng.below(allocations.size)] else continue
     padded = (max(size, 1).round_up(@line_size), max(alignment, @line_size))
     shape = [(size, alignment), (size, alignment), padded, (33, 1)][rng.below(4)]
-    at = [0, rng.between(0, end)][rng.below(2)]
+    at = [0, rng.between(0, min(end, @events.size))][rng.below(2)]
     block = sample.insert_block(at, :alloc(thread, [label, 9][rng.below(2)], shape.0, shape.1))
     sample.events.insert(at + 1, :access(rng.below(3), block, 0, shape.0, true))
     later = [0, rng.below(9), rng.below(sample.events.size)][rng.below(3)]

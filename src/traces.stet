@@ -184,13 +184,18 @@ pub fn Trace.reaches(self) -> List<Int> {
   reaches
 }
 
+// The frees after these can't change any address.
+pub fn Trace.events_to_last_allocation(self) -> [HeapEvent] {
+  last = @heap_events.find_last_where(event => event is :allocate(_)) else return []
+  @heap_events[..last + 1]
+}
+
 // Returns the blocks that are freed before the last allocation. No other's slot is ever reused.
 pub fn Trace.freed_blocks(self) -> List<BlockId> {
   claim every block: BlockId { result.has(block) or is_lasting(@heap_events, block) }
 
-  last_allocation = @heap_events.find_last_where(event => event is :allocate(_)) else 0
   var freed = List<BlockId>()
-  for event in @heap_events[..last_allocation] {
+  for event in @events_to_last_allocation() {
     if event is :free(block) { freed.push(block) }
   }
 
