@@ -17,7 +17,8 @@ import ./zones { Members, Zone }
 type Window { start: Int, end: Int, shift: Int }
 
 // `replays` has an item for each zone. Returns none unless they make up just this layout, which
-// they don't if it has a separate pool, and may not if a block is aligned to more than a line.
+// they don't if it has a separate pool or they leave lines out, and may not if a block is aligned
+// to more than a line.
 pub fn add_up(trace: Trace, layout: Layout, all: [Zone], replays: [Replayed]) -> Int? {
   require replays.size == all.size
   proved require layout.is_sound_for(trace)
@@ -25,21 +26,26 @@ pub fn add_up(trace: Trace, layout: Layout, all: [Zone], replays: [Replayed]) ->
   proved require every replayed in replays { replayed.is_true(all, layout.line_size) }
   claim if result is some(changes) { changes == full_replay(trace, layout) }
 
+  // The blocks lie in the order of their zones, apart from these, which every zone has to check.
+  moved = Set.of(replays.flat_map(replayed => replayed.tenants.map(tenant => tenant.block)))
   line_size = layout.line_size
   var changes = 0, line = 0, blocks = 0, crossing = List<BlockId>()
   for at, zone in all {
-    invariant line >= 0 and only_these_cross(crossing, blocks, line * line_size, trace, layout)
+    invariant line >= 0
+      and only_these_cross(crossing, moved, blocks, line * line_size, trace, layout)
 
     // The sum so far is right as long as the later zones' blocks turn out to lie after these lines.
-    invariant if lie_after(blocks, line * line_size, layout) {
+    invariant if lie_after(blocks, moved, line * line_size, layout) {
       changes == changes_on(trace, layout, 0, line)
     }
 
     replayed = replays[at]
     if replayed.setting.zone != at or zone.first != blocks or zone.end < blocks { return none }
-    if not crossing.all(block => zone.guests.has(block)) { return none }
+    if not crossing.all(block => zone.guests.has(block) or moved.has(block)) { return none }
 
-    placed = try zone_layout.lay_out(zone, line_size, replayed.setting, replayed.max_address)
+    placed = try zone_layout.lay_out(
+      zone, line_size, replayed.setting, replayed.tenants, replayed.max_address,
+    )
     (from, to) = placed.counted_lines(zone, line_size)
     if to < from { return none }
 
@@ -50,15 +56,30 @@ pub fn add_up(trace: Trace, layout: Layout, all: [Zone], replays: [Replayed]) ->
       shift: (line - from) * line_size,
     }
 
+    visitors = moved.keys() + zone.tenants.keys()
+    if not visitors.all(
+      block => has_in_place(trace, layout, zone, placed.addresses, window, block)
+    ) {
+      return none
+    }
+
     spec earlier = crossing
-    crossing = try match_guests(trace, layout, zone, placed.addresses, window)
-    crossing.append(try match_own_blocks(trace, layout, zone, placed.addresses, window))
+    crossing = try match_guests(trace, layout, zone, placed.addresses, window, moved)
+    crossing.append(try match_own_blocks(trace, layout, zone, placed.addresses, window, moved))
     prove window.start <= window.end
-    prove if lie_after(zone.end, window.end, layout) {
+    prove if lie_after(zone.end, moved, window.end, layout) {
       changes + replayed.changes == changes_on(trace, layout, 0, next)
     } by {
-      prove lie_after(blocks, window.start, layout)
-      every_block_is_in_place(trace, layout, zone.members(), placed.addresses, window, earlier)
+      prove lie_after(blocks, moved, window.start, layout)
+      every_block_is_in_place(
+        trace,
+        layout,
+        zone.members(),
+        placed.addresses,
+        window,
+        earlier,
+        moved,
+      )
       zones_count_their_lines(trace, layout, zone, placed.addresses, window, line, from, to)
     }
 
@@ -76,12 +97,14 @@ fn match_own_blocks(
   zone: Zone,
   placed: [u32],
   window: Window,
+  moved: Set<BlockId>,
 ) -> List<BlockId>? {
   proved require layout.is_sound_for(trace)
   claim if result is some(crossing) {
     every block in zone.first..zone.end {
-      is_own_in_place(block, zone.members(), placed, window, layout)
-        and (crossing.has(u32.wrap(block)) or end_of(block, trace, layout) <= window.end)
+      moved.has(u32.wrap(block))
+        or (is_own_in_place(block, zone.members(), placed, window, layout)
+          and (crossing.has(u32.wrap(block)) or end_of(block, trace, layout) <= window.end))
     }
   }
 
@@ -90,6 +113,7 @@ fn match_own_blocks(
     address = layout.addresses[block]
     if address < window.start
         or address != placed[block - zone.first + zone.guests.size] + window.shift {
+      if moved.has(u32(block)) { continue }
       return none
     }
 
@@ -107,16 +131,19 @@ fn match_guests(
   zone: Zone,
   placed: [u32],
   window: Window,
+  moved: Set<BlockId>,
 ) -> List<BlockId>? {
   claim if result is some(crossing) {
     every at, guest in zone.guests {
-      is_guest_in_place(guest, at, placed, window, trace, layout)
-        and (crossing.has(guest) or end_of(guest, trace, layout) <= window.end)
+      (moved.has(guest) and zone.tenants.has(guest))
+        or (is_guest_in_place(guest, at, placed, window, trace, layout)
+          and (crossing.has(guest) or end_of(guest, trace, layout) <= window.end))
     }
   }
 
   var crossing = List<BlockId>()
   for number, guest in zone.guests {
+    if moved.has(guest) and zone.tenants.has(guest) { continue }
     start = layout.addresses[guest]
     (tail, end) = (
       start + zones.tail_start(trace, guest, layout.line_size),
@@ -129,4 +156,30 @@ fn match_guests(
   }
 
   crossing
+}
+
+// Checks any block but a guest, which `match_guests` does.
+fn has_in_place(
+  trace: Trace,
+  layout: Layout,
+  zone: Zone,
+  placed: [u32],
+  window: Window,
+  block: BlockId,
+) -> Bool {
+  claim if result {
+    is_guest(block, zone.members())
+      or is_in_place(block, zone.members(), placed, window, trace, layout)
+  }
+
+  start = layout.addresses[block]
+  end = start + trace.request_of(block).size
+  is_outside = end <= window.start or start >= window.end
+  whole = if zone.owns(block) { zone.own_number(block) } else { zone.tenants.get(block) }
+  if whole is some(number) {
+    error = placed[number] + window.shift - start
+    return error == 0 or (is_outside and end + error <= window.start)
+  }
+
+  is_outside or zone.guests.has(block)
 }

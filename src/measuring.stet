@@ -10,9 +10,10 @@ import ./line_table
 import ./pools { Pools }
 import ./quick_replay
 import ./replay { full_replay }
+import ./tenancies { Tenancies }
 import ./traces { LabelId, Trace }
 import ./zone_layout { Extent, Replayed, Setting }
-import ./zones { Zone }
+import ./zones { Division, Zone }
 
 pub data Outcome { changes: Int, heap_size: Int }
 
@@ -33,6 +34,7 @@ pub type Meter {
   pub readonly line_size: LineSize,
   movable: List<LabelId> = [],  // the labels that the zones and the pools were made for
   zones: List<Zone> = [],       // empty if the trace can't be divided
+  tenancies: Tenancies = Tenancies.new([]),
   pools: Pools = Pools.new(),
   extents: Map<Setting, Extent?> = Map(),   // none for a zone that's too large to replay
   changes: Map<Setting, Replayed> = Map(),  // by `replay_setting`
@@ -62,12 +64,15 @@ fn Meter.prepare(edit self, plans: [List<Fix>]) {
     () => Pools.measure(trace, line_size, movable),
   )
 
-  (@movable, @zones, @pools) = (movable, divided else [], pools)
+  (@movable, @pools, @tenancies) = (movable, pools, Tenancies.new([]))
+  Division { zones: found, classes } = take divided else return
+  (@zones, @tenancies) = (found, Tenancies.new(classes))
 }
 
 // A plan that's been laid out up to some zone.
 type Progress {
   fixes: List<Fix>,
+  tenancies: List<List<Int>>,  // by class and zone
   size: Int = 0,
   seam: List<zone_layout.SeamBlock> = [],
   settings: List<Setting> = [],
@@ -126,7 +131,12 @@ fn Meter.follow(edit self, plans: [List<Fix>], max_size: Int) -> List<Progress> 
   claim result.size == plans.size
 
   @prepare(plans)
-  var progress = plans.map(fixes => Progress { fixes, is_too_large: @zones.is_empty() })
+  var progress = plans.map(fixes => Progress {
+    fixes,
+    tenancies: @tenancies.of_plan(@zones, fixes),
+    is_too_large: @zones.is_empty(),
+  })
+
   for zone in 0..@zones.size { @add_zone(zone, edit progress, max_size) }
 
   var unknown = Set<Setting>()
@@ -166,6 +176,7 @@ fn Meter.add_zone(edit self, position: Int, edit progress: [Progress], max_size:
     start: plan.size % zone.period,
     seam: plan.seam,
     treatments: zone_layout.treatments(zone, plan.fixes),
+    tenancies: plan.tenancies.map(by_zone => by_zone[position]),
   })
 
   // Each new setting, and the most room that any plan has left for it.
@@ -202,14 +213,14 @@ fn Meter.lay_out_zone(self, setting: Setting, room: Int) -> (Extent, Replayed?)?
   claim if result is some((_, some(replayed))) { replayed.is_true(@zones, @line_size) }
 
   zone = @zones[setting.zone]
-  max_address = @max_address()
-  layout = try zone_layout.lay_out(zone, @line_size, setting, max_address)
+  (tenants, max_address) = (@tenancies.tenants(setting.tenancies), @max_address())
+  layout = try zone_layout.lay_out(zone, @line_size, setting, tenants, max_address)
   if not zone.is_last or layout.extent.size > room or @changes.has(@replay_setting(setting)) {
     return (layout.extent, none)
   }
 
   changes = layout.count_changes(zone, @line_size)
-  (layout.extent, Replayed { setting, max_address, changes })
+  (layout.extent, Replayed { setting, tenants, max_address, changes })
 }
 
 // A block that's aligned to more than a line skips whole lines, so which bytes share a line only
@@ -226,8 +237,8 @@ fn Meter.replay_zone(self, setting: Setting) -> Replayed {
   claim result.is_true(@zones, @line_size)
 
   zone = @zones[setting.zone]
-  max_address = u32.max_value()
-  layout = zone_layout.lay_out(zone, @line_size, setting, max_address)
+  (tenants, max_address) = (@tenancies.tenants(setting.tenancies), u32.max_value())
+  layout = zone_layout.lay_out(zone, @line_size, setting, tenants, max_address)
     else panic("a zone that starts earlier doesn't end later")
-  Replayed { setting, max_address, changes: layout.count_changes(zone, @line_size) }
+  Replayed { setting, tenants, max_address, changes: layout.count_changes(zone, @line_size) }
 }

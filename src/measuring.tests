@@ -165,7 +165,10 @@ test "a probe's block and offset may not fit in one word" {
   size = 5_000_000
   writes =
     "write 1 big {size - 8} 8\nwrite 2 b0 0 8\nwrite 3 b1 0 8\nwrite 2 b599 0 8\n".repeat(300)
-  trace = parse("alloc t gone x 1\nfree gone\nalloc t big y {size} 1\n{blocks}{writes}")
+
+  // With this many frees first, all of the blocks are in the last zone.
+  frees = "alloc t gone x 1\nfree gone\n".repeat(300)
+  trace = parse("{frees}alloc t big y {size} 1\n{blocks}{writes}")
   var meter = Meter.new(trace, 4096)
   expect_same_as_plain(edit meter, each_single_fix(trace), Int.max_value())
   expect meter.zones.size == 1 and meter.whole_plans.is_empty()
@@ -252,5 +255,10 @@ test "nor do a few put any label there that's only allocated at the start" (seed
   expect meter.confirm(plans) == plans.map(fixes => measure(trace, sample.line_size, fixes))
 
   allowed = later.map(label => copy before.labels[label]) + ["9"]
-  for label in meter.zones[meter.zones.size - 1].labels { expect allowed.has(trace.labels[label]) }
+  last_zone = meter.zones[meter.zones.size - 1]
+  oldest_freed = trace.freed_blocks().min() else return
+  for block in oldest_freed..u32(trace.blocks.size) {
+    label = trace.label_of(block)
+    expect allowed.has(trace.labels[label]) or not last_zone.labels.has(label)
+  }
 }

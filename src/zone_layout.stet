@@ -4,7 +4,8 @@ import ./heap { Fix, LineSize, Remedy }
 import ./history
 import ./probes
 import ./traces { BlockId }
-import ./zones { SlotClass, Zone }
+import ./vacancies { Tenant }
+import ./zones { Events, SlotClass, Zone }
 
 // What a fix does to a label's blocks in the shared pool. Both kinds of pool just take them out.
 pub type Treatment = kept | padded | removed
@@ -14,14 +15,22 @@ pub data SeamBlock { block: BlockId, offset: Int }
 
 // Everything that a zone's layout and its changes depend on. `start` is the size of the pool before
 // it, less a multiple of the zone's period, and `treatments` has an item for each of its labels.
-pub data Setting { zone: Int, start: Int, seam: List<SeamBlock>, treatments: List<Treatment> }
+// `tenancies` stands for its tenants.
+pub data Setting {
+  zone: Int,
+  start: Int,
+  seam: List<SeamBlock>,
+  treatments: List<Treatment>,
+  tenancies: List<Int>,
+}
 
 // The bytes that a zone adds to the pool, and the seam that it leaves.
 pub data Extent { size: Int, seam: List<SeamBlock> }
 
 // The zone's first line begins at `origin`. The lines before it aren't counted, and hold the blocks
-// that have been removed, the guests that aren't on the seam, and the rest of those that are.
-// Long runs of lines that nothing uses are left out, so the `extent` can be larger than it looks.
+// that have been removed, the guests that aren't on the seam, the rest of those that are, and the
+// tenants of other lines. Long runs of lines that nothing uses are left out, so the `extent` can be
+// larger than it looks.
 pub data ZoneLayout { addresses: List<u32>, origin: Int, end: Int, extent: Extent }
 
 const removed_address: u32 = 1
@@ -39,7 +48,13 @@ table treatment_of(remedy: Remedy?) -> Treatment {
 }
 
 // Returns none if the zone would reach past `max_address`.
-pub fn lay_out(zone: Zone, line_size: LineSize, setting: Setting, max_address: u32) -> ZoneLayout? {
+pub fn lay_out(
+  zone: Zone,
+  line_size: LineSize,
+  setting: Setting,
+  tenants: [Tenant],
+  max_address: u32,
+) -> ZoneLayout? {
   origin = (removed_address + zone.largest_block).round_up(line_size)
   start = origin + setting.start % line_size
   if start > max_address { return none }
@@ -53,22 +68,64 @@ pub fn lay_out(zone: Zone, line_size: LineSize, setting: Setting, max_address: u
 
   var addresses = List<u32>()
   var pool = Pool { size: setting.start, skipped: setting.start - start, line_size }
-  if not place_blocks(zone, classes, edit pool, max_address, edit addresses) { return none }
+  fewer = without_tenants(zone, tenants)
+  events = if fewer is some(others) { others } else { zone.events }
+  if not place_blocks(zone, events, classes, edit pool, max_address, edit addresses) { return none }
   end = pool.end()
-  addresses[..zone.guests.size].fill(removed_address)
-  for placed in setting.seam {
-    guest = zone.guests.find(placed.block) else panic("a block on a seam is a possible guest")
-    addresses[guest] = u32(origin + placed.offset + zone.tail_starts[guest])
-  }
+  place_visitors(zone, setting.seam, tenants, origin, edit addresses)
 
   last_line = end.round_down(line_size)
   var seam = List<SeamBlock>()
   if not zone.is_last and end > last_line {
     if last_line <= start { seam = setting.seam }
-    seam += own_blocks_after(zone, classes, addresses, last_line)
+    seam += own_blocks_after(zone, events, classes, addresses, last_line)
   }
 
   ZoneLayout { addresses, origin, end, extent: Extent { size: pool.size - setting.start, seam } }
+}
+
+// Returns the events of the zone's blocks that aren't tenants, or none if that's all of them.
+fn without_tenants(zone: Zone, tenants: [Tenant]) -> Events? {
+  own = tenants.filter(tenant => zone.owns(tenant.block))
+  if own.is_empty() { return none }
+
+  var is_tenant = List.filled(zone.block_count(), false), events = Events {}
+  for tenant in own { is_tenant[zone.own_number(tenant.block)] = true }
+  for at, block in zone.events.blocks {
+    if is_tenant[block] { continue }
+    events.blocks.push(block)
+    events.steps.push(zone.events.steps[at])
+  }
+
+  events
+}
+
+// Gives an address to each block that doesn't take room in the zone.
+fn place_visitors(
+  zone: Zone,
+  seam: [SeamBlock],
+  tenants: [Tenant],
+  origin: Int,
+  edit addresses: [u32],
+) {
+  addresses[..zone.guests.size].fill(removed_address)
+  addresses[addresses.size - zone.tenants.size..].fill(removed_address)
+  for SeamBlock { block, offset } in seam {
+    guest = zone.guests.find(block) else panic("a block on a seam is a possible guest")
+    addresses[guest] = u32(origin + offset + zone.tail_starts[guest])
+    if zone.tenants.get(block) is some(number) { addresses[number] = u32(origin + offset) }
+  }
+
+  for Tenant { block, host } in tenants {
+    number = if zone.owns(block) { zone.own_number(block) } else { zone.tenants[block] }
+    addresses[number] = if zone.owns(host) {
+      addresses[zone.own_number(host)]
+    } else if seam.first_where(placed => placed.block == host) is some(placed) {
+      u32(origin + placed.offset)
+    } else {
+      removed_address
+    }
+  }
 }
 
 // The shared pool so far. Its end is `skipped` bytes earlier in the replay, which are whole lines.
@@ -94,12 +151,13 @@ inline fn Pool.grow(edit self, shape: SlotClass) -> Int {
 // event just copies one cell to another, and which ones they are depends only on the counts.
 simd fn place_blocks(
   zone: Zone,
+  events: Events,
   classes: [u32],
   edit pool: Pool,
   max_address: u32,
   edit cells: List<u32>,
 ) -> Bool {
-  block_count = zone.guests.size + zone.end - zone.first
+  block_count = zone.block_count()
   var next_free = List<u32>(), cell_count = block_count
   for max_slots in zone.max_slots + [min(zone.max_slots.sum(), block_count)] {
     next_free.push(u32(cell_count))
@@ -109,12 +167,12 @@ simd fn place_blocks(
   cells = List.filled(cell_count, no_slot)
   var changes = [u32(0); batch_size]
   var sources = [u32(0); batch_size], targets = [u32(0); batch_size]
-  for first in 0..zone.events.steps.size by batch_size {
-    size = min(batch_size, zone.events.steps.size - first)
-    (steps, blocks) = (zone.events.steps[first..][..size], zone.events.blocks[first..][..size])
+  for first in 0..events.steps.size by batch_size {
+    size = min(batch_size, events.steps.size - first)
+    (steps, blocks) = (events.steps[first..][..size], events.blocks[first..][..size])
     for ahead in 0..batch_size by 16 {
-      zone.events.steps.prefetch(first + batch_size + ahead)
-      zone.events.blocks.prefetch(first + batch_size + ahead)
+      events.steps.prefetch(first + batch_size + ahead)
+      events.blocks.prefetch(first + batch_size + ahead)
     }
 
     for at in 0..size {
@@ -164,16 +222,24 @@ inline fn each_unrolled(count: Int, visit: fn(Int)) {
   for at in whole..count { visit(at) }
 }
 
-// Returns the blocks that reach past `line`, in a zone that only has settled ones.
-fn own_blocks_after(zone: Zone, classes: [u32], addresses: [u32], line: Int) -> List<SeamBlock> {
+// Returns the blocks whose slots reach past `line`, in a zone that isn't the last. Nothing reaches
+// the last line of one that has unused bytes.
+fn own_blocks_after(
+  zone: Zone,
+  events: Events,
+  classes: [u32],
+  addresses: [u32],
+  line: Int,
+) -> List<SeamBlock> {
   var found = List<SeamBlock>()
-  for at, step in reverse zone.events.steps {
-    shape = zone.classes.get(classes[step >> 1]) else continue
-
-    // This is where it would begin if none of it were left out.
-    address = Int(addresses[zone.guests.size + at]) - shape.unused
-    if address + shape.size <= line { break }
-    found.push(SeamBlock { block: u32(zone.first + at), offset: address - line })
+  for at, number in reverse events.blocks {
+    shape = zone.classes.get(classes[events.steps[at] >> 1]) else continue
+    address = Int(addresses[number])
+    if shape.unused > 0 or address + shape.size <= line { break }
+    found.push(SeamBlock {
+      block: u32(zone.first + number - zone.guests.size),
+      offset: address - line,
+    })
   }
 
   found.reversed()
@@ -198,10 +264,10 @@ pub spec fn ZoneLayout.changes(self, zone: Zone, line_size: LineSize) -> Int {
 }
 
 // The changes that a zone was found to have, and the arguments that it was laid out with.
-pub data Replayed { setting: Setting, max_address: u32, changes: Int }
+pub data Replayed { setting: Setting, tenants: List<Tenant>, max_address: u32, changes: Int }
 
 pub spec fn Replayed.is_true(self, all: [Zone], line_size: LineSize) -> Bool {
   all.get(@setting.zone) is some(zone)
-    and lay_out(zone, line_size, @setting, @max_address) is some(layout)
+    and lay_out(zone, line_size, @setting, @tenants, @max_address) is some(layout)
     and @changes == layout.changes(zone, line_size)
 }

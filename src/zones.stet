@@ -1,9 +1,12 @@
 // Divides the shared pool into zones that can be laid out and replayed separately.
 //
-// A zone is a run of blocks, in the order of their allocation. Every zone but the last has only
-// settled blocks, whose slots are never reused. So all that a zone needs to know of those before it
-// is where they ended, and which of their blocks are on that last line, which is called the seam.
-// The changes on a seam are counted by the zone that comes after it.
+// A zone is a run of blocks, in the order of their allocation. It needs to know where those before
+// it ended, and which of their blocks are on that last line, which is called the seam. The changes
+// on a seam are counted by the zone that comes after it.
+//
+// The last zone has the blocks that come and go. Only a few before it are freed, and vacancies.stet
+// finds the tenants of their slots. A tenant takes no room in its own zone, and is replayed by the
+// zone that counts its slot's lines.
 part proofs/zones
 
 import parallel
@@ -12,6 +15,7 @@ import ./arenas { Arenas }
 import ./heap { LineSize }
 import ./probes { Builder, Probe, Probes, Shift }
 import ./traces { Alignment, BlockId, LabelId, Trace }
+import ./vacancies
 
 const chunks_per_part = 6
 
@@ -28,6 +32,12 @@ const sample_size = 1 << 13
 // more than this many can be busy, so a zone's position fits in a byte.
 const max_idle_zones = 48
 
+// No more blocks than this are freed before the last zone.
+const max_early_frees = 256
+
+// Their possible tenants may be repeated in other zones until that adds this many times the trace.
+const max_tenant_traffic = 4
+
 // A replay leaves out `unused` of a slot's bytes.
 pub data SlotClass { size: Int, alignment: Alignment, unused: Int }
 
@@ -38,13 +48,17 @@ pub data Kind { label: Int?, class: Int, padded_class: Int }
 // The allocations and frees, in order. A step is its block's kind, above a bit that means "free".
 pub data Events { blocks: List<u32> = [], steps: List<u32> = [] }
 
-// A zone numbers its blocks from 0. The guests come first, and then its own.
+// A zone numbers its blocks from 0. The guests come first, then its own, and then the tenants.
 pub data Zone {
   guests: List<BlockId>,  // the earlier blocks that some plan could put on its first line
   first: Int,
   end: Int,
   is_last: Bool,
   is_busy: Bool,
+
+  // The other zones' blocks that some plan could put in a slot on its lines, and their numbers. One
+  // that's also a guest only uses this number.
+  tenants: Map<BlockId, u32> = Map(),
   labels: List<LabelId> = [],  // those of its own blocks that a plan may move
   classes: List<SlotClass> = [],
   kinds: List<Kind> = [],
@@ -56,11 +70,21 @@ pub data Zone {
   probes: List<Probes> = [],
 }
 
+pub fn Zone.owns(self, block: BlockId) -> Bool { @first <= block < @end }
+
+pub fn Zone.may_hold(self, block: BlockId) -> Bool { @owns(block) or @guests.has(block) }
+
+pub fn Zone.own_number(self, block: BlockId) -> u32 { u32(block - @first + @guests.size) }
+
+pub fn Zone.block_count(self) -> Int { @guests.size + @end - @first + @tenants.size }
+
+pub data Division { zones: List<Zone>, classes: List<vacancies.Class> }
+
 // Returns the zones for plans that only fix the `movable` labels, or none if the trace has too many
 // threads, or uses too much of a block, or has accesses that are too large, for probes.
-pub fn divide(trace: Trace, line_size: LineSize, movable: [LabelId]) -> List<Zone>? {
+pub fn divide(trace: Trace, line_size: LineSize, movable: [LabelId]) -> Division? {
   claim if result is some(found) {
-    every zone in found { zone.has_its_probes(trace, line_size) }
+    every zone in found.zones { zone.has_its_probes(trace, line_size) }
   }
 
   if trace.threads.size > probes.max_threads { return none }
@@ -74,13 +98,17 @@ pub fn divide(trace: Trace, line_size: LineSize, movable: [LabelId]) -> List<Zon
   var positions = List<Int?>.filled(trace.labels.size, none)
   for position, label in movable { positions[label] = position }
 
-  var zones = choose_zones(trace, line_size, positions)
-  zones.parallel_each((_, edit zone) => zone.add_events(trace, line_size, positions, reserved))
+  var division = choose_division(trace, line_size, movable, positions)
+  edit zones = division.zones
+  zones.parallel_each((_, edit zone) => {
+    zone.add_events(trace, line_size, positions, reserved)
+    zone.add_tenants(trace, division.classes, reserved)
+  })
 
   made = make_all_probes(trace, line_size, zones)
   for at, parts in take made { zones[at].probes = parts }
 
-  zones
+  division
 }
 
 fn spans_too_many_lines(trace: Trace, line_size: LineSize) -> Bool {
@@ -132,38 +160,113 @@ fn push_each(edit lists: [List<Probes>], take added: List<Probes>) {
 // A place before `block` where a zone could begin. `repeated` is the traffic of its guests.
 type Cut { block: Int, guests: List<BlockId>, repeated: Int }
 
-// Any cuts among the settled blocks would give the same answers.
-fn choose_zones(trace: Trace, line_size: LineSize, positions: [Int?]) -> List<Zone> {
-  settled = Int(trace.freed_blocks().min() else u32(trace.blocks.size))
+// A sample of the accesses to each block, and to its last line, which is all that it brings as a
+// guest.
+type Traffic { total: Int, by_block: List<u32>, at_ends: List<u32> }
 
-  // The traffic to each block, and to its last line, which is all that it brings as a guest.
-  var traffic = List.filled(settled + 1, u32(0)), end_traffic = copy traffic
+fn sample_traffic(trace: Trace, line_size: LineSize) -> Traffic {
   sample = trace.sample_accesses(sample_size)
+  var by_block = List.filled(trace.blocks.size, u32(0)), at_ends = copy by_block
   for access in sample {
-    traffic[min(access.block, settled)] += 1
+    by_block[access.block] += 1
     is_at_end = access.offset + access.size + line_size > trace.request_of(access.block).size
-    end_traffic[min(access.block, settled)] += u32(is_at_end)
+    at_ends[access.block] += u32(is_at_end)
   }
 
-  cuts = possible_cuts(trace, line_size, positions, settled).map(block => {
-    guests = possible_guests(trace, line_size, positions, block)
-    Cut { block, repeated: guests.sum(guest => end_traffic[guest]), guests }
+  Traffic { total: sample.size, by_block, at_ends }
+}
+
+// No more of the traffic than this leaves a zone idle.
+fn Traffic.light(self) -> Int { @total / max_idle_zones }
+
+// Any division would give the same answers. The last zone begins as late as is worthwhile, unless
+// that would repeat too many tenants.
+fn choose_division(
+  trace: Trace,
+  line_size: LineSize,
+  movable: [LabelId],
+  positions: [Int?],
+) -> Division {
+  (traffic, freed) = (sample_traffic(trace, line_size), trace.freed_blocks())
+  for last_zone in reverse last_zone_starts(trace, movable, traffic, freed) {
+    early = freed.filter(block => block < last_zone)
+    classes = vacancies.find(trace, line_size, movable, early, last_zone)
+    zones = choose_zones(trace, line_size, positions, traffic, last_zone, classes)
+    repeated = classes.sum(class => {
+      sampled = class.possible_tenants.sum(block => Int(traffic.by_block[block]))
+      cost = class.possible_tenants.size + sampled * trace.access_count / max(traffic.total, 1)
+      cost * zones.count(zone => zone.may_host(class))
+    })
+
+    if repeated <= max_tenant_traffic * max(trace.access_count, min_accesses_per_part) {
+      return Division { zones, classes }
+    }
+  }
+
+  panic("a last zone that has every freed block needs no tenants")
+}
+
+// The last zone can always begin at the oldest block that's freed. It's worth beginning at a later
+// one if the blocks between are busy, or include the last of a movable label's.
+fn last_zone_starts(
+  trace: Trace,
+  movable: [LabelId],
+  traffic: Traffic,
+  freed: [BlockId],
+) -> List<Int> {
+  var last_blocks = List.filled(trace.labels.size, -1)
+  for id, block in trace.blocks { last_blocks[trace.requests[block.request].label] = id }
+
+  var is_freed = List.filled(trace.blocks.size, false), bounds = List<Int>()
+  for block in freed { is_freed[block] = true }
+  for block in 0..=trace.blocks.size {
+    if bounds.size > max_early_frees { break }
+    if block == trace.blocks.size or is_freed[block] { bounds.push(block) }
+  }
+
+  var starts: List<Int> = [bounds[0]]
+  for at in 1..bounds.size {
+    (from, to) = (bounds[at - 1], bounds[at])
+    ends_a_label = movable.any(label => from <= last_blocks[label] < to)
+    if ends_a_label or traffic.by_block[from..to].sum() > traffic.light() { starts.push(to) }
+  }
+
+  starts
+}
+
+fn choose_zones(
+  trace: Trace,
+  line_size: LineSize,
+  positions: [Int?],
+  traffic: Traffic,
+  last_zone: Int,
+  classes: [vacancies.Class],
+) -> List<Zone> {
+  tenants =
+    Set.of(classes.flat_map(class => class.possible_tenants.filter(block => block < last_zone)))
+  cuts = possible_cuts(trace, line_size, positions, last_zone).map(block => {
+    guests = possible_guests(trace, line_size, positions, tenants, block)
+    Cut { block, repeated: guests.sum(guest => traffic.at_ends[guest]), guests }
   })
 
   // A cut's guests are replayed on both sides of it. If they're busy, it has to end a busy zone,
   // with no better cut close behind.
-  light = sample.size / max_idle_zones
+  light = traffic.light()
   var zones = List<Zone>(), first = 0, guests = List<BlockId>(), repeated = 0
   for at, cut in cuts {
-    if cut.block == first or cut.block == trace.blocks.size { continue }
-    own = traffic[first..cut.block].sum()
-    if zones.size >= max_idle_zones and own <= light { continue }
-    if cut.repeated > light {
+    // The last zone reuses its own blocks' slots, so it mustn't have a host.
+    is_optional = cut.block < last_zone or classes.is_empty()
+    if cut.block == first or (is_optional and cut.block == trace.blocks.size) { continue }
+    own = traffic.by_block[first..cut.block].sum()
+    if is_optional and zones.size >= max_idle_zones and own <= light { continue }
+    if is_optional and cut.repeated > light {
       has_better = cuts[at + 1..].any(later => {
-        later.repeated < cut.repeated and traffic[cut.block..later.block].sum() <= light
+        later.repeated < cut.repeated and traffic.by_block[cut.block..later.block].sum() <= light
       })
 
-      if has_better or 4 * own < cut.repeated or repeated + cut.repeated > sample.size { continue }
+      if has_better or 4 * own < cut.repeated or repeated + cut.repeated > traffic.total {
+        continue
+      }
     }
 
     repeated += cut.repeated
@@ -193,17 +296,22 @@ fn choose_zones(trace: Trace, line_size: LineSize, positions: [Int?]) -> List<Zo
 
 // Few movable labels should share a zone, or be its guests. So the cuts are where such a label's
 // blocks begin, and a line after they end.
-fn possible_cuts(trace: Trace, line_size: LineSize, positions: [Int?], settled: Int) -> List<Int> {
+fn possible_cuts(
+  trace: Trace,
+  line_size: LineSize,
+  positions: [Int?],
+  last_zone: Int,
+) -> List<Int> {
   var spans = Map<LabelId, (Int, Int)>()
-  for block in 0..settled {
+  for block in 0..last_zone {
     label = trace.label_of(u32(block))
     if positions[label] is not none { spans.get_or_insert(label, (block, block)).1 = block + 1 }
   }
 
-  var cuts: List<Int> = [settled]
+  var cuts: List<Int> = [last_zone]
   for _, (start, end) in spans {
     var cut = end, unmoved_bytes = 0
-    while cut < settled and unmoved_bytes < line_size {
+    while cut < last_zone and unmoved_bytes < line_size {
       request = trace.request_of(u32(cut))
       if positions[request.label] is not none { break }
       (cut, unmoved_bytes) = (cut + 1, unmoved_bytes + request.size)
@@ -219,11 +327,12 @@ fn possible_cuts(trace: Trace, line_size: LineSize, positions: [Int?], settled: 
 
 // Returns the blocks that could be on the last line before `cut`. A block can't if a line's worth
 // of later blocks are sure to be in the shared pool with it: those of its own label, and those that
-// never move.
+// never move, unless they may be `tenants`.
 fn possible_guests(
   trace: Trace,
   line_size: LineSize,
   positions: [Int?],
+  tenants: Set<BlockId>,
   cut: Int,
 ) -> List<BlockId> {
   var guests = List<BlockId>(), unmoved_bytes = 0, label_bytes = List.filled(positions.size, 0)
@@ -231,6 +340,7 @@ fn possible_guests(
     if unmoved_bytes >= line_size { break }
     request = trace.request_of(u32(block))
     if unmoved_bytes + label_bytes[request.label] < line_size { guests.push(u32(block)) }
+    if tenants.has(u32(block)) { continue }
     if positions[request.label] is none {
       unmoved_bytes += max(request.size, 1)
     } else {
@@ -252,10 +362,13 @@ fn Zone.add_events(
   var kind_of_request = List<u32?>.filled(trace.requests.size, none)
   var allocations = List<Int>(), live = 0, max_live = 0, allocated = @first
 
-  // Nothing is freed that matters before the last zone, or after the last allocation.
+  // A free before the last zone is left to the tenants, and none matters after the last allocation.
   for event in trace.heap_events[@first..] {
     if allocated == @end { break }
     (:allocate(block) | :free(block)) = event
+    is_free = event is :free(_)
+    if block < @first or (is_free and not @is_last) { continue }
+
     edit known_kind = kind_of_request[trace.blocks[block].request]
     kind = known_kind else {
       request = trace.request_of(block)
@@ -283,8 +396,7 @@ fn Zone.add_events(
     }
 
     known_kind = kind
-    is_free = event is :free(_)
-    @events.blocks.push(u32(block - @first + @guests.size))
+    @events.blocks.push(@own_number(block))
     @events.steps.push(2 * kind + u32(is_free))
     allocations.grow_to(kinds.size, 0)
     allocations[kind] += Int(not is_free)
@@ -305,6 +417,22 @@ fn Zone.add_events(
   }
 }
 
+fn Zone.may_host(self, class: vacancies.Class) -> Bool {
+  class.possible_hosts.any(host => @may_hold(host))
+}
+
+fn Zone.add_tenants(edit self, trace: Trace, classes: [vacancies.Class], reserved: Arenas) {
+  for class in classes {
+    if not @may_host(class) { continue }
+    for block in class.possible_tenants {
+      if @owns(block) or @tenants.has(block) { continue }
+      size = trace.request_of(block).size
+      @largest_block = max(@largest_block, size - reserved.unused_bytes(size))
+      @tenants[block] = u32(@block_count())
+    }
+  }
+}
+
 // A guest only brings its tail, which has all of its bytes that can be on its last line. Its
 // offsets and its address are those of the tail.
 pub fn tail_start(trace: Trace, block: BlockId, line_size: LineSize) -> Int {
@@ -314,29 +442,30 @@ pub fn tail_start(trace: Trace, block: BlockId, line_size: LineSize) -> Int {
   max((trace.request_of(block).size & ~(line_size - 1)) - line_size, 0)
 }
 
-// Where a block's accesses go: to its `zone`, and to any up to `last_zone` that it's a guest of. It
-// and the lines are aligned to `1 << shift` bytes.
-type Route { zone: u8, last_zone: u8, shift: u16 where it <= 12 }
+// Where a block's accesses go: to its `zone`, and to any of `first_zone..=last_zone` that it's a
+// guest or a tenant of. It and the lines are aligned to `1 << shift` bytes.
+type Route { zone: u8, first_zone: u8, last_zone: u8, shift: u8 where it <= 12 }
 
 fn route_blocks(trace: Trace, line_size: LineSize, zones: [Zone]) -> List<Route> {
   claim are_routes(result, zones, trace, line_size)
 
   var routes = List<Route>()
+  for at, zone in zones { add_routes(edit routes, zone, u8(at), trace, line_size) }
   for at, zone in zones {
-    mark_guests(edit routes, zone.guests, u8(at))
-    add_routes(edit routes, zone, u8(at), trace, line_size)
+    widen_routes(edit routes, zone.guests + zone.tenants.keys(), u8(at))
   }
 
   routes
 }
 
-fn mark_guests(edit routes: [Route], guests: [BlockId], zone: u8) {
-  claim every guest in guests { guest < routes.size and routes[guest].last_zone == zone }
-  claim every block, was in old routes {
-    routes[block] == was or routes[block] == Route { ..was, last_zone: zone }
-  }
+fn widen_routes(edit routes: [Route], blocks: [BlockId], zone: u8) {
+  claim every block in blocks { block < routes.size and routes[block].passes(zone) }
+  claim every block, was in old routes { routes[block].widens(was) }
 
-  for guest in guests { routes[guest].last_zone = zone }
+  for block in blocks {
+    edit route = routes[block]
+    (route.first_zone, route.last_zone) = (min(route.first_zone, zone), max(route.last_zone, zone))
+  }
 }
 
 fn add_routes(
@@ -358,7 +487,12 @@ fn add_routes(
     }
 
     shift = min(trace.request_of(u32(block)).alignment, line_size).trailing_zeros()
-    routes.push(Route { zone: position, last_zone: position, shift: u16(shift) })
+    routes.push(Route {
+      zone: position,
+      first_zone: position,
+      last_zone: position,
+      shift: u8(shift),
+    })
   }
 }
 
@@ -419,19 +553,24 @@ inline fn add_probes(
   prove zones[route.zone].members().number_of(access.block) == Int(block)
   last = access.offset + access.size - 1
   offset = probes.align(access.offset, route.shift)
-  if (offset == probes.align(last, route.shift)) & (route.last_zone == route.zone) {
+  if (offset == probes.align(last, route.shift)) & (route.first_zone == route.last_zone) {
     builders[route.zone].add(block, u32(offset), action)
     return
   }
 
-  builders[route.zone].add_range(block, access.offset, last, route.shift, line_size, action)
-  for later in Int(route.zone) + 1..Int(route.last_zone) + 1 {
-    invariant are_added(old builders, builders, zones, later, access, trace, line_size)
+  for at in Int(route.first_zone)..Int(route.last_zone) + 1 {
+    invariant are_added(old builders, builders, zones, at, access, trace, line_size)
 
-    guest = zones[later].guests.find(access.block) else continue
+    whole = if at == route.zone { block } else { zones[at].tenants.get(access.block) }
+    if whole is some(number) {
+      builders[at].add_range(number, access.offset, last, route.shift, line_size, action)
+      continue
+    }
+
+    guest = zones[at].guests.find(access.block) else continue
     tail = tail_start(trace, access.block, line_size)
     if last >= tail {
-      builders[later].add_range(
+      builders[at].add_range(
         u32(guest),
         max(access.offset - tail, 0),
         last - tail,

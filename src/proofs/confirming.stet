@@ -18,19 +18,25 @@ spec fn end_of(block: Int, trace: Trace, layout: Layout) -> Int {
 // No other of the first `count` blocks reaches past the address.
 spec fn only_these_cross(
   crossing: [BlockId],
+  moved: Set<BlockId>,
   count: Int,
   address: Int,
   trace: Trace,
   layout: Layout,
 ) -> Bool {
   every block: BlockId {
-    block >= count or crossing.has(block) or end_of(block, trace, layout) <= address
+    block >= count
+      or crossing.has(block)
+      or moved.has(block)
+      or end_of(block, trace, layout) <= address
   }
 }
 
-// No block from `first` on begins before the address.
-spec fn lie_after(first: Int, address: Int, layout: Layout) -> Bool {
-  every block, start in layout.addresses { block < first or start >= address }
+// No block from `first` on begins before the address, unless it has `moved`.
+spec fn lie_after(first: Int, moved: Set<BlockId>, address: Int, layout: Layout) -> Bool {
+  every block, start in layout.addresses {
+    block < first or moved.has(u32.wrap(block)) or start >= address
+  }
 }
 
 spec fn is_own_in_place(
@@ -61,6 +67,10 @@ spec fn is_guest_in_place(
   (error == 0 and (tail == start or tail <= window.start)) or max(end, end + error) <= window.start
 }
 
+spec fn is_guest(block: BlockId, members: Members) -> Bool {
+  members.guests.has(block) and not members.has_whole(block)
+}
+
 spec fn is_in_place(
   block: BlockId,
   members: Members,
@@ -71,14 +81,17 @@ spec fn is_in_place(
 ) -> Bool {
   opaque
 
-  if members.owns(block) {
-    return is_own_in_place(block, members, placed, window, layout)
+  (start, end) = (start_of(block, layout), end_of(block, trace, layout))
+  is_outside = end <= window.start or start >= window.end
+  number = members.number_of(block) else return is_outside
+  if not members.has_whole(block) {
+    return is_guest_in_place(block, number, placed, window, trace, layout)
   }
 
-  match members.guests.find(block) {
-    some(number) => is_guest_in_place(block, number, placed, window, trace, layout)
-    none => end_of(block, trace, layout) <= window.start or start_of(block, layout) >= window.end
-  }
+  // It's in the right place, or it's outside in both.
+  address = placed.get(number) else return false
+  error = address + window.shift - start
+  error == 0 or (is_outside and end + error <= window.start)
 }
 
 spec fn are_in_place(
@@ -100,18 +113,25 @@ proof fn every_block_is_in_place(
   placed: [u32],
   window: Window,
   crossing: [BlockId],
+  moved: Set<BlockId>,
 ) {
   require every block in members.first..members.end {
-    is_own_in_place(block, members, placed, window, layout)
+    moved.has(u32.wrap(block)) or is_own_in_place(block, members, placed, window, layout)
+  }
+
+  require every block: BlockId {
+    if moved.has(block) or members.tenants.has(block) {
+      is_guest(block, members) or is_in_place(block, members, placed, window, trace, layout)
+    }
   }
 
   require every at, guest in members.guests {
-    is_guest_in_place(guest, at, placed, window, trace, layout)
+    members.tenants.has(guest) or is_guest_in_place(guest, at, placed, window, trace, layout)
   }
 
-  require only_these_cross(crossing, members.first, window.start, trace, layout)
-  require lie_after(members.end, window.end, layout)
-    and every block in crossing { members.guests.has(block) }
+  require only_these_cross(crossing, moved, members.first, window.start, trace, layout)
+  require lie_after(members.end, moved, window.end, layout)
+    and every block in crossing { members.guests.has(block) or moved.has(block) }
   claim are_in_place(members, placed, window, trace, layout)
 }
 
@@ -203,7 +223,7 @@ proof fn probes_visit_the_same_lines(
   replay.visits_its_lines(access, layout, line)
   if members.number_of(access.block) is some(number) {
     (line_size, shift) = (layout.line_size, zones.shift_of(access.block, trace, layout.line_size))
-    skipped = if members.owns(access.block) {
+    skipped = if members.has_whole(access.block) {
       0
     } else {
       zones.tail_of(size_of(access.block, trace), line_size)

@@ -2,14 +2,19 @@
 part of zones
 
 // A zone's blocks.
-pub spec data Members { guests: List<BlockId>, first: Int, end: Int }
+pub spec data Members { guests: List<BlockId>, first: Int, end: Int, tenants: Map<BlockId, u32> }
 
-pub spec fn Zone.members(self) -> Members { Members { guests: @guests, first: @first, end: @end } }
+pub spec fn Zone.members(self) -> Members {
+  Members { guests: @guests, first: @first, end: @end, tenants: @tenants }
+}
 
 pub spec fn Members.owns(self, block: Int) -> Bool { @first <= block < @end }
 
+pub spec fn Members.has_whole(self, block: BlockId) -> Bool { @owns(block) or @tenants.has(block) }
+
 pub spec fn Members.number_of(self, block: BlockId) -> Int? {
-  if @owns(block) { block - @first + @guests.size } else { @guests.find(block) }
+  if @owns(block) { return block - @first + @guests.size }
+  if @tenants.get(block) is some(number) { Int(number) } else { @guests.find(block) }
 }
 
 pub spec fn tail_of(size: Int, line_size: LineSize) -> Int {
@@ -31,7 +36,7 @@ pub spec fn Members.probes_of(self, access: Access, trace: Trace, line_size: Lin
   number = @number_of(access.block) else return []
   size = traces.size_of(access.block, trace.blocks, trace.requests) else 0
   var first = access.offset, last = access.offset + access.size - 1
-  if not @owns(access.block) {
+  if not @has_whole(access.block) {
     (first, last) = (max(first - tail_of(size, line_size), 0), last - tail_of(size, line_size))
     if last < 0 { return [] }
   }
@@ -99,14 +104,24 @@ spec fn are_added(
 }
 
 spec fn own_route(block: Int, zone: u8, trace: Trace, line_size: LineSize) -> Route {
-  Route { zone, last_zone: zone, shift: u16(shift_of(block, trace, line_size)) }
+  Route { zone, first_zone: zone, last_zone: zone, shift: u8(shift_of(block, trace, line_size)) }
+}
+
+spec fn Route.passes(self, zone: Int) -> Bool { @first_zone <= zone <= @last_zone }
+
+spec fn Route.widens(self, was: Route) -> Bool {
+  @zone == was.zone
+    and @shift == was.shift
+    and @first_zone <= was.first_zone
+    and @last_zone >= was.last_zone
 }
 
 spec fn are_routes(routes: [Route], zones: [Zone], trace: Trace, line_size: LineSize) -> Bool {
   opaque
 
   (every block, route in routes {
-    route.zone <= route.last_zone < zones.size
+    route.passes(route.zone)
+      and route.zone < zones.size
       and zones[route.zone].members().owns(block)
       and route.shift == shift_of(block, trace, line_size)
   })
@@ -114,8 +129,8 @@ spec fn are_routes(routes: [Route], zones: [Zone], trace: Trace, line_size: Line
       zone.guests.size <= zone.first
         and zone.end <= routes.size
         and (every block in zone.first..zone.end { routes[block].zone == at })
-        and every guest in zone.guests {
-          routes.get(guest) is some(route) and route.zone < at <= route.last_zone
+        and every block in zone.guests + zone.tenants.keys() {
+          routes.get(block) is some(route) and route.passes(at)
         }
     }
 }
@@ -130,11 +145,12 @@ proof fn routes_find_the_members(
   require are_routes(routes, zones, trace, line_size) and block < routes.size
 
   spec route = routes[block]
-  claim route.zone <= route.last_zone < zones.size
+  claim route.passes(route.zone)
+    and route.zone < zones.size
     and route.shift == shift_of(block, trace, line_size)
   claim zones[route.zone].guests.size <= zones[route.zone].first
   claim every at, zone in zones {
     zone.members().owns(block) == (at == route.zone)
-      and (route.zone <= at <= route.last_zone or zone.members().number_of(block) is none)
+      and (route.passes(at) or zone.members().number_of(block) is none)
   }
 }
