@@ -72,7 +72,7 @@ fn Meter.prepare(edit self, plans: [List<Fix>]) {
 // A plan that's been laid out up to some zone.
 type Progress {
   fixes: List<Fix>,
-  tenancies: List<List<Int>>,  // by class and zone
+  tenancies: List<Int>,
   size: Int = 0,
   seam: List<zone_layout.SeamBlock> = [],
   settings: List<Setting> = [],
@@ -176,7 +176,7 @@ fn Meter.add_zone(edit self, position: Int, edit progress: [Progress], max_size:
     start: plan.size % zone.period,
     seam: plan.seam,
     treatments: zone_layout.treatments(zone, plan.fixes),
-    tenancies: plan.tenancies.map(by_zone => by_zone[position]),
+    tenancies: @tenancies.in_zone(plan.tenancies, position, plan.seam),
   })
 
   // Each new setting, and the most room that any plan has left for it.

@@ -244,7 +244,7 @@ fn choose_zones(
 ) -> List<Zone> {
   tenants =
     Set.of(classes.flat_map(class => class.possible_tenants.filter(block => block < last_zone)))
-  cuts = possible_cuts(trace, line_size, positions, last_zone).map(block => {
+  cuts = possible_cuts(trace, line_size, positions, last_zone, classes).map(block => {
     guests = possible_guests(trace, line_size, positions, tenants, block)
     Cut { block, repeated: guests.sum(guest => traffic.at_ends[guest]), guests }
   })
@@ -295,12 +295,14 @@ fn choose_zones(
 }
 
 // Few movable labels should share a zone, or be its guests. So the cuts are where such a label's
-// blocks begin, and a line after they end.
+// blocks begin, and a line after they end. The same goes for a slot that the last zone may use,
+// since its tenants change with that zone's labels.
 fn possible_cuts(
   trace: Trace,
   line_size: LineSize,
   positions: [Int?],
   last_zone: Int,
+  classes: [vacancies.Class],
 ) -> List<Int> {
   var spans = Map<LabelId, (Int, Int)>()
   for block in 0..last_zone {
@@ -308,8 +310,12 @@ fn possible_cuts(
     if positions[label] is not none { spans.get_or_insert(label, (block, block)).1 = block + 1 }
   }
 
+  hosts = classes
+    .filter(class => class.possible_tenants.any(tenant => tenant >= last_zone))
+    .flat_map(class => class.possible_hosts.map(host => (Int(host), Int(host) + 1)))
+
   var cuts: List<Int> = [last_zone]
-  for _, (start, end) in spans {
+  for (start, end) in spans.values() + hosts {
     var cut = end, unmoved_bytes = 0
     while cut < last_zone and unmoved_bytes < line_size {
       request = trace.request_of(u32(cut))
