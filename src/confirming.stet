@@ -56,12 +56,7 @@ pub fn add_up(trace: Trace, layout: Layout, all: [Zone], replays: [Replayed]) ->
       shift: (line - from) * line_size,
     }
 
-    visitors = moved.keys() + zone.tenants.keys()
-    if not visitors.all(
-      block => has_in_place(trace, layout, zone, placed.addresses, window, block)
-    ) {
-      return none
-    }
+    if not match_tenants(trace, layout, zone, placed.addresses, window, moved) { return none }
 
     spec earlier = crossing
     crossing = try match_guests(trace, layout, zone, placed.addresses, window, moved)
@@ -156,6 +151,23 @@ fn match_guests(
   }
 
   crossing
+}
+
+// Checks the blocks that have moved, and those that some other plan could move to the zone.
+fn match_tenants(
+  trace: Trace,
+  layout: Layout,
+  zone: Zone,
+  placed: [u32],
+  window: Window,
+  moved: Set<BlockId>,
+) -> Bool {
+  claim if result {
+    have_tenants_in_place(zone.members(), placed, window, moved, trace, layout)
+  }
+
+  blocks = moved.keys() + zone.tenants.keys()
+  blocks.all(block => has_in_place(trace, layout, zone, placed, window, block))
 }
 
 // Checks any block but a guest, which `match_guests` does.

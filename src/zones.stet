@@ -456,8 +456,16 @@ fn route_blocks(trace: Trace, line_size: LineSize, zones: [Zone]) -> List<Route>
   claim are_routes(result, zones, trace, line_size)
 
   var routes = List<Route>()
-  for at, zone in zones { add_routes(edit routes, zone, u8(at), trace, line_size) }
   for at, zone in zones {
+    invariant are_own_routes(routes, zones[..at], trace, line_size)
+
+    add_routes(edit routes, zone, u8(at), trace, line_size)
+  }
+
+  for at, zone in zones {
+    invariant are_own_routes(routes, zones, trace, line_size)
+      and reach_visitors(routes, zones[..at])
+
     widen_routes(edit routes, zone.guests + zone.tenants.keys(), u8(at))
   }
 

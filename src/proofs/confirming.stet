@@ -106,6 +106,23 @@ spec fn are_in_place(
   }
 }
 
+spec fn have_tenants_in_place(
+  members: Members,
+  placed: [u32],
+  window: Window,
+  moved: Set<BlockId>,
+  trace: Trace,
+  layout: Layout,
+) -> Bool {
+  opaque
+
+  every block: BlockId {
+    if moved.has(block) or members.tenants.has(block) {
+      is_guest(block, members) or is_in_place(block, members, placed, window, trace, layout)
+    }
+  }
+}
+
 proof fn every_block_is_in_place(
   trace: Trace,
   layout: Layout,
@@ -119,12 +136,7 @@ proof fn every_block_is_in_place(
     moved.has(u32.wrap(block)) or is_own_in_place(block, members, placed, window, layout)
   }
 
-  require every block: BlockId {
-    if moved.has(block) or members.tenants.has(block) {
-      is_guest(block, members) or is_in_place(block, members, placed, window, trace, layout)
-    }
-  }
-
+  require have_tenants_in_place(members, placed, window, moved, trace, layout)
   require every at, guest in members.guests {
     members.tenants.has(guest) or is_guest_in_place(guest, at, placed, window, trace, layout)
   }

@@ -116,9 +116,8 @@ spec fn Route.widens(self, was: Route) -> Bool {
     and @last_zone >= was.last_zone
 }
 
-spec fn are_routes(routes: [Route], zones: [Zone], trace: Trace, line_size: LineSize) -> Bool {
-  opaque
-
+// Each block's route leads to the zone that owns it.
+spec fn are_own_routes(routes: [Route], zones: [Zone], trace: Trace, line_size: LineSize) -> Bool {
   (every block, route in routes {
     route.passes(route.zone)
       and route.zone < zones.size
@@ -128,11 +127,25 @@ spec fn are_routes(routes: [Route], zones: [Zone], trace: Trace, line_size: Line
     and every at, zone in zones {
       zone.guests.size <= zone.first
         and zone.end <= routes.size
-        and (every block in zone.first..zone.end { routes[block].zone == at })
-        and every block in zone.guests + zone.tenants.keys() {
-          routes.get(block) is some(route) and route.passes(at)
-        }
+        and every block in zone.first..zone.end { routes[block].zone == at }
     }
+}
+
+// It also passes each zone that it's a guest or a tenant of.
+spec fn reach_visitors(routes: [Route], zones: [Zone]) -> Bool {
+  every at, zone in zones {
+    every block: BlockId {
+      if zone.guests.has(block) or zone.tenants.has(block) {
+        routes.get(block) is some(route) and route.passes(at)
+      }
+    }
+  }
+}
+
+spec fn are_routes(routes: [Route], zones: [Zone], trace: Trace, line_size: LineSize) -> Bool {
+  opaque
+
+  are_own_routes(routes, zones, trace, line_size) and reach_visitors(routes, zones)
 }
 
 proof fn routes_find_the_members(
