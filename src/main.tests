@@ -139,6 +139,46 @@ test "an untouched arena counts in the heap's size and in the addresses" with sc
   })
 }
 
+test "a block in a slot that was freed early fights with that slot's neighbor" with scenarios {
+  with_tool(() => {
+    input = "alloc main tmp args 8\nalloc main flag stop_flag 8\nalloc main gap config 96\n"
+      + "free tmp\nalloc w1 c counter 8\nalloc w2 d other 8\n"
+      + "write w1 c 0 8\nread w2 flag 0 8\nwrite w2 d 0 8\n".repeat(3)
+    expected = """
+      Trace: 9 accesses, 5 blocks, 5 labels, 3 threads
+      Heap: 136 bytes, in 64-byte lines
+
+      Ownership changes
+        5  placement: separate blocks on one line
+        0  different bytes of one block
+        0  the same bytes
+        5  in all
+
+      Labels blamed for placement
+        changes  label
+              5  stop_flag
+              5  counter
+
+      Blocks that fight over a line
+        changes  line  block               thread  block          thread
+              5  0x0   flag@2 (stop_flag)  w2      c@5 (counter)  w1
+
+      Recommendations, in order, within 64 extra bytes
+            changes saved  extra bytes  label      remedy
+        1.              5           56  stop_flag  its own pool
+                        5           56  in all
+
+      Ownership changes that remain
+        0  placement: separate blocks on one line
+        0  different bytes of one block
+        0  the same bytes
+        0  in all
+
+      """
+    expect run_command("--budget 64", input: input) == CommandResult { stdout: expected }
+  })
+}
+
 test "a fix that's one byte over the budget isn't recommended" with scenarios {
   with_tool(() => {
     expect run_command("counters --budget {each(104, Int.max_value())}").stdout

@@ -262,3 +262,33 @@ test "nor do a few put any label there that's only allocated at the start" (seed
     expect allowed.has(trace.labels[label]) or not last_zone.labels.has(label)
   }
 }
+
+test "early frees mix with arenas, and without those, a plan that only pads is confirmed" (
+  seed: u64,
+) {
+  early = generate_either(seed).with_early_frees(seed, 9)
+  sample = if seed % 3 == 0 { early.with_arenas(seed) } else { early }
+  (trace, line_size) = (sample.trace(), sample.line_size)
+  var meter = Meter.new(trace, line_size)
+  pads = random_fixes(trace, seed).map(fix => Fix { ..fix, remedy: :pad })
+  plans = [pads] + each_single_fix(trace)
+  expect_same_as_plain(edit meter, plans, Int.max_value())
+  expect meter.whole_plans.is_empty()
+  if trace.requests.all(request => request.alignment <= line_size and request.size < 1 << 24) {
+    progress = meter.follow([pads], Int.max_value())
+    expect meter.add_up_zones(heap.lay_out(trace, line_size, pads), progress[0])
+      == measure(trace, line_size, pads).changes
+  }
+}
+
+test "early frees are left to the last zone if their tenants would be replayed too often" {
+  var text = "alloc t tmp args 1 1\nfree tmp\n"
+  for at in 0..12 { text.add("alloc t a{at} x{at} 2 1\n") }
+  (writes, last_zone) = each((10, 15), (70_000, 0))
+  text.add("alloc t late y 1 1\nfree late\nalloc t late y 1 1\n")
+  trace = parse(text + "write 1 late 0 1\nwrite 2 late 0 1\n".repeat(writes / 2))
+  var meter = Meter.new(trace, 64)
+  plan = List.filled_by(12, at => Fix { label: u32(at + 1), remedy: Remedy.all[at % 3] })
+  expect_same_as_plain(edit meter, [[], plan], Int.max_value())
+  expect meter.zones.last()?.first == last_zone
+}

@@ -32,10 +32,14 @@ const sample_size = 1 << 13
 // more than this many can be busy, so a zone's position fits in a byte.
 const max_idle_zones = 48
 
-// No more blocks than this are freed before the last zone.
+// Each block that's freed before the last zone costs a little for every plan. So a trace may have
+// a few, and one more for each so many accesses, up to a limit.
+const few_early_frees = 16
+const accesses_per_early_free = 1 << 15
 const max_early_frees = 256
 
-// Their possible tenants may be repeated in other zones until that adds this many times the trace.
+// The possible tenants of a few may be repeated in other zones until that adds this many times the
+// trace. Where there are more, the zones gain less, so it may only add as much again.
 const max_tenant_traffic = 4
 
 // A replay leaves out `unused` of a slot's bytes.
@@ -198,7 +202,8 @@ fn choose_division(
       cost * zones.count(zone => zone.may_host(class))
     })
 
-    if repeated <= max_tenant_traffic * max(trace.access_count, min_accesses_per_part) {
+    times = if early.size <= few_early_frees { max_tenant_traffic } else { 1 }
+    if repeated <= times * max(trace.access_count, min_accesses_per_part) {
       return Division { zones, classes }
     }
   }
@@ -217,10 +222,11 @@ fn last_zone_starts(
   var last_blocks = List.filled(trace.labels.size, -1)
   for id, block in trace.blocks { last_blocks[trace.requests[block.request].label] = id }
 
+  limit = min(few_early_frees + trace.access_count / accesses_per_early_free, max_early_frees)
   var is_freed = List.filled(trace.blocks.size, false), bounds = List<Int>()
   for block in freed { is_freed[block] = true }
   for block in 0..=trace.blocks.size {
-    if bounds.size > max_early_frees { break }
+    if bounds.size > limit { break }
     if block == trace.blocks.size or is_freed[block] { bounds.push(block) }
   }
 
