@@ -77,25 +77,32 @@ fn find_limits(trace: Trace, line_size: LineSize) -> List<Int> {
     if id < result[block.request] { is_settled(trace, id, line_size) }
   }
 
-  var oldest = Map<Int, Int>()
+  var by_request = List.filled(trace.requests.size, trace.blocks.size)
   freed = trace.freed_blocks()
   for at, block in freed {
-    invariant every done in freed[..at] {
-      length = block_length(trace, done, line_size)
-      length <= 1 or (oldest.get(length) is some(limit) and limit <= done)
+    invariant by_request.size == trace.requests.size and every done in freed[..at] {
+      done < trace.blocks.size and by_request[trace.blocks[done].request] <= done
     }
 
-    size = trace.request_of(block).size
-    prove block_length(trace, block, line_size) == max(size, 1).ceil_div(line_size)
-    if size > line_size {
-      edit limit = oldest.get_or_insert(size.ceil_div(line_size), block)
-      limit = min(limit, block)
+    edit limit = by_request[trace.blocks[block].request]
+    limit = min(limit, block)
+  }
+
+  var by_length = Map<Int, Int>()
+  for id, request in trace.requests {
+    invariant every done in 0..id {
+      by_length.get(length_of(trace.requests[done].size, line_size)) is some(limit)
+        and limit <= by_request[done]
     }
+
+    length = max(request.size, 1).ceil_div(line_size)
+    prove length == length_of(request.size, line_size)
+    edit limit = by_length.get_or_insert(length, by_request[id])
+    limit = min(limit, by_request[id])
   }
 
   limits = trace.requests.map(request => {
-    if request.size < 2 * line_size { return 0 }
-    oldest.get(request.size.ceil_div(line_size)) else trace.blocks.size
+    if request.size < 2 * line_size { 0 } else { by_length[request.size.ceil_div(line_size)] }
   })
 
   prove every id, block in trace.blocks {

@@ -103,26 +103,34 @@ pub fn divide(trace: Trace, line_size: LineSize, movable: [LabelId]) -> Division
   for position, label in movable { positions[label] = position }
 
   var division = choose_division(trace, line_size, movable, positions)
-  edit zones = division.zones
-  zones.parallel_each((_, edit zone) => {
-    zone.add_events(trace, line_size, positions, reserved)
-    zone.add_tenants(trace, division.classes, reserved)
-  })
+  for edit zone in division.zones { zone.add_tenants(trace, division.classes, reserved) }
 
-  made = make_all_probes(trace, line_size, zones)
+  // The last zone's events take one core a while, so the others make the probes meanwhile.
+  bare = take division.zones
+  var zones = copy bare
+  (_, made) = parallel.both_complete(
+    () => zones.parallel_each(
+      (_, edit zone) => zone.add_events(trace, line_size, positions, reserved)
+    ),
+    () => make_all_probes(trace, line_size, bare),
+  )
+
   for at, parts in take made { zones[at].probes = parts }
 
-  division
+  Division { zones, classes: take division.classes }
 }
 
 fn spans_too_many_lines(trace: Trace, line_size: LineSize) -> Bool {
   shift = line_size.trailing_zeros()
-  extra = parallel.map(trace.chunks, chunk => {
-    chunk.packed.sum(packed => i128(chunk.unpack(packed).size >> shift))
-  })
-
+  extra = parallel.map(trace.chunks, chunk => extra_lines(chunk, shift))
   parts = trace.chunks.size.ceil_div(chunks_per_part)
   extra.sum() > max_extra_probes * max(trace.access_count, min_accesses_per_part * parts)
+}
+
+simd fn extra_lines(chunk: Chunk, shift: Shift) -> i128 {
+  // This is quicker, since it has no branch.
+  if chunk.large.is_empty() { return chunk.packed.sum(packed => packed.size() >> shift) }
+  chunk.packed.sum(packed => i128(chunk.unpack(packed).size >> shift))
 }
 
 // Returns each zone's probes.
