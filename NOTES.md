@@ -24,6 +24,8 @@ None.
 - A label is only tried if it's blamed for placement: with no fixes, after some, or once the labels
   that were tried in vain are padded. So a recommended label may not be among those listed as
   blamed, and "Not tried" can count such a label too.
+- An untouched block of any size, or a few blocks that are freed early, at most double the time of
+  the server trace's run. README.md has the figures, and the cases that take longer.
 - A benefit is the fall in all ownership changes, whatever their causes.
 - Between plans that leave the same changes, the one with fewer fixes wins, and then the smaller.
 - A cost can be negative, if moving blocks closes gaps or lets slots be reused.

@@ -102,20 +102,30 @@ With `--budget 65536`, a whole run over that file takes this on four cores:
 | 10 million | 0.5 to 0.7 s | 0.75 to 1.1 s | 170 MB |
 | 40 million | 2.2 to 2.6 s | 3.1 to 3.7 s | 570 MB |
 
+An untouched block of any size, wherever it's allocated, adds up to a half to that. A few blocks
+that are freed early usually add less than a half, and have added up to nine tenths, if busy blocks
+get their slots. slow/starts.sh checks that neither doubles the time.
+
 The search is fast because a plan's changes are a sum over parts of the heap, and each arrangement
 of a part is only replayed once. These traces get less from that, with the same answers:
-- The oldest block that's freed makes one part with all that were allocated after it. If it's one of
-  the first, a run takes three to five times as long.
-- With a block or an alignment of 1 GiB or more, a heap of many gigabytes that's barely touched,
-  accesses that span many lines on average, or over 32,767 threads, every plan gets a full replay.
-  That can take twenty times as long.
+- Early frees cost more when their slots go to short-lived blocks whose labels are tried. With
+  `--labels 16`, up to five of them took up to 2.6 times as long. Nine, chosen to be awkward, took 2.2
+  times as long with 8 labels, and 5 times with 16.
+- Up to 256 frees count as early, or as few as 16 in a short trace, and fewer if their slots could go
+  to blocks that have most of the accesses. The next oldest block that's freed makes one part with
+  all that were allocated after it. If it's one of the first, a run takes three to six times as long.
+- The middle of a private or read-only block isn't replayed, unless an older one of as many lines is
+  freed. For a server that mostly used its buffers, that took 1.8 times as long.
+- With a block that's used 1 GiB or more from its start, a heap of many gigabytes whose blocks are
+  each barely touched, accesses that span many lines on average, or over 32,767 threads, every plan
+  may get a full replay. That can take twenty to forty times as long.
 - If a pool is recommended, or a block is aligned to more than a line, each stopping point may get a
   full replay. That adds about a sixth to a run, or a third with over 126 threads.
 - A million blocks used at random take about 3.5 s and 350 MB for three million accesses.
 
 Time and memory also grow with the lines that are touched, however short the trace is. One write of
 1 GiB takes 2 s and 500 MB. If another thread reads it, and there are labels to try, that becomes
-nearly a minute and 3.6 GB. With `--line-size 4096`, each line that changes its owner takes 5 to
+about a minute and 3.6 GB. With `--line-size 4096`, each line that changes its owner takes 5 to
 33 KB.
 
 A pipe is read in pieces of 256 KB, so a mistake may only be reported once more of it has come.
@@ -139,11 +149,11 @@ is only tested. src/replay.stet defines a full replay, and src/judging.stet the 
   fights. Which blocks and threads a fight names is only tested.
 
 **The heap and the replay**
-- With any fixes, every block is aligned and inside the heap, and no two live blocks overlap. Which
-  address a block gets is only tested, and so are the heap's exact size, and that a remedy pads or
-  pools as it says.
+- With any fixes, every block is aligned and inside the heap, and no two live blocks overlap. Nor do
+  two that need different numbers of lines, at any time. Which address a block gets is only tested,
+  and so are the heap's exact size, and that a remedy pads or pools as it says.
 - Every form of the ownership rule follows the model: the plain one, the table, the vector one and
-  the search's.
+  the search's. Closing a huge heap's untouched gaps for a replay doesn't change its count.
 - Dropping the accesses that can't matter leaves a full replay's count the same, with any fixes. The
   causes are counted after that, and that they stay the same too is only tested.
 - A trace that's accepted frees only live blocks, and has every access inside its block.
@@ -159,7 +169,8 @@ benefit or cost.
   gives, and blames the same blocks and labels. That covers the printing. So does its advice for
   fixes that are proposed at random.
 - The addresses and the fights agree with that model.
-- The outcomes that the search chooses its plan by agree with a plain layout and a full replay.
+- The outcomes that the search chooses its plan by agree with a plain layout and a full replay,
+  also with untouched arenas and early frees.
 - The search isn't always optimal. No change to one tried label would improve its plan, and on 100
   small traces it saves at least 95% of what trying every plan for those labels does.
 - If each block has one thread, and the budget has room to pad them all, the advice leaves no
