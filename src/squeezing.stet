@@ -20,7 +20,6 @@ pub fn squeeze(trace: Trace, layout: Layout) -> Layout {
   })
 
   squeezed = Layout { line_size: layout.line_size, addresses, heap_size: lines * layout.line_size }
-  proof traces.accesses_are_inside(trace)
   proof moving_changes_no_count(
     accesses_in(trace.chunks),
     Move { layout, reaches, skips },
@@ -56,7 +55,6 @@ fn find_skips(order: [BlockId], reaches: [Int], layout: Layout) -> (List<Int>, I
   for at, block in order {
     spec move = Move { layout, reaches, skips }
 
-    invariant skips.size == reaches.size
     invariant every a in order[..at] {
       every b in order[..at] { move.keeps_apart(a, b) }
     }

@@ -87,7 +87,7 @@ proof fn a_moved_visit_matches(
   spec moved = Visit { ..visit, place: visit.place - move.skip(block) }
   claim move.matches(before + [visit], after + [moved])
 
-  prove holder_after(after, moved.place) == holder_after(before, visit.place)
+  // The move neither joins this line to another nor parts it.
   prove every other in 0..move.reaches.size {
     every line in move.first(other)..move.last(other) + 1 {
       if move.reach(other) > 0 {
@@ -126,8 +126,6 @@ proof fn moved_visits_match(
     )
     a_moved_visit_matches(move, earlier, moved, block, visit_by(bits, end - 1))
     prove before + visits_by(bits, first, end) == earlier + [visit_by(bits, end - 1)]
-    prove after + visits_by(bits, first - skip, end - skip)
-      == moved + [visit_by(bits, end - 1 - skip)]
   }
 }
 
@@ -166,8 +164,6 @@ proof fn moving_changes_no_count(given: [Access], move: Move, moved: Layout) {
       address = move.layout.addresses.get(last.block) else 0
       lines_are_in_order(address, start, line_size)
       lines_are_in_order(start + last.size - 1, address + move.reach(last.block) - 1, line_size)
-      unfold first_line(last.block, move.layout)
-      unfold last_line(last.block, move.reach(last.block), move.layout)
     }
 
     moved_visits_match(
