@@ -109,11 +109,12 @@ get their slots. slow/starts.sh checks that neither doubles the time.
 The search is fast because a plan's changes are a sum over parts of the heap, and each arrangement
 of a part is only replayed once. These traces get less from that, with the same answers:
 - Early frees cost more when their slots go to short-lived blocks whose labels are tried. With
-  `--labels 16`, up to five of them took up to 2.6 times as long. Nine, chosen to be awkward, took 2.2
-  times as long with 8 labels, and 5 times with 16.
-- Up to 256 frees count as early, or as few as 16 in a short trace, and fewer if their slots could go
-  to blocks that have most of the accesses. The next oldest block that's freed makes one part with
-  all that were allocated after it. If it's one of the first, a run takes three to six times as long.
+  `--labels 16`, up to five of them took up to 2.6 times as long. Nine, chosen to be awkward, took
+  2.2 times as long with 8 labels, and 5.5 times with 16.
+- Up to 256 frees count as early, or as few as 16 in a short trace, and fewer if their slots could
+  go to blocks that have most of the accesses. The next oldest block that's freed makes one part
+  with all that were allocated after it. If it's one of the first, a run takes three to six times as
+  long.
 - The middle of a private or read-only block isn't replayed, unless an older one of as many lines is
   freed. For a server that mostly used its buffers, that took 1.8 times as long.
 - With a block that's used 1 GiB or more from its start, a heap of many gigabytes whose blocks are

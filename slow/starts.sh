@@ -25,7 +25,8 @@ echo "$plain ms: the plain trace"
 
 # Puts some events, which are separated by semicolons, before a line of the trace.
 check() {
-  awk -v at="$1" -v events="$2" 'NR == at { gsub("; ", "\n", events); print events } 1' plain > trace
+  awk -v at="$1" -v events="$2" 'NR == at { gsub("; ", "\n", events); print events } 1' \
+    plain > trace
   took=$(time_trace trace)
   echo "$took ms: at line $1, $2"
   [ "$took" -le $((2 * plain)) ] || { echo "that's more than twice as long"; exit 1; }
