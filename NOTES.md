@@ -1,7 +1,11 @@
 # Notes
 
 ## Open questions about the spec
-None.
+With `--real-addresses`:
+- Once bytes are reused, two blocks can fight over more than one line. The ticket gives a fight one
+  line, so I list such a pair once for each line, with that line's changes. Should it be one row?
+- I take "in either case" to be about the digits, so a name that begins with `0X` is refused.
+- A block of no bytes takes one, so I refuse one at 2^57, though its address plus 0 isn't over that.
 
 ## Rules that must always hold
 1. A conflict over the same bytes is counted separately, and is never blamed on placement.
@@ -13,14 +17,17 @@ None.
 7. A trace whose large accesses pass the limit is refused at the line that passes it, from a file or
    a pipe, before any replay.
 8. The changes that I'm told remain are those of the recommended fixes.
+9. With `--real-addresses`, a block whose label has no remedy is at its recorded address in every
+   layout that's measured, and never shares a line with a moved block.
 
 ## Other rules
 - A block of no bytes still takes one. An access of no bytes is checked, and then isn't counted.
 - An access that's outside its block is refused for that, even if it also passes the limit on large
   accesses.
 - An access that spans several lines can change the owner of each.
-- Freeing a block doesn't release its lines. When a cause is judged, a block in a reused slot counts
-  as the same block, and its bytes as the same bytes.
+- Freeing a block doesn't release its lines. When a cause is judged, blocks that begin at the same
+  address count as one block, and no others do. A reused byte is the same byte, whichever blocks it
+  was in.
 - A label is only tried if it's blamed for placement: with no fixes, after some, or once the labels
   that were tried in vain are padded. So a recommended label may not be among those listed as
   blamed, and "Not tried" can count such a label too.
@@ -28,9 +35,15 @@ None.
   the server trace's run. README.md has the figures, and the cases that take longer.
 - A benefit is the fall in all ownership changes, whatever their causes.
 - Between plans that leave the same changes, the one with fewer fixes wins, and then the smaller.
-- A cost can be negative, if moving blocks closes gaps or lets slots be reused.
-- The report lists the ten worst labels and fights. Ties go to what came first in the trace. A
-  fight's threads are those of its first change.
+- A cost can be negative, if moving blocks closes gaps, lets slots be reused or gives lines back.
+- The report lists the ten worst labels and fights. Ties go to what came first in the trace, and
+  then to the lower line. A fight's threads are those of its first change.
 - Names have to be UTF-8, and control characters in them are printed as U+FFFD.
 - A trace is refused if its blocks' sizes and alignments add up to more than 2^62 bytes, or
   their alignments alone to more than 3 * 2^60.
+- With `--real-addresses`, an alloc is refused if its name isn't `0x` and 1 to 16 hexadecimal digits,
+  if that address isn't a multiple of its alignment, if the block ends past 2^57, or if it shares a
+  byte with a live block. The first of those is reported, unless the line has one of the old mistakes.
+- Two spellings of one address are two names, and their blocks can't be live together.
+- The moved blocks are laid out in a new heap, as if the trace had no others, and are aligned from
+  its start. The heap's size is that heap's, plus every line that an unmoved block ever covers.
