@@ -43,7 +43,7 @@ With `--real-addresses`:
   their alignments alone to more than 3 * 2^60.
 - With `--real-addresses`, an alloc is refused if its name isn't `0x` and 1 to 16 hexadecimal digits,
   if that address isn't a multiple of its alignment, if the block ends past 2^57, or if it shares a
-  byte with a live block. The first of those is reported, unless the line has one of the old mistakes.
+  byte with a live block. If several of those apply, the first is reported.
 - Two spellings of one address are two names, and their blocks can't be live together.
 - The moved blocks are laid out in a new heap, as if the trace had no others, and are aligned from
   its start. The heap's size is that heap's, plus every line that an unmoved block ever covers.

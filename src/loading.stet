@@ -10,17 +10,17 @@ const default_piece_size = 1 << 18
 const byte_order_mark = "\u{feff}"
 
 // Reads standard input if there's no path.
-pub fn load(path: Path?, piece_size: Size = default_piece_size) -> Trace {
+pub fn load(path: Path?, has_real_addresses: Bool, piece_size: Size = default_piece_size) -> Trace {
   require piece_size > 0
 
   file = (if path is some(named) { io.open(named) } else { io.open_stdin() })
-    else return load_stream(io.stdin(), piece_size)
+    else return load_stream(io.stdin(), has_real_addresses, piece_size)
   stat = file.stat()
   if stat.kind is not :file or stat.size <= piece_size {
-    return load_stream(file.into_reader(), piece_size)
+    return load_stream(file.into_reader(), has_real_addresses, piece_size)
   }
 
-  var reader = Reader.new(), known = KnownNames {}, rounds = Rounds {}, at = 0
+  var reader = Reader.new(has_real_addresses), known = KnownNames {}, rounds = Rounds {}, at = 0
   while at < stat.size {
     starts = List.filled_by(min(rounds.pieces, (stat.size - at).ceil_div(piece_size)), piece => {
       at + piece * piece_size
@@ -121,8 +121,8 @@ fn Stream.next(edit self) -> (List<u8>, Bool)? {
   (text, @pieces_read == 1)
 }
 
-fn load_stream(take input: io.Reader, piece_size: Size) -> Trace {
-  var reader = Reader.new(), known = KnownNames {}, rounds = Rounds {}
+fn load_stream(take input: io.Reader, has_real_addresses: Bool, piece_size: Size) -> Trace {
+  var reader = Reader.new(has_real_addresses), known = KnownNames {}, rounds = Rounds {}
   var stream = Stream { input, piece_size, round_end: 1 }
 
   // A short trace is read without starting any other core.

@@ -16,6 +16,7 @@ data Contents {
   heap_events: List<HeapEvent>,
   accesses: List<Access>,
   access_count: Int,
+  addresses: List<Int>,
 }
 
 type Loaded = trace(Contents) | refused(BadLine)
@@ -29,15 +30,19 @@ fn contents(trace: Trace) -> Loaded {
     heap_events: trace.heap_events,
     accesses: all_accesses(trace),
     access_count: trace.access_count,
+    addresses: trace.addresses,
   })
 }
 
 // `parse` knows no names in advance, so the Reader reads every line itself, word by word.
-fn expect_same_as_plain(text: [u8], piece_size: Size) {
-  expected = contents(parse(text.strip_prefix("\u{feff}") else text)) catch bad { :refused(bad) }
+fn expect_same_as_plain(text: [u8], piece_size: Size, is_real: Bool = false) {
+  expected = contents(parse(text.strip_prefix("\u{feff}") else text, is_real)) catch bad {
+    :refused(bad)
+  }
+
   io.save("trace", text)
-  from_file = contents(load("trace", piece_size)) catch BadLine(bad) { :refused(bad) }
-  from_stream = contents(load_stream(io.reader("trace"), piece_size)) catch BadLine(bad) {
+  from_file = contents(load("trace", is_real, piece_size)) catch BadLine(bad) { :refused(bad) }
+  from_stream = contents(load_stream(io.reader("trace"), is_real, piece_size)) catch BadLine(bad) {
     :refused(bad)
   }
 
@@ -173,4 +178,48 @@ test "a trace is refused just where its large accesses pass the limit, or at an 
   loaded = contents(parse(text)) catch bad { :refused(bad) }
   expect (if loaded is :refused(bad) { bad.line_number } else { none }) == mistake
   expect_same_as_plain(text, [7, 100, 700][rng.below(3)])
+}
+
+// Allocates and frees blocks at random in a small range, with several spellings of each address.
+// Returns the addresses, or else the first line that overlaps, and the blocks that it may name.
+fn trace_with_pointers(edit rng: random.Rng) -> (Text, List<Int>, (Int, List<Text>)?) {
+  var lines = List<Text>(), addresses = List<Int>(), live = List<(Text, Int, Int, Int)>()
+  for _ in 0..rng.below(80) {
+    if not live.is_empty() and rng.chance(0.4) {
+      lines.push("free {live.remove(rng.below(live.size)).0}")
+      continue
+    }
+
+    (start, size) = (0xa0 + rng.below(60), [0, 1, 2, 7, 30][rng.below(5)])
+    (name, end) = ("0x{start.hex([1, 4, 16][rng.below(3)])}", start + max(size, 1))
+    met = live.filter(((_, _, from, to)) => from < end and start < to)
+    if live.any(block => block.0 == name) or (not met.is_empty() and rng.chance(0.95)) { continue }
+    lines.push("alloc t {name} x {size} 1")
+    if not met.is_empty() {
+      names = met.map(((other, line, _, _)) => "{other}@{line}")
+      return ((lines + ["free nothing"]).join("\n"), [], (lines.size, names))
+    }
+
+    addresses.push(start)
+    live.push((name, lines.size, start, end))
+  }
+
+  (lines.join("\n"), addresses, none)
+}
+
+test "with real addresses, a trace is refused just where two live blocks first overlap" (
+  seed: u64,
+) {
+  var rng = random.new(seed)
+  (text, addresses, mistake) = trace_with_pointers(edit rng)
+  loaded = contents(parse(text, true)) catch bad { :refused(bad) }
+  match mistake {
+    none => expect loaded is :trace(found) and found.addresses == addresses
+    some((line, names)) => expect loaded is :refused(bad)
+      and bad.line_number == line
+      and bad.problem is :overlaps(other)
+      and names.has(other)
+  }
+
+  expect_same_as_plain(text, [7, 100, 700][rng.below(3)], true)
 }

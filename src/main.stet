@@ -71,9 +71,9 @@ fn report_error(exit_code: u8, message: Str) -> u8 {
 
 fn main() -> u8 {
   options = cli.read<Options>("falseshare") catch e { return cli.report(e) }
-  var trace = loading.load(options.file?.path()) catch e {
+  var trace = loading.load(options.file?.path(), false) catch e {
     return match e {
-      BadLine(bad) => report_error(1, "line {bad.line_number}: {bad.problem.message}")
+      BadLine(bad) => report_error(1, "line {bad.line_number}: {bad.problem.message()}")
       io.Error(reason) => report_error(2, "{reason}")
     }
   }

@@ -82,9 +82,8 @@ fn worst_fights(trace: Trace, layout: Layout, fights: [Fight]) -> Text {
 }
 
 fn party_cells(trace: Trace, party: Party) -> List<Text> {
-  block = trace.blocks[party.block]
   label = trace.labels[trace.label_of(party.block)]
-  ["{trace.name_of(party.block)}@{block.line_number} ({label})", trace.threads[party.thread]]
+  ["{trace.unique_name_of(party.block)} ({label})", trace.threads[party.thread]]
 }
 
 table describe_remedy(remedy: Remedy) -> Str {

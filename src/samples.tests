@@ -5,8 +5,8 @@ import ./heap { Fix, LineSize, Remedy }
 import ./scanning { KnownNames }
 import ./traces { Reader, Trace }
 
-pub fn parse(text: [u8]) -> Trace {
-  var reader = Reader.new()
+pub fn parse(text: [u8], has_real_addresses: Bool = false) -> Trace {
+  var reader = Reader.new(has_real_addresses)
   reader.add_piece(scanning.scan(text, KnownNames {}))
   reader.finish()
 }

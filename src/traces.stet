@@ -1,9 +1,10 @@
 // Reads a trace, checks it, and stores it in a form that's quick to replay: every name becomes an
-// index. Nothing here has an address, since that depends on the layout.
+// index. Where a block is depends on the layout, so the only addresses here are recorded ones.
 import ./accesses { Access, Chunk, Packed }
 import ./heap { Layout, LineSize }
 import ./names { Names }
 import ./ownership { Action, ThreadId }
+import ./pointers { Occupancy, address_limit }
 import ./quiet
 import ./replay { full_replay }
 import ./scanning { KnownNames, OtherLine, Piece }
@@ -46,6 +47,8 @@ pub type Trace {
   pub readonly heap_events: List<HeapEvent> = [],
   pub readonly chunks: List<Chunk> = [],
   pub readonly access_count: Int = 0,
+  pub readonly has_real_addresses: Bool = false,
+  pub readonly addresses: List<Int> = [],  // by block, if it has them
   block_names: Names = Names.new(),
 }
   // The blocks are numbered as they're allocated, and only a live one is freed.
@@ -128,6 +131,11 @@ pub fn Trace.name_of(self, block: BlockId) -> Text {
   @block_names.name(@blocks[block].name).into_text() else panic("names are checked as they're read")
 }
 
+// A name can be used again, so this adds the line that allocates the block.
+pub fn Trace.unique_name_of(self, block: BlockId) -> Text {
+  "{@name_of(block)}@{@blocks[block].line_number}"
+}
+
 pub fn Trace.request_of(self, block: BlockId) -> Request { @requests[@blocks[block].request] }
 
 pub fn Trace.label_of(self, block: BlockId) -> LabelId { @request_of(block).label }
@@ -202,20 +210,46 @@ pub fn Trace.freed_blocks(self) -> List<BlockId> {
   freed
 }
 
-pub table Problem | message: Str {
-  unknown_event   | "expected alloc, read, write or free"
-  bad_alloc       | "expected alloc THREAD BLOCK LABEL SIZE [ALIGNMENT]"
-  bad_access      | "expected read or write, and then THREAD BLOCK OFFSET SIZE"
-  bad_free        | "expected free BLOCK"
-  bad_number      | "expected a decimal number from 0 to 2^63 - 1"
-  bad_alignment   | "the alignment isn't a power of two"
-  not_utf8        | "a name isn't UTF-8"
-  already_live    | "a live block already has this name"
-  not_live        | "no live block has this name"
-  outside_block   | "the access goes past the end of its block"
-  heap_too_large  | "the blocks' sizes and alignments add up to more than 2^62 bytes"
-  too_aligned     | "the blocks' alignments add up to more than 3 * 2^60 bytes"
-  too_many_bytes  | "accesses of over 16,777,216 bytes add up to more than 2,147,483,648 bytes, so shorten them or leave them out"
+pub type Problem =
+  | unknown_event
+  | bad_alloc
+  | bad_access
+  | bad_free
+  | bad_number
+  | bad_alignment
+  | not_utf8
+  | already_live
+  | not_live
+  | outside_block
+  | heap_too_large
+  | too_aligned
+  | too_many_bytes
+  | bad_address
+  | misaligned
+  | past_limit
+  | overlaps(Text)  // with the live block that this names
+
+pub fn Problem.message(self) -> Text {
+  match self {
+    :unknown_event => "expected alloc, read, write or free"
+    :bad_alloc => "expected alloc THREAD BLOCK LABEL SIZE [ALIGNMENT]"
+    :bad_access => "expected read or write, and then THREAD BLOCK OFFSET SIZE"
+    :bad_free => "expected free BLOCK"
+    :bad_number => "expected a decimal number from 0 to 2^63 - 1"
+    :bad_alignment => "the alignment isn't a power of two"
+    :not_utf8 => "a name isn't UTF-8"
+    :already_live => "a live block already has this name"
+    :not_live => "no live block has this name"
+    :outside_block => "the access goes past the end of its block"
+    :heap_too_large => "the blocks' sizes and alignments add up to more than 2^62 bytes"
+    :too_aligned => "the blocks' alignments add up to more than 3 * 2^60 bytes"
+    :too_many_bytes => "accesses of over 16,777,216 bytes add up to more than 2,147,483,648 bytes, so shorten them or leave them out"
+    :bad_address => "expected a name that's an address: 0x and 1 to 16 hexadecimal digits"
+    :misaligned =>
+      "the address isn't a multiple of the alignment, which is 16 by default, so give the real one"
+    :past_limit => "the address plus the size is over 2^57"
+    :overlaps(other) => "the block shares a byte with the live block {other}"
+  }
 }
 
 pub data BadLine { line_number: Int, problem: Problem }
@@ -227,7 +261,7 @@ const not_live = LiveBlock { id: 0, size: -1 }
 
 // Builds a Trace from its lines.
 pub type Reader {
-  trace: Trace = Trace {},
+  trace: Trace,
   pub readonly line_number: Int = 0,
   total_bytes: Int = 0,
   total_alignment: Int = 0,
@@ -236,6 +270,10 @@ pub type Reader {
   thread_names: Names = Names.new(),
   request_ids: Map<Request, RequestId> = Map(),
   live: List<LiveBlock> = [],  // by name
+
+  // These are only kept for real addresses.
+  named_addresses: List<u64?> = [],  // by name
+  occupancy: Occupancy = Occupancy.new(),
 }
   claim every request, id in @request_ids { @trace.requests.get(id) == request }
   claim have_true_sizes(@live, @trace.blocks, @trace.requests)
@@ -266,7 +304,9 @@ spec fn Trace.extends(self, earlier: Trace) -> Bool {
     and earlier.requests.is_prefix_of(@requests)
 }
 
-pub fn Reader.new() -> Reader { Reader {} }
+pub fn Reader.new(has_real_addresses: Bool = false) -> Reader {
+  Reader { trace: Trace { has_real_addresses } }
+}
 
 pub fn Reader.finish(take self) -> Trace { take @trace }
 
@@ -441,6 +481,7 @@ fn Reader.allocate_named(edit self, word: [u8], request: Request) {
   if @trace.block_names.find(word) is some(name) { return @allocate(name, request) }
 
   @live.push(not_live)
+  if @trace.has_real_addresses { @named_addresses.push(pointers.parse(word)) }
   @allocate(@trace.block_names.add(word), request)
   if word.utf8() is none { fail Problem.not_utf8 }
 }
@@ -455,21 +496,38 @@ fn Reader.allocate(edit self, name: NameId, request: Request) {
 
   if request.alignment > max_total_alignment - @total_alignment { fail Problem.too_aligned }
 
+  id = u32(@trace.blocks.size)
+  if @trace.has_real_addresses {
+    address = checked_address(@named_addresses[name], request)
+    if @occupancy.add(id, address, address + max(request.size, 1)) is some(other) {
+      fail Problem.overlaps(@trace.unique_name_of(other))
+    }
+
+    @trace.addresses.push(address)
+  }
+
   @total_alignment += request.alignment
   @total_bytes += request.size + request.alignment
   request_id = copy @request_ids.get_or_insert(request, u32(@trace.requests.size))
   if request_id == @trace.requests.size { @trace.requests.push(request) }
 
-  id = u32(@trace.blocks.size)
   @trace.blocks.push(Block { name, request: request_id, line_number: @line_number })
   @trace.heap_events.push(:allocate(id))
   @live[name] = LiveBlock { id, size: request.size }
+}
+
+fn checked_address(named: u64?, request: Request) -> Int {
+  address = named else fail Problem.bad_address
+  if address % u64(request.alignment) != 0 { fail Problem.misaligned }
+  if i128(address) + max(request.size, 1) > address_limit { fail Problem.past_limit }
+  Int(address)
 }
 
 fn Reader.free(edit self, name: NameId) {
   claim @trace.extends(old @trace)
 
   if @live[name] == not_live { fail Problem.not_live }
+  if @trace.has_real_addresses { @occupancy.remove(@trace.addresses[@live[name].id]) }
   @trace.heap_events.push(:free(@live[name].id))
   @live[name] = not_live
 }

@@ -88,3 +88,47 @@ test "an access of 64 GiB is refused" {
     problem: :too_many_bytes,
   }
 }
+
+// Reads an alloc of this name, size and alignment, while 0x1010 is live with 16 bytes.
+fn real_problem_in(name: Str, shape: Str) -> Problem? {
+  text = "alloc t 0x1000 x 64\nfree 0x1000\nalloc t 0x1010 x 16\nalloc t {name} y {shape}"
+  _ = parse(text, true) catch bad {
+    if bad.line_number != 4 { panic("the wrong line is named") }
+    return bad.problem
+  }
+
+  none
+}
+
+test real_problem_in {
+  "0x0", "8"                     => none
+  "0xaBcDeF0", "8"               => none
+  "0x0000000000002000", "8"      => none
+  "0x00000000000002000", "8"     => :bad_address
+  "0x", "8"                      => :bad_address
+  "0X2000", "8"                  => :bad_address
+  "0x+2000", "8"                 => :bad_address
+  "0x20g0", "8"                  => :bad_address
+  "8192", "8"                    => :bad_address
+  "0x2008", "8"                  => :misaligned
+  "0x2008", "8 8"                => none
+  "0x2000", "8 16384"            => :misaligned
+  "0x1fffffffffffff0", "16"      => none
+  "0x1fffffffffffff0", "17"      => :past_limit
+  "0x200000000000000", "0"       => :past_limit
+  "0xfffffffffffffff0", "32"     => :past_limit
+  "0x2000", "144115188075855872" => :past_limit
+  "0x1000", "16"                 => none
+  "0x1020", "8"                  => none
+  "0x1000", "17"                 => :overlaps("0x1010@3")
+  "0x1000", "4096"               => :overlaps("0x1010@3")
+  "0x101f", "0 1"                => :overlaps("0x1010@3")
+  "0x01010", "8"                 => :overlaps("0x1010@3")
+  "0x1010", "8"                  => :already_live
+}
+
+test "a block of no bytes takes one, and later lines have to spell its address as it did" {
+  (line, problem) =
+    each(("alloc t 0xa0 x 0", Problem.overlaps("0xA0@1")), ("free 0xa0", Problem.not_live))
+  expect parse("alloc t 0xA0 x 0\n{line}", true) fails BadLine { line_number: 2, problem }
+}
