@@ -112,7 +112,7 @@ fn match_own_blocks(
       return none
     }
 
-    if window.end < layout.heap_size and address + trace.request_of(u32(block)).size > window.end {
+    if window.end < layout.end and address + trace.request_of(u32(block)).size > window.end {
       crossing.push(u32(block))
     }
   }

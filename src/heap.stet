@@ -1,9 +1,12 @@
 // Lays a trace's blocks out in a byte heap.
 //
-// The heap is a shared pool at address 0, followed by any pools that the fixes ask for.
+// The heap is a shared pool at address 0, followed by any pools that the fixes ask for. If the
+// trace has real addresses, that heap only has the blocks that a fix moves, and begins above them.
 part proofs/heap
 
 import ./allocator { Allocator, Pool, Slot, SlotClass, is_multiple }
+import ./coverage
+import ./pointers { address_limit }
 import ./traces { Alignment, HeapEvent, LabelId, Request, Trace, allocation_count, is_live }
 
 // The largest is a page, which is what some systems pass between their nodes.
@@ -18,13 +21,19 @@ pub type Remedy =
 
 pub data Fix { label: LabelId, remedy: Remedy }
 
-// `addresses` has an item for each block. `heap_size` includes all padding and alignment gaps.
-pub data Layout { line_size: LineSize, addresses: List<Int>, heap_size: Int where it >= 0 }
+// `addresses` has an item for each block, and no block reaches past `end`. `heap_size` includes all
+// padding and alignment gaps, but not the space between real addresses.
+pub data Layout {
+  line_size: LineSize,
+  addresses: List<Int>,
+  end: Int where it >= 0,
+  heap_size: Int,
+}
 
 pub fn Layout.line_count(self) -> Int {
   claim result >= 0
 
-  @heap_size.ceil_div(@line_size)
+  @end.ceil_div(@line_size)
 }
 
 pub inline fn Layout.line_of(self, address: Int) -> Int {
@@ -33,9 +42,18 @@ pub inline fn Layout.line_of(self, address: Int) -> Int {
   address >> @line_size.trailing_zeros()
 }
 
-type PoolOwner = everyone | label(LabelId) | label_and_thread(LabelId, Int)
+type PoolOwner = unmoved | everyone | label(LabelId) | label_and_thread(LabelId, Int)
 
-const shared_pool = 0
+// The pools that come before any separate ones, of which the last is the shared pool. The blocks
+// that stay at real addresses get slots in a pool that's left out of the heap, and don't use them.
+fn first_pools(trace: Trace) -> List<PoolOwner> {
+  if trace.has_real_addresses { [:unmoved, :everyone] } else { [:everyone] }
+}
+
+// Where the simulated heap begins. Its blocks are aligned from there.
+pub fn origin_of(trace: Trace) -> Int {
+  if trace.has_real_addresses { address_limit } else { 0 }
+}
 
 // A pool that a fix adds, as whole lines. The heap has them in the order of their first requests.
 pub data SeparatePool { fix: Fix, first_request: Int, start: Int, size: Int, alignment: Alignment }
@@ -44,8 +62,9 @@ pub data SeparatePool { fix: Fix, first_request: Int, start: Int, size: Int, ali
 pub spec fn Layout.is_sound_for(self, trace: Trace) -> Bool {
   @addresses.size == trace.blocks.size
     and (every block, address in @addresses {
-      is_multiple(address, request_at(trace, block).alignment)
-        and 0 <= address <= @heap_size - room_for(trace, block)
+      origin = if address >= origin_of(trace) { origin_of(trace) } else { 0 }
+      is_multiple(address - origin, request_at(trace, block).alignment)
+        and 0 <= address <= @end - room_for(trace, block)
     })
     and every a, at_a in @addresses {
       every b, at_b in @addresses {
@@ -98,7 +117,7 @@ pub spec fn coexist(events: [HeapEvent], a: Int, b: Int) -> Bool {
 // A label may be in at most one of the fixes, and their order makes no difference.
 pub fn lay_out(trace: Trace, line_size: LineSize, fixes: [Fix]) -> Layout {
   claim result.is_sound_for(trace) and result.line_size == line_size
-  claim result.keeps_lengths_apart(trace)
+  claim trace.has_real_addresses or result.keeps_lengths_apart(trace)
 
   (layout, _) = lay_out_with_pools(trace, line_size, fixes)
   layout
@@ -110,7 +129,7 @@ pub fn lay_out_with_pools(
   fixes: [Fix],
 ) -> (Layout, List<SeparatePool>) {
   claim result.0.is_sound_for(trace) and result.0.line_size == line_size
-  claim result.0.keeps_lengths_apart(trace)
+  claim trace.has_real_addresses or result.0.keeps_lengths_apart(trace)
 
   (classes, class_of_request, first_requests) = classify(trace, line_size, fixes)
   var slots = Allocator.new(classes, first_requests.size)
@@ -118,23 +137,38 @@ pub fn lay_out_with_pools(
   // These start as offsets in a pool, since its start depends on the sizes of those before it.
   var addresses = find_offsets(trace, class_of_request, edit slots)
   spec offsets = addresses
-  (starts, heap_size) = join_pools(slots.pools, line_size)
+  (origin, shared_pool) = (origin_of(trace), first_pools(trace).size - 1)
+  pools = slots.pools[shared_pool..]
+  (starts, pools_size) = join_pools(pools, line_size)
   for id, block in trace.blocks {
-    addresses[id] += starts[slots.classes[class_of_request[block.request]].pool]
+    pool = slots.classes[class_of_request[block.request]].pool - shared_pool
+    addresses[id] = if pool < 0 {
+      trace.addresses[id]
+    } else {
+      origin + starts[pool] + addresses[id]
+    }
   }
 
   var separate = List<SeparatePool>()
-  for at in shared_pool + 1..starts.size {
+  for at in 1..starts.size {
     (Pool { size, alignment }, first_request) =
-      (in_whole_lines(slots.pools[at], line_size), first_requests[at])
+      (in_whole_lines(pools[at], line_size), first_requests[shared_pool + at])
     fix = fixes.first_where(fix => fix.label == trace.requests[first_request].label)
       else panic("a separate pool comes from a fix")
-    separate.push(SeparatePool { fix, first_request, start: starts[at], size, alignment })
+    separate.push(SeparatePool { fix, first_request, start: origin + starts[at], size, alignment })
   }
 
-  layout = Layout { line_size, addresses, heap_size }
+  heap_size = unmoved_size(trace, line_size, fixes) + pools_size
+  layout = Layout { line_size, addresses, end: origin + pools_size, heap_size }
   proof slots_make_a_sound_layout(trace, class_of_request, slots, offsets, starts, layout)
   (layout, separate)
+}
+
+// Returns the bytes of the lines that a block at a real address covers at any time.
+fn unmoved_size(trace: Trace, line_size: LineSize, fixes: [Fix]) -> Int {
+  var stays = List.filled(trace.labels.size, true)
+  for fix in fixes { stays[fix.label] = false }
+  line_size * coverage.count_lines(coverage.spans_of(trace, line_size, label => stays[label]))
 }
 
 // Returns each block's offset in its pool.
@@ -183,12 +217,12 @@ fn find_offsets(trace: Trace, class_of_request: [Int], edit slots: Allocator) ->
   offsets
 }
 
-// Returns where each pool starts, and the size of the heap.
+// Returns where each pool starts, and the size of the heap. The first is the shared pool.
 fn join_pools(pools: [Pool], line_size: LineSize) -> (List<Int>, Int) {
   claim are_joined(pools, result.0, result.1)
 
-  var heap = copy pools[shared_pool], starts: List<Int> = [0]
-  for at in shared_pool + 1..pools.size {
+  var heap = copy pools[0], starts: List<Int> = [0]
+  for at in 1..pools.size {
     pool = in_whole_lines(pools[at], line_size)
     start = heap.grow(pool.size, pool.alignment)
     proof smaller_alignment_divides(start, pools[at].alignment, pool.alignment)
@@ -215,10 +249,11 @@ fn classify(
   remedies = Map.of(fixes, fix => (fix.label, fix.remedy))
   if remedies.size != fixes.size { panic("a label has two fixes") }
 
-  var pool_ids = Map.of_pairs([(PoolOwner.everyone, shared_pool)])
+  var pool_ids = Map<PoolOwner, Int>()
+  for id, owner in first_pools(trace) { pool_ids[owner] = id }
   var class_ids = Map<SlotClass, Int>()
   var class_of_request = List<Int>()
-  var first_requests: List<Int> = [0]
+  var first_requests = List.filled(pool_ids.size, 0)
   for id, request in trace.requests {
     invariant suit(
       class_ids.entry_list().map(entry => entry.key),
@@ -229,7 +264,7 @@ fn classify(
     invariant every at, entry in class_ids.entry_list() { entry.value == at }
 
     remedy = remedies.get(request.label)
-    pool = copy pool_ids.get_or_insert(pool_owner(request, remedy), pool_ids.size)
+    pool = copy pool_ids.get_or_insert(pool_owner(trace, request, remedy), pool_ids.size)
     if pool == first_requests.size { first_requests.push(id) }
 
     // An empty block still gets an address of its own, as it does from malloc.
@@ -247,8 +282,9 @@ fn classify(
   (class_ids.keys(), class_of_request, first_requests)
 }
 
-fn pool_owner(request: Request, remedy: Remedy?) -> PoolOwner {
+fn pool_owner(trace: Trace, request: Request, remedy: Remedy?) -> PoolOwner {
   match remedy {
+    none if trace.has_real_addresses => :unmoved
     none | some(:pad) => :everyone
     some(:pool) => :label(request.label)
     some(:thread_pools) => :label_and_thread(request.label, request.thread)

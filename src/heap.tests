@@ -38,7 +38,7 @@ test "the latest freed slot of the same size and alignment is reused" {
 test "a pool starts where its most aligned block needs it to" {
   trace = parse("alloc t a x 1\nalloc t b y 1\nalloc t c y 1 1024")
   expect lay_out(trace, 64, [Fix { label: 1, remedy: :pool }])
-    == Layout { line_size: 64, addresses: [0, 1024, 2048], heap_size: 2112 }
+    == Layout { line_size: 64, addresses: [0, 1024, 2048], end: 2112, heap_size: 2112 }
 }
 
 test "the largest blocks and alignments that a trace may have don't overflow" {
@@ -47,8 +47,8 @@ test "the largest blocks and alignments that a trace may have don't overflow" {
   expect layout.addresses[2] % (1 << 61) == 0
 }
 
-test "the layout is the model's, in either order of the fixes" (seed: u64) {
-  sample = generate(seed)
+test "the layout is the model's, in either order of the fixes" (seed: u64, is_real: Bool) {
+  sample = generate(seed).real_if(is_real, seed)
   trace = sample.trace()
   fixes = random_fixes(trace, seed)
   layout = lay_out(trace, sample.line_size, fixes)
@@ -57,8 +57,8 @@ test "the layout is the model's, in either order of the fixes" (seed: u64) {
   expect lay_out(trace, sample.line_size, fixes.reversed()) == layout
 }
 
-test "live blocks are aligned, inside the heap, and never overlap" (seed: u64) {
-  sample = generate(seed)
+test "live blocks are aligned, inside the heap, and never overlap" (seed: u64, is_real: Bool) {
+  sample = generate(seed).real_if(is_real, seed)
   trace = sample.trace()
   layout = lay_out(trace, sample.line_size, random_fixes(trace, seed))
   var live = Map<Int, (Int, Int)>(), blocks = 0
@@ -67,9 +67,45 @@ test "live blocks are aligned, inside the heap, and never overlap" (seed: u64) {
     :alloc(_, _, size, alignment) = event else continue
     start = layout.addresses[blocks]
     end = start + max(size, 1)
-    expect start % alignment == 0 and 0 <= start and end <= layout.heap_size
+    expect start % alignment == 0 and 0 <= start and end <= layout.end
+    expect is_real or layout.end == layout.heap_size
     expect live.all((_, other) => other.1 <= start or end <= other.0)
     live[blocks] = (start, end)
     blocks += 1
   }
+}
+
+const recorded = """
+  alloc t1 0x7f0000001010 x 8
+  alloc t1 0x7f0000001020 y 100
+  alloc t2 0x5000 x 0
+  free 0x5000
+  alloc t2 0x4ff8 z 16 8
+  alloc t2 0x9000 x 0
+  """
+
+test "at real addresses, a fix only moves its own blocks, and gives back the lines that they leave" {
+  (trace, new) = (parse(recorded, true), 1 << 57)
+  expect lay_out(trace, 64, []).addresses
+    == [0x7f00_0000_1010, 0x7f00_0000_1020, 0x5000, 0x4ff8, 0x9000]
+  expect lay_out(trace, 64, []).heap_size == 6 * 64
+
+  padded = lay_out(trace, 64, [Fix { label: 0, remedy: :pad }])
+  expect padded.addresses == [new, 0x7f00_0000_1020, new + 64, 0x4ff8, new + 64]
+  expect padded.heap_size == 5 * 64 + 128
+
+  pooled = lay_out(trace, 64, [Fix { label: 2, remedy: :pool }, Fix { label: 0, remedy: :pool }])
+  expect pooled.addresses == [new, 0x7f00_0000_1020, new + 16, new + 64, new + 16]
+  expect pooled.heap_size == 3 * 64 + 128
+}
+
+// Only a block at address 0 can have such an alignment, and each leaves two gaps in the new heap.
+test "nor do the largest alignments overflow the new heap, which aligns them from its start" {
+  var text = "alloc m 0x1 x 1 1\n"
+  for at, shift in [61, 59, 58] {
+    text.add("alloc {at} 0x{at + 2} x 1 1\nalloc {at} 0x0 x 1 {1 << shift}\nfree 0x0\n")
+  }
+
+  layout = lay_out(parse(text, true), 64, [Fix { label: 0, remedy: :thread_pools }])
+  expect layout.heap_size == (1 << 62) + (1 << 60) + (1 << 59) + 64
 }

@@ -15,7 +15,7 @@ pub fn max_listed_lines(trace: Trace) -> Int {
 }
 
 pub fn for_replay<T: Plain>(trace: Trace, layout: Layout, initial: T) -> LineTable<T> {
-  lines = layout.heap_size.ceil_div(layout.line_size)
+  lines = layout.line_count()
   new(min(lines, max_listed_lines(trace)), initial)
 }
 

@@ -1,7 +1,7 @@
 // A slow and obvious version of the rules in README.md. It works on a Sample's own events, and
 // calls none of the program's code.
 import ./heap { Fix, Remedy }
-import ./samples { Sample }
+import ./samples { Event, Sample }
 import ./traces { Trace }
 
 // Turns the fixes' ids back into the sample's own labels.
@@ -17,9 +17,33 @@ fn next_multiple(from: Int, step: Int) -> Int { (from + step - 1) / step * step 
 
 pub fn lay_out(sample: Sample, remedies: Map<Int, Remedy>) -> Heap {
   line = sample.line_size
+  recorded = sample.addresses else return simulate_heap(sample.events, line, remedies)
+
+  // The moved blocks' own events, in which they're numbered as if there were no others.
+  var events = List<Event>(), moved = List<Int>(), covered = Set<Int>(), blocks = 0
+  for event in sample.events {
+    if event is :free(block) and moved.find(block) is some(number) { events.push(:free(number)) }
+    :alloc(_, label, size, _) = event else continue
+    if remedies.has(label) {
+      events.push(event)
+      moved.push(blocks)
+    } else {
+      for byte in 0..max(size, 1) { covered.add((recorded[blocks] + byte) / line) }
+    }
+
+    blocks += 1
+  }
+
+  new_heap = simulate_heap(events, line, remedies)
+  var addresses = copy recorded
+  for number, block in moved { addresses[block] = (1 << 57) + new_heap.addresses[number] }
+  Heap { addresses, size: covered.size * line + new_heap.size }
+}
+
+fn simulate_heap(events: [Event], line: Int, remedies: Map<Int, Remedy>) -> Heap {
   var slots = List<Slot>(), freed = List<Slot>(), pool_sizes = Map<Text, Int>()
   pool_sizes["shared"] = 0
-  for event in sample.events {
+  for event in events {
     if event is :free(block) { freed.push(slots[block]) }
     :alloc(thread, label, size, alignment) = event else continue
     var slot = Slot { pool: "shared", offset: 0, size: max(size, 1), alignment }

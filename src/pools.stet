@@ -49,7 +49,7 @@ fn measure_plan(trace: Trace, line_size: LineSize, fixes: [Fix]) -> List<(Separa
   if fixes.is_empty() { return [] }
 
   (layout, pools) = heap.lay_out_with_pools(trace, line_size, fixes)
-  region = Region.new(trace, layout, pools[0].start, layout.heap_size)
+  region = Region.new(trace, layout, pools[0].start, layout.end)
   var changes = List.filled(pools.size, 0)
   count_by_line(trace, layout, region).each_line((line, state) => {
     address = region.start + line * line_size

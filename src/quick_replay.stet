@@ -31,7 +31,7 @@ pub fn count_changes(trace: Trace, layout: Layout) -> Int {
 }
 
 fn is_small(trace: Trace, layout: Layout) -> Bool {
-  layout.heap_size < 1 << 31 and layout.line_count() <= line_table.max_listed_lines(trace)
+  layout.end < 1 << 31 and layout.line_count() <= line_table.max_listed_lines(trace)
 }
 
 fn count_in(trace: Trace, layout: Layout) -> Int {

@@ -23,7 +23,8 @@ pub type Event =
   | access(thread: Int, block: Int, offset: Int, size: Int, is_write: Bool)
   | free(block: Int)
 
-pub data Sample { events: List<Event>, line_size: LineSize }
+// If it has real `addresses`, there's one for each block.
+pub data Sample { events: List<Event>, line_size: LineSize, addresses: List<Int>? = none }
 
 // Makes a small, crowded trace. Most accesses come from the thread that allocated the block, so
 // there's false sharing to find, and the rest make true sharing.
@@ -154,19 +155,49 @@ fn Sample.insert_block(edit self, at: Int, allocation: Event) -> Int {
   added
 }
 
-pub fn Sample.trace(self) -> Trace { parse(@text()) }
+// Gives the blocks real addresses, in a few crowded arenas that are far apart. Freed bytes are soon
+// used again, by blocks that begin in the same place, or before it or after it.
+pub fn Sample.with_real_addresses(self, seed: u64) -> Sample {
+  var rng = random.new(seed ^ 3), addresses = List<Int>(), live = Map<Int, (Int, Int)>()
+  arenas = [0x55d0_c8a0_12a0, 0, (1 << 57) - (1 << 20), 0x7f3a_0000_08b0][..rng.between(1, 4)]
+  for event in @events {
+    if event is :free(block) { live.swap_remove(block) }
+    :alloc(_, _, size, alignment) = event else continue
+    from = arenas[rng.below(arenas.size)] + [0, 0, rng.below(40), rng.below(300)][rng.below(4)]
+    var start = from.round_up(alignment)
+    for (first, end) in live.values().sorted() {
+      if first < start + max(size, 1) and start < end { start = end.round_up(alignment) }
+    }
+
+    live[addresses.size] = (start, start + max(size, 1))
+    addresses.push(start)
+  }
+
+  Sample { ..self, addresses }
+}
+
+pub fn Sample.real_if(self, is_real: Bool, seed: u64) -> Sample {
+  if is_real { @with_real_addresses(seed) } else { self }
+}
+
+pub fn Sample.trace(self) -> Trace { parse(@text(), @addresses is not none) }
+
+pub fn Sample.name_of(self, block: Int) -> Text {
+  if @addresses is some(addresses) { "0x{addresses[block].hex(1)}" } else { "b{block}" }
+}
 
 pub fn Sample.text(self) -> Text {
   var text = "", blocks = 0
   for event in @events {
     match event {
       :alloc(thread, label, size, alignment) => {
-        text.add("alloc t{thread} b{blocks} {label} {size} {alignment}\n")
+        text.add("alloc t{thread} {@name_of(blocks)} {label} {size} {alignment}\n")
         blocks += 1
       }
-      :access(thread, block, offset, size, is_write) =>
-        text.add("{if is_write { "write" } else { "read" }} t{thread} b{block} {offset} {size}\n")
-      :free(block) => text.add("free b{block}\n")
+      :access(thread, block, offset, size, is_write) => text.add(
+        "{if is_write { "write" } else { "read" }} t{thread} {@name_of(block)} {offset} {size}\n"
+      )
+      :free(block) => text.add("free {@name_of(block)}\n")
     }
   }
 

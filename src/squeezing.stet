@@ -19,7 +19,8 @@ pub fn squeeze(trace: Trace, layout: Layout) -> Layout {
     if reaches[block] > 0 { layout.addresses[block] - skips[block] * layout.line_size } else { 0 }
   })
 
-  squeezed = Layout { line_size: layout.line_size, addresses, heap_size: lines * layout.line_size }
+  end = lines * layout.line_size
+  squeezed = Layout { line_size: layout.line_size, addresses, end, heap_size: end }
   proof moving_changes_no_count(
     accesses_in(trace.chunks),
     Move { layout, reaches, skips },

@@ -86,7 +86,7 @@ proof fn slots_make_a_sound_layout(
 ) {
   require suit(slots.classes, class_of_request, trace.requests, layout.line_size)
   require have_own_slots(trace, class_of_request, slots, offsets)
-  require are_joined(slots.pools, starts, layout.heap_size)
+  require are_joined(slots.pools, starts, layout.end)
   require layout.addresses.size == offsets.size and every at, address in layout.addresses {
     address == offsets[at] + starts[slots.classes[class_of_request[trace.blocks[at].request]].pool]
   }
