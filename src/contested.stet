@@ -175,6 +175,6 @@ inline fn move(touch: Touch, from_line: Int, to_line: Int, grid: Grid) -> Touch 
     ..touch,
     start: to + max(touch.start - from, 0),
     end: to + min(touch.end - from, grid.line_size()),
-    block_start: to + max(touch.block_start - from, 0),
+    block_start: to + (touch.block_start - from),
   }
 }

@@ -1,7 +1,7 @@
 import ./heap { Fix, lay_out }
 import ./model
 import ./plain_diagnosis
-import ./samples { Sample, generate, generate_either, parse, random_fixes }
+import ./samples { Sample, generate, generate_either, generate_reuse, parse, random_fixes }
 import ./replay
 
 // The blocks a, b and c share a line, and the events are separated by semicolons.
@@ -34,6 +34,28 @@ test "memory that's reused by another thread counts as the same bytes" {
   expect causes("write 1 a 0 8; free a; alloc 2 d y 16; write 2 d 0 8") == [0, 0, 1]
 }
 
+// Each thread has a block in turn, and writes one byte of the line at 0x1080.
+fn causes_after_reuse(turns: [(Int, Int, Int)], other_threads: Int) -> [Int; 3] {
+  var text = "alloc t 0x0 x 1\n"
+  for thread in 0..other_threads { text.add("read r{thread} 0x0 0 1\n") }
+  for (thread, start, byte) in turns {
+    name = "0x{start.hex(1)}"
+    text.add("alloc t {name} x 256\nwrite {thread} {name} {0x1080 + byte - start} 1\nfree {name}\n")
+  }
+
+  trace = parse(text, true)
+  diagnose(trace, lay_out(trace, 64, [])).changes
+}
+
+test "at real addresses, blocks count as one just if they begin at the same address" {
+  others = each(0, 200)
+  expect causes_after_reuse([(1, 0x1000, 0), (2, 0x1000, 8)], others) == [0, 1, 0]
+  expect causes_after_reuse([(1, 0x1000, 0), (2, 0x1040, 8)], others) == [1, 0, 0]
+  expect causes_after_reuse([(1, 0x1000, 0), (2, 0x1080, 8)], others) == [1, 0, 0]
+  expect causes_after_reuse([(1, 0x1000, 8), (2, 0x1080, 8)], others) == [0, 0, 1]
+  expect causes_after_reuse([(1, 0x1000, 0), (1, 0x1010, 1), (2, 0x1000, 2)], others) == [0, 1, 0]
+}
+
 test "a fight names both blocks, and a label is blamed once for each of its changes" {
   trace = neighbors("read 1 a 0 8; read 2 c 0 8; write 2 b 0 8; write 3 c 0 8")
   diagnosis = diagnose(trace, lay_out(trace, 64, []))
@@ -48,6 +70,14 @@ test "a fight names both blocks, and a label is blamed once for each of its chan
 
   rivals = neighbors("write 1 a 0 8; write 2 b 0 8; write 3 c 0 8; write 2 b 0 8")
   expect diagnose(rivals, lay_out(rivals, 64, [])).blame == [(1, 3), (0, 1)]
+}
+
+test "the causes are the model's when bytes are reused by blocks that begin anywhere" (seed: u64) {
+  sample = generate_reuse(seed)
+  trace = sample.trace()
+  expected = model.causes(sample, Map())
+  expect diagnose(trace, lay_out(trace, sample.line_size, [])).changes
+    == [expected.placement, expected.same_block, expected.same_bytes]
 }
 
 test "the causes and the fights are the model's" (seed: u64) {

@@ -12,7 +12,8 @@ pub type Cause =
   | same_block  // The threads use different bytes of one block.
   | same_bytes
 
-// An access to the bytes `first..end` of a line. Its block's part of the line begins at `part`.
+// An access to the bytes `first..end` of a line. Its block begins at `part`, which is negative if
+// that's on an earlier line. So blocks count as one just if they begin at the same address.
 pub spec data Step { first: Int, end: Int, part: Int, thread: Int, is_write: Bool }
 
 // What the ownership rule is applied to.
@@ -77,7 +78,7 @@ pub spec fn steps_of(
   step = Step {
     first: max(start, 0),
     end: min(end, line_size),
-    part: max(block_start, 0),
+    part: block_start,
     thread: action.thread(),
     is_write: action.is_write(),
   }

@@ -18,10 +18,8 @@ type Turn { taker: Party, loser: Party, has_block_conflict: Bool, has_byte_confl
 type Line {
   address: Int,
   holder: Holder,
-
-  // The first `line_size` items are for the bytes. The rest are for the blocks, each at the offset
-  // where its part of the line begins.
-  parts: List<Holder>,
+  bytes: List<Holder>,
+  blocks: Map<Int, Holder> = Map(),  // by the address where the block begins
   turn: Turn? = none,
   last_access: Party? = none,
   last_by_other_thread: Party? = none,
@@ -39,7 +37,7 @@ pub fn diagnose(trace: Trace, layout: Layout) -> Diagnosis {
       edit line = lines.get_or_insert_by(number, () => Line {
         address: number * size,
         holder: Holder.nobody(),
-        parts: List.filled(2 * size, Holder.nobody()),
+        bytes: List.filled(size, Holder.nobody()),
       })
 
       if line.holder.apply(access.action) {
@@ -76,10 +74,9 @@ fn Line.begin_turn(edit self, block: BlockId, action: Action) {
 
 // Applies the part of an access to the addresses `start..end` that's in this line.
 fn Line.touch(edit self, block: BlockId, action: Action, block_start: Int, start: Int, end: Int) {
-  line_size = @parts.size / 2
-  is_block_conflict = @parts[line_size + max(block_start - @address, 0)].apply(action)
+  is_block_conflict = @blocks.get_or_insert(block_start, Holder.nobody()).apply(action)
   var is_byte_conflict = false
-  for edit byte in @parts[max(start - @address, 0)..min(end - @address, line_size)] {
+  for edit byte in @bytes[max(start - @address, 0)..min(end - @address, @bytes.size)] {
     is_byte_conflict |= byte.apply(action)
   }
 

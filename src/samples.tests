@@ -104,6 +104,32 @@ pub fn generate_turns(seed: u64, labels: Int) -> Sample {
   Sample { events, line_size: [32, 64, 128][rng.below(3)] }
 }
 
+// Makes a trace at real addresses, whose few blocks come and go over the same lines.
+pub fn generate_reuse(seed: u64) -> Sample {
+  var rng = random.new(seed), events = List<Event>(), live = List<(Int, Int)>(), blocks = 0
+  for _ in 0..rng.between(1, 150) {
+    if live.is_empty() or (live.size < 3 and rng.chance(0.1)) {
+      size = [8, 40, 100, 100, 300][rng.below(5)]
+      events.push(:alloc(rng.below(3), rng.below(4), size, [1, 8, 16][rng.below(3)]))
+      live.push((blocks, size))
+      blocks += 1
+    } else if rng.chance(0.2) {
+      events.push(:free(live.remove(rng.below(live.size)).0))
+    } else {
+      (block, size) = live[rng.below(live.size)]
+      offset = rng.below(size)
+      length = min(size - offset, [1, 1, 1, 4, 70][rng.below(5)])
+      events.push(:access(rng.below(3), block, offset, length, rng.chance(0.5)))
+    }
+  }
+
+  Sample { events, line_size: [8, 32, 64, 64][rng.below(4)] }.with_real_addresses(seed)
+}
+
+pub fn generate_real(seed: u64) -> Sample {
+  if seed % 3 == 0 { generate_reuse(seed) } else { generate_either(seed).with_real_addresses(seed) }
+}
+
 pub fn generate_either(seed: u64) -> Sample {
   if seed % 2 == 0 { generate(seed) } else { generate_server(seed) }
 }

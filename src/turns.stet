@@ -60,7 +60,13 @@ type Line {
   last_access: Use = Use(0),
   last_by_other_thread: Use = Use(0),
   last_write: Use = Use(0),
+
+  // Where the latest block to cover the line's first byte begins, from that byte. It's 0 or less.
+  entrant: Int = 0,
 }
+
+// The holders of the parts of earlier entrants, by the line and where the entrant begins.
+type Shelf = Map<(Int, Int), Holder>
 
 // The turns that have ended, and the latest of them that placement caused.
 type Tally { by_evidence: [Int; 8] = [0; 8], placements: List<Handover> = [] }
@@ -92,8 +98,9 @@ pub type Turns {
   lines: List<Line>,
 
   // Each block's part of a line has the item for the address where it begins, so a reused slot
-  // carries on from the block that was freed.
+  // carries on from the block that was freed. The item for a line's first byte is its entrant's.
   parts: List<Holder>,
+  shelf: Shelf = Map(),
   bytes: ByteHolders,
   tally: Tally = Tally {},
   pub readonly grid: Grid,
@@ -123,7 +130,7 @@ pub fn Shape.grid(self) -> Grid {
 fn Shape.has_few_threads(self) -> Bool { @threads <= ownership.max_small_threads }
 
 pub fn Shape.memory_per_line(self) -> Int {
-  48 + 4 * @line_size / @part_size() + @line_size * if @has_few_threads() { 1 } else { 4 }
+  56 + 4 * @line_size / @part_size() + @line_size * if @has_few_threads() { 1 } else { 4 }
 }
 
 pub fn Turns.new(shape: Shape, line_count: Int) -> Turns {
@@ -159,6 +166,7 @@ pub fn Turns.add(edit self, touches: [Touch]) {
     :small(rows, rules) => follow_few_threads(
       edit @lines,
       edit @parts,
+      edit @shelf,
       edit rows,
       edit @tally,
       @grid,
@@ -169,6 +177,7 @@ pub fn Turns.add(edit self, touches: [Touch]) {
     :large(bytes) => follow_many_threads(
       edit @lines,
       edit @parts,
+      edit @shelf,
       edit bytes,
       edit @tally,
       @grid,
@@ -211,9 +220,25 @@ inline fn row_mask(count: Int) -> [u8; row_size] {
 
 const prefetch_distance = 12
 
+// At real addresses, blocks that begin in different places can cover a line's first byte in turn.
+// This gives the line's first part to the block that begins at `offset`, if that's one of them.
+inline fn admit(edit line: Line, edit part: Holder, edit shelf: Shelf, number: Int, offset: Int) {
+  if (offset <= 0) & (offset != line.entrant) {
+    part = exchange(edit shelf, number, line.entrant, part, offset)
+    line.entrant = offset
+  }
+}
+
+// Shelves the holder of the entrant that's `leaving`, and returns that of the one that's `coming`.
+fn exchange(edit shelf: Shelf, line: Int, leaving: Int, holder: Holder, coming: Int) -> Holder {
+  if holder != Holder.nobody() { shelf[(line, leaving)] = holder }
+  shelf.swap_remove((line, coming)) else Holder.nobody()
+}
+
 simd fn follow_few_threads(
   edit lines: [Line],
   edit parts: [Holder],
+  edit shelf: Shelf,
   edit rows: [Row],
   edit tally: Tally,
   grid: Grid,
@@ -252,6 +277,8 @@ simd fn follow_few_threads(
       proof masks_find_the_line(grid, start)
       (line, last) = (start >> grid.line_shift, min(start | line_mask, touch.end - 1))
       part = max(touch.block_start, start & ~line_mask) >> grid.part_shift
+      offset = touch.block_start - (start & ~line_mask)
+      admit(edit lines[line], edit parts[part], edit shelf, line, offset)
       follow_small(
         edit lines,
         edit parts,
@@ -404,6 +431,7 @@ inline fn touch_row(
 simd fn follow_many_threads(
   edit lines: [Line],
   edit parts: [Holder],
+  edit shelf: Shelf,
   edit bytes: [Holder],
   edit tally: Tally,
   grid: Grid,
@@ -429,6 +457,9 @@ simd fn follow_many_threads(
 
       invariant view.follows(with_touch(steps, touch, line, grid))
 
+      start = line << grid.line_shift
+      part = max(touch.block_start, start) >> grid.part_shift
+      admit(edit lines[line], edit parts[part], edit shelf, line, touch.block_start - start)
       follow_large(edit lines, edit parts, edit bytes, edit tally, grid, touch, line)
       proof one_more_line(
         view,
