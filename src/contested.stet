@@ -13,12 +13,11 @@ import ./traces { Trace }
 
 pub type Contested {
   lines: LineTable<LineState>,
-  pub readonly count: Int = 0,
   pub readonly grid: Grid,
-  pub readonly order: ProofOnly<List<Int>> = proof_only([]),
+  pub readonly order: List<Int> = [],
   pub readonly touches: ProofOnly<List<Touch>> = proof_only([]),
 }
-  claim @count == @order.size and are_numbered(@lines, @order)
+  claim are_numbered(@lines, @order)
   claim every line: Int { @lines.value(line).follows(@grid.steps(@touches, line)) }
 
 // A contested line's `number` is its position among them plus 1, and any other's is 0.
@@ -92,7 +91,7 @@ inline fn Contested.add(edit self, touch: Touch) {
   (first, end) = @grid.lines_of(touch)
   proof grids.one_more_touch(@grid, @touches, touch)
   for number in first..end {
-    invariant @count == @order.size and are_numbered(@lines, @order)
+    invariant are_numbered(@lines, @order)
     invariant every line in @order { (old @order).has(line) or first <= line < end }
     invariant every line: Int {
       if line < number {
@@ -107,9 +106,8 @@ inline fn Contested.add(edit self, touch: Touch) {
     prove @lines.value(number).follows(own) and added.size == 1
     edit state = @lines.at(number)
     if state.holder.apply(touch.action) & (state.number == 0) {
-      @count += 1
-      state.number = u32(@count)
-      @order = proof_only(@order + [number])
+      @order.push(number)
+      state.number = u32(@order.size)
     }
 
     prove @lines.value(number).follows(own + [added[0]])

@@ -11,19 +11,16 @@ import ./judging { Cause, Step, cause_count, changes_from, steps_at }
 import ./ownership { ThreadId }
 import ./regions { Batches, Region, Touch }
 import ./traces { Alignment, BlockId, LabelId, Trace }
-import ./turns { Handover, Shape, Turns }
+import ./turns { Handover, Placement, Shape, Turns }
 
 pub data Party { block: BlockId, thread: ThreadId }
 
-// The placement changes between two blocks, which can share only one line. `first` was allocated
-// before `second`, and the threads are those of their first change.
-pub data Fight { first: Party, second: Party, changes: Int }
+// The placement changes between two blocks on one line. Only at real addresses can they share more.
+// `first` was allocated before `second`, and the line begins at `offset` from its start, which may
+// be negative. The threads are those of their first change there.
+pub data Fight { first: Party, second: Party, offset: Int, changes: Int }
 
-// Both blocks are on the line where the later one in the heap begins.
-pub fn Fight.line_address(self, layout: Layout) -> Int {
-  later = max(layout.addresses[@first.block], layout.addresses[@second.block])
-  later.round_down(layout.line_size)
-}
+pub fn Fight.line_address(self, layout: Layout) -> Int { layout.addresses[@first.block] + @offset }
 
 pub data Diagnosis {
   changes: [Int; 3] = [0; 3],  // by Cause
@@ -162,7 +159,7 @@ fn diagnose_lines(trace: Trace, layout: Layout, first: Int, end: Int, cores: Int
     none
   }
 
-  var turns = Turns.new(shape, only?.count else lines)
+  var turns = Turns.new(shape, only?.order.size else lines)
   var found = follow(trace, layout, region, only, edit turns, lines)
   spec steps = grid.region_steps(accesses_in(trace.chunks), layout, region, lines)
   prove every cause: Cause {
@@ -179,7 +176,7 @@ fn diagnose_lines(trace: Trace, layout: Layout, first: Int, end: Int, cores: Int
   }
 
   (changes, last_placements) = turns.finish()
-  add_fights(edit found, last_placements)
+  add_fights(edit found, last_placements, layout, region, only)
   fights = found.values()
   Part { changes, blamed: blame_labels(trace, fights), fights }
 }
@@ -198,7 +195,7 @@ fn follow(
   only: Contested?,
   edit turns: Turns,
   _lines: Int,
-) -> Map<u64, Fight> {
+) -> Map<FightKey, Fight> {
   spec grid = old turns.grid
   spec count = (old turns).line_count()
   proved require turns.touches.is_empty() and turns.blamed_count() == 0
@@ -207,7 +204,7 @@ fn follow(
     if region.holds(touch, layout) { grid.suits(touch) }
   }
 
-  proved require if only is some(kept) { kept.grid == grid and kept.count == count }
+  proved require if only is some(kept) { kept.grid == grid and kept.order.size == count }
   proved require every at in 0..count { 0 <= line_at(only, at) < _lines }
   claim turns.grid == grid
     and turns.line_count() == count
@@ -220,7 +217,7 @@ fn follow(
     )
   }
 
-  var fights = Map<u64, Fight>(), batches = Batches.new()
+  var fights = Map<FightKey, Fight>(), batches = Batches.new()
   while batches.advance(region, trace, layout) {
     invariant every at in 0..count {
       grid.steps(turns.touches, at)
@@ -236,7 +233,7 @@ fn follow(
         == grid.steps(earlier, at) + grid.steps(touches, line_at(only, at))
     }
 
-    add_fights(edit fights, turns.placements())
+    add_fights(edit fights, turns.placements(), layout, region, only)
   }
 
   fights
@@ -264,19 +261,29 @@ fn blame_labels(trace: Trace, fights: [Fight]) -> List<Int> {
   blamed
 }
 
-// A fight's key has its two blocks.
-fn add_fights(edit fights: Map<u64, Fight>, placements: [Handover]) {
+// A fight's two blocks, and the position of its line.
+type FightKey = (u64, Int)
+
+fn add_fights(
+  edit fights: Map<FightKey, Fight>,
+  placements: [Placement],
+  layout: Layout,
+  region: Region,
+  only: Contested?,
+) {
   claim changes_in(fights.values()) == changes_in((old fights).values()) + placements.size
 
-  for at, Handover { taker, loser } in placements {
+  for at, Placement { line, handover: Handover { taker, loser } } in placements {
     invariant changes_in(fights.values()) == changes_in((old fights).values()) + at
 
-    key = (u64(min(taker.block(), loser.block())) << 32) | max(taker.block(), loser.block())
-    edit fight = fights.get_or_insert_by(key, () => {
+    blocks = (u64(min(taker.block(), loser.block())) << 32) | max(taker.block(), loser.block())
+    edit fight = fights.get_or_insert_by((blocks, line), () => {
       (first, second) = if taker.block() < loser.block() { (taker, loser) } else { (loser, taker) }
+      in_region = if only is some(kept) { kept.order[line] } else { line }
       Fight {
         first: Party { block: first.block(), thread: first.thread() },
         second: Party { block: second.block(), thread: second.thread() },
+        offset: region.start + in_region * layout.line_size - layout.addresses[first.block()],
         changes: 0,
       }
     })

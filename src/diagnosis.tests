@@ -62,6 +62,7 @@ test "a fight names both blocks, and a label is blamed once for each of its chan
   expect diagnosis.fights[0] == Fight {
     first: Party { block: 0, thread: 1 },
     second: Party { block: 1, thread: 2 },
+    offset: 0,
     changes: 1,
   }
 
@@ -72,16 +73,28 @@ test "a fight names both blocks, and a label is blamed once for each of its chan
   expect diagnose(rivals, lay_out(rivals, 64, [])).blame == [(1, 3), (0, 1)]
 }
 
-test "the causes are the model's when bytes are reused by blocks that begin anywhere" (seed: u64) {
-  sample = generate_reuse(seed)
-  trace = sample.trace()
-  expected = model.causes(sample, Map())
-  expect diagnose(trace, lay_out(trace, sample.line_size, [])).changes
-    == [expected.placement, expected.same_block, expected.same_bytes]
+test "two blocks that cover the same lines in turn have a fight on each that changes its owner" {
+  trace = parse(
+    """
+      alloc t 0x1000 x 512
+      write 1 0x1000 128 8
+      write 1 0x1000 256 8
+      free 0x1000
+      alloc t 0x1010 y 512
+      write 2 0x1010 128 8
+      read 3 0x1010 256 8
+      """,
+    true,
+  )
+  layout = lay_out(trace, 64, [])
+  fights = diagnose(trace, layout).fights
+  expect fights
+      .map(fight => (fight.line_address(layout), fight.second.thread, fight.changes))
+      .sorted()
+    == [(0x1080, 2, 1), (0x1100, 3, 1)]
 }
 
-test "the causes and the fights are the model's" (seed: u64) {
-  sample = generate(seed)
+fn expect_same_as_model(sample: Sample, seed: u64) {
   trace = sample.trace()
   fixes = random_fixes(trace, seed)
   layout = lay_out(trace, sample.line_size, fixes)
@@ -89,10 +102,19 @@ test "the causes and the fights are the model's" (seed: u64) {
   expected = model.causes(sample, model.remedies_of(trace, fixes))
   expect diagnosis.changes == [expected.placement, expected.same_block, expected.same_bytes]
   expect Map.of(diagnosis.fights, fight => {
-    ((Int(fight.first.block), Int(fight.second.block)), fight.changes)
+    line = fight.line_address(layout) / sample.line_size
+    ((Int(fight.first.block), Int(fight.second.block), line), fight.changes)
   }) == expected.pairs
 
   expect diagnosis.total() == replay.count_changes(trace, layout)
+}
+
+test "the causes and the fights are the model's" (seed: u64) {
+  expect_same_as_model(generate(seed), seed)
+}
+
+test "so they are when bytes are reused by blocks that begin anywhere" (seed: u64) {
+  expect_same_as_model(generate_reuse(seed), seed)
 }
 
 fn expect_same_as_plain(trace: Trace, layout: Layout, cores: Int) {
@@ -100,9 +122,9 @@ fn expect_same_as_plain(trace: Trace, layout: Layout, cores: Int) {
   expect diagnosis.changes == expected.changes and diagnosis.fights.size == expected.fights.size
   var blamed = Map<LabelId, Int>()
   for fight in diagnosis.fights {
-    Fight { first, second, changes } = fight
+    Fight { first, second, changes, .. } = fight
     line_address = fight.line_address(layout)
-    expect expected.fights.get((first.block, second.block))
+    expect expected.fights.get((first.block, second.block, line_address))
       == plain_diagnosis.Fight { first, second, line_address, changes }
     for label in Set.of([trace.label_of(first.block), trace.label_of(second.block)]) {
       blamed.get_or_insert(label, 0) += changes

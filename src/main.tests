@@ -450,19 +450,22 @@ fn expect_true_blame(sample: Sample, causes: model.Causes, output: Str) {
   var names = List<Text>(), labels = List<Int>(), blamed = Map<Int, Int>()
   for at, event in sample.events {
     :alloc(_, label, _, _) = event else continue
-    names.push("b{labels.size}@{at + 1} ({label})")
+    names.push("{sample.name_of(labels.size)}@{at + 1} ({label})")
     labels.push(label)
     blamed[label] = 0
   }
 
-  for (first, second), changes in causes.pairs {
+  for (first, second, _), changes in causes.pairs {
     for label in Set.of([labels[first], labels[second]]) { blamed[label] += changes }
   }
 
   fights = causes.pairs.entry_list().sorted_by(pair => (-pair.value, pair.key))
   fight_rows = rows_under("Blocks that fight", output).filter(row => row[0] != "changes")
-  expect fight_rows.map(row => (number_in(row[0]), row[2], row[4]))
-    == fights.first_items(10).map(pair => (pair.value, names[pair.key.0], names[pair.key.1]))
+  expect fight_rows.map(row => (number_in(row[0]), row[1], row[2], row[4]))
+    == fights.first_items(10).map(pair => {
+      (first, second, line) = pair.key
+      (pair.value, "0x{(line * sample.line_size).hex(1)}", names[first], names[second])
+    })
 
   worst = blamed.entry_list().filter(label => label.value > 0).sorted_by(label => -label.value)
   label_rows = rows_under("Labels blamed", output).filter(row => row[0] != "changes")

@@ -127,12 +127,12 @@ pub fn count_changes(sample: Sample, remedies: Map<Int, Remedy>) -> Int {
   changes
 }
 
-// The changes of each cause, and the placement changes between each pair of blocks.
+// The changes of each cause, and the placement changes between each pair of blocks, by line.
 pub data Causes {
   placement: Int = 0,
   same_block: Int = 0,
   same_bytes: Int = 0,
-  pairs: Map<(Int, Int), Int> = Map(),
+  pairs: Map<(Int, Int, Int), Int> = Map(),
 }
 
 pub fn causes(sample: Sample, remedies: Map<Int, Remedy>) -> Causes {
@@ -162,7 +162,9 @@ pub fn causes(sample: Sample, remedies: Map<Int, Remedy>) -> Causes {
         found.same_block += 1
       } else {
         found.placement += 1
-        found.pairs.increment((min(loser.block, touch.block), max(loser.block, touch.block)))
+        found.pairs.increment(
+          (min(loser.block, touch.block), max(loser.block, touch.block), touch.line)
+        )
       }
     }
   }

@@ -10,7 +10,7 @@ pub data Fight { first: Party, second: Party, line_address: Int, changes: Int }
 
 pub data Diagnosis {
   changes: [Int; 3] = [0; 3],  // placement, the same block, and the same bytes
-  fights: Map<(BlockId, BlockId), Fight> = Map(),
+  fights: Map<(BlockId, BlockId, Int), Fight> = Map(),
 }
 
 type Turn { taker: Party, loser: Party, has_block_conflict: Bool, has_byte_conflict: Bool }
@@ -100,5 +100,5 @@ fn Diagnosis.end_turn(edit self, line: Line) {
   (taker, loser) = (turn.taker, turn.loser)
   (first, second) = if taker.block < loser.block { (taker, loser) } else { (loser, taker) }
   new_fight = Fight { first, second, line_address: line.address, changes: 0 }
-  @fights.get_or_insert((first.block, second.block), new_fight).changes += 1
+  @fights.get_or_insert((first.block, second.block, line.address), new_fight).changes += 1
 }

@@ -58,8 +58,8 @@ fn worst_labels(trace: Trace, diagnosis: Diagnosis) -> Text {
   section(list_title("Labels blamed for placement", blame.size), rows, [:right])
 }
 
-fn fight_order(fight: Fight) -> (Int, u32, u32) {
-  (-fight.changes, fight.first.block, fight.second.block)
+fn fight_order(fight: Fight) -> (Int, u32, u32, Int) {
+  (-fight.changes, fight.first.block, fight.second.block, fight.offset)
 }
 
 fn worst_fights(trace: Trace, layout: Layout, fights: [Fight]) -> Text {

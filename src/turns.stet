@@ -53,6 +53,9 @@ pub fn Use.thread(self) -> ThreadId { Action.from_bits(u32.wrap(u64(self))).thre
 // The two sides of a change.
 pub data Handover { taker: Use = Use(0), loser: Use = Use(0) }
 
+// A change that placement caused, and the position of its line.
+pub data Placement { line: Int, handover: Handover }
+
 type Line {
   holder: Holder = Holder.nobody(),
   evidence: Evidence = 0,
@@ -69,9 +72,9 @@ type Line {
 type Shelf = Map<(Int, Int), Holder>
 
 // The turns that have ended, and the latest of them that placement caused.
-type Tally { by_evidence: [Int; 8] = [0; 8], placements: List<Handover> = [] }
+type Tally { by_evidence: [Int; 8] = [0; 8], placements: List<Placement> = [] }
 
-inline fn Tally.end_turn(edit self, line: Line) {
+inline fn Tally.end_turn(edit self, number: Int, line: Line) {
   // A turn with a conflict over the same bytes is counted as that, and no block is blamed for it.
   claim if line.evidence & has_begun != 0 and line.evidence & byte_conflict != 0 {
     cause_of(line.evidence) == :same_bytes
@@ -84,7 +87,9 @@ inline fn Tally.end_turn(edit self, line: Line) {
   }
 
   @by_evidence[line.evidence] += 1
-  if line.evidence == has_begun { @placements.push(line.turn) }
+  if line.evidence == has_begun {
+    @placements.push(Placement { line: number, handover: line.turn })
+  }
 }
 
 // The bytes' holders are updated this many at a time.
@@ -190,7 +195,7 @@ pub fn Turns.add(edit self, touches: [Touch]) {
 }
 
 // Returns the changes that the latest touches have shown to be caused by placement.
-pub fn Turns.placements(self) -> [Handover] { @tally.placements }
+pub fn Turns.placements(self) -> [Placement] { @tally.placements }
 
 // `row_masks[n]` has 0xff in each of its first n bytes.
 const row_masks: List<[u8; row_size]> = List.filled_by(row_size + 1, count => {
@@ -333,7 +338,7 @@ inline fn follow_small(
   claim tally.passed_on() == (old tally).passed_on()
 
   edit line = lines[number]
-  line.add(Use.of(touch), rule.apply_wide(edit line.holder), edit tally)
+  line.add(number, Use.of(touch), rule.apply_wide(edit line.holder), edit tally)
   line.note(
     rule.apply_wide(edit parts[part]),
     touch_rows(edit rows, first, last, rule, touch.action),
@@ -491,7 +496,7 @@ inline fn follow_large(
   (start, end) = (number << grid.line_shift, (number + 1) << grid.line_shift)
   prove start == grid.start_of(number) and end == start + grid.line_size()
   edit line = lines[number]
-  line.add(Use.of(touch), line.holder.apply(touch.action), edit tally)
+  line.add(number, Use.of(touch), line.holder.apply(touch.action), edit tally)
   line.note(
     parts[max(touch.block_start, start) >> grid.part_shift].apply(touch.action),
     touch_bytes(edit bytes, max(touch.start, start), min(touch.end, end), touch.action),
@@ -520,7 +525,7 @@ inline fn Line.note(edit self, takes_part: Bool, takes_byte: Bool) {
 }
 
 // A reader takes the line from its writer. A writer takes it from the last other thread to use it.
-inline fn Line.add(edit self, use: Use, takes_line: Bool, edit tally: Tally) {
+inline fn Line.add(edit self, number: Int, use: Use, takes_line: Bool, edit tally: Tally) {
   claim @holder == old @holder and @evidence == if takes_line { has_begun } else { old @evidence }
   claim tally.passed_on() == (old tally).passed_on() and every cause: Cause {
     tally.count(cause)
@@ -532,7 +537,7 @@ inline fn Line.add(edit self, use: Use, takes_line: Bool, edit tally: Tally) {
   (@last_access, @last_by_other_thread) = (use, other)
   @last_write = if use.is_write() { use } else { last_write }
   if takes_line {
-    tally.end_turn(self)
+    tally.end_turn(number, self)
     @turn = Handover { taker: use, loser: if use.is_write() { other } else { last_write } }
     @evidence = has_begun
   }
@@ -540,7 +545,7 @@ inline fn Line.add(edit self, use: Use, takes_line: Bool, edit tally: Tally) {
 
 // Ends each line's last turn. Returns the changes by Cause, and the rest of those that placement
 // caused.
-pub fn Turns.finish(take self) -> ([Int; 3], List<Handover>) {
+pub fn Turns.finish(take self) -> ([Int; 3], List<Placement>) {
   // Each count is what judging.stet says of the touches, and only placement's were passed on.
   claim every cause: Cause {
     result.0[Int(cause)] == @steps().sum(own => cause_count(own, cause))
@@ -558,7 +563,7 @@ pub fn Turns.finish(take self) -> ([Int; 3], List<Handover>) {
         == @tally.count(cause) + steps[..done].sum(own => Int(latest_cause(own) == cause))
     }
 
-    tally.end_turn(line)
+    tally.end_turn(done, line)
   }
 
   prove every cause: Cause {
