@@ -1,4 +1,4 @@
-// falseshare [--budget BYTES] [--line-size BYTES] [--labels N] [TRACE]
+// falseshare [--budget BYTES] [--line-size BYTES] [--labels N] [--real-addresses] [TRACE]
 //
 // Reads a trace of allocations and accesses, and reports on its false sharing.
 import cli
@@ -23,6 +23,7 @@ data Options {
   budget: Budget = 4096,     // how much the recommendations may add to the heap
   line_size: LineSize = 64,  // the size of a cache line
   labels: LabelLimit = 8,    // how many of the worst labels to try
+  real_addresses: Bool,      // take each block's name as its address
 }
 
 Options is cli.Cli {
@@ -71,7 +72,7 @@ fn report_error(exit_code: u8, message: Str) -> u8 {
 
 fn main() -> u8 {
   options = cli.read<Options>("falseshare") catch e { return cli.report(e) }
-  var trace = loading.load(options.file?.path(), false) catch e {
+  var trace = loading.load(options.file?.path(), options.real_addresses) catch e {
     return match e {
       BadLine(bad) => report_error(1, "line {bad.line_number}: {bad.problem.message()}")
       io.Error(reason) => report_error(2, "{reason}")

@@ -2,7 +2,9 @@
 import server/scenarios { CommandResult, run_command, start_command, write_file }
 import ./heap { Fix, Remedy }
 import ./model
-import ./samples { Sample, all_accesses, generate_either, generate_server, generate_turns }
+import ./samples {
+  Sample, all_accesses, generate_either, generate_real, generate_server, generate_turns,
+}
 
 const two_counters = """
   alloc main a counter 8
@@ -476,6 +478,7 @@ fn expect_true_blame(sample: Sample, causes: model.Causes, output: Str) {
 // Runs the whole command, and returns how many fixes it recommends.
 fn expect_true_report(sample: Sample, budget: Int, labels: Int) -> Int {
   options = "--budget {budget} --line-size {sample.line_size} --labels {labels}"
+    + if sample.addresses is none { "" } else { " --real-addresses" }
   result = run_command(options, input: sample.text())
   expect result.exit_code == 0
 
@@ -494,8 +497,8 @@ test "the model bears out the printed counts, benefits and costs" (seed: u64, li
   })
 }
 
-test "so it does whatever is proposed" (seed: u64, lines: u8) {
-  sample = generate_either(seed)
+test "so it does whatever is proposed" (seed: u64, lines: u8, is_real: Bool) {
+  sample = generate_either(seed).real_if(is_real, seed)
   (trace, budget) = (sample.trace(), sample.line_size * lines / 8)
   output = advice_for(trace, sample.line_size, budget, samples.random_fixes(trace, seed))
   _ = expect_true_advice(sample, budget, output.trim_start())
@@ -529,5 +532,255 @@ test "no false sharing is left that the budget could end, unless it says to try 
     remedies = expect_true_advice(sample, 4096, output)
     expect model.count_changes(sample, remedies) == 0
       or (labels < sample.trace().labels.size and output.contains("Raise --labels"))
+  })
+}
+
+fn expect_at_real_addresses(options: Str, input: Str, expected: CommandResult) {
+  with_tool(() => {
+    write_file("trace", input)
+    expect run_command("--real-addresses {options}", input: input) == expected
+    expect run_command("{options} --real-addresses trace") == expected
+  })
+}
+
+test "padding gives back the line that it empties, and a fight's line is its real one"
+    with scenarios {
+  blocks = """
+    alloc main 0x7f3a00001A10 counter 8
+    alloc main 0x55d0c8a01000 buffer 200
+    alloc main 0x7f3a00001A30 counter 8
+
+    """
+  input = blocks
+    + "write w1 0x7f3a00001A10 0 8\nwrite w2 0x7f3a00001A30 0 8\nwrite w1 0x55d0c8a01000 0 8\n".repeat(
+      3
+    )
+  stdout = """
+    Trace: 9 accesses, 3 blocks, 2 labels, 3 threads
+    Heap: 320 bytes at real addresses, in 64-byte lines
+
+    Ownership changes
+      5  placement: separate blocks on one line
+      0  different bytes of one block
+      0  the same bytes
+      5  in all
+
+    Labels blamed for placement
+      changes  label
+            5  counter
+
+    Blocks that fight over a line
+      changes  line            block                       thread  block                       thread
+            5  0x7f3a00001a00  0x7f3a00001A10@1 (counter)  w1      0x7f3a00001A30@3 (counter)  w2
+
+    Recommendations, in order, within 64 extra bytes
+          changes saved  extra bytes  label    remedy
+      1.              5           64  counter  pad to whole lines
+                      5           64  in all
+
+    Ownership changes that remain
+      0  placement: separate blocks on one line
+      0  different bytes of one block
+      0  the same bytes
+      0  in all
+
+    """
+  expect_at_real_addresses("--budget 64", input, CommandResult { stdout })
+}
+
+test "the space between arenas counts for nothing, and their blocks don't fight" with scenarios {
+  input = """
+    alloc w1 0x7f7884000b70 seed 16
+    alloc w2 0x7f7888000b78 seed 8 8
+    alloc main 0x1ffffffffffff80 table 128
+    write w1 0x7f7884000b70 0 16
+    write w2 0x7f7888000b78 0 8
+    write w1 0x7f7884000b70 0 16
+    write w2 0x7f7888000b78 0 8
+    write w1 0x7f7884000b70 0 16
+    write w2 0x7f7888000b78 0 8
+    read w1 0x1ffffffffffff80 120 8
+
+    """
+  stdout = """
+    Trace: 7 accesses, 3 blocks, 2 labels, 3 threads
+    Heap: 384 bytes at real addresses, in 128-byte lines
+
+    Ownership changes
+      0  placement: separate blocks on one line
+      0  different bytes of one block
+      0  the same bytes
+      0  in all
+
+    No recommendations: placement causes no changes.
+
+    """
+  expect_at_real_addresses("--line-size 128", input, CommandResult { stdout })
+}
+
+test "reused bytes are the same bytes, and blocks that begin together are one block"
+    with scenarios {
+  input = """
+    alloc w1 0x1000 request 256
+    write w1 0x1000 136 8
+    write w1 0x1000 0 8
+    free 0x1000
+    alloc w2 0x1080 reply 16
+    write w2 0x1080 8 8
+    alloc w2 0x1000 token 32
+    write w2 0x1000 16 8
+
+    """
+  stdout = """
+    Trace: 4 accesses, 3 blocks, 3 labels, 2 threads
+    Heap: 256 bytes at real addresses, in 64-byte lines
+
+    Ownership changes
+      0  placement: separate blocks on one line
+      1  different bytes of one block
+      1  the same bytes
+      2  in all
+
+    No recommendations: placement causes no changes.
+
+    """
+  expect_at_real_addresses("", input, CommandResult { stdout })
+}
+
+test "a line is only given back once all of its blocks have moved" with scenarios {
+  blocks = """
+    alloc w1 0x5000 node 16
+    alloc w2 0x5010 node 16
+    alloc w1 0x5020 node 16
+    alloc w2 0x5030 node 16
+    alloc w1 0x6000 option 8
+    alloc main 0x6010 queue 8
+    alloc w2 0x7000 option 8
+    alloc main 0x7010 queue 8
+    alloc main 0x8000 queue 8
+    alloc main 0x8010 spare 8
+
+    """
+  input = blocks
+    + "write w1 0x5000 0 8\nwrite w2 0x5010 0 8\nwrite w1 0x5020 0 8\nwrite w2 0x5030 0 8\n".repeat(
+      3
+    )
+    + "read w2 0x6000 0 8\nwrite w1 0x6010 0 8\nread w1 0x7000 0 8\nwrite w2 0x7010 0 8\n".repeat(2)
+  stdout = """
+    Trace: 20 accesses, 10 blocks, 4 labels, 3 threads
+    Heap: 256 bytes at real addresses, in 64-byte lines
+
+    Ownership changes
+      17  placement: separate blocks on one line
+       0  different bytes of one block
+       0  the same bytes
+      17  in all
+
+    Labels blamed for placement
+      changes  label
+           11  node
+            6  option
+            6  queue
+
+    Blocks that fight over a line
+      changes  line    block              thread  block             thread
+            3  0x5000  0x5000@1 (node)    w1      0x5010@2 (node)   w2
+            3  0x5000  0x5010@2 (node)    w2      0x5020@3 (node)   w1
+            3  0x5000  0x5020@3 (node)    w1      0x5030@4 (node)   w2
+            3  0x6000  0x6000@5 (option)  w2      0x6010@6 (queue)  w1
+            3  0x7000  0x7000@7 (option)  w1      0x7010@8 (queue)  w2
+            2  0x5000  0x5000@1 (node)    w1      0x5030@4 (node)   w2
+
+    Recommendations, in order, within 4,096 extra bytes
+          changes saved  extra bytes  label   remedy
+      1.             11           64  node    a pool per thread
+      2.              6           64  option  its own pool
+                     17          128  in all
+
+    Ownership changes that remain
+      0  placement: separate blocks on one line
+      0  different bytes of one block
+      0  the same bytes
+      0  in all
+
+    """
+  expect_at_real_addresses("", input, CommandResult { stdout })
+}
+
+test "the new heap's alignment gaps count in a cost" with scenarios {
+  input = """
+    alloc main 0x1000 ring 8 256
+    alloc main 0x1010 ring 8
+    alloc main 0x9000 ring 8 256
+    write w1 0x1000 0 8
+    write w2 0x1010 0 8
+    write w1 0x1000 0 8
+    write w2 0x1010 0 8
+
+    """
+  stdout = """
+    Trace: 4 accesses, 3 blocks, 1 label, 3 threads
+    Heap: 128 bytes at real addresses, in 64-byte lines
+
+    Ownership changes
+      3  placement: separate blocks on one line
+      0  different bytes of one block
+      0  the same bytes
+      3  in all
+
+    Labels blamed for placement
+      changes  label
+            3  ring
+
+    Blocks that fight over a line
+      changes  line    block            thread  block            thread
+            3  0x1000  0x1000@1 (ring)  w1      0x1010@2 (ring)  w2
+
+    No recommendations: nothing that was tried helps within 191 extra bytes.
+
+    """
+  expect_at_real_addresses("--budget 191", input, CommandResult { stdout })
+}
+
+test "a mistake in an address gets its line's number, and says what's wrong" with scenarios {
+  (input, message) = each(
+    (
+      "alloc main 0x1000 a 32\nfree 0x1000\nalloc main 0x1010 b 16\nalloc main 0x1020 c 0\n"
+        + "alloc main 0x1000 d 17\nwrite w1 0x1000 0 8\n",
+      "line 5: the block shares a byte with the live block 0x1010@3",
+    ),
+    (
+      "alloc main 0x1008 a 8 8\nalloc main 0x1018 b 8\n",
+      "line 2: the address isn't a multiple of the alignment, which is 16 by default, so give the "
+        + "real one",
+    ),
+    (
+      "alloc main 0x1000 a 8\nwrite w1 0x1000 0 8\nalloc main 8192 b 8\n",
+      "line 3: expected a name that's an address: 0x and 1 to 16 hexadecimal digits",
+    ),
+    ("alloc main 0x1fffffffffffff0 a 17\n", "line 1: the address plus the size is over 2^57"),
+  )
+
+  expect_at_real_addresses("", input, CommandResult {
+    exit_code: 1,
+    stderr: "falseshare: {message}\n",
+  })
+}
+
+test "the middle of a private block counts, if a smaller block had its bytes before"
+    with scenarios {
+  input = "alloc m 0x1080 x 8\nwrite 1 0x1080 0 8\nfree 0x1080\n"
+    + "alloc m 0x1000 y 256\nwrite 2 0x1000 128 8\n"
+  with_tool(() => {
+    output = run_command("--real-addresses", input: input).stdout
+    expect counts_under("Ownership changes\n", output) == [0, 0, 1, 1]
+  })
+}
+
+test "the model bears out the report at real addresses" (seed: u64, lines: u8, labels: u8)
+    with scenarios {
+  sample = generate_real(seed)
+  with_tool(() => {
+    _ = expect_true_report(sample, sample.line_size * (lines % 16), 8 - labels % 8)
   })
 }

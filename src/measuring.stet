@@ -56,7 +56,7 @@ fn Meter.prepare(edit self, plans: [List<Fix>]) {
     for fix in fixes { labels.add(fix.label) }
   }
 
-  if labels.size == @movable.size { return }
+  if labels.size == @movable.size or @trace.has_real_addresses { return }
   (trace, line_size, movable) = (@trace, @line_size, labels.keys())
   (@zones, @extents, @changes) = ([], Map(), Map())
   (divided, pools) = parallel.both_complete(

@@ -26,8 +26,9 @@ fn summary(trace: Trace, layout: Layout) -> Text {
     trace.threads.size.with_noun("thread"),
   ]
 
+  place = if trace.has_real_addresses { " at real addresses" } else { "" }
   "Trace: {counts.join(", ")}\n"
-    + "Heap: {layout.heap_size.with_noun("byte")}, in {layout.line_size}-byte lines\n"
+    + "Heap: {layout.heap_size.with_noun("byte")}{place}, in {layout.line_size}-byte lines\n"
 }
 
 table describe_cause(cause: Cause) -> Str {

@@ -145,13 +145,17 @@ pub fn Trace.drop_quiet_accesses(edit self, line_size: LineSize) {
   // Nothing but the accesses changes, and a full replay counts the same in every layout that keeps
   // the promises of `lay_out`, whatever the fixes.
   claim @requests == old @requests and @blocks == old @blocks and @heap_events == old @heap_events
+  claim @has_real_addresses == old @has_real_addresses and @addresses == old @addresses
   claim every layout: Layout {
     if layout.is_sound_for(self)
-        and layout.keeps_lengths_apart(self)
+        and (@has_real_addresses or layout.keeps_lengths_apart(self))
         and layout.line_size == line_size {
       full_replay(self, layout) == full_replay(old self, layout)
     }
   }
+
+  // At real addresses, a block of any length can get another's bytes.
+  if @has_real_addresses { return }
 
   bytes = quiet.find(self, line_size) else return
   @chunks.parallel_each((_, edit chunk) => bytes.remove_from(edit chunk))
