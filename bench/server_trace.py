@@ -1,14 +1,19 @@
 """Prints the trace of a made-up threaded server, which is the load that falseshare is timed on.
 
-usage: server_trace.py [ACCESSES [SEED]]
+usage: server_trace.py [--arenas] [ACCESSES [SEED]]
+
+With --arenas, each thread's pointers are in an arena of its own, two terabytes from the next.
 """
 import random
 import sys
 
-accesses = int(sys.argv[1]) if len(sys.argv) > 1 else 10_000_000
-rng = random.Random(int(sys.argv[2]) if len(sys.argv) > 2 else 1)
+has_arenas = "--arenas" in sys.argv
+numbers = [int(arg) for arg in sys.argv[1:] if arg != "--arenas"]
+accesses = numbers[0] if numbers else 10_000_000
+rng = random.Random(numbers[1] if len(numbers) > 1 else 1)
 main, workers = 41200, range(41201, 41217)
-heap_end, free_pointers, lines = 0x55D0C8A012A0, {}, []
+arena_ends = [0x55D0C8A012A0 + (arena << 41) for arena in range(1 + len(workers))]
+free_pointers, lines = {}, []
 
 
 def sites(name, count):
@@ -16,20 +21,20 @@ def sites(name, count):
 
 
 def alloc(thread, label, size):
-    global heap_end
-    unused = free_pointers.setdefault((size + 23) // 16, [])
+    arena = thread - main if has_arenas else 0
+    unused = free_pointers.setdefault((arena, (size + 23) // 16), [])
     if unused:
         pointer = unused.pop()
     else:
-        pointer = hex(heap_end)
-        heap_end += (size + 23) // 16 * 16
+        pointer = hex(arena_ends[arena])
+        arena_ends[arena] += (size + 23) // 16 * 16
     lines.append(f"alloc {thread} {pointer} {label} {size}")
-    return pointer, size
+    return pointer, size, unused
 
 
 def free(block):
     lines.append(f"free {block[0]}")
-    free_pointers[(block[1] + 23) // 16].append(block[0])
+    block[2].append(block[0])
 
 
 def access(kind, thread, block, offset=None, size=8):

@@ -10,6 +10,7 @@ import ./heap { Layout }
 import ./judging { Cause, Step, cause_count, changes_from, steps_at }
 import ./ownership { ThreadId }
 import ./regions { Batches, Region, Touch }
+import ./squeezing
 import ./traces { Alignment, BlockId, LabelId, Trace }
 import ./turns { Handover, Placement, Shape, Turns }
 
@@ -64,6 +65,21 @@ pub fn diagnose(trace: Trace, layout: Layout, cores: Int = 1) -> Diagnosis {
 
   // The fights have as many changes as placement caused, and a label is only blamed for its fights.
   claim changes_in(result.fights) == result.count(:placement)
+  claim every (label, changes) in result.blame {
+    changes > 0 and changes == blame_for(label, result.fights, trace)
+  }
+
+  // Real arenas can be any number, and any distance apart.
+  if trace.has_real_addresses {
+    diagnose_regions(trace, squeezing.squeeze(trace, layout), cores)
+  } else {
+    diagnose_regions(trace, layout, cores)
+  }
+}
+
+fn diagnose_regions(trace: Trace, layout: Layout, cores: Int) -> Diagnosis {
+  proved require layout.is_sound_for(trace)
+  claim result.is_of(trace, layout) and changes_in(result.fights) == result.count(:placement)
   claim every (label, changes) in result.blame {
     changes > 0 and changes == blame_for(label, result.fights, trace)
   }

@@ -1,7 +1,9 @@
 import ./heap { Fix, lay_out }
 import ./model
 import ./plain_diagnosis
-import ./samples { Sample, generate, generate_either, generate_reuse, parse, random_fixes }
+import ./samples {
+  Sample, generate, generate_either, generate_real, generate_reuse, parse, random_fixes,
+}
 import ./replay
 
 // The blocks a, b and c share a line, and the events are separated by semicolons.
@@ -164,6 +166,40 @@ test "so does a heap with untouched arenas" (seed: u64, cores: u8) {
   trace = sample.trace()
   layout = lay_out(trace, sample.line_size, random_fixes(trace, seed))
   expect_same_as_plain(trace, layout, 1 + cores % 5)
+}
+
+test "so does a heap at real addresses, with few threads or many" (
+  seed: u64,
+  cores: u8,
+  is_busy: Bool,
+) {
+  var sample = generate_real(seed)
+  for thread in 0..if is_busy { 130 } else { 0 } {
+    sample.events.insert(1, :access(thread, 0, 0, 0, false))
+  }
+
+  trace = sample.trace()
+  layout = lay_out(trace, sample.line_size, random_fixes(trace, seed))
+  expect_same_as_plain(trace, layout, 1 + cores % 5)
+}
+
+// A block that's used far from its start can't be squeezed, so only the contested lines are
+// followed.
+test "so do huge blocks that are reused from other addresses" {
+  var text = ""
+  for turn, start in [0x1000, 0x1010, 0x1000, 0x2000, 0x1010] {
+    name = "0x{start.hex(1)}"
+    text.add("alloc t {name} x{turn} {1 << 50}\n")
+    for byte in [0x3000, 1 << 40, 1 << 49] {
+      text.add("write {turn} {name} {byte + turn - start} 1\n")
+    }
+
+    text.add("free {name}\n")
+  }
+
+  trace = parse(text, true)
+  expect_same_as_plain(trace, lay_out(trace, 64, []), each(1, 4))
+  expect diagnose(trace, lay_out(trace, 64, [])).changes == [6, 6, 0]
 }
 
 test "the last thread that fits in a byte is told from the others, and so is the next" {

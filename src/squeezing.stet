@@ -8,7 +8,8 @@ import ./history { Visit, change_count, holder_after, visit_by, visits_by }
 import ./replay { all_visits, full_replay, line_visits }
 import ./traces { BlockId, Trace }
 
-// The result only suits a replay, since its blocks overlap wherever they aren't touched.
+// The result only suits a replay or a diagnosis, since its blocks overlap wherever they aren't
+// touched.
 pub fn squeeze(trace: Trace, layout: Layout) -> Layout {
   require layout.addresses.size == trace.blocks.size
   claim full_replay(trace, result) == full_replay(trace, layout)
