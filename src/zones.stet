@@ -91,13 +91,11 @@ pub fn divide(trace: Trace, line_size: LineSize, movable: [LabelId]) -> Division
     every zone in found.zones { zone.has_its_probes(trace, line_size) }
   }
 
-  if trace.threads.size > probes.max_threads { return none }
+  if not suits_probes(trace, line_size) { return none }
   reserved = arenas.find(trace, line_size)
   if trace.requests.any(request => request.size - reserved.unused_bytes(request.size) >= 1 << 30) {
     return none
   }
-
-  if spans_too_many_lines(trace, line_size) { return none }
 
   var positions = List<Int?>.filled(trace.labels.size, none)
   for position, label in movable { positions[label] = position }
@@ -118,6 +116,10 @@ pub fn divide(trace: Trace, line_size: LineSize, movable: [LabelId]) -> Division
   for at, parts in take made { zones[at].probes = parts }
 
   Division { zones, classes: take division.classes }
+}
+
+pub fn suits_probes(trace: Trace, line_size: LineSize) -> Bool {
+  trace.threads.size <= probes.max_threads and not spans_too_many_lines(trace, line_size)
 }
 
 fn spans_too_many_lines(trace: Trace, line_size: LineSize) -> Bool {
