@@ -3,6 +3,7 @@
 //
 // No line is in two pools, or is counted by two zones, so a plan's changes are the sum of theirs.
 // A plan differs from the last in a fix or two, and most of its parts have been measured before.
+// With real addresses, those parts make up the new heap, and the unmoved blocks are one more.
 import parallel
 import ./confirming
 import ./heap { Fix, LineSize }
@@ -12,6 +13,7 @@ import ./quick_replay
 import ./replay { full_replay }
 import ./tenancies { Tenancies }
 import ./traces { LabelId, Trace }
+import ./unmoved { Unmoved }
 import ./zone_layout { Extent, Replayed, Setting }
 import ./zones { Division, Zone }
 
@@ -36,6 +38,7 @@ pub type Meter {
   zones: List<Zone> = [],       // empty if the trace can't be divided
   tenancies: Tenancies = Tenancies.new([]),
   pools: Pools = Pools.new(),
+  unmoved: Unmoved? = none,
   extents: Map<Setting, Extent?> = Map(),   // none for a zone that's too large to replay
   changes: Map<Setting, Replayed> = Map(),  // by `replay_setting`
   whole_plans: Map<List<Fix>, Outcome> = Map(),
@@ -56,15 +59,19 @@ fn Meter.prepare(edit self, plans: [List<Fix>]) {
     for fix in fixes { labels.add(fix.label) }
   }
 
-  if labels.size == @movable.size or @trace.has_real_addresses { return }
+  if labels.size == @movable.size { return }
   (trace, line_size, movable) = (@trace, @line_size, labels.keys())
   (@zones, @extents, @changes) = ([], Map(), Map())
-  (divided, pools) = parallel.both_complete(
-    () => zones.divide(trace, line_size, movable),
-    () => Pools.measure(trace, line_size, movable),
+  ((divided, pools), unmoved) = parallel.both_complete(
+    () => parallel.both_complete(
+      () => zones.divide(trace, line_size, movable),
+      () => Pools.measure(trace, line_size, movable),
+    ),
+    () => if trace.has_real_addresses { Unmoved.new(trace, line_size, movable) } else { none },
   )
 
-  (@movable, @pools, @tenancies) = (movable, pools, Tenancies.new([]))
+  (@movable, @pools, @tenancies, @unmoved) = (movable, pools, Tenancies.new([]), unmoved)
+  if trace.has_real_addresses and @unmoved is none { return }
   Division { zones: found, classes } = take divided else return
   (@zones, @tenancies) = (found, Tenancies.new(classes))
 }
@@ -73,6 +80,7 @@ fn Meter.prepare(edit self, plans: [List<Fix>]) {
 type Progress {
   fixes: List<Fix>,
   tenancies: List<Int>,
+  unmoved: Outcome = Outcome { changes: 0, heap_size: 0 },
   size: Int = 0,
   seam: List<zone_layout.SeamBlock> = [],
   settings: List<Setting> = [],
@@ -122,7 +130,7 @@ fn Meter.add_up_zones(self, layout: heap.Layout, plan: Progress) -> Int? {
   proved require layout.is_sound_for(@trace) and layout.line_size == @line_size
   claim if result is some(changes) { changes == full_replay(@trace, layout) }
 
-  if plan.is_too_large { return none }
+  if plan.is_too_large or @trace.has_real_addresses { return none }
   confirming.add_up(@trace, layout, @zones, plan.settings.map(key => copy @changes[key]))
 }
 
@@ -137,12 +145,16 @@ fn Meter.follow(edit self, plans: [List<Fix>], max_size: Int) -> List<Progress> 
     is_too_large: @zones.is_empty(),
   })
 
+  if edit @unmoved is some(unmoved) {
+    for at, outcome in unmoved.measure(plans) { progress[at].unmoved = outcome }
+  }
+
   for zone in 0..@zones.size { @add_zone(zone, edit progress, max_size) }
 
   var unknown = Set<Setting>()
   for edit plan in progress {
     if plan.is_too_large { continue }
-    plan.size = @pools.heap_size(plan.fixes, plan.size)
+    plan.size = @heap_size(plan)
     if plan.size <= max_size {
       unknown.extend(plan.settings.filter(key => not @changes.has(key)))
     }
@@ -155,6 +167,11 @@ fn Meter.follow(edit self, plans: [List<Fix>], max_size: Int) -> List<Progress> 
   progress
 }
 
+// Returns the size of the heap, if the shared pool ends where the plan has got to.
+fn Meter.heap_size(self, plan: Progress) -> Int {
+  plan.unmoved.heap_size + @pools.heap_size(plan.fixes, plan.size)
+}
+
 fn Meter.outcome(self, plan: Progress, max_size: Int) -> Outcome? {
   if plan.is_too_large {
     outcome = @whole_plans[plan.fixes.sorted_by(fix => fix.label)]
@@ -163,7 +180,9 @@ fn Meter.outcome(self, plan: Progress, max_size: Int) -> Outcome? {
 
   if plan.size > max_size { return none }
   Outcome {
-    changes: @pools.changes(plan.fixes) + plan.settings.sum(key => @changes[key].changes),
+    changes: plan.unmoved.changes
+      + @pools.changes(plan.fixes)
+      + plan.settings.sum(key => @changes[key].changes),
     heap_size: plan.size,
   }
 }
@@ -184,7 +203,7 @@ fn Meter.add_zone(edit self, position: Int, edit progress: [Progress], max_size:
   for at, plan in progress {
     if plan.is_too_large or @extents.has(settings[at]) { continue }
     edit room = unknown.get_or_insert(settings[at], -1)
-    room = max(room, max_size - @pools.heap_size(plan.fixes, plan.size))
+    room = max(room, max_size - @heap_size(plan))
   }
 
   jobs = unknown.entry_list()

@@ -1,6 +1,6 @@
 import ./heap { Remedy }
 import ./probes
-import ./samples { generate_either, generate_server, parse, random_fixes }
+import ./samples { generate_either, generate_real, generate_server, parse, random_fixes }
 import ./scanning { KnownNames }
 
 fn expect_same_as_plain(edit meter: Meter, plans: [List<Fix>], max_size: Int) {
@@ -291,4 +291,44 @@ test "early frees are left to the last zone if their tenants would be replayed t
   plan = List.filled_by(12, at => Fix { label: u32(at + 1), remedy: Remedy.all[at % 3] })
   expect_same_as_plain(edit meter, [[], plan], Int.max_value())
   expect meter.zones.last()?.first == last_zone
+}
+
+test "at real addresses, each outcome is the plain one, and takes no full replay" (
+  seed: u64,
+  budget: u8,
+) {
+  early = generate_either(seed).with_early_frees(seed, 9).with_real_addresses(seed)
+  sample = if (seed >> 8) % 2 == 0 { early } else { generate_real(seed) }
+  (trace, line_size) = (sample.trace(), sample.line_size)
+  var meter = Meter.new(trace, line_size)
+  max_size = measure(trace, line_size, []).heap_size + line_size * (budget % 8)
+  for labels in [2, 4, 4, 9] {
+    mixed = List.filled_by(4, at => {
+      random_fixes(trace, seed +% u64(labels + at)).filter(fix => fix.label < labels)
+    })
+
+    pads = mixed.map(fixes => fixes.map(fix => Fix { ..fix, remedy: :pad }))
+    plans = [[Fix { label: 0, remedy: :pad }]] + mixed + pads
+    expect_same_as_plain(edit meter, plans, max_size)
+    expect_same_as_plain(edit meter, plans, Int.max_value())
+    expect meter.confirm(mixed) == mixed.map(fixes => measure(trace, line_size, fixes))
+  }
+
+  expect meter.whole_plans.is_empty()
+}
+
+test "there too, only a huge block that's used, or too many threads, need a full replay" {
+  blocks = "alloc t 0x1000 x 8\nalloc t 0x1010 y 8\nalloc t 0x7f0000000000 z {1 << 50}\n"
+  (extra, is_whole) = each(
+    ("", false),
+    ("write 1 0x7f0000000000 64 8\n", false),
+    ("write 1 0x7f0000000000 {1 << 28} 8\n", true),
+    ("write 1 0x7f0000000000 {1 << 49} 8\n", true),
+    (List.filled_by(33_000, thread => "read {thread} 0x1000 0 8\n").join(""), true),
+  )
+
+  trace = parse(blocks + extra + "write 1 0x1000 0 8\nwrite 2 0x1010 0 8\n".repeat(3), true)
+  var meter = Meter.new(trace, 64)
+  expect_same_as_plain(edit meter, each_single_fix(trace), Int.max_value())
+  expect meter.whole_plans.is_empty() != is_whole
 }

@@ -41,7 +41,7 @@ pub fn find(
 ) -> List<Class> {
   var shapes = Map<Shape, Int>()
   for block in freed {
-    for shape, _ in kinds_of(trace.request_of(block), line_size, movable) {
+    for shape, _ in kinds_of(trace, trace.request_of(block), line_size, movable) {
       _ = shapes.get_or_insert(shape, shapes.size)
     }
   }
@@ -51,7 +51,7 @@ pub fn find(
   // For each request, the classes that it can be in, and its kind there.
   var classes = List.filled(shapes.size, Class { last_zone })
   places = trace.requests.map(request => {
-    kinds_of(request, line_size, movable).filter_map((shape, kind) => {
+    kinds_of(trace, request, line_size, movable).filter_map((shape, kind) => {
       class = try shapes.get(shape)
       (class, classes[class].kinds.position_or_insert(kind, 0))
     })
@@ -67,14 +67,27 @@ pub fn find(
   classes
 }
 
-// Returns the shapes that some plan gives a request.
-fn kinds_of(request: Request, line_size: LineSize, movable: [LabelId]) -> Map<Shape, Kind> {
+// Returns the shapes that some plan gives a request. At a real address, it has none.
+fn kinds_of(
+  trace: Trace,
+  request: Request,
+  line_size: LineSize,
+  movable: [LabelId],
+) -> Map<Shape, Kind> {
   unfixed = Shape { size: max(request.size, 1), alignment: request.alignment }
-  if not movable.has(request.label) { return Map.of_pairs([(unfixed, unmoved)]) }
+  if not movable.has(request.label) {
+    return if trace.has_real_addresses { Map() } else { Map.of_pairs([(unfixed, unmoved)]) }
+  }
 
   padded = Shape {
     size: unfixed.size.round_up(line_size),
     alignment: max(unfixed.alignment, line_size),
+  }
+
+  if trace.has_real_addresses {
+    return Map.of_pairs([
+      (padded, Kind { label: request.label, fits_unfixed: false, fits_padded: true }),
+    ])
   }
 
   Map.of([unfixed, padded], shape => {

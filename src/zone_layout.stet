@@ -38,13 +38,16 @@ const batch_size = 368
 const no_slot: u32 = 0
 
 pub fn treatments(zone: Zone, fixes: [Fix]) -> List<Treatment> {
-  zone.labels.map(label => treatment_of(fixes.first_where(fix => fix.label == label)?.remedy))
+  zone.labels.map(
+    label => treatment_of(fixes.first_where(fix => fix.label == label)?.remedy, zone.keeps_unfixed)
+  )
 }
 
-table treatment_of(remedy: Remedy?) -> Treatment {
-  none                               => :kept
-  some(:pad)                         => :padded
-  some(:pool) or some(:thread_pools) => :removed
+table treatment_of(remedy: Remedy?, keeps_unfixed: Bool) -> Treatment {
+  none                               | true  => :kept
+  none                               | false => :removed
+  some(:pad)                         | _     => :padded
+  some(:pool) or some(:thread_pools) | _     => :removed
 }
 
 // Returns none if the zone would reach past `max_address`.
@@ -60,7 +63,8 @@ pub fn lay_out(
   if start > max_address { return none }
 
   // Removed blocks are in a class after the others, so that they need no branch.
-  classes = zone.kinds.map(kind => match kind.label.map(at => setting.treatments[at]) else :kept {
+  unfixed = treatment_of(none, zone.keeps_unfixed)
+  classes = zone.kinds.map(kind => match kind.label.map(at => setting.treatments[at]) else unfixed {
     :kept => u32(kind.class)
     :padded => u32(kind.padded_class)
     :removed => u32(zone.classes.size)

@@ -7,6 +7,8 @@
 // The last zone has the blocks that come and go. Only a few before it are freed, and vacancies.stet
 // finds the tenants of their slots. A tenant takes no room in its own zone, and is replayed by the
 // zone that counts its slot's lines.
+//
+// With real addresses, the shared pool only has the blocks that are padded.
 part proofs/zones
 
 import parallel
@@ -59,6 +61,7 @@ pub data Zone {
   end: Int,
   is_last: Bool,
   is_busy: Bool,
+  keeps_unfixed: Bool,  // whether a block is in the pool if its label has no fix
 
   // The other zones' blocks that some plan could put in a slot on its lines, and their numbers. One
   // that's also a guest only uses this number.
@@ -201,7 +204,11 @@ fn choose_division(
   movable: [LabelId],
   positions: [Int?],
 ) -> Division {
-  (traffic, freed) = (sample_traffic(trace, line_size), trace.freed_blocks())
+  var (traffic, freed) = (sample_traffic(trace, line_size), trace.freed_blocks())
+  if trace.has_real_addresses {
+    freed.retain(block => positions[trace.label_of(block)] is not none)
+  }
+
   for last_zone in reverse last_zone_starts(trace, movable, traffic, freed) {
     early = freed.filter(block => block < last_zone)
     classes = vacancies.find(trace, line_size, movable, early, last_zone)
@@ -292,6 +299,7 @@ fn choose_zones(
       end: cut.block,
       is_last: false,
       is_busy: own > light,
+      keeps_unfixed: not trace.has_real_addresses,
       period: line_size,
     })
 
@@ -304,6 +312,7 @@ fn choose_zones(
     end: trace.blocks.size,
     is_last: true,
     is_busy: true,
+    keeps_unfixed: not trace.has_real_addresses,
     period: line_size,
   })
 
@@ -357,6 +366,9 @@ fn possible_guests(
   tenants: Set<BlockId>,
   cut: Int,
 ) -> List<BlockId> {
+  // Padded blocks leave no seam.
+  if trace.has_real_addresses { return [] }
+
   var guests = List<BlockId>(), unmoved_bytes = 0, label_bytes = List.filled(positions.size, 0)
   for block in reverse 0..cut {
     if unmoved_bytes >= line_size { break }
