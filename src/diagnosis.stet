@@ -69,6 +69,8 @@ pub fn diagnose(trace: Trace, layout: Layout, cores: Int = 1) -> Diagnosis {
     changes > 0 and changes == blame_for(label, result.fights, trace)
   }
 
+  proof heap.sound_layouts_are_aligned(layout, trace)
+
   // Real arenas can be any number, and any distance apart.
   if trace.has_real_addresses {
     diagnose_regions(trace, squeezing.squeeze(trace, layout), cores)
@@ -78,7 +80,7 @@ pub fn diagnose(trace: Trace, layout: Layout, cores: Int = 1) -> Diagnosis {
 }
 
 fn diagnose_regions(trace: Trace, layout: Layout, cores: Int) -> Diagnosis {
-  proved require layout.is_sound_for(trace)
+  proved require layout.is_aligned_for(trace)
   claim result.is_of(trace, layout) and changes_in(result.fights) == result.count(:placement)
   claim every (label, changes) in result.blame {
     changes > 0 and changes == blame_for(label, result.fights, trace)
@@ -155,7 +157,7 @@ spec fn are_true(
 
 fn diagnose_lines(trace: Trace, layout: Layout, first: Int, end: Int, cores: Int) -> Part {
   require 0 <= first <= end
-  proved require layout.is_sound_for(trace)
+  proved require layout.is_aligned_for(trace)
   claim are_true(result.changes, result.fights, result.blamed, trace, layout, first, end)
 
   region = Region.new(trace, layout, first * layout.line_size, end * layout.line_size)

@@ -21,8 +21,8 @@ pub inline fn Grid.lines_of(self, touch: Touch) -> (Int, Int) {
 }
 
 pub spec fn Grid.suits(self, touch: Touch) -> Bool {
-  block_start = max(touch.block_start, 0)
-  block_start <= touch.start < touch.end and is_multiple(block_start, 1 << @part_shift)
+  max(touch.block_start, 0) <= touch.start < touch.end
+    and is_multiple(touch.block_start, 1 << @part_shift)
 }
 
 pub spec fn Grid.line_of(self, address: Int) -> Int {
@@ -58,10 +58,11 @@ pub proof fn lines_start_parts(grid: Grid, line: Int) {
 pub proof fn parts_stay_aligned(grid: Grid, block_start: Int, from: Int, to: Int) {
   spec step = 1 << grid.part_shift
 
-  require block_start >= 0 and from >= 0 and to >= 0 and is_multiple(block_start, step)
+  require from >= 0 and to >= 0 and is_multiple(block_start, step)
 
-  claim is_multiple(to * grid.line_size() + max(block_start - from * grid.line_size(), 0), step)
+  claim is_multiple(to * grid.line_size() + (block_start - from * grid.line_size()), step)
 
+  lines_start_parts(grid, from)
   lines_start_parts(grid, to)
 }
 

@@ -44,11 +44,9 @@ pub inline fn Layout.line_of(self, address: Int) -> Int {
 
 type PoolOwner = unmoved | everyone | label(LabelId) | label_and_thread(LabelId, Int)
 
-// The pools that come before any separate ones, of which the last is the shared pool. The blocks
-// that stay at real addresses get slots in a pool that's left out of the heap, and don't use them.
-fn first_pools(trace: Trace) -> List<PoolOwner> {
-  if trace.has_real_addresses { [:unmoved, :everyone] } else { [:everyone] }
-}
+// The blocks that stay at real addresses get slots in a pool before the shared one. It's left out
+// of the heap, and they don't use them.
+fn shared_pool_of(trace: Trace) -> Int { Int(trace.has_real_addresses) }
 
 // Where the simulated heap begins. Its blocks are aligned from there.
 pub fn origin_of(trace: Trace) -> Int {
@@ -62,8 +60,7 @@ pub data SeparatePool { fix: Fix, first_request: Int, start: Int, size: Int, ali
 pub spec fn Layout.is_sound_for(self, trace: Trace) -> Bool {
   @addresses.size == trace.blocks.size
     and (every block, address in @addresses {
-      origin = if address >= origin_of(trace) { origin_of(trace) } else { 0 }
-      is_multiple(address - origin, request_at(trace, block).alignment)
+      is_multiple(offset_of(address, trace), request_at(trace, block).alignment)
         and 0 <= address <= @end - room_for(trace, block)
     })
     and every a, at_a in @addresses {
@@ -73,6 +70,39 @@ pub spec fn Layout.is_sound_for(self, trace: Trace) -> Bool {
         }
       }
     }
+}
+
+spec fn offset_of(address: Int, trace: Trace) -> Int {
+  if address >= origin_of(trace) { address - origin_of(trace) } else { address }
+}
+
+// Each block is as aligned as it asked to be, up to a line. That's all that a diagnosis needs.
+pub spec fn Layout.is_aligned_for(self, trace: Trace) -> Bool {
+  @addresses.size == trace.blocks.size and every block, address in @addresses {
+    is_multiple(address, min(request_at(trace, block).alignment, @line_size))
+  }
+}
+
+// The block has a real address, and its label has no fix.
+pub spec fn stays(trace: Trace, fixes: [Fix], block: Int) -> Bool {
+  require 0 <= block < trace.blocks.size
+
+  trace.has_real_addresses and not is_fixed(request_at(trace, block).label, fixes)
+}
+
+spec fn is_fixed(label: Int, fixes: [Fix]) -> Bool {
+  any fix in fixes { fix.label == label }
+}
+
+// A block that stays is at its recorded address, and every other is in the simulated heap.
+pub spec fn Layout.moves_only(self, fixes: [Fix], trace: Trace) -> Bool {
+  @addresses.size == trace.blocks.size and every block, address in @addresses {
+    if stays(trace, fixes, block) {
+      trace.addresses.get(block) == address
+    } else {
+      address >= origin_of(trace)
+    }
+  }
 }
 
 // Two blocks that need different numbers of lines never share a byte, even at different times.
@@ -118,6 +148,18 @@ pub spec fn coexist(events: [HeapEvent], a: Int, b: Int) -> Bool {
 pub fn lay_out(trace: Trace, line_size: LineSize, fixes: [Fix]) -> Layout {
   claim result.is_sound_for(trace) and result.line_size == line_size
   claim trace.has_real_addresses or result.keeps_lengths_apart(trace)
+  claim result.moves_only(fixes, trace)
+
+  // At no time does a block that stays have a byte on a line of one that has moved.
+  claim every a, at_a in result.addresses {
+    every b, at_b in result.addresses {
+      if stays(trace, fixes, a) and not stays(trace, fixes, b) {
+        (at_a + room_for(trace, a) - 1).floor_div(line_size) < at_b.floor_div(line_size)
+      }
+    }
+  } by {
+    the_new_heap_has_its_own_lines(at_a + room_for(trace, a) - 1, at_b, line_size)
+  }
 
   (layout, _) = lay_out_with_pools(trace, line_size, fixes)
   layout
@@ -130,6 +172,7 @@ pub fn lay_out_with_pools(
 ) -> (Layout, List<SeparatePool>) {
   claim result.0.is_sound_for(trace) and result.0.line_size == line_size
   claim trace.has_real_addresses or result.0.keeps_lengths_apart(trace)
+  claim result.0.moves_only(fixes, trace)
 
   (classes, class_of_request, first_requests) = classify(trace, line_size, fixes)
   var slots = Allocator.new(classes, first_requests.size)
@@ -137,10 +180,18 @@ pub fn lay_out_with_pools(
   // These start as offsets in a pool, since its start depends on the sizes of those before it.
   var addresses = find_offsets(trace, class_of_request, edit slots)
   spec offsets = addresses
-  (origin, shared_pool) = (origin_of(trace), first_pools(trace).size - 1)
+  (origin, shared_pool) = (origin_of(trace), shared_pool_of(trace))
   pools = slots.pools[shared_pool..]
   (starts, pools_size) = join_pools(pools, line_size)
   for id, block in trace.blocks {
+    invariant addresses.size == offsets.size and every at, address in addresses {
+      if at < id {
+        is_placed(trace, class_of_request, slots, offsets, starts, at, address)
+      } else {
+        address == offsets[at]
+      }
+    }
+
     pool = slots.classes[class_of_request[block.request]].pool - shared_pool
     addresses[id] = if pool < 0 {
       trace.addresses[id]
@@ -166,9 +217,9 @@ pub fn lay_out_with_pools(
 
 // Returns the bytes of the lines that a block at a real address covers at any time.
 fn unmoved_size(trace: Trace, line_size: LineSize, fixes: [Fix]) -> Int {
-  var stays = List.filled(trace.labels.size, true)
-  for fix in fixes { stays[fix.label] = false }
-  line_size * coverage.count_lines(coverage.spans_of(trace, line_size, label => stays[label]))
+  var is_left = List.filled(trace.labels.size, true)
+  for fix in fixes { is_left[fix.label] = false }
+  line_size * coverage.count_lines(coverage.spans_of(trace, line_size, label => is_left[label]))
 }
 
 // Returns each block's offset in its pool.
@@ -245,12 +296,14 @@ fn classify(
   fixes: [Fix],
 ) -> (List<SlotClass>, List<Int>, List<Int>) {
   claim suit(result.0, result.1, trace.requests, line_size)
+  claim leave_out_the_unfixed(result.0, result.1, trace.requests, trace, fixes)
 
   remedies = Map.of(fixes, fix => (fix.label, fix.remedy))
   if remedies.size != fixes.size { panic("a label has two fixes") }
 
   var pool_ids = Map<PoolOwner, Int>()
-  for id, owner in first_pools(trace) { pool_ids[owner] = id }
+  if trace.has_real_addresses { pool_ids[:unmoved] = 0 }
+  pool_ids[:everyone] = shared_pool_of(trace)
   var class_ids = Map<SlotClass, Int>()
   var class_of_request = List<Int>()
   var first_requests = List.filled(pool_ids.size, 0)
@@ -262,8 +315,20 @@ fn classify(
       line_size,
     )
     invariant every at, entry in class_ids.entry_list() { entry.value == at }
+    invariant leave_out_the_unfixed(
+      class_ids.entry_list().map(entry => entry.key),
+      class_of_request,
+      trace.requests[..id],
+      trace,
+      fixes,
+    )
+    invariant pool_ids.size > 0 and pool_ids.has(:unmoved) == trace.has_real_addresses
+    invariant every owner, pool in pool_ids {
+      pool >= 0 and (pool < shared_pool_of(trace)) == (owner is :unmoved)
+    }
 
     remedy = remedies.get(request.label)
+    prove (remedy is not none) == is_fixed(request.label, fixes)
     pool = copy pool_ids.get_or_insert(pool_owner(trace, request, remedy), pool_ids.size)
     if pool == first_requests.size { first_requests.push(id) }
 

@@ -3,8 +3,10 @@
 part proofs/squeezing
 
 import ./accesses { Access, accesses_in }
+import ./allocator { is_multiple }
 import ./heap { Layout }
 import ./history { Visit, change_count, holder_after, visit_by, visits_by }
+import ./judging { Cause, cause_count, changes_from, steps_at, steps_by }
 import ./replay { all_visits, full_replay, line_visits }
 import ./traces { BlockId, Trace }
 
@@ -13,6 +15,13 @@ import ./traces { BlockId, Trace }
 pub fn squeeze(trace: Trace, layout: Layout) -> Layout {
   require layout.addresses.size == trace.blocks.size
   claim full_replay(trace, result) == full_replay(trace, layout)
+  claim if layout.is_sound_for(trace) { result.is_aligned_for(trace) }
+  claim if layout.is_sound_for(trace) {
+    every cause: Cause {
+      changes_from(cause, trace, result, 0, result.line_count())
+        == changes_from(cause, trace, layout, 0, layout.line_count())
+    }
+  }
 
   reaches = trace.reaches()
   (skips, lines) = find_skips(touched_in_order(reaches, layout), reaches, layout)
@@ -27,6 +36,20 @@ pub fn squeeze(trace: Trace, layout: Layout) -> Layout {
     Move { layout, reaches, skips },
     squeezed,
   )
+  prove if layout.is_sound_for(trace) { squeezed.is_aligned_for(trace) } by {
+    moving_keeps_blocks_aligned(trace, Move { layout, reaches, skips }, squeezed)
+  }
+
+  prove every cause: Cause {
+    if layout.is_sound_for(trace) {
+      changes_from(cause, trace, squeezed, 0, squeezed.line_count())
+        == changes_from(cause, trace, layout, 0, layout.line_count())
+    }
+  } by {
+    prove squeezed.line_count() == lines
+    moving_changes_no_cause(trace, Move { layout, reaches, skips }, squeezed, cause)
+  }
+
   squeezed
 }
 
@@ -51,6 +74,7 @@ fn touched_in_order(reaches: [Int], layout: Layout) -> List<BlockId> {
 fn find_skips(order: [BlockId], reaches: [Int], layout: Layout) -> (List<Int>, Int) {
   proved require are_in_order(order, reaches, layout)
   claim Move { layout, reaches, skips: result.0 }.keeps_lines_apart()
+  claim Move { layout, reaches, skips: result.0 }.fits_in(result.1)
 
   var skips = List.filled(reaches.size, 0), end = 0, skipped = 0
   spec var run_start = 0
@@ -61,6 +85,11 @@ fn find_skips(order: [BlockId], reaches: [Int], layout: Layout) -> (List<Int>, I
       every b in order[..at] { move.keeps_apart(a, b) }
     }
 
+    invariant 0 <= skipped <= end
+      and every done in order[..at] { move.first(done) < 0 or move.skip(done) <= move.first(done) }
+
+    invariant at == 0 or skipped == 0 or skipped <= run_start
+    invariant at > 0 or skipped == 0
     invariant at == 0 or run_start <= move.first(order[at - 1])
     invariant every done in order[..at] {
       move.is_before(done, end, skipped)

@@ -1,10 +1,13 @@
 // Reads a trace, checks it, and stores it in a form that's quick to replay: every name becomes an
 // index. Where a block is depends on the layout, so the only addresses here are recorded ones.
+part proofs/traces
+
 import ./accesses { Access, Chunk, Packed }
-import ./heap { Layout, LineSize }
+import ./allocator { is_multiple }
+import ./heap { Layout, LineSize, coexist }
 import ./names { Names }
 import ./ownership { Action, ThreadId }
-import ./pointers { Occupancy, address_limit }
+import ./pointers { Occupancy, Occupant, address_limit }
 import ./quiet
 import ./replay { full_replay }
 import ./scanning { KnownNames, OtherLine, Piece }
@@ -58,6 +61,32 @@ pub type Trace {
   claim every chunk in @chunks {
     every packed in chunk.packed { is_inside(chunk.access_of(packed), @blocks, @requests) }
   }
+  claim if @has_real_addresses { are_sound(@addresses, @heap_events, @blocks, @requests) }
+
+// Each block is aligned and under the limit, and no two overlap that are ever live together.
+pub spec fn are_sound(
+  addresses: [Int],
+  events: [HeapEvent],
+  blocks: [Block],
+  requests: [Request],
+) -> Bool {
+  opaque
+
+  addresses.size == blocks.size and every a, at_a in addresses {
+    requests.get(blocks[a].request) is some(request)
+      and is_multiple(at_a, request.alignment)
+      and 0 <= at_a <= address_limit - room_of(a, blocks, requests)
+      and every b, at_b in addresses {
+        if coexist(events, a, b) {
+          at_a + room_of(a, blocks, requests) <= at_b or at_b + room_of(b, blocks, requests) <= at_a
+        }
+      }
+  }
+}
+
+pub spec fn room_of(block: Int, blocks: [Block], requests: [Request]) -> Int {
+  max(size_of(block, blocks, requests) else 0, 1)
+}
 
 pub spec fn allocation_count(events: [HeapEvent]) -> Int {
   events.count(event => event is :allocate(_))
@@ -184,6 +213,8 @@ pub fn Trace.reaches(self) -> List<Int> {
     access.offset + access.size <= result[access.block]
   }
 
+  claim every block, reach in result { reach <= room_of(block, @blocks, @requests) }
+
   var reaches = List.filled(@blocks.size, 0)
   for chunk in @chunks {
     for at, packed in chunk.packed {
@@ -286,6 +317,9 @@ pub type Reader {
       or (is_live(@trace.heap_events, block.id)
         and @trace.blocks.get(block.id) is some(named)
         and named.name == name)
+  }
+  claim if @trace.has_real_addresses {
+    has_the_live(@occupancy, @trace.addresses, @trace.heap_events, @trace.blocks, @trace.requests)
   }
 
 spec fn have_true_sizes(live: [LiveBlock], blocks: [Block], requests: [Request]) -> Bool {
@@ -493,6 +527,8 @@ fn Reader.allocate_named(edit self, word: [u8], request: Request) {
 fn Reader.allocate(edit self, name: NameId, request: Request) {
   claim @trace.extends(old @trace)
 
+  spec before = @trace
+  spec occupancy = @occupancy
   if @live[name] != not_live { fail Problem.already_live }
   if request.size > max_total_bytes - @total_bytes - request.alignment {
     fail Problem.heap_too_large
@@ -503,7 +539,8 @@ fn Reader.allocate(edit self, name: NameId, request: Request) {
   id = u32(@trace.blocks.size)
   if @trace.has_real_addresses {
     address = checked_address(@named_addresses[name], request)
-    if @occupancy.add(id, address, address + max(request.size, 1)) is some(other) {
+    if @occupancy.add(Occupant { block: id, start: address, end: address + max(request.size, 1) })
+        is some(other) {
       fail Problem.overlaps(@trace.unique_name_of(other))
     }
 
@@ -518,9 +555,26 @@ fn Reader.allocate(edit self, name: NameId, request: Request) {
   @trace.blocks.push(Block { name, request: request_id, line_number: @line_number })
   @trace.heap_events.push(:allocate(id))
   @live[name] = LiveBlock { id, size: request.size }
+  prove if @trace.has_real_addresses {
+    are_sound(@trace.addresses, @trace.heap_events, @trace.blocks, @trace.requests)
+      and has_the_live(
+        @occupancy, @trace.addresses, @trace.heap_events, @trace.blocks, @trace.requests,
+      )
+  } by {
+    allocating_is_sound(
+      before, occupancy, @occupancy, @trace.addresses, @trace.blocks, @trace.requests,
+    )
+  }
 }
 
 fn checked_address(named: u64?, request: Request) -> Int {
+  claim if succeeds {
+    named is some(address)
+      and address == result
+      and is_multiple(result, request.alignment)
+      and 0 <= result <= address_limit - max(request.size, 1)
+  }
+
   address = named else fail Problem.bad_address
   if address % u64(request.alignment) != 0 { fail Problem.misaligned }
   if i128(address) + max(request.size, 1) > address_limit { fail Problem.past_limit }
@@ -531,8 +585,20 @@ fn Reader.free(edit self, name: NameId) {
   claim @trace.extends(old @trace)
 
   if @live[name] == not_live { fail Problem.not_live }
-  if @trace.has_real_addresses { @occupancy.remove(@trace.addresses[@live[name].id]) }
-  @trace.heap_events.push(:free(@live[name].id))
+  spec before = @trace
+  spec occupancy = @occupancy
+  id = @live[name].id
+  if @trace.has_real_addresses { @occupancy.remove(@trace.addresses[id]) }
+  @trace.heap_events.push(:free(id))
+  prove if @trace.has_real_addresses {
+    are_sound(@trace.addresses, @trace.heap_events, @trace.blocks, @trace.requests)
+      and has_the_live(
+        @occupancy, @trace.addresses, @trace.heap_events, @trace.blocks, @trace.requests,
+      )
+  } by {
+    freeing_is_sound(before, occupancy, @occupancy, id)
+  }
+
   @live[name] = not_live
 }
 

@@ -64,8 +64,8 @@ type Line {
   last_by_other_thread: Use = Use(0),
   last_write: Use = Use(0),
 
-  // Where the latest block to cover the line's first byte begins, from that byte. It's 0 or less.
-  entrant: Int = 0,
+  // Where the latest block to cover the line's first byte begins, from that byte.
+  entrant: Int where it <= 0 = 0,
 }
 
 // The holders of the parts of earlier entrants, by the line and where the entrant begins.
@@ -111,7 +111,7 @@ pub type Turns {
   pub readonly grid: Grid,
   pub readonly touches: ProofOnly<List<Touch>> = proof_only([]),
 }
-  claim view_of(@lines, @parts, @bytes, @tally, @grid)
+  claim view_of(@lines, @parts, @shelf, @bytes, @tally, @grid)
     .follows(by_line(@touches, @lines.size, @grid))
 
 pub spec fn Turns.line_count(self) -> Int { @lines.size }
@@ -236,6 +236,19 @@ inline fn admit(edit line: Line, edit part: Holder, edit shelf: Shelf, number: I
 
 // Shelves the holder of the entrant that's `leaving`, and returns that of the one that's `coming`.
 fn exchange(edit shelf: Shelf, line: Int, leaving: Int, holder: Holder, coming: Int) -> Holder {
+  proved require leaving != coming
+  claim result == shelved(old shelf, line, coming)
+  claim every key: (Int, Int) {
+    shelved(shelf, key.0, key.1)
+      == if key == (line, coming) {
+        Holder.nobody()
+      } else if key == (line, leaving) and holder != Holder.nobody() {
+        holder
+      } else {
+        shelved(old shelf, key.0, key.1)
+      }
+  }
+
   if holder != Holder.nobody() { shelf[(line, leaving)] = holder }
   shelf.swap_remove((line, coming)) else Holder.nobody()
 }
@@ -252,9 +265,9 @@ simd fn follow_few_threads(
   earlier: ProofOnly<List<Touch>>,
 ) {
   proved require every touch in touches { grid.suits(touch) }
-  proved require small_view(lines, parts, rows, tally, grid)
+  proved require small_view(lines, parts, shelf, rows, tally, grid)
     .follows(by_line(earlier, lines.size, grid))
-  claim small_view(lines, parts, rows, tally, grid)
+  claim small_view(lines, parts, shelf, rows, tally, grid)
     .follows(by_line(earlier + touches, lines.size, grid))
   claim tally.passed_on() == (old tally).passed_on()
 
@@ -262,7 +275,7 @@ simd fn follow_few_threads(
   for at, touch in touches {
     spec steps = by_line(earlier + touches[..at], lines.size, grid)
 
-    invariant small_view(lines, parts, rows, tally, grid).follows(steps)
+    invariant small_view(lines, parts, shelf, rows, tally, grid).follows(steps)
 
     if touches.get(at + prefetch_distance) is some(soon) {
       rows.prefetch(soon.start >> 4)
@@ -274,7 +287,7 @@ simd fn follow_few_threads(
     rule = rules.at(touch.action.bits)
     var start = touch.start
     loop {
-      spec view = small_view(lines, parts, rows, tally, grid)
+      spec view = small_view(lines, parts, shelf, rows, tally, grid)
 
       invariant start == max(touch.start, grid.start_of(grid.line_of(start))) and start < touch.end
       invariant view.follows(with_touch(steps, touch, grid.line_of(start), grid))
@@ -284,9 +297,12 @@ simd fn follow_few_threads(
       part = max(touch.block_start, start & ~line_mask) >> grid.part_shift
       offset = touch.block_start - (start & ~line_mask)
       admit(edit lines[line], edit parts[part], edit shelf, line, offset)
+      spec admitted = small_view(lines, parts, shelf, rows, tally, grid)
+      prove view.admits(admitted, line, part, offset)
       follow_small(
         edit lines,
         edit parts,
+        shelf,
         edit rows,
         edit tally,
         grid,
@@ -299,7 +315,8 @@ simd fn follow_few_threads(
       )
       proof one_more_line(
         view,
-        small_view(lines, parts, rows, tally, grid),
+        admitted,
+        small_view(lines, parts, shelf, rows, tally, grid),
         steps,
         touch,
         line,
@@ -315,6 +332,7 @@ simd fn follow_few_threads(
 inline fn follow_small(
   edit lines: [Line],
   edit parts: [Holder],
+  _shelf: Shelf,
   edit rows: [Row],
   edit tally: Tally,
   _grid: Grid,
@@ -326,8 +344,8 @@ inline fn follow_small(
   last: Int,
 ) {
   proved require rule.action[0] == touch.action.bits and 0 <= first <= last
-  claim small_view(old lines, old parts, old rows, old tally, _grid)
-    .becomes(small_view(lines, parts, rows, tally, _grid), Piece {
+  claim small_view(old lines, old parts, _shelf, old rows, old tally, _grid)
+    .becomes(small_view(lines, parts, _shelf, rows, tally, _grid), Piece {
       line: number,
       part,
       first,
@@ -444,31 +462,35 @@ simd fn follow_many_threads(
   earlier: ProofOnly<List<Touch>>,
 ) {
   proved require every touch in touches { grid.suits(touch) }
-  proved require large_view(lines, parts, bytes, tally, grid)
+  proved require large_view(lines, parts, shelf, bytes, tally, grid)
     .follows(by_line(earlier, lines.size, grid))
-  claim large_view(lines, parts, bytes, tally, grid)
+  claim large_view(lines, parts, shelf, bytes, tally, grid)
     .follows(by_line(earlier + touches, lines.size, grid))
   claim tally.passed_on() == (old tally).passed_on()
 
   for at, touch in touches {
     spec steps = by_line(earlier + touches[..at], lines.size, grid)
 
-    invariant large_view(lines, parts, bytes, tally, grid).follows(steps)
+    invariant large_view(lines, parts, shelf, bytes, tally, grid).follows(steps)
 
     proof one_more_touch(earlier, touches, at, lines.size, grid)
     (first, end) = grid.lines_of(touch)
     for line in first..end {
-      spec view = large_view(lines, parts, bytes, tally, grid)
+      spec view = large_view(lines, parts, shelf, bytes, tally, grid)
 
       invariant view.follows(with_touch(steps, touch, line, grid))
 
       start = line << grid.line_shift
       part = max(touch.block_start, start) >> grid.part_shift
       admit(edit lines[line], edit parts[part], edit shelf, line, touch.block_start - start)
-      follow_large(edit lines, edit parts, edit bytes, edit tally, grid, touch, line)
+      spec admitted = large_view(lines, parts, shelf, bytes, tally, grid)
+      prove start == grid.start_of(line)
+      prove view.admits(admitted, line, part, touch.block_start - start)
+      follow_large(edit lines, edit parts, shelf, edit bytes, edit tally, grid, touch, line)
       proof one_more_line(
         view,
-        large_view(lines, parts, bytes, tally, grid),
+        admitted,
+        large_view(lines, parts, shelf, bytes, tally, grid),
         steps,
         touch,
         line,
@@ -481,6 +503,7 @@ simd fn follow_many_threads(
 inline fn follow_large(
   edit lines: [Line],
   edit parts: [Holder],
+  _shelf: Shelf,
   edit bytes: [Holder],
   edit tally: Tally,
   grid: Grid,
@@ -489,8 +512,8 @@ inline fn follow_large(
 ) {
   proved require touch.start < touch.end
     and grid.line_of(touch.start) <= number <= grid.line_of(touch.end - 1)
-  claim large_view(old lines, old parts, old bytes, old tally, grid)
-    .becomes(large_view(lines, parts, bytes, tally, grid), piece_of(touch, number, grid))
+  claim large_view(old lines, old parts, _shelf, old bytes, old tally, grid)
+    .becomes(large_view(lines, parts, _shelf, bytes, tally, grid), piece_of(touch, number, grid))
   claim tally.passed_on() == (old tally).passed_on()
 
   (start, end) = (number << grid.line_shift, (number + 1) << grid.line_shift)

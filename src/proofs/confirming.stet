@@ -198,7 +198,8 @@ proof fn lines_begin_at_units(
   prove unit == min(alignment, line_size)
   heap.smaller_alignment_divides(line * line_size, unit, line_size)
   heap.smaller_alignment_divides(skipped, unit, line_size)
-  heap.smaller_alignment_divides(address, unit, alignment)
+  heap.sound_layouts_are_aligned(layout, trace)
+  prove is_multiple(address, unit)
 }
 
 // The heap's `line` is in the window, and is the zone's line `own`.

@@ -8,7 +8,10 @@ proof fn touches_suit_the_grid(
   grid: Grid,
   first: Int,
 ) {
-  require layout.is_sound_for(trace) and first >= 0 and region.start == first * grid.line_size()
+  require layout.is_aligned_for(trace)
+    and grid.line_size() == layout.line_size
+    and first >= 0
+    and region.start == first * grid.line_size()
   require every request in trace.requests { 1 << grid.part_shift <= request.alignment }
   claim every touch: Touch {
     if region.holds(touch, layout) { grid.suits(touch) }
@@ -17,7 +20,7 @@ proof fn touches_suit_the_grid(
     heap.smaller_alignment_divides(
       address,
       1 << grid.part_shift,
-      heap.request_at(trace, touch.block).alignment,
+      min(heap.request_at(trace, touch.block).alignment, layout.line_size),
     )
     grids.parts_stay_aligned(grid, address, first, 0)
   }

@@ -1,4 +1,5 @@
-// Why moving blocks by whole lines changes no count, if no two lines are joined or parted.
+// Why moving blocks by whole lines changes no count and no cause, if no two lines are joined or
+// parted.
 part of squeezing
 
 spec fn first_line(block: Int, layout: Layout) -> Int {
@@ -52,6 +53,15 @@ spec fn Move.keeps_apart(self, a: Int, b: Int) -> Bool {
 spec fn Move.keeps_lines_apart(self) -> Bool {
   @skips.size == @reaches.size and every a in 0..@reaches.size {
     every b in 0..@reaches.size { @reach(a) <= 0 or @reach(b) <= 0 or @keeps_apart(a, b) }
+  }
+}
+
+// The touched blocks end up in this many lines.
+spec fn Move.fits_in(self, lines: Int) -> Bool {
+  lines >= 0 and every block, reach in @reaches {
+    if reach > 0 and @first(block) >= 0 {
+      @skip(block) <= @first(block) and @last(block) - @skip(block) < lines
+    }
   }
 }
 
@@ -176,4 +186,205 @@ proof fn moving_changes_no_count(given: [Access], move: Move, moved: Layout) {
       end,
     )
   }
+}
+
+proof fn moving_keeps_blocks_aligned(trace: Trace, move: Move, moved: Layout) {
+  require move.layout.is_sound_for(trace) and move.gives(moved)
+  require moved.addresses.size == move.reaches.size == trace.blocks.size
+  require every block, reach in move.reaches { reach > 0 or moved.addresses[block] == 0 }
+  claim moved.is_aligned_for(trace)
+
+  heap.sound_layouts_are_aligned(move.layout, trace)
+  prove every block, address in moved.addresses {
+    is_multiple(address, min(heap.request_at(trace, block).alignment, moved.line_size))
+  } by {
+    unit = min(heap.request_at(trace, block).alignment, moved.line_size)
+    whole_lines_keep_alignment(
+      move.layout.addresses[block],
+      move.skip(block),
+      unit,
+      moved.line_size,
+    )
+  }
+}
+
+proof fn whole_lines_keep_alignment(
+  address: Int,
+  skip: Int,
+  unit: traces.Alignment,
+  line_size: heap.LineSize,
+) {
+  require is_multiple(address, unit) and unit <= line_size
+  claim is_multiple(address - skip * line_size, unit)
+
+  heap.smaller_alignment_divides(skip * line_size, unit, line_size)
+}
+
+spec fn Move.covers(self, given: [Access]) -> Bool {
+  every access in given {
+    0 <= access.offset < access.offset + access.size <= @reach(access.block)
+  }
+}
+
+// Each block is on the line `own` once it's moved just if it was on `line`, and has moved that far.
+spec fn Move.takes(self, line: Int, own: Int) -> Bool {
+  every block in 0..@reaches.size {
+    if @reaches_line(block, line) or @reaches_line(block, own + @skip(block)) {
+      own == line - @skip(block)
+    }
+  }
+}
+
+// An access only has steps on the lines that its block reaches.
+proof fn steps_are_within_reach(access: Access, layout: Layout, reach: Int, line: Int) {
+  require 0 <= access.offset < access.offset + access.size <= reach
+  claim first_line(access.block, layout) <= line <= last_line(access.block, reach, layout)
+    or steps_by(access, layout, line * layout.line_size).is_empty()
+
+  address = layout.addresses.get(access.block) else 0
+  prove (line < address.floor_div(layout.line_size))
+    == (line * layout.line_size + layout.line_size <= address)
+  prove (line > (address + reach - 1).floor_div(layout.line_size))
+    == (line * layout.line_size >= address + reach)
+}
+
+proof fn a_moved_access_keeps_its_step(
+  access: Access,
+  move: Move,
+  moved: Layout,
+  line: Int,
+  own: Int,
+) {
+  require move.gives(moved)
+    and 0 <= access.offset < access.offset + access.size <= move.reach(access.block)
+
+  spec skip = move.skip(access.block)
+  claim move.reaches_line(access.block, line)
+    or steps_by(access, move.layout, line * moved.line_size).is_empty()
+  claim move.reaches_line(access.block, own + skip)
+    or steps_by(access, moved, own * moved.line_size).is_empty()
+  claim if own == line - skip {
+    steps_by(access, moved, own * moved.line_size)
+      == steps_by(access, move.layout, line * moved.line_size)
+  }
+
+  steps_are_within_reach(access, move.layout, move.reach(access.block), line)
+  steps_are_within_reach(access, move.layout, move.reach(access.block), own + skip)
+  prove (own + skip) * moved.line_size == own * moved.line_size + skip * moved.line_size
+  prove steps_by(access, moved, own * moved.line_size)
+    == steps_by(access, move.layout, (own + skip) * moved.line_size)
+}
+
+spec fn Move.was_used(self, line: Int) -> Bool {
+  any block in 0..@reaches.size { @reaches_line(block, line) }
+}
+
+spec fn Move.is_used(self, own: Int) -> Bool {
+  any block in 0..@reaches.size { @reaches_line(block, own + @skip(block)) }
+}
+
+proof fn a_moved_line_keeps_its_steps(
+  given: [Access],
+  move: Move,
+  moved: Layout,
+  line: Int,
+  own: Int,
+) {
+  require move.gives(moved) and move.covers(given)
+
+  spec before = steps_at(given, move.layout, line * moved.line_size)
+  spec after = steps_at(given, moved, own * moved.line_size)
+
+  decreases given.size
+
+  claim move.was_used(line) or before.is_empty()
+  claim move.is_used(own) or after.is_empty()
+  claim if move.takes(line, own) { after == before }
+
+  if given.last() is some(last) {
+    a_moved_line_keeps_its_steps(given[..given.size - 1], move, moved, line, own)
+    a_moved_access_keeps_its_step(last, move, moved, line, own)
+  }
+}
+
+// The used lines before `end` are just those that are moved to before `own_end`.
+spec fn Move.splits_at(self, end: Int, own_end: Int) -> Bool {
+  every block in 0..@reaches.size {
+    every line in @first(block)..@last(block) + 1 {
+      if @reach(block) > 0 {
+        0 <= line and @skip(block) <= line and (line < end) == (line - @skip(block) < own_end)
+      }
+    }
+  }
+}
+
+proof fn last_used_lines_match(move: Move, line: Int, own: Int) {
+  require move.keeps_lines_apart() and move.splits_at(line + 1, own + 1)
+  require move.was_used(line) and move.is_used(own)
+  claim move.takes(line, own) and move.splits_at(line, own)
+
+  prove every a in 0..move.reaches.size {
+    every b in 0..move.reaches.size {
+      if move.reaches_line(a, line) and move.reaches_line(b, own + move.skip(b)) {
+        own == line - move.skip(a) and own == line - move.skip(b)
+      }
+    }
+  } by {
+    prove move.keeps_apart(a, b)
+    prove line - move.skip(a) <= own and own + move.skip(b) <= line
+  }
+
+  prove move.takes(line, own)
+}
+
+// Takes the last line from either heap if it's idle, or else from both.
+proof fn earlier_lines_keep_their_causes(
+  trace: Trace,
+  move: Move,
+  moved: Layout,
+  cause: Cause,
+  end: Int,
+  own_end: Int,
+) {
+  require move.keeps_lines_apart() and move.gives(moved) and move.covers(accesses_in(trace.chunks))
+  require end >= 0 and own_end >= 0 and move.splits_at(end, own_end)
+  decreases end + own_end
+  claim changes_from(cause, trace, moved, 0, own_end)
+    == changes_from(cause, trace, move.layout, 0, end)
+
+  (line, own) = (end - 1, own_end - 1)
+  a_moved_line_keeps_its_steps(accesses_in(trace.chunks), move, moved, line, own)
+  if end > 0 and not move.was_used(line) {
+    earlier_lines_keep_their_causes(trace, move, moved, cause, line, own_end)
+  } else if own_end > 0 and not move.is_used(own) {
+    earlier_lines_keep_their_causes(trace, move, moved, cause, end, own)
+  } else if end > 0 and own_end > 0 {
+    last_used_lines_match(move, line, own)
+    earlier_lines_keep_their_causes(trace, move, moved, cause, line, own)
+  } else {
+    prove end == 0 and own_end == 0
+  }
+}
+
+proof fn moving_changes_no_cause(trace: Trace, move: Move, moved: Layout, cause: Cause) {
+  require move.layout.is_sound_for(trace) and move.reaches.size == trace.blocks.size
+  require move.keeps_lines_apart() and move.gives(moved) and move.fits_in(moved.line_count())
+  require move.covers(accesses_in(trace.chunks))
+  require every block, reach in move.reaches { reach <= heap.room_for(trace, block) }
+
+  spec end = move.layout.line_count()
+  claim changes_from(cause, trace, moved, 0, moved.line_count())
+    == changes_from(cause, trace, move.layout, 0, end)
+
+  prove every block, reach in move.reaches {
+    if reach > 0 { move.first(block) >= 0 and move.last(block) < end }
+  } by {
+    lines_are_in_order(
+      move.layout.addresses[block] + reach - 1,
+      move.layout.end - 1,
+      moved.line_size,
+    )
+  }
+
+  earlier_lines_keep_their_causes(trace, move, moved, cause, end, moved.line_count())
 }

@@ -6,16 +6,29 @@ spec data View {
   lines: List<Meaning>,
   causes: List<Cause?>,
   parts: List<Meaning>,
+  entrants: List<Int>,
+  shelf: Shelf,
+  is_small: Bool,
   bytes: List<Meaning>,
   tally: Tally,
   grid: Grid,
 }
 
-spec fn small_view(lines: [Line], parts: [Holder], rows: [Row], tally: Tally, grid: Grid) -> View {
+spec fn small_view(
+  lines: [Line],
+  parts: [Holder],
+  shelf: Shelf,
+  rows: [Row],
+  tally: Tally,
+  grid: Grid,
+) -> View {
   View {
     lines: lines.map(line => line.holder.as_small().meaning()),
     causes: lines.map(line => cause_of(line.evidence)),
     parts: parts.map(part => part.as_small().meaning()),
+    entrants: lines.map(line => line.entrant),
+    shelf,
+    is_small: true,
     bytes: range_list(0, row_size * rows.size).map(byte => holder_in(rows, byte)),
     tally,
     grid,
@@ -33,6 +46,7 @@ spec fn holder_in(rows: [Row], byte: Int) -> Meaning {
 spec fn large_view(
   lines: [Line],
   parts: [Holder],
+  shelf: Shelf,
   bytes: [Holder],
   tally: Tally,
   grid: Grid,
@@ -41,6 +55,9 @@ spec fn large_view(
     lines: lines.map(line => line.holder.meaning()),
     causes: lines.map(line => cause_of(line.evidence)),
     parts: parts.map(part => part.meaning()),
+    entrants: lines.map(line => line.entrant),
+    shelf,
+    is_small: false,
     bytes: bytes.map(byte => byte.meaning()),
     tally,
     grid,
@@ -50,14 +67,34 @@ spec fn large_view(
 spec fn view_of(
   lines: [Line],
   parts: [Holder],
+  shelf: Shelf,
   bytes: ByteHolders,
   tally: Tally,
   grid: Grid,
 ) -> View {
   match bytes {
-    :small(rows, _) => small_view(lines, parts, rows, tally, grid)
-    :large(holders) => large_view(lines, parts, holders, tally, grid)
+    :small(rows, _) => small_view(lines, parts, shelf, rows, tally, grid)
+    :large(holders) => large_view(lines, parts, shelf, holders, tally, grid)
   }
+}
+
+spec fn shelved(shelf: Shelf, line: Int, offset: Int) -> Holder {
+  require Int.min_value() <= line <= Int.max_value()
+    and Int.min_value() <= offset <= Int.max_value()
+
+  shelf.get((line, offset)) else Holder.nobody()
+}
+
+spec fn View.shelved(self, key: (Int, Int)) -> Meaning {
+  holder = @shelf.get(key) else Holder.nobody()
+  if @is_small { holder.as_small().meaning() } else { holder.meaning() }
+}
+
+// Where the block that has this item of `parts` begins, from the start of the item's line.
+spec fn block_start_of(part: Int, entrants: [Int], grid: Grid) -> Int {
+  line = grid.line_of(grid.part_start(part))
+  offset = grid.part_start(part) - grid.start_of(line)
+  if offset == 0 { entrants.get(line) else 0 } else { offset }
 }
 
 spec fn Tally.count(self, cause: Cause) -> Int {
@@ -74,7 +111,8 @@ spec fn View.follows(self, steps: [List<Step>]) -> Bool {
   opaque
 
   lines_follow(@lines, @causes, steps)
-    and parts_follow(@parts, @grid, steps)
+    and parts_follow(@parts, @entrants, @grid, steps)
+    and @shelf_follows(steps)
     and bytes_follow(@bytes, @grid, steps)
     and every cause: Cause {
       @tally.count(cause) == steps.sum(own => judged_count(own, cause))
@@ -87,13 +125,25 @@ spec fn lines_follow(lines: [Meaning], latest: [Cause?], steps: [List<Step>]) ->
   }
 }
 
-spec fn parts_follow(parts: [Meaning], grid: Grid, steps: [List<Step>]) -> Bool {
+spec fn parts_follow(parts: [Meaning], entrants: [Int], grid: Grid, steps: [List<Step>]) -> Bool {
   every part, held in parts {
     line = grid.line_of(grid.part_start(part))
     if 0 <= line < steps.size {
-      held == holder_of(steps[line], :part(grid.part_start(part) - grid.start_of(line)))
+      held == holder_of(steps[line], :part(block_start_of(part, entrants, grid)))
     }
   }
+}
+
+spec fn View.shelf_follows(self, steps: [List<Step>]) -> Bool {
+  @entrants.size == steps.size
+    and (every entrant in @entrants { entrant <= 0 })
+    and every key: (Int, Int) {
+      (line, offset) = key
+      if 0 <= line < steps.size and offset <= 0 {
+        @shelved(key)
+          == if offset == @entrants[line] { :nobody } else { holder_of(steps[line], :part(offset)) }
+      }
+    }
 }
 
 spec fn bytes_follow(bytes: [Meaning], grid: Grid, steps: [List<Step>]) -> Bool {
@@ -157,6 +207,9 @@ spec fn View.becomes(self, next: View, piece: Piece) -> Bool {
 
   Piece { line, part, first, end, action } = piece
   next.grid == @grid
+    and next.entrants == @entrants
+    and identical(next.shelf, @shelf)
+    and next.is_small == @is_small
     and @causes.size == @lines.size
     and is_applied(action, @lines, next.lines, line, line + 1)
     and is_applied(action, @parts, next.parts, part, part + 1)
@@ -177,12 +230,73 @@ spec fn View.becomes(self, next: View, piece: Piece) -> Bool {
     }
 }
 
-spec fn Piece.step(self, grid: Grid) -> Step {
+// What `admit` has to do before a piece.
+spec fn View.admits(self, next: View, line: Int, part: Int, offset: Int) -> Bool {
+  opaque
+
+  0 <= line < @entrants.size
+    and 0 <= part < @parts.size
+    and next.lines == @lines
+    and next.causes == @causes
+    and next.bytes == @bytes
+    and next.tally == @tally
+    and next.grid == @grid
+    and if offset > 0 or offset == @entrants[line] {
+      next.parts == @parts
+        and next.entrants == @entrants
+        and every key: (Int, Int) { next.shelved(key) == @shelved(key) }
+    } else {
+      Int.min_value() <= offset
+        and Int.min_value() <= @entrants[line] <= 0
+        and line <= Int.max_value()
+        and next.parts == @parts.with_item_at(part, @shelved((line, offset)))
+        and next.entrants == @entrants.with_item_at(line, offset)
+        and every key: (Int, Int) {
+          if key.0 == line and key.1 == offset {
+            next.shelved(key) is :nobody
+          } else if key.0 == line and key.1 == @entrants[line] {
+            next.shelved(key) == @parts[part]
+              or (@parts[part] is :nobody and next.shelved(key) == @shelved(key))
+          } else {
+            next.shelved(key) == @shelved(key)
+          }
+        }
+    }
+}
+
+proof fn admitting_adds_no_step(
+  view: View,
+  next: View,
+  line: Int,
+  part: Int,
+  offset: Int,
+  steps: [List<Step>],
+) {
+  require view.follows(steps) and view.admits(next, line, part, offset)
+  require view.grid.line_of(view.grid.part_start(part)) == line
+  require view.grid.part_start(part) == view.grid.start_of(line) + max(offset, 0)
+  claim next.follows(steps) and next.grid == view.grid
+  claim block_start_of(part, next.entrants, next.grid) == offset
+
+  grid = view.grid
+  prove every other, held in next.parts {
+    at = grid.line_of(grid.part_start(other))
+    if 0 <= at < steps.size {
+      held == holder_of(steps[at], :part(block_start_of(other, next.entrants, grid)))
+    }
+  } by {
+    parts_start_apart(grid, other, part)
+  }
+
+  prove next.shelf_follows(steps)
+}
+
+spec fn Piece.step(self, entrants: [Int], grid: Grid) -> Step {
   start = grid.start_of(@line)
   Step {
     first: @first - start,
     end: @end - start,
-    part: grid.part_start(@part) - start,
+    part: block_start_of(@part, entrants, grid),
     thread: @action.thread(),
     is_write: @action.is_write(),
   }
@@ -249,9 +363,11 @@ proof fn the_same_bytes_are_taken(
 proof fn a_piece_adds_its_step(view: View, next: View, piece: Piece, steps: [List<Step>]) {
   require view.follows(steps) and view.becomes(next, piece) and piece.is_on_its_line(view.grid)
   claim 0 <= piece.line < steps.size
-    and next.follows(steps.with_item_at(piece.line, steps[piece.line] + [piece.step(view.grid)]))
+    and next.follows(
+      steps.with_item_at(piece.line, steps[piece.line] + [piece.step(view.entrants, view.grid)])
+    )
 
-  (grid, own, step) = (view.grid, steps[piece.line], piece.step(view.grid))
+  (grid, own, step) = (view.grid, steps[piece.line], piece.step(view.entrants, view.grid))
   (start, later) = (grid.start_of(piece.line), steps.with_item_at(piece.line, own + [step]))
   one_more_step(own, step)
   prove lines_follow(next.lines, next.causes, later) by {
@@ -261,12 +377,13 @@ proof fn a_piece_adds_its_step(view: View, next: View, piece: Piece, steps: [Lis
   prove every part, held in next.parts {
     line = grid.line_of(grid.part_start(part))
     if 0 <= line < steps.size {
-      held == holder_of(later[line], :part(grid.part_start(part) - grid.start_of(line)))
+      held == holder_of(later[line], :part(block_start_of(part, next.entrants, grid)))
     }
   } by {
     parts_start_apart(grid, part, piece.part)
   }
 
+  prove next.shelf_follows(later)
   prove every byte, held in next.bytes {
     line = grid.line_of(byte)
     if 0 <= line < steps.size {
@@ -286,12 +403,15 @@ spec fn with_touch(steps: [List<Step>], touch: Touch, end: Int, grid: Grid) -> [
   })
 }
 
-proof fn pieces_are_steps(touch: Touch, line: Int, grid: Grid) {
+proof fn pieces_are_steps(touch: Touch, line: Int, entrants: [Int], grid: Grid) {
   require grid.suits(touch) and grid.line_of(touch.start) <= line <= grid.line_of(touch.end - 1)
 
   spec piece = piece_of(touch, line, grid)
   claim piece.is_on_its_line(grid)
-  claim touch.steps_on(grid.start_of(line), grid.line_size()) == [piece.step(grid)]
+  claim grid.part_start(piece.part) == max(touch.block_start, grid.start_of(line))
+  claim if block_start_of(piece.part, entrants, grid) == touch.block_start - grid.start_of(line) {
+    touch.steps_on(grid.start_of(line), grid.line_size()) == [piece.step(entrants, grid)]
+  }
 
   grids.lines_start_parts(grid, line)
   prove grid.part_start(piece.part) == max(touch.block_start, grid.start_of(line))
@@ -299,6 +419,7 @@ proof fn pieces_are_steps(touch: Touch, line: Int, grid: Grid) {
 
 proof fn one_more_line(
   view: View,
+  admitted: View,
   next: View,
   steps: [List<Step>],
   touch: Touch,
@@ -307,12 +428,18 @@ proof fn one_more_line(
 ) {
   require grid.suits(touch) and grid.line_of(touch.start) <= line <= grid.line_of(touch.end - 1)
   require view.grid == grid and view.follows(with_touch(steps, touch, line, grid))
-  require view.becomes(next, piece_of(touch, line, grid))
+
+  spec piece = piece_of(touch, line, grid)
+  spec offset = touch.block_start - grid.start_of(line)
+
+  require view.admits(admitted, line, piece.part, offset) and admitted.becomes(next, piece)
+
   claim next.follows(with_touch(steps, touch, line + 1, grid))
 
-  (piece, before) = (piece_of(touch, line, grid), with_touch(steps, touch, line, grid))
-  pieces_are_steps(touch, line, grid)
-  a_piece_adds_its_step(view, next, piece, before)
+  before = with_touch(steps, touch, line, grid)
+  pieces_are_steps(touch, line, admitted.entrants, grid)
+  admitting_adds_no_step(view, admitted, line, piece.part, offset, before)
+  a_piece_adds_its_step(admitted, next, piece, before)
 }
 
 // Each line's steps, once all of these touches have been followed.
