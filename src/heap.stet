@@ -105,6 +105,19 @@ pub spec fn Layout.moves_only(self, fixes: [Fix], trace: Trace) -> Bool {
   }
 }
 
+// Some block that stays has a byte on the line at some time.
+spec fn is_kept(trace: Trace, line_size: LineSize, fixes: [Fix], line: Int) -> Bool {
+  any block in 0..trace.blocks.size {
+    stays(trace, fixes, block) and coverage.covers(trace, block, line, line_size)
+  }
+}
+
+pub spec fn unmoved_lines(trace: Trace, line_size: LineSize, fixes: [Fix]) -> Int {
+  opaque
+
+  range_list(0, address_limit / line_size).count(line => is_kept(trace, line_size, fixes, line))
+}
+
 // Two blocks that need different numbers of lines never share a byte, even at different times.
 pub spec fn Layout.keeps_lengths_apart(self, trace: Trace) -> Bool {
   @addresses.size == trace.blocks.size and every a, at_a in @addresses {
@@ -150,6 +163,10 @@ pub fn lay_out(trace: Trace, line_size: LineSize, fixes: [Fix]) -> Layout {
   claim trace.has_real_addresses or result.keeps_lengths_apart(trace)
   claim result.moves_only(fixes, trace)
 
+  // Its size is that of the lines that stay in use, and of the simulated heap.
+  claim result.heap_size
+    == line_size * unmoved_lines(trace, line_size, fixes) + result.end - origin_of(trace)
+
   // At no time does a block that stays have a byte on a line of one that has moved.
   claim every a, at_a in result.addresses {
     every b, at_b in result.addresses {
@@ -173,6 +190,8 @@ pub fn lay_out_with_pools(
   claim result.0.is_sound_for(trace) and result.0.line_size == line_size
   claim trace.has_real_addresses or result.0.keeps_lengths_apart(trace)
   claim result.0.moves_only(fixes, trace)
+  claim result.0.heap_size
+    == line_size * unmoved_lines(trace, line_size, fixes) + result.0.end - origin_of(trace)
 
   (classes, class_of_request, first_requests) = classify(trace, line_size, fixes)
   var slots = Allocator.new(classes, first_requests.size)
@@ -217,9 +236,23 @@ pub fn lay_out_with_pools(
 
 // Returns the bytes of the lines that a block at a real address covers at any time.
 fn unmoved_size(trace: Trace, line_size: LineSize, fixes: [Fix]) -> Int {
+  claim result == line_size * unmoved_lines(trace, line_size, fixes)
+
+  if not trace.has_real_addresses { return 0 }
   var is_left = List.filled(trace.labels.size, true)
-  for fix in fixes { is_left[fix.label] = false }
-  line_size * coverage.count_lines(coverage.spans_of(trace, line_size, label => is_left[label]))
+  for at, fix in fixes {
+    invariant is_left.size == trace.labels.size
+      and every label, left in is_left { left != is_fixed(label, fixes[..at]) }
+
+    is_left[fix.label] = false
+  }
+
+  spans = coverage.spans_of(trace, line_size, is_left)
+  prove every line in 0..address_limit / line_size {
+    coverage.have_line(spans, line) == is_kept(trace, line_size, fixes, line)
+  }
+
+  line_size * coverage.count_lines(spans)
 }
 
 // Returns each block's offset in its pool.

@@ -69,7 +69,8 @@ pub fn Unmoved.new(trace: Trace, line_size: LineSize, movable: [LabelId]) -> Unm
     for at, made in take part { groups[at].probes.push(made) }
   }
 
-  spans = coverage.joined(coverage.spans_of(trace, line_size, _ => true), trace.labels.size)
+  all_spans = coverage.spans_of(trace, line_size, List.filled(trace.labels.size, true))
+  spans = coverage.joined(all_spans, trace.labels.size)
   Unmoved { line_size, owners, owner_count: movable.size + 1, spans, groups }
 }
 

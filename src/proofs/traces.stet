@@ -145,3 +145,12 @@ proof fn freeing_is_sound(trace: Trace, before: Occupancy, after: Occupancy, id:
     coexisting_after(trace.heap_events, :free(id), a, b)
   }
 }
+
+pub proof fn addresses_are_in_range(trace: Trace) {
+  require trace.has_real_addresses
+  claim trace.addresses.size == trace.blocks.size and every block, address in trace.addresses {
+    0 <= address <= address_limit - room_of(block, trace.blocks, trace.requests)
+  }
+
+  unfold are_sound(trace.addresses, trace.heap_events, trace.blocks, trace.requests)
+}
