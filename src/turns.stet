@@ -16,6 +16,7 @@ import ./ownership {
   Action, Holder, Meaning, SmallHolder, SmallRule, SmallRules, ThreadId, is_change, next_meaning,
 }
 import ./regions { Touch, steps_on }
+import ./shelves { Shelf }
 import ./traces { Alignment, BlockId }
 
 // What the accesses of a turn have shown so far, as a union of these bits.
@@ -68,9 +69,6 @@ type Line {
   entrant: Int where it <= 0 = 0,
 }
 
-// The holders of the parts of earlier entrants, by the line and where the entrant begins.
-type Shelf = Map<(Int, Int), Holder>
-
 // The turns that have ended, and the latest of them that placement caused.
 type Tally { by_evidence: [Int; 8] = [0; 8], placements: List<Placement> = [] }
 
@@ -105,7 +103,7 @@ pub type Turns {
   // Each block's part of a line has the item for the address where it begins, so a reused slot
   // carries on from the block that was freed. The item for a line's first byte is its entrant's.
   parts: List<Holder>,
-  shelf: Shelf = Map(),
+  shelf: Shelf,  // the parts of earlier entrants
   bytes: ByteHolders,
   tally: Tally = Tally {},
   pub readonly grid: Grid,
@@ -148,6 +146,7 @@ pub fn Turns.new(shape: Shape, line_count: Int) -> Turns {
   Turns {
     lines: List.filled(line_count, Line {}),
     parts: List.filled(size / shape.part_size(), Holder.nobody()),
+    shelf: Shelf.new(shape.grid().line_shift),
     bytes: if shape.has_few_threads() {
       :small(
         List.filled(size.ceil_div(row_size), [SmallHolder.nobody(); row_size]),
@@ -229,28 +228,10 @@ const prefetch_distance = 12
 // This gives the line's first part to the block that begins at `offset`, if that's one of them.
 inline fn admit(edit line: Line, edit part: Holder, edit shelf: Shelf, number: Int, offset: Int) {
   if (offset <= 0) & (offset != line.entrant) {
-    part = exchange(edit shelf, number, line.entrant, part, offset)
+    _ = shelf.replace((number, line.entrant), part)
+    part = shelf.replace((number, offset), Holder.nobody())
     line.entrant = offset
   }
-}
-
-// Shelves the holder of the entrant that's `leaving`, and returns that of the one that's `coming`.
-fn exchange(edit shelf: Shelf, line: Int, leaving: Int, holder: Holder, coming: Int) -> Holder {
-  proved require leaving != coming
-  claim result == shelved(old shelf, line, coming)
-  claim every key: (Int, Int) {
-    shelved(shelf, key.0, key.1)
-      == if key == (line, coming) {
-        Holder.nobody()
-      } else if key == (line, leaving) and holder != Holder.nobody() {
-        holder
-      } else {
-        shelved(old shelf, key.0, key.1)
-      }
-  }
-
-  if holder != Holder.nobody() { shelf[(line, leaving)] = holder }
-  shelf.swap_remove((line, coming)) else Holder.nobody()
 }
 
 simd fn follow_few_threads(

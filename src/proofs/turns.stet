@@ -78,15 +78,8 @@ spec fn view_of(
   }
 }
 
-spec fn shelved(shelf: Shelf, line: Int, offset: Int) -> Holder {
-  require Int.min_value() <= line <= Int.max_value()
-    and Int.min_value() <= offset <= Int.max_value()
-
-  shelf.get((line, offset)) else Holder.nobody()
-}
-
 spec fn View.shelved(self, key: (Int, Int)) -> Meaning {
-  holder = @shelf.get(key) else Holder.nobody()
+  holder = @shelf.get(key)
   if @is_small { holder.as_small().meaning() } else { holder.meaning() }
 }
 
@@ -256,7 +249,6 @@ spec fn View.admits(self, next: View, line: Int, part: Int, offset: Int) -> Bool
             next.shelved(key) is :nobody
           } else if key.0 == line and key.1 == @entrants[line] {
             next.shelved(key) == @parts[part]
-              or (@parts[part] is :nobody and next.shelved(key) == @shelved(key))
           } else {
             next.shelved(key) == @shelved(key)
           }
