@@ -65,3 +65,22 @@ Ownership changes
 
 No recommendations: placement causes no changes.
 END
+
+# At real addresses, 100,000 arenas that are each a terabyte from the next. Two threads take turns
+# to write two counters on one line of each, ten times, and a pool for each thread frees those lines.
+awk 'BEGIN {
+  for (a = 0; a < 100000; a++) for (t = 0; t < 2; t++) printf "alloc %d 0x%x00000000%d0 counter 8\n", t, a, t
+  for (n = 0; n < 1000000; n++) for (t = 0; t < 2; t++) printf "write %d 0x%x00000000%d0 0 8\n", t, n % 100000, t
+}' > trace
+"$PROGRAM" --real-addresses --budget 0 trace > out
+expect_line 'Heap: 6,400,000 bytes at real addresses, in 64-byte lines'
+expect_line '19  0x10000000000 +0x10000000000@3 \(counter\) +0 +0x10000000010@4 \(counter\) +1'
+expect_line '1\. +1,900,000 +-3,200,000  counter  a pool per thread'
+cat trace | "$PROGRAM" --real-addresses --budget 0 | cmp - out
+
+echo 'alloc 0 0x1869f0000000017 late 1 1' >> trace
+status=0
+"$PROGRAM" --real-addresses trace > out 2> errors || status=$?
+rm trace
+[ "$status" = 1 ] && grep -q '^falseshare: line 2200001: .* 0x1869f0000000010@200000$' errors ||
+  { echo "expected line 2200001 to be refused, but got $status: $(cat errors)"; exit 1; }
