@@ -84,7 +84,7 @@ const recorded = """
   alloc t2 0x9000 x 0
   """
 
-test "at real addresses, a fix only moves its own blocks, and gives back the lines that they leave" {
+test "at real addresses, a fix only moves its own blocks, and gives back the lines they leave" {
   (trace, new) = (parse(recorded, true), 1 << 57)
   expect lay_out(trace, 64, []).addresses
     == [0x7f00_0000_1010, 0x7f00_0000_1020, 0x5000, 0x4ff8, 0x9000]

@@ -82,8 +82,12 @@ test "conflicts over the same bytes get no fix, even if moving the block would s
   expect proposed(text, 10_000) == ""
 }
 
-test "by the model, the plan fits and no one change to it does better" (seed: u64, budget: u8) {
-  sample = generate(seed)
+test "by the model, the plan fits and no one change to it does better" (
+  seed: u64,
+  budget: u8,
+  is_real: Bool,
+) {
+  sample = generate(seed).real_if(is_real, seed)
   trace = sample.trace()
   proposal = proposal_for(trace, sample.line_size, budget, 8)
   max_size = model.lay_out(sample, Map()).size + budget

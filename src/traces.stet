@@ -280,8 +280,8 @@ pub fn Problem.message(self) -> Text {
     :too_aligned => "the blocks' alignments add up to more than 3 * 2^60 bytes"
     :too_many_bytes => "accesses of over 16,777,216 bytes add up to more than 2,147,483,648 bytes, so shorten them or leave them out"
     :bad_address => "expected a name that's an address: 0x and 1 to 16 hexadecimal digits"
-    :misaligned =>
-      "the address isn't a multiple of the alignment, which is 16 by default, so give the real one"
+    :misaligned => "the address isn't a multiple of the alignment, which is 16 by default, so "
+      + "give the real one"
     :past_limit => "the address plus the size is over 2^57"
     :overlaps(other) => "the block shares a byte with the live block {other}"
   }
