@@ -41,9 +41,9 @@ With `--real-addresses`:
 - Names have to be UTF-8, and control characters in them are printed as U+FFFD.
 - A trace is refused if its blocks' sizes and alignments add up to more than 2^62 bytes, or
   their alignments alone to more than 3 * 2^60.
-- With `--real-addresses`, an alloc is refused if its name isn't `0x` and 1 to 16 hexadecimal digits,
-  if that address isn't a multiple of its alignment, if the block ends past 2^57, or if it shares a
-  byte with a live block. If several of those apply, the first is reported.
+- With `--real-addresses`, an alloc is refused if its name isn't `0x` and 1 to 16 hexadecimal
+  digits, if that address isn't a multiple of its alignment, if the block ends past 2^57, or if it
+  shares a byte with a live block. If several of those apply, the first is reported.
 - Two spellings of one address are two names, and their blocks can't be live together.
 - The moved blocks are laid out in a new heap, as if the trace had no others, and are aligned from
   its start. The heap's size is that heap's, plus every line that an unmoved block ever covers.

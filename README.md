@@ -1,8 +1,9 @@
 # falseshare
 
 Finds separate allocations whose threads fight over one cache line, and spends a budget of extra
-bytes on the separations that help most. It lays a trace out in a simulated heap, counts the changes
-of line ownership, and measures each padding or pool that it tries by replaying what that moves.
+bytes on the separations that help most. It lays a trace out in a simulated heap, or at the
+addresses that it recorded, counts the changes of line ownership, and measures each padding or pool
+that it tries by replaying what that moves.
 
     stet build
     tmp/main --budget 256 examples/workers.trace
@@ -53,6 +54,7 @@ the recommendation above it, whose benefit and cost are for all of its rows toge
 | `--budget BYTES` | 4096 | How much the recommendations may add to the heap |
 | `--line-size BYTES` | 64 | A power of two, up to 4096 |
 | `--labels N` | 8 | How many of the worst labels to try. The plans grow with its square |
+| `--real-addresses` | off | Puts each block at [the address in its name](#real-addresses) |
 
 With no file, or `-`, it reads standard input. It exits with 1 for a mistake in the trace, 2 for a
 bad option or an unreadable file, and 3 if the report couldn't be written.
@@ -78,7 +80,8 @@ mistakes, the earliest is reported.
 
 ## The model
 **The heap** puts each block at the next aligned address, or in the latest freed slot of the same
-size and alignment. A real allocator may choose other neighbors. A label can get one remedy:
+size and alignment. A real allocator may choose other neighbors, so use `--real-addresses` if you
+can. A label can get one remedy:
 - *Pad to whole lines* aligns each of its blocks to a line, and rounds the size up to whole lines.
 - *Its own pool* moves its blocks to a pool of whole lines, after the rest of the heap.
 - *A pool per thread* makes such a pool for each thread that allocates them.
@@ -92,6 +95,63 @@ cause is the first of these that fits any access from then until the line's next
 2. *Different bytes of one block:* it would be a change even if the block had the line to itself.
 3. *Placement:* the rest. Only these are blamed, on the block that took the line and the one that
    lost it.
+
+## Real addresses
+Use `--real-addresses` when your trace names each block by its pointer, and was recorded with the
+allocator that you'll ship. One that gives each thread an arena has quite other neighbors than the
+simulated heap. Without the option, this trace is told to separate `job_count`, whose blocks are
+really 64 MB apart, and the fight over `stop_flag` is missed.
+
+    tmp/main --real-addresses examples/arenas.trace
+
+```text
+Trace: 16 accesses, 7 blocks, 6 labels, 3 threads
+Heap: 512 bytes at real addresses, in 64-byte lines
+
+Ownership changes
+  7  placement: separate blocks on one line
+  0  different bytes of one block
+  0  the same bytes
+  7  in all
+
+Labels blamed for placement
+  changes  label
+        7  queue_lock
+        7  stop_flag
+
+Blocks that fight over a line
+  changes  line            block                          thread  block                         thread
+        7  0x55d0c8a01280  0x55d0c8a012a0@5 (queue_lock)  w1      0x55d0c8a012b0@9 (stop_flag)  w2
+
+Recommendations, in order, within 4,096 extra bytes
+      changes saved  extra bytes  label       remedy
+  1.              7           64  queue_lock  pad to whole lines
+                  7           64  in all
+
+Ownership changes that remain
+  0  placement: separate blocks on one line
+  0  different bytes of one block
+  0  the same bytes
+  0  in all
+```
+
+**The trace.** An alloc's BLOCK is `0x` and 1 to 16 hexadecimal digits, in either case, and later
+lines spell it the same way. It's a mistake if the name isn't that, if the address isn't a multiple
+of the alignment, if the address plus the size is over 2^57, or if the block shares a byte with a
+live one. A block of no bytes takes one. The alignment is still 16 by default, so give the real one
+where it's less. Once they're freed, bytes may go to blocks of any size, beginning anywhere.
+
+**The causes** are as above. Blocks that begin at the same address count as one block, and a reused
+byte is the same byte, whichever blocks it was in. Two blocks that fight over several lines, as they
+can when one has the other's bytes, get a row for each.
+
+**A remedy** takes its label's blocks from their addresses. Every other block stays where it was,
+and nothing fills the gaps. The moved blocks are laid out as above, as if the trace had no others,
+in a new heap that shares no line with a real address.
+
+**The heap's size** is that of the new heap, with its alignment gaps, plus every line that an
+unmoved block covers at any time. So the space between arenas counts for nothing, a line is only
+given back when every block that ever covered it has moved, and a cost can be negative.
 
 ## Speed
 `python3 bench/server_trace.py` prints a threaded server's trace of ten million accesses, in 340 MB.
@@ -126,15 +186,26 @@ of a part is only replayed once. These traces get less from that, with the same 
 
 Time and memory also grow with the lines that are touched, however short the trace is. One write of
 1 GiB takes 2 s and 500 MB. If another thread reads it, and there are labels to try, that becomes
-about a minute and 3.6 GB. With `--line-size 4096`, each line that changes its owner takes 5 to
+about a minute and 3.8 GB. With `--line-size 4096`, each line that changes its owner takes 5 to
 33 KB.
+
+With `--real-addresses`, the server trace takes about twice as long as without, and 330 MB, with 8
+labels or 16. So does the one with an arena for each thread, from `server_trace.py --arenas`.
+slow/real_addresses.sh checks that neither takes over three times as long. The distance between
+arenas costs nothing, but these do:
+- The middles of private and read-only blocks are always replayed, and each stopping point gets a
+  full replay.
+- Each line remembers every address from which a block has used it. Filling 20,000 buffers of 64 KB,
+  from random addresses in one megabyte, took twice as long as without the option, and 400 MB.
+- A million blocks, all live and used at random, took three times as long as without it.
 
 A pipe is read in pieces of 256 KB, so a mistake may only be reported once more of it has come.
 
 ## What's proved
 These are about the trace as it was read, and each stage's answer, in a run that finishes. That
-src/main.stet gives every stage your budget and line size, and passes their answers to the report,
-is only tested. src/replay.stet defines a full replay, and src/judging.stet the causes.
+src/main.stet gives every stage your options, and passes their answers to the report, is only
+tested. src/replay.stet defines a full replay, and src/judging.stet the causes. All of it holds
+with `--real-addresses` too, unless it says otherwise.
 
 **The recommendations**
 - Each one's benefit and cost are what a layout and a full replay give, on top of those before it.
@@ -150,20 +221,31 @@ is only tested. src/replay.stet defines a full replay, and src/judging.stet the 
   fights. Which blocks and threads a fight names is only tested.
 
 **The heap and the replay**
-- With any fixes, every block is aligned and inside the heap, and no two live blocks overlap. Nor do
-  two that need different numbers of lines, at any time. Which address a block gets is only tested,
-  and so are the heap's exact size, and that a remedy pads or pools as it says.
+- With any fixes, every block is aligned and inside the heap, and no two live blocks overlap.
+  Without real addresses, nor do two that need different numbers of lines, at any time. Which
+  address a block gets in the simulated heap is only tested, and so are that heap's exact size, and
+  that a remedy pads or pools as it says.
 - Every form of the ownership rule follows the model: the plain one, the table, the vector one and
   the search's. Closing a huge heap's untouched gaps for a replay doesn't change its count.
 - Dropping the accesses that can't matter leaves a full replay's count the same, with any fixes. The
   causes are counted after that, and that they stay the same too is only tested.
 - A trace that's accepted frees only live blocks, and has every access inside its block.
 
+**With real addresses**
+- In a trace that's accepted, each block's address is aligned, it ends by 2^57, and it shares no
+  byte with a block that's live at the same time. That this address is the one in its name is only
+  tested.
+- With any fixes, a block whose label has none is at that address, and never shares a line with a
+  moved block. The moved ones are aligned from the new heap's start.
+- The heap's size is the new heap's, plus just the lines that an unmoved block ever covers.
+- The gaps between arenas are closed for speed, which changes neither a full replay's count nor that
+  of any cause. The line that a fight shows is only tested.
+
 ## What's checked at run time
 The search lays the heap out in parts, in a way that isn't proved. So each stopping point's parts
 are checked against a plain layout, and it gets a full replay unless they match. That check is
-proved. A fault in the search could mean poorer advice, a slower run or a panic, but not a wrong
-benefit or cost.
+proved. With real addresses, each one always gets a plain layout and a full replay. A fault in the
+search could mean poorer advice, a slower run or a panic, but not a wrong benefit or cost.
 
 ## What's only tested
 - On generated traces, the whole command prints the counts, benefits and costs that a slow model
@@ -179,4 +261,9 @@ benefit or cost.
 - Reading a trace in pieces gives what reading it line by line does, or refuses the same line.
 - Each kind of mistake in a trace is refused, with its line's number. That includes the limit on
   large accesses, on generated traces, from a file and from a pipe.
-- A run finishes without a panic. test/large.sh runs ten million accesses, and a million blocks.
+- With real addresses, the whole report, the addresses and the fights agree with the slow model, and
+  the search's outcomes with a plain layout and a full replay. Each new mistake is refused at its
+  line, an overlap names a block that it meets, and traces without one are accepted. The 95% above
+  is only tested without the option.
+- A run finishes without a panic. test/large.sh runs ten million accesses, a million blocks, and
+  100,000 real arenas.

@@ -60,12 +60,14 @@ test "the trace can be a file or standard input" with scenarios {
 }
 
 const workers_trace: [u8] = embed "../examples/workers.trace"
+const arenas_trace: [u8] = embed "../examples/arenas.trace"
 const readme: [u8] = embed "../README.md"
 
-test "the README shows what its example prints" with scenarios {
+test "the README shows what its examples print" with scenarios {
   with_tool(() => {
     write_file("workers.trace", workers_trace)
-    result = run_command("--budget 256 workers.trace")
+    write_file("arenas.trace", arenas_trace)
+    result = run_command(each("--budget 256 workers.trace", "--real-addresses arenas.trace"))
     expect result.exit_code == 0 and readme.contains("```text\n{result.stdout}```")
   })
 }
@@ -523,11 +525,13 @@ test "so it does on traces that lose quiet accesses and get several fixes" with 
 // Padding every label would leave no changes, and the default budget has room for that.
 test "no false sharing is left that the budget could end, unless it says to try more labels" (
   seed: u64,
+  is_real: Bool,
 ) with scenarios {
-  sample = generate_turns(seed, 10)
+  sample = generate_turns(seed, 10).real_if(is_real, seed)
   labels = [2, 5, 10, 10][Int(seed % 4)]
   with_tool(() => {
     options = "--line-size {sample.line_size} --labels {labels}"
+      + if is_real { " --real-addresses" } else { "" }
     output = run_command(options, input: sample.text()).stdout
     remedies = expect_true_advice(sample, 4096, output)
     expect model.count_changes(sample, remedies) == 0
@@ -551,10 +555,8 @@ test "padding gives back the line that it empties, and a fight's line is its rea
     alloc main 0x7f3a00001A30 counter 8
 
     """
-  input = blocks
-    + "write w1 0x7f3a00001A10 0 8\nwrite w2 0x7f3a00001A30 0 8\nwrite w1 0x55d0c8a01000 0 8\n".repeat(
-      3
-    )
+  turn = "write w1 0x7f3a00001A10 0 8\nwrite w2 0x7f3a00001A30 0 8\nwrite w1 0x55d0c8a01000 0 8\n"
+  input = blocks + turn.repeat(3)
   stdout = """
     Trace: 9 accesses, 3 blocks, 2 labels, 3 threads
     Heap: 320 bytes at real addresses, in 64-byte lines
