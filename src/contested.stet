@@ -168,7 +168,6 @@ inline fn move(touch: Touch, from_line: Int, to_line: Int, grid: Grid) -> Touch 
 
   (from, to) = (from_line * grid.line_size(), to_line * grid.line_size())
   prove from == grid.start_of(from_line) and to == grid.start_of(to_line)
-  proof grids.parts_stay_aligned(grid, touch.block_start, from_line, to_line)
   Touch {
     ..touch,
     start: to + max(touch.start - from, 0),

@@ -29,6 +29,8 @@ pub fn spans_of(trace: Trace, line_size: LineSize, is_chosen: [Bool]) -> List<Sp
   var spans = List<Span>()
   for block, address in trace.addresses {
     invariant every span in spans { 0 <= span.first < span.end <= address_limit / line_size }
+
+    // The spans have just the lines of the chosen blocks so far.
     invariant every line: Int {
       have_line(spans, line) == is_covered(trace, is_chosen, block, line, line_size)
     }

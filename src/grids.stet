@@ -61,9 +61,6 @@ pub proof fn parts_stay_aligned(grid: Grid, block_start: Int, from: Int, to: Int
   require from >= 0 and to >= 0 and is_multiple(block_start, step)
 
   claim is_multiple(to * grid.line_size() + (block_start - from * grid.line_size()), step)
-
-  lines_start_parts(grid, from)
-  lines_start_parts(grid, to)
 }
 
 pub spec fn Grid.steps(self, touches: [Touch], line: Int) -> [Step] {

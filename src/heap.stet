@@ -303,7 +303,7 @@ fn find_offsets(trace: Trace, class_of_request: [Int], edit slots: Allocator) ->
 
 // Returns where each pool starts, and the size of the heap. The first is the shared pool.
 fn join_pools(pools: [Pool], line_size: LineSize) -> (List<Int>, Int) {
-  claim are_joined(pools, result.0, result.1)
+  claim are_joined(pools, result.0, result.1) and result.1 >= 0
 
   var heap = copy pools[0], starts: List<Int> = [0]
   for at in 1..pools.size {

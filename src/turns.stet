@@ -465,7 +465,6 @@ simd fn follow_many_threads(
       part = max(touch.block_start, start) >> grid.part_shift
       admit(edit lines[line], edit parts[part], edit shelf, line, touch.block_start - start)
       spec admitted = large_view(lines, parts, shelf, bytes, tally, grid)
-      prove start == grid.start_of(line)
       prove view.admits(admitted, line, part, touch.block_start - start)
       follow_large(edit lines, edit parts, shelf, edit bytes, edit tally, grid, touch, line)
       proof one_more_line(

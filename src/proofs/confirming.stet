@@ -196,7 +196,6 @@ proof fn lines_begin_at_units(
   (line_size, address, alignment) =
     (layout.line_size, layout.addresses[block], heap.request_at(trace, block).alignment)
   prove unit == min(alignment, line_size)
-  heap.smaller_alignment_divides(line * line_size, unit, line_size)
   heap.smaller_alignment_divides(skipped, unit, line_size)
   heap.sound_layouts_are_aligned(layout, trace)
   prove is_multiple(address, unit)

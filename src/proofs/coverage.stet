@@ -79,7 +79,5 @@ proof fn one_more_span(spans: [Span], at: Int, count: Int, end: Int, limit: Int)
     limit,
   )
 
-  prove spans[..at + 1] == spans[..at] + [span]
-  prove every line in span.first..end { have_line(spans[..at], line) }
   new_lines_add_up(spans[..at], spans[..at + 1], max(span.first, end), span.end, limit)
 }

@@ -17,11 +17,6 @@ proof fn touches_suit_the_grid(
     if region.holds(touch, layout) { grid.suits(touch) }
   } by {
     address = layout.addresses[touch.block]
-    heap.smaller_alignment_divides(
-      address,
-      1 << grid.part_shift,
-      min(heap.request_at(trace, touch.block).alignment, layout.line_size),
-    )
     grids.parts_stay_aligned(grid, address, first, 0)
   }
 }

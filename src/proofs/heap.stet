@@ -145,7 +145,6 @@ proof fn slots_make_a_sound_layout(
     class = slots.classes[slot.class]
     if class.pool >= shared_pool_of(trace) {
       start = starts[class.pool - shared_pool_of(trace)]
-      smaller_alignment_divides(start, class.alignment, slots.pools[class.pool].alignment)
       multiples_add_up(start, slot.offset, class.alignment)
       smaller_alignment_divides(
         start + slot.offset,
@@ -159,8 +158,6 @@ proof fn slots_make_a_sound_layout(
 proof fn the_new_heap_has_its_own_lines(real: Int, new: Int, line_size: LineSize) {
   require real < address_limit <= new
   claim real.floor_div(line_size) < new.floor_div(line_size)
-
-  prove address_limit % line_size == 0
 }
 
 pub proof fn sound_layouts_are_aligned(layout: Layout, trace: Trace) {
@@ -174,6 +171,5 @@ pub proof fn sound_layouts_are_aligned(layout: Layout, trace: Trace) {
     unit = min(alignment, layout.line_size)
     smaller_alignment_divides(offset, unit, alignment)
     smaller_alignment_divides(address - offset, unit, 4096)
-    multiples_add_up(offset, address - offset, unit)
   }
 }

@@ -216,8 +216,6 @@ proof fn whole_lines_keep_alignment(
 ) {
   require is_multiple(address, unit) and unit <= line_size
   claim is_multiple(address - skip * line_size, unit)
-
-  heap.smaller_alignment_divides(skip * line_size, unit, line_size)
 }
 
 spec fn Move.covers(self, given: [Access]) -> Bool {
@@ -240,12 +238,6 @@ proof fn steps_are_within_reach(access: Access, layout: Layout, reach: Int, line
   require 0 <= access.offset < access.offset + access.size <= reach
   claim first_line(access.block, layout) <= line <= last_line(access.block, reach, layout)
     or steps_by(access, layout, line * layout.line_size).is_empty()
-
-  address = layout.addresses.get(access.block) else 0
-  prove (line < address.floor_div(layout.line_size))
-    == (line * layout.line_size + layout.line_size <= address)
-  prove (line > (address + reach - 1).floor_div(layout.line_size))
-    == (line * layout.line_size >= address + reach)
 }
 
 proof fn a_moved_access_keeps_its_step(
@@ -269,10 +261,6 @@ proof fn a_moved_access_keeps_its_step(
   }
 
   steps_are_within_reach(access, move.layout, move.reach(access.block), line)
-  steps_are_within_reach(access, move.layout, move.reach(access.block), own + skip)
-  prove (own + skip) * moved.line_size == own * moved.line_size + skip * moved.line_size
-  prove steps_by(access, moved, own * moved.line_size)
-    == steps_by(access, move.layout, (own + skip) * moved.line_size)
 }
 
 spec fn Move.was_used(self, line: Int) -> Bool {
@@ -322,19 +310,6 @@ proof fn last_used_lines_match(move: Move, line: Int, own: Int) {
   require move.keeps_lines_apart() and move.splits_at(line + 1, own + 1)
   require move.was_used(line) and move.is_used(own)
   claim move.takes(line, own) and move.splits_at(line, own)
-
-  prove every a in 0..move.reaches.size {
-    every b in 0..move.reaches.size {
-      if move.reaches_line(a, line) and move.reaches_line(b, own + move.skip(b)) {
-        own == line - move.skip(a) and own == line - move.skip(b)
-      }
-    }
-  } by {
-    prove move.keeps_apart(a, b)
-    prove line - move.skip(a) <= own and own + move.skip(b) <= line
-  }
-
-  prove move.takes(line, own)
 }
 
 // Takes the last line from either heap if it's idle, or else from both.
@@ -378,12 +353,6 @@ proof fn moving_changes_no_cause(trace: Trace, move: Move, moved: Layout, cause:
 
   prove every block, reach in move.reaches {
     if reach > 0 { move.first(block) >= 0 and move.last(block) < end }
-  } by {
-    lines_are_in_order(
-      move.layout.addresses[block] + reach - 1,
-      move.layout.end - 1,
-      moved.line_size,
-    )
   }
 
   earlier_lines_keep_their_causes(trace, move, moved, cause, end, moved.line_count())

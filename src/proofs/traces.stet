@@ -34,9 +34,6 @@ proof fn coexisting_after(events: [HeapEvent], last: HeapEvent, a: Int, b: Int) 
     and (coexist(events, a, b)
       or (last is :allocate(added)
         and ((a == added and is_live(events, b)) or (b == added and is_live(events, a)))))
-
-  prove events[..events.size] == events
-  prove every time in 0..events.size + 1 { (events + [last])[..time] == events[..time] }
 }
 
 proof fn coexisting_blocks_are_counted(events: [HeapEvent], a: Int, b: Int) {
@@ -49,8 +46,6 @@ proof fn coexisting_blocks_are_counted(events: [HeapEvent], a: Int, b: Int) {
     every block: Int {
       if is_live(events[..time], block) { block < allocation_count(events) }
     }
-  } by {
-    live_blocks_are_counted(events, time, events.size)
   }
 }
 
@@ -87,7 +82,6 @@ proof fn allocating_is_sound(
   claim are_sound(addresses, events, blocks, requests)
   claim has_the_live(after, addresses, events, blocks, requests)
 
-  unfold are_sound(trace.addresses, trace.heap_events, trace.blocks, trace.requests)
   prove every old_id in 0..id {
     room_of(old_id, blocks, requests) == room_of(old_id, trace.blocks, trace.requests)
       and addresses[old_id] == trace.addresses[old_id]
@@ -129,14 +123,6 @@ proof fn freeing_is_sound(trace: Trace, before: Occupancy, after: Occupancy, id:
   claim are_sound(trace.addresses, events, trace.blocks, trace.requests)
   claim has_the_live(after, trace.addresses, events, trace.blocks, trace.requests)
 
-  unfold are_sound(trace.addresses, trace.heap_events, trace.blocks, trace.requests)
-  start = trace.addresses[id]
-  prove before.has(Occupant {
-    block: id,
-    start,
-    end: start + room_of(id, trace.blocks, trace.requests),
-  })
-
   prove every a in 0..trace.blocks.size {
     every b in 0..trace.blocks.size {
       if coexist(events, a, b) { coexist(trace.heap_events, a, b) }
@@ -151,6 +137,4 @@ pub proof fn addresses_are_in_range(trace: Trace) {
   claim trace.addresses.size == trace.blocks.size and every block, address in trace.addresses {
     0 <= address <= address_limit - room_of(block, trace.blocks, trace.requests)
   }
-
-  unfold are_sound(trace.addresses, trace.heap_events, trace.blocks, trace.requests)
 }

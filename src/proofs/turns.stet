@@ -279,8 +279,6 @@ proof fn admitting_adds_no_step(
   } by {
     parts_start_apart(grid, other, part)
   }
-
-  prove next.shelf_follows(steps)
 }
 
 spec fn Piece.step(self, entrants: [Int], grid: Grid) -> Step {
@@ -375,7 +373,6 @@ proof fn a_piece_adds_its_step(view: View, next: View, piece: Piece, steps: [Lis
     parts_start_apart(grid, part, piece.part)
   }
 
-  prove next.shelf_follows(later)
   prove every byte, held in next.bytes {
     line = grid.line_of(byte)
     if 0 <= line < steps.size {
