@@ -1,11 +1,12 @@
 # Notes
 
 ## Open questions about the spec
-With `--real-addresses`:
-- Once bytes are reused, two blocks can fight over more than one line. The ticket gives a fight one
-  line, so I list such a pair once for each line, with that line's changes. Should it be one row?
-- I take "in either case" to be about the digits, so a name that begins with `0X` is refused.
-- A block of no bytes takes one, so I refuse one at 2^57, though its address plus 0 isn't over that.
+With `--min-saving`, leaving one recommendation out can change what the later ones save and cost.
+- I judge each by what it saves on top of those that are shown above it. So one that saved enough
+  without the option can be left out, and one that saved too little can be shown. Should that second
+  kind stay out?
+- One that saves enough may only have fitted because a small one gave bytes back. The budget comes
+  first, so I leave out both. Should the small one stay, as a `with` row?
 
 ## Rules that must always hold
 1. A conflict over the same bytes is counted separately, and is never blamed on placement.
@@ -19,6 +20,9 @@ With `--real-addresses`:
 8. The changes that I'm told remain are those of the recommended fixes.
 9. With `--real-addresses`, a block whose label has no remedy is at its recorded address in every
    layout that's measured, and never shares a line with a moved block.
+10. No recommendation that I'm shown saves fewer changes than my minimum.
+11. Without `--min-saving`, or with a minimum of 1, no recommendation is left out, and no time is
+    spent on that.
 
 ## Other rules
 - A block of no bytes still takes one. An access of no bytes is checked, and then isn't counted.
@@ -35,6 +39,12 @@ With `--real-addresses`:
   the server trace's run. README.md has the figures, and the cases that take longer.
 - A benefit is the fall in all ownership changes, whatever their causes.
 - Between plans that leave the same changes, the one with fewer fixes wins, and then the smaller.
+- A recommendation that saves less than `--min-saving` is left out, wherever it comes, and its labels
+  get no remedy. Exactly the minimum is enough, and one with `with` rows is judged as a whole. The
+  others keep their order, and the bytes that are spared aren't spent on other fixes.
+- `with` is only for fixes that don't help, or don't fit, without the rest. Small savings are never
+  bundled to reach the minimum, so a recommendation is split if its first rows come to help alone.
+- The minimum changes neither the findings, the labels that are tried nor the "Not tried" line.
 - A cost can be negative, if moving blocks closes gaps, lets slots be reused or gives lines back.
 - The report lists the ten worst labels and fights. Ties go to what came first in the trace, and
   then to the lower line. A fight's threads are those of its first change.
@@ -44,6 +54,9 @@ With `--real-addresses`:
 - With `--real-addresses`, an alloc is refused if its name isn't `0x` and 1 to 16 hexadecimal
   digits, if that address isn't a multiple of its alignment, if the block ends past 2^57, or if it
   shares a byte with a live block. If several of those apply, the first is reported.
+- An address's digits can be in either case, but a name that begins with `0X` is refused. A block of
+  no bytes takes one, so it's refused at 2^57.
+- Two blocks get a row for each line that they fight over, with that line's changes.
 - Two spellings of one address are two names, and their blocks can't be live together.
 - The moved blocks are laid out in a new heap, as if the trace had no others, and are aligned from
   its start. The heap's size is that heap's, plus every line that an unmoved block ever covers.
