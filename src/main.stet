@@ -1,4 +1,5 @@
-// falseshare [--budget BYTES] [--line-size BYTES] [--labels N] [--real-addresses] [TRACE]
+// falseshare [--budget BYTES] [--line-size BYTES] [--labels N] [--min-saving CHANGES]
+//   [--real-addresses] [TRACE]
 //
 // Reads a trace of allocations and accesses, and reports on its false sharing.
 import cli
@@ -12,6 +13,7 @@ import ./loading
 import ./measuring { Meter }
 import ./report
 import ./search { LabelLimit, Proposal }
+import ./sifting { MinSaving, sift }
 import ./traces { BadLine, Trace }
 
 // For a shorter trace, starting the other cores takes longer than they save.
@@ -19,27 +21,26 @@ const min_accesses_to_share = 1000
 
 // Finds allocations whose threads fight over a cache line, and recommends which to separate.
 data Options {
-  file: cli.FileOrDash?,     // the trace, which is standard input if it's left out
-  budget: Budget = 4096,     // how much the recommendations may add to the heap
-  line_size: LineSize = 64,  // the size of a cache line
-  labels: LabelLimit = 8,    // how many of the worst labels to try
-  real_addresses: Bool,      // take each block's name as its address
+  file: cli.FileOrDash?,      // the trace, which is standard input if it's left out
+  budget: Budget = 4096,      // how much the recommendations may add to the heap
+  line_size: LineSize = 64,   // the size of a cache line
+  labels: LabelLimit = 8,     // how many of the worst labels to try
+  min_saving: MinSaving = 1,  // the fewest changes that a recommendation has to save
+  real_addresses: Bool,       // take each block's name as its address
 }
 
 Options is cli.Cli {
   file as "TRACE",
   budget as "--budget BYTES",
   line_size as "--line-size BYTES",
-  labels as "--labels N"
+  labels as "--labels N",
+  min_saving as "--min-saving CHANGES"
 }
 
 fn analyze(trace: Trace, options: Options, core_count: Int) -> Text {
   // The changes that are said to remain are those of the recommended fixes.
-  claim before report.recommendations(_, _, proposed, rows, remaining) {
-    remaining.is_of(
-      trace,
-      lay_out(trace, options.line_size, proposed.fixes[..advice.fix_count(rows)]),
-    )
+  claim before report.recommendations(_, _, _, _, shown, rows, remaining) {
+    remaining.is_of(trace, lay_out(trace, options.line_size, shown[..advice.fix_count(rows)]))
   }
 
   (line_size, budget) = (options.line_size, options.budget)
@@ -49,21 +50,33 @@ fn analyze(trace: Trace, options: Options, core_count: Int) -> Text {
 
   var meter = Meter.new(trace, line_size)
   proposal = search.propose(edit meter, budget, options.labels, before, heap_size, core_count)
-  findings + advise(edit meter, budget, proposal, core_count)
+  findings + advise(edit meter, budget, options.min_saving, proposal, core_count)
 }
 
-// Words the advice for any proposal, even one with fixes that don't fit or don't help.
-fn advise(edit meter: Meter, budget: Budget, proposal: Proposal, core_count: Int) -> Text {
+// Words the advice for any proposal, even one with fixes that don't fit or don't help enough.
+fn advise(
+  edit meter: Meter,
+  budget: Budget,
+  min_saving: MinSaving,
+  proposal: Proposal,
+  core_count: Int,
+) -> Text {
   (trace, line_size) = (meter.trace, meter.line_size)
-  steps = advice.recommend(edit meter, budget, proposal.fixes)
-  recommended = proposal.fixes[..advice.fix_count(steps)]
-  after = if recommended.size == proposal.fixes.size {
+  var fixes = copy proposal.fixes
+  var steps = advice.recommend(edit meter, budget, fixes)
+  while steps.find_where(step => step.changes_saved < min_saving) is some(small) {
+    fixes = sift(edit meter, budget, min_saving, fixes, steps, small)
+    steps = advice.recommend(edit meter, budget, fixes)
+  }
+
+  recommended = fixes[..advice.fix_count(steps)]
+  after = if recommended == proposal.fixes {
     copy proposal.diagnosis
   } else {
     diagnose(trace, lay_out(trace, line_size, recommended), core_count)
   }
 
-  report.recommendations(trace, budget, proposal, steps, after)
+  report.recommendations(trace, budget, min_saving, proposal, fixes, steps, after)
 }
 
 fn report_error(exit_code: u8, message: Str) -> u8 {

@@ -332,7 +332,13 @@ test "a reader that goes away ends the tool with 141" with scenarios {
   })
 }
 
-fn advice_for(trace: Trace, line_size: LineSize, budget: Budget, fixes: [Fix]) -> Text {
+fn advice_for(
+  trace: Trace,
+  line_size: LineSize,
+  budget: Budget,
+  fixes: [Fix],
+  min_saving: MinSaving = 1,
+) -> Text {
   proposal = Proposal {
     fixes,
     tried: List.filled_by(trace.labels.size, label => u32(label)),
@@ -341,7 +347,7 @@ fn advice_for(trace: Trace, line_size: LineSize, budget: Budget, fixes: [Fix]) -
   }
 
   var meter = Meter.new(trace, line_size)
-  advise(edit meter, budget, proposal, 1)
+  advise(edit meter, budget, min_saving, proposal, 1)
 }
 
 test "the changes that remain are for the fix that fits, even if two are proposed" with scenarios {
@@ -784,5 +790,224 @@ test "the model bears out the report at real addresses" (seed: u64, lines: u8, l
   sample = generate_real(seed)
   with_tool(() => {
     _ = expect_true_report(sample, sample.line_size * (lines % 16), 8 - labels % 8)
+  })
+}
+
+test "a recommendation that saves just the minimum is shown, and a smaller one isn't"
+    with scenarios {
+  blocks = """
+    alloc main 0x1000 hits 8
+    alloc main 0x1010 hits 8
+    alloc main 0x2000 seed 8
+    alloc main 0x2010 seed 8
+    alloc main 0x3000 entry 8
+    alloc main 0x3010 entry 8
+
+    """
+  input = blocks
+    + "write w1 0x1000 0 8\nwrite w2 0x1010 0 8\n".repeat(5)
+    + "write w1 0x2000 0 8\nwrite w2 0x2010 0 8\n".repeat(3)
+    + "write w1 0x3000 0 8\nwrite w2 0x3010 0 8\nwrite w1 0x3000 0 8\n"
+  findings = """
+    Trace: 19 accesses, 6 blocks, 3 labels, 3 threads
+    Heap: 192 bytes at real addresses, in 64-byte lines
+
+    Ownership changes
+      16  placement: separate blocks on one line
+       0  different bytes of one block
+       0  the same bytes
+      16  in all
+
+    Labels blamed for placement
+      changes  label
+            9  hits
+            5  seed
+            2  entry
+
+    Blocks that fight over a line
+      changes  line    block             thread  block             thread
+            9  0x1000  0x1000@1 (hits)   w1      0x1010@2 (hits)   w2
+            5  0x2000  0x2000@3 (seed)   w1      0x2010@4 (seed)   w2
+            2  0x3000  0x3000@5 (entry)  w1      0x3010@6 (entry)  w2
+
+    """
+  two_of_three = """
+
+    Recommendations, in order, within 4,096 extra bytes, each saving at least 5 changes
+          changes saved  extra bytes  label   remedy
+      1.              9           64  hits    pad to whole lines
+      2.              5           64  seed    pad to whole lines
+                     14          128  in all
+
+    Ownership changes that remain
+      2  placement: separate blocks on one line
+      0  different bytes of one block
+      0  the same bytes
+      2  in all
+
+    """
+  (minimum, rest) = each(
+    (5, two_of_three),
+    (10, "\nNo recommendations: none within 4,096 extra bytes saves at least 10 changes.\n"),
+  )
+
+  expect_at_real_addresses("--min-saving {minimum}", input, CommandResult {
+    stdout: findings + rest,
+  })
+}
+
+test "the report only names a minimum that's over 1" with scenarios {
+  input = "alloc main a1 hits 8 64\nalloc main a2 hits 8\n"
+    + "alloc main b1 entry 8 64\nalloc main b2 entry 8\n"
+    + "write w1 a1 0 8\nwrite w2 a2 0 8\n".repeat(4)
+    + "write w1 a1 0 8\nwrite w1 b1 0 8\nwrite w2 b2 0 8\nwrite w1 b1 0 8\n"
+  findings = """
+    Trace: 12 accesses, 4 blocks, 2 labels, 3 threads
+    Heap: 88 bytes, in 64-byte lines
+
+    Ownership changes
+      10  placement: separate blocks on one line
+       0  different bytes of one block
+       0  the same bytes
+      10  in all
+
+    Labels blamed for placement
+      changes  label
+            8  hits
+            2  entry
+
+    Blocks that fight over a line
+      changes  line  block         thread  block         thread
+            8  0x0   a1@1 (hits)   w1      a2@2 (hits)   w2
+            2  0x40  b1@3 (entry)  w1      b2@4 (entry)  w2
+
+    """
+  first = """
+
+    Recommendations, in order, within 1,000 extra bytes, each saving at least 3 changes
+          changes saved  extra bytes  label   remedy
+      1.              8           64  hits    pad to whole lines
+                      8           64  in all
+
+    Ownership changes that remain
+      2  placement: separate blocks on one line
+      0  different bytes of one block
+      0  the same bytes
+      2  in all
+
+    """
+  both = """
+
+    Recommendations, in order, within 4,096 extra bytes
+          changes saved  extra bytes  label   remedy
+      1.              8           64  hits    pad to whole lines
+      2.              2          104  entry   pad to whole lines
+                     10          168  in all
+
+    Ownership changes that remain
+      0  placement: separate blocks on one line
+      0  different bytes of one block
+      0  the same bytes
+      0  in all
+
+    """
+  (options, rest) = each(
+    ("--budget 1000 --min-saving 3", first),
+    ("--min-saving 1", both),
+    ("", both),
+    (
+      "--budget 256 --min-saving 1000",
+      "\nNo recommendations: none within 256 extra bytes saves at least 1,000 changes.\n",
+    ),
+  )
+
+  with_tool(() => {
+    expect run_command(options, input: input) == CommandResult { stdout: findings + rest }
+  })
+}
+
+test "a recommendation is judged by what all of its rows save together" with scenarios {
+  blocks = """
+    alloc main 0x1000 head 8
+    alloc main 0x1010 count 8
+    alloc main 0x1020 tail 8
+    alloc main 0x1030 flag 8
+    alloc main 0x3000 entry 8
+    alloc main 0x3010 entry 8
+
+    """
+  first_turn = "write w1 0x1000 0 8\nwrite w1 0x1010 0 8\n"
+  input = blocks
+    + (first_turn + "write w2 0x1020 0 8\nwrite w2 0x1030 0 8\n").repeat(3)
+    + first_turn
+    + "write w1 0x3000 0 8\nwrite w2 0x3010 0 8\nwrite w1 0x3000 0 8\n"
+  stdout = """
+    Trace: 17 accesses, 6 blocks, 5 labels, 3 threads
+    Heap: 128 bytes at real addresses, in 64-byte lines
+
+    Ownership changes
+      8  placement: separate blocks on one line
+      0  different bytes of one block
+      0  the same bytes
+      8  in all
+
+    Labels blamed for placement
+      changes  label
+            3  head
+            3  count
+            3  tail
+            3  flag
+            2  entry
+
+    Blocks that fight over a line
+      changes  line    block             thread  block             thread
+            3  0x1000  0x1000@1 (head)   w1      0x1030@4 (flag)   w2
+            3  0x1000  0x1010@2 (count)  w1      0x1020@3 (tail)   w2
+            2  0x3000  0x3000@5 (entry)  w1      0x3010@6 (entry)  w2
+
+    Recommendations, in order, within 4,096 extra bytes, each saving at least 6 changes
+          changes saved  extra bytes  label   remedy
+      1.              6          128  head    pad to whole lines
+                                with  count   pad to whole lines
+                      6          128  in all
+
+    Ownership changes that remain
+      2  placement: separate blocks on one line
+      0  different bytes of one block
+      0  the same bytes
+      2  in all
+
+    """
+  expect_at_real_addresses("--min-saving 6", input, CommandResult { stdout })
+}
+
+test "with a minimum, the report still says when placement causes no changes" with scenarios {
+  input = "alloc main a lock 8\nwrite w1 a 0 8\nwrite w2 a 0 8\nwrite w1 a 0 8\n"
+  stdout = """
+    Trace: 3 accesses, 1 block, 1 label, 3 threads
+    Heap: 8 bytes, in 64-byte lines
+
+    Ownership changes
+      0  placement: separate blocks on one line
+      0  different bytes of one block
+      2  the same bytes
+      2  in all
+
+    No recommendations: placement causes no changes.
+
+    """
+  with_tool(() => {
+    expect run_command("--min-saving 5", input: input) == CommandResult { stdout }
+  })
+}
+
+test "a minimum under 1 is refused as a limit of no labels is" with scenarios {
+  with_tool(() => {
+    value = each(0, -1)
+    result = run_command("counters --min-saving {value}")
+    expect result.exit_code == 2 and result.stdout == "" and result.stderr.contains("at least 1")
+    expect result.stderr
+      == run_command("counters --labels {value}").stderr.replace("--labels", "--min-saving")
+    expect run_command("--help").stdout.contains("--min-saving CHANGES")
   })
 }

@@ -6,6 +6,7 @@ import ./judging { Cause }
 import ./diagnosis { Diagnosis, Fight, Party }
 import ./heap { Fix, Layout, Remedy }
 import ./search { Proposal }
+import ./sifting { MinSaving }
 import ./traces { Trace }
 
 const max_rows = 10
@@ -93,11 +94,14 @@ table describe_remedy(remedy: Remedy) -> Str {
   :thread_pools => "a pool per thread"
 }
 
-// `after` is the diagnosis with all of the recommendations applied.
+// `steps` divide up `fixes`, which are those of the proposal's that weren't sifted out. `after` is
+// the diagnosis with all of the recommendations applied.
 pub fn recommendations(
   trace: Trace,
   budget: Budget,
+  min_saving: MinSaving,
   proposal: Proposal,
+  fixes: [Fix],
   steps: [Recommendation],
   after: Diagnosis,
 ) -> Text {
@@ -113,15 +117,22 @@ pub fn recommendations(
   }
 
   limit = budget.with_noun("extra byte")
+  minimum = "at least {min_saving.with_noun("change")}"
   if steps.is_empty() {
-    return "\nNo recommendations: nothing that was tried helps within {limit}.\n{reminder}"
+    reason = if min_saving == 1 {
+      "nothing that was tried helps within {limit}"
+    } else {
+      "none within {limit} saves {minimum}"
+    }
+
+    return "\nNo recommendations: {reason}.\n{reminder}"
   }
 
   var rows: List<List<Text>> = [["", "changes saved", "extra bytes", "label", "remedy"]]
   for at, step in steps {
     numbers: List<Text> = ["{at + 1}.", step.changes_saved.with_commas(), step.cost.with_commas()]
-    rows.push(numbers + fix_cells(trace, proposal.fixes[step.start]))
-    for fix in proposal.fixes[step.start + 1..step.end] {
+    rows.push(numbers + fix_cells(trace, fixes[step.start]))
+    for fix in fixes[step.start + 1..step.end] {
       blanks: List<Text> = ["", "", "with"]
       rows.push(blanks + fix_cells(trace, fix))
     }
@@ -129,7 +140,8 @@ pub fn recommendations(
 
   saved = steps.sum(step => step.changes_saved)
   rows.push(["", saved.with_commas(), steps.sum(step => step.cost).with_commas(), "in all"])
-  section("Recommendations, in order, within {limit}", rows, [:right, :right, :right])
+  condition = if min_saving == 1 { "" } else { ", each saving {minimum}" }
+  section("Recommendations, in order, within {limit}{condition}", rows, [:right, :right, :right])
     + causes("Ownership changes that remain", after)
     + reminder
 }
