@@ -1011,3 +1011,114 @@ test "a minimum under 1 is refused as a limit of no labels is" with scenarios {
     expect run_command("--help").stdout.contains("--min-saving CHANGES")
   })
 }
+
+// A printed recommendation, with a label and a remedy for each of its rows.
+type Shown { saved: Int, fixes: List<(Int, Remedy)> = [] }
+
+fn shown_in(output: Str) -> List<Shown> {
+  var shown = List<Shown>()
+  rows = rows_under("Recommendations", output.trim_start())
+  for at in 1..rows.size - 1 {
+    row = rows[at]
+    if row[0] != "with" {
+      expect row[0] == "{shown.size + 1}."
+      shown.push(Shown { saved: number_in(row[1]) })
+    }
+
+    shown[shown.size - 1].fixes.push((number_in(row[row.size - 2]), remedy_in(row[row.size - 1])))
+  }
+
+  shown
+}
+
+// Returns what the model says that `added` save on top of `above`, or 0 if they don't fit.
+fn saving_within(
+  sample: Sample,
+  budget: Int,
+  above: [(Int, Remedy)],
+  added: [(Int, Remedy)],
+) -> Int {
+  (before, after) = (Map.of_pairs(above), Map.of_pairs(above + added))
+  if model.lay_out(sample, after).size - model.lay_out(sample, Map()).size > budget { return 0 }
+  model.count_changes(sample, before) - model.count_changes(sample, after)
+}
+
+// Checks the advice with a minimum against the model, and against the `whole` advice without one.
+fn expect_true_sifting(sample: Sample, budget: Int, minimum: Int, whole: Str, output: Str) {
+  _ = expect_true_advice(sample, budget, output.trim_start())
+  (all, shown) = (shown_in(whole), shown_in(output))
+  var kept = List<(Int, Remedy)>()
+  for step in shown {
+    expect step.saved >= minimum
+
+    // Rows are only put together if the first ones don't help or don't fit without the last.
+    for end in 1..step.fixes.size {
+      expect saving_within(sample, budget, kept, step.fixes[..end]) <= 0
+    }
+
+    kept.extend(step.fixes)
+  }
+
+  // The fixes keep their order, and none is new.
+  expect kept == all.flat_map(step => copy step.fixes).filter(fix => kept.has(fix))
+
+  // Nothing is left out that's worth having, unless its first rows came to help by themselves.
+  var above = List<(Int, Remedy)>()
+  for step in all {
+    savings = List.filled_by(step.fixes.size, last => {
+      saving_within(sample, budget, above, step.fixes[..last + 1])
+    })
+
+    if savings.first_where(saved => saved > 0) is some(saved) and saved >= minimum {
+      expect kept.has(step.fixes[0])
+    }
+
+    above.extend(step.fixes.filter(fix => kept.has(fix)))
+  }
+}
+
+// Returns the minimums that only just keep each recommendation, and that only just leave it out.
+fn telling_minimums(whole: Str) -> Set<Int> {
+  Set.of(shown_in(whole).flat_map(step => [step.saved, step.saved + 1].list()) + [2])
+}
+
+fn without_advice(output: Str) -> List<Text> {
+  titles = ["Recommendations", "No recommendations", "Ownership changes that remain"]
+  sections = output.split_text("\n\n").map(section => "{section.trim()}")
+  sections.filter(section => not titles.any(title => section.starts_with(title)))
+}
+
+test "a minimum leaves out just what the model says, and changes nothing else" (
+  seed: u64,
+  lines: u8,
+  labels: u8,
+  is_real: Bool,
+) with scenarios {
+  set_time_limit(120s)
+  sample = generate_either(seed).real_if(is_real, seed)
+  budget = sample.line_size * (lines % 16)
+  options = "--budget {budget} --line-size {sample.line_size} --labels {8 - labels % 8}"
+    + if is_real { " --real-addresses" } else { "" }
+  with_tool(() => {
+    whole = run_command(options, input: sample.text()).stdout
+    for minimum in telling_minimums(whole) {
+      output = run_command("{options} --min-saving {minimum}", input: sample.text()).stdout
+      expect_true_sifting(sample, budget, minimum, whole, output)
+      expect without_advice(output) == without_advice(whole)
+    }
+  })
+}
+
+test "it does so whatever is proposed" (seed: u64, lines: u8, is_real: Bool, takes_turns: Bool) {
+  set_time_limit(120s)
+  sample = (if takes_turns { generate_turns(seed, 10) } else { samples.generate(seed) }).real_if(
+    is_real, seed,
+  )
+  (trace, budget) = (sample.trace(), sample.line_size * (lines % 16))
+  fixes = samples.random_fixes(trace, seed)
+  whole = advice_for(trace, sample.line_size, budget, fixes)
+  for minimum in telling_minimums(whole) {
+    output = advice_for(trace, sample.line_size, budget, fixes, minimum)
+    expect_true_sifting(sample, budget, minimum, whole, output)
+  }
+}
