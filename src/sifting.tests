@@ -1,0 +1,80 @@
+import ./advice { fix_count, recommend }
+import ./samples { parse }
+import ./traces { Trace }
+
+// Proposes a pool per thread for each of these labels, at real addresses. Returns the advice before
+// and after it's sifted once, each as "x 9, y with z 5".
+fn sifted(text: Str, labels: Str, budget: Budget, min_saving: MinSaving) -> (Text, Text) {
+  trace = parse(text, true)
+  names = labels.words().list()
+  ids = List.filled_by(trace.labels.size, id => u32(id))
+  fixes = names.map(name => Fix {
+    label: ids.first_where(id => trace.labels[id] == name) else panic("a label of the trace"),
+    remedy: :thread_pools,
+  })
+
+  var meter = Meter.new(trace, 64)
+  steps = recommend(edit meter, budget, fixes)
+  small = steps.find_where(step => step.changes_saved < min_saving) else panic("a small one")
+  kept = sift(edit meter, budget, min_saving, fixes, steps, small)
+  kept_steps = recommend(edit meter, budget, kept)
+  expect fix_count(kept_steps) == kept.size
+  (describe(trace, fixes, steps), describe(trace, kept, kept_steps))
+}
+
+fn describe(trace: Trace, fixes: [Fix], steps: [Recommendation]) -> Text {
+  rows = steps.map(step => {
+    labels = fixes[step.start..step.end].map(fix => "{trace.labels[fix.label]}")
+    "{labels.join(" with ")} {step.changes_saved}"
+  })
+
+  rows.join(", ")
+}
+
+// Two threads fight over the line at 0x{page}000, which changes its owner `changes` times. Their
+// pools cost 64 bytes, less 64 for each of the `spare` lines that the label gives back.
+fn fight(label: Str, page: Int, changes: Int, spare: Int = 0) -> Text {
+  var text = "alloc 0 0x{page}000 {label} 8\nalloc 1 0x{page}010 {label} 8\n"
+  for line in 1..=spare { text.add("alloc 0 0x{page}{line}00 {label} 8\n") }
+  for turn in 0..=changes { text.add("write {turn % 2} 0x{page}0{turn % 2}0 0 8\n") }
+  text
+}
+
+// The labels a, b and c each have a block on one line. Thread 1 writes a and b, and thread 2 c.
+fn crowded_line(writes: Str) -> Text {
+  var text = "alloc 1 0x9000 a 8\nalloc 1 0x9010 b 8\nalloc 2 0x9020 c 8\n"
+  for label in writes.bytes {
+    text.add("write {if label == 'c' { 2 } else { 1 }} 0x90{label - 'a'}0 0 8\n")
+  }
+
+  text
+}
+
+test "small ones are left out wherever they come, and the others keep their order" {
+  text =
+    fight("v", 1, 2) + fight("w", 2, 5) + fight("x", 3, 4) + fight("y", 4, 9) + fight("z", 5, 1)
+  expect sifted(text, "v w x y z", 4096, 5) == ("v 2, w 5, x 4, y 9, z 1", "w 5, y 9")
+  expect sifted(text, "v w x y z", Int.max_value(), Int.max_value()).1 == ""
+}
+
+test "one that only helped after a small one goes too, and isn't bundled with the next" {
+  text = crowded_line("ac" + "abc".repeat(5)) + fight("x", 1, 7)
+  expect sifted(text, "a b x", 4096, 3) == ("a 1, b 10, x 7", "x 7")
+}
+
+test "one that saves enough once a small one has gone is kept" {
+  text = crowded_line("acacbc")
+  expect sifted(text, "a c", 4096, 4) == ("a 3, c 2", "c 5")
+}
+
+test "one that needed a small one's bytes goes too, and a later one that fits stays" {
+  text = fight("x", 1, 1, spare: 2) + fight("y", 2, 9) + fight("z", 3, 5, spare: 1)
+  expect sifted(text, "x y z", 63, 2) == ("x 1, y 9, z 5", "z 5")
+  expect sifted(text, "x y z", 64, 2).1 == "y 9, z 5"
+}
+
+test "rows that no longer need each other are judged apart" {
+  text = fight("x", 1, 1) + fight("y", 2, 3) + fight("z", 3, 4, spare: 2)
+  (min_saving, kept) = each((3, "y 3, z 4"), (4, "z 4"), (5, ""))
+  expect sifted(text, "x y z", 64, min_saving) == ("x 1, y with z 7", kept)
+}
