@@ -6,7 +6,7 @@ With `--min-saving`, leaving one recommendation out can change what the later on
   without the option can be left out, and one that saved too little can be shown. Should that second
   kind stay out?
 - One that saves enough may only have fitted because a small one gave bytes back. The budget comes
-  first, so I leave out both. Should the small one stay, as a `with` row?
+  first, so I leave out both, unless a later one makes room. Should the small one stay, as a `with` row?
 
 ## Rules that must always hold
 1. A conflict over the same bytes is counted separately, and is never blamed on placement.
@@ -44,6 +44,9 @@ With `--min-saving`, leaving one recommendation out can change what the later on
   others keep their order, and the bytes that are spared aren't spent on other fixes.
 - `with` is only for fixes that don't help, or don't fit, without the rest. Small savings are never
   bundled to reach the minimum, so a recommendation is split if its first rows come to help alone.
+- If leaving one out means that a later one no longer helps or fits, that one is left out too, unless
+  it does with those after it, and adds at least the minimum to what they save alone. Then they're
+  shown as one recommendation.
 - The minimum changes neither the findings, the labels that are tried nor the "Not tried" line.
 - A cost can be negative, if moving blocks closes gaps, lets slots be reused or gives lines back.
 - The report lists the ten worst labels and fights. Ties go to what came first in the trace, and

@@ -7,7 +7,7 @@ import ./measuring { Meter, Outcome }
 pub type MinSaving = Int where it >= 1, "must be at least 1"
 
 // Returns the fixes without `steps[small]`, and without any later ones that then save too little or
-// don't fit. `steps` are the recommendations for `fixes`.
+// can't be made to fit. `steps` are the recommendations for `fixes`.
 pub fn sift(
   edit meter: Meter,
   budget: Budget,
@@ -16,24 +16,47 @@ pub fn sift(
   steps: [Recommendation],
   small: Int,
 ) -> List<Fix> {
-  unfixed = outcome_of(edit meter, [])
+  max_size = outcome_of(edit meter, []).heap_size.checked_add(budget) else Int.max_value()
   var kept = copy fixes[..steps[small].start]
-  var before = outcome_of(edit meter, kept)
-  for step in steps[small + 1..] {
-    // Its first fixes may now help without the rest, and then they're judged by themselves.
-    var start = step.start
-    for end in step.start + 1..=step.end {
-      plan = kept + fixes[start..end]
-      after = outcome_of(edit meter, plan)
-      saved = before.changes - after.changes
-      if saved <= 0 or after.heap_size - unfixed.heap_size > budget { continue }
+  var changes = outcome_of(edit meter, kept).changes
 
-      if saved >= min_saving { (kept, before) = (plan, after) }
-      start = end
+  // Where the next recommendation could begin. One that no longer helps or fits by itself waits
+  // here, since it may with those after it.
+  var starts = List<Int>()
+  for step in steps[small + 1..] {
+    starts.push_unique(step.start)
+
+    // Its first fixes may now help without the rest, and then they're judged by themselves.
+    for end in step.start + 1..=step.end {
+      outcomes = meter.measure(starts.map(start => kept + fixes[start..end]), max_size)
+      savings = outcomes.map(outcome => outcome.map(after => changes - after.changes))
+      (chosen, saved) = choose(savings, min_saving) else continue
+      if saved >= min_saving {
+        kept.extend(fixes[starts[chosen]..end])
+        changes -= saved
+        starts = [end]
+      } else {
+        starts.remove_range(0, chosen + 1)
+        if starts.is_empty() { starts.push(end) }
+      }
     }
   }
 
   kept
+}
+
+// `savings` are those of groups of fixes that end together, the longest first, with none for a
+// group that doesn't fit. Returns the position and the saving of the shortest that helps, or of a
+// longer one if its extra fixes save the minimum too.
+fn choose(savings: [Int?], min_saving: MinSaving) -> (Int, Int)? {
+  var best: (Int, Int)? = none
+  for at, saving in reverse savings {
+    saved = saving else continue
+    is_better = if best is some((_, most)) { saved - most >= min_saving } else { saved > 0 }
+    if is_better { best = (at, saved) }
+  }
+
+  best
 }
 
 fn outcome_of(edit meter: Meter, fixes: [Fix]) -> Outcome {

@@ -78,3 +78,19 @@ test "rows that no longer need each other are judged apart" {
   (min_saving, kept) = each((3, "y 3, z 4"), (4, "z 4"), (5, ""))
   expect sifted(text, "x y z", 64, min_saving) == ("x 1, y with z 7", kept)
 }
+
+test "one that no longer fits is joined by a later one that gives the bytes back" {
+  text = fight("x", 1, 1, spare: 2) + fight("y", 2, 9) + fight("z", 3, 5, spare: 2)
+  expect sifted(text, "x y z", 0, each(2, 9)) == ("x 1, y 9, z 5", "y with z 14")
+}
+
+test "two small savings aren't joined to reach the minimum" {
+  text = fight("x", 1, 1, spare: 2) + fight("y", 2, 3) + fight("z", 3, 3, spare: 2)
+  expect sifted(text, "x y z", 0, 5) == ("x 1, y 3, z 3", "")
+}
+
+test "a group isn't broken up because its first row makes room for a small one" {
+  spare_lines = "alloc 1 0x9100 a 8\nalloc 1 0x9200 a 8\n"
+  text = fight("x", 1, 1, spare: 2) + fight("y", 2, 2) + spare_lines + crowded_line("abc".repeat(5))
+  expect sifted(text, "x y a b", 0, 3) == ("x 1, y 2, a with b 9", "a with b 9")
+}
