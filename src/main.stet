@@ -11,6 +11,7 @@ import ./diagnosis { diagnose }
 import ./heap { LineSize, lay_out }
 import ./loading
 import ./measuring { Meter }
+import ./replay { full_replay }
 import ./report
 import ./search { LabelLimit, Proposal }
 import ./sifting { MinSaving, sift }
@@ -41,6 +42,33 @@ fn analyze(trace: Trace, options: Options, core_count: Int) -> Text {
   // The changes that are said to remain are those of the recommended fixes.
   claim before report.recommendations(_, _, _, _, shown, rows, remaining) {
     remaining.is_of(trace, lay_out(trace, options.line_size, shown[..advice.fix_count(rows)]))
+  }
+
+  // No recommendation that's shown saves less than the minimum, by a full replay.
+  claim before report.recommendations(_, _, _, _, shown, rows, _) {
+    every row in rows {
+      full_replay(trace, lay_out(trace, options.line_size, shown[..row.start]))
+          - full_replay(trace, lay_out(trace, options.line_size, shown[..row.end]))
+        >= options.min_saving
+    }
+  }
+
+  // Whatever was left out, the benefits and costs are those of the fixes that are shown, and
+  // whoever stops after any of them is within the budget.
+  claim before report.recommendations(_, _, _, _, shown, rows, _) {
+    every row in rows {
+      earlier = lay_out(trace, options.line_size, shown[..row.start])
+      stopped = lay_out(trace, options.line_size, shown[..row.end])
+      row.changes_saved == full_replay(trace, earlier) - full_replay(trace, stopped)
+        and row.cost == stopped.heap_size - earlier.heap_size
+        and stopped.heap_size
+          <= lay_out(trace, options.line_size, shown[..0]).heap_size + options.budget
+    }
+  }
+
+  // With a minimum of 1, nothing is sifted out.
+  claim before report.recommendations(_, _, _, proposed, shown, _, _) {
+    options.min_saving > 1 or shown == proposed.fixes
   }
 
   (line_size, budget) = (options.line_size, options.budget)
