@@ -54,10 +54,22 @@ the recommendation above it, whose benefit and cost are for all of its rows toge
 | `--budget BYTES` | 4096 | How much the recommendations may add to the heap |
 | `--line-size BYTES` | 64 | A power of two, up to 4096 |
 | `--labels N` | 8 | How many of the worst labels to try. The plans grow with its square |
+| `--min-saving CHANGES` | 1 | Leaves out each recommendation that [saves fewer](#leaving-out-small-savings) |
 | `--real-addresses` | off | Puts each block at [the address in its name](#real-addresses) |
 
 With no file, or `-`, it reads standard input. It exits with 1 for a mistake in the trace, 2 for a
 bad option or an unreadable file, and 3 if the report couldn't be written.
+
+## Leaving out small savings
+With `--min-saving 1000`, a recommendation that saves under 1,000 changes is left out, wherever it
+comes, and its labels get no remedy. One with `with` rows is judged by all of them together. The
+others keep their order, the spared bytes aren't spent on other fixes, and the findings and the
+"Not tried" line stay the same.
+
+Each is measured on top of those that are shown above it, so leaving one out can change the later
+ones. They may then save more or less, need a `with` or no longer need it, or be left out too, if
+they save too little or don't fit. In the example above, `--min-saving 2` leaves only `job_count`,
+because padding `stop_flag` without `list_node` would put the two nodes on one line.
 
 ## The trace
 There's one event on each line, in the order that they happened. Blank lines, and lines that begin
@@ -199,6 +211,9 @@ arenas costs nothing, but these do:
   from random addresses in one megabyte, took twice as long as without the option, and 400 MB.
 - A million blocks, all live and used at random, took three times as long as without it.
 
+If `--min-saving` leaves anything out, the rest is measured again, which adds up to a quarter to
+those runs.
+
 A pipe is read in pieces of 256 KB, so a mistake may only be reported once more of it has come.
 
 ## What's proved
@@ -211,7 +226,10 @@ with `--real-addresses` too, unless it says otherwise.
 - Each one's benefit and cost are what a layout and a full replay give, on top of those before it.
 - Each lowers the ownership changes. After any of them, the heap has grown by no more than the
   budget, and their costs add up to no more than it.
-- No other stopping point in the search's list of fixes fits the budget and leaves fewer changes.
+- Each saves at least `--min-saving` changes in a full replay. With a minimum of 1, none is left out
+  for saving too little. Which are left out with a higher one is only tested.
+- No other stopping point in the search's list of fixes, less those that the minimum leaves out,
+  fits the budget and leaves fewer changes.
 - The changes that remain are counted, by cause, in a layout with just the recommended fixes.
 
 **The causes**
@@ -252,12 +270,15 @@ search could mean poorer advice, a slower run or a panic, but not a wrong benefi
   gives, and blames the same blocks and labels. That covers the printing. So does its advice for
   fixes that are proposed at random.
 - The addresses and the fights agree with that model.
+- With `--min-saving`, that model bears out the advice too. The fixes keep their order, none is new,
+  and one that still saves enough and fits isn't left out. The first rows of a `with` group don't
+  help, or don't fit, without the last. The findings and the "Not tried" line don't change.
 - The outcomes that the search chooses its plan by agree with a plain layout and a full replay,
   also with untouched arenas and early frees.
 - The search isn't always optimal. No change to one tried label would improve its plan, and on 100
   small traces it saves at least 95% of what trying every plan for those labels does.
-- If each block has one thread, and the budget has room to pad them all, the advice leaves no
-  changes, or else says to raise `--labels`. No proof says that any advice is found.
+- If each block has one thread, and the budget has room to pad them all, the advice with no minimum
+  leaves no changes, or else says to raise `--labels`. No proof says that any advice is found.
 - Reading a trace in pieces gives what reading it line by line does, or refuses the same line.
 - Each kind of mistake in a trace is refused, with its line's number. That includes the limit on
   large accesses, on generated traces, from a file and from a pipe.
