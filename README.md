@@ -271,8 +271,9 @@ search could mean poorer advice, a slower run or a panic, but not a wrong benefi
   fixes that are proposed at random.
 - The addresses and the fights agree with that model.
 - With `--min-saving`, that model bears out the advice too. The fixes keep their order, none is new,
-  and one that still saves enough and fits isn't left out. The first rows of a `with` group don't
-  help, or don't fit, without the last. The findings and the "Not tried" line don't change.
+  and one that still saves enough and fits isn't left out, unless it's a `with` group that has come
+  apart. The first rows of such a group don't help, or don't fit, without the last. The findings and
+  the "Not tried" line don't change.
 - The outcomes that the search chooses its plan by agree with a plain layout and a full replay,
   also with untouched arenas and early frees.
 - The search isn't always optimal. No change to one tried label would improve its plan, and on 100
