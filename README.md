@@ -217,53 +217,62 @@ those runs.
 A pipe is read in pieces of 256 KB, so a mistake may only be reported once more of it has come.
 
 ## What's proved
-These are about the trace as it was read, and each stage's answer, in a run that finishes. That
-src/main.stet gives every stage your options, and passes their answers to the report, is only
-tested. src/replay.stet defines a full replay, and src/judging.stet the causes. All of it holds
-with `--real-addresses` too, unless it says otherwise.
+The proofs are about the trace as it was read, in a run that finishes. Reading it, handing your
+options and each stage's answer to the next stage, and printing the report are only tested. All of
+it holds with `--real-addresses` too, unless it says otherwise.
+
+A *full replay* counts the ownership changes over every access. src/replay.stet defines it, and
+src/judging.stet the causes. Benefits, costs and causes are proved for the layout that the program
+makes. That this is the one in [the model](#the-model) is only tested: a block's exact address in
+the simulated heap, that heap's exact size, and that a remedy pads or pools as it says.
 
 **The recommendations**
-- Each one's benefit and cost are what a layout and a full replay give, on top of those before it.
-- Each lowers the ownership changes. After any of them, the heap has grown by no more than the
-  budget, and their costs add up to no more than it.
-- Each saves at least `--min-saving` changes in a full replay. With a minimum of 1, none is left out
+- Each one's benefit is the fall in a full replay's changes, and its cost is the heap's growth, on
+  top of those before it.
+- Each saves at least one change, and at least `--min-saving`. With a minimum of 1, none is left out
   for saving too little. Which are left out with a higher one is only tested.
-- No other stopping point in the search's list of fixes, less those that the minimum leaves out,
-  fits the budget and leaves fewer changes.
-- The changes that remain are counted, by cause, in a layout with just the recommended fixes.
+- Wherever you stop in the list, the heap has grown by no more than the budget.
+- The list ends at the best place. Of the fixes that the search chose and the minimum kept, taking
+  more or fewer from the top would pass the budget, or save no more.
+- The changes that remain are counted, by cause, with just the recommended fixes.
+
+It isn't proved that the advice is the best, or that any is found. So "No recommendations" doesn't
+mean that no fix would help. With `--min-saving`, it can say that none saves enough when one would,
+because the search chooses its fixes before the minimum is applied.
 
 **The causes**
-- The count of each cause is the one that the model gives, on any number of cores, and the three add
-  up to a full replay's. So a change that involves the same bytes is never counted as placement.
+- Each cause's count follows the model's rules, on any number of cores, and the three add up to a
+  full replay's. So a change that involves the same bytes is never counted as placement.
 - The fights add up to just the placement changes, and a blamed label's count is the sum of its
-  fights. Which blocks and threads a fight names is only tested.
+  fights. Which blocks, threads and line a fight names is only tested, and so is which labels are
+  blamed.
 
-**The heap and the replay**
+**The heap and the trace**
 - With any fixes, every block is aligned and inside the heap, and no two live blocks overlap.
-  Without real addresses, nor do two that need different numbers of lines, at any time. Which
-  address a block gets in the simulated heap is only tested, and so are that heap's exact size, and
-  that a remedy pads or pools as it says.
-- Every form of the ownership rule follows the model: the plain one, the table, the vector one and
-  the search's. Closing a huge heap's untouched gaps for a replay doesn't change its count.
-- Dropping the accesses that can't matter leaves a full replay's count the same, with any fixes. The
-  causes are counted after that, and that they stay the same too is only tested.
-- A trace that's accepted frees only live blocks, and has every access inside its block.
+- Without real addresses, a freed block's bytes only go to a block that needs as many lines.
+- A trace that's accepted frees only live blocks, and has every access inside its block. That a
+  correct trace is accepted is only tested.
+
+**The shortcuts that make it fast**
+- Each faster form of the ownership rule finds the same changes as the plain one.
+- Closing the untouched gaps in a huge heap, or between real arenas, changes neither a full replay's
+  count nor that of any cause.
+- Without real addresses, accesses to the middle of a private or read-only block may be skipped.
+  That leaves a full replay's count the same, with any fixes. That each cause's count stays the same
+  too is only tested.
 
 **With real addresses**
-- In a trace that's accepted, each block's address is aligned, it ends by 2^57, and it shares no
-  byte with a block that's live at the same time. That this address is the one in its name is only
-  tested.
-- With any fixes, a block whose label has none is at that address, and never shares a line with a
-  moved block. The moved ones are aligned from the new heap's start.
+- In a trace that's accepted, each block is aligned, ends by 2^57, and shares no byte with a block
+  that's live at the same time. That its address is the one in its name is only tested.
+- A block whose label has no fix stays at that address, and never shares a line with a moved block.
+  The moved ones are aligned from the new heap's start.
 - The heap's size is the new heap's, plus just the lines that an unmoved block ever covers.
-- The gaps between arenas are closed for speed, which changes neither a full replay's count nor that
-  of any cause. The line that a fight shows is only tested.
 
 ## What's checked at run time
-The search lays the heap out in parts, in a way that isn't proved. So each stopping point's parts
-are checked against a plain layout, and it gets a full replay unless they match. That check is
-proved. With real addresses, each one always gets a plain layout and a full replay. A fault in the
-search could mean poorer advice, a slower run or a panic, but not a wrong benefit or cost.
+The search measures its plans in a quick way that isn't proved. So before a benefit or a cost is
+shown, the search's layout is compared with a plain one. If they differ, and always with real
+addresses, the fixes get a full replay. That check is proved. A fault in the search could mean
+poorer advice or none, a slower run or a panic, but not a wrong benefit or cost.
 
 ## What's only tested
 - On generated traces, the whole command prints the counts, benefits and costs that a slow model
@@ -276,10 +285,10 @@ search could mean poorer advice, a slower run or a panic, but not a wrong benefi
   the "Not tried" line don't change.
 - The outcomes that the search chooses its plan by agree with a plain layout and a full replay,
   also with untouched arenas and early frees.
-- The search isn't always optimal. No change to one tried label would improve its plan, and on 100
-  small traces it saves at least 95% of what trying every plan for those labels does.
+- The search isn't always optimal. No change to one tried label would improve its plan, and over 100
+  small traces together it saves at least 95% of what trying every plan for those labels does.
 - If each block has one thread, and the budget has room to pad them all, the advice with no minimum
-  leaves no changes, or else says to raise `--labels`. No proof says that any advice is found.
+  leaves no changes, or else says to raise `--labels`.
 - Reading a trace in pieces gives what reading it line by line does, or refuses the same line.
 - Each kind of mistake in a trace is refused, with its line's number. That includes the limit on
   large accesses, on generated traces, from a file and from a pipe.
