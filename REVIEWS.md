@@ -63,3 +63,57 @@ These follow the ticket, README.md or NOTES.md, but could hurt a user.
 5. **A trace whose lines end in a lone CR reads as empty, if it begins with a comment.**
    `tr '\n' '\r' < examples/workers.trace | tmp/main` succeeds, and reports 0 accesses. Should a
    trace with no events be refused?
+
+## 2027-01-08, at 0279f15, a second look
+I found one bug, again about speed. I saw no wrong benefit or cost, and no panic.
+
+**What I tried.** The last review checked the numbers, so I mostly checked the advice.
+- In 28,000 random traces, by a model of my own, the totals were right, and no change to one listed
+  or recommended label gave a better plan. They had early frees, blocks of up to 8 GiB, large
+  alignments, up to 85 labels and 600 threads, and real addresses.
+- In 12,000 with one thread for each block and no frees, the default budget always ended every
+  change, or said to raise `--labels`. I compared their answers at several budgets and `--labels`.
+- On both server traces, `--min-saving 1` gives the report of the build before the ticket, as
+  quickly, and so does one core. None of about 50 untouched blocks doubled the time.
+- For speed: 34,000 threads, 500,000 labels, 40,000 one-byte blocks on 4,096-byte lines, blocks of
+  random sizes, and large accesses. For input: a folder, closed streams, a partly read standard
+  input, UTF-16, gzip, and a trace joined to itself.
+
+### Bug: a 1 GiB buffer takes nearly eight minutes, where README.md says about one
+One thread writes the buffer and another reads it, and eight call sites have two counters each.
+That's 179 lines, within the limit on large accesses, with no options:
+
+    awk -v size=1073741824 -v n=8 'BEGIN {
+      print "alloc main buf buffer", size
+      for (i = 0; i < 2 * n; i++) print "alloc main c" i, "site" i % n, 8
+      print "write t0 buf 0", size "\nread t1 buf 0", size
+      for (r = 0; r < 10; r++) for (i = 0; i < 2 * n; i++) print "write t" i, "c" i, "0 8"
+    }' > buffer.trace
+    tmp/main buffer.trace
+
+*The right answer* is the same report, in a minute at most. README.md says of a 1 GiB write: "If
+another thread reads it, and there are labels to try, that becomes about a minute and 3.8 GB."
+Seconds would do: the run takes 11 s with `n=0`, the buffer is never blamed or moved, and the
+recommendations are just those for `size=4096`.
+
+*The program* took 462 s on four cores, and printed nothing until the end. README.md's figure holds
+for one label (43 s with `n=1`), but not for the default eight. A like trace with 256 MiB took 99 s,
+or 142 s with `--real-addresses`. This is akin to case 4 above, but goes well past the warning.
+
+### For the owner to decide
+1. **A larger budget can get much worse advice.** For this trace, `--budget 192` ends all 3,999
+   changes, for 160 bytes. `--budget 256` spends 216 bytes, and leaves 1,999, with no hint of that.
+
+       awk 'BEGIN {
+         split("y 8,y 24,x 8,z 24,x 40,x 8,x 8", blocks, ","); split("2 1 2 3 3 3 1", by)
+         for (i = 1; i <= 7; i++) print "alloc main b" i, blocks[i]
+         for (r = 0; r < 1000; r++) for (i = 1; i <= 7; i++) print "write t" by[i], "b" i, "0 8"
+       }' > budget.trace
+
+   The search is allowed to be a heuristic, and this is rare. In the 12,000 traces, a larger budget
+   left over 40% more of the changes 8 times, and a larger `--labels` did so 5 times. On the server
+   trace of a million accesses, a larger budget was never worse. Should README.md warn of it?
+2. **The limit on large accesses doesn't bound the memory when lines are short.**
+   `alloc main buf buffer 2147483648` and `write main buf 0 2147483648` take 5 s and 1.1 GB. With
+   `--line-size 8`, they take 53 s and 8.6 GB. At that rate `--line-size 1` needs 69 GB, which I
+   didn't try. Should the limit count lines, or such short lines be refused?
