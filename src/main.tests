@@ -1122,3 +1122,93 @@ test "it does so whatever is proposed" (seed: u64, lines: u8, is_real: Bool, tak
     expect_true_sifting(sample, budget, minimum, whole, output)
   }
 }
+
+// The findings have to be those without a minimum, and the rest has to be `advice`.
+fn expect_advice(options: Str, minimum: Int, input: [u8], advice: Str) {
+  with_tool(() => {
+    write_file("trace", input)
+    (findings, _) = run_command("{options} trace").stdout.cut_text("\nRecommendations")
+    expect run_command("{options} --min-saving {minimum} trace")
+      == CommandResult { stdout: "{findings}\n{advice}" }
+  })
+}
+
+test "a large saving keeps the small one that it follows" with scenarios {
+  expect_advice("--budget 256", 2, workers_trace, """
+    Recommendations, in order, within 256 extra bytes, each saving at least 2 changes
+          changes saved  extra bytes  label      remedy
+      1.              7           64  job_count  pad to whole lines
+      2.              9          128  list_node  pad to whole lines
+                                with  stop_flag  pad to whole lines
+                     16          192  in all
+
+    Ownership changes that remain
+       0  placement: separate blocks on one line
+       7  different bytes of one block
+       7  the same bytes
+      14  in all
+
+    """)
+}
+
+test "it doesn't keep a small one that it has no need of" with scenarios {
+  blocks = """
+    alloc main 0x1000 a 8
+    alloc main 0x1010 b 8
+    alloc main 0x1020 c 8
+    alloc main 0x1030 d 8
+    alloc main 0x2000 e 8
+    alloc main 0x2010 e 8
+
+    """
+  round = "write t1 0x1000 0 8\nwrite t1 0x1010 0 8\nwrite t2 0x1020 0 8\nwrite t2 0x1030 0 8\n"
+  input = blocks
+    + "write t1 0x2000 0 8\nwrite t2 0x2010 0 8\n".repeat(2)
+    + "write t1 0x1000 0 8\nwrite t2 0x1020 0 8\n"
+    + round.repeat(10)
+  expect_advice("--real-addresses", 4, input, """
+    Recommendations, in order, within 4,096 extra bytes, each saving at least 4 changes
+          changes saved  extra bytes  label   remedy
+      1.             21          128  c       pad to whole lines
+                                with  d       pad to whole lines
+                     21          128  in all
+
+    Ownership changes that remain
+      3  placement: separate blocks on one line
+      0  different bytes of one block
+      0  the same bytes
+      3  in all
+
+    """)
+}
+
+test "it keeps a small one that it needs in order to fit" with scenarios {
+  input = """
+    alloc main 0x1000 a 8
+    alloc main 0x1040 d 8 64
+    alloc main 0x1050 a 24
+    alloc main 0x1070 d 8
+    write t2 0x1070 0 8
+    write t3 0x1040 0 8
+    write t2 0x1070 0 8
+    write t3 0x1040 0 8
+    write t1 0x1050 0 8
+    write t2 0x1070 0 8
+    write t1 0x1050 0 8
+
+    """
+  expect_advice("--real-addresses --budget 64", 4, input, """
+    Recommendations, in order, within 64 extra bytes, each saving at least 4 changes
+          changes saved  extra bytes  label   remedy
+      1.              6           64  a       its own pool
+                                with  d       pad to whole lines
+                      6           64  in all
+
+    Ownership changes that remain
+      0  placement: separate blocks on one line
+      0  different bytes of one block
+      0  the same bytes
+      0  in all
+
+    """)
+}
