@@ -1043,6 +1043,41 @@ fn saving_within(
   model.count_changes(sample, before) - model.count_changes(sample, after)
 }
 
+// Returns every choice of some of the groups, as one list of their fixes. The last has them all.
+fn choices_of(groups: [List<(Int, Remedy)>]) -> List<List<(Int, Remedy)>> {
+  var choices: List<List<(Int, Remedy)>> = [[]]
+  for group in groups { choices += choices.map(choice => choice + group) }
+  choices
+}
+
+// Each of `all` that saves the minimum has to be shown, if any choice of those that were left out
+// above it is enough for it. If it needs some, it has just enough of them as its first rows.
+fn expect_nothing_lost(sample: Sample, budget: Int, minimum: Int, all: [Shown], shown: [Shown]) {
+  for at, step in all {
+    if step.saved < minimum { continue }
+    earlier = all[..at].flat_map(other => copy other.fixes)
+    before = shown.filter(other => other.fixes.all(fix => earlier.has(fix)))
+    above = before.flat_map(other => copy other.fixes)
+    left_out = all[..at]
+      .map(other => other.fixes.filter(fix => not above.has(fix)))
+      .filter(fixes => not fixes.is_empty())
+    enough = choices_of(left_out).filter(small => {
+      saving_within(sample, budget, above + small, step.fixes) >= minimum
+        and saving_within(sample, budget, above, small + step.fixes) >= minimum
+    })
+
+    if enough.is_empty() { continue }
+    expect step.fixes.all(fix => shown.any(other => other.fixes.has(fix)))
+    if enough[0].is_empty() { continue }
+
+    needed = enough.filter(small => {
+      enough.all(other => other == small or other.any(fix => not small.has(fix)))
+    })
+
+    expect needed.any(small => small + step.fixes == shown[before.size].fixes)
+  }
+}
+
 // Checks the advice with a minimum against the model, and against the `whole` advice without one.
 fn expect_true_sifting(sample: Sample, budget: Int, minimum: Int, whole: Str, output: Str) {
   _ = expect_true_advice(sample, budget, output.trim_start())
@@ -1061,6 +1096,8 @@ fn expect_true_sifting(sample: Sample, budget: Int, minimum: Int, whole: Str, ou
 
   // The fixes keep their order, and none is new.
   expect kept == all.flat_map(step => copy step.fixes).filter(fix => kept.has(fix))
+
+  expect_nothing_lost(sample, budget, minimum, all, shown)
 
   // Nothing is left out that's worth having, unless its first rows came to help by themselves.
   var above = List<(Int, Remedy)>()
@@ -1121,6 +1158,27 @@ test "it does so whatever is proposed" (seed: u64, lines: u8, is_real: Bool, tak
     output = advice_for(trace, sample.line_size, budget, fixes, minimum)
     expect_true_sifting(sample, budget, minimum, whole, output)
   }
+}
+
+// Few random traces have a large saving that needs a small one, so these are searched for some.
+test "a recommendation that saves the minimum is never lost for want of a smaller one" {
+  set_time_limit(120s)
+  var telling = 0
+  for number in 0..150 {
+    seed = u64(number)
+    sample = samples.generate(seed).real_if(number % 3 == 0, seed)
+    (trace, budget) = (sample.trace(), sample.line_size * (number % 16))
+    fixes = samples.random_fixes(trace, seed)
+    whole = advice_for(trace, sample.line_size, budget, fixes)
+    all = shown_in(whole)
+    for minimum in Set.of(all.map(step => step.saved)) {
+      shown = shown_in(advice_for(trace, sample.line_size, budget, fixes, minimum))
+      expect_nothing_lost(sample, budget, minimum, all, shown)
+      telling += shown.count(step => all.count(other => step.fixes.has(other.fixes[0])) > 1)
+    }
+  }
+
+  expect telling >= 5
 }
 
 // The findings have to be those without a minimum, and the rest has to be `advice`.
