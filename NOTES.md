@@ -1,12 +1,9 @@
 # Notes
 
 ## Open questions about the spec
-With `--min-saving`, leaving one recommendation out can change what the later ones save and cost.
-- I judge each by what it saves on top of those that are shown above it. So one that saved enough
-  without the option can be left out, and one that saved too little can be shown. Should that second
-  kind stay out?
-- One that saves enough may only have fitted because a small one gave bytes back. The budget comes
-  first, so I leave out both, unless a later one makes room. Should the small one stay, as a `with` row?
+With `--min-saving`, a recommendation keeps the smaller ones that it *needs*. I take that to mean
+that it has to save the minimum itself, on top of them. So if it would save 2 after one that saves 3,
+they aren't shown as 5, and it keeps whichever give it back its own saving. Should 5 be enough?
 
 ## Rules that must always hold
 1. A conflict over the same bytes is counted separately, and is never blamed on placement.
@@ -23,6 +20,7 @@ With `--min-saving`, leaving one recommendation out can change what the later on
 10. No recommendation that I'm shown saves fewer changes than my minimum.
 11. Without `--min-saving`, or with a minimum of 1, no recommendation is left out, and no time is
     spent on that.
+12. A recommendation that saves my minimum is never lost for want of a smaller one.
 
 ## Other rules
 - A block of no bytes still takes one. An access of no bytes is checked, and then isn't counted.
@@ -39,14 +37,15 @@ With `--min-saving`, leaving one recommendation out can change what the later on
   the server trace's run. README.md has the figures, and the cases that take longer.
 - A benefit is the fall in all ownership changes, whatever their causes.
 - Between plans that leave the same changes, the one with fewer fixes wins, and then the smaller.
-- A recommendation that saves less than `--min-saving` is left out, wherever it comes, and its labels
-  get no remedy. Exactly the minimum is enough, and one with `with` rows is judged as a whole. The
-  others keep their order, and the bytes that are spared aren't spent on other fixes.
-- `with` is only for fixes that don't help, or don't fit, without the rest. Small savings are never
-  bundled to reach the minimum, so a recommendation is split if its first rows come to help alone.
-- If leaving one out means that a later one no longer helps or fits, that one is left out too, unless
-  it does with those after it, and adds at least the minimum to what they save alone. Then they're
-  shown as one recommendation.
+- A recommendation that saves less than `--min-saving` is left out, wherever it comes, unless a later
+  one needs it. Exactly the minimum is enough, and one with `with` rows is judged as a whole.
+- One that saved enough without the option keeps the fewest smaller ones that are enough for it. Of
+  several such choices, the one that saves most wins, and then the cheapest. With over ten to choose
+  from, it may keep more than the fewest, but none that could be dropped by itself.
+- If its own first rows come to help alone, it's split only where each part saves the minimum.
+- One that saved too little is split if its first rows come to help alone. If it no longer helps or
+  fits, it's left out, unless it does with those after it, and adds at least the minimum to what they
+  save alone. Then they're shown as one recommendation.
 - The minimum changes neither the findings, the labels that are tried nor the "Not tried" line.
 - A cost can be negative, if moving blocks closes gaps, lets slots be reused or gives lines back.
 - The report lists the ten worst labels and fights. Ties go to what came first in the trace, and

@@ -66,10 +66,13 @@ comes, and its labels get no remedy. One with `with` rows is judged by all of th
 others keep their order, the spared bytes aren't spent on other fixes, and the findings and the
 "Not tried" line stay the same.
 
-Each is measured on top of those that are shown above it, so leaving one out can change the later
-ones. They may then save more or less, need a `with` or no longer need it, or be left out too, if
-they save too little or don't fit. In the example above, `--min-saving 2` leaves only `job_count`,
-because padding `stop_flag` without `list_node` would put the two nodes on one line.
+Each is measured on top of those that are shown above it, so leaving one out can change what the
+later ones save and cost. One that comes to save enough is shown. One that saved enough without the
+option, and would now save too little or not fit, keeps those of the smaller ones above it that it
+needs. They're shown with it as one recommendation, at its place, unless they don't save the minimum
+together. Savings that are each too small aren't bundled. In the example above, `--min-saving 2`
+shows `list_node` with `stop_flag`, saving 9, because padding `stop_flag` alone would put the two
+nodes on one line.
 
 ## The trace
 There's one event on each line, in the order that they happened. Blank lines, and lines that begin
@@ -230,10 +233,12 @@ the simulated heap, that heap's exact size, and that a remedy pads or pools as i
 - Each one's benefit is the fall in a full replay's changes, and its cost is the heap's growth, on
   top of those before it.
 - Each saves at least one change, and at least `--min-saving`. With a minimum of 1, none is left out
-  for saving too little. Which are left out with a higher one is only tested.
+  for saving too little. Which are left out with a higher one, and which are kept for a later one,
+  is only tested.
 - Wherever you stop in the list, the heap has grown by no more than the budget.
 - The list ends at the best place. Of the fixes that the search chose and the minimum kept, taking
-  more or fewer from the top would pass the budget, or save no more.
+  more or fewer from the top would pass the budget, part rows that the minimum kept together, or
+  save less than the minimum more.
 - The changes that remain are counted, by cause, with just the recommended fixes.
 
 It isn't proved that the advice is the best, or that any is found. So "No recommendations" doesn't
@@ -279,10 +284,10 @@ poorer advice or none, a slower run or a panic, but not a wrong benefit or cost.
   gives, and blames the same blocks and labels. That covers the printing. So does its advice for
   fixes that are proposed at random.
 - The addresses and the fights agree with that model.
-- With `--min-saving`, that model bears out the advice too. The fixes keep their order, none is new,
-  and one that still saves enough and fits isn't left out, unless it's a `with` group that has come
-  apart. The first rows of such a group don't help, or don't fit, without the last. The findings and
-  the "Not tried" line don't change.
+- With `--min-saving`, that model bears out the advice too. The recommendations keep their order, and
+  one that still saves enough and fits isn't left out. Nor is one that saved enough without the
+  option, if any choice of the smaller ones above it is enough for it, and it keeps no more of them
+  than it needs. The findings and the "Not tried" line don't change.
 - The outcomes that the search chooses its plan by agree with a plain layout and a full replay,
   also with untouched arenas and early frees.
 - The search isn't always optimal. No change to one tried label would improve its plan, and over 100

@@ -5,14 +5,22 @@ import ./measuring { Meter, Outcome }
 import ./replay { full_replay }
 
 pub type Budget = Int where it >= 0, "can't be negative"
+pub type MinSaving = Int where it >= 1, "must be at least 1"
 
 // The proposed fixes `start..end`, applied on top of all those before them. There's more than one
-// only if the first ones don't help, or don't fit, without the last. `cost` is in bytes, and can be
-// negative, since moving blocks can close alignment gaps.
+// only if they need each other to save enough, or to fit. `cost` is in bytes, and can be negative,
+// since moving blocks can close alignment gaps.
 pub data Recommendation { start: Int, end: Int, changes_saved: Int, cost: Int }
 
-// Divides the proposed fixes into recommendations, and leaves out any at the end that don't help.
-pub fn recommend(edit meter: Meter, budget: Budget, proposed: [Fix]) -> List<Recommendation> {
+// Divides the proposed fixes into recommendations, and leaves out any at the end that don't save
+// the minimum. A fix whose position is in `joined` stays with the one before it.
+pub fn recommend(
+  edit meter: Meter,
+  budget: Budget,
+  proposed: [Fix],
+  min_saving: MinSaving = 1,
+  joined: [Int] = [],
+) -> List<Recommendation> {
   spec trace = old meter.trace
   spec line_size = old meter.line_size
 
@@ -29,8 +37,8 @@ pub fn recommend(edit meter: Meter, budget: Budget, proposed: [Fix]) -> List<Rec
       and step.cost == after.heap_size - before.heap_size
   }
 
-  // Each one lowers the ownership changes.
-  claim every step in result { step.changes_saved > 0 }
+  // Each one lowers the ownership changes, by the minimum or more.
+  claim every step in result { step.changes_saved >= min_saving }
 
   // Whoever stops after any of them has fewer changes than with none, and is within the budget.
   claim every step in result {
@@ -43,12 +51,14 @@ pub fn recommend(edit meter: Meter, budget: Budget, proposed: [Fix]) -> List<Rec
   // The costs that are shown add up to no more than the budget.
   claim result.sum(step => step.cost) <= budget
 
-  // It doesn't stop short: no other stopping point in the proposal fits and does better.
+  // It doesn't stop short: no other stopping point in the proposal fits and does better, except
+  // by less than the minimum.
   claim every end in 0..=proposed.size {
     other = lay_out(trace, line_size, proposed[..end])
-    other.heap_size > lay_out(trace, line_size, proposed[..0]).heap_size + budget
-      or full_replay(trace, other)
-        >= full_replay(trace, lay_out(trace, line_size, proposed[..fix_count(result)]))
+    joined.has(end)
+      or other.heap_size > lay_out(trace, line_size, proposed[..0]).heap_size + budget
+      or full_replay(trace, other) + min_saving
+        > full_replay(trace, lay_out(trace, line_size, proposed[..fix_count(result)]))
   }
 
   if proposed.is_empty() { return [] }
@@ -59,11 +69,16 @@ pub fn recommend(edit meter: Meter, budget: Budget, proposed: [Fix]) -> List<Rec
     outcome.is_of(trace, lay_out(trace, line_size, proposed[..end]))
   }
 
-  decide(outcomes, budget)
+  decide(outcomes, budget, min_saving, joined)
 }
 
 // `outcomes[n]` is the outcome of the first n fixes.
-fn decide(outcomes: [Outcome], budget: Budget) -> List<Recommendation> {
+fn decide(
+  outcomes: [Outcome],
+  budget: Budget,
+  min_saving: MinSaving,
+  joined: [Int],
+) -> List<Recommendation> {
   require outcomes.size > 0
 
   // The recommendations cover the first fixes, with none left out or repeated.
@@ -77,8 +92,8 @@ fn decide(outcomes: [Outcome], budget: Budget) -> List<Recommendation> {
       and step.cost == outcomes[step.end].heap_size - outcomes[step.start].heap_size
   }
 
-  // Each one lowers the ownership changes.
-  claim every step in result { step.changes_saved > 0 }
+  // Each one lowers the ownership changes, by the minimum or more.
+  claim every step in result { step.changes_saved >= min_saving }
 
   // Whoever stops after any of them has fewer changes than with none, and is within the budget.
   claim every step in result {
@@ -89,10 +104,12 @@ fn decide(outcomes: [Outcome], budget: Budget) -> List<Recommendation> {
   // The costs that are shown add up to no more than the budget.
   claim result.sum(step => step.cost) <= budget
 
-  // It doesn't stop short: no other stopping point in the proposal fits and does better.
+  // It doesn't stop short: no other stopping point in the proposal fits and does better, except
+  // by less than the minimum.
   claim every end in 0..outcomes.size {
-    outcomes[end].heap_size > outcomes[0].heap_size + budget
-      or outcomes[end].changes >= outcomes[fix_count(result)].changes
+    joined.has(end)
+      or outcomes[end].heap_size > outcomes[0].heap_size + budget
+      or outcomes[end].changes + min_saving > outcomes[fix_count(result)].changes
   }
 
   baseline = outcomes[0]
@@ -100,9 +117,10 @@ fn decide(outcomes: [Outcome], budget: Budget) -> List<Recommendation> {
   for last in 0..outcomes.size - 1 {
     end = last + 1
     after = outcomes[end]
-    if after.changes >= before.changes or after.heap_size - baseline.heap_size > budget { continue }
-
     changes_saved = before.changes - after.changes
+    if joined.has(end) or changes_saved < min_saving { continue }
+    if after.heap_size - baseline.heap_size > budget { continue }
+
     steps.push(Recommendation {
       start,
       end,

@@ -6,7 +6,7 @@ import cli
 import cores
 import io
 import system
-import ./advice { Budget }
+import ./advice { Budget, MinSaving }
 import ./diagnosis { diagnose }
 import ./heap { LineSize, lay_out }
 import ./loading
@@ -14,7 +14,7 @@ import ./measuring { Meter }
 import ./replay { full_replay }
 import ./report
 import ./search { LabelLimit, Proposal }
-import ./sifting { MinSaving, sift }
+import ./sifting { sift }
 import ./traces { BadLine, Trace }
 
 // For a shorter trace, starting the other cores takes longer than they save.
@@ -92,9 +92,10 @@ fn advise(
   (trace, line_size) = (meter.trace, meter.line_size)
   var fixes = copy proposal.fixes
   var steps = advice.recommend(edit meter, budget, fixes)
-  while steps.find_where(step => step.changes_saved < min_saving) is some(small) {
-    fixes = sift(edit meter, budget, min_saving, fixes, steps, small)
-    steps = advice.recommend(edit meter, budget, fixes)
+  if steps.any(step => step.changes_saved < min_saving) {
+    sifted = sift(edit meter, budget, min_saving, fixes, steps)
+    fixes = sifted.fixes
+    steps = advice.recommend(edit meter, budget, fixes, min_saving, sifted.joined)
   }
 
   recommended = fixes[..advice.fix_count(steps)]

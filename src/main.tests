@@ -1015,6 +1015,10 @@ test "a minimum under 1 is refused as a limit of no labels is" with scenarios {
 // A printed recommendation, with a label and a remedy for each of its rows.
 type Shown { saved: Int, fixes: List<(Int, Remedy)> = [] }
 
+fn Shown.ends_with(self, other: Shown) -> Bool {
+  @fixes.last_items(other.fixes.size) == other.fixes
+}
+
 fn shown_in(output: Str) -> List<Shown> {
   var shown = List<Shown>()
   rows = rows_under("Recommendations", output.trim_start())
@@ -1086,16 +1090,24 @@ fn expect_true_sifting(sample: Sample, budget: Int, minimum: Int, whole: Str, ou
   for step in shown {
     expect step.saved >= minimum
 
-    // Rows are only put together if the first ones don't help or don't fit without the last.
+    // Rows are only put together if the first ones don't help or don't fit without the last, or if
+    // they end in a recommendation that saved enough, and needs any that aren't its own.
+    large = all.first_where(other => other.saved >= minimum and step.ends_with(other))
     for end in 1..step.fixes.size {
-      expect saving_within(sample, budget, kept, step.fixes[..end]) <= 0
+      if saving_within(sample, budget, kept, step.fixes[..end]) <= 0 { continue }
+      expect large is some(own)
+        and (own.fixes == step.fixes or saving_within(sample, budget, kept, own.fixes) < minimum)
     }
 
     kept.extend(step.fixes)
   }
 
-  // The fixes keep their order, and none is new.
-  expect kept == all.flat_map(step => copy step.fixes).filter(fix => kept.has(fix))
+  // No fix is new. The recommendations keep their order, and so do the rows of each.
+  original = all.flat_map(step => copy step.fixes)
+  last_rows = shown.map(step => copy step.fixes[step.fixes.size - 1])
+  for rows in shown.map(step => copy step.fixes) + [last_rows] {
+    expect rows == original.filter(fix => rows.has(fix))
+  }
 
   expect_nothing_lost(sample, budget, minimum, all, shown)
 
@@ -1160,25 +1172,28 @@ test "it does so whatever is proposed" (seed: u64, lines: u8, is_real: Bool, tak
   }
 }
 
-// Few random traces have a large saving that needs a small one, so these are searched for some.
 test "a recommendation that saves the minimum is never lost for want of a smaller one" {
   set_time_limit(120s)
   var telling = 0
-  for number in 0..150 {
+  for number in 0..100 {
     seed = u64(number)
-    sample = samples.generate(seed).real_if(number % 3 == 0, seed)
-    (trace, budget) = (sample.trace(), sample.line_size * (number % 16))
-    fixes = samples.random_fixes(trace, seed)
+    sample = samples.generate_crowd(seed).real_if(number % 3 == 0, seed)
+    (trace, budget) = (sample.trace(), sample.line_size * (2 + number % 8))
+    fixes = List.filled_by(trace.labels.size, label => {
+      Fix { label: u32(label), remedy: Remedy.all[(number + label) % 3] }
+    })
+
     whole = advice_for(trace, sample.line_size, budget, fixes)
     all = shown_in(whole)
     for minimum in Set.of(all.map(step => step.saved)) {
-      shown = shown_in(advice_for(trace, sample.line_size, budget, fixes, minimum))
-      expect_nothing_lost(sample, budget, minimum, all, shown)
-      telling += shown.count(step => all.count(other => step.fixes.has(other.fixes[0])) > 1)
+      output = advice_for(trace, sample.line_size, budget, fixes, minimum)
+      expect_true_sifting(sample, budget, minimum, whole, output)
+      telling += shown_in(output)
+        .count(step => all.count(other => step.fixes.has(other.fixes[0])) > 1)
     }
   }
 
-  expect telling >= 5
+  expect telling >= 10
 }
 
 // The findings have to be those without a minimum, and the rest has to be `advice`.

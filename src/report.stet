@@ -1,12 +1,11 @@
 // Words the results for a person to read. Names from the trace are only printed in tables, which
 // replace any control characters.
 import unicode { Align }
-import ./advice { Budget, Recommendation }
+import ./advice { Budget, MinSaving, Recommendation }
 import ./judging { Cause }
 import ./diagnosis { Diagnosis, Fight, Party }
 import ./heap { Fix, Layout, Remedy }
 import ./search { Proposal }
-import ./sifting { MinSaving }
 import ./traces { Trace }
 
 const max_rows = 10

@@ -104,6 +104,29 @@ pub fn generate_turns(seed: u64, labels: Int) -> Sample {
   Sample { events, line_size: [32, 64, 128][rng.below(3)] }
 }
 
+// Makes a few crowded lines, whose blocks each have their own label, and one thread. A few stray
+// writes come before the threads take turns, so a small saving often opens up a large one.
+pub fn generate_crowd(seed: u64) -> Sample {
+  var rng = random.new(seed), events = List<Event>()
+  owners = List.filled_by(rng.between(4, 8), _ => rng.below(2))
+  for label, owner in owners {
+    events.push(:alloc(owner, label, [8, 8, 16, 24][rng.below(4)], 8))
+  }
+
+  for _ in 0..rng.between(4, 16) {
+    block = rng.below(owners.size)
+    events.push(:access(owners[block], block, 0, 8, true))
+  }
+
+  for turn in 0..rng.between(4, 10) {
+    for block, owner in owners {
+      if owner == turn % 2 { events.push(:access(owner, block, 0, 8, true)) }
+    }
+  }
+
+  Sample { events, line_size: [32, 64, 64][rng.below(3)] }
+}
+
 // Makes a trace at real addresses, whose few blocks come and go over the same lines.
 pub fn generate_reuse(seed: u64) -> Sample {
   var rng = random.new(seed), events = List<Event>(), live = List<(Int, Int)>(), blocks = 0

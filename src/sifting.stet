@@ -1,48 +1,85 @@
 // Takes the recommendations that save too little out of a list of fixes. That moves the blocks
 // again, so the later ones are measured anew. Like the search, this only proposes.
-import ./advice { Budget, Recommendation }
+import ./advice { Budget, MinSaving, Recommendation }
 import ./heap { Fix }
 import ./measuring { Meter, Outcome }
 
-pub type MinSaving = Int where it >= 1, "must be at least 1"
+// This is enough to compare every choice among ten small recommendations.
+const max_choices = 256
 
-// Returns the fixes without `steps[small]`, and without any later ones that then save too little or
-// can't be made to fit. `steps` are the recommendations for `fixes`.
+// `joined` has the position of each fix that belongs to the same recommendation as the one before.
+pub data Sifted { fixes: List<Fix> = [], joined: List<Int> = [] }
+
+type Sieve {
+  min_saving: MinSaving,
+  max_size: Int,
+  kept: Sifted = Sifted {},
+  changes: Int,  // with the fixes that are kept
+
+  // Where the next recommendation could begin. One that no longer helps or fits by itself waits
+  // here, since it may with those after it.
+  starts: List<Int> = [],
+}
+
+// `steps` are the recommendations for `fixes`, with no minimum. Each is judged on top of those that
+// are kept above it, but one that saved enough there keeps the smaller ones that it needs.
 pub fn sift(
   edit meter: Meter,
   budget: Budget,
   min_saving: MinSaving,
   fixes: [Fix],
   steps: [Recommendation],
-  small: Int,
-) -> List<Fix> {
-  max_size = outcome_of(edit meter, []).heap_size.checked_add(budget) else Int.max_value()
-  var kept = copy fixes[..steps[small].start]
-  var changes = outcome_of(edit meter, kept).changes
+) -> Sifted {
+  unfixed = outcome_of(edit meter, [])
+  max_size = unfixed.heap_size.checked_add(budget) else Int.max_value()
+  var sieve = Sieve { min_saving, max_size, changes: unfixed.changes }
+  for at, step in steps {
+    var judged = copy sieve
+    judged.judge(edit meter, fixes, step)
 
-  // Where the next recommendation could begin. One that no longer helps or fits by itself waits
-  // here, since it may with those after it.
-  var starts = List<Int>()
-  for step in steps[small + 1..] {
-    starts.push_unique(step.start)
-
-    // Its first fixes may now help without the rest, and then they're judged by themselves.
-    for end in step.start + 1..=step.end {
-      outcomes = meter.measure(starts.map(start => kept + fixes[start..end]), max_size)
-      savings = outcomes.map(outcome => outcome.map(after => changes - after.changes))
-      (chosen, saved) = choose(savings, min_saving) else continue
-      if saved >= min_saving {
-        kept.extend(fixes[starts[chosen]..end])
-        changes -= saved
-        starts = [end]
-      } else {
-        starts.remove_range(0, chosen + 1)
-        if starts.is_empty() { starts.push(end) }
-      }
+    own = fixes[step.start..step.end]
+    if step.changes_saved >= min_saving
+        and sieve.needed_by(edit meter, own, sieve.left_out(fixes, steps[..at])) is some(small)
+        and not (small.is_empty() and judged.left_out(fixes, [step]).is_empty()) {
+      sieve.keep(edit meter, small + own)
+    } else {
+      sieve = judged
     }
   }
 
-  kept
+  sieve.kept
+}
+
+fn Sieve.keep(edit self, edit meter: Meter, group: [Fix]) {
+  for at in 1..group.size { @kept.joined.push(@kept.fixes.size + at) }
+  @kept.fixes.extend(group)
+  @changes = outcome_of(edit meter, @kept.fixes).changes
+  @starts = []
+}
+
+// Returns the fixes that weren't kept, for each of the steps that has any.
+fn Sieve.left_out(self, fixes: [Fix], steps: [Recommendation]) -> List<List<Fix>> {
+  kept = Set.of(@kept.fixes)
+  steps
+    .map(step => fixes[step.start..step.end].filter(fix => not kept.has(fix)))
+    .filter(group => not group.is_empty())
+}
+
+// Keeps what now saves enough of a step. Its first fixes may help without the rest, and then
+// they're judged by themselves.
+fn Sieve.judge(edit self, edit meter: Meter, fixes: [Fix], step: Recommendation) {
+  for last in step.start..step.end {
+    if last == step.start or @starts.is_empty() { @starts.push(last) }
+    groups = @starts.map(start => copy fixes[start..last + 1])
+    outcomes = meter.measure(groups.map(group => @kept.fixes + group), @max_size)
+    savings = outcomes.map(outcome => outcome.map(after => @changes - after.changes))
+    (chosen, saved) = choose(savings, @min_saving) else continue
+    if saved >= @min_saving {
+      @keep(edit meter, groups[chosen])
+    } else {
+      @starts.remove_range(0, chosen + 1)
+    }
+  }
 }
 
 // `savings` are those of groups of fixes that end together, the longest first, with none for a
@@ -57,6 +94,66 @@ fn choose(savings: [Int?], min_saving: MinSaving) -> (Int, Int)? {
   }
 
   best
+}
+
+// Some of the recommendations that were left out, by their positions among those, in order.
+type Choice = List<Int>
+
+// Returns the fixes of the fewest of `small` that are enough for `own`, or none if none are.
+fn Sieve.needed_by(self, edit meter: Meter, own: [Fix], small: [List<Fix>]) -> List<Fix>? {
+  var choices: List<Choice> = [[]]
+  for count in 1..=small.size + 1 {
+    if @best_for(edit meter, own, choices.map(choice => fixes_in(choice, small))) is some(best) {
+      return best
+    }
+
+    if count > 1 and choices.size * (small.size + 1 - count) / count > max_choices {
+      return @pare_down(edit meter, own, small)
+    }
+
+    choices = choices.flat_map(choice => {
+      first = (choice.last() else -1) + 1
+      List.filled_by(small.size - first, skipped => choice + [first + skipped])
+    })
+  }
+
+  none
+}
+
+fn fixes_in(choice: Choice, small: [List<Fix>]) -> List<Fix> {
+  choice.flat_map(at => copy small[at])
+}
+
+// With too many choices to compare, this starts from all of `small`, and drops one at a time.
+fn Sieve.pare_down(self, edit meter: Meter, own: [Fix], small: [List<Fix>]) -> List<Fix>? {
+  var needed = try @best_for(edit meter, own, [small.flatten()])
+  loop {
+    size = needed.size
+    for group in small {
+      fewer = needed.filter(fix => not group.has(fix))
+      if fewer.size < needed.size and @best_for(edit meter, own, [fewer]) is not none {
+        needed = fewer
+      }
+    }
+
+    if needed.size == size { return needed }
+  }
+}
+
+// An option is enough if `own` fits and saves the minimum on top of it, and the two save that much
+// together. Of those, this returns the one that saves most, and then the cheapest.
+fn Sieve.best_for(self, edit meter: Meter, own: [Fix], options: [List<Fix>]) -> List<Fix>? {
+  plans = options.map(option => @kept.fixes + option)
+  befores = meter.measure(plans, Int.max_value())
+  var enough = List<(Outcome, List<Fix>)>()
+  for at, outcome in meter.measure(plans.map(plan => plan + own), @max_size) {
+    (some(before), some(after)) = (befores[at], outcome) else continue
+    if min(before.changes, @changes) - after.changes >= @min_saving {
+      enough.push((after, options[at]))
+    }
+  }
+
+  enough.min_by(((after, _)) => (after.changes, after.heap_size))?.1
 }
 
 fn outcome_of(edit meter: Meter, fixes: [Fix]) -> Outcome {

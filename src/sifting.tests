@@ -3,7 +3,7 @@ import ./samples { parse }
 import ./traces { Trace }
 
 // Proposes a pool per thread for each of these labels, at real addresses. Returns the advice before
-// and after it's sifted once, each as "x 9, y with z 5".
+// and after it's sifted, each as "x 9, y with z 5".
 fn sifted(text: Str, labels: Str, budget: Budget, min_saving: MinSaving) -> (Text, Text) {
   trace = parse(text, true)
   names = labels.words().list()
@@ -15,9 +15,8 @@ fn sifted(text: Str, labels: Str, budget: Budget, min_saving: MinSaving) -> (Tex
 
   var meter = Meter.new(trace, 64)
   steps = recommend(edit meter, budget, fixes)
-  small = steps.find_where(step => step.changes_saved < min_saving) else panic("a small one")
-  kept = sift(edit meter, budget, min_saving, fixes, steps, small)
-  kept_steps = recommend(edit meter, budget, kept)
+  Sifted { fixes: kept, joined } = sift(edit meter, budget, min_saving, fixes, steps)
+  kept_steps = recommend(edit meter, budget, kept, min_saving, joined)
   expect fix_count(kept_steps) == kept.size
   (describe(trace, fixes, steps), describe(trace, kept, kept_steps))
 }
@@ -57,9 +56,9 @@ test "small ones are left out wherever they come, and the others keep their orde
   expect sifted(text, "v w x y z", Int.max_value(), Int.max_value()).1 == ""
 }
 
-test "one that only helped after a small one goes too, and isn't bundled with the next" {
+test "one that only helps after a small one keeps it, and isn't bundled with the next" {
   text = crowded_line("ac" + "abc".repeat(5)) + fight("x", 1, 7)
-  expect sifted(text, "a b x", 4096, 3) == ("a 1, b 10, x 7", "x 7")
+  expect sifted(text, "a b x", 4096, 3) == ("a 1, b 10, x 7", "a with b 11, x 7")
 }
 
 test "one that saves enough once a small one has gone is kept" {
@@ -67,21 +66,27 @@ test "one that saves enough once a small one has gone is kept" {
   expect sifted(text, "a c", 4096, 4) == ("a 3, c 2", "c 5")
 }
 
-test "one that needed a small one's bytes goes too, and a later one that fits stays" {
+test "one that needed a small one's bytes keeps it, unless the budget has room" {
   text = fight("x", 1, 1, spare: 2) + fight("y", 2, 9) + fight("z", 3, 5, spare: 1)
-  expect sifted(text, "x y z", 63, 2) == ("x 1, y 9, z 5", "z 5")
+  expect sifted(text, "x y z", 63, 2) == ("x 1, y 9, z 5", "x with y 10, z 5")
   expect sifted(text, "x y z", 64, 2).1 == "y 9, z 5"
 }
 
-test "rows that no longer need each other are judged apart" {
+test "rows that no longer need each other are shown apart, if each saves enough" {
   text = fight("x", 1, 1) + fight("y", 2, 3) + fight("z", 3, 4, spare: 2)
-  (min_saving, kept) = each((3, "y 3, z 4"), (4, "z 4"), (5, ""))
+  (min_saving, kept) = each((3, "y 3, z 4"), (4, "y with z 7"), (7, "y with z 7"), (8, ""))
   expect sifted(text, "x y z", 64, min_saving) == ("x 1, y with z 7", kept)
 }
 
-test "one that no longer fits is joined by a later one that gives the bytes back" {
+test "one that no longer fits keeps the small one above, though a later one gives bytes back" {
   text = fight("x", 1, 1, spare: 2) + fight("y", 2, 9) + fight("z", 3, 5, spare: 2)
-  expect sifted(text, "x y z", 0, each(2, 9)) == ("x 1, y 9, z 5", "y with z 14")
+  (min_saving, kept) = each((2, "x with y 10, z 5"), (9, "x with y 10"))
+  expect sifted(text, "x y z", 0, min_saving) == ("x 1, y 9, z 5", kept)
+}
+
+test "one that comes to save enough, but not to fit, is joined by a later one that makes room" {
+  text = fight("x", 1, 1, spare: 3) + crowded_line("acacbc") + fight("z", 3, 5, spare: 2)
+  expect sifted(text, "x a c z", 0, 4) == ("x 1, a 3, c 2, z 5", "c with z 10")
 }
 
 test "two small savings aren't joined to reach the minimum" {
@@ -93,4 +98,32 @@ test "a group isn't broken up because its first row makes room for a small one" 
   spare_lines = "alloc 1 0x9100 a 8\nalloc 1 0x9200 a 8\n"
   text = fight("x", 1, 1, spare: 2) + fight("y", 2, 2) + spare_lines + crowded_line("abc".repeat(5))
   expect sifted(text, "x y a b", 0, 3) == ("x 1, y 2, a with b 9", "a with b 9")
+}
+
+test "a small one isn't kept to make up the minimum for one that needs another" {
+  text = fight("x", 1, 2) + crowded_line("ac" + "abc".repeat(5) + "abac") + fight("y", 2, 2)
+  expect sifted(text, "x a y b", 4096, 4) == ("x 2, a 1, y 2, b 12", "a with b 13")
+}
+
+test "those that it needs come at its place, and stay with it even if they save enough together" {
+  text = fight("v", 1, 2, spare: 2) + fight("w", 2, 2, spare: 2) + fight("x", 3, 5, spare: 1)
+  costly = fight("y", 4, 5)
+    + fight("y", 5, 4)
+    + "alloc 2 0x4020 y 8\nalloc 3 0x4030 y 8\n"
+    + "alloc 0 0x5020 z 8\n"
+  expect sifted(text + costly, "v w x y", 64, 3)
+    == ("v 2, w 2, x 5, y 9", "x 5, v with w with y 13")
+}
+
+// The last label's pools take a line more than it gives back, for each that it `needs`.
+test "among many small ones, it keeps just as many as it needs" {
+  (count, needs) = each((6, 4), (14, 1), (14, 5), (14, 14))
+  var text = ""
+  for thread in 0..=needs { text.add("alloc {thread} 0x9000{thread.hex(1)} big 1 1\n") }
+  text.add("write 0 0x90000 0 1\nwrite 1 0x90001 0 1\n".repeat(50))
+  for at in 0..count { text.add(fight("s{at}", 10 + at, 1, spare: 2)) }
+
+  labels = List.filled_by(count, at => "s{at} ").join("") + "big"
+  (_, kept) = sifted(text, labels, 0, 20)
+  expect kept.count(" with ") == needs and kept.ends_with("big {99 + needs}")
 }
