@@ -1285,3 +1285,67 @@ test "it keeps a small one that it needs in order to fit" with scenarios {
 
     """)
 }
+
+test "one remedy that saves the minimum is shown, though the search spent the budget on others"
+    with scenarios {
+  blocks = [
+    ("0x0", "big"),
+    ("0x10", "big"),
+    ("0x20", "big"),
+    ("0x100", "x"),
+    ("0x110", "x"),
+    ("0x200", "y"),
+    ("0x210", "y"),
+  ]
+
+  var input = blocks.map(((name, label)) => "alloc main {name} {label} 8\n").join("")
+  for _ in 0..4 {
+    for thread, (name, _) in blocks { input.add("write t{thread} {name} 0 8\n") }
+  }
+
+  expect_advice("--real-addresses --budget 128", 10, input, """
+    Recommendations, in order, within 128 extra bytes, each saving at least 10 changes
+          changes saved  extra bytes  label   remedy
+      1.             11          128  big     pad to whole lines
+                     11          128  in all
+
+    Ownership changes that remain
+      14  placement: separate blocks on one line
+       0  different bytes of one block
+       0  the same bytes
+      14  in all
+
+    """)
+}
+
+test "so is one that saves it, where the search chose another remedy for that label"
+    with scenarios {
+  input = """
+    alloc t3 b13 L2 24 8
+    alloc t2 b8 L0 8 4
+    alloc t0 b21 L3 8 4
+    write t2 b8 0 3
+    read t0 b21 0 8
+    write t0 b21 2 6
+    write t3 b13 0 1
+    free b13
+    alloc t1 b1 L2 8 4
+    alloc t0 b12 L0 8 8
+    alloc t0 b13 L3 8
+    read t1 b1 0 5
+
+    """
+  expect_advice("", 3, input, """
+    Recommendations, in order, within 4,096 extra bytes, each saving at least 3 changes
+          changes saved  extra bytes  label   remedy
+      1.              3          184  L3      pad to whole lines
+                      3          184  in all
+
+    Ownership changes that remain
+      1  placement: separate blocks on one line
+      0  different bytes of one block
+      0  the same bytes
+      1  in all
+
+    """)
+}
