@@ -1286,6 +1286,54 @@ test "it keeps a small one that it needs in order to fit" with scenarios {
     """)
 }
 
+// Returns each remedy for one label that fits, after the changes that it saves and the heap's size.
+fn single_remedies(sample: Sample, budget: Int) -> List<(Int, Int, (Int, Remedy))> {
+  labels = sample.trace().labels.map(name => number_in(name))
+  labels
+    .flat_map(label => Remedy.all.map(remedy => (label, remedy)))
+    .map(fix => {
+      (
+        saving_within(sample, budget, [], [fix]),
+        model.lay_out(sample, Map.of_pairs([fix])).size,
+        fix,
+      )
+    })
+    .filter(((saved, _, _)) => saved > 0)
+}
+
+// Every label counts as tried here, and the proposal may have missed its best remedy, or be empty.
+test "none is only said to be found if no one remedy saves the minimum, whatever is proposed" (
+  seed: u64,
+  lines: u8,
+  is_real: Bool,
+  is_empty: Bool,
+) {
+  set_time_limit(120s)
+  sample = (if seed % 2 == 0 {
+    samples.generate(seed)
+  } else {
+    samples.generate_crowd(seed)
+  }).real_if(is_real, seed)
+
+  (trace, budget) = (sample.trace(), sample.line_size * (1 + lines % 8))
+  fixes = if is_empty { [] } else { samples.random_fixes(trace, seed) }
+  singles = single_remedies(sample, budget)
+  (most, size, _) = singles.min_by(((saved, size, _)) => (-saved, size)) else return
+  if most < 2 { return }
+
+  for minimum in [2, most] {
+    output = advice_for(trace, sample.line_size, budget, fixes, minimum)
+    remedies = expect_true_advice(sample, budget, output.trim_start())
+    expect not remedies.is_empty()
+    if remedies.all((label, remedy) => model.remedies_of(trace, fixes).get(label) == remedy) {
+      continue
+    }
+
+    expect shown_in(output).map(step => (step.saved, step.fixes.size)) == [(most, 1)]
+    expect model.lay_out(sample, remedies).size == size
+  }
+}
+
 test "one remedy that saves the minimum is shown, though the search spent the budget on others"
     with scenarios {
   blocks = [
