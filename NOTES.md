@@ -21,6 +21,8 @@ they aren't shown as 5, and it keeps whichever give it back its own saving. Shou
 11. Without `--min-saving`, or with a minimum of 1, no recommendation is left out, and no time is
     spent on that.
 12. A recommendation that saves my minimum is never lost for want of a smaller one.
+13. I'm never told that none was found when one remedy for a tried label would save my minimum within
+    my budget.
 
 ## Other rules
 - A block of no bytes still takes one. An access of no bytes is checked, and then isn't counted.
@@ -46,6 +48,8 @@ they aren't shown as 5, and it keeps whichever give it back its own saving. Shou
 - One that saved too little is split if its first rows come to help alone. If it no longer helps or
   fits, it's left out, unless it does with those after it, and adds at least the minimum to what they
   save alone. Then they're shown as one recommendation.
+- Of single remedies that save as much for as many bytes, the label that was tried first wins, and
+  then padding, and then one pool.
 - The minimum changes neither the findings, the labels that are tried nor the "Not tried" line.
 - A cost can be negative, if moving blocks closes gaps, lets slots be reused or gives lines back.
 - The report lists the ten worst labels and fights. Ties go to what came first in the trace, and

@@ -74,6 +74,15 @@ together. Savings that are each too small aren't bundled. In the example above, 
 shows `list_node` with `stop_flag`, saving 9, because padding `stop_flag` alone would put the two
 nodes on one line.
 
+If that leaves nothing to show, the best single remedy for a tried label is recommended alone, if it
+saves the minimum and fits. That's the one that saves most, and then the cheapest. Otherwise the
+report says that none was found.
+
+The search chooses its fixes before the minimum is applied, so these can still be missed:
+- Several remedies that would save the minimum together, if the search chose others.
+- Any remedy for a label that wasn't tried.
+- A remedy that the spared bytes would pay for, or a better one, when something else is shown.
+
 ## The trace
 There's one event on each line, in the order that they happened. Blank lines, and lines that begin
 with `#`, are skipped.
@@ -242,8 +251,7 @@ the simulated heap, that heap's exact size, and that a remedy pads or pools as i
 - The changes that remain are counted, by cause, with just the recommended fixes.
 
 It isn't proved that the advice is the best, or that any is found. So "No recommendations" doesn't
-mean that no fix would help. With `--min-saving`, it can say that none saves enough when one would,
-because the search chooses its fixes before the minimum is applied.
+mean that no fix would help.
 
 **The causes**
 - Each cause's count follows the model's rules, on any number of cores, and the three add up to a
@@ -288,6 +296,7 @@ poorer advice or none, a slower run or a panic, but not a wrong benefit or cost.
   one that still saves enough and fits isn't left out. Nor is one that saved enough without the
   option, if any choice of the smaller ones above it is enough for it, and it keeps no more of them
   than it needs. The findings and the "Not tried" line don't change.
+- It only says that none was found if no single remedy for a tried label saves the minimum and fits.
 - The outcomes that the search chooses its plan by agree with a plain layout and a full replay,
   also with untouched arenas and early frees.
 - The search isn't always optimal. No change to one tried label would improve its plan, and over 100

@@ -14,7 +14,7 @@ import ./measuring { Meter }
 import ./replay { full_replay }
 import ./report
 import ./search { LabelLimit, Proposal }
-import ./sifting { sift }
+import ./sifting { best_alone, sift }
 import ./traces { BadLine, Trace }
 
 // For a shorter trace, starting the other cores takes longer than they save.
@@ -96,6 +96,11 @@ fn advise(
     sifted = sift(edit meter, budget, min_saving, fixes, steps)
     fixes = sifted.fixes
     steps = advice.recommend(edit meter, budget, fixes, min_saving, sifted.joined)
+  }
+
+  if min_saving > 1 and steps.is_empty() {
+    fixes = best_alone(edit meter, budget, proposal.tried)
+    steps = advice.recommend(edit meter, budget, fixes, min_saving)
   }
 
   recommended = fixes[..advice.fix_count(steps)]

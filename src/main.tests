@@ -848,7 +848,10 @@ test "a recommendation that saves just the minimum is shown, and a smaller one i
     """
   (minimum, rest) = each(
     (5, two_of_three),
-    (10, "\nNo recommendations: none within 4,096 extra bytes saves at least 10 changes.\n"),
+    (
+      10,
+      "\nNo recommendations: none that was found within 4,096 extra bytes saves at least 10 changes.\n",
+    ),
   )
 
   expect_at_real_addresses("--min-saving {minimum}", input, CommandResult {
@@ -917,7 +920,7 @@ test "the report only names a minimum that's over 1" with scenarios {
     ("", both),
     (
       "--budget 256 --min-saving 1000",
-      "\nNo recommendations: none within 256 extra bytes saves at least 1,000 changes.\n",
+      "\nNo recommendations: none that was found within 256 extra bytes saves at least 1,000 changes.\n",
     ),
   )
 
@@ -1102,7 +1105,14 @@ fn expect_true_sifting(sample: Sample, budget: Int, minimum: Int, whole: Str, ou
     kept.extend(step.fixes)
   }
 
-  // No fix is new. The recommendations keep their order, and so do the rows of each.
+  // The best single remedy may be new, but only where showing nothing would pass the checks below.
+  is_best_single = kept.size == 1
+    and single_remedies(sample, budget).all(((saved, _, _)) => saved <= shown[0].saved)
+  if is_best_single and not all.any(step => step.fixes.has(kept[0])) {
+    return expect_true_sifting(sample, budget, minimum, whole, "No recommendations")
+  }
+
+  // No other fix is new. The recommendations keep their order, and so do the rows of each.
   original = all.flat_map(step => copy step.fixes)
   last_rows = shown.map(step => copy step.fixes[step.fixes.size - 1])
   for rows in shown.map(step => copy step.fixes) + [last_rows] {

@@ -93,7 +93,7 @@ table describe_remedy(remedy: Remedy) -> Str {
   :thread_pools => "a pool per thread"
 }
 
-// `steps` divide up `fixes`, which are those of the proposal's that weren't sifted out. `after` is
+// `steps` divide up `fixes`, which a minimum may have made other than the proposal's. `after` is
 // the diagnosis with all of the recommendations applied.
 pub fn recommendations(
   trace: Trace,
@@ -121,7 +121,7 @@ pub fn recommendations(
     reason = if min_saving == 1 {
       "nothing that was tried helps within {limit}"
     } else {
-      "none within {limit} saves {minimum}"
+      "none that was found within {limit} saves {minimum}"
     }
 
     return "\nNo recommendations: {reason}.\n{reminder}"

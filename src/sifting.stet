@@ -1,8 +1,9 @@
 // Takes the recommendations that save too little out of a list of fixes. That moves the blocks
 // again, so the later ones are measured anew. Like the search, this only proposes.
 import ./advice { Budget, MinSaving, Recommendation }
-import ./heap { Fix }
+import ./heap { Fix, Remedy }
 import ./measuring { Meter, Outcome }
+import ./traces { LabelId }
 
 // This is enough to compare every choice among ten small recommendations.
 const max_choices = 256
@@ -31,8 +32,7 @@ pub fn sift(
   steps: [Recommendation],
 ) -> Sifted {
   unfixed = outcome_of(edit meter, [])
-  max_size = unfixed.heap_size.checked_add(budget) else Int.max_value()
-  var sieve = Sieve { min_saving, max_size, changes: unfixed.changes }
+  var sieve = Sieve { min_saving, max_size: size_limit(unfixed, budget), changes: unfixed.changes }
   for at, step in steps {
     var judged = copy sieve
     judged.judge(edit meter, fixes, step)
@@ -141,7 +141,7 @@ fn Sieve.pare_down(self, edit meter: Meter, own: [Fix], small: [List<Fix>]) -> L
 }
 
 // An option is enough if `own` fits and saves the minimum on top of it, and the two save that much
-// together. Of those, this returns the one that saves most, and then the cheapest.
+// together. This returns the best of those.
 fn Sieve.best_for(self, edit meter: Meter, own: [Fix], options: [List<Fix>]) -> List<Fix>? {
   plans = options.map(option => @kept.fixes + option)
   befores = meter.measure(plans, Int.max_value())
@@ -153,7 +153,31 @@ fn Sieve.best_for(self, edit meter: Meter, own: [Fix], options: [List<Fix>]) -> 
     }
   }
 
-  enough.min_by(((after, _)) => (after.changes, after.heap_size))?.1
+  best_of(enough)
+}
+
+// The search spends the budget with no minimum in mind, so it can pass over a fix that saves enough
+// alone. This returns the best single fix that fits, if there is one.
+pub fn best_alone(edit meter: Meter, budget: Budget, labels: [LabelId]) -> List<Fix> {
+  if labels.is_empty() { return [] }
+
+  plans = labels.flat_map(label => Remedy.all.map(remedy => [Fix { label, remedy }].list()))
+  max_size = size_limit(outcome_of(edit meter, []), budget)
+  var affordable = List<(Outcome, List<Fix>)>()
+  for at, outcome in meter.measure(plans, max_size) {
+    affordable.push((outcome else continue, plans[at]))
+  }
+
+  best_of(affordable) else []
+}
+
+// Returns the fixes that save most, and then the cheapest, and then the first.
+fn best_of(options: [(Outcome, List<Fix>)]) -> List<Fix>? {
+  options.min_by(((outcome, _)) => (outcome.changes, outcome.heap_size))?.1
+}
+
+fn size_limit(unfixed: Outcome, budget: Budget) -> Int {
+  unfixed.heap_size.checked_add(budget) else Int.max_value()
 }
 
 fn outcome_of(edit meter: Meter, fixes: [Fix]) -> Outcome {

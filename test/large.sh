@@ -34,7 +34,7 @@ cat trace | "$PROGRAM" --budget 448 | cmp - out
 "$PROGRAM" --min-saving 2499999 trace > out
 expect_line '1\. +2,499,999 +448  counter  pad to whole lines'
 "$PROGRAM" --min-saving 2500000 trace > out
-expect_line 'No recommendations: none within 4,096 extra bytes saves at least 2,500,000 changes\.'
+expect_line 'No recommendations: none that was found within 4,096 extra bytes saves at least 2,500,000 changes\.'
 
 # A mistake in the last range gets its line's number, and no report.
 echo 'read 0 table 4096 1' >> trace
@@ -84,7 +84,7 @@ expect_line '19  0x10000000000 +0x10000000000@3 \(counter\) +0 +0x10000000010@4 
 expect_line '1\. +1,900,000 +-3,200,000  counter  a pool per thread'
 cat trace | "$PROGRAM" --real-addresses --budget 0 | cmp - out
 "$PROGRAM" --real-addresses --budget 0 --min-saving 1900001 trace > out
-expect_line 'No recommendations: none within 0 extra bytes saves at least 1,900,001 changes\.'
+expect_line 'No recommendations: none that was found within 0 extra bytes saves at least 1,900,001 changes\.'
 
 echo 'alloc 0 0x1869f0000000017 late 1 1' >> trace
 status=0
