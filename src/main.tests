@@ -1407,3 +1407,22 @@ test "so is one that saves it, where the search chose another remedy for that la
 
     """)
 }
+
+test "a comment that would swallow events after a lone carriage return is refused" with scenarios {
+  with_tool(() => {
+    (input, line) = each(
+      (
+        "# a trace\r\nalloc main a hits 8\r\nalloc main b hits 8\r\n"
+          + "# round 1\rwrite t1 a 0 8\rwrite t2 b 0 8\r",
+        4,
+      ),
+      ("# a trace\r" + two_counters.replace("\n", "\r"), 1),
+    )
+
+    expect run_command("", input: input) == CommandResult {
+      exit_code: 1,
+      stderr: "falseshare: line {line}: a comment has more after a carriage return, so end each "
+        + "line with a line feed\n",
+    }
+  })
+}
