@@ -105,6 +105,31 @@ test "so is a trace with a damaged byte, or else the same line is refused" (seed
   expect_same_as_plain(text, 600)
 }
 
+test "however its lines end, a trace keeps every event, or is refused where one would be lost" (
+  seed: u64,
+) {
+  var rng = random.new(seed), text = "alloc 1 a x 8\n", writes = 0
+  var line_number = 2, mistakes = List<Int>(), has_words = false
+  for _ in 0..rng.below(40) {
+    line = ["write 1 a 0 8", "write 1 a 0 8", "# a comment", " #", "", " \t"][rng.below(6)]
+    if has_words and not line.is_blank() { mistakes.push(line_number) }
+    writes += Int(line.starts_with("write"))
+
+    ending = if rng.chance(0.1) { "\r" } else { ["\n", "\r\n", "\r\r\n"][rng.below(3)] }
+    has_words = ending == "\r" and (has_words or not line.is_blank())
+    line_number += Int(ending != "\r")
+    text.add(line + ending)
+  }
+
+  loaded = contents(parse(text)) catch bad { :refused(bad) }
+  match mistakes.first() {
+    none => expect loaded is :trace(found) and found.access_count == writes
+    some(line) => expect loaded is :refused(bad) and bad.line_number == line
+  }
+
+  expect_same_as_plain(text, [7, 100, 700][rng.below(3)])
+}
+
 test "the quick scan takes no line that the Reader would refuse, or read in another way" {
   line = each(
     "write 1 a 1 8",
