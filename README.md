@@ -85,7 +85,8 @@ The search chooses its fixes before the minimum is applied, so these can still b
 
 ## The trace
 There's one event on each line, in the order that they happened. Blank lines, and lines that begin
-with `#`, are skipped.
+with `#`, are skipped. Lines end in LF or CRLF, so a comment that has anything but white space after
+a carriage return is a mistake.
 
     alloc THREAD BLOCK LABEL SIZE [ALIGNMENT]
     read THREAD BLOCK OFFSET SIZE

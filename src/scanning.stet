@@ -60,7 +60,10 @@ fn Piece.add_line(edit self, line: [u8], known: KnownNames) -> Packed {
 
 fn Piece.scan_words(edit self, line: [u8], known: KnownNames) -> OtherLine? {
   (words, count) = traces.first_words(line)
-  if count == 0 or words[0].starts_with("#") { return :skipped }
+  if count == 0 { return :skipped }
+  if words[0].starts_with("#") {
+    return if traces.hides_words(line) { none } else { :skipped }
+  }
 
   kind = words[0]
   if kind == "free" and count == 2 { return :free(try known.blocks.find(words[1])) }

@@ -247,6 +247,7 @@ pub fn Trace.freed_blocks(self) -> List<BlockId> {
 
 pub type Problem =
   | unknown_event
+  | bad_comment
   | bad_alloc
   | bad_access
   | bad_free
@@ -267,6 +268,7 @@ pub type Problem =
 pub fn Problem.message(self) -> Text {
   match self {
     :unknown_event => "expected alloc, read, write or free"
+    :bad_comment => "a comment has more after a carriage return, so end each line with a line feed"
     :bad_alloc => "expected alloc THREAD BLOCK LABEL SIZE [ALIGNMENT]"
     :bad_access => "expected read or write, and then THREAD BLOCK OFFSET SIZE"
     :bad_free => "expected free BLOCK"
@@ -453,9 +455,17 @@ pub inline fn first_words(line: [u8]) -> ([[u8]; 7], Int) {
   (words, count)
 }
 
+// A lone carriage return doesn't end a line, so a comment would swallow whatever came after it.
+pub fn hides_words(comment: [u8]) -> Bool { comment.trim().has('\r') }
+
 fn Reader.add_words(edit self, line: [u8]) -> Access? {
   (words, count) = first_words(line)
-  if count == 0 or words[0].starts_with("#") { return none }
+  if count == 0 { return none }
+  if words[0].starts_with("#") {
+    if hides_words(line) { fail Problem.bad_comment }
+    return none
+  }
+
   @add_event(words[0], words[1..count])
 }
 

@@ -46,6 +46,8 @@ fn problem_in(line: [u8]) -> Problem? {
 
 test problem_in {
   "write t a 0 8"                   => none
+  "\r# a comment\r \t\r"            => none
+  "# a comment\r# another"          => :bad_comment
   "store t a 0 8"                   => :unknown_event
   "alloc t b x"                     => :bad_alloc
   "alloc t b x 8 8 8"               => :bad_alloc
