@@ -1,5 +1,6 @@
 import ./heap { Remedy }
 import ./probes
+import ./replay
 import ./samples { generate_either, generate_real, generate_server, parse, random_fixes }
 import ./scanning { KnownNames }
 
@@ -331,4 +332,31 @@ test "there too, only a huge block that's used, or too many threads, need a full
   var meter = Meter.new(trace, 64)
   expect_same_as_plain(edit meter, each_single_fix(trace), Int.max_value())
   expect meter.whole_plans.is_empty() != is_whole
+}
+
+// Each page of the buffers adds the same to an outcome, so two small sizes say what's right for a
+// large one. Visiting each of its lines for each plan would take far more than the time limit.
+test "a plan takes no longer to measure or confirm for the lines that shared buffers have" (
+  seed: u64,
+  is_real: Bool,
+) {
+  sample = generate_either(seed).real_if(is_real, seed)
+  (pages, line_size) = (4000, min(sample.line_size, 16))
+  sizes = [2, 3, pages].map(count => sample.with_buffers(seed, count).trace())
+  plans = List.filled_by(12, at => random_fixes(sizes[0], seed +% u64(at)))
+  expected = plans.map(fixes => {
+    [two, three] = sizes[..2].map(trace => {
+      layout = heap.lay_out(trace, line_size, fixes)
+      Outcome { changes: replay.count_changes(trace, layout), heap_size: layout.heap_size }
+    }) else panic("two traces")
+
+    Outcome {
+      changes: two.changes + (pages - 2) * (three.changes - two.changes),
+      heap_size: two.heap_size + (pages - 2) * (three.heap_size - two.heap_size),
+    }
+  })
+
+  var meter = Meter.new(sizes[2], line_size)
+  expect meter.measure(plans, Int.max_value()).filter_map(outcome => outcome) == expected
+  expect meter.confirm(plans) == expected
 }

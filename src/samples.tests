@@ -193,6 +193,30 @@ pub fn Sample.with_early_frees(self, seed: u64, end: Int) -> Sample {
   sample
 }
 
+// Adds one to three buffers, which threads pass between them, nearly whole. They come anywhere, with
+// any label, and some get the bytes of one that was freed. Only their middles grow with `pages`.
+pub fn Sample.with_buffers(self, seed: u64, pages: Int) -> Sample {
+  var rng = random.new(seed ^ 4), sample = copy self, at = 0, address = 1 << 40
+  size = 4096 * pages + [0, 8, 100][rng.below(3)]
+  for _ in 0..rng.between(1, 3) {
+    at = rng.between(at, sample.events.size)
+    block = sample.insert_block(at, :alloc(rng.below(3), rng.below(9), size, 8))
+    if edit sample.addresses is some(all) { all.insert(block, address + 8 * rng.below(20)) }
+    for _ in 0..rng.between(2, 5) {
+      (skipped, left) = (rng.below(100), rng.below(100))
+      at = rng.between(at + 1, sample.events.size)
+      access = Event.access(rng.below(3), block, skipped, size - skipped - left, rng.chance(0.6))
+      sample.events.insert(at, access)
+    }
+
+    at += 1
+    if rng.chance(0.5) { sample.events.insert(at, :free(block)) } else { address += 1 << 30 }
+    at = min(at + 1, sample.events.size)
+  }
+
+  sample
+}
+
 // Returns the new block's number, and renumbers those after it.
 fn Sample.insert_block(edit self, at: Int, allocation: Event) -> Int {
   added = @events[..at].count(event => event is :alloc(..))
