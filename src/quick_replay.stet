@@ -7,6 +7,7 @@ import ./line_table
 import ./ownership { SmallHolder, SmallRules }
 import ./replay { all_visits, full_replay, line_visits }
 import ./squeezing
+import ./stretches
 import ./traces { Trace }
 
 const batch_size = 368
@@ -36,6 +37,10 @@ fn is_small(trace: Trace, layout: Layout) -> Bool {
 
 fn count_in(trace: Trace, layout: Layout) -> Int {
   claim result == full_replay(trace, layout)
+
+  if stretches.count_changes(trace, layout, stretches.max_cuts(trace, layout)) is some(changes) {
+    return changes
+  }
 
   if trace.threads.size > ownership.max_small_threads or not is_small(trace, layout) {
     return replay.count_changes(trace, layout)

@@ -23,7 +23,10 @@ test "so it is in a huge heap, whether or not it can be squeezed" (seed: u64, is
 
 test "an access may have as many lines as a run, or more, or be too large to pack" {
   size = each(max_lines, max_lines + 1, 600)
-  trace = parse("alloc t a x 600\n" + "write 1 a 0 {size}\nwrite 2 a 0 {size}\n".repeat(200))
+
+  // The short reads keep it from being replayed in stretches.
+  start = "alloc t a x 600\n" + "read 1 a 0 1\n".repeat(4000)
+  trace = parse(start + "write 1 a 0 {size}\nwrite 2 a 0 {size}\n".repeat(200))
   expect count_changes(trace, lay_out(trace, 1, [])) == 399 * size
 }
 

@@ -193,8 +193,9 @@ pub fn Sample.with_early_frees(self, seed: u64, end: Int) -> Sample {
   sample
 }
 
-// Adds one to three buffers, which threads pass between them, nearly whole. They come anywhere, with
-// any label, and some get the bytes of one that was freed. Only their middles grow with `pages`.
+// Adds one to three buffers, which threads pass between them, nearly whole. They come anywhere,
+// with any label, and some get the bytes of one that was freed. Only their middles grow with
+// `pages`.
 pub fn Sample.with_buffers(self, seed: u64, pages: Int) -> Sample {
   var rng = random.new(seed ^ 4), sample = copy self, at = 0, address = 1 << 40
   size = 4096 * pages + [0, 8, 100][rng.below(3)]
