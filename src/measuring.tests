@@ -360,3 +360,27 @@ test "a plan takes no longer to measure or confirm for the lines that shared buf
   expect meter.measure(plans, Int.max_value()).filter_map(outcome => outcome) == expected
   expect meter.confirm(plans) == expected
 }
+
+// Searching a plan's fixes for each label, pool or kind of slot would take far more than the limit.
+test "a plan's time doesn't grow with the square of its labels" {
+  (labels, is_real, is_apart, frees) = (2000, each(false, true), each(false, true), each(0, 3))
+  var events = List<samples.Event>()
+  for block in 0..frees { events.extend([:alloc(0, 0, 8, 16), :free(block)]) }
+  for at in 0..2 * labels {
+    events.push(:alloc(at % 2, if is_apart { at % labels } else { at / 2 }, 8, 16))
+  }
+
+  for at in 0..2 * labels { events.push(:access(at % 2, frees + at, 0, 8, true)) }
+
+  addresses = List.filled_by(frees + 2 * labels, block => 16 * block)
+  trace = samples.Sample {
+    events,
+    line_size: 64,
+    addresses: if is_real { addresses } else { none },
+  }.trace()
+
+  plans = List.filled_by(600, seed => random_fixes(trace, u64(seed)))
+  var meter = Meter.new(trace, 64)
+  outcomes = meter.measure(plans, Int.max_value())
+  for at in 0..plans.size by 200 { expect outcomes[at] == measure(trace, 64, plans[at]) }
+}
