@@ -8,6 +8,7 @@ import parallel
 import ./confirming
 import ./heap { Fix, LineSize }
 import ./line_table
+import ./movable { Movable, Remedies }
 import ./pools { Pools }
 import ./quick_replay
 import ./replay { full_replay }
@@ -34,43 +35,52 @@ pub fn measure(trace: Trace, line_size: LineSize, fixes: [Fix]) -> Outcome {
 pub type Meter {
   pub readonly trace: read Trace,
   pub readonly line_size: LineSize,
-  movable: List<LabelId> = [],  // the labels that the zones and the pools were made for
-  zones: List<Zone> = [],       // empty if the trace can't be divided
+  movable: Movable,        // the labels that the zones and the pools were made for
+  zones: List<Zone> = [],  // empty if the trace can't be divided
   tenancies: Tenancies = Tenancies.new([]),
   pools: Pools = Pools.new(),
   unmoved: Unmoved? = none,
-  extents: Map<Setting, Extent?> = Map(),   // none for a zone that's too large to replay
-  changes: Map<Setting, Replayed> = Map(),  // by `replay_setting`
+  parts: Map<Setting, Part?> = Map(),        // none for a zone that's too large to replay
+  replays: Map<Setting, Replayed?> = Map(),  // by `replay_setting`, with none until one is needed
   whole_plans: Map<List<Fix>, Outcome> = Map(),
 }
   // Nothing that it remembers of a zone's replay is ever stale.
   claim every zone in @zones { zone.has_its_probes(@trace, @line_size) }
-  claim every _, replayed in @changes { replayed.is_true(@zones, @line_size) }
+  claim every _, known in @replays {
+    if known is some(replayed) { replayed.is_true(@zones, @line_size) }
+  }
   claim every method {
     identical(@trace, old @trace) and @line_size == old @line_size
   }
 
-pub fn Meter.new(trace: Trace, line_size: LineSize) -> Meter { Meter { trace, line_size } }
+// A zone as it's laid out with some setting. `replay` is a position in the Meter's `replays`.
+type Part { extent: Extent, replay: Int }
+
+pub fn Meter.new(trace: Trace, line_size: LineSize) -> Meter {
+  Meter { trace, line_size, movable: Movable.new(trace, []) }
+}
 
 // Starts again if the plans fix any label for the first time.
 fn Meter.prepare(edit self, plans: [List<Fix>]) {
-  var labels = Set.of(@movable)
+  var added = Set<LabelId>()
   for fixes in plans {
-    for fix in fixes { labels.add(fix.label) }
+    for fix in fixes {
+      if not @movable.has(fix.label) { added.add(fix.label) }
+    }
   }
 
-  if labels.size == @movable.size { return }
-  (trace, line_size, movable) = (@trace, @line_size, labels.keys())
-  (@zones, @extents, @changes) = ([], Map(), Map())
+  if added.is_empty() { return }
+  (trace, line_size, labels) = (@trace, @line_size, @movable.labels + added.keys())
+  (@movable, @zones, @parts, @replays) = (Movable.new(trace, labels), [], Map(), Map())
   ((divided, pools), unmoved) = parallel.both_complete(
     () => parallel.both_complete(
-      () => zones.divide(trace, line_size, movable),
-      () => Pools.measure(trace, line_size, movable),
+      () => zones.divide(trace, line_size, labels),
+      () => Pools.measure(trace, line_size, labels),
     ),
-    () => if trace.has_real_addresses { Unmoved.new(trace, line_size, movable) } else { none },
+    () => if trace.has_real_addresses { Unmoved.new(trace, line_size, labels) } else { none },
   )
 
-  (@movable, @pools, @tenancies, @unmoved) = (movable, pools, Tenancies.new([]), unmoved)
+  (@pools, @tenancies, @unmoved) = (pools, Tenancies.new([]), unmoved)
   if trace.has_real_addresses and @unmoved is none { return }
   Division { zones: found, classes } = take divided else return
   (@zones, @tenancies) = (found, Tenancies.new(classes))
@@ -79,11 +89,12 @@ fn Meter.prepare(edit self, plans: [List<Fix>]) {
 // A plan that's been laid out up to some zone.
 type Progress {
   fixes: List<Fix>,
+  remedies: Remedies,
   tenancies: List<Int>,
   unmoved: Outcome = Outcome { changes: 0, heap_size: 0 },
   size: Int = 0,
   seam: List<zone_layout.SeamBlock> = [],
-  settings: List<Setting> = [],
+  replays: List<Int> = [],  // by zone
   is_too_large: Bool = false,
 }
 
@@ -131,7 +142,11 @@ fn Meter.add_up_zones(self, layout: heap.Layout, plan: Progress) -> Int? {
   claim if result is some(changes) { changes == full_replay(@trace, layout) }
 
   if plan.is_too_large or @trace.has_real_addresses { return none }
-  confirming.add_up(@trace, layout, @zones, plan.settings.map(key => copy @changes[key]))
+  confirming.add_up(@trace, layout, @zones, plan.replays.map(at => copy @replay(at)))
+}
+
+fn Meter.replay(self, position: Int) -> read Replayed {
+  @replays.value_at(position) else panic("the zones of a plan that fits have been replayed")
 }
 
 // Lays each plan out zone by zone, and replays the zones that are new, if the plan fits.
@@ -139,10 +154,14 @@ fn Meter.follow(edit self, plans: [List<Fix>], max_size: Int) -> List<Progress> 
   claim result.size == plans.size
 
   @prepare(plans)
-  var progress = plans.map(fixes => Progress {
-    fixes,
-    tenancies: @tenancies.of_plan(@zones, fixes),
-    is_too_large: @zones.is_empty(),
+  var progress = plans.map(fixes => {
+    remedies = @movable.remedies(fixes)
+    Progress {
+      fixes,
+      tenancies: @tenancies.of_plan(@zones, remedies),
+      remedies,
+      is_too_large: @zones.is_empty(),
+    }
   })
 
   if edit @unmoved is some(unmoved) {
@@ -151,17 +170,17 @@ fn Meter.follow(edit self, plans: [List<Fix>], max_size: Int) -> List<Progress> 
 
   for zone in 0..@zones.size { @add_zone(zone, edit progress, max_size) }
 
-  var unknown = Set<Setting>()
+  var unknown = Set<Int>()
   for edit plan in progress {
     if plan.is_too_large { continue }
     plan.size = @heap_size(plan)
     if plan.size <= max_size {
-      unknown.extend(plan.settings.filter(key => not @changes.has(key)))
+      unknown.extend(plan.replays.filter(at => @replays.value_at(at) is none))
     }
   }
 
-  for replayed in parallel.map(unknown.keys(), setting => @replay_zone(setting)) {
-    @changes[replayed.setting] = replayed
+  for replayed in parallel.map(unknown.keys(), at => @replay_zone(@replays.key_at(at))) {
+    @replays[replayed.setting] = replayed
   }
 
   progress
@@ -182,47 +201,55 @@ fn Meter.outcome(self, plan: Progress, max_size: Int) -> Outcome? {
   Outcome {
     changes: plan.unmoved.changes
       + @pools.changes(plan.fixes)
-      + plan.settings.sum(key => @changes[key].changes),
+      + plan.replays.sum(at => @replay(at).changes),
     heap_size: plan.size,
   }
 }
 
 // Extends each plan by one zone.
 fn Meter.add_zone(edit self, position: Int, edit progress: [Progress], max_size: Int) {
-  zone = @zones[position]
-  settings = progress.map(plan => Setting {
-    zone: position,
-    start: plan.size % zone.period,
-    seam: plan.seam,
-    treatments: zone_layout.treatments(zone, plan.fixes),
-    tenancies: @tenancies.in_zone(plan.tenancies, position, plan.seam),
-  })
+  (zone, known) = (@zones[position], @parts.size)
 
-  // Each new setting, and the most room that any plan has left for it.
-  var unknown = Map<Setting, Int>()
+  // Each plan's position in `parts`, and for each new part, the most room that any plan has left
+  // for it. That only matters in the last zone.
+  var chosen = List.filled(progress.size, 0), rooms = List<Int>()
   for at, plan in progress {
-    if plan.is_too_large or @extents.has(settings[at]) { continue }
-    edit room = unknown.get_or_insert(settings[at], -1)
+    if plan.is_too_large { continue }
+    setting = Setting {
+      zone: position,
+      start: plan.size % zone.period,
+      seam: plan.seam,
+      treatments: zone_layout.treatments(zone, plan.remedies),
+      tenancies: @tenancies.in_zone(plan.tenancies, position, plan.seam),
+    }
+
+    chosen[at] = @parts.position_or_insert(setting, none)
+    rooms.grow_to(@parts.size - known, -1)
+    if chosen[at] < known or not zone.is_last { continue }
+    edit room = rooms[chosen[at] - known]
     room = max(room, max_size - @heap_size(plan))
   }
 
-  jobs = unknown.entry_list()
-  results = parallel.map(jobs, job => @lay_out_zone(job.key, job.value))
-  for at, job in jobs {
-    @extents[job.key] = results[at].map(result => copy result.0)
-    if results[at] is some((_, some(replayed))) { @changes[@replay_setting(job.key)] = replayed }
+  results =
+    parallel.filled_by(rooms.size, at => @lay_out_zone(@parts.key_at(known + at), rooms[at]))
+  for at, result in take results {
+    (extent, replayed) = take result else continue
+    key = @replay_setting(@parts.key_at(known + at))
+    replay = @replays.position_or_insert(key, none)
+    if replayed is not none { @replays.value_at(replay) = replayed }
+    @parts.value_at(known + at) = Part { extent, replay }
   }
 
   for at, edit plan in progress {
     if plan.is_too_large { continue }
-    extent = @extents[settings[at]] else {
+    part = @parts.value_at(chosen[at]) else {
       plan.is_too_large = true
       continue
     }
 
-    plan.size += extent.size
-    plan.seam = extent.seam
-    plan.settings.push(@replay_setting(settings[at]))
+    plan.size += part.extent.size
+    plan.seam = part.extent.seam
+    plan.replays.push(part.replay)
   }
 }
 
@@ -234,12 +261,16 @@ fn Meter.lay_out_zone(self, setting: Setting, room: Int) -> (Extent, Replayed?)?
   zone = @zones[setting.zone]
   (tenants, max_address) = (@tenancies.tenants(setting.tenancies), @max_address())
   layout = try zone_layout.lay_out(zone, @line_size, setting, tenants, max_address)
-  if not zone.is_last or layout.extent.size > room or @changes.has(@replay_setting(setting)) {
+  if not zone.is_last or layout.extent.size > room or @has_replayed(setting) {
     return (layout.extent, none)
   }
 
   changes = layout.count_changes(zone, @line_size)
   (layout.extent, Replayed { setting, tenants, max_address, changes })
+}
+
+fn Meter.has_replayed(self, setting: Setting) -> Bool {
+  @replays.get(@replay_setting(setting)) is some(some(_))
 }
 
 // A block that's aligned to more than a line skips whole lines, so which bytes share a line only

@@ -7,7 +7,10 @@ import ./ownership { Holder }
 import ./regions { Batches, Region }
 import ./traces { LabelId, Trace }
 
-pub type Pools { in_order: List<SeparatePool> = [], changes_by_fix: Map<Fix, Int> = Map() }
+pub type Pools {
+  by_fix: Map<Fix, List<SeparatePool>> = Map(),
+  changes_by_fix: Map<Fix, Int> = Map(),
+}
 
 pub fn Pools.new() -> Pools { Pools {} }
 
@@ -35,12 +38,11 @@ pub fn Pools.measure(trace: Trace, line_size: LineSize, labels: [LabelId]) -> Po
     }
   }
 
-  pools.in_order.sort_by(pool => pool.first_request)
   pools
 }
 
 fn Pools.add(edit self, pool: SeparatePool, changes: Int) {
-  @in_order.push(pool)
+  @by_fix.get_or_insert(pool.fix, []).push(pool)
   @changes_by_fix.get_or_insert(pool.fix, 0) += changes
 }
 
@@ -88,10 +90,13 @@ pub fn Pools.changes(self, fixes: [Fix]) -> Int {
 
 // Returns the size of the heap, given that of its shared pool.
 pub fn Pools.heap_size(self, fixes: [Fix], shared_size: Int) -> Int {
-  var size = shared_size
-  for pool in @in_order {
-    if fixes.has(pool.fix) { size = size.round_up(pool.alignment) + pool.size }
+  var added = List<SeparatePool>()
+  for fix in fixes {
+    if fix.remedy is not :pad { added.extend(@by_fix[fix]) }
   }
 
+  added.sort_by_int(pool => pool.first_request)
+  var size = shared_size
+  for pool in added { size = size.round_up(pool.alignment) + pool.size }
   size
 }

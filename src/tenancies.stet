@@ -1,6 +1,6 @@
 // Remembers the tenants that plans give each zone. A slot can have thousands in turn, so a Setting
 // only has a number for each list of them.
-import ./heap { Fix }
+import ./movable { Remedies }
 import ./traces { BlockId }
 import ./vacancies { Class, Tenant }
 import ./zone_layout { SeamBlock }
@@ -20,10 +20,10 @@ type Tenancy { by_zone: List<Int>, by_host: Map<BlockId, Int> }
 pub fn Tenancies.new(take classes: List<Class>) -> Tenancies { Tenancies { classes } }
 
 // Returns a position in `known` for each class.
-pub fn Tenancies.of_plan(edit self, zones: [Zone], fixes: [Fix]) -> List<Int> {
+pub fn Tenancies.of_plan(edit self, zones: [Zone], remedies: Remedies) -> List<Int> {
   var positions = List<Int>()
   for at, class in @classes {
-    key = (at, class.members(fixes))
+    key = (at, class.members(remedies))
     positions.push(@known.position(key) else {
       @known.position_or_insert(key, number_lists(class.tenants(key.1), zones, edit @lists))
     })

@@ -31,7 +31,12 @@ type Owners = u64
 inline fn bit_of(owner: Owner) -> Owners { (u64(1) << min(owner, 63)) & ~1 }
 
 // A probe has an owner in place of a block, and a line's number in the group as its offset.
-type Group { owners: Owners = 0, line_count: Int = 0, probes: List<Probes> = [] }
+type Group {
+  owners: Owners = 0,
+  members: List<Owner> = [],  // each owner that has its bit in `owners`
+  line_count: Int = 0,
+  probes: List<Probes> = [],
+}
 
 // Where a line is replayed.
 type Place { group: u32, number: u32 }
@@ -45,7 +50,7 @@ pub type Unmoved {
   owner_count: Int,
   spans: List<Span>,
   groups: List<Group>,
-  changes: Map<(Int, Choice), Int> = Map(),  // by a group's position, and its share of a choice
+  changes: Map<(Int, Choice), Int> = Map(),  // by a group's position, and its members' choice
   outcomes: Map<Choice, Outcome> = Map(),
 }
 
@@ -67,6 +72,11 @@ pub fn Unmoved.new(trace: Trace, line_size: LineSize, movable: [LabelId]) -> Unm
 
   for part in take parts {
     for at, made in take part { groups[at].probes.push(made) }
+  }
+
+  all_owners = List.filled_by(movable.size + 1, owner => Owner(owner))
+  for edit group in groups {
+    group.members = all_owners.filter(owner => group.owners & bit_of(owner) != 0)
   }
 
   all_spans = coverage.spans_of(trace, line_size, List.filled(trace.labels.size, true))
@@ -140,7 +150,7 @@ pub fn Unmoved.measure(edit self, plans: [List<Fix>]) -> List<Outcome> {
     choice => List.filled_by(@groups.size, at => (at, @groups[at].share_of(choice)))
   )
   new_keys = Set.of(keys.flatten().filter(key => not @changes.has(key))).keys()
-  for at, changes in parallel.map(new_keys, key => @groups[key.0].replay(key.1)) {
+  for at, changes in parallel.map(new_keys, key => @groups[key.0].replay(key.1, @owner_count)) {
     @changes[new_keys[at]] = changes
   }
 
@@ -161,12 +171,14 @@ fn Unmoved.size_of(self, choice: Choice) -> Int {
   @line_size * coverage.count_lines(@spans.filter(span => not choice[@owners[span.label]]))
 }
 
-fn Group.share_of(self, choice: Choice) -> Choice {
-  List.filled_by(choice.size, owner => choice[owner] and @owners & bit_of(u32(owner)) != 0)
-}
+fn Group.share_of(self, choice: Choice) -> Choice { @members.map(owner => choice[owner]) }
 
 // The probes of the owners that have moved land before the lines that are counted.
-fn Group.replay(self, choice: Choice) -> Int {
-  addresses = choice.map(has_moved => if has_moved { u32(0) } else { u32(@line_count) })
+fn Group.replay(self, share: Choice, owner_count: Int) -> Int {
+  var addresses = List.filled(owner_count, u32(@line_count))
+  for at, owner in @members {
+    if share[at] { addresses[owner] = 0 }
+  }
+
   probes.count_changes(@probes, addresses, 1, @line_count, 2 * @line_count)
 }

@@ -3,7 +3,8 @@
 // A block before the last zone that makes a new slot, and is then freed, is that slot's host. Each
 // later block that's put there is a tenant. Which blocks those are doesn't depend on any address,
 // or on any other class of slot, so each class is followed by itself.
-import ./heap { Fix, LineSize, Remedy }
+import ./heap { LineSize, Remedy }
+import ./movable { Remedies }
 import ./traces { Alignment, BlockId, LabelId, Request, Trace }
 
 pub data Tenant { block: BlockId, host: BlockId }
@@ -119,13 +120,15 @@ fn Class.are_all_taken(self, kind: Int) -> Bool {
 }
 
 // Returns which of its kinds a plan puts in the class. That's all that its tenants depend on.
-pub fn Class.members(self, fixes: [Fix]) -> List<Bool> {
-  @kinds.map((kind, _) => match fixes.first_where(fix => fix.label == kind.label)?.remedy {
+pub fn Class.members(self, remedies: Remedies) -> List<Bool> {
+  @kinds.map((kind, _) => match remedy_for(kind, remedies) {
     none => kind.fits_unfixed
     some(:pad) => kind.fits_padded
     some(:pool) | some(:thread_pools) => false
   })
 }
+
+fn remedy_for(kind: Kind, remedies: Remedies) -> Remedy? { remedies.get(try kind.label) }
 
 // Hands out the freed slots as the allocator does, the latest first.
 pub fn Class.tenants(self, members: [Bool]) -> List<Tenant> {

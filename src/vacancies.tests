@@ -1,3 +1,5 @@
+import ./heap { Fix }
+import ./movable { Movable }
 import ./samples { generate_either, parse, random_fixes }
 
 fn freed_before(trace: Trace, last_zone: Int) -> List<BlockId> {
@@ -19,7 +21,7 @@ test "a slot's tenant depends on the plan, and only the first of each label is p
 
   moved = [Fix { label: 1, remedy: :pad }, Fix { label: 2, remedy: :pool }]
   count = each(0..=2)
-  expect class.tenants(class.members(moved[..count]))
+  expect class.tenants(class.members(Movable.new(trace, [1, 2]).remedies(moved[..count])))
     == [Tenant { block: u32([1, 3, 4][count]), host: 0 }]
 }
 
@@ -44,7 +46,7 @@ test "the tenants are the blocks that a plain layout puts where an early one was
 
   var found = List<Tenant>()
   for class in find(trace, line_size, movable, freed_before(trace, last_zone), last_zone) {
-    for tenant in class.tenants(class.members(fixes)) {
+    for tenant in class.tenants(class.members(Movable.new(trace, movable).remedies(fixes))) {
       expect class.possible_tenants.has(tenant.block) and class.possible_hosts.has(tenant.host)
       found.push(tenant)
     }

@@ -1,7 +1,8 @@
 // Lays out one zone of the shared pool by the rules in heap.stet, and replays it.
 import ./arenas { min_skipped_lines }
-import ./heap { Fix, LineSize, Remedy }
+import ./heap { LineSize, Remedy }
 import ./history
+import ./movable { Remedies }
 import ./probes
 import ./traces { BlockId }
 import ./vacancies { Tenant }
@@ -37,10 +38,8 @@ const removed_address: u32 = 1
 const batch_size = 368
 const no_slot: u32 = 0
 
-pub fn treatments(zone: Zone, fixes: [Fix]) -> List<Treatment> {
-  zone.labels.map(
-    label => treatment_of(fixes.first_where(fix => fix.label == label)?.remedy, zone.keeps_unfixed)
-  )
+pub fn treatments(zone: Zone, remedies: Remedies) -> List<Treatment> {
+  zone.labels.map(label => treatment_of(remedies.get(label), zone.keeps_unfixed))
 }
 
 table treatment_of(remedy: Remedy?, keeps_unfixed: Bool) -> Treatment {
