@@ -53,7 +53,7 @@ the recommendation above it, whose benefit and cost are for all of its rows toge
 |-|-|-|
 | `--budget BYTES` | 4096 | How much the recommendations may add to the heap |
 | `--line-size BYTES` | 64 | A power of two, up to 4096 |
-| `--labels N` | 8 | How many of the worst labels to try. The plans grow with its square |
+| `--labels N` | 8 | How many of the worst labels to try. The time can grow with [its cube](#speed) |
 | `--min-saving CHANGES` | 1 | Leaves out each recommendation that [saves fewer](#leaving-out-small-savings) |
 | `--real-addresses` | off | Puts each block at [the address in its name](#real-addresses) |
 
@@ -62,7 +62,7 @@ bad option or an unreadable file, and 3 if the report couldn't be written.
 
 ## Leaving out small savings
 With `--min-saving 1000`, a recommendation that saves under 1,000 changes is left out, wherever it
-comes, and its labels get no remedy. One with `with` rows is judged by all of them together. The
+comes, unless a later one needs it. One with `with` rows is judged by all of them together. The
 others keep their order, the spared bytes aren't spent on other fixes, and the findings and the
 "Not tried" line stay the same.
 
@@ -211,8 +211,16 @@ of a part is only replayed once. These traces get less from that, with the same 
 
 Time and memory also grow with the lines that are touched, however short the trace is. One write of
 1 GiB takes 2 s and 500 MB. If another thread reads it, and there are labels to try, that becomes
-about a minute and 3.8 GB. With `--line-size 4096`, each line that changes its owner takes 5 to
+10 to 13 s and 3.8 GB, for one label or eight, with real addresses or without. Nearly all of that
+goes on finding the causes, since a plan's replay counts the lines of a long access together. That
+gains nothing if short accesses are scattered all over the buffer, and eight labels then took three
+to four times as long as one. With `--line-size 4096`, each line that changes its owner takes 5 to
 33 KB.
+
+The plans grow with the square of `--labels`, and each takes longer with more blocks. If every label
+has two blocks that fight and the budget has room for all, 100 labels take 0.2 s, 200 take 1.5 s,
+and 400 take 11 to 13 s and 560 MB, or about 18 s with real addresses. slow/full_size.sh checks the
+shared buffer, and the 400 labels without real addresses.
 
 With `--real-addresses`, the server trace takes about twice as long as without, and 330 MB, with 8
 labels or 16. So does the one with an arena for each thread, from `server_trace.py --arenas`.
@@ -247,8 +255,8 @@ the simulated heap, that heap's exact size, and that a remedy pads or pools as i
   is only tested.
 - Wherever you stop in the list, the heap has grown by no more than the budget.
 - The list ends at the best place. Of the fixes that the search chose and the minimum kept, taking
-  more or fewer from the top would pass the budget, part rows that the minimum kept together, or
-  save less than the minimum more.
+  more or fewer from the top would pass the budget, or save no more. With a minimum, that isn't
+  proved of a gain that's under it, or of stopping between the rows of one recommendation.
 - The changes that remain are counted, by cause, with just the recommended fixes.
 
 It isn't proved that the advice is the best, or that any is found. So "No recommendations" doesn't
@@ -269,6 +277,7 @@ mean that no fix would help.
 
 **The shortcuts that make it fast**
 - Each faster form of the ownership rule finds the same changes as the plain one.
+- Counting the lines of long accesses together gives a full replay's count.
 - Closing the untouched gaps in a huge heap, or between real arenas, changes neither a full replay's
   count nor that of any cause.
 - Without real addresses, accesses to the middle of a private or read-only block may be skipped.
@@ -293,8 +302,8 @@ poorer advice or none, a slower run or a panic, but not a wrong benefit or cost.
   gives, and blames the same blocks and labels. That covers the printing. So does its advice for
   fixes that are proposed at random.
 - The addresses and the fights agree with that model.
-- With `--min-saving`, that model bears out the advice too. The recommendations keep their order, and
-  one that still saves enough and fits isn't left out. Nor is one that saved enough without the
+- With `--min-saving`, that model bears out the advice too. The recommendations keep their order,
+  and one that still saves enough and fits isn't left out. Nor is one that saved enough without the
   option, if any choice of the smaller ones above it is enough for it, and it keeps no more of them
   than it needs. The findings and the "Not tried" line don't change.
 - It only says that none was found if no single remedy for a tried label saves the minimum and fits.
@@ -305,6 +314,7 @@ poorer advice or none, a slower run or a panic, but not a wrong benefit or cost.
 - If each block has one thread, and the budget has room to pad them all, the advice with no minimum
   leaves no changes, or else says to raise `--labels`.
 - Reading a trace in pieces gives what reading it line by line does, or refuses the same line.
+- No mix of line ends loses an event from a trace that's accepted.
 - Each kind of mistake in a trace is refused, with its line's number. That includes the limit on
   large accesses, on generated traces, from a file and from a pipe.
 - With real addresses, the whole report, the addresses and the fights agree with the slow model, and
@@ -312,4 +322,4 @@ poorer advice or none, a slower run or a panic, but not a wrong benefit or cost.
   line, an overlap names a block that it meets, and traces without one are accepted. The 95% above
   is only tested without the option.
 - A run finishes without a panic. test/large.sh runs ten million accesses, a million blocks, and
-  100,000 real arenas.
+  100,000 real arenas. Two more scripts time a shared buffer and 400 labels.

@@ -37,6 +37,7 @@ pub fn sift(
     var judged = copy sieve
     judged.judge(edit meter, fixes, step)
 
+    // A large one is kept whole if it needs small ones, or if judging its rows would lose any.
     own = fixes[step.start..step.end]
     if step.changes_saved >= min_saving
         and sieve.needed_by(edit meter, own, sieve.left_out(fixes, steps[..at])) is some(small)
