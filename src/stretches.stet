@@ -2,7 +2,7 @@
 // begins or ends. Each line between two cuts gets the same visits, so one stands for that stretch.
 import ./accesses { Access, Chunk, accesses_in }
 import ./heap { Layout }
-import ./history { Visit, change_count, holder_after, one_more_visit, visit_by, visits_by }
+import ./history { Visit, change_count, holder_after, visit_by, visits_by }
 import ./line_table
 import ./ownership { Action, Holder, Meaning, is_change, next_meaning }
 import ./replay { all_visits, full_replay, line_visits }
@@ -152,9 +152,6 @@ proof fn lines_change_together(
 
   if first < end {
     lines_change_together(earlier, held, action_bits, first, end - 1)
-    shorter = earlier + visits_by(action_bits, first, end - 1)
-    prove later == shorter + [last]
-    prove holder_after(shorter, end - 1) == held
-    one_more_visit(shorter, last)
+    prove later == earlier + visits_by(action_bits, first, end - 1) + [last]
   }
 }
