@@ -72,6 +72,10 @@ fn Meter.prepare(edit self, plans: [List<Fix>]) {
   if added.is_empty() { return }
   (trace, line_size, labels) = (@trace, @line_size, @movable.labels + added.keys())
   (@movable, @zones, @parts, @replays) = (Movable.new(trace, labels), [], Map(), Map())
+
+  // Every plan will get a full replay, and measuring the pools would visit each line of a buffer.
+  if not zones.suits_probes(trace, line_size) { return }
+
   ((divided, pools), unmoved) = parallel.both_complete(
     () => parallel.both_complete(
       () => zones.divide(trace, line_size, labels),

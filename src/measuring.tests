@@ -384,3 +384,11 @@ test "a plan's time doesn't grow with the square of its labels" {
   outcomes = meter.measure(plans, Int.max_value())
   for at in 0..plans.size by 200 { expect outcomes[at] == measure(trace, 64, plans[at]) }
 }
+
+test "a shared buffer's pools aren't replayed line by line, if its label is tried" {
+  trace = parse("alloc t big x 16000000\nwrite 1 big 0 16000000\nread 2 big 0 16000000\n")
+  var meter = Meter.new(trace, 1)
+  expect meter.measure([[Fix { label: 0, remedy: :pool }]], Int.max_value())
+    == [Outcome { changes: 16_000_000, heap_size: 16_000_000 }]
+  expect meter.pools == Pools.new()
+}
