@@ -59,6 +59,46 @@ test "the trace can be a file or standard input" with scenarios {
   })
 }
 
+test "a file may have a byte order mark, any white space, and control characters in its names"
+    with scenarios {
+  input = "\u{feff}# run 7\r\nalloc\tmain  a hits\u{1b} 8\r\n\r\n\u{c}alloc main b hits\u{1b} 8\r\n"
+    + "write t1 a 0 8\r\nread t2 b 0 0\r\nread\tt2\tb\t0\t8\r\n".repeat(2)
+  stdout = """
+    Trace: 4 accesses, 2 blocks, 1 label, 3 threads
+    Heap: 24 bytes, in 64-byte lines
+
+    Ownership changes
+      3  placement: separate blocks on one line
+      0  different bytes of one block
+      0  the same bytes
+      3  in all
+
+    Labels blamed for placement
+      changes  label
+            3  hits\u{fffd}
+
+    Blocks that fight over a line
+      changes  line  block        thread  block        thread
+            3  0x0   a@2 (hits\u{fffd})  t1      b@4 (hits\u{fffd})  t2
+
+    Recommendations, in order, within 4,096 extra bytes
+          changes saved  extra bytes  label   remedy
+      1.              3          104  hits\u{fffd}   pad to whole lines
+                      3          104  in all
+
+    Ownership changes that remain
+      0  placement: separate blocks on one line
+      0  different bytes of one block
+      0  the same bytes
+      0  in all
+
+    """
+  with_tool(() => {
+    write_file("run.trace", input)
+    expect run_command("run.trace") == CommandResult { stdout }
+  })
+}
+
 const workers_trace: [u8] = embed "../examples/workers.trace"
 const arenas_trace: [u8] = embed "../examples/arenas.trace"
 const readme: [u8] = embed "../README.md"
@@ -180,6 +220,46 @@ test "a block in a slot that was freed early fights with that slot's neighbor" w
 
       """
     expect run_command("--budget 64", input: input) == CommandResult { stdout: expected }
+  })
+}
+
+test "a fight names the reader that took the line, among 130 that have read it" with scenarios {
+  input = "alloc main flag stop_flag 8\nalloc main n counter 8\n"
+    + List.filled_by(130, thread => "read r{thread} flag 0 8\n").join("")
+    + "write w n 0 8\nread r129 flag 0 8\nwrite w n 0 8\n"
+  stdout = """
+    Trace: 133 accesses, 2 blocks, 2 labels, 132 threads
+    Heap: 24 bytes, in 64-byte lines
+
+    Ownership changes
+      3  placement: separate blocks on one line
+      0  different bytes of one block
+      0  the same bytes
+      3  in all
+
+    Labels blamed for placement
+      changes  label
+            3  stop_flag
+            3  counter
+
+    Blocks that fight over a line
+      changes  line  block               thread  block          thread
+            3  0x0   flag@1 (stop_flag)  r129    n@2 (counter)  w
+
+    Recommendations, in order, within 4,096 extra bytes
+          changes saved  extra bytes  label      remedy
+      1.              3           48  stop_flag  pad to whole lines
+                      3           48  in all
+
+    Ownership changes that remain
+      0  placement: separate blocks on one line
+      0  different bytes of one block
+      0  the same bytes
+      0  in all
+
+    """
+  with_tool(() => {
+    expect run_command("", input: input) == CommandResult { stdout }
   })
 }
 
@@ -715,6 +795,83 @@ test "a line is only given back once all of its blocks have moved" with scenario
   expect_at_real_addresses("", input, CommandResult { stdout })
 }
 
+test "a remedy that gives back more lines than it takes has a negative cost" with scenarios {
+  pages = ["0x1", "0x2", "0x3"]
+  blocks = pages.map(page => "alloc w0 {page}000 counter 8\nalloc w1 {page}010 counter 8\n")
+  writes = pages.map(page => "write w0 {page}000 0 8\nwrite w1 {page}010 0 8\n")
+  input = blocks.join("") + writes.join("").repeat(2)
+  stdout = """
+    Trace: 12 accesses, 6 blocks, 1 label, 2 threads
+    Heap: 192 bytes at real addresses, in 64-byte lines
+
+    Ownership changes
+      9  placement: separate blocks on one line
+      0  different bytes of one block
+      0  the same bytes
+      9  in all
+
+    Labels blamed for placement
+      changes  label
+            9  counter
+
+    Blocks that fight over a line
+      changes  line    block               thread  block               thread
+            3  0x1000  0x1000@1 (counter)  w0      0x1010@2 (counter)  w1
+            3  0x2000  0x2000@3 (counter)  w0      0x2010@4 (counter)  w1
+            3  0x3000  0x3000@5 (counter)  w0      0x3010@6 (counter)  w1
+
+    Recommendations, in order, within 0 extra bytes
+          changes saved  extra bytes  label    remedy
+      1.              9          -64  counter  a pool per thread
+                      9          -64  in all
+
+    Ownership changes that remain
+      0  placement: separate blocks on one line
+      0  different bytes of one block
+      0  the same bytes
+      0  in all
+
+    """
+  expect_at_real_addresses("--budget 0", input, CommandResult { stdout })
+}
+
+test "two blocks get a row for each line that they fight over" with scenarios {
+  input = """
+    alloc main 0x1000 request 512
+    write w1 0x1000 128 8
+    write w1 0x1000 256 8
+    free 0x1000
+    alloc main 0x1010 reply 512
+    write w2 0x1010 128 8
+    read w3 0x1010 256 8
+
+    """
+  stdout = """
+    Trace: 4 accesses, 2 blocks, 2 labels, 4 threads
+    Heap: 576 bytes at real addresses, in 64-byte lines
+
+    Ownership changes
+      2  placement: separate blocks on one line
+      0  different bytes of one block
+      0  the same bytes
+      2  in all
+
+    Labels blamed for placement
+      changes  label
+            2  request
+            2  reply
+
+    Blocks that fight over a line
+      changes  line    block               thread  block             thread
+            1  0x1080  0x1000@1 (request)  w1      0x1010@5 (reply)  w2
+            1  0x1100  0x1000@1 (request)  w1      0x1010@5 (reply)  w3
+
+    No recommendations: nothing that was tried helps within 0 extra bytes.
+
+    """
+  expect_at_real_addresses("--budget 0", input, CommandResult { stdout })
+}
+
 test "the new heap's alignment gaps count in a cost" with scenarios {
   input = """
     alloc main 0x1000 ring 8 256
@@ -1002,6 +1159,89 @@ test "with a minimum, the report still says when placement causes no changes" wi
   with_tool(() => {
     expect run_command("--min-saving 5", input: input) == CommandResult { stdout }
   })
+}
+
+test "when no remedy that fits saves the minimum, the report still counts the untried labels"
+    with scenarios {
+  input = List.filled_by(4, at => "alloc main 0x10{at}0 hits 8\n").join("")
+    + "write w1 0x1000 0 8\nwrite w2 0x1010 0 8\n".repeat(4)
+    + "alloc main 0x2000 seed 8\nalloc main 0x2010 seed 8\n"
+    + "write w1 0x2000 0 8\nwrite w2 0x2010 0 8\n".repeat(3)
+  stdout = """
+    Trace: 14 accesses, 6 blocks, 2 labels, 3 threads
+    Heap: 128 bytes at real addresses, in 64-byte lines
+
+    Ownership changes
+      12  placement: separate blocks on one line
+       0  different bytes of one block
+       0  the same bytes
+      12  in all
+
+    Labels blamed for placement
+      changes  label
+            7  hits
+            5  seed
+
+    Blocks that fight over a line
+      changes  line    block             thread  block             thread
+            7  0x1000  0x1000@1 (hits)   w1      0x1010@2 (hits)   w2
+            5  0x2000  0x2000@13 (seed)  w1      0x2010@14 (seed)  w2
+
+    No recommendations: none that was found within 64 extra bytes saves at least 3 changes.
+
+    Not tried: 1 other blamed label. Raise --labels to try more.
+
+    """
+  expect_at_real_addresses("--budget 64 --labels 1 --min-saving 3", input, CommandResult { stdout })
+}
+
+test "savings that are each under the minimum aren't bundled to reach it" with scenarios {
+  input = """
+    alloc main 0x1000 x 8
+    alloc main 0x1010 x 8
+    write w1 0x1000 0 8
+    write w2 0x1010 0 8
+    write w1 0x1000 0 8
+    write w2 0x1010 0 8
+    alloc main 0x2000 y 8
+    alloc main 0x2010 y 8
+    write w1 0x2000 0 8
+    write w2 0x2010 0 8
+    write w1 0x2000 0 8
+    write w2 0x2010 0 8
+    alloc main 0x3000 z 8
+    alloc main 0x3010 z 8
+    write w1 0x3000 0 8
+    write w2 0x3010 0 8
+    write w1 0x3000 0 8
+
+    """
+  stdout = """
+    Trace: 11 accesses, 6 blocks, 3 labels, 3 threads
+    Heap: 192 bytes at real addresses, in 64-byte lines
+
+    Ownership changes
+      8  placement: separate blocks on one line
+      0  different bytes of one block
+      0  the same bytes
+      8  in all
+
+    Labels blamed for placement
+      changes  label
+            3  x
+            3  y
+            2  z
+
+    Blocks that fight over a line
+      changes  line    block          thread  block          thread
+            3  0x1000  0x1000@1 (x)   w1      0x1010@2 (x)   w2
+            3  0x2000  0x2000@7 (y)   w1      0x2010@8 (y)   w2
+            2  0x3000  0x3000@13 (z)  w1      0x3010@14 (z)  w2
+
+    No recommendations: none that was found within 4,096 extra bytes saves at least 4 changes.
+
+    """
+  expect_at_real_addresses("--min-saving 4", input, CommandResult { stdout })
 }
 
 test "a minimum under 1 is refused as a limit of no labels is" with scenarios {
