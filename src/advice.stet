@@ -7,32 +7,54 @@ import ./replay { full_replay }
 pub type Budget = Int where it >= 0, "can't be negative"
 pub type MinSaving = Int where it >= 1, "must be at least 1"
 
-// The proposed fixes `start..end`, applied on top of all those before them. There's more than one
-// only if they need each other to save enough, or to fit. `cost` is in bytes, and can be negative,
-// since moving blocks can close alignment gaps.
-pub data Recommendation { start: Int, end: Int, changes_saved: Int, cost: Int }
+// Fixes that are taken or left together. There's more than one only if they need each other to
+// save enough, or to fit.
+pub type Group = List<Fix>
 
-// Divides the proposed fixes into recommendations, and leaves out any at the end that don't save
-// the minimum. A fix whose position is in `joined` stays with the one before it.
+// A group, measured on top of all those before it. `cost` is in bytes, and can be negative, since
+// moving blocks can close alignment gaps.
+pub data Recommendation { fixes: Group, changes_saved: Int, cost: Int }
+
+// Returns the size of the largest heap that's within the budget.
+pub fn size_limit(unfixed_size: Int, budget: Budget) -> Int {
+  unfixed_size.checked_add(budget) else Int.max_value()
+}
+
+pub fn one_by_one(fixes: [Fix]) -> List<Group> {
+  claim joined(result) == fixes and every group in result { group.size == 1 }
+
+  fixes.map(fix => [fix].list())
+}
+
+pub fn fixes_in(steps: [Recommendation]) -> List<Fix> {
+  claim identical(result, applied(steps))
+
+  steps.flat_map(step => copy step.fixes)
+}
+
+// The claims use these two, since `flatten` and `fixes_in` could run out of room.
+pub spec fn joined(groups: [Group]) -> [Fix] { groups.flat_map(group => group) }
+
+pub spec fn applied(steps: [Recommendation]) -> [Fix] { steps.flat_map(step => step.fixes) }
+
+// Recommends the proposed groups in order. One that doesn't save the minimum or doesn't fit is
+// joined to the next, and any such groups at the end are left out.
 pub fn recommend(
   edit meter: Meter,
   budget: Budget,
-  proposed: [Fix],
-  min_saving: MinSaving = 1,
-  joined: [Int] = [],
+  min_saving: MinSaving,
+  proposed: [Group],
 ) -> List<Recommendation> {
   spec trace = old meter.trace
   spec line_size = old meter.line_size
 
   // The recommendations cover the first fixes, with none left out or repeated.
-  claim every i, step in result {
-    step.start == fix_count(result[..i]) and 0 <= step.start < step.end <= proposed.size
-  }
+  claim applied(result).is_prefix_of(joined(proposed))
 
   // Each one's benefit and cost are what a full replay and a layout measure.
-  claim every step in result {
-    before = lay_out(trace, line_size, proposed[..step.start])
-    after = lay_out(trace, line_size, proposed[..step.end])
+  claim every at, step in result {
+    before = lay_out(trace, line_size, applied(result[..at]))
+    after = lay_out(trace, line_size, applied(result[..at + 1]))
     step.changes_saved == full_replay(trace, before) - full_replay(trace, after)
       and step.cost == after.heap_size - before.heap_size
   }
@@ -41,9 +63,9 @@ pub fn recommend(
   claim every step in result { step.changes_saved >= min_saving }
 
   // Whoever stops after any of them has fewer changes than with none, and is within the budget.
-  claim every step in result {
-    unfixed = lay_out(trace, line_size, proposed[..0])
-    stopped = lay_out(trace, line_size, proposed[..step.end])
+  claim every at in 0..result.size {
+    unfixed = lay_out(trace, line_size, [])
+    stopped = lay_out(trace, line_size, applied(result[..at + 1]))
     full_replay(trace, stopped) < full_replay(trace, unfixed)
       and stopped.heap_size <= unfixed.heap_size + budget
   }
@@ -54,85 +76,106 @@ pub fn recommend(
   // It doesn't stop short: no other stopping point in the proposal fits and does better, except
   // by less than the minimum.
   claim every end in 0..=proposed.size {
-    other = lay_out(trace, line_size, proposed[..end])
-    joined.has(end)
-      or other.heap_size > lay_out(trace, line_size, proposed[..0]).heap_size + budget
+    other = lay_out(trace, line_size, joined(proposed[..end]))
+    other.heap_size > lay_out(trace, line_size, []).heap_size + budget
       or full_replay(trace, other) + min_saving
-        > full_replay(trace, lay_out(trace, line_size, proposed[..fix_count(result)]))
+        > full_replay(trace, lay_out(trace, line_size, applied(result)))
   }
 
   if proposed.is_empty() { return [] }
 
-  plans = List.filled_by(proposed.size + 1, end => copy proposed[..end])
-  outcomes = meter.confirm(plans)
+  outcomes = meter.confirm(List.filled_by(proposed.size + 1, end => proposed[..end].flatten()))
   prove every end, outcome in outcomes {
-    outcome.is_of(trace, lay_out(trace, line_size, proposed[..end]))
+    outcome.is_of(trace, lay_out(trace, line_size, joined(proposed[..end])))
   }
 
-  decide(outcomes, budget, min_saving, joined)
+  prove outcomes[0].is_of(trace, lay_out(trace, line_size, []))
+
+  stops = stopping_points(outcomes, budget, min_saving)
+  steps = divide(proposed, outcomes, stops)
+  prove applied(steps) == joined(proposed[..stops[steps.size]])
+  prove proposed == proposed[..stops[steps.size]] + proposed[stops[steps.size]..]
+  steps
 }
 
-// `outcomes[n]` is the outcome of the first n fixes.
-fn decide(
-  outcomes: [Outcome],
-  budget: Budget,
-  min_saving: MinSaving,
-  joined: [Int],
-) -> List<Recommendation> {
+// `outcomes[n]` is the outcome of the first n groups. Returns each n that's worth stopping at.
+fn stopping_points(outcomes: [Outcome], budget: Budget, min_saving: MinSaving) -> List<Int> {
   require outcomes.size > 0
-
-  // The recommendations cover the first fixes, with none left out or repeated.
-  claim every i, step in result {
-    step.start == fix_count(result[..i]) and 0 <= step.start < step.end < outcomes.size
-  }
-
-  // Each one's benefit and cost are the differences between the outcomes.
-  claim every step in result {
-    step.changes_saved == outcomes[step.start].changes - outcomes[step.end].changes
-      and step.cost == outcomes[step.end].heap_size - outcomes[step.start].heap_size
-  }
+  claim rise_from_0(result, outcomes.size)
 
   // Each one lowers the ownership changes, by the minimum or more.
-  claim every step in result { step.changes_saved >= min_saving }
-
-  // Whoever stops after any of them has fewer changes than with none, and is within the budget.
-  claim every step in result {
-    outcomes[step.end].changes < outcomes[0].changes
-      and outcomes[step.end].heap_size <= outcomes[0].heap_size + budget
+  claim every at in 1..result.size {
+    outcomes[result[at - 1]].changes - outcomes[result[at]].changes >= min_saving
   }
 
-  // The costs that are shown add up to no more than the budget.
-  claim result.sum(step => step.cost) <= budget
+  // Whoever stops at any of them has fewer changes than with none, and is within the budget.
+  claim every at in 1..result.size {
+    outcomes[result[at]].changes < outcomes[0].changes
+      and outcomes[result[at]].heap_size <= outcomes[0].heap_size + budget
+  }
 
-  // It doesn't stop short: no other stopping point in the proposal fits and does better, except
-  // by less than the minimum.
+  // It doesn't stop short: no other stopping point fits and does better, except by less than the
+  // minimum.
   claim every end in 0..outcomes.size {
-    joined.has(end)
-      or outcomes[end].heap_size > outcomes[0].heap_size + budget
-      or outcomes[end].changes + min_saving > outcomes[fix_count(result)].changes
+    outcomes[end].heap_size > outcomes[0].heap_size + budget
+      or outcomes[end].changes + min_saving > outcomes[result[result.size - 1]].changes
   }
 
-  baseline = outcomes[0]
-  var steps = List<Recommendation>(), start = 0, before = baseline
-  for last in 0..outcomes.size - 1 {
-    end = last + 1
-    after = outcomes[end]
-    changes_saved = before.changes - after.changes
-    if joined.has(end) or changes_saved < min_saving { continue }
-    if after.heap_size - baseline.heap_size > budget { continue }
+  max_size = size_limit(outcomes[0].heap_size, budget)
+  var stops: List<Int> = [0]
+  for end in 1..outcomes.size {
+    (before, after) = (outcomes[stops[stops.size - 1]], outcomes[end])
+    if before.changes - after.changes >= min_saving and after.heap_size <= max_size {
+      stops.push(end)
+    }
+  }
 
+  stops
+}
+
+spec fn rise_from_0(stops: [Int], limit: Int) -> Bool {
+  stops.first() == 0
+    and (every stop in stops { 0 <= stop < limit })
+    and every at in 1..stops.size { stops[at - 1] < stops[at] }
+}
+
+// Makes a recommendation of the groups between each stop and the next.
+fn divide(proposed: [Group], outcomes: [Outcome], stops: [Int]) -> List<Recommendation> {
+  proved require outcomes.size == proposed.size + 1 and rise_from_0(stops, outcomes.size)
+
+  // The recommendations cover the first fixes, with none left out or repeated.
+  claim result.size == stops.size - 1
+  claim every at, stop in stops { identical(applied(result[..at]), joined(proposed[..stop])) }
+
+  // Each one's benefit and cost are the differences between the outcomes.
+  claim every at, step in result {
+    step.changes_saved == outcomes[stops[at]].changes - outcomes[stops[at + 1]].changes
+      and step.cost == outcomes[stops[at + 1]].heap_size - outcomes[stops[at]].heap_size
+  }
+
+  claim result.sum(step => step.cost)
+    == outcomes[stops[result.size]].heap_size - outcomes[0].heap_size
+
+  var steps = List<Recommendation>()
+  for at in 0..stops.size - 1 {
+    invariant steps.size == at and applied(steps) == joined(proposed[..stops[at]])
+    invariant every done in 0..at + 1 { applied(steps[..done]) == joined(proposed[..stops[done]]) }
+
+    (start, end) = (stops[at], stops[at + 1])
+    spec earlier = steps
     steps.push(Recommendation {
-      start,
-      end,
-      changes_saved,
-      cost: after.heap_size - before.heap_size,
+      fixes: proposed[start..end].flatten(),
+      changes_saved: outcomes[start].changes - outcomes[end].changes,
+      cost: outcomes[end].heap_size - outcomes[start].heap_size,
     })
 
-    (start, before) = (end, after)
+    prove proposed[..end] == proposed[..start] + proposed[start..end]
+    prove steps[at].fixes == joined(proposed[start..end])
+    prove steps == earlier + [steps[at]]
+    prove applied(steps) == joined(proposed[..end])
+    prove every done in 0..at + 1 { steps[..done] == earlier[..done] }
+    prove steps[..at + 1] == steps
   }
 
   steps
 }
-
-// Returns how many of the proposed fixes are recommended.
-pub fn fix_count(steps: [Recommendation]) -> Int { steps.last()?.end else 0 }

@@ -11,7 +11,7 @@ fn recommend_for(
   proposed: [Fix],
 ) -> List<Recommendation> {
   var meter = Meter.new(trace, line_size)
-  recommend(edit meter, budget, proposed)
+  recommend(edit meter, budget, 1, one_by_one(proposed))
 }
 
 // Labels 0 to 3 share a line. Thread 1 writes the first and third, and thread 2 the others.
@@ -24,7 +24,7 @@ fn pads(labels: [u32]) -> List<Fix> { labels.map(label => Fix { label, remedy: :
 
 test "fixes that only help together are one recommendation, and a useless last one is dropped" {
   expect recommend_for(interleaved(), 64, 1000, pads([1, 2, 0]))
-    == [Recommendation { start: 0, end: 2, changes_saved: 9, cost: 144 }]
+    == [Recommendation { fixes: pads([1, 2]), changes_saved: 9, cost: 144 }]
 }
 
 test "the budget can be spent to its last byte, and no further" {
@@ -42,8 +42,9 @@ test "whatever is proposed, the model agrees with each recommendation" (seed: u6
   trace = sample.trace()
   proposed = random_fixes(trace, seed)
   var changes = model.count_changes(sample, Map()), spent = 0
-  for step in recommend_for(trace, sample.line_size, budget, proposed) {
-    remedies = model.remedies_of(trace, proposed[..step.end])
+  steps = recommend_for(trace, sample.line_size, budget, proposed)
+  for at, step in steps {
+    remedies = model.remedies_of(trace, fixes_in(steps[..at + 1]))
     changes -= step.changes_saved
     spent += step.cost
     expect step.changes_saved > 0 and changes == model.count_changes(sample, remedies)
@@ -61,22 +62,25 @@ test "a full replay bears out the recommendations, whatever the Meter was asked 
   proposed = random_fixes(trace, seed)
   var meter = Meter.new(trace, sample.line_size)
   for earlier in 0..seed % 3 { _ = meter.measure([random_fixes(trace, earlier)], budget) }
-  steps = recommend(edit meter, budget, proposed)
-  full = List.filled_by(proposed.size + 1, end => measure(trace, sample.line_size, proposed[..end]))
+  steps = recommend(edit meter, budget, 1, one_by_one(proposed))
+  full = List.filled_by(proposed.size + 1, at => measure(trace, sample.line_size, proposed[..at]))
 
+  var end = 0
   for step in steps {
+    start = end
+    end += step.fixes.size
+    expect step.fixes == proposed[start..end]
+
     // Each one's benefit and cost are what a full replay and a layout measure.
-    expect step.changes_saved == full[step.start].changes - full[step.end].changes
-      and step.cost == full[step.end].heap_size - full[step.start].heap_size
+    expect step.changes_saved == full[start].changes - full[end].changes
+      and step.cost == full[end].heap_size - full[start].heap_size
 
     // Whoever stops after any of them has fewer changes than with none, and is within the budget.
-    expect full[step.end].changes < full[0].changes
-      and full[step.end].heap_size - full[0].heap_size <= budget
+    expect full[end].changes < full[0].changes and full[end].heap_size - full[0].heap_size <= budget
   }
 
   // It doesn't stop short: no other stopping point in the proposal fits and does better.
   for outcome in full {
-    expect outcome.heap_size - full[0].heap_size > budget
-      or outcome.changes >= full[fix_count(steps)].changes
+    expect outcome.heap_size - full[0].heap_size > budget or outcome.changes >= full[end].changes
   }
 }

@@ -6,7 +6,7 @@ import cli
 import cores
 import io
 import system
-import ./advice { Budget, MinSaving }
+import ./advice { Budget, MinSaving, Recommendation, applied }
 import ./diagnosis { diagnose }
 import ./heap { LineSize, lay_out }
 import ./loading
@@ -14,7 +14,7 @@ import ./measuring { Meter }
 import ./replay { full_replay }
 import ./report
 import ./search { LabelLimit, Proposal }
-import ./sifting { best_alone, sift }
+import ./sifting
 import ./traces { BadLine, Trace }
 
 // For a shorter trace, starting the other cores takes longer than they save.
@@ -40,35 +40,34 @@ Options is cli.Cli {
 
 fn analyze(trace: Trace, options: Options, core_count: Int) -> Text {
   // The changes that are said to remain are those of the recommended fixes.
-  claim before report.recommendations(_, _, _, _, shown, rows, remaining) {
-    remaining.is_of(trace, lay_out(trace, options.line_size, shown[..advice.fix_count(rows)]))
+  claim before report.recommendations(_, _, _, _, rows, remaining) {
+    remaining.is_of(trace, lay_out(trace, options.line_size, applied(rows)))
   }
 
   // No recommendation that's shown saves less than the minimum, by a full replay.
-  claim before report.recommendations(_, _, _, _, shown, rows, _) {
-    every row in rows {
-      full_replay(trace, lay_out(trace, options.line_size, shown[..row.start]))
-          - full_replay(trace, lay_out(trace, options.line_size, shown[..row.end]))
+  claim before report.recommendations(_, _, _, _, rows, _) {
+    every at in 0..rows.size {
+      full_replay(trace, lay_out(trace, options.line_size, applied(rows[..at])))
+          - full_replay(trace, lay_out(trace, options.line_size, applied(rows[..at + 1])))
         >= options.min_saving
     }
   }
 
   // Whatever was left out, the benefits and costs are those of the fixes that are shown, and
   // whoever stops after any of them is within the budget.
-  claim before report.recommendations(_, _, _, _, shown, rows, _) {
-    every row in rows {
-      earlier = lay_out(trace, options.line_size, shown[..row.start])
-      stopped = lay_out(trace, options.line_size, shown[..row.end])
+  claim before report.recommendations(_, _, _, _, rows, _) {
+    every at, row in rows {
+      earlier = lay_out(trace, options.line_size, applied(rows[..at]))
+      stopped = lay_out(trace, options.line_size, applied(rows[..at + 1]))
       row.changes_saved == full_replay(trace, earlier) - full_replay(trace, stopped)
         and row.cost == stopped.heap_size - earlier.heap_size
-        and stopped.heap_size
-          <= lay_out(trace, options.line_size, shown[..0]).heap_size + options.budget
+        and stopped.heap_size <= lay_out(trace, options.line_size, []).heap_size + options.budget
     }
   }
 
   // With a minimum of 1, nothing is sifted out.
-  claim before report.recommendations(_, _, _, proposed, shown, _, _) {
-    options.min_saving > 1 or shown == proposed.fixes
+  claim before report.recommendations(_, _, _, proposed, rows, _) {
+    options.min_saving > 1 or applied(rows).is_prefix_of(proposed.fixes)
   }
 
   (line_size, budget) = (options.line_size, options.budget)
@@ -90,27 +89,29 @@ fn advise(
   core_count: Int,
 ) -> Text {
   (trace, line_size) = (meter.trace, meter.line_size)
-  var fixes = copy proposal.fixes
-  var steps = advice.recommend(edit meter, budget, fixes)
-  if steps.any(step => step.changes_saved < min_saving) {
-    sifted = sift(edit meter, budget, min_saving, fixes, steps)
-    fixes = sifted.fixes
-    steps = advice.recommend(edit meter, budget, fixes, min_saving, sifted.joined)
-  }
-
-  if min_saving > 1 and steps.is_empty() {
-    fixes = best_alone(edit meter, budget, proposal.tried)
-    steps = advice.recommend(edit meter, budget, fixes, min_saving)
-  }
-
-  recommended = fixes[..advice.fix_count(steps)]
+  steps = choose_advice(edit meter, budget, min_saving, proposal)
+  recommended = advice.fixes_in(steps)
   after = if recommended == proposal.fixes {
     copy proposal.diagnosis
   } else {
     diagnose(trace, lay_out(trace, line_size, recommended), core_count)
   }
 
-  report.recommendations(trace, budget, min_saving, proposal, fixes, steps, after)
+  report.recommendations(trace, budget, min_saving, proposal, steps, after)
+}
+
+// The minimum applies to the advice that would be given without it.
+fn choose_advice(
+  edit meter: Meter,
+  budget: Budget,
+  min_saving: MinSaving,
+  proposal: Proposal,
+) -> List<Recommendation> {
+  unsifted = advice.recommend(edit meter, budget, 1, advice.one_by_one(proposal.fixes))
+  if not sifting.is_needed(min_saving, unsifted) { return unsifted }
+
+  groups = sifting.sift(edit meter, budget, min_saving, unsifted, proposal.tried)
+  advice.recommend(edit meter, budget, min_saving, groups)
 }
 
 fn report_error(exit_code: u8, message: Str) -> u8 {

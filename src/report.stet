@@ -93,14 +93,12 @@ table describe_remedy(remedy: Remedy) -> Str {
   :thread_pools => "a pool per thread"
 }
 
-// `steps` divide up `fixes`, which a minimum may have made other than the proposal's. `after` is
-// the diagnosis with all of the recommendations applied.
+// `after` is the diagnosis with all of the recommendations applied.
 pub fn recommendations(
   trace: Trace,
   budget: Budget,
   min_saving: MinSaving,
   proposal: Proposal,
-  fixes: [Fix],
   steps: [Recommendation],
   after: Diagnosis,
 ) -> Text {
@@ -130,8 +128,8 @@ pub fn recommendations(
   var rows: List<List<Text>> = [["", "changes saved", "extra bytes", "label", "remedy"]]
   for at, step in steps {
     numbers: List<Text> = ["{at + 1}.", step.changes_saved.with_commas(), step.cost.with_commas()]
-    rows.push(numbers + fix_cells(trace, fixes[step.start]))
-    for fix in fixes[step.start + 1..step.end] {
+    rows.push(numbers + fix_cells(trace, step.fixes[0]))
+    for fix in step.fixes[1..] {
       blanks: List<Text> = ["", "", "with"]
       rows.push(blanks + fix_cells(trace, fix))
     }

@@ -47,7 +47,7 @@ pub fn propose(
   }
 
   trace = meter.trace
-  var search = Search { max_size: baseline_size.checked_add(budget) else Int.max_value() }
+  var search = Search { max_size: advice.size_limit(baseline_size, budget) }
   var best = Plan {
     fixes: [],
     outcome: Outcome { changes: baseline.total(), heap_size: baseline_size },

@@ -125,7 +125,7 @@ test "all of a plan is recommended" (seed: u64, budget: u8) {
   trace = sample.trace()
   fixes = proposal_for(trace, sample.line_size, budget, 8).fixes
   var meter = Meter.new(trace, sample.line_size)
-  expect advice.fix_count(advice.recommend(edit meter, budget, fixes)) == fixes.size
+  expect advice.fixes_in(advice.recommend(edit meter, budget, 1, advice.one_by_one(fixes))) == fixes
 }
 
 // Returns the fewest changes that any fixes for these labels can reach within the budget.

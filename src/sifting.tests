@@ -1,4 +1,4 @@
-import ./advice { fix_count, recommend }
+import ./advice { one_by_one, recommend }
 import ./samples { parse }
 import ./traces { Trace }
 
@@ -14,16 +14,16 @@ fn sifted(text: Str, labels: Str, budget: Budget, min_saving: MinSaving) -> (Tex
   })
 
   var meter = Meter.new(trace, 64)
-  steps = recommend(edit meter, budget, fixes)
-  Sifted { fixes: kept, joined } = sift(edit meter, budget, min_saving, fixes, steps)
-  kept_steps = recommend(edit meter, budget, kept, min_saving, joined)
-  expect fix_count(kept_steps) == kept.size
-  (describe(trace, fixes, steps), describe(trace, kept, kept_steps))
+  steps = recommend(edit meter, budget, 1, one_by_one(fixes))
+  kept = sift(edit meter, budget, min_saving, steps, tried: [])
+  kept_steps = recommend(edit meter, budget, min_saving, kept)
+  expect kept_steps.map(step => copy step.fixes) == kept
+  (describe(trace, steps), describe(trace, kept_steps))
 }
 
-fn describe(trace: Trace, fixes: [Fix], steps: [Recommendation]) -> Text {
+fn describe(trace: Trace, steps: [Recommendation]) -> Text {
   rows = steps.map(step => {
-    labels = fixes[step.start..step.end].map(fix => "{trace.labels[fix.label]}")
+    labels = step.fixes.map(fix => "{trace.labels[fix.label]}")
     "{labels.join(" with ")} {step.changes_saved}"
   })
 
