@@ -508,28 +508,47 @@ fn remedy_in(cell: Str) -> Remedy {
   }
 }
 
+// A printed row's label and remedy.
+type Row = (Int, Remedy)
+
+// A printed recommendation.
+data Shown { saved: Int, cost: Int, fixes: List<Row> = [] }
+
+// Reads the recommendations, and checks that they're numbered and added up correctly.
+fn shown_in(output: Str) -> List<Shown> {
+  var shown = List<Shown>()
+  rows = rows_under("Recommendations", output.trim_start())
+  expect rows.is_empty() == output.contains("No recommendations")
+  if rows.is_empty() { return shown }
+
+  for row in rows[1..rows.size - 1] {
+    if row[0] != "with" {
+      expect row[0] == "{shown.size + 1}."
+      shown.push(Shown { saved: number_in(row[1]), cost: number_in(row[2]) })
+    }
+
+    shown[shown.size - 1].fixes.push((number_in(row[row.size - 2]), remedy_in(row[row.size - 1])))
+  }
+
+  expect rows[rows.size - 1][..2].map(number_in)
+    == [shown.sum(step => step.saved), shown.sum(step => step.cost)]
+  shown
+}
+
 // Follows the printed advice on the model, as a user would on their program. Returns the fixes.
 fn expect_true_advice(sample: Sample, budget: Int, output: Str) -> Map<Int, Remedy> {
   var remedies = Map<Int, Remedy>(), saved = 0, spent = 0
-  rows = rows_under("Recommendations", output)
-  expect rows.is_empty() == output.contains("No recommendations")
-  if rows.is_empty() { return remedies }
+  shown = shown_in(output)
+  if shown.is_empty() { return remedies }
 
   (changes, size) = (model.count_changes(sample, Map()), model.lay_out(sample, Map()).size)
-  for at in 1..rows.size - 1 {
-    row = rows[at]
-    remedies[number_in(row[row.size - 2])] = remedy_in(row[row.size - 1])
-    if row[0] != "with" {
-      expect number_in(row[1]) > 0
-      (saved, spent) = (saved + number_in(row[1]), spent + number_in(row[2]))
-    }
-
-    if rows[at + 1][0] == "with" { continue }
-    expect model.count_changes(sample, remedies) == changes - saved
+  for step in shown {
+    for (label, remedy) in step.fixes { remedies[label] = remedy }
+    (saved, spent) = (saved + step.saved, spent + step.cost)
+    expect step.saved > 0 and model.count_changes(sample, remedies) == changes - saved
     expect model.lay_out(sample, remedies).size == size + spent and spent <= budget
   }
 
-  expect rows[rows.size - 1][..2].map(number_in) == [saved, spent]
   expect counts_under("Ownership changes that remain", output)
     == counts_of(model.causes(sample, remedies))
   remedies
@@ -563,11 +582,15 @@ fn expect_true_blame(sample: Sample, causes: model.Causes, output: Str) {
     == worst.first_items(10).map(label => (label.value, label.key))
 }
 
+// Returns the options for a sample's line size and addresses, and for this many labels.
+fn options_for(sample: Sample, labels: Int) -> Text {
+  "--line-size {sample.line_size} --labels {labels}"
+    + if sample.addresses is none { "" } else { " --real-addresses" }
+}
+
 // Runs the whole command, and returns how many fixes it recommends.
 fn expect_true_report(sample: Sample, budget: Int, labels: Int) -> Int {
-  options = "--budget {budget} --line-size {sample.line_size} --labels {labels}"
-    + if sample.addresses is none { "" } else { " --real-addresses" }
-  result = run_command(options, input: sample.text())
+  result = run_command("--budget {budget} {options_for(sample, labels)}", input: sample.text())
   expect result.exit_code == 0
 
   (output, causes) = (result.stdout, model.causes(sample, Map()))
@@ -589,7 +612,7 @@ test "so it does whatever is proposed" (seed: u64, lines: u8, is_real: Bool) {
   sample = generate_either(seed).real_if(is_real, seed)
   (trace, budget) = (sample.trace(), sample.line_size * lines / 8)
   output = advice_for(trace, sample.line_size, budget, samples.random_fixes(trace, seed))
-  _ = expect_true_advice(sample, budget, output.trim_start())
+  _ = expect_true_advice(sample, budget, output)
 }
 
 test "so it does on traces that lose quiet accesses and get several fixes" with scenarios {
@@ -616,9 +639,7 @@ test "no false sharing is left that the budget could end, unless it says to try 
   sample = generate_turns(seed, 10).real_if(is_real, seed)
   labels = [2, 5, 10, 10][Int(seed % 4)]
   with_tool(() => {
-    options = "--line-size {sample.line_size} --labels {labels}"
-      + if is_real { " --real-addresses" } else { "" }
-    output = run_command(options, input: sample.text()).stdout
+    output = run_command(options_for(sample, labels), input: sample.text()).stdout
     remedies = expect_true_advice(sample, 4096, output)
     expect model.count_changes(sample, remedies) == 0
       or (labels < sample.trace().labels.size and output.contains("Raise --labels"))
@@ -1255,124 +1276,112 @@ test "a minimum under 1 is refused as a limit of no labels is" with scenarios {
   })
 }
 
-// A printed recommendation, with a label and a remedy for each of its rows.
-type Shown { saved: Int, fixes: List<(Int, Remedy)> = [] }
-
-fn Shown.ends_with(self, other: Shown) -> Bool {
-  @fixes.last_items(other.fixes.size) == other.fixes
-}
-
-fn shown_in(output: Str) -> List<Shown> {
-  var shown = List<Shown>()
-  rows = rows_under("Recommendations", output.trim_start())
-  for at in 1..rows.size - 1 {
-    row = rows[at]
-    if row[0] != "with" {
-      expect row[0] == "{shown.size + 1}."
-      shown.push(Shown { saved: number_in(row[1]) })
-    }
-
-    shown[shown.size - 1].fixes.push((number_in(row[row.size - 2]), remedy_in(row[row.size - 1])))
-  }
-
-  shown
-}
-
 // Returns what the model says that `added` save on top of `above`, or 0 if they don't fit.
-fn saving_within(
-  sample: Sample,
-  budget: Int,
-  above: [(Int, Remedy)],
-  added: [(Int, Remedy)],
-) -> Int {
+fn saving_within(sample: Sample, budget: Int, above: [Row], added: [Row]) -> Int {
   (before, after) = (Map.of_pairs(above), Map.of_pairs(above + added))
   if model.lay_out(sample, after).size - model.lay_out(sample, Map()).size > budget { return 0 }
   model.count_changes(sample, before) - model.count_changes(sample, after)
 }
 
 // Returns every choice of some of the groups, as one list of their fixes. The last has them all.
-fn choices_of(groups: [List<(Int, Remedy)>]) -> List<List<(Int, Remedy)>> {
-  var choices: List<List<(Int, Remedy)>> = [[]]
+fn choices_of(groups: [List<Row>]) -> List<List<Row>> {
+  var choices: List<List<Row>> = [[]]
   for group in groups { choices += choices.map(choice => choice + group) }
   choices
 }
 
-// Each of `all` that saves the minimum has to be shown, if any choice of those that were left out
+// A run with a minimum. `all` is the advice that the same run gives without one.
+type Run { sample: Sample, budget: Int, minimum: Int, all: List<Shown> }
+
+fn Run.saving(self, above: [Row], added: [Row]) -> Int {
+  saving_within(@sample, @budget, above, added)
+}
+
+fn rows_of(steps: [Shown]) -> List<Row> { steps.flat_map(step => copy step.fixes) }
+
+// Checks the advice with a minimum against the model, and against the `whole` advice without one.
+fn expect_true_sifting(sample: Sample, budget: Int, minimum: Int, whole: Str, output: Str) {
+  _ = expect_true_advice(sample, budget, output)
+  (run, shown) = (Run { sample, budget, minimum, all: shown_in(whole) }, shown_in(output))
+  expect shown.all(step => step.saved >= minimum)
+  run.expect_rows_to_need_each_other(shown)
+
+  // The best single remedy may be new, but only where it's right to keep none of the advice.
+  kept = if run.is_new_best_single(shown) { [] } else { shown }
+  run.expect_old_fixes_in_order(kept)
+  run.expect_no_large_saving_lost(kept)
+  run.expect_kept_if_it_saves_enough(kept)
+}
+
+// Rows are only put together if the first ones don't help or don't fit without the last, or if they
+// end in a recommendation that saved enough, and needs any that aren't its own.
+fn Run.expect_rows_to_need_each_other(self, shown: [Shown]) {
+  for at, step in shown {
+    above = rows_of(shown[..at])
+    large = @all.first_where(other => {
+      other.saved >= @minimum and step.fixes.last_items(other.fixes.size) == other.fixes
+    })
+
+    for end in 1..step.fixes.size {
+      if @saving(above, step.fixes[..end]) <= 0 { continue }
+      expect large is some(own)
+        and (own.fixes == step.fixes or @saving(above, own.fixes) < @minimum)
+    }
+  }
+}
+
+fn Run.is_new_best_single(self, shown: [Shown]) -> Bool {
+  [row] = rows_of(shown) else return false
+  not rows_of(@all).has(row)
+    and single_remedies(@sample, @budget).all(((saved, _, _)) => saved <= shown[0].saved)
+}
+
+// No fix is new. The recommendations keep their order, and so do the rows of each.
+fn Run.expect_old_fixes_in_order(self, kept: [Shown]) {
+  original = rows_of(@all)
+  last_rows = kept.map(step => copy step.fixes[step.fixes.size - 1])
+  for rows in kept.map(step => copy step.fixes) + [last_rows] {
+    expect rows == original.filter(fix => rows.has(fix))
+  }
+}
+
+// Each of `all` that saves the minimum has to be kept, if any choice of those that were left out
 // above it is enough for it. If it needs some, it has just enough of them as its first rows.
-fn expect_nothing_lost(sample: Sample, budget: Int, minimum: Int, all: [Shown], shown: [Shown]) {
-  for at, step in all {
-    if step.saved < minimum { continue }
-    earlier = all[..at].flat_map(other => copy other.fixes)
-    before = shown.filter(other => other.fixes.all(fix => earlier.has(fix)))
-    above = before.flat_map(other => copy other.fixes)
-    left_out = all[..at]
+fn Run.expect_no_large_saving_lost(self, kept: [Shown]) {
+  for at, step in @all {
+    if step.saved < @minimum { continue }
+    earlier = rows_of(@all[..at])
+    before = kept.filter(other => other.fixes.all(fix => earlier.has(fix)))
+    above = rows_of(before)
+    left_out = @all[..at]
       .map(other => other.fixes.filter(fix => not above.has(fix)))
       .filter(fixes => not fixes.is_empty())
     enough = choices_of(left_out).filter(small => {
-      saving_within(sample, budget, above + small, step.fixes) >= minimum
-        and saving_within(sample, budget, above, small + step.fixes) >= minimum
+      @saving(above + small, step.fixes) >= @minimum
+        and @saving(above, small + step.fixes) >= @minimum
     })
 
     if enough.is_empty() { continue }
-    expect step.fixes.all(fix => shown.any(other => other.fixes.has(fix)))
+    expect step.fixes.all(fix => kept.any(other => other.fixes.has(fix)))
     if enough[0].is_empty() { continue }
 
     needed = enough.filter(small => {
       enough.all(other => other == small or other.any(fix => not small.has(fix)))
     })
 
-    expect needed.any(small => small + step.fixes == shown[before.size].fixes)
+    expect needed.any(small => small + step.fixes == kept[before.size].fixes)
   }
 }
 
-// Checks the advice with a minimum against the model, and against the `whole` advice without one.
-fn expect_true_sifting(sample: Sample, budget: Int, minimum: Int, whole: Str, output: Str) {
-  _ = expect_true_advice(sample, budget, output.trim_start())
-  (all, shown) = (shown_in(whole), shown_in(output))
-  var kept = List<(Int, Remedy)>()
-  for step in shown {
-    expect step.saved >= minimum
-
-    // Rows are only put together if the first ones don't help or don't fit without the last, or if
-    // they end in a recommendation that saved enough, and needs any that aren't its own.
-    large = all.first_where(other => other.saved >= minimum and step.ends_with(other))
-    for end in 1..step.fixes.size {
-      if saving_within(sample, budget, kept, step.fixes[..end]) <= 0 { continue }
-      expect large is some(own)
-        and (own.fixes == step.fixes or saving_within(sample, budget, kept, own.fixes) < minimum)
+// Nothing is left out that's worth having, unless its first rows came to help by themselves.
+fn Run.expect_kept_if_it_saves_enough(self, kept: [Shown]) {
+  kept_rows = rows_of(kept)
+  for at, step in @all {
+    above = rows_of(@all[..at]).filter(fix => kept_rows.has(fix))
+    savings = List.filled_by(step.fixes.size, last => @saving(above, step.fixes[..last + 1]))
+    if savings.first_where(saved => saved > 0) is some(saved) and saved >= @minimum {
+      expect kept_rows.has(step.fixes[0])
     }
-
-    kept.extend(step.fixes)
-  }
-
-  // The best single remedy may be new, but only where showing nothing would pass the checks below.
-  is_best_single = kept.size == 1
-    and single_remedies(sample, budget).all(((saved, _, _)) => saved <= shown[0].saved)
-  if is_best_single and not all.any(step => step.fixes.has(kept[0])) {
-    return expect_true_sifting(sample, budget, minimum, whole, "No recommendations")
-  }
-
-  // No other fix is new. The recommendations keep their order, and so do the rows of each.
-  original = all.flat_map(step => copy step.fixes)
-  last_rows = shown.map(step => copy step.fixes[step.fixes.size - 1])
-  for rows in shown.map(step => copy step.fixes) + [last_rows] {
-    expect rows == original.filter(fix => rows.has(fix))
-  }
-
-  expect_nothing_lost(sample, budget, minimum, all, shown)
-
-  // Nothing is left out that's worth having, unless its first rows came to help by themselves.
-  var above = List<(Int, Remedy)>()
-  for step in all {
-    savings = List.filled_by(step.fixes.size, last => {
-      saving_within(sample, budget, above, step.fixes[..last + 1])
-    })
-
-    if savings.first_where(saved => saved > 0) is some(saved) and saved >= minimum {
-      expect kept.has(step.fixes[0])
-    }
-
-    above.extend(step.fixes.filter(fix => kept.has(fix)))
   }
 }
 
@@ -1396,8 +1405,7 @@ test "a minimum leaves out just what the model says, and changes nothing else" (
   set_time_limit(120s)
   sample = generate_either(seed).real_if(is_real, seed)
   budget = sample.line_size * (lines % 16)
-  options = "--budget {budget} --line-size {sample.line_size} --labels {8 - labels % 8}"
-    + if is_real { " --real-addresses" } else { "" }
+  options = "--budget {budget} {options_for(sample, 8 - labels % 8)}"
   with_tool(() => {
     whole = run_command(options, input: sample.text()).stdout
     for minimum in telling_minimums(whole) {
@@ -1537,7 +1545,7 @@ test "it keeps a small one that it needs in order to fit" with scenarios {
 }
 
 // Returns each remedy for one label that fits, after the changes that it saves and the heap's size.
-fn single_remedies(sample: Sample, budget: Int) -> List<(Int, Int, (Int, Remedy))> {
+fn single_remedies(sample: Sample, budget: Int) -> List<(Int, Int, Row)> {
   labels = sample.trace().labels.map(name => number_in(name))
   labels
     .flat_map(label => Remedy.all.map(remedy => (label, remedy)))
@@ -1573,7 +1581,7 @@ test "none is only said to be found if no one remedy saves the minimum, whatever
 
   for minimum in [2, most] {
     output = advice_for(trace, sample.line_size, budget, fixes, minimum)
-    remedies = expect_true_advice(sample, budget, output.trim_start())
+    remedies = expect_true_advice(sample, budget, output)
     expect not remedies.is_empty()
     if remedies.all((label, remedy) => model.remedies_of(trace, fixes).get(label) == remedy) {
       continue
