@@ -115,7 +115,9 @@ test "the causes and the fights are the model's" (seed: u64) {
   expect_same_as_model(generate(seed), seed)
 }
 
-test "so they are when bytes are reused by blocks that begin anywhere" (seed: u64) {
+test "the causes and the fights are the model's when blocks that begin anywhere reuse bytes" (
+  seed: u64,
+) {
   expect_same_as_model(generate_reuse(seed), seed)
 }
 
@@ -144,7 +146,7 @@ test "any number of cores give the plain diagnosis" (seed: u64, cores: u8) {
 }
 
 // The extra block's label is fixed at random too, so it can be anywhere in the heap.
-test "so does a huge heap, and a trace with many threads" (
+test "a huge heap, or a trace with many threads, gets the plain diagnosis" (
   seed: u64,
   is_huge: Bool,
   is_busy: Bool,
@@ -161,14 +163,14 @@ test "so does a huge heap, and a trace with many threads" (
   expect_same_as_plain(trace, layout, 1 + Int(seed % 2))
 }
 
-test "so does a heap with untouched arenas" (seed: u64, cores: u8) {
+test "a heap with untouched arenas gets the plain diagnosis" (seed: u64, cores: u8) {
   sample = generate_either(seed).with_arenas(seed)
   trace = sample.trace()
   layout = lay_out(trace, sample.line_size, random_fixes(trace, seed))
   expect_same_as_plain(trace, layout, 1 + cores % 5)
 }
 
-test "so does a heap at real addresses, with few threads or many" (
+test "a heap at real addresses gets the plain diagnosis, with few threads or many" (
   seed: u64,
   cores: u8,
   is_busy: Bool,
@@ -185,7 +187,7 @@ test "so does a heap at real addresses, with few threads or many" (
 
 // A block that's used far from its start can't be squeezed, so only the contested lines are
 // followed.
-test "so do huge blocks that are reused from other addresses" {
+test "huge blocks that are reused from other addresses get the plain diagnosis" {
   var text = ""
   for turn, start in [0x1000, 0x1010, 0x1000, 0x2000, 0x1010] {
     name = "0x{start.hex(1)}"
@@ -202,7 +204,7 @@ test "so do huge blocks that are reused from other addresses" {
   expect diagnose(trace, lay_out(trace, 64, [])).changes == [6, 6, 0]
 }
 
-test "the last thread that fits in a byte is told from the others, and so is the next" {
+test "a diagnosis tells apart the last thread that fits in a byte, and the next" {
   threads = each(126, 127)
   var text = "alloc 0 a x 8\nalloc 0 b y 8\n"
   for thread in 0..threads { text.add("read {thread} a 0 8\n") }

@@ -100,7 +100,7 @@ test "at real addresses, a fix only moves its own blocks, and gives back the lin
 }
 
 // Only a block at address 0 can have such an alignment, and each leaves two gaps in the new heap.
-test "nor do the largest alignments overflow the new heap, which aligns them from its start" {
+test "the largest alignments don't overflow the new heap, which aligns them from its start" {
   var text = "alloc m 0x1 x 1 1\n"
   for at, shift in [61, 59, 58] {
     text.add("alloc {at} 0x{at + 2} x 1 1\nalloc {at} 0x0 x 1 {1 << shift}\nfree 0x0\n")

@@ -91,7 +91,9 @@ test "a trace is read in pieces as it would be line by line" (seed: u64) {
   expect_same_as_plain(valid_trace(edit rng, lines), [7, 100, 700, 1500][rng.below(4)])
 }
 
-test "so is a trace with a damaged byte, or else the same line is refused" (seed: u64) {
+test "a damaged trace is read in pieces as it would be line by line, or refused at the same line" (
+  seed: u64,
+) {
   var rng = random.new(seed)
   var text = valid_trace(edit rng, 120)
   bytes = concat([" \t\r\n09:/#b", [u8(0), 11, 0xb0, 0xff]])

@@ -365,7 +365,8 @@ test "the access that passes the limit on large ones is refused, with the limit 
   })
 }
 
-test "a mistake before that access is reported first" with scenarios {
+test "an earlier mistake is reported before an access that passes the limit on large ones"
+    with scenarios {
   with_tool(() => {
     input = "alloc main buf buffer 4294967296\nwrite main gone 0 8\nwrite main buf 0 4294967296\n"
     expect run_command("", input: input)
@@ -404,7 +405,7 @@ test "a missing file exits with 2" with scenarios {
   })
 }
 
-test "a reader that goes away ends the tool with 141" with scenarios {
+test "the tool exits with 141 if the reader of its output goes away" with scenarios {
   with_tool(() => {
     process = start_command("counters")
     process.close_output()
@@ -608,14 +609,19 @@ test "the model bears out the printed counts, benefits and costs" (seed: u64, li
   })
 }
 
-test "so it does whatever is proposed" (seed: u64, lines: u8, is_real: Bool) {
+test "the model bears out the printed advice for fixes that are proposed at random" (
+  seed: u64,
+  lines: u8,
+  is_real: Bool,
+) {
   sample = generate_either(seed).real_if(is_real, seed)
   (trace, budget) = (sample.trace(), sample.line_size * lines / 8)
   output = advice_for(trace, sample.line_size, budget, samples.random_fixes(trace, seed))
   _ = expect_true_advice(sample, budget, output)
 }
 
-test "so it does on traces that lose quiet accesses and get several fixes" with scenarios {
+test "the model bears out the report on traces that lose quiet accesses and get several fixes"
+    with scenarios {
   set_time_limit(120s)
   with_tool(() => {
     var telling = 0
@@ -632,7 +638,7 @@ test "so it does on traces that lose quiet accesses and get several fixes" with 
 }
 
 // Padding every label would leave no changes, and the default budget has room for that.
-test "no false sharing is left that the budget could end, unless it says to try more labels" (
+test "no false sharing is left that the budget could end, unless the report asks for more labels" (
   seed: u64,
   is_real: Bool,
 ) with scenarios {
@@ -1416,7 +1422,12 @@ test "a minimum leaves out just what the model says, and changes nothing else" (
   })
 }
 
-test "it does so whatever is proposed" (seed: u64, lines: u8, is_real: Bool, takes_turns: Bool) {
+test "a minimum leaves out just what the model says, of fixes that are proposed at random" (
+  seed: u64,
+  lines: u8,
+  is_real: Bool,
+  takes_turns: Bool,
+) {
   set_time_limit(120s)
   sample = (if takes_turns { generate_turns(seed, 10) } else { samples.generate(seed) }).real_if(
     is_real, seed,
@@ -1482,7 +1493,7 @@ test "a large saving keeps the small one that it follows" with scenarios {
     """)
 }
 
-test "it doesn't keep a small one that it has no need of" with scenarios {
+test "a large saving doesn't keep a small one that it has no need of" with scenarios {
   blocks = """
     alloc main 0x1000 a 8
     alloc main 0x1010 b 8
@@ -1513,7 +1524,7 @@ test "it doesn't keep a small one that it has no need of" with scenarios {
     """)
 }
 
-test "it keeps a small one that it needs in order to fit" with scenarios {
+test "a large saving keeps a small one that it needs in order to fit" with scenarios {
   input = """
     alloc main 0x1000 a 8
     alloc main 0x1040 d 8 64
@@ -1624,7 +1635,7 @@ test "one remedy that saves the minimum is shown, though the search spent the bu
     """)
 }
 
-test "so is one that saves it, where the search chose another remedy for that label"
+test "one remedy that saves the minimum is shown, though the search chose another for its label"
     with scenarios {
   input = """
     alloc t3 b13 L2 24 8

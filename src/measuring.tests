@@ -23,7 +23,10 @@ fn each_single_fix(trace: Trace) -> List<List<Fix>> {
 }
 
 // The later rounds reuse what the earlier ones measured, or refused to, and may move more labels.
-test "each outcome is that of a plain layout and a full replay" (seed: u64, budget: u8) {
+test "each of a Meter's outcomes is that of a plain layout and a full replay" (
+  seed: u64,
+  budget: u8,
+) {
   sample = generate_either(seed)
   trace = sample.trace()
   var meter = Meter.new(trace, sample.line_size)
@@ -147,7 +150,7 @@ test "one long write in a long trace doesn't give every plan a full replay" {
   expect_no_full_replay("write 1 big 0 2000000\n", 0)
 }
 
-test "nor does a burst of them, wherever it comes and however it's divided" {
+test "a burst of long writes, of any sizes and anywhere, doesn't give every plan a full replay" {
   set_time_limit(120s)
   count = each(2, 100, 5000)
   expect_no_full_replay("write 1 big 0 {2_000_000 / count}\n".repeat(count), each(0, 6, 11))
@@ -194,7 +197,7 @@ test "an untouched arena doesn't give every plan a full replay" {
   expect meter.whole_plans.is_empty()
 }
 
-test "nor do untouched blocks of any size, wherever they are" (seed: u64) {
+test "untouched blocks of any size, anywhere, don't give every plan a full replay" (seed: u64) {
   sample = generate_either(seed).with_arenas(seed)
   trace = sample.trace()
   var meter = Meter.new(trace, sample.line_size)
@@ -242,7 +245,9 @@ test "one early free doesn't put the whole heap in the last zone" {
 
 // Each plan replays the last zone unless it has been arranged that way before, so a label that's
 // needlessly in it makes a run much slower.
-test "nor do a few put any label there that's only allocated at the start" (seed: u64) {
+test "a few early frees put no label in the last zone that's only allocated at the start" (
+  seed: u64,
+) {
   plain = generate_either(seed)
   before = plain.trace()
   settled = Int(before.freed_blocks().min() else u32(before.blocks.size))
@@ -318,7 +323,7 @@ test "at real addresses, each outcome is the plain one, and takes no full replay
   expect meter.whole_plans.is_empty()
 }
 
-test "there too, only a huge block that's used, or too many threads, need a full replay" {
+test "at real addresses, only a huge block that's used, or too many threads, need a full replay" {
   blocks = "alloc t 0x1000 x 8\nalloc t 0x1010 y 8\nalloc t 0x7f0000000000 z {1 << 50}\n"
   (extra, is_whole) = each(
     ("", false),

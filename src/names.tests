@@ -15,7 +15,7 @@ test "names get ids in order, as they would from a Map" (shapes: List<(u8, Lette
   }
 }
 
-test "the table grows, and a key from a longer text finds the same name" {
+test "the table of names grows, and a key from a longer text finds the same name" {
   var names = Names.new()
   texts = List.filled_by(1000, at => "{"x".repeat(at % 21)}{at}")
   for text in texts { _ = names.add(text) }

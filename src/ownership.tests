@@ -10,7 +10,7 @@ fn changes(actions: Str) -> Text {
   marks
 }
 
-test "a small holder follows the same rule, unless it's masked" (steps: List<(u8, Bool, Bool)>) {
+test "a SmallHolder follows a Holder's rule, unless it's masked" (steps: List<(u8, Bool, Bool)>) {
   var small = SmallHolder.nobody(), by_table = SmallHolder.nobody(), holder = Holder.nobody()
   rules = SmallRules.new(max_small_threads)
   for (number, is_write, is_masked) in steps {

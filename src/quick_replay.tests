@@ -2,14 +2,17 @@
 import ./heap { lay_out }
 import ./samples { generate_either, parse, random_fixes }
 
-test "the count is the plain replay's" (seed: u64) {
+test "the quickest replay counts what the plain one does" (seed: u64) {
   sample = generate_either(seed)
   trace = sample.trace()
   layout = lay_out(trace, sample.line_size, random_fixes(trace, seed))
   expect count_changes(trace, layout) == replay.count_changes(trace, layout)
 }
 
-test "so it is in a huge heap, whether or not it can be squeezed" (seed: u64, is_used: Bool) {
+test "a huge heap gets the plain replay's count, whether or not it can be squeezed" (
+  seed: u64,
+  is_used: Bool,
+) {
   var sample = generate_either(seed).with_arenas(seed)
   if is_used {
     block = sample.events.count(event => event is :alloc(..))
@@ -30,7 +33,7 @@ test "an access may have as many lines as a run, or more, or be too large to pac
   expect count_changes(trace, lay_out(trace, 1, [])) == 399 * size
 }
 
-test "the last thread that fits in a byte is told from the others, and so is the next" {
+test "a replay tells apart the last thread that fits in a byte, and the next" {
   threads = each(126, 127)
   writes = List.filled_by(threads, thread => "write {thread} a 0 8\n").join("")
   trace = parse("alloc 0 a x 8\n{writes}read 0 a 0 8\nwrite {threads - 1} a 0 8")

@@ -30,7 +30,7 @@ test "an access can run from the table's list into its Map" {
   expect changes_in("alloc t a x {size}\nwrite t1 a 0 {size}\nread t2 a 0 {size}") == 70_000
 }
 
-test "the count is the model's" (seed: u64) {
+test "the plain replay counts what the model does" (seed: u64) {
   sample = generate(seed)
   trace = sample.trace()
   fixes = random_fixes(trace, seed)

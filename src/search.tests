@@ -82,7 +82,7 @@ test "conflicts over the same bytes get no fix, even if moving the block would s
   expect proposed(text, 10_000) == ""
 }
 
-test "by the model, the plan fits and no one change to it does better" (
+test "by the model, the search's plan fits and no one change to it does better" (
   seed: u64,
   budget: u8,
   is_real: Bool,
@@ -120,7 +120,7 @@ test "labels that are too costly to fix leave only their own changes" (seed: u64
   expect measure(trace, line_size, fixes).changes == measure(parse(costly), line_size, []).changes
 }
 
-test "all of a plan is recommended" (seed: u64, budget: u8) {
+test "all of the search's plan is recommended" (seed: u64, budget: u8) {
   sample = generate(seed)
   trace = sample.trace()
   fixes = proposal_for(trace, sample.line_size, budget, 8).fixes
@@ -140,7 +140,7 @@ fn fewest_changes(trace: Trace, line_size: LineSize, budget: Budget, labels: [La
   affordable.map(outcome => outcome.changes).min() else panic("the empty plan always fits")
 }
 
-test "on 100 small traces, it saves at least 95% of what trying every plan does" {
+test "on 100 small traces, the search saves at least 95% of what trying every plan does" {
   set_time_limit(120s)
   var saved = 0, possible = 0
   for seed in 0..100 {

@@ -49,24 +49,24 @@ fn crowded_line(writes: Str) -> Text {
   text
 }
 
-test "small ones are left out wherever they come, and the others keep their order" {
+test "small savings are left out wherever they come, and the others keep their order" {
   text =
     fight("v", 1, 2) + fight("w", 2, 5) + fight("x", 3, 4) + fight("y", 4, 9) + fight("z", 5, 1)
   expect sifted(text, "v w x y z", 4096, 5) == ("v 2, w 5, x 4, y 9, z 1", "w 5, y 9")
   expect sifted(text, "v w x y z", Int.max_value(), Int.max_value()).1 == ""
 }
 
-test "one that only helps after a small one keeps it, and isn't bundled with the next" {
+test "a fix that only helps after a small saving keeps it, and isn't bundled with the next" {
   text = crowded_line("ac" + "abc".repeat(5)) + fight("x", 1, 7)
   expect sifted(text, "a b x", 4096, 3) == ("a 1, b 10, x 7", "a with b 11, x 7")
 }
 
-test "one that saves enough once a small one has gone is kept" {
+test "a fix that saves the minimum once a small saving has gone is kept" {
   text = crowded_line("acacbc")
   expect sifted(text, "a c", 4096, 4) == ("a 3, c 2", "c 5")
 }
 
-test "one that needed a small one's bytes keeps it, unless the budget has room" {
+test "a fix that needed a small saving's bytes keeps it, unless the budget has room" {
   text = fight("x", 1, 1, spare: 2) + fight("y", 2, 9) + fight("z", 3, 5, spare: 1)
   expect sifted(text, "x y z", 63, 2) == ("x 1, y 9, z 5", "x with y 10, z 5")
   expect sifted(text, "x y z", 64, 2).1 == "y 9, z 5"
@@ -78,13 +78,13 @@ test "rows that no longer need each other are shown apart, if each saves enough"
   expect sifted(text, "x y z", 64, min_saving) == ("x 1, y with z 7", kept)
 }
 
-test "one that no longer fits keeps the small one above, though a later one gives bytes back" {
+test "a fix that no longer fits keeps the small saving above, though a later one gives bytes back" {
   text = fight("x", 1, 1, spare: 2) + fight("y", 2, 9) + fight("z", 3, 5, spare: 2)
   (min_saving, kept) = each((2, "x with y 10, z 5"), (9, "x with y 10"))
   expect sifted(text, "x y z", 0, min_saving) == ("x 1, y 9, z 5", kept)
 }
 
-test "one that comes to save enough, but not to fit, is joined by a later one that makes room" {
+test "a fix that comes to save the minimum, but not to fit, joins a later one that makes room" {
   text = fight("x", 1, 1, spare: 3) + crowded_line("acacbc") + fight("z", 3, 5, spare: 2)
   expect sifted(text, "x a c z", 0, 4) == ("x 1, a 3, c 2, z 5", "c with z 10")
 }
@@ -94,18 +94,18 @@ test "two small savings aren't joined to reach the minimum" {
   expect sifted(text, "x y z", 0, 5) == ("x 1, y 3, z 3", "")
 }
 
-test "a group isn't broken up because its first row makes room for a small one" {
+test "a group isn't broken up because its first row makes room for a small saving" {
   spare_lines = "alloc 1 0x9100 a 8\nalloc 1 0x9200 a 8\n"
   text = fight("x", 1, 1, spare: 2) + fight("y", 2, 2) + spare_lines + crowded_line("abc".repeat(5))
   expect sifted(text, "x y a b", 0, 3) == ("x 1, y 2, a with b 9", "a with b 9")
 }
 
-test "a small one isn't kept to make up the minimum for one that needs another" {
+test "a small saving isn't kept to make up the minimum for a fix that needs another" {
   text = fight("x", 1, 2) + crowded_line("ac" + "abc".repeat(5) + "abac") + fight("y", 2, 2)
   expect sifted(text, "x a y b", 4096, 4) == ("x 2, a 1, y 2, b 12", "a with b 13")
 }
 
-test "those that it needs come at its place, and stay with it even if they save enough together" {
+test "the small savings that a fix needs are shown with it, even if they save enough together" {
   text = fight("v", 1, 2, spare: 2) + fight("w", 2, 2, spare: 2) + fight("x", 3, 5, spare: 1)
   costly = fight("y", 4, 5)
     + fight("y", 5, 4)
@@ -116,7 +116,7 @@ test "those that it needs come at its place, and stay with it even if they save 
 }
 
 // The last label's pools take a line more than it gives back, for each that it `needs`.
-test "among many small ones, it keeps just as many as it needs" {
+test "among many small savings, a large one keeps just as many as it needs" {
   (count, needs) = each((6, 4), (14, 1), (14, 5), (14, 14))
   var text = ""
   for thread in 0..=needs { text.add("alloc {thread} 0x9000{thread.hex(1)} big 1 1\n") }

@@ -22,7 +22,7 @@ fn Sample.without(self, labels: [Text]) -> Text {
   text
 }
 
-test "each outcome is that of a trace without the moved blocks" (seed: u64) {
+test "the unmoved blocks' outcome is that of a trace without the moved ones" (seed: u64) {
   sample = generate_real(seed)
   (trace, line_size) = (sample.trace(), sample.line_size)
   movable = all_labels(trace).filter(label => (seed >> (8 + label)) & 3 != 0).reversed()
@@ -40,7 +40,7 @@ test "each outcome is that of a trace without the moved blocks" (seed: u64) {
 }
 
 // Each line has two labels' blocks, and changes its owner three times until either moves.
-test "there may be more labels than bits, and more sets of them than groups" {
+test "unmoved lines may have more labels than bits, and more sets of them than groups" {
   var text = ""
   for at in 0..200 {
     (first, second) = ("0x{(at << 40).hex(1)}", "0x{((at << 40) + 16).hex(1)}")
