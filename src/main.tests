@@ -1,10 +1,8 @@
 // These tests run the real main on a simulated machine.
 import server/scenarios { CommandResult, run_command, start_command, write_file }
-import ./heap { Fix, Remedy }
-import ./model
-import ./samples {
-  Sample, all_accesses, generate_either, generate_real, generate_server, generate_turns,
-}
+import ./end_to_end/printed { counts_under }
+import ./heap { Fix }
+import ./samples
 
 const two_counters = """
   alloc main a counter 8
@@ -46,7 +44,7 @@ const two_counters_report = """
 
   """
 
-fn with_tool(scene: fn()) {
+pub fn with_tool(scene: fn()) {
   scenarios.run(main, autostart: false, files: [("counters", two_counters)], scene)
 }
 
@@ -413,7 +411,7 @@ test "the tool exits with 141 if the reader of its output goes away" with scenar
   })
 }
 
-fn advice_for(
+pub fn advice_for(
   trace: Trace,
   line_size: LineSize,
   budget: Budget,
@@ -476,179 +474,6 @@ test "the changes that remain are for the fix that fits, even if two are propose
   expect advice_for(samples.parse(input), 64, 64, both) == expected
   with_tool(() => {
     expect run_command("--budget 64", input: input) == CommandResult { stdout: findings + expected }
-  })
-}
-
-// Returns the cells of each row of a section, or no rows if the report doesn't have it.
-fn rows_under(title: Str, output: Str) -> List<List<Text>> {
-  section = output.split_text("\n\n").first_where(part => part.starts_with(title)) else return []
-  section.lines()[1..].map(line => {
-    line.split_text("  ").filter(cell => not cell.is_blank()).map(cell => "{cell.trim()}")
-  })
-}
-
-fn number_in(cell: Str) -> Int {
-  cell.replace(",", "").to_int() else panic("expected a number")
-}
-
-fn counts_under(title: Str, output: Str) -> List<Int> {
-  rows_under(title, output).map(row => number_in(row[0]))
-}
-
-fn counts_of(causes: model.Causes) -> List<Int> {
-  counts: List<Int> = [causes.placement, causes.same_block, causes.same_bytes]
-  counts + [counts.sum()]
-}
-
-fn remedy_in(cell: Str) -> Remedy {
-  match cell {
-    "pad to whole lines" => :pad
-    "its own pool" => :pool
-    "a pool per thread" => :thread_pools
-    else => panic("expected a remedy")
-  }
-}
-
-// A printed row's label and remedy.
-type Row = (Int, Remedy)
-
-// A printed recommendation.
-data Shown { saved: Int, cost: Int, fixes: List<Row> = [] }
-
-// Reads the recommendations, and checks that they're numbered and added up correctly.
-fn shown_in(output: Str) -> List<Shown> {
-  var shown = List<Shown>()
-  rows = rows_under("Recommendations", output.trim_start())
-  expect rows.is_empty() == output.contains("No recommendations")
-  if rows.is_empty() { return shown }
-
-  for row in rows[1..rows.size - 1] {
-    if row[0] != "with" {
-      expect row[0] == "{shown.size + 1}."
-      shown.push(Shown { saved: number_in(row[1]), cost: number_in(row[2]) })
-    }
-
-    shown[shown.size - 1].fixes.push((number_in(row[row.size - 2]), remedy_in(row[row.size - 1])))
-  }
-
-  expect rows[rows.size - 1][..2].map(number_in)
-    == [shown.sum(step => step.saved), shown.sum(step => step.cost)]
-  shown
-}
-
-// Follows the printed advice on the model, as a user would on their program. Returns the fixes.
-fn expect_true_advice(sample: Sample, budget: Int, output: Str) -> Map<Int, Remedy> {
-  var remedies = Map<Int, Remedy>(), saved = 0, spent = 0
-  shown = shown_in(output)
-  if shown.is_empty() { return remedies }
-
-  (changes, size) = (model.count_changes(sample, Map()), model.lay_out(sample, Map()).size)
-  for step in shown {
-    for (label, remedy) in step.fixes { remedies[label] = remedy }
-    (saved, spent) = (saved + step.saved, spent + step.cost)
-    expect step.saved > 0 and model.count_changes(sample, remedies) == changes - saved
-    expect model.lay_out(sample, remedies).size == size + spent and spent <= budget
-  }
-
-  expect counts_under("Ownership changes that remain", output)
-    == counts_of(model.causes(sample, remedies))
-  remedies
-}
-
-// Checks which blocks and labels are named, for how many changes, and in what order.
-fn expect_true_blame(sample: Sample, causes: model.Causes, output: Str) {
-  var names = List<Text>(), labels = List<Int>(), blamed = Map<Int, Int>()
-  for at, event in sample.events {
-    :alloc(_, label, _, _) = event else continue
-    names.push("{sample.name_of(labels.size)}@{at + 1} ({label})")
-    labels.push(label)
-    blamed[label] = 0
-  }
-
-  for (first, second, _), changes in causes.pairs {
-    for label in Set.of([labels[first], labels[second]]) { blamed[label] += changes }
-  }
-
-  fights = causes.pairs.entry_list().sorted_by(pair => (-pair.value, pair.key))
-  fight_rows = rows_under("Blocks that fight", output).filter(row => row[0] != "changes")
-  expect fight_rows.map(row => (number_in(row[0]), row[1], row[2], row[4]))
-    == fights.first_items(10).map(pair => {
-      (first, second, line) = pair.key
-      (pair.value, "0x{(line * sample.line_size).hex(1)}", names[first], names[second])
-    })
-
-  worst = blamed.entry_list().filter(label => label.value > 0).sorted_by(label => -label.value)
-  label_rows = rows_under("Labels blamed", output).filter(row => row[0] != "changes")
-  expect label_rows.map(row => (number_in(row[0]), number_in(row[1])))
-    == worst.first_items(10).map(label => (label.value, label.key))
-}
-
-// Returns the options for a sample's line size and addresses, and for this many labels.
-fn options_for(sample: Sample, labels: Int) -> Text {
-  "--line-size {sample.line_size} --labels {labels}"
-    + if sample.addresses is none { "" } else { " --real-addresses" }
-}
-
-// Runs the whole command, and returns how many fixes it recommends.
-fn expect_true_report(sample: Sample, budget: Int, labels: Int) -> Int {
-  result = run_command("--budget {budget} {options_for(sample, labels)}", input: sample.text())
-  expect result.exit_code == 0
-
-  (output, causes) = (result.stdout, model.causes(sample, Map()))
-  expect output.contains("Heap: {model.lay_out(sample, Map()).size.with_commas()} byte")
-  expect counts_under("Ownership changes\n", output) == counts_of(causes)
-  expect_true_blame(sample, causes, output)
-  expect_true_advice(sample, budget, output).size
-}
-
-test "the model bears out the printed counts, benefits and costs" (seed: u64, lines: u8, labels: u8)
-    with scenarios {
-  sample = generate_either(seed)
-  with_tool(() => {
-    _ = expect_true_report(sample, sample.line_size * lines / 8, 8 - labels % 8)
-  })
-}
-
-test "the model bears out the printed advice for fixes that are proposed at random" (
-  seed: u64,
-  lines: u8,
-  is_real: Bool,
-) {
-  sample = generate_either(seed).real_if(is_real, seed)
-  (trace, budget) = (sample.trace(), sample.line_size * lines / 8)
-  output = advice_for(trace, sample.line_size, budget, samples.random_fixes(trace, seed))
-  _ = expect_true_advice(sample, budget, output)
-}
-
-test "the model bears out the report on traces that lose quiet accesses and get several fixes"
-    with scenarios {
-  set_time_limit(120s)
-  with_tool(() => {
-    var telling = 0
-    for seed in 0..16 {
-      sample = generate_server(u64(seed))
-      var trace = sample.trace()
-      trace.drop_quiet_accesses(sample.line_size)
-      if all_accesses(trace).size == trace.access_count { continue }
-      telling += Int(expect_true_report(sample, 6 * sample.line_size, 8) > 1)
-    }
-
-    expect telling >= 3
-  })
-}
-
-// Padding every label would leave no changes, and the default budget has room for that.
-test "no false sharing is left that the budget could end, unless the report asks for more labels" (
-  seed: u64,
-  is_real: Bool,
-) with scenarios {
-  sample = generate_turns(seed, 10).real_if(is_real, seed)
-  labels = [2, 5, 10, 10][Int(seed % 4)]
-  with_tool(() => {
-    output = run_command(options_for(sample, labels), input: sample.text()).stdout
-    remedies = expect_true_advice(sample, 4096, output)
-    expect model.count_changes(sample, remedies) == 0
-      or (labels < sample.trace().labels.size and output.contains("Raise --labels"))
   })
 }
 
@@ -969,14 +794,6 @@ test "the middle of a private block counts, if a smaller block had its bytes bef
   })
 }
 
-test "the model bears out the report at real addresses" (seed: u64, lines: u8, labels: u8)
-    with scenarios {
-  sample = generate_real(seed)
-  with_tool(() => {
-    _ = expect_true_report(sample, sample.line_size * (lines % 16), 8 - labels % 8)
-  })
-}
-
 test "a recommendation that saves just the minimum is shown, and a smaller one isn't"
     with scenarios {
   blocks = """
@@ -1282,189 +1099,6 @@ test "a minimum under 1 is refused as a limit of no labels is" with scenarios {
   })
 }
 
-// Returns what the model says that `added` save on top of `above`, or 0 if they don't fit.
-fn saving_within(sample: Sample, budget: Int, above: [Row], added: [Row]) -> Int {
-  (before, after) = (Map.of_pairs(above), Map.of_pairs(above + added))
-  if model.lay_out(sample, after).size - model.lay_out(sample, Map()).size > budget { return 0 }
-  model.count_changes(sample, before) - model.count_changes(sample, after)
-}
-
-// Returns every choice of some of the groups, as one list of their fixes. The last has them all.
-fn choices_of(groups: [List<Row>]) -> List<List<Row>> {
-  var choices: List<List<Row>> = [[]]
-  for group in groups { choices += choices.map(choice => choice + group) }
-  choices
-}
-
-// A run with a minimum. `all` is the advice that the same run gives without one.
-type Run { sample: Sample, budget: Int, minimum: Int, all: List<Shown> }
-
-fn Run.saving(self, above: [Row], added: [Row]) -> Int {
-  saving_within(@sample, @budget, above, added)
-}
-
-fn rows_of(steps: [Shown]) -> List<Row> { steps.flat_map(step => copy step.fixes) }
-
-// Checks the advice with a minimum against the model, and against the `whole` advice without one.
-fn expect_true_sifting(sample: Sample, budget: Int, minimum: Int, whole: Str, output: Str) {
-  _ = expect_true_advice(sample, budget, output)
-  (run, shown) = (Run { sample, budget, minimum, all: shown_in(whole) }, shown_in(output))
-  expect shown.all(step => step.saved >= minimum)
-  run.expect_rows_to_need_each_other(shown)
-
-  // The best single remedy may be new, but only where it's right to keep none of the advice.
-  kept = if run.is_new_best_single(shown) { [] } else { shown }
-  run.expect_old_fixes_in_order(kept)
-  run.expect_no_large_saving_lost(kept)
-  run.expect_kept_if_it_saves_enough(kept)
-}
-
-// Rows are only put together if the first ones don't help or don't fit without the last, or if they
-// end in a recommendation that saved enough, and needs any that aren't its own.
-fn Run.expect_rows_to_need_each_other(self, shown: [Shown]) {
-  for at, step in shown {
-    above = rows_of(shown[..at])
-    large = @all.first_where(other => {
-      other.saved >= @minimum and step.fixes.last_items(other.fixes.size) == other.fixes
-    })
-
-    for end in 1..step.fixes.size {
-      if @saving(above, step.fixes[..end]) <= 0 { continue }
-      expect large is some(own)
-        and (own.fixes == step.fixes or @saving(above, own.fixes) < @minimum)
-    }
-  }
-}
-
-fn Run.is_new_best_single(self, shown: [Shown]) -> Bool {
-  [row] = rows_of(shown) else return false
-  not rows_of(@all).has(row)
-    and single_remedies(@sample, @budget).all(((saved, _, _)) => saved <= shown[0].saved)
-}
-
-// No fix is new. The recommendations keep their order, and so do the rows of each.
-fn Run.expect_old_fixes_in_order(self, kept: [Shown]) {
-  original = rows_of(@all)
-  last_rows = kept.map(step => copy step.fixes[step.fixes.size - 1])
-  for rows in kept.map(step => copy step.fixes) + [last_rows] {
-    expect rows == original.filter(fix => rows.has(fix))
-  }
-}
-
-// Each of `all` that saves the minimum has to be kept, if any choice of those that were left out
-// above it is enough for it. If it needs some, it has just enough of them as its first rows.
-fn Run.expect_no_large_saving_lost(self, kept: [Shown]) {
-  for at, step in @all {
-    if step.saved < @minimum { continue }
-    earlier = rows_of(@all[..at])
-    before = kept.filter(other => other.fixes.all(fix => earlier.has(fix)))
-    above = rows_of(before)
-    left_out = @all[..at]
-      .map(other => other.fixes.filter(fix => not above.has(fix)))
-      .filter(fixes => not fixes.is_empty())
-    enough = choices_of(left_out).filter(small => {
-      @saving(above + small, step.fixes) >= @minimum
-        and @saving(above, small + step.fixes) >= @minimum
-    })
-
-    if enough.is_empty() { continue }
-    expect step.fixes.all(fix => kept.any(other => other.fixes.has(fix)))
-    if enough[0].is_empty() { continue }
-
-    needed = enough.filter(small => {
-      enough.all(other => other == small or other.any(fix => not small.has(fix)))
-    })
-
-    expect needed.any(small => small + step.fixes == kept[before.size].fixes)
-  }
-}
-
-// Nothing is left out that's worth having, unless its first rows came to help by themselves.
-fn Run.expect_kept_if_it_saves_enough(self, kept: [Shown]) {
-  kept_rows = rows_of(kept)
-  for at, step in @all {
-    above = rows_of(@all[..at]).filter(fix => kept_rows.has(fix))
-    savings = List.filled_by(step.fixes.size, last => @saving(above, step.fixes[..last + 1]))
-    if savings.first_where(saved => saved > 0) is some(saved) and saved >= @minimum {
-      expect kept_rows.has(step.fixes[0])
-    }
-  }
-}
-
-// Returns the minimums that only just keep each recommendation, and that only just leave it out.
-fn telling_minimums(whole: Str) -> Set<Int> {
-  Set.of(shown_in(whole).flat_map(step => [step.saved, step.saved + 1].list()) + [2])
-}
-
-fn without_advice(output: Str) -> List<Text> {
-  titles = ["Recommendations", "No recommendations", "Ownership changes that remain"]
-  sections = output.split_text("\n\n").map(section => "{section.trim()}")
-  sections.filter(section => not titles.any(title => section.starts_with(title)))
-}
-
-test "a minimum leaves out just what the model says, and changes nothing else" (
-  seed: u64,
-  lines: u8,
-  labels: u8,
-  is_real: Bool,
-) with scenarios {
-  set_time_limit(120s)
-  sample = generate_either(seed).real_if(is_real, seed)
-  budget = sample.line_size * (lines % 16)
-  options = "--budget {budget} {options_for(sample, 8 - labels % 8)}"
-  with_tool(() => {
-    whole = run_command(options, input: sample.text()).stdout
-    for minimum in telling_minimums(whole) {
-      output = run_command("{options} --min-saving {minimum}", input: sample.text()).stdout
-      expect_true_sifting(sample, budget, minimum, whole, output)
-      expect without_advice(output) == without_advice(whole)
-    }
-  })
-}
-
-test "a minimum leaves out just what the model says, of fixes that are proposed at random" (
-  seed: u64,
-  lines: u8,
-  is_real: Bool,
-  takes_turns: Bool,
-) {
-  set_time_limit(120s)
-  sample = (if takes_turns { generate_turns(seed, 10) } else { samples.generate(seed) }).real_if(
-    is_real, seed,
-  )
-  (trace, budget) = (sample.trace(), sample.line_size * (lines % 16))
-  fixes = samples.random_fixes(trace, seed)
-  whole = advice_for(trace, sample.line_size, budget, fixes)
-  for minimum in telling_minimums(whole) {
-    output = advice_for(trace, sample.line_size, budget, fixes, minimum)
-    expect_true_sifting(sample, budget, minimum, whole, output)
-  }
-}
-
-test "a recommendation that saves the minimum is never lost for want of a smaller one" {
-  set_time_limit(120s)
-  var telling = 0
-  for number in 0..100 {
-    seed = u64(number)
-    sample = samples.generate_crowd(seed).real_if(number % 3 == 0, seed)
-    (trace, budget) = (sample.trace(), sample.line_size * (2 + number % 8))
-    fixes = List.filled_by(trace.labels.size, label => {
-      Fix { label: u32(label), remedy: Remedy.all[(number + label) % 3] }
-    })
-
-    whole = advice_for(trace, sample.line_size, budget, fixes)
-    all = shown_in(whole)
-    for minimum in Set.of(all.map(step => step.saved)) {
-      output = advice_for(trace, sample.line_size, budget, fixes, minimum)
-      expect_true_sifting(sample, budget, minimum, whole, output)
-      telling += shown_in(output)
-        .count(step => all.count(other => step.fixes.has(other.fixes[0])) > 1)
-    }
-  }
-
-  expect telling >= 10
-}
-
 // The findings have to be those without a minimum, and the rest has to be `advice`.
 fn expect_advice(options: Str, minimum: Int, input: [u8], advice: Str) {
   with_tool(() => {
@@ -1553,54 +1187,6 @@ test "a large saving keeps a small one that it needs in order to fit" with scena
       0  in all
 
     """)
-}
-
-// Returns each remedy for one label that fits, after the changes that it saves and the heap's size.
-fn single_remedies(sample: Sample, budget: Int) -> List<(Int, Int, Row)> {
-  labels = sample.trace().labels.map(name => number_in(name))
-  labels
-    .flat_map(label => Remedy.all.map(remedy => (label, remedy)))
-    .map(fix => {
-      (
-        saving_within(sample, budget, [], [fix]),
-        model.lay_out(sample, Map.of_pairs([fix])).size,
-        fix,
-      )
-    })
-    .filter(((saved, _, _)) => saved > 0)
-}
-
-// Every label counts as tried here, and the proposal may have missed its best remedy, or be empty.
-test "none is only said to be found if no one remedy saves the minimum, whatever is proposed" (
-  seed: u64,
-  lines: u8,
-  is_real: Bool,
-  is_empty: Bool,
-) {
-  set_time_limit(120s)
-  sample = (if seed % 2 == 0 {
-    samples.generate(seed)
-  } else {
-    samples.generate_crowd(seed)
-  }).real_if(is_real, seed)
-
-  (trace, budget) = (sample.trace(), sample.line_size * (1 + lines % 8))
-  fixes = if is_empty { [] } else { samples.random_fixes(trace, seed) }
-  singles = single_remedies(sample, budget)
-  (most, size, _) = singles.min_by(((saved, size, _)) => (-saved, size)) else return
-  if most < 2 { return }
-
-  for minimum in [2, most] {
-    output = advice_for(trace, sample.line_size, budget, fixes, minimum)
-    remedies = expect_true_advice(sample, budget, output)
-    expect not remedies.is_empty()
-    if remedies.all((label, remedy) => model.remedies_of(trace, fixes).get(label) == remedy) {
-      continue
-    }
-
-    expect shown_in(output).map(step => (step.saved, step.fixes.size)) == [(most, 1)]
-    expect model.lay_out(sample, remedies).size == size
-  }
 }
 
 test "one remedy that saves the minimum is shown, though the search spent the budget on others"
