@@ -1,23 +1,7 @@
 #!/bin/sh
 # Checks that an untouched arena, or a few early frees, at most double the server trace's time.
 # It takes about two minutes, on an idle machine. Run it after `stet build`.
-set -eu
-
-project=$(cd "$(dirname "$0")/.." && pwd)
-program=${PROGRAM:-$project/tmp/main}
-folder=$(mktemp -d)
-trap 'rm -rf "$folder"' EXIT
-cd "$folder"
-
-# Prints the best of three runs, in milliseconds.
-time_trace() {
-  for _ in 1 2 3; do
-    start=$(date +%s%N)
-    "$program" --budget 65536 "$1" > out || return 1
-    echo $((($(date +%s%N) - start) / 1000000))
-  done > times
-  sort -n times | head -1
-}
+. "$(dirname "$0")/common.sh"
 
 python3 "$project/bench/server_trace.py" > plain
 plain=$(time_trace plain)
