@@ -70,18 +70,19 @@ fn Meter.prepare(edit self, plans: [List<Fix>]) {
   }
 
   if added.is_empty() { return }
-  (trace, line_size, labels) = (@trace, @line_size, @movable.labels + added.keys())
-  (@movable, @zones, @parts, @replays) = (Movable.new(trace, labels), [], Map(), Map())
+  (trace, line_size) = (@trace, @line_size)
+  movable = Movable.new(trace, @movable.labels + added.keys())
+  (@movable, @zones, @parts, @replays) = (movable, [], Map(), Map())
 
   // Every plan will get a full replay, and measuring the pools would visit each line of a buffer.
   if not zones.suits_probes(trace, line_size) { return }
 
   ((divided, pools), unmoved) = parallel.both_complete(
     () => parallel.both_complete(
-      () => zones.divide(trace, line_size, labels),
-      () => Pools.measure(trace, line_size, labels),
+      () => zones.divide(trace, line_size, movable),
+      () => Pools.measure(trace, line_size, movable.labels),
     ),
-    () => if trace.has_real_addresses { Unmoved.new(trace, line_size, labels) } else { none },
+    () => if trace.has_real_addresses { Unmoved.new(trace, line_size, movable) } else { none },
   )
 
   (@pools, @tenancies, @unmoved) = (pools, Tenancies.new([]), unmoved)

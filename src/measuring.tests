@@ -125,7 +125,8 @@ test "a trace that's too large for probes, in any way, is measured plainly" {
 
 test "accesses that span many lines on average get no probes" {
   trace = parse("alloc t big x 4000000\n" + "write 1 big 0 4000000\n".repeat(4))
-  expect zones.divide(trace, 64, [0]) is none and zones.divide(trace, 4096, [0]) is not none
+  movable = Movable.new(trace, [0])
+  expect zones.divide(trace, 64, movable) is none and zones.divide(trace, 4096, movable) is not none
 }
 
 // Reads 120,000 short accesses in 12 pieces, of which one also has the `extra` lines.

@@ -8,9 +8,10 @@ import ./coverage { Span }
 import ./heap { Fix, Layout, LineSize }
 import ./line_table
 import ./measuring { Outcome }
+import ./movable { LabelNumber, Movable }
 import ./probes { Builder, Probes }
 import ./squeezing
-import ./traces { LabelId, Trace }
+import ./traces { Trace }
 import ./zones
 
 const chunks_per_part = 32
@@ -22,8 +23,8 @@ const max_groups = 128
 // A replay has two places for each line, and numbers them with a u32.
 const max_lines = 1 << 30
 
-// A block's owner is 0 if no plan moves it, or else its label's position among the movable, plus 1.
-type Owner = u32
+// A block's owner is its label's number, so the blocks that no plan moves all have owner 0.
+type Owner = LabelNumber
 
 // A set of movable labels. Those past the 63rd share a bit, which only makes their groups larger.
 type Owners = u64
@@ -46,8 +47,7 @@ type Choice = List<Bool>
 
 pub type Unmoved {
   line_size: LineSize,
-  owners: List<Owner>,  // by label
-  owner_count: Int,
+  movable: Movable,
   spans: List<Span>,
   groups: List<Group>,
   changes: Map<(Int, Choice), Int> = Map(),  // by a group's position, and its members' choice
@@ -56,15 +56,12 @@ pub type Unmoved {
 
 // Prepares for plans that only fix the `movable` labels. Returns none if the trace doesn't suit
 // probes, or reaches too many lines to list.
-pub fn Unmoved.new(trace: Trace, line_size: LineSize, movable: [LabelId]) -> Unmoved? {
+pub fn Unmoved.new(trace: Trace, line_size: LineSize, movable: Movable) -> Unmoved? {
   if not zones.suits_probes(trace, line_size) { return none }
   layout = squeezing.squeeze(trace, heap.lay_out(trace, line_size, []))
   if layout.line_count() > min(line_table.max_listed_lines(trace), max_lines) { return none }
 
-  var owners = List.filled(trace.labels.size, Owner(0))
-  for position, label in movable { owners[label] = u32(position + 1) }
-
-  by_block = trace.blocks.map(block => owners[trace.requests[block.request].label])
+  by_block = trace.blocks.map(block => movable.number_of(trace.requests[block.request].label))
   var (groups, places) = group_lines(trace, layout, owners_by_line(trace, layout, by_block))
   parts = parallel.map(trace.chunks.chunks(chunks_per_part).list(), chunks => {
     make_probes(chunks, layout, by_block, places, groups.size)
@@ -74,14 +71,14 @@ pub fn Unmoved.new(trace: Trace, line_size: LineSize, movable: [LabelId]) -> Unm
     for at, made in take part { groups[at].probes.push(made) }
   }
 
-  all_owners = List.filled_by(movable.size + 1, owner => Owner(owner))
+  all_owners = List.filled_by(movable.number_count(), owner => Owner(owner))
   for edit group in groups {
     group.members = all_owners.filter(owner => group.owners & bit_of(owner) != 0)
   }
 
   all_spans = coverage.spans_of(trace, line_size, List.filled(trace.labels.size, true))
   spans = coverage.joined(all_spans, trace.labels.size)
-  Unmoved { line_size, owners, owner_count: movable.size + 1, spans, groups }
+  Unmoved { line_size, movable, spans, groups }
 }
 
 inline fn each_line_of(access: Access, layout: Layout, visit: fn(Int)) {
@@ -150,7 +147,8 @@ pub fn Unmoved.measure(edit self, plans: [List<Fix>]) -> List<Outcome> {
     choice => List.filled_by(@groups.size, at => (at, @groups[at].share_of(choice)))
   )
   new_keys = Set.of(keys.flatten().filter(key => not @changes.has(key))).keys()
-  for at, changes in parallel.map(new_keys, key => @groups[key.0].replay(key.1, @owner_count)) {
+  owner_count = @movable.number_count()
+  for at, changes in parallel.map(new_keys, key => @groups[key.0].replay(key.1, owner_count)) {
     @changes[new_keys[at]] = changes
   }
 
@@ -162,13 +160,14 @@ pub fn Unmoved.measure(edit self, plans: [List<Fix>]) -> List<Outcome> {
 }
 
 fn Unmoved.choice_of(self, fixes: [Fix]) -> Choice {
-  var choice = List.filled(@owner_count, false)
-  for fix in fixes { choice[@owners[fix.label]] = true }
+  var choice = List.filled(@movable.number_count(), false)
+  for fix in fixes { choice[@movable.number_of(fix.label)] = true }
   choice
 }
 
 fn Unmoved.size_of(self, choice: Choice) -> Int {
-  @line_size * coverage.count_lines(@spans.filter(span => not choice[@owners[span.label]]))
+  @line_size
+    * coverage.count_lines(@spans.filter(span => not choice[@movable.number_of(span.label)]))
 }
 
 fn Group.share_of(self, choice: Choice) -> Choice { @members.map(owner => choice[owner]) }

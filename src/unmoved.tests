@@ -1,5 +1,6 @@
 import ./measuring
 import ./samples { Sample, generate_real, parse, random_fixes }
+import ./traces { LabelId }
 
 fn all_labels(trace: Trace) -> List<LabelId> {
   List.filled_by(trace.labels.size, label => u32(label))
@@ -25,11 +26,12 @@ fn Sample.without(self, labels: [Text]) -> Text {
 test "the unmoved blocks' outcome is that of a trace without the moved ones" (seed: u64) {
   sample = generate_real(seed)
   (trace, line_size) = (sample.trace(), sample.line_size)
-  movable = all_labels(trace).filter(label => (seed >> (8 + label)) & 3 != 0).reversed()
+  labels = all_labels(trace).filter(label => (seed >> (8 + label)) & 3 != 0).reversed()
+  movable = Movable.new(trace, labels)
   var unmoved = Unmoved.new(trace, line_size, movable) else panic("a sample suits probes")
   for round in 0..2 {
     plans = List.filled_by(4, at => {
-      random_fixes(trace, seed +% u64(3 * round + at)).filter(fix => movable.has(fix.label))
+      random_fixes(trace, seed +% u64(3 * round + at)).filter(fix => labels.has(fix.label))
     })
 
     expect unmoved.measure(plans) == plans.map(fixes => {
@@ -49,7 +51,8 @@ test "unmoved lines may have more labels than bits, and more sets of them than g
   }
 
   trace = parse(text, true)
-  var unmoved = Unmoved.new(trace, 64, all_labels(trace)) else panic("it suits probes")
+  movable = Movable.new(trace, all_labels(trace))
+  var unmoved = Unmoved.new(trace, 64, movable) else panic("it suits probes")
   expect unmoved.groups.size == max_groups + 1
   for label in all_labels(trace) {
     blocks = trace.blocks.count(block => trace.requests[block.request].label == label)

@@ -4,7 +4,7 @@
 // later block that's put there is a tenant. Which blocks those are doesn't depend on any address,
 // or on any other class of slot, so each class is followed by itself.
 import ./heap { LineSize, Remedy }
-import ./movable { Remedies }
+import ./movable { Movable, Remedies }
 import ./traces { Alignment, BlockId, LabelId, Request, Trace }
 
 pub data Tenant { block: BlockId, host: BlockId }
@@ -36,7 +36,7 @@ pub type Class {
 pub fn find(
   trace: Trace,
   line_size: LineSize,
-  movable: [LabelId],
+  movable: Movable,
   freed: [BlockId],
   last_zone: Int,
 ) -> List<Class> {
@@ -73,7 +73,7 @@ fn kinds_of(
   trace: Trace,
   request: Request,
   line_size: LineSize,
-  movable: [LabelId],
+  movable: Movable,
 ) -> Map<Shape, Kind> {
   unfixed = Shape { size: max(request.size, 1), alignment: request.alignment }
   if not movable.has(request.label) {

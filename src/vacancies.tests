@@ -1,5 +1,4 @@
 import ./heap { Fix }
-import ./movable { Movable }
 import ./samples { generate_either, parse, random_fixes }
 
 fn freed_before(trace: Trace, last_zone: Int) -> List<BlockId> {
@@ -16,7 +15,7 @@ test "a slot's tenant depends on the plan, and only the first of each label is p
     alloc t c1 c 8
     alloc t d1 d 8
     """)
-  [class] = find(trace, 64, [1, 2, 4], [0], 6) else panic("expected one class")
+  [class] = find(trace, 64, Movable.new(trace, [1, 2, 4]), [0], 6) else panic("expected one class")
   expect class.possible_hosts == [0] and class.possible_tenants == [1, 3, 4]
 
   moved = [Fix { label: 1, remedy: :pad }, Fix { label: 2, remedy: :pool }]
@@ -32,7 +31,7 @@ test "the tenants are the blocks that a plain layout puts where an early one was
   sample = generate_either(seed).with_early_frees(seed, 3)
   (trace, line_size) = (sample.trace(), sample.line_size)
   fixes = random_fixes(trace, seed)
-  movable = (fixes + random_fixes(trace, ~seed)).map(fix => fix.label)
+  movable = Movable.new(trace, (fixes + random_fixes(trace, ~seed)).map(fix => fix.label))
   last_zone = position % (trace.blocks.size + 1)
 
   var expected = List<Tenant>()
@@ -46,7 +45,7 @@ test "the tenants are the blocks that a plain layout puts where an early one was
 
   var found = List<Tenant>()
   for class in find(trace, line_size, movable, freed_before(trace, last_zone), last_zone) {
-    for tenant in class.tenants(class.members(Movable.new(trace, movable).remedies(fixes))) {
+    for tenant in class.tenants(class.members(movable.remedies(fixes))) {
       expect class.possible_tenants.has(tenant.block) and class.possible_hosts.has(tenant.host)
       found.push(tenant)
     }

@@ -15,6 +15,7 @@ import parallel
 import ./accesses { Access, Chunk, accesses_in }
 import ./arenas { Arenas }
 import ./heap { LineSize }
+import ./movable { Movable }
 import ./probes { Builder, Probe, Probes, Shift }
 import ./traces { Alignment, BlockId, LabelId, Trace }
 import ./vacancies
@@ -89,7 +90,7 @@ pub data Division { zones: List<Zone>, classes: List<vacancies.Class> }
 
 // Returns the zones for plans that only fix the `movable` labels, or none if the trace has too many
 // threads, or uses too much of a block, or has accesses that are too large, for probes.
-pub fn divide(trace: Trace, line_size: LineSize, movable: [LabelId]) -> Division? {
+pub fn divide(trace: Trace, line_size: LineSize, movable: Movable) -> Division? {
   claim if result is some(found) {
     every zone in found.zones { zone.has_its_probes(trace, line_size) }
   }
@@ -100,10 +101,7 @@ pub fn divide(trace: Trace, line_size: LineSize, movable: [LabelId]) -> Division
     return none
   }
 
-  var positions = List<Int?>.filled(trace.labels.size, none)
-  for position, label in movable { positions[label] = position }
-
-  var division = choose_division(trace, line_size, movable, positions)
+  var division = choose_division(trace, line_size, movable)
   for edit zone in division.zones { zone.add_tenants(trace, division.classes, reserved) }
 
   // The last zone's events take one core a while, so the others make the probes meanwhile.
@@ -111,7 +109,7 @@ pub fn divide(trace: Trace, line_size: LineSize, movable: [LabelId]) -> Division
   var zones = copy bare
   (_, made) = parallel.both_complete(
     () => zones.parallel_each(
-      (_, edit zone) => zone.add_events(trace, line_size, positions, reserved)
+      (_, edit zone) => zone.add_events(trace, line_size, movable, reserved)
     ),
     () => make_all_probes(trace, line_size, bare),
   )
@@ -198,21 +196,14 @@ fn Traffic.light(self) -> Int { @total / max_idle_zones }
 
 // Any division would give the same answers. The last zone begins as late as is worthwhile, unless
 // that would repeat too many tenants.
-fn choose_division(
-  trace: Trace,
-  line_size: LineSize,
-  movable: [LabelId],
-  positions: [Int?],
-) -> Division {
+fn choose_division(trace: Trace, line_size: LineSize, movable: Movable) -> Division {
   var (traffic, freed) = (sample_traffic(trace, line_size), trace.freed_blocks())
-  if trace.has_real_addresses {
-    freed.retain(block => positions[trace.label_of(block)] is not none)
-  }
+  if trace.has_real_addresses { freed.retain(block => movable.has(trace.label_of(block))) }
 
   for last_zone in reverse last_zone_starts(trace, movable, traffic, freed) {
     early = freed.filter(block => block < last_zone)
     classes = vacancies.find(trace, line_size, movable, early, last_zone)
-    zones = choose_zones(trace, line_size, positions, traffic, last_zone, classes)
+    zones = choose_zones(trace, line_size, movable, traffic, last_zone, classes)
     repeated = classes.sum(class => {
       sampled = class.possible_tenants.sum(block => Int(traffic.by_block[block]))
       cost = class.possible_tenants.size + sampled * trace.access_count / max(traffic.total, 1)
@@ -232,7 +223,7 @@ fn choose_division(
 // one if the blocks between are busy, or include the last of a movable label's.
 fn last_zone_starts(
   trace: Trace,
-  movable: [LabelId],
+  movable: Movable,
   traffic: Traffic,
   freed: [BlockId],
 ) -> List<Int> {
@@ -250,7 +241,7 @@ fn last_zone_starts(
   var starts: List<Int> = [bounds[0]]
   for at in 1..bounds.size {
     (from, to) = (bounds[at - 1], bounds[at])
-    ends_a_label = movable.any(label => from <= last_blocks[label] < to)
+    ends_a_label = movable.labels.any(label => from <= last_blocks[label] < to)
     if ends_a_label or traffic.by_block[from..to].sum() > traffic.light() { starts.push(to) }
   }
 
@@ -260,15 +251,15 @@ fn last_zone_starts(
 fn choose_zones(
   trace: Trace,
   line_size: LineSize,
-  positions: [Int?],
+  movable: Movable,
   traffic: Traffic,
   last_zone: Int,
   classes: [vacancies.Class],
 ) -> List<Zone> {
   tenants =
     Set.of(classes.flat_map(class => class.possible_tenants.filter(block => block < last_zone)))
-  cuts = possible_cuts(trace, line_size, positions, last_zone, classes).map(block => {
-    guests = possible_guests(trace, line_size, positions, tenants, block)
+  cuts = possible_cuts(trace, line_size, movable, last_zone, classes).map(block => {
+    guests = possible_guests(trace, line_size, movable, tenants, block)
     Cut { block, repeated: guests.sum(guest => traffic.at_ends[guest]), guests }
   })
 
@@ -325,14 +316,14 @@ fn choose_zones(
 fn possible_cuts(
   trace: Trace,
   line_size: LineSize,
-  positions: [Int?],
+  movable: Movable,
   last_zone: Int,
   classes: [vacancies.Class],
 ) -> List<Int> {
   var spans = Map<LabelId, (Int, Int)>()
   for block in 0..last_zone {
     label = trace.label_of(u32(block))
-    if positions[label] is not none { spans.get_or_insert(label, (block, block)).1 = block + 1 }
+    if movable.has(label) { spans.get_or_insert(label, (block, block)).1 = block + 1 }
   }
 
   hosts = classes
@@ -344,7 +335,7 @@ fn possible_cuts(
     var cut = end, unmoved_bytes = 0
     while cut < last_zone and unmoved_bytes < line_size {
       request = trace.request_of(u32(cut))
-      if positions[request.label] is not none { break }
+      if movable.has(request.label) { break }
       (cut, unmoved_bytes) = (cut + 1, unmoved_bytes + request.size)
     }
 
@@ -362,23 +353,23 @@ fn possible_cuts(
 fn possible_guests(
   trace: Trace,
   line_size: LineSize,
-  positions: [Int?],
+  movable: Movable,
   tenants: Set<BlockId>,
   cut: Int,
 ) -> List<BlockId> {
   // Padded blocks leave no seam.
   if trace.has_real_addresses { return [] }
 
-  var guests = List<BlockId>(), unmoved_bytes = 0, label_bytes = List.filled(positions.size, 0)
+  var guests = List<BlockId>(), unmoved_bytes = 0, label_bytes = List.filled(trace.labels.size, 0)
   for block in reverse 0..cut {
     if unmoved_bytes >= line_size { break }
     request = trace.request_of(u32(block))
     if unmoved_bytes + label_bytes[request.label] < line_size { guests.push(u32(block)) }
     if tenants.has(u32(block)) { continue }
-    if positions[request.label] is none {
-      unmoved_bytes += max(request.size, 1)
-    } else {
+    if movable.has(request.label) {
       label_bytes[request.label] += max(request.size, 1)
+    } else {
+      unmoved_bytes += max(request.size, 1)
     }
   }
 
@@ -389,7 +380,7 @@ fn Zone.add_events(
   edit self,
   trace: Trace,
   line_size: LineSize,
-  positions: [Int?],
+  movable: Movable,
   reserved: Arenas,
 ) {
   var labels = Map<LabelId, Int>(), classes = Map<SlotClass, Int>(), kinds = Map<Kind, Int>()
@@ -419,7 +410,11 @@ fn Zone.add_events(
       }
 
       new_kind = Kind {
-        label: positions[request.label].map(_ => labels.get_or_insert(request.label, labels.size)),
+        label: if movable.has(request.label) {
+          labels.get_or_insert(request.label, labels.size)
+        } else {
+          none
+        },
         class: classes.get_or_insert(class, classes.size),
         padded_class: classes.get_or_insert(padded, classes.size),
       }
