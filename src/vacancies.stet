@@ -5,11 +5,10 @@
 // or on any other class of slot, so each class is followed by itself.
 import ./heap { LineSize, Remedy }
 import ./movable { Movable, Remedies }
-import ./traces { Alignment, BlockId, LabelId, Request, Trace }
+import ./shapes { Shape }
+import ./traces { BlockId, LabelId, Request, Trace }
 
 pub data Tenant { block: BlockId, host: BlockId }
-
-type Shape { size: Int, alignment: Alignment }
 
 // Blocks that a plan puts in a class, or leaves out of it, together. `label` is none if no plan
 // moves them.
@@ -40,20 +39,20 @@ pub fn find(
   freed: [BlockId],
   last_zone: Int,
 ) -> List<Class> {
-  var shapes = Map<Shape, Int>()
+  var positions = Map<Shape, Int>()
   for block in freed {
     for shape, _ in kinds_of(trace, trace.request_of(block), line_size, movable) {
-      _ = shapes.get_or_insert(shape, shapes.size)
+      _ = positions.get_or_insert(shape, positions.size)
     }
   }
 
-  if shapes.is_empty() { return [] }
+  if positions.is_empty() { return [] }
 
   // For each request, the classes that it can be in, and its kind there.
-  var classes = List.filled(shapes.size, Class { last_zone })
+  var classes = List.filled(positions.size, Class { last_zone })
   places = trace.requests.map(request => {
     kinds_of(trace, request, line_size, movable).filter_map((shape, kind) => {
-      class = try shapes.get(shape)
+      class = try positions.get(shape)
       (class, classes[class].kinds.position_or_insert(kind, 0))
     })
   })
@@ -75,16 +74,12 @@ fn kinds_of(
   line_size: LineSize,
   movable: Movable,
 ) -> Map<Shape, Kind> {
-  unfixed = Shape { size: max(request.size, 1), alignment: request.alignment }
+  unfixed = shapes.unfixed(request)
   if not movable.has(request.label) {
     return if trace.has_real_addresses { Map() } else { Map.of_pairs([(unfixed, unmoved)]) }
   }
 
-  padded = Shape {
-    size: unfixed.size.round_up(line_size),
-    alignment: max(unfixed.alignment, line_size),
-  }
-
+  padded = unfixed.padded(line_size)
   if trace.has_real_addresses {
     return Map.of_pairs([
       (padded, Kind { label: request.label, fits_unfixed: false, fits_padded: true }),

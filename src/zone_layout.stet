@@ -137,12 +137,12 @@ type Pool { size: Int, skipped: Int, line_size: LineSize }
 inline fn Pool.end(self) -> Int { @size - @skipped }
 
 // Adds a slot, and returns its address in the replay.
-inline fn Pool.grow(edit self, shape: SlotClass) -> Int {
-  gap = -@size & (shape.alignment - 1)
+inline fn Pool.grow(edit self, class: SlotClass) -> Int {
+  gap = -@size & (class.shape.alignment - 1)
   if gap >= min_skipped_lines * @line_size { @skipped += gap.round_down(@line_size) }
   address = @end() + gap
-  @size += gap + shape.size
-  @skipped += shape.unused
+  @size += gap + class.shape.size
+  @skipped += class.unused
   address
 }
 
@@ -199,8 +199,8 @@ simd fn place_blocks(
       var slot = cells[sources[at]]
       if slot == no_slot {
         slot = removed_address
-        if zone.classes.get(classes[steps[at] >> 1]) is some(shape) {
-          address = pool.grow(shape)
+        if zone.classes.get(classes[steps[at] >> 1]) is some(class) {
+          address = pool.grow(class)
           if pool.end() > max_address { return false }
           slot = u32(address)
         }
@@ -236,9 +236,9 @@ fn own_blocks_after(
 ) -> List<SeamBlock> {
   var found = List<SeamBlock>()
   for at, number in reverse events.blocks {
-    shape = zone.classes.get(classes[events.steps[at] >> 1]) else continue
+    class = zone.classes.get(classes[events.steps[at] >> 1]) else continue
     address = Int(addresses[number])
-    if shape.unused > 0 or address + shape.size <= line { break }
+    if class.unused > 0 or address + class.shape.size <= line { break }
     found.push(SeamBlock {
       block: u32(zone.first + number - zone.guests.size),
       offset: address - line,

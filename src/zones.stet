@@ -17,7 +17,8 @@ import ./arenas { Arenas }
 import ./heap { LineSize }
 import ./movable { Movable }
 import ./probes { Builder, Probe, Probes, Shift }
-import ./traces { Alignment, BlockId, LabelId, Trace }
+import ./shapes { Shape }
+import ./traces { BlockId, LabelId, Trace }
 import ./vacancies
 
 const chunks_per_part = 6
@@ -46,7 +47,7 @@ const max_early_frees = 256
 const max_tenant_traffic = 4
 
 // A replay leaves out `unused` of a slot's bytes.
-pub data SlotClass { size: Int, alignment: Alignment, unused: Int }
+pub data SlotClass { shape: Shape, unused: Int }
 
 // Blocks that every plan treats alike. `label` is a position in the zone's `labels`, or none if no
 // plan moves them. The classes are positions in its `classes`.
@@ -397,18 +398,9 @@ fn Zone.add_events(
     edit known_kind = kind_of_request[trace.blocks[block].request]
     kind = known_kind else {
       request = trace.request_of(block)
-      class = SlotClass {
-        size: max(request.size, 1),
-        alignment: request.alignment,
-        unused: reserved.unused_bytes(request.size),
-      }
-
-      padded = SlotClass {
-        ..class,
-        size: class.size.round_up(line_size),
-        alignment: max(class.alignment, line_size),
-      }
-
+      (shape, unused) = (shapes.unfixed(request), reserved.unused_bytes(request.size))
+      class = SlotClass { shape, unused }
+      padded = SlotClass { shape: shape.padded(line_size), unused }
       new_kind = Kind {
         label: if movable.has(request.label) {
           labels.get_or_insert(request.label, labels.size)
@@ -420,7 +412,7 @@ fn Zone.add_events(
       }
 
       @period = max(@period, request.alignment)
-      @largest_block = max(@largest_block, class.size - class.unused)
+      @largest_block = max(@largest_block, shape.size - unused)
       u32(kinds.get_or_insert(new_kind, kinds.size))
     }
 
