@@ -13,6 +13,10 @@ fn expect_same_as_plain(edit meter: Meter, plans: [List<Fix>], max_size: Int) {
   expect meter.measure(plans, max_size) == expected
 }
 
+fn Meter.parts(self) -> read Parts {
+  if @method is :add_up(parts) { parts } else { panic("expected the trace to be divided") }
+}
+
 fn each_single_fix(trace: Trace) -> List<List<Fix>> {
   var plans: List<List<Fix>> = [[]]
   for label in 0..trace.labels.size {
@@ -56,16 +60,16 @@ test "the zones' replays are confirmed for any plan that only pads" (seed: u64) 
 
   // Such a block's zone may have been replayed with other gaps, of whole lines.
   is_overaligned = trace.requests.any(request => request.alignment > sample.line_size)
-  progress = meter.follow(plans, Int.max_value())
+  answers = meter.ask_parts(plans, Int.max_value())
   for at, plan in plans {
     layout = heap.lay_out(trace, sample.line_size, plan)
     if at < 2 and not is_overaligned {
-      expect meter.add_up_zones(layout, progress[at]) == expected[at].changes
+      expect meter.parts().confirm(answers[at], layout) == expected[at].changes
     }
 
     for other in 0..plans.size {
       if expected[other].changes != expected[at].changes and other < 2 {
-        expect meter.add_up_zones(layout, progress[other]) is none
+        expect meter.parts().confirm(answers[other], layout) is none
       }
     }
   }
@@ -77,7 +81,7 @@ test "the generated traces have many zones" {
     trace = sample.trace()
     var meter = Meter.new(trace, sample.line_size)
     expect_same_as_plain(edit meter, each_single_fix(trace), Int.max_value())
-    meter.zones.size
+    meter.parts().zones.size
   })
 
   expect counts.count(count => count >= 4) >= 5
@@ -93,7 +97,7 @@ test "hundreds of movable labels don't make too many zones" {
   var meter = Meter.new(trace, 64)
   plan = List.filled_by(trace.labels.size, at => Fix { label: u32(at), remedy: Remedy.all[at % 3] })
   expect_same_as_plain(edit meter, [[], plan.filter(fix => fix.label != 1)], Int.max_value())
-  expect 48 < meter.zones.size <= 97
+  expect 48 < meter.parts().zones.size <= 97
 }
 
 test "a trace that's too large for probes, in any way, is measured plainly" {
@@ -126,7 +130,7 @@ test "a trace that's too large for probes, in any way, is measured plainly" {
 test "accesses that span many lines on average get no probes" {
   trace = parse("alloc t big x 4000000\n" + "write 1 big 0 4000000\n".repeat(4))
   movable = Movable.new(trace, [0])
-  expect zones.divide(trace, 64, movable) is none and zones.divide(trace, 4096, movable) is not none
+  expect Parts.new(trace, 64, movable) is none and Parts.new(trace, 4096, movable) is not none
 }
 
 // Reads 120,000 short accesses in 12 pieces, of which one also has the `extra` lines.
@@ -144,7 +148,7 @@ fn expect_no_full_replay(extra: Str, position: Int) {
   trace = reader.finish()
   var meter = Meter.new(trace, 8)
   expect_same_as_plain(edit meter, [[], [Fix { label: 0, remedy: :pad }]], Int.max_value())
-  expect meter.whole_plans.is_empty()
+  expect meter.full_replays.is_empty()
 }
 
 test "one long write in a long trace doesn't give every plan a full replay" {
@@ -176,7 +180,7 @@ test "a probe's block and offset may not fit in one word" {
   trace = parse("{frees}alloc t big y {size} 1\n{blocks}{writes}")
   var meter = Meter.new(trace, 4096)
   expect_same_as_plain(edit meter, each_single_fix(trace), Int.max_value())
-  expect meter.zones.size == 1 and meter.whole_plans.is_empty()
+  expect meter.parts().zones.size == 1 and meter.full_replays.is_empty()
 }
 
 test "the last thread that has a code is told from the others" {
@@ -187,7 +191,7 @@ test "the last thread that has a code is told from the others" {
   )
   var meter = Meter.new(trace, 64)
   expect_same_as_plain(edit meter, [[], [Fix { label: 0, remedy: :pad }]], Int.max_value())
-  expect meter.whole_plans.is_empty()
+  expect meter.full_replays.is_empty()
 }
 
 test "an untouched arena doesn't give every plan a full replay" {
@@ -195,7 +199,7 @@ test "an untouched arena doesn't give every plan a full replay" {
   trace = parse(arena + "alloc t a x 8\nalloc t b y 8\nwrite 1 a 0 8\nwrite 2 b 0 8\n")
   var meter = Meter.new(trace, 64)
   expect_same_as_plain(edit meter, [[], [Fix { label: 1, remedy: :pad }]], Int.max_value())
-  expect meter.whole_plans.is_empty()
+  expect meter.full_replays.is_empty()
 }
 
 test "untouched blocks of any size, anywhere, don't give every plan a full replay" (seed: u64) {
@@ -204,7 +208,7 @@ test "untouched blocks of any size, anywhere, don't give every plan a full repla
   var meter = Meter.new(trace, sample.line_size)
   plans = each_single_fix(trace) + List.filled_by(6, at => random_fixes(trace, seed +% u64(at)))
   expect_same_as_plain(edit meter, plans, Int.max_value())
-  expect meter.whole_plans.is_empty()
+  expect meter.full_replays.is_empty()
   expect meter.confirm(plans) == plans.map(fixes => measure(trace, sample.line_size, fixes))
 }
 
@@ -224,7 +228,7 @@ test "the part of an arena that's used is still replayed, in whichever block has
     """)
   var meter = Meter.new(trace, 64)
   expect_same_as_plain(edit meter, each_single_fix(trace), Int.max_value())
-  expect meter.whole_plans.is_empty()
+  expect meter.full_replays.is_empty()
 }
 
 test "one early free doesn't put the whole heap in the last zone" {
@@ -241,7 +245,7 @@ test "one early free doesn't put the whole heap in the last zone" {
     """)
   var meter = Meter.new(trace, 64)
   expect_same_as_plain(edit meter, [[], [Fix { label: 1, remedy: :pad }]], Int.max_value())
-  expect meter.zones.last()?.first == 3
+  expect meter.parts().zones.last()?.first == 3
 }
 
 // Each plan replays the last zone unless it has been arranged that way before, so a label that's
@@ -262,7 +266,7 @@ test "a few early frees put no label in the last zone that's only allocated at t
   expect meter.confirm(plans) == plans.map(fixes => measure(trace, sample.line_size, fixes))
 
   allowed = later.map(label => copy before.labels[label]) + ["9"]
-  last_zone = meter.zones[meter.zones.size - 1]
+  last_zone = meter.parts().zones[meter.parts().zones.size - 1]
   oldest_freed = trace.freed_blocks().min() else return
   for block in oldest_freed..u32(trace.blocks.size) {
     label = trace.label_of(block)
@@ -280,10 +284,10 @@ test "early frees mix with arenas, and without those, a plan that only pads is c
   pads = random_fixes(trace, seed).map(fix => Fix { ..fix, remedy: :pad })
   plans = [pads] + each_single_fix(trace)
   expect_same_as_plain(edit meter, plans, Int.max_value())
-  expect meter.whole_plans.is_empty()
+  expect meter.full_replays.is_empty()
   if trace.requests.all(request => request.alignment <= line_size and request.size < 1 << 24) {
-    progress = meter.follow([pads], Int.max_value())
-    expect meter.add_up_zones(heap.lay_out(trace, line_size, pads), progress[0])
+    answers = meter.ask_parts([pads], Int.max_value())
+    expect meter.parts().confirm(answers[0], heap.lay_out(trace, line_size, pads))
       == measure(trace, line_size, pads).changes
   }
 }
@@ -297,7 +301,7 @@ test "early frees are left to the last zone if their tenants would be replayed t
   var meter = Meter.new(trace, 64)
   plan = List.filled_by(12, at => Fix { label: u32(at + 1), remedy: Remedy.all[at % 3] })
   expect_same_as_plain(edit meter, [[], plan], Int.max_value())
-  expect meter.zones.last()?.first == last_zone
+  expect meter.parts().zones.last()?.first == last_zone
 }
 
 test "at real addresses, each outcome is the plain one, and takes no full replay" (
@@ -321,7 +325,7 @@ test "at real addresses, each outcome is the plain one, and takes no full replay
     expect meter.confirm(mixed) == mixed.map(fixes => measure(trace, line_size, fixes))
   }
 
-  expect meter.whole_plans.is_empty()
+  expect meter.full_replays.is_empty()
 }
 
 test "at real addresses, only a huge block that's used, or too many threads, need a full replay" {
@@ -337,7 +341,7 @@ test "at real addresses, only a huge block that's used, or too many threads, nee
   trace = parse(blocks + extra + "write 1 0x1000 0 8\nwrite 2 0x1010 0 8\n".repeat(3), true)
   var meter = Meter.new(trace, 64)
   expect_same_as_plain(edit meter, each_single_fix(trace), Int.max_value())
-  expect meter.whole_plans.is_empty() != is_whole
+  expect meter.full_replays.is_empty() != is_whole
 }
 
 // Each page of the buffers adds the same to an outcome, so two small sizes say what's right for a
@@ -396,5 +400,5 @@ test "a shared buffer's pools aren't replayed line by line, if its label is trie
   var meter = Meter.new(trace, 1)
   expect meter.measure([[Fix { label: 0, remedy: :pool }]], Int.max_value())
     == [Outcome { changes: 16_000_000, heap_size: 16_000_000 }]
-  expect meter.pools == Pools.new()
+  expect meter.method is :replay_in_full
 }

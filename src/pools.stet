@@ -6,15 +6,17 @@ import ./line_table
 import ./ownership { Holder }
 import ./regions { Batches, Region }
 import ./traces { LabelId, Trace }
+import ./zones
 
 pub type Pools {
   by_fix: Map<Fix, List<SeparatePool>> = Map(),
   changes_by_fix: Map<Fix, Int> = Map(),
 }
 
-pub fn Pools.new() -> Pools { Pools {} }
-
 pub fn Pools.measure(trace: Trace, line_size: LineSize, labels: [LabelId]) -> Pools {
+  // This visits each line of each access, which would take minutes for a large shared buffer.
+  proved require zones.suits_probes(trace, line_size)
+
   // A label that only one thread allocates has the same pool either way.
   var threads = List.filled(trace.labels.size, Set<u32>())
   for request in trace.requests {

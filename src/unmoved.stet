@@ -54,10 +54,11 @@ pub type Unmoved {
   outcomes: Map<Choice, Outcome> = Map(),
 }
 
-// Prepares for plans that only fix the `movable` labels. Returns none if the trace doesn't suit
-// probes, or reaches too many lines to list.
+// Prepares for plans that only fix the `movable` labels. Returns none if the trace reaches too many
+// lines to list.
 pub fn Unmoved.new(trace: Trace, line_size: LineSize, movable: Movable) -> Unmoved? {
-  if not zones.suits_probes(trace, line_size) { return none }
+  proved require zones.suits_probes(trace, line_size)
+
   layout = squeezing.squeeze(trace, heap.lay_out(trace, line_size, []))
   if layout.line_count() > min(line_table.max_listed_lines(trace), max_lines) { return none }
 

@@ -28,7 +28,7 @@ test "the unmoved blocks' outcome is that of a trace without the moved ones" (se
   (trace, line_size) = (sample.trace(), sample.line_size)
   labels = all_labels(trace).filter(label => (seed >> (8 + label)) & 3 != 0).reversed()
   movable = Movable.new(trace, labels)
-  var unmoved = Unmoved.new(trace, line_size, movable) else panic("a sample suits probes")
+  var unmoved = Unmoved.new(trace, line_size, movable) else panic("a sample has few lines")
   for round in 0..2 {
     plans = List.filled_by(4, at => {
       random_fixes(trace, seed +% u64(3 * round + at)).filter(fix => labels.has(fix.label))
@@ -52,7 +52,7 @@ test "unmoved lines may have more labels than bits, and more sets of them than g
 
   trace = parse(text, true)
   movable = Movable.new(trace, all_labels(trace))
-  var unmoved = Unmoved.new(trace, 64, movable) else panic("it suits probes")
+  var unmoved = Unmoved.new(trace, 64, movable) else panic("it has few lines")
   expect unmoved.groups.size == max_groups + 1
   for label in all_labels(trace) {
     blocks = trace.blocks.count(block => trace.requests[block.request].label == label)

@@ -89,14 +89,14 @@ pub fn Zone.block_count(self) -> Int { @guests.size + @end - @first + @tenants.s
 
 pub data Division { zones: List<Zone>, classes: List<vacancies.Class> }
 
-// Returns the zones for plans that only fix the `movable` labels, or none if the trace has too many
-// threads, or uses too much of a block, or has accesses that are too large, for probes.
+// Returns the zones for plans that only fix the `movable` labels, or none if the trace uses too
+// much of a block.
 pub fn divide(trace: Trace, line_size: LineSize, movable: Movable) -> Division? {
+  proved require suits_probes(trace, line_size)
   claim if result is some(found) {
     every zone in found.zones { zone.has_its_probes(trace, line_size) }
   }
 
-  if not suits_probes(trace, line_size) { return none }
   reserved = arenas.find(trace, line_size)
   if trace.requests.any(request => request.size - reserved.unused_bytes(request.size) >= 1 << 30) {
     return none
@@ -120,6 +120,7 @@ pub fn divide(trace: Trace, line_size: LineSize, movable: Movable) -> Division? 
   Division { zones, classes: take division.classes }
 }
 
+// Probes can't stand for too many threads, or for accesses that are too large.
 pub fn suits_probes(trace: Trace, line_size: LineSize) -> Bool {
   trace.threads.size <= probes.max_threads and not spans_too_many_lines(trace, line_size)
 }
