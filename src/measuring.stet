@@ -4,10 +4,10 @@
 // A Meter adds up remembered parts where it can. A plan gets a full replay if the trace can't be
 // divided into parts, or if that plan makes one of them too large.
 import parallel
+import ./fastest_replay
 import ./heap { Fix, LineSize }
 import ./movable { Movable }
 import ./parts { Answer, Parts }
-import ./quick_replay
 import ./replay { full_replay }
 import ./traces { LabelId, Trace }
 
@@ -22,7 +22,7 @@ pub fn measure(trace: Trace, line_size: LineSize, fixes: [Fix]) -> Outcome {
   claim result.is_of(trace, heap.lay_out(trace, line_size, fixes))
 
   layout = heap.lay_out(trace, line_size, fixes)
-  Outcome { changes: quick_replay.count_changes(trace, layout), heap_size: layout.heap_size }
+  Outcome { changes: fastest_replay.count_changes(trace, layout), heap_size: layout.heap_size }
 }
 
 // How a Meter measures the plans for its movable labels.
@@ -96,7 +96,7 @@ fn Meter.confirm_plan(self, fixes: [Fix], answer: Answer) -> Outcome {
 
   layout = heap.lay_out(@trace, @line_size, fixes)
   confirmed = if @method is :add_up(parts) { parts.confirm(answer, layout) } else { none }
-  changes = confirmed else quick_replay.count_changes(@trace, layout)
+  changes = confirmed else fastest_replay.count_changes(@trace, layout)
   Outcome { changes, heap_size: layout.heap_size }
 }
 

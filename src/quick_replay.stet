@@ -6,8 +6,6 @@ import ./history { Visit, change_count, holder_after, one_more_visit, visit_by, 
 import ./line_table
 import ./ownership { SmallHolder, SmallRules }
 import ./replay { all_visits, full_replay, line_visits }
-import ./squeezing
-import ./stretches
 import ./traces { Trace }
 
 const batch_size = 368
@@ -21,30 +19,22 @@ const max_words = batch_size * max_lines
 
 type Address = u32 where it < 1 << 31
 
-pub fn count_changes(trace: Trace, layout: Layout) -> Int {
-  claim result == full_replay(trace, layout)
+pub fn suits(trace: Trace, layout: Layout) -> Bool {
+  trace.threads.size <= ownership.max_small_threads and is_small(trace, layout)
+}
 
-  if is_small(trace, layout) and layout.line_count() <= line_limit {
-    count_in(trace, layout)
-  } else {
-    count_in(trace, squeezing.squeeze(trace, layout))
-  }
+// Whether the heap is small enough for this replay, and for each of its lines to fit in a word.
+pub fn is_compact(trace: Trace, layout: Layout) -> Bool {
+  is_small(trace, layout) and layout.line_count() <= line_limit
 }
 
 fn is_small(trace: Trace, layout: Layout) -> Bool {
   layout.end < 1 << 31 and layout.line_count() <= line_table.max_listed_lines(trace)
 }
 
-fn count_in(trace: Trace, layout: Layout) -> Int {
+pub fn count_changes(trace: Trace, layout: Layout) -> Int {
+  require suits(trace, layout)
   claim result == full_replay(trace, layout)
-
-  if stretches.count_changes(trace, layout, stretches.max_cuts(trace, layout)) is some(changes) {
-    return changes
-  }
-
-  if trace.threads.size > ownership.max_small_threads or not is_small(trace, layout) {
-    return replay.count_changes(trace, layout)
-  }
 
   addresses = layout.addresses.map(address => Address(address))
   rules = SmallRules.new(trace.threads.size)

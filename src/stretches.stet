@@ -16,18 +16,18 @@ const stretch_cost = 8
 // A plain replay keeps the lines that aren't listed in a Map.
 const unlisted_line_cost = 32
 
-// Returns how many cuts there can be before a plain replay is quicker.
-pub fn max_cuts(trace: Trace, layout: Layout) -> i128 {
+// Returns how many cuts there can be before a plain replay is quicker, or none if it always is.
+pub fn max_cuts(trace: Trace, layout: Layout) -> i128? {
   unlisted = max(layout.line_count() - line_table.max_listed_lines(trace), 0)
   least = access_cost * trace.access_count
 
   // This is quick, and only errs by the small accesses, and by those that were dropped as quiet.
   large_bytes = trace.chunks.sum(chunk => chunk.large.sum(access => i128(access.size)))
-  if plain_cost(large_bytes / layout.line_size, unlisted) < least { return 0 }
+  if plain_cost(large_bytes / layout.line_size, unlisted) < least { return none }
 
   bytes = trace.chunks.sum(chunk => chunk.packed.sum(packed => i128(chunk.unpack(packed).size)))
   cost = plain_cost(bytes / layout.line_size, unlisted)
-  if cost < least { return 0 }
+  if cost < least { return none }
   min(cost / cut_cost, i128(layout.line_count() / stretch_cost) + unlisted)
 }
 
