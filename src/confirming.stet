@@ -6,7 +6,8 @@ import ./accesses { Access, accesses_in }
 import ./allocator { is_multiple }
 import ./heap { Layout, LineSize }
 import ./history { changes_at, changes_between, holder_after, visit_by }
-import ./probes { Shift, aligned, spread, visits_of }
+import ./hot_loops { Shift }
+import ./probes { aligned, spread, visits_of }
 import ./replay { all_visits, full_replay, line_visits }
 import ./traces { BlockId, Trace, is_inside }
 import ./zone_layout { Replayed }

@@ -2,10 +2,9 @@
 import ./accesses { Access }
 import ./allocator { is_multiple }
 import ./heap { Layout }
+import ./hot_loops { Shift }
 import ./judging { Step, steps_at }
 import ./regions { Region, Touch, steps_on }
-
-pub type Shift = Int where 0 <= it < 32
 
 // Lines and parts begin at multiples of these powers of two.
 pub data Grid { line_shift: Shift, part_shift: Shift } where part_shift <= line_shift

@@ -4,6 +4,7 @@
 // trace has real addresses, that heap only has the blocks that a fix moves, and begins above them.
 part proofs/heap
 
+import ./accesses { Access }
 import ./allocator { Allocator, Pool, Slot, SlotClass, is_multiple }
 import ./coverage
 import ./pointers { address_limit }
@@ -40,6 +41,13 @@ pub inline fn Layout.line_of(self, address: Int) -> Int {
   claim result == address.floor_div(@line_size)
 
   address >> @line_size.trailing_zeros()
+}
+
+// Returns an access's first line, and the one after its last. The plain replay works these out for
+// itself, since it's what the faster ones are checked against.
+pub inline fn Layout.lines_of(self, access: Access) -> (Int, Int) {
+  start = @addresses[access.block] + access.offset
+  (@line_of(start), @line_of(start + access.size - 1) + 1)
 }
 
 type PoolOwner = unmoved | everyone | label(LabelId) | label_and_thread(LabelId, Int)

@@ -12,6 +12,7 @@ part proofs/probes, proofs/packing
 
 import ./heap { LineSize }
 import ./history { Visit, change_count, holder_after, visit_by }
+import ./hot_loops { Shift, batch_size }
 import ./ownership { Action, Meaning, is_change, next_meaning }
 
 const half_bits = 15
@@ -25,9 +26,6 @@ inline fn code_of(action_bits: u32) -> u32 {
   number = action_bits >> 1
   number | ((~number & low_half) << half_bits) | ((action_bits & 1) << 30)
 }
-
-// A power of two would put the arrays 4 KB apart, where a store to one delays a load from another.
-const batch_size = 368
 
 const prefetch_distance = 1024
 
@@ -58,7 +56,6 @@ pub inline fn Builder.add(edit self, block: u32, offset: u32, action: Action) {
 // their own, which is otherwise empty.
 pub type Probes { words: List<u32>, format: Format, offsets: List<u32>, actions: List<u16> }
 
-pub type Shift = Int where 0 <= it < 32
 type Format { action_bits: Shift, offset_bits: Shift, offset_zeros: Shift } where action_bits <= 16
 
 pub simd fn Builder.finish(self) -> Probes {

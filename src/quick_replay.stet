@@ -3,12 +3,11 @@
 import ./accesses { Access, Chunk, Packed, accesses_in }
 import ./heap { Layout }
 import ./history { Visit, change_count, holder_after, one_more_visit, visit_by, visits_by }
+import ./hot_loops { batch_size }
 import ./line_table
 import ./ownership { SmallHolder, SmallRules }
 import ./replay { all_visits, full_replay, line_visits }
 import ./traces { Trace }
-
-const batch_size = 368
 
 // A batch is only listed if none of its accesses visits more lines than this.
 const max_lines = 8
@@ -249,10 +248,10 @@ fn State.add_slowly(edit self, chunk: Chunk, batch: [Packed], layout: Layout, ru
 inline fn State.add(edit self, access: Access, layout: Layout, rules: SmallRules) {
   claim @visits == old @visits + line_visits(access, layout)
 
-  (start, bits) = (layout.addresses[access.block] + access.offset, access.action.bits)
-  (first, last) = (layout.line_of(start), layout.line_of(start + access.size - 1))
+  (first, end) = layout.lines_of(access)
+  bits = access.action.bits
   rule = rules.at(bits)
-  for line in first..last + 1 {
+  for line in first..end {
     invariant @visits == old @visits + visits_by(bits, first, line)
 
     @changes += Int(rule.apply(edit @holders[line]))

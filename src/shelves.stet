@@ -2,7 +2,7 @@
 //
 // A buffer that's reused from another address displaces many parts in a row, so those of one block
 // are kept together, in pages.
-import ./grids { Shift }
+import ./hot_loops { Shift }
 import ./ownership { Holder }
 
 const page_size = 16

@@ -50,19 +50,13 @@ pub fn count_changes(trace: Trace, layout: Layout, limit: i128) -> Int? {
   stretches.changes
 }
 
-// Returns an access's first line, and the one after its last.
-inline fn lines_of(access: Access, layout: Layout) -> (Int, Int) {
-  start = layout.addresses[access.block] + access.offset
-  (layout.line_of(start), layout.line_of(start + access.size - 1) + 1)
-}
-
 fn find_cuts(trace: Trace, layout: Layout, limit: i128) -> List<Int>? {
   claim if result is some(sorted) { sorted.is_sorted() }
 
   var cuts = Set<Int>()
   for chunk in trace.chunks {
     for packed in chunk.packed {
-      (first, end) = lines_of(chunk.unpack(packed), layout)
+      (first, end) = layout.lines_of(chunk.unpack(packed))
       cuts.add(first)
       cuts.add(end)
       if cuts.size > limit { return none }
@@ -100,7 +94,7 @@ fn Stretches.add_chunk(edit self, chunk: Chunk, layout: Layout) {
 inline fn Stretches.add(edit self, access: Access, layout: Layout) {
   claim @visits == old @visits + line_visits(access, layout)
 
-  (first, end) = lines_of(access, layout)
+  (first, end) = layout.lines_of(access)
   var at = @cuts.partition_point(cut => cut < first)
   if @cuts[at] != first { panic("an access begins at a cut") }
   while @cuts[at] != end {

@@ -83,8 +83,8 @@ pub fn Unmoved.new(trace: Trace, line_size: LineSize, movable: Movable) -> Unmov
 }
 
 inline fn each_line_of(access: Access, layout: Layout, visit: fn(Int)) {
-  start = layout.addresses[access.block] + access.offset
-  for line in layout.line_of(start)..layout.line_of(start + access.size - 1) + 1 { visit(line) }
+  (first, end) = layout.lines_of(access)
+  for line in first..end { visit(line) }
 }
 
 fn owners_by_line(trace: Trace, layout: Layout, by_block: [Owner]) -> List<Owners> {

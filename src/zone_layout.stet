@@ -2,6 +2,7 @@
 import ./arenas { min_skipped_lines }
 import ./heap { LineSize, Remedy }
 import ./history
+import ./hot_loops { batch_size }
 import ./movable { Remedies }
 import ./probes
 import ./traces { BlockId }
@@ -35,7 +36,6 @@ pub data Extent { size: Int, seam: List<SeamBlock> }
 pub data ZoneLayout { addresses: List<u32>, origin: Int, end: Int, extent: Extent }
 
 const removed_address: u32 = 1
-const batch_size = 368
 const no_slot: u32 = 0
 
 pub fn treatments(zone: Zone, remedies: Remedies) -> List<Treatment> {

@@ -15,8 +15,9 @@ import parallel
 import ./accesses { Access, Chunk, accesses_in }
 import ./arenas { Arenas }
 import ./heap { LineSize }
+import ./hot_loops { Shift }
 import ./movable { Movable }
-import ./probes { Builder, Probe, Probes, Shift }
+import ./probes { Builder, Probe, Probes }
 import ./shapes { Shape }
 import ./traces { BlockId, LabelId, Trace }
 import ./vacancies
