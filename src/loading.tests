@@ -2,8 +2,9 @@ import io
 import random
 import system { FakeDisk, FakeStdin }
 import ./accesses { Access }
+import ./mistakes { BadLine }
 import ./samples { all_accesses, parse }
-import ./traces { BadLine, Block, HeapEvent, Request }
+import ./traces { Block, HeapEvent, Request }
 
 with Fs, Disk, FileInfo, FileControl = FakeDisk.new(), Stdin = FakeStdin.new("")
 

@@ -11,11 +11,12 @@ import ./diagnosis { diagnose }
 import ./heap { LineSize, lay_out }
 import ./loading
 import ./measuring { Meter }
+import ./mistakes { BadLine }
 import ./replay { full_replay }
 import ./report
 import ./search { LabelLimit, Proposal }
 import ./sifting
-import ./traces { BadLine, Trace }
+import ./traces { Trace }
 
 // For a shorter trace, starting the other cores takes longer than they save.
 const min_accesses_to_share = 1000
