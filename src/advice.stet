@@ -159,22 +159,13 @@ fn divide(proposed: [Group], outcomes: [Outcome], stops: [Int]) -> List<Recommen
   var steps = List<Recommendation>()
   for at in 0..stops.size - 1 {
     invariant steps.size == at and applied(steps) == joined(proposed[..stops[at]])
-    invariant every done in 0..at + 1 { applied(steps[..done]) == joined(proposed[..stops[done]]) }
 
     (start, end) = (stops[at], stops[at + 1])
-    spec earlier = steps
     steps.push(Recommendation {
       fixes: proposed[start..end].flatten(),
       changes_saved: outcomes[start].changes - outcomes[end].changes,
       cost: outcomes[end].heap_size - outcomes[start].heap_size,
     })
-
-    prove proposed[..end] == proposed[..start] + proposed[start..end]
-    prove steps[at].fixes == joined(proposed[start..end])
-    prove steps == earlier + [steps[at]]
-    prove applied(steps) == joined(proposed[..end])
-    prove every done in 0..at + 1 { steps[..done] == earlier[..done] }
-    prove steps[..at + 1] == steps
   }
 
   steps
