@@ -116,7 +116,9 @@ pub fn Parts.measure(edit self, plans: [List<Fix>], max_size: Int) -> List<Answe
     @replays[replayed.setting] = replayed
   }
 
-  progress.map(plan => @answer(plan, max_size))
+  var answers = List<Answer>()
+  for plan in take progress { answers.push(@answer(plan, max_size)) }
+  answers
 }
 
 // Returns the size of the heap, if the shared pool ends where the plan has got to.
@@ -124,13 +126,13 @@ fn Parts.heap_size(self, plan: Progress) -> Int {
   plan.unmoved.heap_size + @pools.heap_size(plan.fixes, plan.size)
 }
 
-fn Parts.answer(self, plan: Progress, max_size: Int) -> Answer {
+fn Parts.answer(self, take plan: Progress, max_size: Int) -> Answer {
   if plan.needs_full_replay { return :needs_full_replay }
   if plan.size > max_size { return :over_budget }
 
   changes =
     plan.unmoved.changes + @pools.changes(plan.fixes) + plan.replays.sum(at => @replay(at).changes)
-  :added_up(Outcome { changes, heap_size: plan.size }, plan.replays)
+  :added_up(Outcome { changes, heap_size: plan.size }, take plan.replays)
 }
 
 // Returns a full replay's count, if the zones' replays behind the answer make up just this layout.
