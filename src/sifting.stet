@@ -15,7 +15,7 @@ pub fn is_needed(min_saving: MinSaving, steps: [Recommendation]) -> Bool {
 }
 
 // Returns the groups to recommend in place of `steps`. If none of those is kept, that's the best
-// single remedy for a `tried` label, which may not save the minimum.
+// single remedy for a `tried` label, which may not save the minimum (rule 3).
 pub fn sift(
   edit meter: Meter,
   budget: Budget,
@@ -59,8 +59,8 @@ fn Sieve.accept(edit self, edit meter: Meter, verdict: Verdict) {
   @changes = outcome_of(edit meter, @kept.flatten()).changes
 }
 
-// A recommendation is judged by what it saves now, on top of those that are kept. But one that
-// saved enough with no minimum isn't lost, if any of the `earlier` ones can make it do so again.
+// A recommendation is judged by what it saves now, on top of those that are kept (rule 1). But one
+// that saved enough with no minimum keeps the `earlier` ones that it needs (rule 2).
 fn Sieve.judge(
   self,
   edit meter: Meter,
