@@ -21,7 +21,8 @@ pub fn size_limit(unfixed_size: Int, budget: Budget) -> Int {
 }
 
 pub fn one_by_one(fixes: [Fix]) -> List<Group> {
-  claim joined(result) == fixes and every group in result { group.size == 1 }
+  claim joined(result) == fixes and result.size == fixes.size
+  claim every end in 0..=fixes.size { identical(joined(result[..end]), fixes[..end]) }
 
   fixes.map(fix => [fix].list())
 }

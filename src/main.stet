@@ -71,6 +71,16 @@ fn analyze(trace: Trace, options: Options, core_count: Int) -> Text {
     options.min_saving > 1 or applied(rows).is_prefix_of(proposed.fixes)
   }
 
+  // Nor does the list then stop short: no other number of the proposed fixes fits and does better.
+  claim before report.recommendations(_, _, _, proposed, rows, _) {
+    options.min_saving > 1 or every end in 0..=proposed.fixes.size {
+      other = lay_out(trace, options.line_size, proposed.fixes[..end])
+      other.heap_size > lay_out(trace, options.line_size, []).heap_size + options.budget
+        or full_replay(trace, other)
+          >= full_replay(trace, lay_out(trace, options.line_size, applied(rows)))
+    }
+  }
+
   (line_size, budget) = (options.line_size, options.budget)
   layout = lay_out(trace, line_size, [])
   before = diagnose(trace, layout, core_count)
